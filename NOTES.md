@@ -1,0 +1,29 @@
+# Notes
+
+## Open questions for the owner
+SPEC.md leaves these open. Each says what the program does for now.
+
+- **Is more than enough money "to the cent"?** Yes. One cent short isn't ready, and a surplus is.
+- **Does an extension forgive interest?** Yes. Interest and the default notice count from the
+  settlement date as extended, even if the old date had already passed.
+- **When may a default notice be issued?** Contracts differ by state, so each has its own
+  `grace_days`, and a notice may be issued from the day after those end. They're calendar days:
+  weekends and public holidays are like any other day.
+- **Whose fault is a late settlement?** Always the buyer's. A vendor's default isn't recorded.
+- **Does a late deposit earn interest?** Only once settlement is late too. It's a ground for a
+  default notice from its own due date.
+
+## Rules that must always hold
+1. The proceeds of my sale are never promised twice: together, the promises never come to more than
+   the sale will leave me.
+2. A sale is never called ready, or settled, while its funds are a cent short of the balance and
+   the interest. Proceeds count only from a sale that has settled, or that settles with it.
+3. If a sale can settle, alone or together with others, it's never called stuck.
+4. An extension needs both sides, and changes that contract alone. Every linked sale that it
+   endangers is flagged.
+5. I'm charged interest only for the days that I'm late, and no default notice is allowed early.
+6. A sale that has settled stays settled, and the money that paid for it stays spent.
+7. Only the agency and a sale's representatives see it, and each changes only their own part.
+
+## Other rules
+- One server is one agency.

@@ -1,0 +1,32 @@
+// A contract of sale, as it was signed.
+import json { Json }
+import time { Date }
+import ./money { Amount, Rate }
+
+pub type Label = Text
+  where not it.is_blank() and it.char_count() <= 200, "must have 1 to 200 characters"
+
+// A date that someone enters. The range catches a mistyped year.
+pub type Day = Date where 2000 <= it.year <= 2999, "must be in the years 2000 to 2999"
+
+pub type GraceDays = Int where 0 <= it <= 365
+
+// `grace_days` is how long the vendor must wait, after a missed date, to issue a default notice.
+pub data Contract {
+  address: Label,
+  vendor: Label,
+  buyer: Label,
+  price: Amount,
+  deposit: Amount,
+  contract_date: Day,
+  deposit_due: Day,
+  settlement_date: Day,
+  late_interest_percent: Rate,
+  grace_days: GraceDays = 0,
+}
+  where 0 < price, "the price must be more than 0",
+    deposit <= price, "the deposit can't be more than the price",
+    contract_date <= deposit_due <= settlement_date,
+    "the deposit must be due between the contract date and the settlement date"
+
+pub Contract is Json

@@ -1,0 +1,37 @@
+import server/scenarios { anonymous }
+import ../scene { contract_json, log_in, sign_up, with_server }
+
+with scenarios
+
+test "only an agent enters a contract" {
+  with_server(() => {
+    contract = contract_json("1 Ash St")
+    expect anonymous().post("/sales", contract).status() == 401
+    expect sign_up("ann").post("/sales", contract).status() == 403
+
+    entered = log_in("pat").post("/sales", contract)
+    expect entered.status() == 201
+    expect entered.json_at("contract.price") == "800000.00"
+  })
+}
+
+test "a contract that makes no sense is refused" {
+  with_server(() => {
+    pat = log_in("pat")
+    for (good, bad) in [
+      ("800000", "0"),
+      ("800000", "800000.001"),
+      ("800000", "1000000000.01"),
+      ("70000", "800000.01"),
+      ("70000", "-1"),
+      ("2027-02-27", "2027-02-29"),
+      ("2027-02-27", "0027-02-27"),
+      ("2027-03-02", "2027-02-26"),
+      ("2027-03-02", "2027-03-11"),
+      (`percent":10`, `percent":101`),
+      (`"1 Ash St"`, `" "`),
+    ] {
+      expect pat.post("/sales", contract_json("1 Ash St").replace(good, bad)).status() == 400
+    }
+  })
+}

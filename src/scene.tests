@@ -1,0 +1,35 @@
+// Helpers for the tests that run the real server on a simulated network, disk and clock. Each scene
+// begins on Monday 2027-03-01, at 8 pm in Sydney.
+import json
+import server/scenarios { TestClient, anonymous, as_user }
+import ./main
+
+pub fn with_server(scene: fn()) {
+  settings: List<Text> = ["PRINCIPAL_NAME=pat", "PRINCIPAL_PASSWORD=pat password"]
+  scenarios.run(main.main, settings: settings, scene)
+}
+
+pub fn sign_up(name: Str) -> TestClient {
+  as_user(name).with_login(anonymous().post("/join", "name={name}&password={name}+password", :form))
+}
+
+pub fn log_in(name: Str) -> TestClient {
+  as_user(name)
+    .with_login(anonymous().post("/login", "name={name}&password={name}+password", :form))
+}
+
+// A contract that leaves a balance of $730,000 after its deposit, so that each late day costs $200.
+pub fn contract_json(address: Str, settlement_date: Str = "2027-03-10") -> Text {
+  json.object()
+    .put("address", address)
+    .put("vendor", "Vendor of {address}")
+    .put("buyer", "Buyer of {address}")
+    .put("price", 800_000)
+    .put("deposit", 70_000)
+    .put("contract_date", "2027-02-27")
+    .put("deposit_due", "2027-03-02")
+    .put("settlement_date", settlement_date)
+    .put("late_interest_percent", 10)
+    .put("grace_days", 2)
+    .finish()
+}

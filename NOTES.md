@@ -26,4 +26,6 @@ SPEC.md leaves these open. Each says what the program does for now.
 7. Only the agency and a sale's representatives see it, and each changes only their own part.
 
 ## Other rules
-- One server is one agency.
+- One server is one agency. Every agent sees and manages every sale.
+- Anyone may sign up, and sees nothing until they're appointed. A sale that isn't theirs gets 404.
+- Nobody acts for both sides of one sale. Each side may have several representatives.

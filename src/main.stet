@@ -11,12 +11,14 @@ import server/members
 import server/saved_state
 import ./access
 import ./routes/accounts
+import ./routes/people
 import ./routes/sales
 import ./state { database }
 
 fn add_routes(edit router: http.Router<Text>) {
   accounts.add_routes(edit router)
   sales.add_routes(edit router)
+  people.add_routes(edit router)
   router.health("/healthz", () => true)
 }
 

@@ -2,15 +2,29 @@
 import server/access_test { Customer }
 import server/request_search
 import server/scenarios
-import ./scene { contract_json, log_in, sign_up, with_server }
+import ./scene { appoint, enter_sale, log_in, sign_up, with_server }
 
 with scenarios
 
 // A customer is a firm of conveyancers, which mustn't see or change another firm's sales.
 fn set_up_customer(name: Str) -> Customer {
-  (pat, conveyancer) = (log_in("pat"), sign_up(name))
-  expect pat.post("/sales", contract_json("1 {name} St")).status() == 201
-  Customer { people: [conveyancer], staff: [pat], staff_only: ["POST /sales"] }
+  pat = log_in("pat")
+  (ours, theirs, spare) = (sign_up(name), sign_up("{name}_other"), sign_up("{name}_spare"))
+  sold = enter_sale(pat, "1 {name} St")
+  appoint(pat, sold, name, "vendor")
+  appoint(pat, sold, "{name}_other", "buyer")
+  appoint(pat, sold, "{name}_spare", "buyer")
+
+  // The tests repeat these requests, so they name nobody above, who would then see every sale.
+  _ = sign_up("{name}_agent")
+  expect pat.put("/agents/{name}_agent", "").status() == 204
+  expect pat.delete("/agents/{name}_agent").status() == 204
+  Customer {
+    people: [ours, theirs],
+    staff: [pat],
+    staff_only: ["POST /sales", "/agents/*", "/sales/:id/representatives/*"],
+    leavers: [(spare, pat.new_request("DELETE", "/sales/{sold}/representatives/{name}_spare", ""))],
+  }
 }
 
 test "each route keeps customers apart" {

@@ -33,3 +33,13 @@ pub fn contract_json(address: Str, settlement_date: Str = "2027-03-10") -> Text 
     .put("grace_days", 2)
     .finish()
 }
+
+// Returns the sale's id.
+pub fn enter_sale(agent: TestClient, address: Str, settlement_date: Str = "2027-03-10") -> Text {
+  agent.post("/sales", contract_json(address, settlement_date)).text_at("id")
+}
+
+pub fn appoint(agent: TestClient, id: Str, name: Str, side: Str) {
+  body = json.object().put("side", side).finish()
+  expect agent.put("/sales/{id}/representatives/{name}", body).status() == 200
+}

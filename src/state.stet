@@ -2,21 +2,49 @@
 import server/saved_state { Tx }
 import server/store
 import ./access { agent_role }
-import ./sale { Sale }
+import ./sale { Sale, Side }
 
-pub type State { pub sales: store.Table<Text, Sale> = store.Table() }
+// A conveyancer or solicitor who acts in one sale. Its key is the sale's id and the member's, so
+// nobody acts for both sides.
+pub data Representative { name: Text, side: Side }
+pub data RepresentativeIndexes { member: store.Index<Text> }
+
+pub RepresentativeIndexes is store.Indexes<(Text, Text), Representative> {
+  fn add_keys(edit self, key: (Text, Text), _row: Representative) { @member.add(key.1) }
+}
+
+pub type State {
+  pub sales: store.Table<Text, Sale> = store.Table(),
+  pub representatives: store.Table<(
+    Text,
+    Text,
+  ), Representative, store.InMemory, RepresentativeIndexes> = store.Table(),
+}
+
 pub State is store.Tables
 
 pub const database = saved_state.Database<State>.new()
+
+// For an id that came from another row, and not from a caller.
+pub fn State.sale(self, id: Str) -> Sale { @sales.get(id) else panic("a sale is never removed") }
+
+pub fn State.side_of(self, sale_id: Str, member_id: Str) -> Side? {
+  @representatives.get((sale_id, member_id))?.side
+}
 
 pub State is saved_state.Stored {
   keeps_members = true
 
   fn rules(before: State, after: State, edit tx: Tx) {
     // A new table won't compile until it's listed here.
-    State { sales } = after
+    State { sales, representatives } = after
+    is_agent = tx.role >= agent_role
 
-    by_agent = tx.role >= agent_role or sales.all_changes(before.sales, (_, _, _) => false)
-    tx.guard_rule("only an agent enters a contract", by_agent)
+    agents_enter = is_agent or sales.all_changes(before.sales, (_, _, _) => false)
+    tx.guard_rule("only an agent enters a contract", agents_enter)
+
+    agents_appoint =
+      is_agent or representatives.all_changes(before.representatives, (_, _, _) => false)
+    tx.guard_rule("only an agent appoints or removes a representative", agents_appoint)
   }
 }

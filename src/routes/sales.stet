@@ -1,19 +1,48 @@
 // Entering and reading sales.
 import json { Json }
-import server/http { Created, Reply, Request, Response, Staff }
+import time { Date }
+import server/http { Created, Reply, Request, Response, SignedIn, Staff }
 import server/verbs { Verbs }
+import ../access
 import ../contract { Contract }
 import ../sale { Sale }
 import ../state { database }
+import ../views { SaleView }
 
-pub fn add_routes(edit router: http.Router<Text>) { router.write("POST /sales", enter) }
-
-data SaleView is Json { id: Text, contract: Contract }
+pub fn add_routes(edit router: http.Router<Text>) {
+  router.write("POST /sales", enter)
+  router.read("GET /sales", list)
+  router.read("GET /sales/:id", show)
+}
 
 fn enter(agent: Staff<Text>, request: Request, contract: Contract) -> Response {
   database.write(request, agent, (state, tx) => {
     id = tx.new_id()
     state.sales.insert(id, Sale { contract })
-    Created(SaleView { id, contract }).respond()
+    Created(views.sale_view(state, access.writer_for(tx), id)).respond()
   })
+}
+
+type PageSize = Int where 1 <= it <= 200
+data Wanted is http.Query { from: Text = "", limit: PageSize = 50 }
+
+data ListedSale { id: Text, address: Text, settlement_date: Date }
+data SalesPage { sales: List<ListedSale>, next: Text? }
+SalesPage is Json { writes_null = true }
+
+fn list(caller: SignedIn<Text>, request: Request, wanted: Wanted) -> SalesPage {
+  database.read(request, state => {
+    page = access.sales(state, access.viewer_for(caller), wanted.from, wanted.limit)
+    sales = page.items.map(((id, sale)) => ListedSale {
+      id,
+      address: sale.contract.address,
+      settlement_date: sale.contract.settlement_date,
+    })
+
+    SalesPage { sales, next: page.next }
+  })
+}
+
+fn show(caller: SignedIn<Text>, request: Request, id: Str) -> SaleView {
+  database.read(request, state => views.sale_view(state, access.viewer_for(caller), id))
 }

@@ -1,5 +1,5 @@
 import server/scenarios { anonymous }
-import ../scene { contract_json, log_in, sign_up, with_server }
+import ../scene { contract_json, enter_sale, log_in, sign_up, with_server }
 
 with scenarios
 
@@ -33,5 +33,16 @@ test "a contract that makes no sense is refused" {
     ] {
       expect pat.post("/sales", contract_json("1 Ash St").replace(good, bad)).status() == 400
     }
+  })
+}
+
+test "sales are listed a page at a time" {
+  with_server(() => {
+    pat = log_in("pat")
+    for number in 1..=3 { _ = enter_sale(pat, "{number} Ash St") }
+    first = pat.get("/sales?limit=2")
+    second = pat.get("/sales?limit=2&from={first.text_at("next")}")
+    expect first.int_at("sales.size") == 2
+    expect second.text_at("sales.0.address") == "3 Ash St" and second.json_at("next") == "null"
   })
 }

@@ -1,0 +1,90 @@
+// The principal appoints agents, and agents appoint each sale's representatives. Both are named as
+// they log in.
+import error
+import json { Json }
+import server/http { Request, Response, Staff }
+import server/members
+import server/saved_state { Tx }
+import server/verbs { Verbs }
+import ../access { agent_role, principal_role }
+import ../sale { Side }
+import ../state { database, Representative }
+import ../views
+
+const max_representatives = 20
+
+pub fn add_routes(edit router: http.Router<Text>) {
+  router.write("PUT /agents/:name", appoint_agent)
+  router.write("DELETE /agents/:name", dismiss_agent)
+  router.write("PUT /sales/:id/representatives/:name", appoint_representative)
+  router.write("DELETE /sales/:id/representatives/:name", remove_representative)
+}
+
+type Principal = verbs.HasRole<Text, principal_role>
+
+fn member_named(tx: Tx, name: Str) -> members.Member {
+  tx.members.by_name(name) else fail error.not_found("nobody has signed up with that name")
+}
+
+fn appoint_agent(principal: Principal, request: Request, name: Str) -> Response {
+  set_role(principal, request, name, agent_role)
+}
+
+fn dismiss_agent(principal: Principal, request: Request, name: Str) -> Response {
+  set_role(principal, request, name, 0)
+}
+
+fn set_role(principal: Principal, request: Request, name: Str, role: Int) -> Response {
+  database.write(request, principal.caller, (_, tx) => {
+    member = member_named(tx, name)
+    if member.role >= principal_role {
+      fail error.conflict("a principal's role can't be changed", code: "is_principal")
+    }
+
+    members.set_role(edit tx, member.id, role, members.allowed_by_app(), database)
+    if role < member.role { tx.withhold_stored_responses(member.id) }
+    http.empty(204)
+  })
+}
+
+data Appointment is Json { side: Side }
+
+fn appoint_representative(
+  agent: Staff<Text>,
+  request: Request,
+  id: Str,
+  name: Str,
+  appointment: Appointment,
+) -> Response {
+  database.write(request, agent, (state, tx) => {
+    viewer = access.writer_for(tx)
+    _ = access.sale(state, viewer, id, :manage)
+    member = member_named(tx, name)
+    if state.side_of(id, member.id) is some(side) and side != appointment.side {
+      fail error.conflict("they already act for the other side", code: "acts_for_other_side")
+    }
+
+    representative = Representative { name: member.name, side: appointment.side }
+    state.representatives.put((id, member.id), representative)
+    if state.representatives.count_under(id) > max_representatives {
+      fail error.conflict(
+        "a sale has at most {max_representatives} representatives",
+        code: "too_many",
+      )
+    }
+
+    http.json_of(200, views.sale_view(state, viewer, id))
+  })
+}
+
+fn remove_representative(agent: Staff<Text>, request: Request, id: Str, name: Str) -> Response {
+  database.write(request, agent, (state, tx) => {
+    viewer = access.writer_for(tx)
+    _ = access.sale(state, viewer, id, :manage)
+    member = member_named(tx, name)
+    _ = error.found(state.side_of(id, member.id))
+    state.representatives.remove((id, member.id))
+    tx.withhold_stored_responses(member.id)
+    http.json_of(200, views.sale_view(state, viewer, id))
+  })
+}

@@ -1,0 +1,48 @@
+import server/scenarios
+import ../scene { appoint, contract_json, enter_sale, log_in, sign_up, with_server }
+
+with scenarios
+
+test "the principal appoints and dismisses agents" {
+  with_server(() => {
+    (pat, alex) = (log_in("pat"), sign_up("alex"))
+    expect alex.put("/agents/alex", "").status() == 403
+    expect pat.put("/agents/nobody", "").status() == 404
+    expect pat.put("/agents/alex", "").status() == 204
+    id = enter_sale(alex, "1 Ash St")
+
+    _ = sign_up("bo")
+    expect alex.put("/agents/bo", "").status() == 403
+    expect pat.delete("/agents/pat").text_at("error") == "is_principal"
+
+    expect pat.delete("/agents/alex").status() == 204
+    expect alex.post("/sales", contract_json("2 Ash St")).status() == 403
+    expect alex.get("/sales/{id}").status() == 404
+  })
+}
+
+test "a representative sees a sale only while they act in it" {
+  with_server(() => {
+    (pat, ann) = (log_in("pat"), sign_up("ann"))
+    (hers, other) = (enter_sale(pat, "1 Ash St"), enter_sale(pat, "2 Birch St"))
+    appoint(pat, hers, "ann", "buyer")
+    expect ann.get("/sales/{hers}").text_at("representatives.0.side") == "buyer"
+    expect ann.get("/sales/{other}").status() == 404
+    expect ann.get("/sales").int_at("sales.size") == 1
+    expect pat.get("/sales").int_at("sales.size") == 2
+
+    expect pat.delete("/sales/{hers}/representatives/ann").status() == 200
+    expect ann.get("/sales/{hers}").status() == 404
+    expect ann.get("/sales").int_at("sales.size") == 0
+  })
+}
+
+test "nobody acts for both sides of a sale" {
+  with_server(() => {
+    (pat, _) = (log_in("pat"), sign_up("ann"))
+    id = enter_sale(pat, "1 Ash St")
+    appoint(pat, id, "ann", "buyer")
+    refused = pat.put("/sales/{id}/representatives/ann", `{"side":"vendor"}`)
+    expect refused.text_at("error") == "acts_for_other_side"
+  })
+}

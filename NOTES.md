@@ -29,3 +29,6 @@ SPEC.md leaves these open. Each says what the program does for now.
 - One server is one agency. Every agent sees and manages every sale.
 - Anyone may sign up, and sees nothing until they're appointed. A sale that isn't theirs gets 404.
 - Nobody acts for both sides of one sale. Each side may have several representatives.
+- A day begins at midnight in the agency's one time zone, wherever the home is.
+- A deposit can't be overpaid, or recorded before it comes. What's unpaid of it is part of the
+  balance.

@@ -10,7 +10,9 @@ import server/http
 import server/members
 import server/saved_state
 import ./access
+import ./calendar
 import ./routes/accounts
+import ./routes/deposits
 import ./routes/people
 import ./routes/sales
 import ./state { database }
@@ -19,6 +21,7 @@ fn add_routes(edit router: http.Router<Text>) {
   accounts.add_routes(edit router)
   sales.add_routes(edit router)
   people.add_routes(edit router)
+  deposits.add_routes(edit router)
   router.health("/healthz", () => true)
 }
 
@@ -30,6 +33,7 @@ pub fn main() {
   system.private_file_modes()  // so that this machine's other users can't read what it saves
   host = settings.host("HOST") else "127.0.0.1"
   port = settings.port("PORT") else 8080
+  time_zone = calendar.zone_from_settings()
   http_config = http.Config {
     max_body: 65_536,
     staff_role: access.agent_role,
@@ -38,7 +42,7 @@ pub fn main() {
 
   // Check the settings first, since opening the data may upgrade it, and that can't be undone.
   http_config.validate(host)
-  with saved_state.Store = database.open() {
+  with saved_state.Store = database.open(), settings.Given = settings.give(time_zone) {
     members.add_admin_from_env(
       "PRINCIPAL_NAME",
       "PRINCIPAL_PASSWORD",

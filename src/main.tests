@@ -2,7 +2,7 @@
 import server/access_test { Customer }
 import server/request_search
 import server/scenarios
-import ./scene { appoint, enter_sale, log_in, sign_up, with_server }
+import ./scene { appoint, enter_sale, log_in, pay_deposit, sign_up, with_server }
 
 with scenarios
 
@@ -14,6 +14,9 @@ fn set_up_customer(name: Str) -> Customer {
   appoint(pat, sold, name, "vendor")
   appoint(pat, sold, "{name}_other", "buyer")
   appoint(pat, sold, "{name}_spare", "buyer")
+  bounced = pay_deposit(pat, sold, 1).text_at("deposit.payments.0.id")
+  expect pat.delete("/sales/{sold}/deposits/{bounced}").status() == 200
+  expect pay_deposit(pat, sold, 60_000).status() == 200
 
   // The tests repeat these requests, so they name nobody above, who would then see every sale.
   _ = sign_up("{name}_agent")
@@ -22,7 +25,9 @@ fn set_up_customer(name: Str) -> Customer {
   Customer {
     people: [ours, theirs],
     staff: [pat],
-    staff_only: ["POST /sales", "/agents/*", "/sales/:id/representatives/*"],
+    staff_only: [
+      "POST /sales", "/agents/*", "/sales/:id/representatives/*", "/sales/:id/deposits/*",
+    ],
     leavers: [(spare, pat.new_request("DELETE", "/sales/{sold}/representatives/{name}_spare", ""))],
   }
 }

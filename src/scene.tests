@@ -1,11 +1,13 @@
 // Helpers for the tests that run the real server on a simulated network, disk and clock. Each scene
 // begins on Monday 2027-03-01, at 8 pm in Sydney.
 import json
-import server/scenarios { TestClient, anonymous, as_user }
+import server/scenarios { Reply, TestClient, anonymous, as_user }
 import ./main
+import ./money { Aud }
 
-pub fn with_server(scene: fn()) {
-  settings: List<Text> = ["PRINCIPAL_NAME=pat", "PRINCIPAL_PASSWORD=pat password"]
+pub fn with_server(zone: Str = "", scene: fn()) {
+  var settings: List<Text> = ["PRINCIPAL_NAME=pat", "PRINCIPAL_PASSWORD=pat password"]
+  if not zone.is_empty() { settings.push("TIME_ZONE={zone}") }
   scenarios.run(main.main, settings: settings, scene)
 }
 
@@ -42,4 +44,9 @@ pub fn enter_sale(agent: TestClient, address: Str, settlement_date: Str = "2027-
 pub fn appoint(agent: TestClient, id: Str, name: Str, side: Str) {
   body = json.object().put("side", side).finish()
   expect agent.put("/sales/{id}/representatives/{name}", body).status() == 200
+}
+
+pub fn pay_deposit(agent: TestClient, id: Str, amount: Aud, on: Str = "2027-02-27") -> Reply {
+  body = json.object().put("amount", amount).put("received_on", on).finish()
+  agent.post("/sales/{id}/deposits", body)
 }

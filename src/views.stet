@@ -1,22 +1,53 @@
 // What callers are shown of a sale. These have their own types, so that a field added to a stored
 // row isn't sent by accident.
 import json { Json }
+import time { Date }
 import ./access { Viewer }
 import ./contract { Contract }
-import ./sale { Side }
+import ./money { Aud }
+import ./sale { Sale, Side }
 import ./state { State }
 
-pub data SaleView { id: Text, contract: Contract, representatives: List<RepresentativeView> }
+pub data SaleView {
+  id: Text,
+  today: Date,
+  contract: Contract,
+  representatives: List<RepresentativeView>,
+  deposit: DepositView,
+  owed: Owed,
+}
+
 pub SaleView is Json
 
 pub data RepresentativeView { name: Text, side: Side }
 
-pub fn sale_view(state: State, viewer: Viewer, id: Str) -> SaleView {
+pub fn sale_view(state: State, viewer: Viewer, id: Str, today: Date) -> SaleView {
   sale = access.sale(state, viewer, id, :see)
   representatives = state.representatives.all().under(id).values()
   SaleView {
     id,
+    today,
     contract: sale.contract,
     representatives: representatives.map(it => RepresentativeView { name: it.name, side: it.side }),
+    deposit: deposit_view(sale, today),
+    owed: Owed { balance: sale.balance() },
   }
 }
+
+pub data DepositView { paid: Aud, owing: Aud, is_overdue: Bool, payments: List<PaymentView> }
+pub data PaymentView { id: Text, amount: Aud, received_on: Date }
+
+fn deposit_view(sale: Sale, today: Date) -> DepositView {
+  DepositView {
+    paid: sale.deposit_paid(),
+    owing: sale.deposit_owing(),
+    is_overdue: sale.deposit_owing() > 0 and today > sale.contract.deposit_due,
+    payments: sale.deposits.map(it => PaymentView {
+      id: it.id,
+      amount: it.amount,
+      received_on: it.received_on,
+    }),
+  }
+}
+
+pub data Owed { balance: Aud }

@@ -7,6 +7,7 @@ import server/members
 import server/saved_state { Tx }
 import server/verbs { Verbs }
 import ../access { agent_role, principal_role }
+import ../calendar
 import ../sale { Side }
 import ../state { database, Representative }
 import ../views
@@ -73,7 +74,7 @@ fn appoint_representative(
       )
     }
 
-    http.json_of(200, views.sale_view(state, viewer, id))
+    http.json_of(200, views.sale_view(state, viewer, id, calendar.day_of(tx.now)))
   })
 }
 
@@ -85,6 +86,6 @@ fn remove_representative(agent: Staff<Text>, request: Request, id: Str, name: St
     _ = error.found(state.side_of(id, member.id))
     state.representatives.remove((id, member.id))
     tx.withhold_stored_responses(member.id)
-    http.json_of(200, views.sale_view(state, viewer, id))
+    http.json_of(200, views.sale_view(state, viewer, id, calendar.day_of(tx.now)))
   })
 }

@@ -4,6 +4,7 @@ import time { Date }
 import server/http { Created, Reply, Request, Response, SignedIn, Staff }
 import server/verbs { Verbs }
 import ../access
+import ../calendar
 import ../contract { Contract }
 import ../sale { Sale }
 import ../state { database }
@@ -19,7 +20,7 @@ fn enter(agent: Staff<Text>, request: Request, contract: Contract) -> Response {
   database.write(request, agent, (state, tx) => {
     id = tx.new_id()
     state.sales.insert(id, Sale { contract })
-    Created(views.sale_view(state, access.writer_for(tx), id)).respond()
+    Created(views.sale_view(state, access.writer_for(tx), id, calendar.day_of(tx.now))).respond()
   })
 }
 
@@ -44,5 +45,6 @@ fn list(caller: SignedIn<Text>, request: Request, wanted: Wanted) -> SalesPage {
 }
 
 fn show(caller: SignedIn<Text>, request: Request, id: Str) -> SaleView {
-  database.read(request, state => views.sale_view(state, access.viewer_for(caller), id))
+  today = calendar.day_of(Clock.now())
+  database.read(request, state => views.sale_view(state, access.viewer_for(caller), id, today))
 }

@@ -32,3 +32,4 @@ SPEC.md leaves these open. Each says what the program does for now.
 - A day begins at midnight in the agency's one time zone, wherever the home is.
 - A deposit can't be overpaid, or recorded before it comes. What's unpaid of it is part of the
   balance.
+- Interest is simple, by the day, in a year of 365 days. The total is rounded once, half a cent up.

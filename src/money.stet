@@ -8,4 +8,5 @@ pub type Payment = Aud where 0 < it <= 1_000_000_000
 
 // Percent a year.
 pub type Percent = Decimal(3)
-pub type Rate = Percent where 0 <= it <= 100
+pub const whole: Percent = 100
+pub type Rate = Percent where 0 <= it <= whole

@@ -45,3 +45,51 @@ pub fn Sale.remove_deposit(edit self, deposit_id: Str) {
   at = error.found(@deposits.find_where(deposit => deposit.id == deposit_id))
   _ = @deposits.remove(at)
 }
+
+// ## Being late
+
+// The day by which the sale has to settle.
+pub fn Sale.due(self) -> Day { @contract.settlement_date }
+
+pub fn Sale.days_late(self, day: Date) -> Int { max(0, time.days_between(@due(), day)) }
+
+// Simple interest on whatever part of the price was unpaid on each late day up to `day`. A year has
+// 365 days, and the total is rounded once, to the nearest cent.
+pub fn Sale.interest(self, day: Date) -> Aud {
+  claim if day <= @due() { result == 0 }
+  claim result >= 0
+
+  days = @days_late(day)
+  if days == 0 { return 0 }
+  on_late_deposits = @deposits.sum(paid => paid.amount * min(days, @days_late(paid.received_on)))
+  dollar_days = @balance() * days + on_late_deposits
+  dollar_days.mul_div(@contract.late_interest_percent.units, money.whole.units * 365, :half_up)
+    else panic("a day's interest is less than the amount that earns it")
+}
+
+// What the buyer has to bring to settle on `day`.
+pub fn Sale.amount_due(self, day: Date) -> Aud { @balance() + @interest(day) }
+
+// What a default notice would be for.
+pub type Ground = deposit | settlement
+pub Ground is Json
+
+// The first day on which a default notice may be issued, or none if the buyer has done that part.
+pub fn Sale.notice_day(self, ground: Ground) -> Date? {
+  deadline = match ground {
+    :deposit => if @deposit_owing() > 0 { @contract.deposit_due } else { return none }
+    :settlement => @due()
+  }
+
+  deadline.plus_days(@contract.grace_days + 1) else panic("a contract's dates are before 3000")
+}
+
+pub fn Sale.may_issue_notice(self, ground: Ground, today: Date) -> Bool {
+  claim result == match ground {
+    :deposit => @deposit_paid() < @contract.deposit
+      and time.days_between(@contract.deposit_due, today) > @contract.grace_days
+    :settlement => time.days_between(@due(), today) > @contract.grace_days
+  }
+
+  @notice_day(ground) is some(first_day) and today >= first_day
+}

@@ -5,7 +5,7 @@ import time { Date }
 import ./access { Viewer }
 import ./contract { Contract }
 import ./money { Aud }
-import ./sale { Sale, Side }
+import ./sale { Ground, Sale, Side }
 import ./state { State }
 
 pub data SaleView {
@@ -15,6 +15,7 @@ pub data SaleView {
   representatives: List<RepresentativeView>,
   deposit: DepositView,
   owed: Owed,
+  default_notices: List<Notice>,
 }
 
 pub SaleView is Json
@@ -30,7 +31,8 @@ pub fn sale_view(state: State, viewer: Viewer, id: Str, today: Date) -> SaleView
     contract: sale.contract,
     representatives: representatives.map(it => RepresentativeView { name: it.name, side: it.side }),
     deposit: deposit_view(sale, today),
-    owed: Owed { balance: sale.balance() },
+    owed: owed(sale, today),
+    default_notices: notices(sale, today),
   }
 }
 
@@ -50,4 +52,25 @@ fn deposit_view(sale: Sale, today: Date) -> DepositView {
   }
 }
 
-pub data Owed { balance: Aud }
+// What it takes to settle on one day.
+pub data Owed { on: Date, balance: Aud, days_late: Int, interest: Aud, total: Aud }
+
+fn owed(sale: Sale, day: Date) -> Owed {
+  Owed {
+    on: day,
+    balance: sale.balance(),
+    days_late: sale.days_late(day),
+    interest: sale.interest(day),
+    total: sale.amount_due(day),
+  }
+}
+
+pub data Notice { ground: Ground, from: Date, may_be_issued: Bool }
+
+fn notices(sale: Sale, today: Date) -> List<Notice> {
+  Ground.all.filter_map(ground => Notice {
+    ground,
+    from: try sale.notice_day(ground),
+    may_be_issued: sale.may_issue_notice(ground, today),
+  })
+}

@@ -1,5 +1,5 @@
-import server/scenarios { anonymous }
-import ../scene { contract_json, enter_sale, log_in, sign_up, with_server }
+import server/scenarios { anonymous, day, wait }
+import ../scene { contract_json, enter_sale, log_in, pay_deposit, sign_up, with_server }
 
 with scenarios
 
@@ -44,5 +44,22 @@ test "sales are listed a page at a time" {
     second = pat.get("/sales?limit=2&from={first.text_at("next")}")
     expect first.int_at("sales.size") == 2
     expect second.text_at("sales.0.address") == "3 Ash St" and second.json_at("next") == "null"
+  })
+}
+
+test "a late sale shows its interest, and when a default notice may be issued" {
+  with_server(() => {
+    pat = log_in("pat")
+    id = enter_sale(pat, "1 Ash St")
+    expect pat.get("/sales/{id}").json_at("default_notices.0")
+      == `{"ground":"deposit","from":"2027-03-05","may_be_issued":false}`
+    _ = pay_deposit(pat, id, 70_000)
+
+    wait(day * 12)
+    sale = pat.get("/sales/{id}")
+    expect sale.json_at("owed")
+      == `{"on":"2027-03-13","balance":730000.00,"days_late":3,"interest":600.00,"total":730600.00}`
+    expect sale.json_at("default_notices")
+      == `[{"ground":"settlement","from":"2027-03-13","may_be_issued":true}]`
   })
 }

@@ -1,0 +1,66 @@
+import ./money { Rate }
+import ./samples { deposit, deposited, march, signed }
+
+test "interest runs from the day after the settlement date" {
+  sale = deposited(due: 10)
+  expect sale.interest(march(9)) == 0 and sale.interest(march(10)) == 0
+  expect sale.interest(march(11)) == 200
+  expect sale.amount_due(march(17)) == 731_400
+}
+
+test "interest is rounded once, and not each day" {
+  sale = signed(due: 10)
+  expect sale.interest(march(11)) == 219.18
+  expect sale.interest(march(20)) == 2_191.78
+}
+
+test "a deposit that comes after the settlement date doesn't cancel the interest on it" {
+  sale = Sale { ..signed(due: 10), deposits: [deposit(36_500, 12)] }
+  expect sale.interest(march(12)) == signed(due: 10).interest(march(12))
+  expect sale.interest(march(13)) == signed(due: 10).interest(march(13)) - 10
+}
+
+test "the largest contract can be late until the calendar ends" {
+  contract = Contract {
+    ..signed(due: 0).contract,
+    price: 1_000_000_000,
+    late_interest_percent: 100,
+  }
+
+  last_day = Date.of(9999, 12, 31) else panic("that's a date")
+  expect Sale { contract }.interest(last_day) == 7_978_134_246_575.34
+}
+
+type SmallDay = Int where 0 <= it <= 40
+type Cents = Int where 1 <= it <= 3_500_000
+
+test "interest agrees with adding up what's unpaid each night" (
+  due: SmallDay,
+  today: SmallDay,
+  rate: Rate,
+  payments: [(Cents, SmallDay); 2],
+) {
+  sale = Sale {
+    contract: Contract { ..signed(due).contract, late_interest_percent: rate },
+    deposits: payments.map(((cents, day)) => deposit(Aud.units(cents), day)),
+  }
+
+  var unpaid_cents = 0
+  for night in due..today {
+    unpaid_cents += 80_000_000
+    for (cents, day) in payments {
+      if day <= night { unpaid_cents -= cents }
+    }
+  }
+
+  expect sale.interest(march(today)).units == (unpaid_cents * rate.units + 18_250_000) / 36_500_000
+}
+
+test "a default notice waits for the days of grace" {
+  sale = signed(due: 10)
+  expect sale.notice_day(:deposit) == march(3) and sale.notice_day(:settlement) == march(13)
+  expect not sale.may_issue_notice(:settlement, march(12))
+  expect sale.may_issue_notice(:settlement, march(13))
+  expect sale.may_issue_notice(:deposit, march(3))
+  expect not deposited(due: 10).may_issue_notice(:deposit, march(3))
+}

@@ -33,3 +33,6 @@ SPEC.md leaves these open. Each says what the program does for now.
 - A deposit can't be overpaid, or recorded before it comes. What's unpaid of it is part of the
   balance.
 - Interest is simple, by the day, in a year of 365 days. The total is rounded once, half a cent up.
+- Only the buyer's side records funds, and the vendor's side isn't shown them.
+- A fund counts from its `available_on` date, on its representative's word. If a loan slips, they
+  have to move that date.

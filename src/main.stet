@@ -13,6 +13,7 @@ import ./access
 import ./calendar
 import ./routes/accounts
 import ./routes/deposits
+import ./routes/funds
 import ./routes/people
 import ./routes/sales
 import ./state { database }
@@ -22,6 +23,7 @@ fn add_routes(edit router: http.Router<Text>) {
   sales.add_routes(edit router)
   people.add_routes(edit router)
   deposits.add_routes(edit router)
+  funds.add_routes(edit router)
   router.health("/healthz", () => true)
 }
 

@@ -2,7 +2,9 @@
 import server/access_test { Customer }
 import server/request_search
 import server/scenarios
-import ./scene { appoint, enter_sale, log_in, pay_deposit, sign_up, with_server }
+import ./scene {
+  add_fund, appoint, enter_sale, fund_json, log_in, pay_deposit, sign_up, with_server,
+}
 
 with scenarios
 
@@ -17,6 +19,11 @@ fn set_up_customer(name: Str) -> Customer {
   bounced = pay_deposit(pat, sold, 1).text_at("deposit.payments.0.id")
   expect pat.delete("/sales/{sold}/deposits/{bounced}").status() == 200
   expect pay_deposit(pat, sold, 60_000).status() == 200
+
+  loan = "/sales/{sold}/funds/{add_fund(theirs, sold, 1).text_at("funds.0.id")}"
+  expect theirs.put(loan, fund_json(2, "2027-03-05")).status() == 200
+  expect theirs.delete(loan).status() == 200
+  expect add_fund(theirs, sold, 740_000).status() == 200
 
   // The tests repeat these requests, so they name nobody above, who would then see every sale.
   _ = sign_up("{name}_agent")

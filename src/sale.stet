@@ -2,10 +2,11 @@
 import error
 import json { Json }
 import time { Date }
-import ./contract { Contract, Day }
+import ./contract { Contract, Day, Label }
 import ./money { Aud, Payment }
 
 const max_deposits = 20
+const max_funds = 20
 
 pub type Side = buyer | vendor
 pub Side is Json
@@ -13,8 +14,13 @@ pub Side is Json
 // A payment toward the contract's deposit.
 pub data Deposit { id: Text, amount: Payment, received_on: Day }
 
-pub data Sale { contract: Contract, deposits: List<Deposit> = [] }
-  where deposits.size <= max_deposits, deposits.sum(paid => paid.amount) <= contract.deposit
+// Some of the buyer's own money, such as savings or a loan.
+pub data Fund { id: Text, source: Label, amount: Payment, available_on: Day }
+
+pub data Sale { contract: Contract, deposits: List<Deposit> = [], funds: List<Fund> = [] }
+  where deposits.size <= max_deposits,
+    funds.size <= max_funds,
+    deposits.sum(paid => paid.amount) <= contract.deposit
 
 // ## The deposit
 
@@ -44,6 +50,24 @@ pub fn Sale.add_deposit(edit self, take deposit: Deposit, today: Date) {
 pub fn Sale.remove_deposit(edit self, deposit_id: Str) {
   at = error.found(@deposits.find_where(deposit => deposit.id == deposit_id))
   _ = @deposits.remove(at)
+}
+
+// ## The buyer's funds
+
+pub fn Sale.add_fund(edit self, take fund: Fund) {
+  if @funds.size >= max_funds {
+    fail error.conflict("a sale has at most {max_funds} funds", code: "too_many")
+  }
+
+  @funds.push(fund)
+}
+
+pub fn Sale.revise_fund(edit self, take fund: Fund) { @funds[@find_fund(fund.id)] = fund }
+
+pub fn Sale.remove_fund(edit self, fund_id: Str) { _ = @funds.remove(@find_fund(fund_id)) }
+
+fn Sale.find_fund(self, fund_id: Str) -> Size {
+  error.found(@funds.find_where(fund => fund.id == fund_id))
 }
 
 // ## Being late

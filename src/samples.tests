@@ -2,7 +2,7 @@
 import time { Date }
 import ./contract { Contract, Day }
 import ./money { Payment }
-import ./sale { Deposit, Sale }
+import ./sale { Deposit, Fund, Sale }
 
 // Days after the 31st run on into April.
 pub fn march(day: Int) -> Day {
@@ -11,6 +11,10 @@ pub fn march(day: Int) -> Day {
 
 pub fn deposit(amount: Payment, day: Int) -> Deposit {
   Deposit { id: "deposit", amount, received_on: march(day) }
+}
+
+pub fn fund(amount: Payment, day: Int) -> Fund {
+  Fund { id: "fund", source: "Loan", amount, available_on: march(day) }
 }
 
 // A sale whose deposit of $70,000 is unpaid. Once it's paid, each late day costs $200.

@@ -50,3 +50,15 @@ pub fn pay_deposit(agent: TestClient, id: Str, amount: Aud, on: Str = "2027-02-2
   body = json.object().put("amount", amount).put("received_on", on).finish()
   agent.post("/sales/{id}/deposits", body)
 }
+
+pub fn fund_json(amount: Aud, available_on: Str) -> Text {
+  json.object()
+    .put("source", "Loan")
+    .put("amount", amount)
+    .put("available_on", available_on)
+    .finish()
+}
+
+pub fn add_fund(client: TestClient, id: Str, amount: Aud, on: Str = "2027-03-01") -> Reply {
+  client.post("/sales/{id}/funds", fund_json(amount, on))
+}

@@ -40,11 +40,24 @@ pub State is saved_state.Stored {
     State { sales, representatives } = after
     is_agent = tx.role >= agent_role
 
-    agents_enter = is_agent or sales.all_changes(before.sales, (_, _, _) => false)
-    tx.guard_rule("only an agent enters a contract", agents_enter)
+    own_parts = sales.all_changes(before.sales, (id, was, now) => {
+      is_own_part(was, now, is_agent, before.side_of(id, tx.user_id))
+    })
+
+    tx.guard_rule("each person changes only their own part of a sale", own_parts)
 
     agents_appoint =
       is_agent or representatives.all_changes(before.representatives, (_, _, _) => false)
     tx.guard_rule("only an agent appoints or removes a representative", agents_appoint)
   }
+}
+
+fn is_own_part(was: Sale?, now: Sale?, is_agent: Bool, side: Side?) -> Bool {
+  sale = now else return false
+  earlier = was else return is_agent and sale == Sale { contract: sale.contract }
+
+  // A new field won't compile until it's given to someone here.
+  Sale { contract, deposits, funds } = sale
+  (is_agent or (contract == earlier.contract and deposits == earlier.deposits))
+    and (side == :buyer or funds == earlier.funds)
 }

@@ -8,6 +8,7 @@ import ./money { Aud }
 import ./sale { Ground, Sale, Side }
 import ./state { State }
 
+// `funds` is left out for the vendor's side.
 pub data SaleView {
   id: Text,
   today: Date,
@@ -16,6 +17,7 @@ pub data SaleView {
   deposit: DepositView,
   owed: Owed,
   default_notices: List<Notice>,
+  funds: List<FundView>?,
 }
 
 pub SaleView is Json
@@ -33,6 +35,7 @@ pub fn sale_view(state: State, viewer: Viewer, id: Str, today: Date) -> SaleView
     deposit: deposit_view(sale, today),
     owed: owed(sale, today),
     default_notices: notices(sale, today),
+    funds: if viewer.may(state, id, :see_funds) { fund_views(sale) } else { none },
   }
 }
 
@@ -72,5 +75,16 @@ fn notices(sale: Sale, today: Date) -> List<Notice> {
     ground,
     from: try sale.notice_day(ground),
     may_be_issued: sale.may_issue_notice(ground, today),
+  })
+}
+
+pub data FundView { id: Text, source: Text, amount: Aud, available_on: Date }
+
+fn fund_views(sale: Sale) -> List<FundView> {
+  sale.funds.map(it => FundView {
+    id: it.id,
+    source: it.source,
+    amount: it.amount,
+    available_on: it.available_on,
   })
 }

@@ -1,0 +1,35 @@
+import server/scenarios
+import ../scene { add_fund, appoint, enter_sale, fund_json, log_in, sign_up, with_server }
+
+with scenarios
+
+test "the buyer's representative records, revises and removes funds" {
+  with_server(() => {
+    (pat, ann) = (log_in("pat"), sign_up("ann"))
+    id = enter_sale(pat, "1 Ash St")
+    appoint(pat, id, "ann", "buyer")
+    loan = "/sales/{id}/funds/{add_fund(ann, id, 600_000).text_at("funds.0.id")}"
+    expect add_fund(ann, id, 130_000).int_at("funds.size") == 2
+
+    revised = ann.put(loan, fund_json(590_000, "2027-03-15"))
+    expect revised.json_at("funds.0.amount") == "590000.00"
+    expect revised.text_at("funds.0.available_on") == "2027-03-15"
+
+    expect ann.delete(loan).json_at("funds.0.amount") == "130000.00"
+    expect ann.put(loan, fund_json(1, "2027-03-15")).status() == 404
+  })
+}
+
+test "nobody else records funds, and the vendor's side isn't shown them" {
+  with_server(() => {
+    (pat, ann, bo) = (log_in("pat"), sign_up("ann"), sign_up("bo"))
+    id = enter_sale(pat, "1 Ash St")
+    appoint(pat, id, "ann", "buyer")
+    appoint(pat, id, "bo", "vendor")
+    expect add_fund(pat, id, 1).status() == 403 and add_fund(bo, id, 1).status() == 403
+
+    _ = add_fund(ann, id, 612_345)
+    expect pat.get("/sales/{id}").contains("612345.00")
+    expect not bo.get("/sales/{id}").contains("612345.00")
+  })
+}

@@ -1,0 +1,40 @@
+// These tests break each rule in `State.rules` on purpose. The routes never do, so nothing else
+// would notice if a rule were weakened or removed.
+import ./samples { deposit, fund, signed }
+
+// In the sale "ash", Bea acts for the buyer and Vic for the vendor.
+fn one_sale() -> State {
+  var state = State {}
+  state.sales.insert("ash", signed(due: 10))
+  state.representatives.insert(("ash", "bea"), Representative { name: "bea", side: :buyer })
+  state.representatives.insert(("ash", "vic"), Representative { name: "vic", side: :vendor })
+  state
+}
+
+// Returns the people whom the rules would let make this change.
+fn who_may(before: State, change: fn(edit State)) -> Text {
+  var after = copy before
+  change(edit after)
+  allowed = ["agent", "bea", "vic", "stranger"].filter(user => {
+    role = if user == "agent" { agent_role } else { 0 }
+    var tx = saved_state.fake_tx(user, Moment.epoch(), role)
+    saved_state.run_rules(before, after, edit tx)
+    tx.broken_rule is none
+  })
+
+  allowed.join(" ")
+}
+
+fn who_may_edit(before: State, change: fn(edit Sale)) -> Text {
+  who_may(before, state => { expect state.sales.update("ash", change) })
+}
+
+test "each person changes only their own part of a sale" {
+  state = one_sale()
+  expect who_may(state, after => after.sales.insert("birch", signed(due: 10))) == "agent"
+  expect who_may(state, after => after.sales.remove("ash")) == ""
+  expect who_may(state, after => after.representatives.remove(("ash", "bea"))) == "agent"
+  expect who_may_edit(state, sale => { sale.contract.grace_days = 9 }) == "agent"
+  expect who_may_edit(state, sale => sale.deposits.push(deposit(1, 0))) == "agent"
+  expect who_may_edit(state, sale => sale.funds.push(fund(1, 0))) == "bea"
+}

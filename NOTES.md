@@ -36,3 +36,8 @@ SPEC.md leaves these open. Each says what the program does for now.
 - Only the buyer's side records funds, and the vendor's side isn't shown them.
 - A fund counts from its `available_on` date, on its representative's word. If a loan slips, they
   have to move that date.
+- Nothing can be promised until the vendor's side has recorded the net proceeds, which the buyer's
+  side isn't shown. Late interest isn't part of them.
+- A promise is made by someone who acts for both the vendor who gives it and the buyer who gets it.
+  Only the vendor's side withdraws it.
+- Proceeds from another agency's sale are recorded as an ordinary fund.

@@ -21,13 +21,13 @@ pub fn viewer_for(caller: http.SignedIn<Text>) -> Viewer {
 // Who a change is for. Use this inside a change, so that a proof of the rules knows it too.
 pub fn writer_for(tx: Tx) -> Viewer { Viewer { id: tx.user_id, is_agent: tx.role >= agent_role } }
 
-pub type Action = see | manage | see_funds | fund
+pub type Action = see | manage | see_funds | fund | see_proceeds | promise
 
 table may(is_agent: Bool, side: Side?, action: Action) -> Bool {
-  true | _             | :see or :manage or :see_funds => true
-  _    | some(:buyer)  | :see or :see_funds or :fund   => true
-  _    | some(:vendor) | :see                          => true
-  _    | _             | _                             => false
+  true | _             | :see or :manage or :see_funds or :see_proceeds => true
+  _    | some(:buyer)  | :see or :see_funds or :fund       => true
+  _    | some(:vendor) | :see or :see_proceeds or :promise => true
+  _    | _             | _                                 => false
 }
 
 pub fn Viewer.may(self, state: State, id: Str, action: Action) -> Bool {

@@ -15,6 +15,7 @@ import ./routes/accounts
 import ./routes/deposits
 import ./routes/funds
 import ./routes/people
+import ./routes/promises
 import ./routes/sales
 import ./state { database }
 
@@ -24,6 +25,7 @@ fn add_routes(edit router: http.Router<Text>) {
   people.add_routes(edit router)
   deposits.add_routes(edit router)
   funds.add_routes(edit router)
+  promises.add_routes(edit router)
   router.health("/healthz", () => true)
 }
 

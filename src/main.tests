@@ -3,7 +3,8 @@ import server/access_test { Customer }
 import server/request_search
 import server/scenarios
 import ./scene {
-  add_fund, appoint, enter_sale, fund_json, log_in, pay_deposit, sign_up, with_server,
+  add_fund, appoint, enter_sale, fund_json, log_in, pay_deposit, promise, set_net, sign_up,
+  with_server,
 }
 
 with scenarios
@@ -24,6 +25,13 @@ fn set_up_customer(name: Str) -> Customer {
   expect theirs.put(loan, fund_json(2, "2027-03-05")).status() == 200
   expect theirs.delete(loan).status() == 200
   expect add_fund(theirs, sold, 740_000).status() == 200
+
+  bought = enter_sale(pat, "2 {name} St")
+  appoint(pat, bought, name, "buyer")
+  expect set_net(ours, sold, 800_000).status() == 200
+  expect promise(ours, sold, bought, 1).status() == 200
+  expect ours.delete("/sales/{sold}/promises/{bought}").status() == 200
+  expect promise(ours, sold, bought, 800_000).status() == 200
 
   // The tests repeat these requests, so they name nobody above, who would then see every sale.
   _ = sign_up("{name}_agent")

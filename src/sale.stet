@@ -3,7 +3,8 @@ import error
 import json { Json }
 import time { Date }
 import ./contract { Contract, Day, Label }
-import ./money { Aud, Payment }
+import ./money { Amount, Aud, Payment }
+import ./proceeds { Proceeds }
 
 const max_deposits = 20
 const max_funds = 20
@@ -17,10 +18,16 @@ pub data Deposit { id: Text, amount: Payment, received_on: Day }
 // Some of the buyer's own money, such as savings or a loan.
 pub data Fund { id: Text, source: Label, amount: Payment, available_on: Day }
 
-pub data Sale { contract: Contract, deposits: List<Deposit> = [], funds: List<Fund> = [] }
+pub data Sale {
+  contract: Contract,
+  deposits: List<Deposit> = [],
+  funds: List<Fund> = [],
+  proceeds: Proceeds = Proceeds.none_yet(),
+}
   where deposits.size <= max_deposits,
     funds.size <= max_funds,
-    deposits.sum(paid => paid.amount) <= contract.deposit
+    deposits.sum(paid => paid.amount) <= contract.deposit,
+    proceeds.net <= contract.price
 
 // ## The deposit
 
@@ -69,6 +76,18 @@ pub fn Sale.remove_fund(edit self, fund_id: Str) { _ = @funds.remove(@find_fund(
 fn Sale.find_fund(self, fund_id: Str) -> Size {
   error.found(@funds.find_where(fund => fund.id == fund_id))
 }
+
+// ## The vendor's proceeds
+
+pub fn Sale.set_net_proceeds(edit self, net: Amount) {
+  if net > @contract.price {
+    fail error.conflict("a sale can't leave more than its price", code: "over_price")
+  }
+
+  @proceeds.set_net(net)
+}
+
+pub fn Sale.promise(edit self, to: Str, amount: Payment) { @proceeds.promise(to, amount) }
 
 // ## Being late
 

@@ -62,3 +62,11 @@ pub fn fund_json(amount: Aud, available_on: Str) -> Text {
 pub fn add_fund(client: TestClient, id: Str, amount: Aud, on: Str = "2027-03-01") -> Reply {
   client.post("/sales/{id}/funds", fund_json(amount, on))
 }
+
+pub fn set_net(client: TestClient, id: Str, net: Aud) -> Reply {
+  client.put("/sales/{id}/proceeds", json.object().put("net", net).finish())
+}
+
+pub fn promise(client: TestClient, from: Str, to: Str, amount: Aud) -> Reply {
+  client.put("/sales/{from}/promises/{to}", json.object().put("amount", amount).finish())
+}

@@ -1,7 +1,11 @@
 // The stored data, and the rules that every change has to follow, whichever route makes it.
+part links
+
+import error
 import server/saved_state { Tx }
 import server/store
 import ./access { agent_role }
+import ./money { Payment }
 import ./sale { Sale, Side }
 
 // A conveyancer or solicitor who acts in one sale. Its key is the sale's id and the member's, so
@@ -13,8 +17,17 @@ pub RepresentativeIndexes is store.Indexes<(Text, Text), Representative> {
   fn add_keys(edit self, key: (Text, Text), _row: Representative) { @member.add(key.1) }
 }
 
+// `pays_for` finds the sales whose proceeds are promised to a given one.
+pub data SaleIndexes { pays_for: store.Index<Text> }
+
+pub SaleIndexes is store.Indexes<Text, Sale> {
+  fn add_keys(edit self, _id: Text, sale: Sale) {
+    for to, _ in sale.proceeds.promises { @pays_for.add(to) }
+  }
+}
+
 pub type State {
-  pub sales: store.Table<Text, Sale> = store.Table(),
+  pub sales: store.Table<Text, Sale, store.InMemory, SaleIndexes> = store.Table(),
   pub representatives: store.Table<(
     Text,
     Text,
@@ -57,7 +70,8 @@ fn is_own_part(was: Sale?, now: Sale?, is_agent: Bool, side: Side?) -> Bool {
   earlier = was else return is_agent and sale == Sale { contract: sale.contract }
 
   // A new field won't compile until it's given to someone here.
-  Sale { contract, deposits, funds } = sale
+  Sale { contract, deposits, funds, proceeds } = sale
   (is_agent or (contract == earlier.contract and deposits == earlier.deposits))
     and (side == :buyer or funds == earlier.funds)
+    and (side == :vendor or proceeds == earlier.proceeds)
 }

@@ -37,4 +37,6 @@ test "each person changes only their own part of a sale" {
   expect who_may_edit(state, sale => { sale.contract.grace_days = 9 }) == "agent"
   expect who_may_edit(state, sale => sale.deposits.push(deposit(1, 0))) == "agent"
   expect who_may_edit(state, sale => sale.funds.push(fund(1, 0))) == "bea"
+  expect who_may_edit(state, sale => sale.set_net_proceeds(1) catch _ { panic("it's allowed") })
+    == "vic"
 }

@@ -8,7 +8,7 @@ import ./money { Aud }
 import ./sale { Ground, Sale, Side }
 import ./state { State }
 
-// `funds` is left out for the vendor's side.
+// `funds` and `promised_funds` are left out for the vendor's side, and `proceeds` for the buyer's.
 pub data SaleView {
   id: Text,
   today: Date,
@@ -18,6 +18,8 @@ pub data SaleView {
   owed: Owed,
   default_notices: List<Notice>,
   funds: List<FundView>?,
+  promised_funds: List<PromiseView>?,
+  proceeds: ProceedsView?,
 }
 
 pub SaleView is Json
@@ -27,6 +29,7 @@ pub data RepresentativeView { name: Text, side: Side }
 pub fn sale_view(state: State, viewer: Viewer, id: Str, today: Date) -> SaleView {
   sale = access.sale(state, viewer, id, :see)
   representatives = state.representatives.all().under(id).values()
+  sees_funds = viewer.may(state, id, :see_funds)
   SaleView {
     id,
     today,
@@ -35,7 +38,9 @@ pub fn sale_view(state: State, viewer: Viewer, id: Str, today: Date) -> SaleView
     deposit: deposit_view(sale, today),
     owed: owed(sale, today),
     default_notices: notices(sale, today),
-    funds: if viewer.may(state, id, :see_funds) { fund_views(sale) } else { none },
+    funds: if sees_funds { fund_views(sale) } else { none },
+    promised_funds: if sees_funds { promised_funds(state, id) } else { none },
+    proceeds: if viewer.may(state, id, :see_proceeds) { proceeds_view(sale) } else { none },
   }
 }
 
@@ -87,4 +92,22 @@ fn fund_views(sale: Sale) -> List<FundView> {
     amount: it.amount,
     available_on: it.available_on,
   })
+}
+
+// `sale` is the id of the sale at the promise's other end.
+pub data PromiseView { sale: Text, amount: Aud }
+
+fn promised_funds(state: State, id: Str) -> List<PromiseView> {
+  state.sources_of(id)
+    .map(((from, source)) => PromiseView { sale: from, amount: source.proceeds.promised_to(id) })
+}
+
+pub data ProceedsView { net: Aud, unpromised: Aud, promises: List<PromiseView> }
+
+fn proceeds_view(sale: Sale) -> ProceedsView {
+  ProceedsView {
+    net: sale.proceeds.net,
+    unpromised: sale.proceeds.unpromised(),
+    promises: sale.proceeds.promises.map((to, amount) => PromiseView { sale: to, amount }),
+  }
 }

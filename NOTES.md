@@ -41,3 +41,9 @@ SPEC.md leaves these open. Each says what the program does for now.
 - A promise is made by someone who acts for both the vendor who gives it and the buyer who gets it.
   Only the vendor's side withdraws it.
 - Proceeds from another agency's sale are recorded as an ordinary fund.
+- A sale can't settle before its settlement date, or before a deposit that's recorded for it.
+- A sale that has ended can't be reopened. Its proceeds can still be promised if it settled.
+- Terminating a sale leaves its promises, and those made to it, until the vendor's side withdraws
+  them. A terminated sale's proceeds count for nothing.
+- A promise is spent in full if its sale had settled by the day that the purchase did, even if that
+  left a surplus. Otherwise it can be withdrawn.

@@ -9,6 +9,7 @@ pub fn State.sources_of(self, id: Str) -> List<(Text, Sale)> {
 }
 
 pub fn State.promise(edit self, from: Str, to: Str, amount: Payment) {
+  @sale(to).check_open()
   var source = @sale(from)
   source.promise(to, amount)
   promises_made = source.proceeds.promises.size
@@ -21,5 +22,58 @@ pub fn State.promise(edit self, from: Str, to: Str, amount: Payment) {
 pub fn State.withdraw_promise(edit self, from: Str, to: Str) {
   var source = @sale(from)
   source.proceeds.withdraw(to)
+  if @is_spent(source, to) {
+    fail error.conflict("that money has been spent", code: "closed")
+  }
+
   @sales.put(from, source)
+}
+
+// Whether the proceeds that `source` promised were there when the sale `to` settled. If it settled
+// without them, as on a bridging loan, they're still free.
+fn State.is_spent(self, source: Sale, to: Str) -> Bool {
+  @sales.get(to)?.outcome is some(:settled(day)) and source.has_settled_by(day)
+}
+
+fn State.has_settled(self, id: Str) -> Bool { @sales.get(id)?.outcome is some(:settled(_)) }
+
+// Whether the buyer's funds, with the proceeds of the sales that had settled by `day`, cover what's
+// owed on that day.
+fn State.is_paid_for(self, id: Str, day: Date) -> Bool {
+  received = @sources_of(id).sum(((_, source)) => {
+    if source.has_settled_by(day) { source.proceeds.promised_to(id) } else { 0 }
+  })
+
+  @sale(id).gap(day) <= received
+}
+
+// Settles these sales at one moment, so that each may be paid for with the others' proceeds. If it
+// fails, the change has to be abandoned.
+pub fn State.settle(edit self, ids: [Text], day: Date, today: Date) {
+  if day > today {
+    fail error.conflict("a settlement is recorded once it has happened", code: "in_the_future")
+  }
+
+  for at, id in ids {
+    var sale = @sale(id)
+    if not sale.is_open() {
+      fail about(at, error.conflict("the sale has ended", code: "closed"))
+    }
+
+    if day < sale.first_day_to_settle() {
+      fail about(at, error.conflict("it's before the sale can settle", code: "not_due"))
+    }
+
+    sale.outcome = :settled(day)
+    @sales.put(id, sale)
+  }
+
+  if ids.find_where(id => not @is_paid_for(id, day)) is some(at) {
+    fail about(at, error.conflict("the funds don't cover what's owed", code: "not_covered"))
+  }
+}
+
+// Tells the caller which of the sales that they listed was refused.
+fn about(at: Int, take refusal: error.Error) -> error.Error {
+  error.with_field(refusal, "sales[{at}]")
 }

@@ -17,6 +17,7 @@ import ./routes/funds
 import ./routes/people
 import ./routes/promises
 import ./routes/sales
+import ./routes/settlements
 import ./state { database }
 
 fn add_routes(edit router: http.Router<Text>) {
@@ -26,6 +27,7 @@ fn add_routes(edit router: http.Router<Text>) {
   deposits.add_routes(edit router)
   funds.add_routes(edit router)
   promises.add_routes(edit router)
+  settlements.add_routes(edit router)
   router.health("/healthz", () => true)
 }
 

@@ -3,8 +3,8 @@ import server/access_test { Customer }
 import server/request_search
 import server/scenarios
 import ./scene {
-  add_fund, appoint, enter_sale, fund_json, log_in, pay_deposit, promise, set_net, sign_up,
-  with_server,
+  add_fund, appoint, contract_json, enter_sale, fund_json, log_in, pay_deposit, promise, set_net,
+  settle, sign_up, with_server,
 }
 
 with scenarios
@@ -33,6 +33,12 @@ fn set_up_customer(name: Str) -> Customer {
   expect ours.delete("/sales/{sold}/promises/{bought}").status() == 200
   expect promise(ours, sold, bought, 800_000).status() == 200
 
+  due_today = contract_json("3 {name} St", "2027-03-01").replace("2027-03-02", "2027-03-01")
+  finished = pat.post("/sales", due_today).text_at("id")
+  appoint(pat, finished, name, "buyer")
+  expect add_fund(ours, finished, 900_000).status() == 200
+  expect settle(pat, [finished]).status() == 200
+
   // The tests repeat these requests, so they name nobody above, who would then see every sale.
   _ = sign_up("{name}_agent")
   expect pat.put("/agents/{name}_agent", "").status() == 204
@@ -41,7 +47,8 @@ fn set_up_customer(name: Str) -> Customer {
     people: [ours, theirs],
     staff: [pat],
     staff_only: [
-      "POST /sales", "/agents/*", "/sales/:id/representatives/*", "/sales/:id/deposits/*",
+      "POST /sales", "/settlements", "/sales/:id/termination", "/agents/*",
+      "/sales/:id/representatives/*", "/sales/:id/deposits/*",
     ],
     leavers: [(spare, pat.new_request("DELETE", "/sales/{sold}/representatives/{name}_spare", ""))],
   }

@@ -18,16 +18,25 @@ pub data Deposit { id: Text, amount: Payment, received_on: Day }
 // Some of the buyer's own money, such as savings or a loan.
 pub data Fund { id: Text, source: Label, amount: Payment, available_on: Day }
 
+pub type Outcome = open | settled(Date) | terminated(Date)
+
 pub data Sale {
   contract: Contract,
   deposits: List<Deposit> = [],
   funds: List<Fund> = [],
   proceeds: Proceeds = Proceeds.none_yet(),
+  outcome: Outcome = :open,
 }
   where deposits.size <= max_deposits,
     funds.size <= max_funds,
     deposits.sum(paid => paid.amount) <= contract.deposit,
     proceeds.net <= contract.price
+
+pub fn Sale.is_open(self) -> Bool { @outcome is :open }
+
+pub fn Sale.check_open(self) {
+  if not @is_open() { fail error.conflict("the sale has ended", code: "closed") }
+}
 
 // ## The deposit
 
@@ -39,6 +48,7 @@ pub fn Sale.deposit_owing(self) -> Aud { @contract.deposit - @deposit_paid() }
 pub fn Sale.balance(self) -> Aud { @contract.price - @deposit_paid() }
 
 pub fn Sale.add_deposit(edit self, take deposit: Deposit, today: Date) {
+  @check_open()
   if deposit.received_on > today {
     fail error.conflict("a deposit is recorded once it has been received", code: "in_the_future")
   }
@@ -55,6 +65,7 @@ pub fn Sale.add_deposit(edit self, take deposit: Deposit, today: Date) {
 }
 
 pub fn Sale.remove_deposit(edit self, deposit_id: Str) {
+  @check_open()
   at = error.found(@deposits.find_where(deposit => deposit.id == deposit_id))
   _ = @deposits.remove(at)
 }
@@ -62,6 +73,7 @@ pub fn Sale.remove_deposit(edit self, deposit_id: Str) {
 // ## The buyer's funds
 
 pub fn Sale.add_fund(edit self, take fund: Fund) {
+  @check_open()
   if @funds.size >= max_funds {
     fail error.conflict("a sale has at most {max_funds} funds", code: "too_many")
   }
@@ -69,15 +81,22 @@ pub fn Sale.add_fund(edit self, take fund: Fund) {
   @funds.push(fund)
 }
 
-pub fn Sale.revise_fund(edit self, take fund: Fund) { @funds[@find_fund(fund.id)] = fund }
+pub fn Sale.revise_fund(edit self, take fund: Fund) {
+  @check_open()
+  @funds[@find_fund(fund.id)] = fund
+}
 
-pub fn Sale.remove_fund(edit self, fund_id: Str) { _ = @funds.remove(@find_fund(fund_id)) }
+pub fn Sale.remove_fund(edit self, fund_id: Str) {
+  @check_open()
+  _ = @funds.remove(@find_fund(fund_id))
+}
 
 fn Sale.find_fund(self, fund_id: Str) -> Size {
   error.found(@funds.find_where(fund => fund.id == fund_id))
 }
 
 // ## The vendor's proceeds
+// These outlast the settlement, since a vendor may sell first and buy later.
 
 pub fn Sale.set_net_proceeds(edit self, net: Amount) {
   if net > @contract.price {
@@ -87,7 +106,13 @@ pub fn Sale.set_net_proceeds(edit self, net: Amount) {
   @proceeds.set_net(net)
 }
 
-pub fn Sale.promise(edit self, to: Str, amount: Payment) { @proceeds.promise(to, amount) }
+pub fn Sale.promise(edit self, to: Str, amount: Payment) {
+  if @outcome is :terminated(_) {
+    fail error.conflict("a terminated sale has no proceeds", code: "closed")
+  }
+
+  @proceeds.promise(to, amount)
+}
 
 // ## Being late
 
@@ -119,6 +144,7 @@ pub Ground is Json
 
 // The first day on which a default notice may be issued, or none if the buyer has done that part.
 pub fn Sale.notice_day(self, ground: Ground) -> Date? {
+  if not @is_open() { return none }
   deadline = match ground {
     :deposit => if @deposit_owing() > 0 { @contract.deposit_due } else { return none }
     :settlement => @due()
@@ -128,11 +154,39 @@ pub fn Sale.notice_day(self, ground: Ground) -> Date? {
 }
 
 pub fn Sale.may_issue_notice(self, ground: Ground, today: Date) -> Bool {
-  claim result == match ground {
-    :deposit => @deposit_paid() < @contract.deposit
-      and time.days_between(@contract.deposit_due, today) > @contract.grace_days
-    :settlement => time.days_between(@due(), today) > @contract.grace_days
-  }
+  claim result
+    == (@is_open() and match ground {
+      :deposit => @deposit_paid() < @contract.deposit
+        and time.days_between(@contract.deposit_due, today) > @contract.grace_days
+      :settlement => time.days_between(@due(), today) > @contract.grace_days
+    })
 
   @notice_day(ground) is some(first_day) and today >= first_day
+}
+
+// ## Settling
+
+// Nobody can be made to settle early, and the balance counts every deposit, so those come first.
+pub fn Sale.first_day_to_settle(self) -> Date {
+  claim result >= @due() and every paid in @deposits { result >= paid.received_on }
+
+  last_deposit = @deposits.map(paid => paid.received_on).max() else return @due()
+  max(last_deposit, @due())
+}
+
+// How much has to come from other sales' proceeds to settle on `day`. A surplus is negative.
+pub fn Sale.gap(self, day: Date) -> Aud {
+  claim result
+      + @deposits.sum(paid => paid.amount)
+      + @funds.filter(fund => fund.available_on <= day).sum(fund => fund.amount)
+    == @contract.price + @interest(day)
+
+  @amount_due(day) - @funds.sum(fund => if fund.available_on <= day { fund.amount } else { 0 })
+}
+
+pub fn Sale.has_settled_by(self, day: Date) -> Bool { @outcome is :settled(on) and on <= day }
+
+pub fn Sale.terminate(edit self, today: Date) {
+  @check_open()
+  @outcome = :terminated(today)
 }

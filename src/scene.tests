@@ -70,3 +70,44 @@ pub fn set_net(client: TestClient, id: Str, net: Aud) -> Reply {
 pub fn promise(client: TestClient, from: Str, to: Str, amount: Aud) -> Reply {
   client.put("/sales/{from}/promises/{to}", json.object().put("amount", amount).finish())
 }
+
+pub fn settle(agent: TestClient, ids: [Text], on: Str = "") -> Reply {
+  body = json.object().put("sales", ids)
+  agent.post(
+    "/settlements",
+    if on.is_empty() { body.finish() } else { body.put("on", on).finish() },
+  )
+}
+
+// The people in a scene. `buyers` acts for every buyer, and `vendors` for every vendor.
+pub data Office { agent: TestClient, buyers: TestClient, vendors: TestClient, linker: TestClient }
+
+pub fn open_office() -> Office {
+  Office {
+    agent: log_in("pat"),
+    buyers: sign_up("bea"),
+    vendors: sign_up("vic"),
+    linker: sign_up("lin"),
+  }
+}
+
+// Enters a sale whose deposit is paid, so that its balance is $730,000, and returns its id.
+pub fn Office.sale(self, address: Str, due: Str = "2027-03-10", funds: Aud = 0) -> Text {
+  id = enter_sale(@agent, address, due)
+  appoint(@agent, id, "bea", "buyer")
+  appoint(@agent, id, "vic", "vendor")
+  expect pay_deposit(@agent, id, 70_000).status() == 200
+  expect set_net(@vendors, id, 800_000).status() == 200
+  if funds > 0 { expect add_fund(@buyers, id, funds).status() == 200 }
+  id
+}
+
+// Has `linker` act for the vendor of `from` and the buyer of `to`, and promise the proceeds.
+pub fn Office.link(self, from: Str, to: Str, amount: Aud) {
+  for (id, side) in [(from, "vendor"), (to, "buyer")] {
+    _ = @agent.delete("/sales/{id}/representatives/lin")
+    appoint(@agent, id, "lin", side)
+  }
+
+  expect promise(@linker, from, to, amount).status() == 200
+}

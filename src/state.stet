@@ -2,6 +2,7 @@
 part links
 
 import error
+import time { Date }
 import server/saved_state { Tx }
 import server/store
 import ./access { agent_role }
@@ -62,6 +63,29 @@ pub State is saved_state.Stored {
     agents_appoint =
       is_agent or representatives.all_changes(before.representatives, (_, _, _) => false)
     tx.guard_rule("only an agent appoints or removes a representative", agents_appoint)
+
+    paid_for = sales.all_changes(before.sales, (id, _, now) => match now?.outcome {
+      some(:settled(day)) => before.has_settled(id) or after.is_paid_for(id, day)
+      else => true
+    })
+
+    tx.guard_rule("a sale settles only when it's paid for", paid_for)
+
+    endings_last = sales.all_changes(before.sales, (_, was, now) => match (was, now) {
+      (some(earlier), some(sale)) => earlier.is_open() or stays_as_it_ended(earlier, sale)
+      else => true
+    })
+
+    tx.guard_rule("a sale that has ended stays as it was", endings_last)
+
+    stays_spent = sales.all_changes(before.sales, (_, was, now) => match (was, now) {
+      (some(earlier), some(sale)) => earlier.proceeds.promises.all((to, amount) => {
+        sale.proceeds.promised_to(to) == amount or not before.is_spent(earlier, to)
+      })
+      else => true
+    })
+
+    tx.guard_rule("proceeds that paid for a sale stay spent", stays_spent)
   }
 }
 
@@ -70,8 +94,15 @@ fn is_own_part(was: Sale?, now: Sale?, is_agent: Bool, side: Side?) -> Bool {
   earlier = was else return is_agent and sale == Sale { contract: sale.contract }
 
   // A new field won't compile until it's given to someone here.
-  Sale { contract, deposits, funds, proceeds } = sale
-  (is_agent or (contract == earlier.contract and deposits == earlier.deposits))
+  Sale { contract, deposits, funds, proceeds, outcome } = sale
+  (is_agent
+      or (contract == earlier.contract
+        and deposits == earlier.deposits
+        and outcome == earlier.outcome))
     and (side == :buyer or funds == earlier.funds)
     and (side == :vendor or proceeds == earlier.proceeds)
+}
+
+fn stays_as_it_ended(earlier: Sale, sale: Sale) -> Bool {
+  sale == Sale { ..earlier, proceeds: sale.proceeds }
 }

@@ -1,6 +1,6 @@
 // These tests break each rule in `State.rules` on purpose. The routes never do, so nothing else
 // would notice if a rule were weakened or removed.
-import ./samples { deposit, fund, signed }
+import ./samples { deposit, fund, march, signed }
 
 // In the sale "ash", Bea acts for the buyer and Vic for the vendor.
 fn one_sale() -> State {
@@ -39,4 +39,38 @@ test "each person changes only their own part of a sale" {
   expect who_may_edit(state, sale => sale.funds.push(fund(1, 0))) == "bea"
   expect who_may_edit(state, sale => sale.set_net_proceeds(1) catch _ { panic("it's allowed") })
     == "vic"
+}
+
+// "birch" is paid for by "ash", whose own funds are these.
+fn linked_sales(funds: Payment) -> State {
+  var state = one_sale(), ash = Sale { ..signed(due: 10), funds: [fund(funds, 0)] }
+  ash.set_net_proceeds(800_000) catch _ { panic("that's the price") }
+  ash.promise("birch", 800_000) catch _ { panic("it's all free") }
+  state.sales.put("ash", ash)
+  state.sales.put("birch", signed(due: 10))
+  state
+}
+
+fn mark_settled(edit state: State, ids: [Text]) {
+  for id in ids {
+    expect state.sales.update(id, sale => { sale.outcome = :settled(march(10)) })
+  }
+}
+
+test "a sale settles only when it's paid for" {
+  expect who_may(linked_sales(800_000), after => mark_settled(edit after, ["ash", "birch"]))
+    == "agent"
+  expect who_may(linked_sales(800_000), after => mark_settled(edit after, ["birch"])) == ""
+  expect who_may(linked_sales(799_999.99), after => mark_settled(edit after, ["ash"])) == ""
+}
+
+test "a settled sale stays as it was, and the proceeds that paid for it stay spent" {
+  var state = linked_sales(800_000)
+  mark_settled(edit state, ["ash"])
+  expect who_may_edit(state, sale => { sale.outcome = :open }) == ""
+  expect who_may_edit(state, sale => sale.funds.clear()) == ""
+  expect who_may_edit(state, sale => { sale.proceeds = signed(due: 10).proceeds }) == "vic"
+
+  mark_settled(edit state, ["birch"])
+  expect who_may_edit(state, sale => { sale.proceeds = signed(due: 10).proceeds }) == ""
 }

@@ -12,6 +12,7 @@ import ./state { State }
 pub data SaleView {
   id: Text,
   today: Date,
+  state: SaleState,
   contract: Contract,
   representatives: List<RepresentativeView>,
   deposit: DepositView,
@@ -24,6 +25,16 @@ pub data SaleView {
 
 pub SaleView is Json
 
+pub type SaleState = open | settled | terminated
+
+pub fn state_of(sale: Sale) -> SaleState {
+  match sale.outcome {
+    :open => :open
+    :settled(_) => :settled
+    :terminated(_) => :terminated
+  }
+}
+
 pub data RepresentativeView { name: Text, side: Side }
 
 pub fn sale_view(state: State, viewer: Viewer, id: Str, today: Date) -> SaleView {
@@ -33,10 +44,14 @@ pub fn sale_view(state: State, viewer: Viewer, id: Str, today: Date) -> SaleView
   SaleView {
     id,
     today,
+    state: state_of(sale),
     contract: sale.contract,
     representatives: representatives.map(it => RepresentativeView { name: it.name, side: it.side }),
     deposit: deposit_view(sale, today),
-    owed: owed(sale, today),
+    owed: owed(sale, match sale.outcome {
+      :open => today
+      :settled(day) | :terminated(day) => day
+    }),
     default_notices: notices(sale, today),
     funds: if sees_funds { fund_views(sale) } else { none },
     promised_funds: if sees_funds { promised_funds(state, id) } else { none },
@@ -51,7 +66,7 @@ fn deposit_view(sale: Sale, today: Date) -> DepositView {
   DepositView {
     paid: sale.deposit_paid(),
     owing: sale.deposit_owing(),
-    is_overdue: sale.deposit_owing() > 0 and today > sale.contract.deposit_due,
+    is_overdue: sale.is_open() and sale.deposit_owing() > 0 and today > sale.contract.deposit_due,
     payments: sale.deposits.map(it => PaymentView {
       id: it.id,
       amount: it.amount,

@@ -8,7 +8,7 @@ import ../calendar
 import ../contract { Contract }
 import ../sale { Sale }
 import ../state { database }
-import ../views { SaleView }
+import ../views { SaleState, SaleView }
 
 pub fn add_routes(edit router: http.Router<Text>) {
   router.write("POST /sales", enter)
@@ -27,7 +27,7 @@ fn enter(agent: Staff<Text>, request: Request, contract: Contract) -> Response {
 type PageSize = Int where 1 <= it <= 200
 data Wanted is http.Query { from: Text = "", limit: PageSize = 50 }
 
-data ListedSale { id: Text, address: Text, settlement_date: Date }
+data ListedSale { id: Text, address: Text, state: SaleState, settlement_date: Date }
 data SalesPage { sales: List<ListedSale>, next: Text? }
 SalesPage is Json { writes_null = true }
 
@@ -37,6 +37,7 @@ fn list(caller: SignedIn<Text>, request: Request, wanted: Wanted) -> SalesPage {
     sales = page.items.map(((id, sale)) => ListedSale {
       id,
       address: sale.contract.address,
+      state: views.state_of(sale),
       settlement_date: sale.contract.settlement_date,
     })
 

@@ -1,0 +1,37 @@
+// Agents record how each sale ends.
+import json { Json }
+import time { Date }
+import server/http { Request, Response, SignedIn, Staff }
+import server/verbs { Verbs }
+import ../access
+import ../calendar
+import ../contract { Day }
+import ../state { database }
+import ./changes { change_sale }
+
+pub fn add_routes(edit router: http.Router<Text>) {
+  router.write("POST /settlements", record_settlement)
+  router.write("POST /sales/:id/termination", record_termination)
+}
+
+type SaleIds = List<Text> where 1 <= it.size <= 100
+
+// `on` is for a settlement that's entered after its day.
+data Settlement is Json { sales: SaleIds, on: Day? = none }
+data Settled is Json { sales: List<Text>, on: Date }
+
+fn record_settlement(agent: Staff<Text>, request: Request, settlement: Settlement) -> Response {
+  database.write(request, agent, (state, tx) => {
+    viewer = access.writer_for(tx)
+    ids = settlement.sales
+    for id in ids { _ = access.sale(state, viewer, id, :manage) }
+    today = calendar.day_of(tx.now)
+    day: Date = settlement.on else today
+    state.settle(ids, day, today)
+    http.json_of(200, Settled { sales: ids, on: day })
+  })
+}
+
+fn record_termination(caller: SignedIn<Text>, request: Request, id: Str) -> Response {
+  change_sale(request, caller, id, :manage, (sale, _, today) => sale.terminate(today))
+}

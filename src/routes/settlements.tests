@@ -1,0 +1,158 @@
+import tasks
+import server/scenarios { day, wait }
+import ../scene { add_fund, fund_json, open_office, pay_deposit, promise, settle, with_server }
+
+with scenarios
+
+test "a sale settles once it's due, and its funds cover the balance to the cent" {
+  with_server(() => {
+    office = open_office()
+    id = office.sale("1 Ash St", "2027-03-02", funds: 729_999.99)
+    expect settle(office.agent, [id]).text_at("error") == "not_due"
+    wait(day)
+    expect settle(office.agent, [id]).text_at("error") == "not_covered"
+    _ = add_fund(office.buyers, id, 0.01)
+    expect settle(office.buyers, [id]).status() == 403
+    expect settle(office.agent, [id]).text_at("on") == "2027-03-02"
+
+    wait(day * 5)
+    sale = office.agent.get("/sales/{id}")
+    expect sale.text_at("state") == "settled" and sale.json_at("owed.interest") == "0.00"
+    expect sale.int_at("default_notices.size") == 0
+  })
+}
+
+test "a late sale needs its interest too, and a loan counts only once it's available" {
+  with_server(() => {
+    office = open_office()
+    id = office.sale("1 Ash St", "2027-03-02", funds: 730_000)
+    _ = add_fund(office.buyers, id, 400, on: "2027-03-04")
+    wait(day * 2)
+    expect settle(office.agent, [id]).text_at("error") == "not_covered"
+    wait(day)
+    expect settle(office.agent, [id]).status() == 200
+  })
+}
+
+test "a settlement can be entered after its day, but not ahead of it or of its money" {
+  with_server(() => {
+    office = open_office()
+    sold = office.sale("1 Ash St", "2027-03-02", funds: 731_000)
+    bought = office.sale("2 Birch St", "2027-03-02", funds: 231_000)
+    office.link(sold, bought, 500_000)
+    wait(day * 20)
+    expect settle(office.agent, [sold], on: "2027-03-22").text_at("error") == "in_the_future"
+    expect settle(office.agent, [sold], on: "2027-03-04").status() == 200
+    expect settle(office.agent, [bought], on: "2027-03-03").text_at("error") == "not_covered"
+    expect settle(office.agent, [bought], on: "2027-03-04").status() == 200
+  })
+}
+
+test "two homes that pay for each other settle together or not at all" {
+  with_server(() => {
+    office = open_office()
+    ash = office.sale("1 Ash St", "2027-03-02", funds: 230_000)
+    birch = office.sale("2 Birch St", "2027-03-02", funds: 229_999.99)
+    office.link(ash, birch, 500_000)
+    office.link(birch, ash, 500_000)
+    wait(day)
+    expect settle(office.agent, [ash, birch]).text_at("field") == "sales[1]"
+    expect office.agent.get("/sales/{ash}").text_at("state") == "open"
+
+    _ = add_fund(office.buyers, birch, 0.01)
+    expect settle(office.agent, [ash]).text_at("error") == "not_covered"
+    expect settle(office.agent, [birch, ash]).status() == 200
+  })
+}
+
+test "what paid for a settled sale stays spent, and what's left can still be promised" {
+  with_server(() => {
+    office = open_office()
+    (agent, buyers, vendors) = (office.agent, office.buyers, office.vendors)
+    sold = office.sale("1 Ash St", "2027-03-02", funds: 730_000)
+    (bought, later) = (office.sale("2 Birch St", "2027-03-02"), office.sale("3 Cedar St"))
+    office.link(sold, bought, 730_000)
+    wait(day)
+    expect settle(agent, [sold, bought]).status() == 200
+
+    sale = agent.get("/sales/{sold}")
+    loan = "/sales/{sold}/funds/{sale.text_at("funds.0.id")}"
+    for refused in [
+      settle(agent, [sold]),
+      agent.post("/sales/{sold}/termination", ""),
+      pay_deposit(agent, sold, 1),
+      agent.delete("/sales/{sold}/deposits/{sale.text_at("deposit.payments.0.id")}"),
+      add_fund(buyers, sold, 1),
+      buyers.put(loan, fund_json(1, "2027-03-01")),
+      buyers.delete(loan),
+      vendors.delete("/sales/{sold}/promises/{bought}"),
+      promise(office.linker, sold, bought, 1),
+    ] {
+      expect refused.text_at("error") == "closed"
+    }
+
+    office.link(sold, later, 70_000)
+    expect promise(office.linker, sold, later, 70_000.01).text_at("error") == "already_promised"
+  })
+}
+
+test "a promise can be withdrawn from a sale that settled without it" {
+  with_server(() => {
+    office = open_office()
+    sold = office.sale("1 Ash St")
+    bought = office.sale("2 Birch St", "2027-03-02", funds: 730_000)
+    office.link(sold, bought, 730_000)
+    wait(day)
+    expect settle(office.agent, [bought]).status() == 200
+    expect office.vendors.delete("/sales/{sold}/promises/{bought}").status() == 200
+  })
+}
+
+test "a terminated sale pays for nothing, and a promise to one can be withdrawn" {
+  with_server(() => {
+    office = open_office()
+    sold = office.sale("1 Ash St", "2027-03-02", funds: 730_000)
+    bought = office.sale("2 Birch St", "2027-03-02")
+    office.link(sold, bought, 730_000)
+    expect office.agent.post("/sales/{sold}/termination", "").text_at("state") == "terminated"
+    wait(day)
+    expect settle(office.agent, [bought]).text_at("error") == "not_covered"
+    expect promise(office.linker, sold, bought, 1).text_at("error") == "closed"
+
+    _ = office.agent.post("/sales/{bought}/termination", "")
+    expect office.vendors.delete("/sales/{sold}/promises/{bought}").status() == 200
+  })
+}
+
+test "when a promise is withdrawn as its sale settles, only one of the two succeeds" {
+  with_server(() => {
+    office = open_office()
+    sold = office.sale("1 Ash St", "2027-03-02", funds: 730_000)
+    bought = office.sale("2 Birch St", "2027-03-02")
+    office.link(sold, bought, 730_000)
+    wait(day)
+    statuses = simulate(only: [], () => tasks.map_index(2, i => {
+      if i == 0 { return settle(office.agent, [sold, bought]).status() }
+      office.vendors.delete("/sales/{sold}/promises/{bought}").status()
+    }))
+
+    expect statuses.has(200) and statuses.has(409)
+  })
+}
+
+test "whatever fails, sales settle all together, and an acknowledged settlement is kept" {
+  with_server(() => {
+    office = open_office()
+    sold = office.sale("1 Ash St", "2027-03-02", funds: 730_000)
+    bought = office.sale("2 Birch St", "2027-03-02")
+    office.link(sold, bought, 730_000)
+    wait(day)
+    agent = office.agent.with_header("idempotency-key", "settle")
+    reply = simulate(() => settle(agent, [sold, bought]))
+
+    states = [sold, bought].map(id => office.agent.get("/sales/{id}").text_at("state"))
+    expect states[0] == states[1]
+    if reply.end is :status(200) { expect states[0] == "settled" }
+    expect settle(agent, [sold, bought]).status() == 200
+  })
+}

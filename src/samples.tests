@@ -1,7 +1,9 @@
 // Sales for the tests that need no server.
 import time { Date }
 import ./contract { Contract, Day }
-import ./money { Payment }
+import ./forecast { Linked }
+import ./groups { Link }
+import ./money { Aud, Payment }
 import ./sale { Deposit, Fund, Sale }
 
 // Days after the 31st run on into April.
@@ -36,3 +38,54 @@ pub fn signed(due: Int) -> Sale {
 }
 
 pub fn deposited(due: Int) -> Sale { Sale { ..signed(due), deposits: [deposit(70_000, 0)] } }
+
+// ## Chains
+
+pub fn today() -> Date { march(3) }
+
+// A sale with a balance of $730,000, to which each sale in `from` has promised $500,000.
+pub fn linked(due: Int, funds: Payment, available: Int = 0, from: [Size] = []) -> Linked {
+  Linked {
+    id: "sale",
+    sale: Sale { ..deposited(due), funds: [fund(funds, available)] },
+    received: 0,
+    links: from.map(at => Link { from: at, amount: 500_000 }),
+  }
+}
+
+type NearDay = Int where 1 <= it <= 8
+type Position = Int where 0 <= it <= 5
+type Spare = a_cent_short | nothing | two_days | a_month | a_whole_promise
+
+// One sale of four in a generated chain. It has a loan of $100,000 and a promise of as much from
+// each of its sources. Its savings make up the rest of the balance, with something to `spare`.
+pub data Sketch { due: NearDay, loan_day: NearDay, from: [Position; 2], spare: Spare }
+
+pub fn Sketch.sources(self, at: Int) -> List<Int> {
+  Set.of(@from.filter(from => from != at and from < 4).map(from => Int(from))).keys()
+}
+
+pub fn Sketch.savings(self, at: Int) -> Aud {
+  spare: Aud = match @spare {
+    :a_cent_short => -0.01
+    :nothing => 0
+    :two_days => 400
+    :a_month => 6_000
+    :a_whole_promise => 100_400
+  }
+
+  Aud(630_000 - 100_000 * @sources(at).size) + spare
+}
+
+pub fn sketched_chain(sketches: [Sketch; 4]) -> List<Linked> {
+  List.filled_by(4, at => {
+    sketch = sketches[at]
+    funds = [fund(sketch.savings(at), 0), fund(100_000, sketch.loan_day)]
+    Linked {
+      id: "{at}",
+      sale: Sale { ..deposited(sketch.due), funds },
+      received: 0,
+      links: sketch.sources(at).map(from => Link { from, amount: 100_000 }),
+    }
+  })
+}

@@ -47,3 +47,6 @@ SPEC.md leaves these open. Each says what the program does for now.
   them. A terminated sale's proceeds count for nothing.
 - A promise is spent in full if its sale had settled by the day that the purchase did, even if that
   left a surplus. Otherwise it can be withdrawn.
+- The forecast supposes that every sale settles on the first day that it can.
+- Sales must settle together when none of them can go first. A sale that only needs another to have
+  settled, even on the same day, settles after it. Where there's a choice of partners, one is shown.

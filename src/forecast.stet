@@ -12,7 +12,8 @@ pub data Linked { id: Text, sale: Sale, received: Aud, links: List<Link> }
 // The day on which it ought to settle. Once its date has passed, that's today.
 pub fn Linked.target(self, today: Date) -> Date { max(today, @sale.first_day_to_settle()) }
 
-fn Linked.gap(self, day: Date) -> Aud { @sale.gap(day) - @received }
+// How much it needs from its links to settle on `day`.
+pub fn Linked.gap(self, day: Date) -> Aud { @sale.gap(day) - @received }
 
 fn Linked.promised(self) -> Aud { @links.sum(link => link.amount) }
 

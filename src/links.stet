@@ -2,6 +2,7 @@
 part of state
 
 const max_promises = 20
+const max_chain = 50
 
 // The sales whose proceeds are promised to this one, with their ids.
 pub fn State.sources_of(self, id: Str) -> List<(Text, Sale)> {
@@ -16,6 +17,10 @@ pub fn State.promise(edit self, from: Str, to: Str, amount: Payment) {
   @sales.put(from, source)
   if max(promises_made, @sales.count_by(it => it.pays_for, to)) > max_promises {
     fail error.conflict("a sale makes or gets at most {max_promises} promises", code: "too_many")
+  }
+
+  if @chain_ids(to).size > max_chain {
+    fail error.conflict("a chain has at most {max_chain} open sales", code: "too_many")
   }
 }
 
@@ -76,4 +81,40 @@ pub fn State.settle(edit self, ids: [Text], day: Date, today: Date) {
 // Tells the caller which of the sales that they listed was refused.
 fn about(at: Int, take refusal: error.Error) -> error.Error {
   error.with_field(refusal, "sales[{at}]")
+}
+
+// ## Chains
+
+// The open sales that promises join to this open one, in either direction and however far.
+fn State.chain_ids(self, id: Str) -> List<Text> {
+  reached = graph.reachable([Text(id)], each_id => {
+    sources = @sales.all_with_key(it => it.pays_for, each_id).keys()
+    (sources + @sale(each_id).proceeds.promises.keys()).filter(other => @is_open(other))
+  })
+
+  reached.keys().sorted()
+}
+
+fn State.is_open(self, id: Str) -> Bool { @sales.read(id, sale => sale.is_open()) == true }
+
+// The chain that this open sale is in. It's the same whichever of its sales is named.
+pub fn State.chain(self, id: Str) -> List<Linked> {
+  ids = @chain_ids(id)
+  ids.map(to => {
+    var linked = Linked { id: to, sale: @sale(to), received: 0, links: [] }
+    for row in @sales.all_with_key(it => it.pays_for, to) {
+      source = row.value()
+      amount = source.proceeds.promises.get(to) else panic("the index found this promise")
+      match source.outcome {
+        :open => {
+          from = ids.find(row.key()) else panic("a chain has its open sources")
+          linked.links.push(Link { from, amount })
+        }
+        :settled(_) => linked.received += amount
+        :terminated(_) => {}
+      }
+    }
+
+    linked
+  })
 }

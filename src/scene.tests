@@ -111,3 +111,9 @@ pub fn Office.link(self, from: Str, to: Str, amount: Aud) {
 
   expect promise(@linker, from, to, amount).status() == 200
 }
+
+// The sale's outlook, as the body of a reply.
+pub fn Office.outlook(self, id: Str) -> Reply {
+  reply = @agent.get("/sales/{id}")
+  Reply { ..reply, body: reply.json_at("outlook") }
+}

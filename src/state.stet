@@ -2,10 +2,13 @@
 part links
 
 import error
+import graph
 import time { Date }
 import server/saved_state { Tx }
 import server/store
 import ./access { agent_role }
+import ./forecast { Linked }
+import ./groups { Link }
 import ./money { Payment }
 import ./sale { Sale, Side }
 

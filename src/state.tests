@@ -74,3 +74,16 @@ test "a settled sale stays as it was, and the proceeds that paid for it stay spe
   mark_settled(edit state, ["birch"])
   expect who_may_edit(state, sale => { sale.proceeds = signed(due: 10).proceeds }) == ""
 }
+
+test "a chain has at most 50 open sales" {
+  var state = State {}
+  for number in 0..=50 {
+    var sale = signed(due: 10)
+    sale.set_net_proceeds(1)
+    state.sales.insert("{number}", sale)
+  }
+
+  for number in 1..50 { state.promise("{number}", "{number - 1}", 1) }
+  expect state.chain("0").size == 50 and state.chain("49") == state.chain("0")
+  expect state.promise("50", "49", 1) fails error.Error { status: 409, .. }
+}

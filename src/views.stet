@@ -5,10 +5,12 @@ import time { Date }
 import ./access { Viewer }
 import ./contract { Contract }
 import ./money { Aud }
+import ./outlook { Outlook, Survey }
 import ./sale { Ground, Sale, Side }
 import ./state { State }
 
 // `funds` and `promised_funds` are left out for the vendor's side, and `proceeds` for the buyer's.
+// Only an open sale has an `outlook`.
 pub data SaleView {
   id: Text,
   today: Date,
@@ -17,6 +19,7 @@ pub data SaleView {
   representatives: List<RepresentativeView>,
   deposit: DepositView,
   owed: Owed,
+  outlook: Outlook?,
   default_notices: List<Notice>,
   funds: List<FundView>?,
   promised_funds: List<PromiseView>?,
@@ -52,6 +55,7 @@ pub fn sale_view(state: State, viewer: Viewer, id: Str, today: Date) -> SaleView
       :open => today
       :settled(day) | :terminated(day) => day
     }),
+    outlook: if sale.is_open() { outlook_of(state, id, today) } else { none },
     default_notices: notices(sale, today),
     funds: if sees_funds { fund_views(sale) } else { none },
     promised_funds: if sees_funds { promised_funds(state, id) } else { none },
@@ -86,6 +90,11 @@ fn owed(sale: Sale, day: Date) -> Owed {
     interest: sale.interest(day),
     total: sale.amount_due(day),
   }
+}
+
+fn outlook_of(state: State, id: Str, today: Date) -> Outlook {
+  survey = Survey(state.chain(id), today)
+  survey.outlook(survey.position(id))
 }
 
 pub data Notice { ground: Ground, from: Date, may_be_issued: Bool }

@@ -1,0 +1,54 @@
+// The forecast for one open sale, as callers see it. It names other sales only by their ids, since
+// the caller may have no part in them.
+import json { Json }
+import time { Date }
+import ./forecast { Linked, Prospect, Status }
+import ./money { Aud }
+
+// For a stuck sale, `earliest_date` is when it could settle if the shortfalls were found.
+// `interest` and `shortfall` are as of that date.
+pub data Outlook {
+  status: Status,
+  earliest_date: Date,
+  interest: Aud,
+  shortfall: Aud,
+  settles_with: List<Text>,
+  settles_after: List<Text>,
+}
+
+pub Outlook is Json
+
+// A chain and its forecast.
+pub type Survey { pub readonly chain: List<Linked>, pub readonly prospects: List<Prospect> }
+
+pub fn Survey.new(take chain: List<Linked>, today: Date) -> Survey {
+  prospects = forecast.forecast(chain, today)
+  Survey { chain, prospects }
+}
+
+pub fn Survey.position(self, id: Str) -> Size {
+  @chain.find_where(linked => linked.id == id) else panic("an open sale is in its own chain")
+}
+
+pub fn Survey.ids(self, positions: [Size]) -> List<Text> { positions.map(at => @chain[at].id) }
+
+pub fn Survey.outlook(self, at: Size) -> Outlook {
+  Prospect { status, settling, shortfall } = @prospects[at]
+  Outlook {
+    status,
+    earliest_date: settling.day,
+    interest: @chain[at].sale.interest(settling.day),
+    shortfall,
+    settles_with: @ids(settling.group.filter(other => other != at)),
+    settles_after: @ids(@paid_by_earlier(at)),
+  }
+}
+
+// The open sales that go before this one and pay toward it, if it can't do without promises.
+fn Survey.paid_by_earlier(self, at: Size) -> List<Size> {
+  settling = @prospects[at].settling
+  if @chain[at].gap(settling.day) <= 0 { return [] }
+  @chain[at].links.map(link => link.from).filter(from => {
+    not settling.group.has(from) and @prospects[from].settling.day <= settling.day
+  })
+}

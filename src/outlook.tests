@@ -1,0 +1,42 @@
+import server/scenarios { day, wait }
+import ./scene { add_fund, open_office, settle, with_server }
+
+with scenarios
+
+test "a sale's outlook follows its funds and the sale that pays for it" {
+  with_server(() => {
+    office = open_office()
+    sold = office.sale("1 Ash St", "2027-03-02")
+    bought = office.sale("2 Birch St", "2027-03-02", funds: 230_000)
+    office.link(sold, bought, 500_000)
+    expect office.outlook(sold).text_at("status") == "stuck"
+    expect office.outlook(sold).json_at("shortfall") == "730000.00"
+    expect office.outlook(bought).text_at("status") == "stuck"
+    expect office.outlook(bought).json_at("shortfall") == "0.00"
+
+    _ = add_fund(office.buyers, sold, 730_000)
+    expect office.outlook(bought).text_at("status") == "on_track"
+    wait(day)
+    expect office.outlook(bought).text_at("status") == "ready"
+    expect office.outlook(bought).text_at("settles_after.0") == sold
+
+    expect settle(office.agent, [sold]).status() == 200
+    expect office.outlook(bought).text_at("status") == "ready"
+    expect office.outlook(bought).int_at("settles_after.size") == 0
+    wait(day)
+    expect office.outlook(bought).json_at("shortfall") == "200.00"
+  })
+}
+
+test "two homes that pay for each other are shown to settle together" {
+  with_server(() => {
+    office = open_office()
+    (ash, birch) =
+      (office.sale("1 Ash St", funds: 230_000), office.sale("2 Birch St", funds: 230_000))
+    office.link(ash, birch, 500_000)
+    office.link(birch, ash, 500_000)
+    expect office.outlook(ash).text_at("status") == "on_track"
+    expect office.outlook(ash).text_at("settles_with.0") == birch
+    expect office.outlook(birch).text_at("settles_with.0") == ash
+  })
+}

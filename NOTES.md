@@ -50,3 +50,7 @@ SPEC.md leaves these open. Each says what the program does for now.
 - The forecast supposes that every sale settles on the first day that it can.
 - Sales must settle together when none of them can go first. A sale that only needs another to have
   settled, even on the same day, settles after it. Where there's a choice of partners, one is shown.
+- A sale that can't settle on time waits on every promise that won't come in time, even if some of
+  them would be enough.
+- Of a linked sale that isn't theirs, a representative is shown only its id, what it has promised
+  to their buyer, and whether and why the one holds up the other.

@@ -7,7 +7,8 @@ import ./sale { Sale }
 
 // An open sale in a chain, which is a list of all the open sales that promises join to each other.
 // `received` is the proceeds of sales that have settled, and `links` those that are still to come.
-pub data Linked { id: Text, sale: Sale, received: Aud, links: List<Link> }
+// `lost` has the ids of the terminated sales that had promised it some.
+pub data Linked { id: Text, sale: Sale, received: Aud, links: List<Link>, lost: List<Text> = [] }
 
 // The day on which it ought to settle. Once its date has passed, that's today.
 pub fn Linked.target(self, today: Date) -> Date { max(today, @sale.first_day_to_settle()) }
@@ -33,6 +34,8 @@ pub data Settling { day: Date, turn: Size, group: List<Size> }
 // For a sale that's stuck, `settling` is how it would settle if every stuck buyer in the chain
 // found their `shortfall`. That includes the interest up to then.
 pub data Prospect { status: Status, settling: Settling, shortfall: Aud }
+
+pub fn Prospect.is_on_time(self) -> Bool { @status is :ready | :on_track }
 
 pub fn forecast(chain: [Linked], today: Date) -> List<Prospect> {
   as_recorded = play_out(chain, today, finds_shortfalls: false)

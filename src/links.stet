@@ -111,7 +111,7 @@ pub fn State.chain(self, id: Str) -> List<Linked> {
           linked.links.push(Link { from, amount })
         }
         :settled(_) => linked.received += amount
-        :terminated(_) => {}
+        :terminated(_) => linked.lost.push(row.key())
       }
     }
 

@@ -3,6 +3,7 @@
 import json { Json }
 import time { Date }
 import ./forecast { Linked, Prospect, Status }
+import ./holdups { Cause }
 import ./money { Aud }
 
 // For a stuck sale, `earliest_date` is when it could settle if the shortfalls were found.
@@ -14,16 +15,23 @@ pub data Outlook {
   shortfall: Aud,
   settles_with: List<Text>,
   settles_after: List<Text>,
+  held_up_by: List<Cause>,
+  holds_up: List<Text>,
 }
 
 pub Outlook is Json
 
 // A chain and its forecast.
-pub type Survey { pub readonly chain: List<Linked>, pub readonly prospects: List<Prospect> }
+pub type Survey {
+  pub readonly chain: List<Linked>,
+  pub readonly prospects: List<Prospect>,
+  causes: List<List<Cause>>,
+}
 
 pub fn Survey.new(take chain: List<Linked>, today: Date) -> Survey {
   prospects = forecast.forecast(chain, today)
-  Survey { chain, prospects }
+  causes = List.filled_by(chain.size, at => holdups.causes(chain, prospects, at, today))
+  Survey { chain, prospects, causes }
 }
 
 pub fn Survey.position(self, id: Str) -> Size {
@@ -41,6 +49,8 @@ pub fn Survey.outlook(self, at: Size) -> Outlook {
     shortfall,
     settles_with: @ids(settling.group.filter(other => other != at)),
     settles_after: @ids(@paid_by_earlier(at)),
+    held_up_by: @causes[at],
+    holds_up: @others_with_cause(at, _ => true),
   }
 }
 
@@ -51,4 +61,16 @@ fn Survey.paid_by_earlier(self, at: Size) -> List<Size> {
   @chain[at].links.map(link => link.from).filter(from => {
     not settling.group.has(from) and @prospects[from].settling.day <= settling.day
   })
+}
+
+// The ids of the other sales that this one holds up, for a reason that `counts`.
+fn Survey.others_with_cause(self, at: Size, counts: fn(holdups.Reason) -> Bool) -> List<Text> {
+  var ids = List<Text>()
+  for other, causes in @causes {
+    if other != at and causes.any(cause => cause.sale == @chain[at].id and counts(cause.reason)) {
+      ids.push(@chain[other].id)
+    }
+  }
+
+  ids
 }

@@ -40,3 +40,21 @@ test "two homes that pay for each other are shown to settle together" {
     expect office.outlook(birch).text_at("settles_with.0") == ash
   })
 }
+
+test "one late buyer is shown to hold up the sales down the chain" {
+  with_server(() => {
+    office = open_office()
+    late = office.sale("1 Ash St", funds: 700_000)
+    (next, last) =
+      (office.sale("2 Birch St", funds: 230_000), office.sale("3 Cedar St", funds: 230_000))
+    office.link(late, next, 500_000)
+    office.link(next, last, 500_000)
+    expect office.outlook(late).json_at("holds_up") == json.encode([next, last])
+    expect office.outlook(last).int_at("held_up_by.size") == 1
+    expect office.outlook(last).text_at("held_up_by.0.sale") == late
+
+    _ = office.agent.post("/sales/{late}/termination", "")
+    expect office.outlook(next).json_at("shortfall") == "500000.00"
+    expect office.outlook(last).text_at("held_up_by.1.reason") == "terminated"
+  })
+}

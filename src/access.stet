@@ -18,6 +18,8 @@ pub fn viewer_for(caller: http.SignedIn<Text>) -> Viewer {
   Viewer { id: caller.id, is_agent: caller.role >= agent_role }
 }
 
+pub fn agent_viewer(agent: http.Staff<Text>) -> Viewer { Viewer { id: agent.id, is_agent: true } }
+
 // Who a change is for. Use this inside a change, so that a proof of the rules knows it too.
 pub fn writer_for(tx: Tx) -> Viewer { Viewer { id: tx.user_id, is_agent: tx.role >= agent_role } }
 

@@ -12,6 +12,7 @@ import server/saved_state
 import ./access
 import ./calendar
 import ./routes/accounts
+import ./routes/board
 import ./routes/deposits
 import ./routes/funds
 import ./routes/people
@@ -28,6 +29,7 @@ fn add_routes(edit router: http.Router<Text>) {
   funds.add_routes(edit router)
   promises.add_routes(edit router)
   settlements.add_routes(edit router)
+  board.add_routes(edit router)
   router.health("/healthz", () => true)
 }
 

@@ -47,8 +47,8 @@ fn set_up_customer(name: Str) -> Customer {
     people: [ours, theirs],
     staff: [pat],
     staff_only: [
-      "POST /sales", "/settlements", "/sales/:id/termination", "/agents/*",
-      "/sales/:id/representatives/*", "/sales/:id/deposits/*",
+      "POST /sales", "/settlements", "/board", "/sales/:id/chain", "/sales/:id/termination",
+      "/agents/*", "/sales/:id/representatives/*", "/sales/:id/deposits/*",
     ],
     leavers: [(spare, pat.new_request("DELETE", "/sales/{sold}/representatives/{name}_spare", ""))],
   }

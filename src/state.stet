@@ -7,6 +7,7 @@ import time { Date }
 import server/saved_state { Tx }
 import server/store
 import ./access { agent_role }
+import ./contract { Contract }
 import ./forecast { Linked }
 import ./groups { Link }
 import ./money { Payment }
@@ -21,12 +22,14 @@ pub RepresentativeIndexes is store.Indexes<(Text, Text), Representative> {
   fn add_keys(edit self, key: (Text, Text), _row: Representative) { @member.add(key.1) }
 }
 
-// `pays_for` finds the sales whose proceeds are promised to a given one.
-pub data SaleIndexes { pays_for: store.Index<Text> }
+// `pays_for` finds the sales whose proceeds are promised to a given one. Only open sales are in
+// `due`.
+pub data SaleIndexes { pays_for: store.Index<Text>, due: store.Index<Date> }
 
 pub SaleIndexes is store.Indexes<Text, Sale> {
   fn add_keys(edit self, _id: Text, sale: Sale) {
     for to, _ in sale.proceeds.promises { @pays_for.add(to) }
+    if sale.is_open() { @due.add(sale.due()) }
   }
 }
 
@@ -44,6 +47,19 @@ pub const database = saved_state.Database<State>.new()
 
 // For an id that came from another row, and not from a caller.
 pub fn State.sale(self, id: Str) -> Sale { @sales.get(id) else panic("a sale is never removed") }
+
+pub fn State.open_sales(self) -> List<Text> { @sales.all_by(it => it.due).keys() }
+
+// The board shows every open sale in one reply, so there's a limit to them.
+const max_open_sales = 2_000
+
+pub fn State.enter(edit self, id: Str, take contract: Contract) {
+  if @sales.all_by(it => it.due).count() >= max_open_sales {
+    fail error.conflict("an agency has at most {max_open_sales} open sales", code: "too_many")
+  }
+
+  @sales.insert(id, Sale { contract })
+}
 
 pub fn State.side_of(self, sale_id: Str, member_id: Str) -> Side? {
   @representatives.get((sale_id, member_id))?.side

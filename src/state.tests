@@ -87,3 +87,12 @@ test "a chain has at most 50 open sales" {
   expect state.chain("0").size == 50 and state.chain("49") == state.chain("0")
   expect state.promise("50", "49", 1) fails error.Error { status: 409, .. }
 }
+
+test "an agency has at most 2,000 open sales" {
+  var state = State {}
+  contract = signed(due: 10).contract
+  for number in 0..2_000 { state.enter("{number}", contract) }
+  expect state.enter("one more", contract) fails error.Error { status: 409, .. }
+  mark_settled(edit state, ["0"])
+  state.enter("one more", contract)
+}

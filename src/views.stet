@@ -82,7 +82,7 @@ fn deposit_view(sale: Sale, today: Date) -> DepositView {
 // What it takes to settle on one day.
 pub data Owed { on: Date, balance: Aud, days_late: Int, interest: Aud, total: Aud }
 
-fn owed(sale: Sale, day: Date) -> Owed {
+pub fn owed(sale: Sale, day: Date) -> Owed {
   Owed {
     on: day,
     balance: sale.balance(),
@@ -99,7 +99,7 @@ fn outlook_of(state: State, id: Str, today: Date) -> Outlook {
 
 pub data Notice { ground: Ground, from: Date, may_be_issued: Bool }
 
-fn notices(sale: Sale, today: Date) -> List<Notice> {
+pub fn notices(sale: Sale, today: Date) -> List<Notice> {
   Ground.all.filter_map(ground => Notice {
     ground,
     from: try sale.notice_day(ground),

@@ -6,7 +6,6 @@ import server/verbs { Verbs }
 import ../access
 import ../calendar
 import ../contract { Contract }
-import ../sale { Sale }
 import ../state { database }
 import ../views { SaleState, SaleView }
 
@@ -19,7 +18,7 @@ pub fn add_routes(edit router: http.Router<Text>) {
 fn enter(agent: Staff<Text>, request: Request, contract: Contract) -> Response {
   database.write(request, agent, (state, tx) => {
     id = tx.new_id()
-    state.sales.insert(id, Sale { contract })
+    state.enter(id, contract)
     Created(views.sale_view(state, access.writer_for(tx), id, calendar.day_of(tx.now))).respond()
   })
 }

@@ -1,0 +1,100 @@
+// The agents' view of many sales at once: which can settle, which must settle together and which
+// are stuck.
+import json { Json }
+import time { Date }
+import server/http { Request, Staff }
+import server/verbs { Verbs }
+import ../access
+import ../calendar
+import ../money { Aud }
+import ../outlook { Outlook, Survey }
+import ../state { database }
+import ../views { Notice, Owed }
+
+pub fn add_routes(edit router: http.Router<Text>) {
+  router.read("GET /board", whole_agency)
+  router.read("GET /sales/:id/chain", one_chain)
+}
+
+// Each list in `settle_today` is one settlement, and they can be recorded in that order. The sales
+// of each status are in the order of their settlement dates.
+data Board is Json {
+  today: Date,
+  settle_today: List<List<Text>> = [],
+  must_settle_together: List<List<Text>> = [],
+  ready: List<Row> = [],
+  on_track: List<Row> = [],
+  delayed: List<Row> = [],
+  stuck: List<Row> = [],
+}
+
+data Row {
+  id: Text,
+  address: Text,
+  settlement_date: Date,
+  deposit_owing: Aud,
+  owed: Owed,
+  default_notices: List<Notice>,
+  outlook: Outlook,
+}
+
+fn whole_agency(_: Staff<Text>, request: Request) -> Board {
+  today = calendar.day_of(Clock.now())
+  database.read(request, state => {
+    var board = Board { today }, seen = Set<Text>()
+    for id in state.open_sales() {
+      if seen.has(id) { continue }
+      chain = state.chain(id)
+      for linked in chain { seen.add(linked.id) }
+      board.add(Survey(chain, today))
+    }
+
+    board.sorted()
+  })
+}
+
+fn one_chain(agent: Staff<Text>, request: Request, id: Str) -> Board {
+  today = calendar.day_of(Clock.now())
+  database.read(request, state => {
+    access.sale(state, access.agent_viewer(agent), id, :manage).check_open()
+    var board = Board { today }
+    board.add(Survey(state.chain(id), today))
+    board.sorted()
+  })
+}
+
+fn Board.add(edit self, survey: Survey) {
+  for at, linked in survey.chain {
+    row = Row {
+      id: linked.id,
+      address: linked.sale.contract.address,
+      settlement_date: linked.sale.due(),
+      deposit_owing: linked.sale.deposit_owing(),
+      owed: views.owed(linked.sale, @today),
+      default_notices: views.notices(linked.sale, @today),
+      outlook: survey.outlook(at),
+    }
+
+    match row.outlook.status {
+      :ready => @ready.push(row)
+      :on_track => @on_track.push(row)
+      :delayed => @delayed.push(row)
+      :stuck => @stuck.push(row)
+    }
+  }
+
+  for prospect in survey.prospects.sorted_by(it => it.settling.turn) {
+    group = survey.ids(prospect.settling.group)
+    if prospect.status is :ready { @settle_today.push_unique(group) }
+    if group.size > 1 { @must_settle_together.push_unique(group) }
+  }
+}
+
+fn Board.sorted(take self) -> Board {
+  var board = self
+  board.ready.sort_by(row => row.settlement_date)
+  board.on_track.sort_by(row => row.settlement_date)
+  board.delayed.sort_by(row => row.settlement_date)
+  board.stuck.sort_by(row => row.settlement_date)
+  board
+}

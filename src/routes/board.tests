@@ -1,0 +1,46 @@
+import server/scenarios { day, wait }
+import ../scene { add_fund, open_office, settle, with_server }
+
+with scenarios
+
+test "the board sorts the open sales, and its order for today can be followed" {
+  with_server(() => {
+    office = open_office()
+    [after, ash, birch] = ["3 Cedar St", "1 Ash St", "2 Birch St"].map(address => {
+      office.sale(address, "2027-03-02", funds: 630_000)
+    }) else panic("there are three")
+
+    for (from, to) in [(ash, birch), (birch, ash), (birch, after)] {
+      office.link(from, to, 100_000)
+    }
+
+    (unfunded, short) = (office.sale("4 Dune St"), office.sale("5 Elm St", "2027-03-02", funds: 1))
+    on_track = office.sale("6 Fig St", funds: 730_000)
+    delayed = office.sale("7 Gum St")
+    _ = add_fund(office.buyers, delayed, 740_000, on: "2027-03-12")
+    wait(day)
+
+    board = office.agent.get("/board")
+    expect board.int_at("ready.size") == 3
+    expect board.json_at("must_settle_together") == json.encode([[ash, birch]])
+    expect board.text_at("on_track.0.id") == on_track and board.text_at("delayed.0.id") == delayed
+    expect board.text_at("stuck.0.id") == short and board.text_at("stuck.1.id") == unfunded
+
+    order = json.decode<List<List<Text>>>(board.json_at("settle_today"))
+    expect order == [[ash, birch], [after]]
+    for group in order { expect settle(office.agent, group).status() == 200 }
+    expect office.agent.get("/board").int_at("ready.size") == 0
+  })
+}
+
+test "a chain's board has only the sales that are linked, and only agents see one" {
+  with_server(() => {
+    office = open_office()
+    (sold, bought, _) =
+      (office.sale("1 Ash St"), office.sale("2 Birch St"), office.sale("3 Cedar St"))
+    office.link(sold, bought, 1)
+    expect office.agent.get("/sales/{sold}/chain").int_at("stuck.size") == 2
+    expect office.buyers.get("/sales/{sold}/chain").status() == 403
+    expect office.buyers.get("/board").status() == 403
+  })
+}

@@ -54,3 +54,5 @@ SPEC.md leaves these open. Each says what the program does for now.
   them would be enough.
 - Of a linked sale that isn't theirs, a representative is shown only its id, what it has promised
   to their buyer, and whether and why the one holds up the other.
+- An offer of an extension ends when either side ends it or offers another date, or when the
+  representative who made it is removed. An agent can't agree for a side.

@@ -4,7 +4,8 @@ import error
 import server/http
 import server/saved_state { Tx }
 import server/store
-import ./sale { Sale, Side }
+import ./contract { Day }
+import ./sale { Offer, Sale, Side }
 import ./state { State }
 
 // Everyone who signs up has role 0, and a higher role includes the lower ones.
@@ -23,17 +24,22 @@ pub fn agent_viewer(agent: http.Staff<Text>) -> Viewer { Viewer { id: agent.id, 
 // Who a change is for. Use this inside a change, so that a proof of the rules knows it too.
 pub fn writer_for(tx: Tx) -> Viewer { Viewer { id: tx.user_id, is_agent: tx.role >= agent_role } }
 
-pub type Action = see | manage | see_funds | fund | see_proceeds | promise
+pub type Action = see | manage | see_funds | fund | see_proceeds | promise | extend
 
 table may(is_agent: Bool, side: Side?, action: Action) -> Bool {
   true | _             | :see or :manage or :see_funds or :see_proceeds => true
-  _    | some(:buyer)  | :see or :see_funds or :fund       => true
-  _    | some(:vendor) | :see or :see_proceeds or :promise => true
-  _    | _             | _                                 => false
+  _    | some(:buyer)  | :see or :see_funds or :fund or :extend => true
+  _    | some(:vendor) | :see or :see_proceeds or :promise or :extend => true
+  _    | _             | _                                      => false
 }
 
 pub fn Viewer.may(self, state: State, id: Str, action: Action) -> Bool {
   may(@is_agent, state.side_of(id, @id), action)
+}
+
+// The viewer's agreement to a new date, for the side that they act for.
+pub fn Viewer.offer(self, state: State, id: Str, settlement_date: Day) -> Offer {
+  Offer { side: error.found(state.side_of(id, @id)), by: @id, settlement_date }
 }
 
 // A sale that the viewer has no part in gets 404, as if it didn't exist.

@@ -69,7 +69,7 @@ pub fn State.settle(edit self, ids: [Text], day: Date, today: Date) {
       fail about(at, error.conflict("it's before the sale can settle", code: "not_due"))
     }
 
-    sale.outcome = :settled(day)
+    sale.end(:settled(day))
     @sales.put(id, sale)
   }
 

@@ -14,6 +14,7 @@ import ./calendar
 import ./routes/accounts
 import ./routes/board
 import ./routes/deposits
+import ./routes/extensions
 import ./routes/funds
 import ./routes/people
 import ./routes/promises
@@ -30,6 +31,7 @@ fn add_routes(edit router: http.Router<Text>) {
   promises.add_routes(edit router)
   settlements.add_routes(edit router)
   board.add_routes(edit router)
+  extensions.add_routes(edit router)
   router.health("/healthz", () => true)
 }
 

@@ -3,8 +3,8 @@ import server/access_test { Customer }
 import server/request_search
 import server/scenarios
 import ./scene {
-  add_fund, appoint, contract_json, enter_sale, fund_json, log_in, pay_deposit, promise, set_net,
-  settle, sign_up, with_server,
+  add_fund, agree_to, appoint, contract_json, enter_sale, fund_json, log_in, pay_deposit, promise,
+  set_net, settle, sign_up, with_server,
 }
 
 with scenarios
@@ -32,6 +32,10 @@ fn set_up_customer(name: Str) -> Customer {
   expect promise(ours, sold, bought, 1).status() == 200
   expect ours.delete("/sales/{sold}/promises/{bought}").status() == 200
   expect promise(ours, sold, bought, 800_000).status() == 200
+
+  expect agree_to(theirs, sold, "2027-03-11").status() == 200
+  expect ours.delete("/sales/{sold}/extension").status() == 200
+  for client in [ours, theirs] { expect agree_to(client, sold, "2027-03-12").status() == 200 }
 
   due_today = contract_json("3 {name} St", "2027-03-01").replace("2027-03-02", "2027-03-01")
   finished = pat.post("/sales", due_today).text_at("id")

@@ -8,6 +8,7 @@ import ./proceeds { Proceeds }
 
 const max_deposits = 20
 const max_funds = 20
+const max_extensions = 100
 
 pub type Side = buyer | vendor
 pub Side is Json
@@ -18,6 +19,11 @@ pub data Deposit { id: Text, amount: Payment, received_on: Day }
 // Some of the buyer's own money, such as savings or a loan.
 pub data Fund { id: Text, source: Label, amount: Payment, available_on: Day }
 
+// One side's agreement to a later settlement date. `by` is the id of its representative.
+pub data Offer { side: Side, by: Text, settlement_date: Day }
+
+pub data Extension { settlement_date: Day, agreed_on: Date }
+
 pub type Outcome = open | settled(Date) | terminated(Date)
 
 pub data Sale {
@@ -25,6 +31,8 @@ pub data Sale {
   deposits: List<Deposit> = [],
   funds: List<Fund> = [],
   proceeds: Proceeds = Proceeds.none_yet(),
+  extensions: List<Extension> = [],
+  offer: Offer? = none,
   outcome: Outcome = :open,
 }
   where deposits.size <= max_deposits,
@@ -114,10 +122,54 @@ pub fn Sale.promise(edit self, to: Str, amount: Payment) {
   @proceeds.promise(to, amount)
 }
 
-// ## Being late
+// ## Extensions
 
 // The day by which the sale has to settle.
-pub fn Sale.due(self) -> Day { @contract.settlement_date }
+pub fn Sale.due(self) -> Day {
+  @extensions.last()?.settlement_date else @contract.settlement_date
+}
+
+// Extends the contract if the other side has offered the same date. Otherwise this becomes the
+// offer, in place of any other.
+pub fn Sale.agree_to(edit self, take offer: Offer, today: Date) {
+  // The date only moves later, to one that both sides have named, and nothing else changes.
+  claim @due() >= (old self).due()
+  claim if @due() != (old self).due() {
+    old @offer is some(earlier)
+      and earlier.side != (old offer).side
+      and earlier.settlement_date == @due()
+      and (old offer).settlement_date == @due()
+  }
+
+  claim identical(self, Sale { ..old self, extensions: @extensions, offer: @offer })
+
+  @check_open()
+  date = offer.settlement_date
+  if date <= @due() or date < today {
+    fail error.conflict(
+      "the new date must be later than the old one, and not in the past",
+      code: "not_later",
+    )
+  }
+
+  if @extensions.size >= max_extensions {
+    fail error.conflict("a sale has at most {max_extensions} extensions", code: "too_many")
+  }
+
+  if @offer is some(other) and other.side != offer.side and other.settlement_date == date {
+    @extensions.push(Extension { settlement_date: date, agreed_on: today })
+    @offer = none
+  } else {
+    @offer = offer
+  }
+}
+
+pub fn Sale.end_offer(edit self) {
+  @check_open()
+  _ = error.found(@offer.take())
+}
+
+// ## Being late
 
 pub fn Sale.days_late(self, day: Date) -> Int { max(0, time.days_between(@due(), day)) }
 
@@ -186,7 +238,12 @@ pub fn Sale.gap(self, day: Date) -> Aud {
 
 pub fn Sale.has_settled_by(self, day: Date) -> Bool { @outcome is :settled(on) and on <= day }
 
+pub fn Sale.end(edit self, outcome: Outcome) {
+  @outcome = outcome
+  @offer = none
+}
+
 pub fn Sale.terminate(edit self, today: Date) {
   @check_open()
-  @outcome = :terminated(today)
+  @end(:terminated(today))
 }

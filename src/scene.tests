@@ -79,6 +79,10 @@ pub fn settle(agent: TestClient, ids: [Text], on: Str = "") -> Reply {
   )
 }
 
+pub fn agree_to(client: TestClient, id: Str, date: Str) -> Reply {
+  client.put("/sales/{id}/extension", json.object().put("settlement_date", date).finish())
+}
+
 // The people in a scene. `buyers` acts for every buyer, and `vendors` for every vendor.
 pub data Office { agent: TestClient, buyers: TestClient, vendors: TestClient, linker: TestClient }
 

@@ -83,6 +83,14 @@ pub State is saved_state.Stored {
       is_agent or representatives.all_changes(before.representatives, (_, _, _) => false)
     tx.guard_rule("only an agent appoints or removes a representative", agents_appoint)
 
+    extended_alone = sales.all_changes(before.sales, (id, was, now) => match (was, now) {
+      (some(earlier), some(sale)) => earlier.extensions == sale.extensions
+        or sales.all_changes(before.sales, (changed, _, _) => changed == id)
+      else => true
+    })
+
+    tx.guard_rule("an extension changes no other sale", extended_alone)
+
     paid_for = sales.all_changes(before.sales, (id, _, now) => match now?.outcome {
       some(:settled(day)) => before.has_settled(id) or after.is_paid_for(id, day)
       else => true
@@ -113,13 +121,25 @@ fn is_own_part(was: Sale?, now: Sale?, is_agent: Bool, side: Side?) -> Bool {
   earlier = was else return is_agent and sale == Sale { contract: sale.contract }
 
   // A new field won't compile until it's given to someone here.
-  Sale { contract, deposits, funds, proceeds, outcome } = sale
+  Sale { contract, deposits, funds, proceeds, extensions, offer, outcome } = sale
   (is_agent
       or (contract == earlier.contract
         and deposits == earlier.deposits
         and outcome == earlier.outcome))
     and (side == :buyer or funds == earlier.funds)
     and (side == :vendor or proceeds == earlier.proceeds)
+    and (offer == earlier.offer
+      or if offer is some(made) { side == made.side } else { is_agent or side is not none })
+    and (extensions == earlier.extensions or accepts_offer(earlier, sale, side))
+}
+
+fn accepts_offer(earlier: Sale, sale: Sale, side: Side?) -> Bool {
+  earlier.offer is some(offer)
+    and side is some(own)
+    and own != offer.side
+    and sale.extensions.last() is some(added)
+    and added.settlement_date == offer.settlement_date
+    and sale.extensions == earlier.extensions + [added]
 }
 
 fn stays_as_it_ended(earlier: Sale, sale: Sale) -> Bool {

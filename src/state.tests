@@ -1,5 +1,6 @@
 // These tests break each rule in `State.rules` on purpose. The routes never do, so nothing else
 // would notice if a rule were weakened or removed.
+import ./sale { Extension, Offer }
 import ./samples { deposit, fund, march, signed }
 
 // In the sale "ash", Bea acts for the buyer and Vic for the vendor.
@@ -95,4 +96,24 @@ test "an agency has at most 2,000 open sales" {
   expect state.enter("one more", contract) fails error.Error { status: 409, .. }
   mark_settled(edit state, ["0"])
   state.enter("one more", contract)
+}
+
+test "only the other side accepts an offer, and that changes no other sale" {
+  var state = linked_sales(1)
+  offer = Offer { side: :buyer, by: "bea", settlement_date: march(20) }
+  extension = Extension { settlement_date: march(20), agreed_on: march(1) }
+  expect who_may_edit(state, sale => sale.extensions.push(extension)) == ""
+  expect who_may_edit(state, sale => { sale.offer = offer }) == "bea"
+
+  expect state.sales.update("ash", sale => { sale.offer = offer })
+  expect who_may_edit(state, sale => { sale.offer = none }) == "agent bea vic"
+  expect who_may_edit(state, sale => sale.extensions.push(extension)) == "vic"
+
+  state.representatives.insert(("birch", "vic"), Representative { name: "vic", side: :vendor })
+  expect state.sales.update("birch", sale => { sale.offer = offer })
+  expect who_may(state, after => {
+    for id in ["ash", "birch"] {
+      expect after.sales.update(id, sale => sale.extensions.push(extension))
+    }
+  }) == ""
 }

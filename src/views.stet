@@ -10,12 +10,15 @@ import ./sale { Ground, Sale, Side }
 import ./state { State }
 
 // `funds` and `promised_funds` are left out for the vendor's side, and `proceeds` for the buyer's.
-// Only an open sale has an `outlook`.
+// `settlement_date` is the contract's, as extended. Only an open sale has an `outlook`.
 pub data SaleView {
   id: Text,
   today: Date,
   state: SaleState,
   contract: Contract,
+  settlement_date: Date,
+  extensions: List<ExtensionView>,
+  extension_offer: OfferView?,
   representatives: List<RepresentativeView>,
   deposit: DepositView,
   owed: Owed,
@@ -49,6 +52,15 @@ pub fn sale_view(state: State, viewer: Viewer, id: Str, today: Date) -> SaleView
     today,
     state: state_of(sale),
     contract: sale.contract,
+    settlement_date: sale.due(),
+    extensions: sale.extensions.map(it => ExtensionView {
+      settlement_date: it.settlement_date,
+      agreed_on: it.agreed_on,
+    }),
+    extension_offer: sale.offer.map(it => OfferView {
+      side: it.side,
+      settlement_date: it.settlement_date,
+    }),
     representatives: representatives.map(it => RepresentativeView { name: it.name, side: it.side }),
     deposit: deposit_view(sale, today),
     owed: owed(sale, match sale.outcome {
@@ -62,6 +74,9 @@ pub fn sale_view(state: State, viewer: Viewer, id: Str, today: Date) -> SaleView
     proceeds: if viewer.may(state, id, :see_proceeds) { proceeds_view(sale) } else { none },
   }
 }
+
+pub data ExtensionView { settlement_date: Date, agreed_on: Date }
+pub data OfferView { side: Side, settlement_date: Date }
 
 pub data DepositView { paid: Aud, owing: Aud, is_overdue: Bool, payments: List<PaymentView> }
 pub data PaymentView { id: Text, amount: Aud, received_on: Date }

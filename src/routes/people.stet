@@ -81,10 +81,15 @@ fn appoint_representative(
 fn remove_representative(agent: Staff<Text>, request: Request, id: Str, name: Str) -> Response {
   database.write(request, agent, (state, tx) => {
     viewer = access.writer_for(tx)
-    _ = access.sale(state, viewer, id, :manage)
+    var sale = access.sale(state, viewer, id, :manage)
     member = member_named(tx, name)
     _ = error.found(state.side_of(id, member.id))
     state.representatives.remove((id, member.id))
+    if sale.offer?.by == member.id {
+      sale.end_offer()
+      state.sales.put(id, sale)
+    }
+
     tx.withhold_stored_responses(member.id)
     http.json_of(200, views.sale_view(state, viewer, id, calendar.day_of(tx.now)))
   })

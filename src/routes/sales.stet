@@ -37,7 +37,7 @@ fn list(caller: SignedIn<Text>, request: Request, wanted: Wanted) -> SalesPage {
       id,
       address: sale.contract.address,
       state: views.state_of(sale),
-      settlement_date: sale.contract.settlement_date,
+      settlement_date: sale.due(),
     })
 
     SalesPage { sales, next: page.next }

@@ -1,0 +1,66 @@
+import tasks
+import server/scenarios { day, wait }
+import ../scene { agree_to, appoint, open_office, with_server }
+
+with scenarios
+
+test "an extension takes effect once both sides have named the same date" {
+  with_server(() => {
+    office = open_office()
+    id = office.sale("1 Ash St")
+    expect agree_to(office.agent, id, "2027-03-20").status() == 403
+    expect agree_to(office.buyers, id, "2027-03-10").text_at("error") == "not_later"
+    for (client, date) in [
+      (office.buyers, "2027-03-20"),
+      (office.buyers, "2027-03-20"),
+      (office.vendors, "2027-03-15"),
+    ] {
+      sale = agree_to(client, id, date)
+      expect sale.text_at("settlement_date") == "2027-03-10"
+      expect sale.text_at("extension_offer.settlement_date") == date
+    }
+
+    sale = agree_to(office.buyers, id, "2027-03-15")
+    expect sale.text_at("settlement_date") == "2027-03-15" and not sale.contains("extension_offer")
+    expect sale.text_at("contract.settlement_date") == "2027-03-10"
+    expect sale.text_at("default_notices.0.from") == "2027-03-18"
+  })
+}
+
+test "interest counts from the extended date, which can't be in the past" {
+  with_server(() => {
+    office = open_office()
+    id = office.sale("1 Ash St")
+    wait(day * 14)
+    expect agree_to(office.buyers, id, "2027-03-14").text_at("error") == "not_later"
+    expect agree_to(office.buyers, id, "2027-03-16").json_at("owed.interest") == "1000.00"
+    expect agree_to(office.vendors, id, "2027-03-16").json_at("owed.interest") == "0.00"
+    wait(day * 2)
+    expect office.agent.get("/sales/{id}").json_at("owed.interest") == "200.00"
+  })
+}
+
+test "an offer ends when it's declined, or when whoever made it is removed" {
+  with_server(() => {
+    office = open_office()
+    id = office.sale("1 Ash St")
+    _ = agree_to(office.buyers, id, "2027-03-20")
+    expect office.vendors.delete("/sales/{id}/extension").status() == 200
+    expect office.vendors.delete("/sales/{id}/extension").status() == 404
+
+    // So nobody can change sides and accept their own offer.
+    expect agree_to(office.vendors, id, "2027-03-20").text_at("settlement_date") == "2027-03-10"
+    _ = office.agent.delete("/sales/{id}/representatives/vic")
+    appoint(office.agent, id, "vic", "buyer")
+    expect agree_to(office.vendors, id, "2027-03-20").text_at("settlement_date") == "2027-03-10"
+  })
+}
+
+test "when both sides agree at the same time, there's one extension" {
+  with_server(() => {
+    office = open_office()
+    (id, sides) = (office.sale("1 Ash St"), [office.buyers, office.vendors])
+    _ = simulate(only: [], () => tasks.map_index(2, i => agree_to(sides[i], id, "2027-03-20")))
+    expect office.agent.get("/sales/{id}").int_at("extensions.size") == 1
+  })
+}

@@ -56,3 +56,5 @@ SPEC.md leaves these open. Each says what the program does for now.
   to their buyer, and whether and why the one holds up the other.
 - An offer of an extension ends when either side ends it or offers another date, or when the
   representative who made it is removed. An agent can't agree for a side.
+- A sale is endangered while it can't settle on time and waits, directly or through others, on a
+  sale that has been extended past the date of one that it pays for.

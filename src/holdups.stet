@@ -7,8 +7,9 @@ import ./forecast { Linked, Prospect }
 // - `short`: that sale's buyer doesn't have enough, even if every promise to them is kept.
 // - `funds_late`: they have enough, but some of their own money comes too late.
 // - `due_later`: it's due after a sale that counts on its proceeds.
+// - `extended`: the same, and its date has been extended.
 // - `terminated`: it was terminated, so the proceeds that it promised will never come.
-pub type Reason = short | funds_late | due_later | terminated
+pub type Reason = short | funds_late | due_later | extended | terminated
 
 pub data Cause { sale: Text, reason: Reason }
 pub Cause is Json
@@ -28,7 +29,9 @@ pub fn causes(chain: [Linked], prospects: [Prospect], start: Size, today: Date) 
     for id in linked.lost { found.add(Cause { sale: id, reason: :terminated }) }
     for from in awaited(chain, prospects, at, today) {
       source = chain[from]
-      if source.target(today) > target { found.add(Cause { sale: source.id, reason: :due_later }) }
+      if source.target(today) <= target { continue }
+      reason: Reason = if source.sale.extensions.is_empty() { :due_later } else { :extended }
+      found.add(Cause { sale: source.id, reason })
     }
   }
 

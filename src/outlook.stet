@@ -2,12 +2,15 @@
 // the caller may have no part in them.
 import json { Json }
 import time { Date }
+import ./contract { Day }
 import ./forecast { Linked, Prospect, Status }
 import ./holdups { Cause }
 import ./money { Aud }
+import ./sale { Extension }
 
 // For a stuck sale, `earliest_date` is when it could settle if the shortfalls were found.
-// `interest` and `shortfall` are as of that date.
+// `interest` and `shortfall` are as of that date. `endangered_by` and `endangers` are the hold-ups
+// that come from an extension. They're worked out each time, so they end when the danger does.
 pub data Outlook {
   status: Status,
   earliest_date: Date,
@@ -17,6 +20,8 @@ pub data Outlook {
   settles_after: List<Text>,
   held_up_by: List<Cause>,
   holds_up: List<Text>,
+  endangered_by: List<Text>,
+  endangers: List<Text>,
 }
 
 pub Outlook is Json
@@ -51,6 +56,10 @@ pub fn Survey.outlook(self, at: Size) -> Outlook {
     settles_after: @ids(@paid_by_earlier(at)),
     held_up_by: @causes[at],
     holds_up: @others_with_cause(at, _ => true),
+    endangered_by: @causes[at].filter_map(cause => {
+      if cause.reason is :extended and cause.sale != @chain[at].id { cause.sale } else { none }
+    }),
+    endangers: @endangered_by_extension_of(at),
   }
 }
 
@@ -73,4 +82,15 @@ fn Survey.others_with_cause(self, at: Size, counts: fn(holdups.Reason) -> Bool) 
   }
 
   ids
+}
+
+fn Survey.endangered_by_extension_of(self, at: Size) -> List<Text> {
+  @others_with_cause(at, reason => reason is :extended)
+}
+
+// The sales that would be flagged if this one were extended to `date`.
+pub fn Survey.would_endanger(self, at: Size, date: Day, today: Date) -> List<Text> {
+  var chain = copy @chain
+  chain[at].sale.extensions.push(Extension { settlement_date: date, agreed_on: today })
+  Survey(chain, today).endangered_by_extension_of(at)
 }

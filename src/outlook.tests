@@ -1,9 +1,8 @@
 import server/scenarios { day, wait }
+import ./samples { Sketch, march, sketched_chain, today }
 import ./scene { add_fund, open_office, settle, with_server }
 
-with scenarios
-
-test "a sale's outlook follows its funds and the sale that pays for it" {
+test "a sale's outlook follows its funds and the sale that pays for it" with scenarios {
   with_server(() => {
     office = open_office()
     sold = office.sale("1 Ash St", "2027-03-02")
@@ -28,7 +27,7 @@ test "a sale's outlook follows its funds and the sale that pays for it" {
   })
 }
 
-test "two homes that pay for each other are shown to settle together" {
+test "two homes that pay for each other are shown to settle together" with scenarios {
   with_server(() => {
     office = open_office()
     (ash, birch) =
@@ -41,7 +40,7 @@ test "two homes that pay for each other are shown to settle together" {
   })
 }
 
-test "one late buyer is shown to hold up the sales down the chain" {
+test "one late buyer is shown to hold up the sales down the chain" with scenarios {
   with_server(() => {
     office = open_office()
     late = office.sale("1 Ash St", funds: 700_000)
@@ -57,4 +56,32 @@ test "one late buyer is shown to hold up the sales down the chain" {
     expect office.outlook(next).json_at("shortfall") == "500000.00"
     expect office.outlook(last).text_at("held_up_by.1.reason") == "terminated"
   })
+}
+
+type ExtraDays = Int where 1 <= it <= 8
+
+test "every sale that an extension leaves worse off is flagged" (
+  sketches: [Sketch; 4],
+  extra: ExtraDays,
+) {
+  before = Survey(sketched_chain(sketches), today())
+  for extended in 0..4 {
+    date = march(max(sketches[extended].due + extra, 3))
+    var chain = sketched_chain(sketches)
+    chain[extended].sale.extensions.push(Extension { settlement_date: date, agreed_on: today() })
+    after = Survey(chain, today())
+    expect before.would_endanger(extended, date, today()) == after.outlook(extended).endangers
+    for at in 0..4 {
+      (was, now) = (before.outlook(at), after.outlook(at))
+      is_worse = if was.status is :stuck {
+        now.status is :stuck
+          and (now.shortfall > was.shortfall or now.earliest_date > was.earliest_date)
+      } else {
+        now.status is :stuck or now.earliest_date > was.earliest_date
+      }
+
+      if is_worse and at != extended { expect now.endangered_by == ["{extended}"] }
+      if now.status is :ready | :on_track { expect now.endangered_by.is_empty() }
+    }
+  }
 }

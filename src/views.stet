@@ -6,7 +6,7 @@ import ./access { Viewer }
 import ./contract { Contract }
 import ./money { Aud }
 import ./outlook { Outlook, Survey }
-import ./sale { Ground, Sale, Side }
+import ./sale { Ground, Offer, Sale, Side }
 import ./state { State }
 
 // `funds` and `promised_funds` are left out for the vendor's side, and `proceeds` for the buyer's.
@@ -46,6 +46,7 @@ pub data RepresentativeView { name: Text, side: Side }
 pub fn sale_view(state: State, viewer: Viewer, id: Str, today: Date) -> SaleView {
   sale = access.sale(state, viewer, id, :see)
   representatives = state.representatives.all().under(id).values()
+  survey = if sale.is_open() { some(Survey(state.chain(id), today)) } else { none }
   sees_funds = viewer.may(state, id, :see_funds)
   SaleView {
     id,
@@ -57,17 +58,14 @@ pub fn sale_view(state: State, viewer: Viewer, id: Str, today: Date) -> SaleView
       settlement_date: it.settlement_date,
       agreed_on: it.agreed_on,
     }),
-    extension_offer: sale.offer.map(it => OfferView {
-      side: it.side,
-      settlement_date: it.settlement_date,
-    }),
+    extension_offer: if survey is some(it) { offer_view(it, id, today) } else { none },
     representatives: representatives.map(it => RepresentativeView { name: it.name, side: it.side }),
     deposit: deposit_view(sale, today),
     owed: owed(sale, match sale.outcome {
       :open => today
       :settled(day) | :terminated(day) => day
     }),
-    outlook: if sale.is_open() { outlook_of(state, id, today) } else { none },
+    outlook: survey.map(it => it.outlook(it.position(id))),
     default_notices: notices(sale, today),
     funds: if sees_funds { fund_views(sale) } else { none },
     promised_funds: if sees_funds { promised_funds(state, id) } else { none },
@@ -76,7 +74,17 @@ pub fn sale_view(state: State, viewer: Viewer, id: Str, today: Date) -> SaleView
 }
 
 pub data ExtensionView { settlement_date: Date, agreed_on: Date }
-pub data OfferView { side: Side, settlement_date: Date }
+pub data OfferView { side: Side, settlement_date: Date, would_endanger: List<Text> }
+
+fn offer_view(survey: Survey, id: Str, today: Date) -> OfferView? {
+  at = survey.position(id)
+  Offer { side, settlement_date, .. } = try survey.chain[at].sale.offer
+  OfferView {
+    side,
+    settlement_date,
+    would_endanger: survey.would_endanger(at, settlement_date, today),
+  }
+}
 
 pub data DepositView { paid: Aud, owing: Aud, is_overdue: Bool, payments: List<PaymentView> }
 pub data PaymentView { id: Text, amount: Aud, received_on: Date }
@@ -105,11 +113,6 @@ pub fn owed(sale: Sale, day: Date) -> Owed {
     interest: sale.interest(day),
     total: sale.amount_due(day),
   }
-}
-
-fn outlook_of(state: State, id: Str, today: Date) -> Outlook {
-  survey = Survey(state.chain(id), today)
-  survey.outlook(survey.position(id))
 }
 
 pub data Notice { ground: Ground, from: Date, may_be_issued: Bool }

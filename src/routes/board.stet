@@ -22,6 +22,7 @@ data Board is Json {
   today: Date,
   settle_today: List<List<Text>> = [],
   must_settle_together: List<List<Text>> = [],
+  endangered: List<Text> = [],
   ready: List<Row> = [],
   on_track: List<Row> = [],
   delayed: List<Row> = [],
@@ -75,6 +76,7 @@ fn Board.add(edit self, survey: Survey) {
       outlook: survey.outlook(at),
     }
 
+    if not row.outlook.endangered_by.is_empty() { @endangered.push(row.id) }
     match row.outlook.status {
       :ready => @ready.push(row)
       :on_track => @on_track.push(row)

@@ -1,6 +1,6 @@
 import tasks
 import server/scenarios { day, wait }
-import ../scene { agree_to, appoint, open_office, with_server }
+import ../scene { add_fund, agree_to, appoint, open_office, with_server }
 
 with scenarios
 
@@ -62,5 +62,47 @@ test "when both sides agree at the same time, there's one extension" {
     (id, sides) = (office.sale("1 Ash St"), [office.buyers, office.vendors])
     _ = simulate(only: [], () => tasks.map_index(2, i => agree_to(sides[i], id, "2027-03-20")))
     expect office.agent.get("/sales/{id}").int_at("extensions.size") == 1
+  })
+}
+
+test "an extension changes one contract, and flags the sales that it endangers until they're safe" {
+  with_server(() => {
+    office = open_office()
+    sold = office.sale("1 Ash St", funds: 730_000)
+    next = office.sale("2 Birch St", funds: 230_000)
+    last = office.sale("3 Cedar St", funds: 230_000)
+    unhurried = office.sale("4 Dune St", "2027-03-20", funds: 630_000)
+    office.link(sold, next, 500_000)
+    office.link(next, last, 500_000)
+    office.link(sold, unhurried, 100_000)
+
+    offered = agree_to(office.buyers, sold, "2027-03-20")
+    expect offered.json_at("extension_offer.would_endanger") == json.encode([next, last])
+    expect office.agent.get("/board").int_at("endangered.size") == 0
+
+    agreed = agree_to(office.vendors, sold, "2027-03-20")
+    expect agreed.json_at("outlook.endangers") == json.encode([next, last])
+    expect office.agent.get("/board").json_at("endangered") == json.encode([next, last])
+    for id in [next, last] {
+      expect office.buyers.get("/sales/{id}").text_at("settlement_date") == "2027-03-10"
+      expect office.outlook(id).text_at("endangered_by.0") == sold
+      expect office.outlook(id).json_at("shortfall") == "2000.00"
+    }
+
+    // The one gets its own extension, which endangers the other until that finds a bridging loan.
+    for side in [office.buyers, office.vendors] { _ = agree_to(side, next, "2027-03-20") }
+    expect office.outlook(last).json_at("endangered_by") == json.encode([next])
+    _ = add_fund(office.buyers, last, 500_000)
+    expect office.agent.get("/board").int_at("endangered.size") == 0
+  })
+}
+
+test "a sale is flagged even if its own funds haven't been recorded yet" {
+  with_server(() => {
+    office = open_office()
+    (sold, bought) = (office.sale("1 Ash St"), office.sale("2 Birch St"))
+    office.link(sold, bought, 500_000)
+    for side in [office.buyers, office.vendors] { _ = agree_to(side, sold, "2027-03-11") }
+    expect office.outlook(bought).text_at("endangered_by.0") == sold
   })
 }

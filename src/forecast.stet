@@ -7,11 +7,23 @@ import ./sale { Sale }
 
 // An open sale in a chain, which is a list of all the open sales that promises join to each other.
 // `received` is the proceeds of sales that have settled, and `links` those that are still to come.
-// `lost` has the ids of the terminated sales that had promised it some.
-pub data Linked { id: Text, sale: Sale, received: Aud, links: List<Link>, lost: List<Text> = [] }
+// `lost` has the ids of the terminated sales that had promised it some. `late_until` is for
+// asking what would happen if its buyer couldn't settle before then.
+pub data Linked {
+  id: Text,
+  sale: Sale,
+  received: Aud,
+  links: List<Link>,
+  lost: List<Text> = [],
+  late_until: Date? = none,
+}
 
 // The day on which it ought to settle. Once its date has passed, that's today.
 pub fn Linked.target(self, today: Date) -> Date { max(today, @sale.first_day_to_settle()) }
+
+pub fn Linked.first_chance(self, today: Date) -> Date {
+  max(@target(today), @late_until else today)
+}
 
 // How much it needs from its links to settle on `day`.
 pub fn Linked.gap(self, day: Date) -> Aud { @sale.gap(day) - @received }
@@ -63,7 +75,7 @@ fn play_out(chain: [Linked], today: Date, finds_shortfalls: Bool) -> List<Settli
   var has_settled = List.filled(chain.size, false)
   for day in turning_points(chain, today) {
     is_due =
-      List.filled_by(chain.size, at => not has_settled[at] and chain[at].target(today) <= day)
+      List.filled_by(chain.size, at => not has_settled[at] and chain[at].first_chance(today) <= day)
     needs = List.filled_by(chain.size, at => {
       linked = chain[at]
       var gap = linked.gap(day) - groups.proceeds_from(linked.links, has_settled)
@@ -92,10 +104,10 @@ fn play_out(chain: [Linked], today: Date, finds_shortfalls: Bool) -> List<Settli
 fn turning_points(chain: [Linked], today: Date) -> List<Date> {
   var days = List<Date>()
   for linked in chain {
-    target = linked.target(today)
-    days.push(target)
+    first_chance = linked.first_chance(today)
+    days.push(first_chance)
     for fund in linked.sale.funds {
-      if fund.available_on > target { days.push(fund.available_on) }
+      if fund.available_on > first_chance { days.push(fund.available_on) }
     }
   }
 

@@ -22,7 +22,7 @@ pub fn causes(chain: [Linked], prospects: [Prospect], start: Size, today: Date) 
     (linked, target) = (chain[at], chain[at].target(today))
     if prospects[at].shortfall > 0 {
       found.add(Cause { sale: linked.id, reason: :short })
-    } else if linked.shortfall(target) > 0 {
+    } else if linked.shortfall(target) > 0 or linked.first_chance(today) > target {
       found.add(Cause { sale: linked.id, reason: :funds_late })
     }
 

@@ -6,6 +6,7 @@ import server/http { Request, Staff }
 import server/verbs { Verbs }
 import ../access
 import ../calendar
+import ../contract { Day }
 import ../money { Aud }
 import ../outlook { Outlook, Survey }
 import ../state { database }
@@ -54,12 +55,20 @@ fn whole_agency(_: Staff<Text>, request: Request) -> Board {
   })
 }
 
-fn one_chain(agent: Staff<Text>, request: Request, id: Str) -> Board {
+// With `late_until`, the board shows what would happen if this sale's buyer couldn't settle before
+// that day.
+data WhatIf is http.Query { late_until: Day? }
+
+fn one_chain(agent: Staff<Text>, request: Request, id: Str, what_if: WhatIf) -> Board {
   today = calendar.day_of(Clock.now())
   database.read(request, state => {
     access.sale(state, access.agent_viewer(agent), id, :manage).check_open()
-    var board = Board { today }
-    board.add(Survey(state.chain(id), today))
+    var board = Board { today }, chain = state.chain(id)
+    for edit linked in chain {
+      if linked.id == id { linked.late_until = what_if.late_until }
+    }
+
+    board.add(Survey(chain, today))
     board.sorted()
   })
 }

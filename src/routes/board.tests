@@ -44,3 +44,25 @@ test "a chain's board has only the sales that are linked, and only agents see on
     expect office.buyers.get("/board").status() == 403
   })
 }
+
+test "a chain shows what one buyer's lateness would cost the others, and saves nothing" {
+  with_server(() => {
+    office = open_office()
+    late = office.sale("1 Ash St", funds: 740_000)
+    next = office.sale("2 Birch St", funds: 231_000)
+    last = office.sale("3 Cedar St", "2027-03-12", funds: 230_000)
+    office.link(late, next, 500_000)
+    office.link(next, last, 500_000)
+
+    board = office.agent.get("/sales/{late}/chain?late_until=2027-03-15")
+    expect board.text_at("delayed.0.id") == late and board.text_at("delayed.1.id") == next
+    expect board.json_at("delayed.0.outlook.holds_up") == json.encode([next, last])
+    expect board.json_at("delayed.1.outlook.interest") == "1000.00"
+    expect board.json_at("stuck.0.outlook.shortfall") == "600.00"
+
+    expect office.agent.get("/sales/{late}/chain?late_until=2027-03-10").int_at("on_track.size")
+      == 3
+    expect office.agent.get("/sales/{late}/chain").int_at("on_track.size") == 3
+    expect office.agent.get("/sales/{late}/chain?late_until=soon").status() == 400
+  })
+}

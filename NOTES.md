@@ -58,3 +58,5 @@ SPEC.md leaves these open. Each says what the program does for now.
   representative who made it is removed. An agent can't agree for a side.
 - A sale is endangered while it can't settle on time and waits, directly or through others, on a
   sale that has been extended past the date of one that it pays for.
+- An agent can correct an open sale's contract without either side's agreement. That includes its
+  settlement date, until an extension has been agreed.

@@ -27,6 +27,7 @@ fn set_up_customer(name: Str) -> Customer {
   expect add_fund(theirs, sold, 740_000).status() == 200
 
   bought = enter_sale(pat, "2 {name} St")
+  expect pat.put("/sales/{bought}/contract", contract_json("2 {name} Street")).status() == 200
   appoint(pat, bought, name, "buyer")
   expect set_net(ours, sold, 800_000).status() == 200
   expect promise(ours, sold, bought, 1).status() == 200
@@ -51,8 +52,9 @@ fn set_up_customer(name: Str) -> Customer {
     people: [ours, theirs],
     staff: [pat],
     staff_only: [
-      "POST /sales", "/settlements", "/board", "/sales/:id/chain", "/sales/:id/termination",
-      "/agents/*", "/sales/:id/representatives/*", "/sales/:id/deposits/*",
+      "POST /sales", "/settlements", "/board", "/sales/:id/contract", "/sales/:id/chain",
+      "/sales/:id/termination", "/agents/*", "/sales/:id/representatives/*",
+      "/sales/:id/deposits/*",
     ],
     leavers: [(spare, pat.new_request("DELETE", "/sales/{sold}/representatives/{name}_spare", ""))],
   }

@@ -46,6 +46,28 @@ pub fn Sale.check_open(self) {
   if not @is_open() { fail error.conflict("the sale has ended", code: "closed") }
 }
 
+// Mends a contract that was entered wrongly.
+pub fn Sale.correct(edit self, take contract: Contract) {
+  @check_open()
+  if contract.deposit < @deposit_paid() {
+    fail error.conflict("more than that deposit has been paid", code: "deposit_overpaid")
+  }
+
+  if contract.price < @proceeds.net {
+    fail error.conflict("the net proceeds are more than that price", code: "over_price")
+  }
+
+  if contract.settlement_date != @contract.settlement_date {
+    if not @extensions.is_empty() {
+      fail error.conflict("the settlement date has been extended since", code: "extended")
+    }
+
+    @offer = none
+  }
+
+  @contract = contract
+}
+
 // ## The deposit
 
 pub fn Sale.deposit_paid(self) -> Aud { @deposits.sum(paid => paid.amount) }

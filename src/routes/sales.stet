@@ -1,4 +1,4 @@
-// Entering and reading sales.
+// Entering, reading and correcting sales.
 import json { Json }
 import time { Date }
 import server/http { Created, Reply, Request, Response, SignedIn, Staff }
@@ -8,11 +8,13 @@ import ../calendar
 import ../contract { Contract }
 import ../state { database }
 import ../views { SaleState, SaleView }
+import ./changes { change_sale }
 
 pub fn add_routes(edit router: http.Router<Text>) {
   router.write("POST /sales", enter)
   router.read("GET /sales", list)
   router.read("GET /sales/:id", show)
+  router.write("PUT /sales/:id/contract", correct)
 }
 
 fn enter(agent: Staff<Text>, request: Request, contract: Contract) -> Response {
@@ -47,4 +49,8 @@ fn list(caller: SignedIn<Text>, request: Request, wanted: Wanted) -> SalesPage {
 fn show(caller: SignedIn<Text>, request: Request, id: Str) -> SaleView {
   today = calendar.day_of(Clock.now())
   database.read(request, state => views.sale_view(state, access.viewer_for(caller), id, today))
+}
+
+fn correct(caller: SignedIn<Text>, request: Request, id: Str, contract: Contract) -> Response {
+  change_sale(request, caller, id, :manage, (sale, _, _) => sale.correct(contract))
 }

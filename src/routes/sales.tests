@@ -1,5 +1,7 @@
 import server/scenarios { anonymous, day, wait }
-import ../scene { contract_json, enter_sale, log_in, pay_deposit, sign_up, with_server }
+import ../scene {
+  agree_to, contract_json, enter_sale, log_in, open_office, pay_deposit, sign_up, with_server,
+}
 
 with scenarios
 
@@ -61,5 +63,30 @@ test "a late sale shows its interest, and when a default notice may be issued" {
       == `{"on":"2027-03-13","balance":730000.00,"days_late":3,"interest":600.00,"total":730600.00}`
     expect sale.json_at("default_notices")
       == `[{"ground":"settlement","from":"2027-03-13","may_be_issued":true}]`
+  })
+}
+
+test "an agent corrects a contract, unless that contradicts what's been recorded" {
+  with_server(() => {
+    office = open_office()
+    id = office.sale("1 Ash St")
+    (path, contract) = ("/sales/{id}/contract", contract_json("1 Ash Street", "2027-03-17"))
+    expect office.buyers.put(path, contract).status() == 403
+    expect office.agent.put(path, contract.replace("70000", "69999")).text_at("error")
+      == "deposit_overpaid"
+    expect office.agent.put(path, contract.replace("800000", "799999")).text_at("error")
+      == "over_price"
+
+    _ = agree_to(office.buyers, id, "2027-03-15")
+    corrected = office.agent.put(path, contract)
+    expect corrected.text_at("settlement_date") == "2027-03-17"
+    expect not corrected.contains("extension_offer")
+
+    for side in [office.buyers, office.vendors] { _ = agree_to(side, id, "2027-03-20") }
+    expect office.agent.put(path, contract_json("1 Ash Street")).text_at("error") == "extended"
+    expect office.agent.put(path, contract.replace("800000", "800001")).status() == 200
+
+    _ = office.agent.post("/sales/{id}/termination", "")
+    expect office.agent.put(path, contract).text_at("error") == "closed"
   })
 }

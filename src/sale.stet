@@ -195,17 +195,33 @@ pub fn Sale.end_offer(edit self) {
 
 pub fn Sale.days_late(self, day: Date) -> Int { max(0, time.days_between(@due(), day)) }
 
-// Simple interest on whatever part of the price was unpaid on each late day up to `day`. A year has
-// 365 days, and the total is rounded once, to the nearest cent.
-pub fn Sale.interest(self, day: Date) -> Aud {
-  claim if day <= @due() { result == 0 }
-  claim result >= 0
+// The part of the price that was unpaid on each late day up to `day`, added up over those days.
+fn Sale.dollar_days(self, day: Date) -> Aud {
+  claim 0 <= result <= @contract.price * @days_late(day)
 
   days = @days_late(day)
-  if days == 0 { return 0 }
-  on_late_deposits = @deposits.sum(paid => paid.amount * min(days, @days_late(paid.received_on)))
-  dollar_days = @balance() * days + on_late_deposits
-  dollar_days.mul_div(@contract.late_interest_percent.units, money.whole.units * 365, :half_up)
+  var total = @balance() * days
+  for at, paid in @deposits {
+    invariant 0 <= total <= (@balance() + @deposits[..at].sum(earlier => earlier.amount)) * days
+
+    total += paid.amount * min(days, @days_late(paid.received_on))
+  }
+
+  total
+}
+
+// Simple interest up to `day`. A year has 365 days, and the total is rounded once, to the nearest
+// cent.
+pub fn Sale.interest(self, day: Date) -> Aud {
+  // Nobody pays interest for being on time, or more than the rate on the whole price. A rate is in
+  // thousandths of a percent.
+  claim result >= 0
+  claim if day <= @due() { result == 0 }
+  claim result.units * 36_500_000
+    <= @contract.price.units * @days_late(day) * @contract.late_interest_percent.units + 18_250_000
+
+  @dollar_days(day)
+      .mul_div(@contract.late_interest_percent.units, money.whole.units * 365, :half_up)
     else panic("a day's interest is less than the amount that earns it")
 }
 

@@ -77,11 +77,14 @@ pub State is saved_state.Stored {
       is_own_part(was, now, is_agent, before.side_of(id, tx.user_id))
     })
 
-    tx.guard_rule("each person changes only their own part of a sale", own_parts)
+    kept_own_parts = tx.keeps_rule("each person changes only their own part of a sale", own_parts)
+    proved require kept_own_parts
 
     agents_appoint =
       is_agent or representatives.all_changes(before.representatives, (_, _, _) => false)
-    tx.guard_rule("only an agent appoints or removes a representative", agents_appoint)
+    kept_agents_appoint =
+      tx.keeps_rule("only an agent appoints or removes a representative", agents_appoint)
+    proved require kept_agents_appoint
 
     extended_alone = sales.all_changes(before.sales, (id, was, now) => match (was, now) {
       (some(earlier), some(sale)) => earlier.extensions == sale.extensions
@@ -89,7 +92,8 @@ pub State is saved_state.Stored {
       else => true
     })
 
-    tx.guard_rule("an extension changes no other sale", extended_alone)
+    kept_extended_alone = tx.keeps_rule("an extension changes no other sale", extended_alone)
+    proved require kept_extended_alone
 
     paid_for = sales.all_changes(before.sales, (id, _, now) => match now?.outcome {
       some(:settled(day)) => before.has_settled(id) or after.is_paid_for(id, day)
@@ -103,7 +107,8 @@ pub State is saved_state.Stored {
       else => true
     })
 
-    tx.guard_rule("a sale that has ended stays as it was", endings_last)
+    kept_endings_last = tx.keeps_rule("a sale that has ended stays as it was", endings_last)
+    proved require kept_endings_last
 
     stays_spent = sales.all_changes(before.sales, (_, was, now) => match (was, now) {
       (some(earlier), some(sale)) => earlier.proceeds.promises.all((to, amount) => {
@@ -112,7 +117,8 @@ pub State is saved_state.Stored {
       else => true
     })
 
-    tx.guard_rule("proceeds that paid for a sale stay spent", stays_spent)
+    kept_stays_spent = tx.keeps_rule("proceeds that paid for a sale stay spent", stays_spent)
+    proved require kept_stays_spent
   }
 }
 

@@ -5,6 +5,7 @@ import server/verbs { Verbs }
 import ../contract { Day }
 import ../money { Payment }
 import ../sale { Deposit }
+import ../state { database }
 import ./changes { change_sale }
 
 pub fn add_routes(edit router: http.Router<Text>) {
@@ -15,13 +16,15 @@ pub fn add_routes(edit router: http.Router<Text>) {
 data NewDeposit is Json { amount: Payment, received_on: Day }
 
 fn record(caller: SignedIn<Text>, request: Request, id: Str, new: NewDeposit) -> Response {
-  change_sale(request, caller, id, :manage, (sale, tx, today) => {
+  database.write(request, caller, (state, tx) => {
     deposit = Deposit { id: tx.new_id(), amount: new.amount, received_on: new.received_on }
-    sale.add_deposit(deposit, today)
+    change_sale(edit state, tx, id, :manage, (sale, today) => sale.add_deposit(deposit, today))
   })
 }
 
 // For a payment that bounced, or was entered by mistake.
 fn remove(caller: SignedIn<Text>, request: Request, id: Str, deposit_id: Str) -> Response {
-  change_sale(request, caller, id, :manage, (sale, _, _) => sale.remove_deposit(deposit_id))
+  database.write(request, caller, (state, tx) => {
+    change_sale(edit state, tx, id, :manage, (sale, _) => sale.remove_deposit(deposit_id))
+  })
 }

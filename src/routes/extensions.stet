@@ -29,5 +29,7 @@ fn agree(caller: SignedIn<Text>, request: Request, id: Str, new: NewDate) -> Res
 
 // Either side may end an offer: the one withdraws it, and the other declines it.
 fn decline(caller: SignedIn<Text>, request: Request, id: Str) -> Response {
-  change_sale(request, caller, id, :extend, (sale, _, _) => sale.end_offer())
+  database.write(request, caller, (state, tx) => {
+    change_sale(edit state, tx, id, :extend, (sale, _) => sale.end_offer())
+  })
 }

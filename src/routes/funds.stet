@@ -5,6 +5,7 @@ import server/verbs { Verbs }
 import ../contract { Day, Label }
 import ../money { Payment }
 import ../sale { Fund }
+import ../state { database }
 import ./changes { change_sale }
 
 pub fn add_routes(edit router: http.Router<Text>) {
@@ -20,13 +21,10 @@ fn FundDetails.with_id(self, id: Str) -> Fund {
 }
 
 fn record(caller: SignedIn<Text>, request: Request, id: Str, details: FundDetails) -> Response {
-  change_sale(
-    request,
-    caller,
-    id,
-    :fund,
-    (sale, tx, _) => sale.add_fund(details.with_id(tx.new_id())),
-  )
+  database.write(request, caller, (state, tx) => {
+    fund = details.with_id(tx.new_id())
+    change_sale(edit state, tx, id, :fund, (sale, _) => sale.add_fund(fund))
+  })
 }
 
 fn revise(
@@ -36,15 +34,13 @@ fn revise(
   fund_id: Str,
   details: FundDetails,
 ) -> Response {
-  change_sale(
-    request,
-    caller,
-    id,
-    :fund,
-    (sale, _, _) => sale.revise_fund(details.with_id(fund_id)),
-  )
+  database.write(request, caller, (state, tx) => {
+    change_sale(edit state, tx, id, :fund, (sale, _) => sale.revise_fund(details.with_id(fund_id)))
+  })
 }
 
 fn remove(caller: SignedIn<Text>, request: Request, id: Str, fund_id: Str) -> Response {
-  change_sale(request, caller, id, :fund, (sale, _, _) => sale.remove_fund(fund_id))
+  database.write(request, caller, (state, tx) => {
+    change_sale(edit state, tx, id, :fund, (sale, _) => sale.remove_fund(fund_id))
+  })
 }

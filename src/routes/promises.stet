@@ -18,7 +18,9 @@ pub fn add_routes(edit router: http.Router<Text>) {
 data NetProceeds is Json { net: Amount }
 
 fn record_net(caller: SignedIn<Text>, request: Request, id: Str, body: NetProceeds) -> Response {
-  change_sale(request, caller, id, :promise, (sale, _, _) => sale.set_net_proceeds(body.net))
+  database.write(request, caller, (state, tx) => {
+    change_sale(edit state, tx, id, :promise, (sale, _) => sale.set_net_proceeds(body.net))
+  })
 }
 
 data Promised is Json { amount: Payment }

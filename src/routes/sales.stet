@@ -52,5 +52,7 @@ fn show(caller: SignedIn<Text>, request: Request, id: Str) -> SaleView {
 }
 
 fn correct(caller: SignedIn<Text>, request: Request, id: Str, contract: Contract) -> Response {
-  change_sale(request, caller, id, :manage, (sale, _, _) => sale.correct(contract))
+  database.write(request, caller, (state, tx) => {
+    change_sale(edit state, tx, id, :manage, (sale, _) => sale.correct(contract))
+  })
 }

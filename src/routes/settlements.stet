@@ -33,5 +33,7 @@ fn record_settlement(agent: Staff<Text>, request: Request, settlement: Settlemen
 }
 
 fn record_termination(caller: SignedIn<Text>, request: Request, id: Str) -> Response {
-  change_sale(request, caller, id, :manage, (sale, _, today) => sale.terminate(today))
+  database.write(request, caller, (state, tx) => {
+    change_sale(edit state, tx, id, :manage, (sale, today) => sale.terminate(today))
+  })
 }

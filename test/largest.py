@@ -1,0 +1,107 @@
+#!/usr/bin/env python3
+"""Fills the built server with the largest chains that its limits allow, and times its replies.
+
+Each chain is 50 sales in a circle, where every sale pays toward the next 20, and has 20 deposits
+and 20 funds. Every fund comes on a different day and no sale is ever covered, which is the most
+work for the forecast. CHAINS=40 makes it the largest agency too.
+"""
+import datetime
+import http.client
+import json
+import os
+import subprocess
+import time
+from concurrent.futures import ThreadPoolExecutor
+
+CHAINS = int(os.environ.get("CHAINS", "1"))
+SALES, LINKS, FUNDS, DEPOSITS = 50, 20, 20, 20
+slowest = {}
+
+
+def call(token, method, path, body=None, status=200):
+    connection = http.client.HTTPConnection("127.0.0.1", int(os.environ["PORT"]), timeout=60)
+    headers = {"content-type": "application/json"}
+    if token:
+        headers["authorization"] = "Bearer " + token
+    began = time.monotonic()
+    connection.request(method, path, None if body is None else json.dumps(body), headers)
+    reply = connection.getresponse()
+    text = reply.read()
+    connection.close()
+    route = method + " " + "/".join(":id" if len(part) == 32 else part for part in path.split("/"))
+    slowest[route] = max(slowest.get(route, 0), time.monotonic() - began)
+    assert reply.status == status, (route, reply.status, text[:200])
+    return json.loads(text)
+
+
+def day(offset):
+    return str(datetime.date.today() + datetime.timedelta(offset))
+
+
+def contract(due):
+    return {
+        "address": "🏠" * 200, "vendor": "V" * 200, "buyer": "B" * 200,
+        "price": 1_000_000_000, "deposit": DEPOSITS, "late_interest_percent": 100,
+        "contract_date": day(-9), "deposit_due": day(-9), "settlement_date": day(due),
+    }
+
+
+def add_sale(number):
+    sale = "/sales/" + call(agent, "POST", "/sales", contract(due=2_000), 201)["id"]
+    for side, name in zip(("vendor", "buyer"), names[number % 2:] + names):
+        call(agent, "PUT", f"{sale}/representatives/{name}", {"side": side})
+    vendor, buyer = (representatives[(number + at) % 2] for at in (0, 1))
+    call(vendor, "PUT", sale + "/proceeds", {"net": 1_000_000_000})
+    for _ in range(DEPOSITS):
+        call(agent, "POST", sale + "/deposits", {"amount": 1, "received_on": day(-2)})
+    for at in range(FUNDS):
+        fund = {"source": "L" * 200, "amount": 1, "available_on": day(number * FUNDS + at + 2)}
+        call(buyer, "POST", sale + "/funds", fund)
+    return sale.removeprefix("/sales/")
+
+
+def add_chain():
+    with ThreadPoolExecutor(8) as pool:
+        ids = list(pool.map(add_sale, range(SALES)))
+
+    # A promise takes someone who acts for both ends, so it joins an odd sale to an even one.
+    for step in range(1, 2 * LINKS, 2):
+        for at, source in enumerate(ids):
+            path = f"/sales/{source}/promises/{ids[(at - step) % SALES]}"
+            call(representatives[at % 2], "PUT", path, {"amount": 1_000_000_000 // LINKS})
+
+    # Until now every sale was due after its funds came, which kept the forecasts above short.
+    for sale in ids:
+        call(agent, "PUT", f"/sales/{sale}/contract", contract(due=-5))
+    return ids
+
+
+settings = {**os.environ, "PRINCIPAL_NAME": "pat", "PRINCIPAL_PASSWORD": "pat password"}
+server = subprocess.Popen(
+    [os.environ["PROGRAM"]], env=settings, stdout=subprocess.PIPE, stderr=subprocess.DEVNULL
+)
+try:
+    assert server.stdout.readline(), "the server didn't start"
+    agent = call(None, "POST", "/login", {"name": "pat", "password": "pat password"})["token"]
+    names = ["ann", "bob"]
+    representatives = [
+        call(None, "POST", "/join", {"name": name, "password": "a long password"})["token"]
+        for name in names
+    ]
+    for _ in range(CHAINS):
+        ids = add_chain()
+
+    call(representatives[0], "PUT", f"/sales/{ids[0]}/promises/{ids[-1]}", {"amount": 49_999_999})
+    call(agent, "POST", "/settlements", {"sales": ids}, 409)
+    for token in representatives:
+        extended = call(token, "PUT", f"/sales/{ids[0]}/extension", {"settlement_date": day(30)})
+    assert len(extended["outlook"]["endangers"]) == SALES - 1
+    assert len(call(agent, "GET", f"/sales/{ids[0]}/chain")["stuck"]) == SALES
+    board = call(agent, "GET", "/board")
+    assert len(board["stuck"]) == CHAINS * SALES
+    assert [len(group) for group in board["must_settle_together"]] == [SALES] * CHAINS
+    for route, seconds in sorted(slowest.items()):
+        print(f"{seconds * 1000:8.1f} ms  {route}")
+finally:
+    server.terminate()
+    server.wait()

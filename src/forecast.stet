@@ -49,6 +49,10 @@ pub data Prospect { status: Status, settling: Settling, shortfall: Aud }
 
 pub fn Prospect.is_on_time(self) -> Bool { @status is :ready | :on_track }
 
+pub fn Prospect.settles_by(self, day: Date) -> Bool {
+  @status is not :stuck and @settling.day <= day
+}
+
 pub fn forecast(chain: [Linked], today: Date) -> List<Prospect> {
   as_recorded = play_out(chain, today, finds_shortfalls: false)
   at_best = if as_recorded.has(none) { play_out(chain, today, finds_shortfalls: true) } else { [] }

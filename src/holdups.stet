@@ -41,7 +41,6 @@ pub fn causes(chain: [Linked], prospects: [Prospect], start: Size, today: Date) 
 // The sales whose proceeds won't come in time for this one, unless it's on time without them.
 fn awaited(chain: [Linked], prospects: [Prospect], at: Size, today: Date) -> List<Size> {
   if prospects[at].is_on_time() { return [] }
-  chain[at].links.map(link => link.from).filter(from => {
-    prospects[from].status is :stuck or prospects[from].settling.day > chain[at].target(today)
-  })
+  target = chain[at].target(today)
+  chain[at].links.map(link => link.from).filter(from => not prospects[from].settles_by(target))
 }

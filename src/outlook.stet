@@ -4,18 +4,23 @@ import json { Json }
 import time { Date }
 import ./contract { Day }
 import ./forecast { Linked, Prospect, Status }
+import ./groups
 import ./holdups { Cause }
 import ./money { Aud }
 import ./sale { Extension }
 
-// For a stuck sale, `earliest_date` is when it could settle if the shortfalls were found.
-// `interest` and `shortfall` are as of that date. `endangered_by` and `endangers` are the hold-ups
-// that come from an extension. They're worked out each time, so they end when the danger does.
+// - `earliest_date`: for a stuck sale, when it could settle if the shortfalls were found.
+//   `interest` and `shortfall` are as of that date.
+// - `needed_to_be_on_time`: the extra money, such as a bridging loan, that would let it settle on
+//   its date, or today if that has passed, without the proceeds that will come too late.
+// - `endangered_by` and `endangers`: the hold-ups that come from an extension. They're worked out
+//   each time, so they end when the danger does.
 pub data Outlook {
   status: Status,
   earliest_date: Date,
   interest: Aud,
   shortfall: Aud,
+  needed_to_be_on_time: Aud,
   settles_with: List<Text>,
   settles_after: List<Text>,
   held_up_by: List<Cause>,
@@ -31,12 +36,13 @@ pub type Survey {
   pub readonly chain: List<Linked>,
   pub readonly prospects: List<Prospect>,
   causes: List<List<Cause>>,
+  today: Date,
 }
 
 pub fn Survey.new(take chain: List<Linked>, today: Date) -> Survey {
   prospects = forecast.forecast(chain, today)
   causes = List.filled_by(chain.size, at => holdups.causes(chain, prospects, at, today))
-  Survey { chain, prospects, causes }
+  Survey { chain, prospects, causes, today }
 }
 
 pub fn Survey.position(self, id: Str) -> Size {
@@ -52,6 +58,7 @@ pub fn Survey.outlook(self, at: Size) -> Outlook {
     earliest_date: settling.day,
     interest: @chain[at].sale.interest(settling.day),
     shortfall,
+    needed_to_be_on_time: @needed_to_be_on_time(at),
     settles_with: @ids(settling.group.filter(other => other != at)),
     settles_after: @ids(@paid_by_earlier(at)),
     held_up_by: @causes[at],
@@ -61,6 +68,12 @@ pub fn Survey.outlook(self, at: Size) -> Outlook {
     }),
     endangers: @endangered_by_extension_of(at),
   }
+}
+
+fn Survey.needed_to_be_on_time(self, at: Size) -> Aud {
+  target = @chain[at].target(@today)
+  in_time = @prospects.map(prospect => prospect.settles_by(target))
+  max(0, @chain[at].gap(target) - groups.proceeds_from(@chain[at].links, in_time))
 }
 
 // The open sales that go before this one and pay toward it, if it can't do without promises.
@@ -89,8 +102,8 @@ fn Survey.endangered_by_extension_of(self, at: Size) -> List<Text> {
 }
 
 // The sales that would be flagged if this one were extended to `date`.
-pub fn Survey.would_endanger(self, at: Size, date: Day, today: Date) -> List<Text> {
+pub fn Survey.would_endanger(self, at: Size, date: Day) -> List<Text> {
   var chain = copy @chain
-  chain[at].sale.extensions.push(Extension { settlement_date: date, agreed_on: today })
-  Survey(chain, today).endangered_by_extension_of(at)
+  chain[at].sale.extensions.push(Extension { settlement_date: date, agreed_on: @today })
+  Survey(chain, @today).endangered_by_extension_of(at)
 }

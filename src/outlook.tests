@@ -70,7 +70,7 @@ test "every sale that an extension leaves worse off is flagged" (
     var chain = sketched_chain(sketches)
     chain[extended].sale.extensions.push(Extension { settlement_date: date, agreed_on: today() })
     after = Survey(chain, today())
-    expect before.would_endanger(extended, date, today()) == after.outlook(extended).endangers
+    expect before.would_endanger(extended, date) == after.outlook(extended).endangers
     for at in 0..4 {
       (was, now) = (before.outlook(at), after.outlook(at))
       is_worse = if was.status is :stuck {
@@ -83,5 +83,15 @@ test "every sale that an extension leaves worse off is flagged" (
       if is_worse and at != extended { expect now.endangered_by == ["{extended}"] }
       if now.status is :ready | :on_track { expect now.endangered_by.is_empty() }
     }
+  }
+}
+
+test "a sale that finds what it needs to be on time, is" (sketches: [Sketch; 4]) {
+  for at in 0..4 {
+    var chain = sketched_chain(sketches)
+    outlook = Survey(chain, today()).outlook(at)
+    expect (outlook.needed_to_be_on_time == 0) == (outlook.status is :ready | :on_track)
+    chain[at].received += outlook.needed_to_be_on_time
+    expect Survey(chain, today()).outlook(at).status is :ready | :on_track
   }
 }

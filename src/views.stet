@@ -58,7 +58,7 @@ pub fn sale_view(state: State, viewer: Viewer, id: Str, today: Date) -> SaleView
       settlement_date: it.settlement_date,
       agreed_on: it.agreed_on,
     }),
-    extension_offer: if survey is some(it) { offer_view(it, id, today) } else { none },
+    extension_offer: if survey is some(it) { offer_view(it, id) } else { none },
     representatives: representatives.map(it => RepresentativeView { name: it.name, side: it.side }),
     deposit: deposit_view(sale, today),
     owed: owed(sale, match sale.outcome {
@@ -76,14 +76,10 @@ pub fn sale_view(state: State, viewer: Viewer, id: Str, today: Date) -> SaleView
 pub data ExtensionView { settlement_date: Date, agreed_on: Date }
 pub data OfferView { side: Side, settlement_date: Date, would_endanger: List<Text> }
 
-fn offer_view(survey: Survey, id: Str, today: Date) -> OfferView? {
+fn offer_view(survey: Survey, id: Str) -> OfferView? {
   at = survey.position(id)
   Offer { side, settlement_date, .. } = try survey.chain[at].sale.offer
-  OfferView {
-    side,
-    settlement_date,
-    would_endanger: survey.would_endanger(at, settlement_date, today),
-  }
+  OfferView { side, settlement_date, would_endanger: survey.would_endanger(at, settlement_date) }
 }
 
 pub data DepositView { paid: Aud, owing: Aud, is_overdue: Bool, payments: List<PaymentView> }

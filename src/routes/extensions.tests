@@ -87,6 +87,7 @@ test "an extension changes one contract, and flags the sales that it endangers u
       expect office.buyers.get("/sales/{id}").text_at("settlement_date") == "2027-03-10"
       expect office.outlook(id).text_at("endangered_by.0") == sold
       expect office.outlook(id).json_at("shortfall") == "2000.00"
+      expect office.outlook(id).json_at("needed_to_be_on_time") == "500000.00"
     }
 
     // The one gets its own extension, which endangers the other until that finds a bridging loan.

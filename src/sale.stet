@@ -47,6 +47,7 @@ pub fn Sale.check_open(self) {
 }
 
 // Mends a contract that was entered wrongly.
+// allow(slow-guard): it adds up at most 20 payments.
 pub fn Sale.correct(edit self, take contract: Contract) {
   @check_open()
   if contract.deposit < @deposit_paid() {
@@ -77,6 +78,7 @@ pub fn Sale.deposit_owing(self) -> Aud { @contract.deposit - @deposit_paid() }
 // What's left of the price, including any of the deposit that hasn't been paid.
 pub fn Sale.balance(self) -> Aud { @contract.price - @deposit_paid() }
 
+// allow(slow-guard): it adds up at most 20 payments.
 pub fn Sale.add_deposit(edit self, take deposit: Deposit, today: Date) {
   @check_open()
   if deposit.received_on > today {
@@ -94,6 +96,7 @@ pub fn Sale.add_deposit(edit self, take deposit: Deposit, today: Date) {
   @deposits.push(deposit)
 }
 
+// allow(slow-guard): it adds up at most 20 payments.
 pub fn Sale.remove_deposit(edit self, deposit_id: Str) {
   @check_open()
   at = error.found(@deposits.find_where(deposit => deposit.id == deposit_id))

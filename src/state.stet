@@ -13,13 +13,15 @@ import ./groups { Link }
 import ./money { Payment }
 import ./sale { Sale, Side }
 
-// A conveyancer or solicitor who acts in one sale. Its key is the sale's id and the member's, so
-// nobody acts for both sides.
-pub data Representative { name: Text, side: Side }
-pub data RepresentativeIndexes { member: store.Index<Text> }
+// A sale's id and a member's. There's one row for each, so nobody acts for both sides.
+pub type Appointment = (Text, Text)
 
-pub RepresentativeIndexes is store.Indexes<(Text, Text), Representative> {
-  fn add_keys(edit self, key: (Text, Text), _row: Representative) { @member.add(key.1) }
+// A conveyancer or solicitor who acts in one sale.
+pub data Representative { name: Text, side: Side }
+pub data ByMember { member: store.Index<Text> }
+
+pub ByMember is store.Indexes<Appointment, Representative> {
+  fn add_keys(edit self, key: Appointment, _row: Representative) { @member.add(key.1) }
 }
 
 // `pays_for` finds the sales whose proceeds are promised to a given one. Only open sales are in
@@ -35,10 +37,8 @@ pub SaleIndexes is store.Indexes<Text, Sale> {
 
 pub type State {
   pub sales: store.Table<Text, Sale, store.InMemory, SaleIndexes> = store.Table(),
-  pub representatives: store.Table<(
-    Text,
-    Text,
-  ), Representative, store.InMemory, RepresentativeIndexes> = store.Table(),
+  pub representatives: store.Table<Appointment, Representative, store.InMemory, ByMember> =
+    store.Table(),
 }
 
 pub State is store.Tables

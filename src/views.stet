@@ -19,14 +19,14 @@ pub data SaleView {
   settlement_date: Date,
   extensions: List<ExtensionView>,
   extension_offer: OfferView?,
-  representatives: List<RepresentativeView>,
   deposit: DepositView,
-  owed: Owed,
-  outlook: Outlook?,
-  default_notices: List<Notice>,
   funds: List<FundView>?,
   promised_funds: List<PromiseView>?,
   proceeds: ProceedsView?,
+  owed: Owed,
+  outlook: Outlook?,
+  default_notices: List<Notice>,
+  representatives: List<RepresentativeView>,
 }
 
 pub SaleView is Json

@@ -48,24 +48,24 @@ fn set_role(principal: Principal, request: Request, name: Str, role: Int) -> Res
   })
 }
 
-data Appointment is Json { side: Side }
+data ActsFor is Json { side: Side }
 
 fn appoint_representative(
   agent: Staff<Text>,
   request: Request,
   id: Str,
   name: Str,
-  appointment: Appointment,
+  acts_for: ActsFor,
 ) -> Response {
   database.write(request, agent, (state, tx) => {
     viewer = access.writer_for(tx)
     _ = access.sale(state, viewer, id, :manage)
     member = member_named(tx, name)
-    if state.side_of(id, member.id) is some(side) and side != appointment.side {
+    if state.side_of(id, member.id) is some(side) and side != acts_for.side {
       fail error.conflict("they already act for the other side", code: "acts_for_other_side")
     }
 
-    representative = Representative { name: member.name, side: appointment.side }
+    representative = Representative { name: member.name, side: acts_for.side }
     state.representatives.put((id, member.id), representative)
     if state.representatives.count_under(id) > max_representatives {
       fail error.conflict(

@@ -33,7 +33,8 @@ SPEC.md leaves these open. Each says what the program does for now.
 - A deposit can't be overpaid, or recorded before it comes. What's unpaid of it is part of the
   balance.
 - Interest is simple, by the day, in a year of 365 days. The total is rounded once, half a cent up.
-- Only the buyer's side records funds, and the vendor's side isn't shown them.
+- Only the buyer's side records funds, and the vendor's side isn't shown them. Both sides see the
+  outlook, including any shortfall.
 - A fund counts from its `available_on` date, on its representative's word. If a loan slips, they
   have to move that date.
 - Nothing can be promised until the vendor's side has recorded the net proceeds, which the buyer's
@@ -60,3 +61,4 @@ SPEC.md leaves these open. Each says what the program does for now.
   sale that has been extended past the date of one that it pays for.
 - An agent can correct an open sale's contract without either side's agreement. That includes its
   settlement date, until an extension has been agreed.
+- A sale that has ended shows what was owed on the day that it ended.

@@ -221,7 +221,9 @@ pub fn Sale.interest(self, day: Date) -> Aud {
   claim result >= 0
   claim if day <= @due() { result == 0 }
   claim result.units * 36_500_000
-    <= @contract.price.units * @days_late(day) * @contract.late_interest_percent.units + 18_250_000
+    <= @contract.price.units * max(0, time.days_between(@due(), day))
+        * @contract.late_interest_percent.units
+      + 18_250_000
 
   @dollar_days(day)
       .mul_div(@contract.late_interest_percent.units, money.whole.units * 365, :half_up)

@@ -53,6 +53,7 @@ pub fn State.open_sales(self) -> List<Text> { @sales.all_by(it => it.due).keys()
 // The board shows every open sale in one reply, so there's a limit to them.
 const max_open_sales = 2_000
 
+// allow(slow-guard): a new sale has no payments to add up.
 pub fn State.enter(edit self, id: Str, take contract: Contract) {
   if @sales.all_by(it => it.due).count() >= max_open_sales {
     fail error.conflict("an agency has at most {max_open_sales} open sales", code: "too_many")

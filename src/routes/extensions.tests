@@ -1,6 +1,8 @@
 import tasks
 import server/scenarios { day, wait }
-import ../scene { add_fund, agree_to, appoint, open_office, with_server }
+import ../holdups { Cause }
+import ../money { Aud }
+import ../scene { Office, add_fund, agree_to, appoint, open_office, with_server }
 
 with scenarios
 
@@ -105,5 +107,84 @@ test "a sale is flagged even if its own funds haven't been recorded yet" {
     office.link(sold, bought, 500_000)
     for side in [office.buyers, office.vendors] { _ = agree_to(side, sold, "2027-03-11") }
     expect office.outlook(bought).text_at("endangered_by.0") == sold
+  })
+}
+
+// Ash pays for Birch, which is due on the 10th, and Birch pays for Cedar, which is due on the 16th.
+// Ash's loan comes on the 19th.
+fn chain_with_late_loan(office: Office, ash_due: Str) -> (Text, Text, Text) {
+  ash = office.sale("1 Ash St", ash_due)
+  birch = office.sale("2 Birch St", funds: 230_000)
+  cedar = office.sale("3 Cedar St", "2027-03-16", funds: 240_000)
+  _ = add_fund(office.buyers, ash, 735_000, on: "2027-03-19")
+  office.link(ash, birch, 500_000)
+  office.link(birch, cedar, 500_000)
+  (ash, birch, cedar)
+}
+
+fn causes_of(office: Office, id: Str) -> List<Cause> {
+  json.decode<List<Cause>>(office.outlook(id).json_at("held_up_by"))
+}
+
+test "a flag outlasts the extended date, and ends when the sale no longer waits" {
+  with_server(() => {
+    office = open_office()
+    (ash, birch, cedar) = chain_with_late_loan(office, "2027-03-10")
+    for side in [office.buyers, office.vendors] { _ = agree_to(side, ash, "2027-03-14") }
+    today = each(13, 14, 15, 18)
+    wait(day * (today - 1))
+    for id in [birch, cedar] {
+      expect office.outlook(id).json_at("endangered_by") == json.encode([ash])
+      expect causes_of(office, id).has(Cause { sale: ash, reason: :extended })
+    }
+
+    expect office.outlook(ash).json_at("endangers") == json.encode([birch, cedar])
+    expect office.outlook(birch).json_at("shortfall") == "1800.00"
+    for path in ["/board", "/sales/{ash}/chain?late_until=2027-03-20"] {
+      expect office.agent.get(path).json_at("endangered") == json.encode([birch, cedar])
+    }
+
+    // This stands in for Ash's proceeds, and pays the interest so far.
+    _ = add_fund(office.buyers, birch, Aud(500_000 + 200 * (today - 10)), on: "2027-03-{today}")
+    expect office.outlook(birch).text_at("status") == "ready"
+    expect office.outlook(cedar).text_at("status") == if today < 16 { "on_track" } else { "ready" }
+    expect office.outlook(ash).int_at("endangers.size") == 0
+    expect office.agent.get("/board").int_at("endangered.size") == 0
+  })
+}
+
+test "a sale that was always due later is still a cause once its date has passed, and flags none" {
+  with_server(() => {
+    office = open_office()
+    (ash, birch, _) = chain_with_late_loan(office, "2027-03-14")
+    wait(day * 14)
+    expect causes_of(office, birch).has(Cause { sale: ash, reason: :due_later })
+    expect office.agent.get("/board").int_at("endangered.size") == 0
+  })
+}
+
+test "an offer to extend until today shows whom it would endanger" {
+  with_server(() => {
+    office = open_office()
+    (ash, birch, cedar) = chain_with_late_loan(office, "2027-03-10")
+    wait(day * 13)
+    offered = agree_to(office.buyers, ash, "2027-03-14")
+    expect offered.json_at("extension_offer.would_endanger") == json.encode([birch, cedar])
+  })
+}
+
+test "a sale that waits on the extended one stays flagged when the sale between them is ready" {
+  with_server(() => {
+    office = open_office()
+    (ash, birch, cedar) = chain_with_late_loan(office, "2027-03-10")
+    office.link(ash, cedar, 250_000)
+    office.link(birch, cedar, 250_000)
+    _ = add_fund(office.buyers, birch, 501_400, on: "2027-03-17")
+    for side in [office.buyers, office.vendors] { _ = agree_to(side, ash, "2027-03-14") }
+    expect office.agent.get("/board").json_at("endangered") == json.encode([birch, cedar])
+
+    wait(day * 16)
+    expect office.outlook(birch).text_at("status") == "ready"
+    expect office.agent.get("/board").json_at("endangered") == json.encode([cedar])
   })
 }

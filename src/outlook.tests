@@ -86,6 +86,64 @@ test "every sale that an extension leaves worse off is flagged" (
   }
 }
 
+type Delay = Int where 0 <= it <= 4
+
+// What happens to a sketched chain. Each sale is extended by some days, or by none, and the buyer
+// of the first is supposed to be some days late, as with `late_until`.
+data Delays { extended_by: [Delay; 4], late_by: Delay }
+
+fn delayed_chain(sketches: [Sketch; 4], delays: Delays) -> List<Linked> {
+  var chain = sketched_chain(sketches)
+  for at, days in delays.extended_by {
+    if days == 0 { continue }
+    settlement_date = march(sketches[at].due + days)
+    chain[at].sale.extensions.push(Extension { settlement_date, agreed_on: march(0) })
+  }
+
+  if delays.late_by > 0 {
+    chain[0].late_until = chain[0].sale.due().plus_days(delays.late_by)
+  }
+
+  chain
+}
+
+// A slow model, from the rule's words. The days run from before the first date to after the last.
+test "on every day, a sale is flagged just if it waits on one extended past a sale it pays for" (
+  sketches: [Sketch; 4],
+  delays: Delays,
+) {
+  sales = [0, 1, 2, 3]
+  due = sales.map(at => sketches[at].due + delays.extended_by[at])
+  dangers = sales.filter(from => {
+    delays.extended_by[from] > 0
+      and sales.any(to => sketches[to].sources(to).has(from) and due[from] > due[to])
+  })
+
+  for date in 0..=17 {
+    survey = Survey(delayed_chain(sketches, delays), march(date))
+    outlooks = sales.map(at => survey.outlook(at))
+    var waits_on = sales.map(at => sketches[at].sources(at).filter(from => {
+      outlooks[at].status is :delayed | :stuck
+        and (outlooks[from].status is :stuck
+          or outlooks[from].earliest_date > march(max(date, due[at])))
+    }))
+
+    for between in sales {
+      for at in sales {
+        if waits_on[at].has(between) { waits_on[at] = waits_on[at] + waits_on[between] }
+      }
+    }
+
+    for at in sales {
+      for from in sales {
+        is_endangered = from != at and waits_on[at].has(from) and dangers.has(from)
+        expect outlooks[at].endangered_by.has("{from}") == is_endangered
+        expect outlooks[from].endangers.has("{at}") == is_endangered
+      }
+    }
+  }
+}
+
 test "a sale that finds what it needs to be on time, is" (sketches: [Sketch; 4]) {
   for at in 0..4 {
     var chain = sketched_chain(sketches)

@@ -3,6 +3,9 @@
 ## Open questions for the owner
 SPEC.md leaves these open. Each says what the program does for now.
 
+- **Does an extension endanger a sale that's due after the extended date?** Yes, if that sale waits
+  on it, and it was extended past any open sale that it pays for, even on another branch of the
+  chain. Once that other sale has ended, or has been extended as far, it no longer counts.
 - **Is more than enough money "to the cent"?** Yes. One cent short isn't ready, and a surplus is.
 - **Does an extension forgive interest?** Yes. Interest and the default notice count from the
   settlement date as extended, even if the old date had already passed.
@@ -20,7 +23,7 @@ SPEC.md leaves these open. Each says what the program does for now.
    the interest. Proceeds count only from a sale that has settled, or that settles with it.
 3. If a sale can settle, alone or together with others, it's never called stuck.
 4. An extension needs both sides, and changes that contract alone. Every linked sale that it
-   endangers is flagged.
+   endangers is flagged, and stays flagged for as long as it waits on that sale.
 5. I'm charged interest only for the days that I'm late, and no default notice is allowed early.
 6. A sale that has settled stays settled, and the money that paid for it stays spent.
 7. Only the agency and a sale's representatives see it, and each changes only their own part.
@@ -58,7 +61,9 @@ SPEC.md leaves these open. Each says what the program does for now.
 - An offer of an extension ends when either side ends it or offers another date, or when the
   representative who made it is removed. An agent can't agree for a side.
 - A sale is endangered while it can't settle on time and waits, directly or through others, on a
-  sale that has been extended past the date of one that it pays for.
+  sale that has been extended past the date of one that it pays for. Those are the two settlement
+  dates, as extended, whether or not they have passed. The reasons `extended` and `due_later`, and
+  an offer's `would_endanger`, go by the same dates.
 - An agent can correct an open sale's contract without either side's agreement. That includes its
   settlement date, until an extension has been agreed.
 - A sale that has ended shows what was owed on the day that it ended.

@@ -40,6 +40,62 @@ test "two homes that pay for each other are shown to settle together" with scena
   })
 }
 
+test "an owner who swaps homes needs only what they're short, if the other can then settle"
+    with scenarios {
+  // Birch's date and funds, and then what Ash and Birch need.
+  cases: List<(Text, Aud, Text, Text)> = [
+    ("2027-03-10", 230_000, "5000.00", "500000.00"),
+    ("2027-03-10", 229_000, "505000.00", "501000.00"),
+    ("2027-03-08", 230_400, "5000.00", "499600.00"),
+    ("2027-03-08", 230_399.99, "505000.00", "499600.01"),
+  ]
+
+  (birch_due, birch_funds, ash_needs, birch_needs) = each(cases)
+  with_server(() => {
+    office = open_office()
+    ash = office.sale("1 Ash St", funds: 225_000)
+    birch = office.sale("2 Birch St", birch_due, birch_funds)
+    office.link(ash, birch, 500_000)
+    office.link(birch, ash, 500_000)
+    expect office.outlook(ash).json_at("needed_to_be_on_time") == ash_needs
+    expect office.outlook(birch).json_at("needed_to_be_on_time") == birch_needs
+  })
+}
+
+test "what a sale needs counts the proceeds of a whole circle, unless a buyer in it is late"
+    with scenarios {
+  with_server(() => {
+    office = open_office()
+    ash = office.sale("1 Ash St", funds: 200_000)
+    birch = office.sale("2 Birch St", funds: 235_000)
+    cedar = office.sale("3 Cedar St", funds: 235_000)
+    _ = add_fund(office.buyers, ash, 35_000, on: "2027-03-13")
+    for (from, to) in [(ash, birch), (birch, cedar), (cedar, ash)] {
+      office.link(from, to, 500_000)
+    }
+
+    for (id, needed) in [(ash, "30000.00"), (birch, "495000.00"), (cedar, "495000.00")] {
+      expect office.outlook(id).text_at("status") == "delayed"
+      expect office.outlook(id).json_at("needed_to_be_on_time") == needed
+    }
+
+    for (late, until, needed) in [
+      (birch, "2027-03-10", "30000.00"),
+      (birch, "2027-03-11", "530000.00"),
+      (ash, "2027-03-11", "530000.00"),
+    ] {
+      board = office.agent.get("/sales/{late}/chain?late_until={until}")
+      expect board.text_at("delayed.0.id") == ash
+      expect board.json_at("delayed.0.outlook.needed_to_be_on_time") == needed
+    }
+
+    _ = add_fund(office.buyers, ash, 29_999.99)
+    expect office.agent.get("/board").int_at("on_track.size") == 0
+    _ = add_fund(office.buyers, ash, 0.01)
+    expect office.agent.get("/board").int_at("on_track.size") == 3
+  })
+}
+
 test "one late buyer is shown to hold up the sales down the chain" with scenarios {
   with_server(() => {
     office = open_office()

@@ -1,5 +1,5 @@
 import server/scenarios { day, wait }
-import ./samples { Sketch, march, sketched_chain, today }
+import ./samples { Sketch, fund, march, sketched_chain, today }
 import ./scene { add_fund, open_office, settle, with_server }
 
 test "a sale's outlook follows its funds and the sale that pays for it" with scenarios {
@@ -207,5 +207,28 @@ test "a sale that finds what it needs to be on time, is" (sketches: [Sketch; 4])
     expect (outlook.needed_to_be_on_time == 0) == (outlook.status is :ready | :on_track)
     chain[at].received += outlook.needed_to_be_on_time
     expect Survey(chain, today()).outlook(at).status is :ready | :on_track
+  }
+}
+
+fn is_on_time_with(take chain: List<Linked>, at: Size, extra: Aud) -> Bool {
+  if extra > 0 { chain[at].sale.funds.push(fund(extra, 0)) }
+  forecast.forecast(chain, today())[at].status is :ready | :on_track
+}
+
+test "with what it needs a sale is on time, and with a cent less it isn't" (
+  sketches: [Sketch; 4],
+  delays: Delays,
+) {
+  for chain in [sketched_chain(sketches), delayed_chain(sketches, delays)] {
+    survey = Survey(chain, today())
+    for at, linked in chain {
+      needed = survey.outlook(at).needed_to_be_on_time
+
+      // No money helps a buyer who is supposed to be late.
+      is_supposed_late =
+        linked.late_until is some(until) and until > max(today(), linked.sale.due())
+      expect needed >= 0 and is_on_time_with(chain, at, needed) == not is_supposed_late
+      if needed > 0 { expect not is_on_time_with(chain, at, needed - 0.01) }
+    }
   }
 }

@@ -6,6 +6,9 @@ SPEC.md leaves these open. Each says what the program does for now.
 - **Does an extension endanger a sale that's due after the extended date?** Yes, if that sale waits
   on it, and it was extended past any open sale that it pays for, even on another branch of the
   chain. Once that other sale has ended, or has been extended as far, it no longer counts.
+- **What does the buyer whom `late_until` makes late need to be on time?** No amount would do, so
+  rule 8 can't hold for that one sale. Its figure is what it would lack on its date, with only the
+  proceeds that come by then without it. That may be 0.
 - **Is more than enough money "to the cent"?** Yes. One cent short isn't ready, and a surplus is.
 - **Does an extension forgive interest?** Yes. Interest and the default notice count from the
   settlement date as extended, even if the old date had already passed.
@@ -27,6 +30,7 @@ SPEC.md leaves these open. Each says what the program does for now.
 5. I'm charged interest only for the days that I'm late, and no default notice is allowed early.
 6. A sale that has settled stays settled, and the money that paid for it stays spent.
 7. Only the agency and a sale's representatives see it, and each changes only their own part.
+8. With `needed_to_be_on_time` more I'm on time, and with a cent less than that I'm not.
 
 ## Other rules
 - One server is one agency. Every agent sees and manages every sale.

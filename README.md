@@ -80,7 +80,7 @@ An open sale's `outlook` has:
 | `status` | `ready` today, `on_track` for its date, `delayed` to a later one, or `stuck` on what's recorded |
 | `earliest_date`, `interest` | When it can settle, and the interest by then. If it's stuck, that's once the shortfalls are found |
 | `shortfall` | What its buyer is missing on that day, even if every promise to them is kept |
-| `needed_to_be_on_time` | The extra money that would let it settle on its date, or today if that has passed |
+| `needed_to_be_on_time` | The least extra money that would let it settle on its date, or today if that has passed. It counts the proceeds of sales that could then settle with it, if no other buyer finds more |
 | `settles_with`, `settles_after` | The sales that must settle at the same moment, and those that pay for it first |
 | `held_up_by`, `holds_up` | Where its trouble starts (`short`, `funds_late`, `due_later`, `extended` or `terminated`), and whom it holds up |
 | `endangered_by`, `endangers` | The same, for extensions alone. An offer shows whom it `would_endanger` |

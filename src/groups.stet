@@ -56,6 +56,17 @@ pub fn largest_group(needs: [Need], candidates: [Bool]) -> List<Bool> {
   }
 }
 
+// The least extra money with which the sale at `buyer` could settle, if nobody else finds any. It
+// counts the proceeds of all the candidates that could settle once that sale can.
+pub fn least_top_up(needs: [Need], candidates: [Bool], buyer: Size) -> Aud {
+  require candidates.size == needs.size, buyer < needs.size
+
+  var topped_up = copy needs
+  topped_up[buyer].gap = 0
+  group = largest_group(topped_up, candidates)
+  max(0, needs[buyer].gap - proceeds_from(needs[buyer].links, group))
+}
+
 // Splits the candidates that can settle into groups, in an order in which they can. Each group has
 // to settle at one moment, because no part of it could go first.
 pub fn in_order(take needs: List<Need>, candidates: [Bool]) -> List<List<Size>> {

@@ -4,15 +4,16 @@ import json { Json }
 import time { Date }
 import ./contract { Day }
 import ./forecast { Linked, Prospect, Status }
-import ./groups
+import ./groups { Need }
 import ./holdups { Cause }
 import ./money { Aud }
 import ./sale { Extension }
 
 // - `earliest_date`: for a stuck sale, when it could settle if the shortfalls were found.
 //   `interest` and `shortfall` are as of that date.
-// - `needed_to_be_on_time`: the extra money, such as a bridging loan, that would let it settle on
-//   its date, or today if that has passed, without the proceeds that will come too late.
+// - `needed_to_be_on_time`: the least extra money, such as a bridging loan, that would let it
+//   settle on its date, or today if that has passed. It counts the proceeds of the sales that could
+//   then settle with it, and supposes that no other buyer finds more.
 // - `endangered_by` and `endangers`: the hold-ups that come from an extension. They're worked out
 //   each time, so they end when the danger does.
 pub data Outlook {
@@ -71,9 +72,18 @@ pub fn Survey.outlook(self, at: Size) -> Outlook {
 }
 
 fn Survey.needed_to_be_on_time(self, at: Size) -> Aud {
+  if @prospects[at].is_on_time() { return 0 }
+
+  // This sale can't settle before its target, so more money changes nothing until that day. The
+  // sales that settle by then need nothing more, whatever interest they would owe if they waited.
   target = @chain[at].target(@today)
-  in_time = @prospects.map(prospect => prospect.settles_by(target))
-  max(0, @chain[at].gap(target) - groups.proceeds_from(@chain[at].links, in_time))
+  needs = List.filled_by(@chain.size, other => Need {
+    gap: if @prospects[other].settles_by(target) { 0 } else { @chain[other].gap(target) },
+    links: @chain[other].links,
+  })
+
+  is_due = @chain.map(linked => linked.first_chance(@today) <= target)
+  groups.least_top_up(needs, is_due, at)
 }
 
 // The open sales that go before this one and pay toward it, if it can't do without promises.

@@ -98,6 +98,9 @@ Proved:
   that could settle, alone or with others, is left out. What a sale needs is its price and interest,
   less its deposits and the funds available by then. Gathering a chain, following it through the
   days and splitting it into groups are only tested.
+- Given which sales are due on a day and what each needs, the extra money that one of them is told
+  to find would let it settle, alone or with others, and no less would. Choosing that day and those
+  needs for `needed_to_be_on_time` is only tested.
 - Interest is nothing until the settlement date has passed, and never more than the rate on the
   whole price, to the nearest cent. Its exact amount is only tested.
 - A default notice is allowed exactly when an open sale's settlement, or its unpaid deposit, is late
@@ -113,6 +116,9 @@ Only tested:
 - The forecast and the groups, against slow models that try every set of sales on every day.
 - That every late sale is given a cause, that finding the shortfalls frees a chain, and that an
   extension flags every sale that it leaves worse off, all on generated chains.
+- The flags on every day, before and after the dates pass, against a slow model. That a sale is on
+  time with `needed_to_be_on_time` more, and not with a cent less. Both are on generated chains,
+  with extensions and `late_until`. No amount helps the buyer whom `late_until` makes late.
 - Who may see what, requests that race, and what survives a crash or a full disk.
 
 ## The code

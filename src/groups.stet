@@ -56,15 +56,50 @@ pub fn largest_group(needs: [Need], candidates: [Bool]) -> List<Bool> {
   }
 }
 
+// Whether the sale at `buyer` could settle in this group if it, and no other, had `extra` more.
+spec fn settles_with_extra(
+  needs: [Need],
+  candidates: [Bool],
+  group: [Bool],
+  buyer: Size,
+  extra: Aud,
+) -> Bool {
+  group.size == needs.size
+    and is_within(group, candidates)
+    and group.get(buyer) == true
+    and every at in 0..needs.size {
+      if group[at] {
+        needs[at].gap <= arriving(needs[at].links, group) + if at == buyer { extra } else { 0 }
+      }
+    }
+}
+
+spec fn is_enough(needs: [Need], candidates: [Bool], buyer: Size, extra: Aud) -> Bool {
+  any group: List<Bool> { settles_with_extra(needs, candidates, group, buyer, extra) }
+}
+
 // The least extra money with which the sale at `buyer` could settle, if nobody else finds any. It
 // counts the proceeds of all the candidates that could settle once that sale can.
 pub fn least_top_up(needs: [Need], candidates: [Bool], buyer: Size) -> Aud {
   require candidates.size == needs.size, buyer < needs.size
 
+  // It's enough, and nothing less is.
+  claim result >= 0
+  claim if candidates[buyer] { is_enough(needs, candidates, buyer, result) }
+  claim every extra: Aud {
+    if 0 <= extra < result { not is_enough(needs, candidates, buyer, extra) }
+  }
+
   var topped_up = copy needs
   topped_up[buyer].gap = 0
   group = largest_group(topped_up, candidates)
-  max(0, needs[buyer].gap - proceeds_from(needs[buyer].links, group))
+  top_up = max(0, needs[buyer].gap - proceeds_from(needs[buyer].links, group))
+  spec alone = List.filled_by(needs.size, at => at == buyer)
+  prove pays_its_way(topped_up, alone)
+  prove if candidates[buyer] { is_within(alone, candidates) }
+  prove if candidates[buyer] { group[buyer] }
+  prove if candidates[buyer] { settles_with_extra(needs, candidates, group, buyer, top_up) }
+  top_up
 }
 
 // Splits the candidates that can settle into groups, in an order in which they can. Each group has

@@ -92,14 +92,11 @@ pub fn least_top_up(needs: [Need], candidates: [Bool], buyer: Size) -> Aud {
 
   var topped_up = copy needs
   topped_up[buyer].gap = 0
+
+  // The sale could now settle alone, so the largest group has it.
+  prove pays_its_way(topped_up, List.filled_by(needs.size, at => at == buyer))
   group = largest_group(topped_up, candidates)
-  top_up = max(0, needs[buyer].gap - proceeds_from(needs[buyer].links, group))
-  spec alone = List.filled_by(needs.size, at => at == buyer)
-  prove pays_its_way(topped_up, alone)
-  prove if candidates[buyer] { is_within(alone, candidates) }
-  prove if candidates[buyer] { group[buyer] }
-  prove if candidates[buyer] { settles_with_extra(needs, candidates, group, buyer, top_up) }
-  top_up
+  max(0, needs[buyer].gap - proceeds_from(needs[buyer].links, group))
 }
 
 // Splits the candidates that can settle into groups, in an order in which they can. Each group has

@@ -97,6 +97,8 @@ try:
         extended = call(token, "PUT", f"/sales/{ids[0]}/extension", {"settlement_date": day(30)})
     assert len(extended["outlook"]["endangers"]) == SALES - 1
     assert len(call(agent, "GET", f"/sales/{ids[0]}/chain")["stuck"]) == SALES
+    assert len(call(agent, "GET", f"/sales/{ids[1]}/chain?late_until={day(40)}")["stuck"]) == SALES
+    assert call(agent, "GET", f"/sales/{ids[1]}")["outlook"]["needed_to_be_on_time"] > 0
     board = call(agent, "GET", "/board")
     assert len(board["stuck"]) == CHAINS * SALES
     assert [len(group) for group in board["must_settle_together"]] == [SALES] * CHAINS

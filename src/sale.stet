@@ -198,14 +198,34 @@ pub fn Sale.end_offer(edit self) {
 
 pub fn Sale.days_late(self, day: Date) -> Int { max(0, time.days_between(@due(), day)) }
 
+// The interest as NOTES.md gives it. A rate is in thousandths of a percent.
+spec fn Sale.cents_of_interest(self, day: Date) -> Int {
+  (@unpaid_cent_days(day) * @contract.late_interest_percent.units + 18_250_000) / 36_500_000
+}
+
+spec fn Sale.unpaid_cent_days(self, day: Date) -> Int {
+  (@contract.price - @deposits.sum(paid => paid.amount)).units * @days_overdue(day)
+    + @deposits.sum(paid => @cent_days_before(paid, day))
+}
+
+// A payment was unpaid on each late day until it came.
+spec fn Sale.cent_days_before(self, paid: Deposit, day: Date) -> Int {
+  paid.amount.units * min(@days_overdue(day), @days_overdue(paid.received_on))
+}
+
+spec fn Sale.days_overdue(self, day: Date) -> Int { max(0, time.days_between(@due(), day)) }
+
 // The part of the price that was unpaid on each late day up to `day`, added up over those days.
 fn Sale.dollar_days(self, day: Date) -> Aud {
   claim 0 <= result <= @contract.price * @days_late(day)
+  claim result.units == @unpaid_cent_days(day)
 
   days = @days_late(day)
   var total = @balance() * days
   for at, paid in @deposits {
     invariant 0 <= total <= (@balance() + @deposits[..at].sum(earlier => earlier.amount)) * days
+    invariant total.units
+      == @balance().units * days + @deposits[..at].sum(earlier => @cent_days_before(earlier, day))
 
     total += paid.amount * min(days, @days_late(paid.received_on))
   }
@@ -224,6 +244,8 @@ pub fn Sale.interest(self, day: Date) -> Aud {
     <= @contract.price.units * max(0, time.days_between(@due(), day))
         * @contract.late_interest_percent.units
       + 18_250_000
+
+  claim result.units == @cents_of_interest(day)
 
   @dollar_days(day)
       .mul_div(@contract.late_interest_percent.units, money.whole.units * 365, :half_up)
@@ -269,12 +291,20 @@ pub fn Sale.first_day_to_settle(self) -> Date {
   max(last_deposit, @due())
 }
 
+// The price and the interest on `day`, less the deposits and the funds that are available by then.
+pub spec fn Sale.cents_lacking(self, day: Date) -> Int {
+  opaque
+  own_funds = @funds.filter(fund => fund.available_on <= day).sum(fund => fund.amount)
+  (@contract.price - @deposits.sum(paid => paid.amount) - own_funds).units + @cents_of_interest(day)
+}
+
 // How much has to come from other sales' proceeds to settle on `day`. A surplus is negative.
 pub fn Sale.gap(self, day: Date) -> Aud {
   claim result
       + @deposits.sum(paid => paid.amount)
       + @funds.filter(fund => fund.available_on <= day).sum(fund => fund.amount)
     == @contract.price + @interest(day)
+  claim result.units == @cents_lacking(day)
 
   @amount_due(day) - @funds.sum(fund => if fund.available_on <= day { fund.amount } else { 0 })
 }

@@ -4,8 +4,15 @@ part of state
 const max_promises = 20
 const max_chain = 50
 
+// The stored sales that have promised something to this one, found without the index.
+spec fn State.promising(self, id: Str) -> [(Text, Sale)] {
+  @sales.entries().filter(((_, source)) => source.proceeds.promises.has(id))
+}
+
 // The sales whose proceeds are promised to this one, with their ids.
 pub fn State.sources_of(self, id: Str) -> List<(Text, Sale)> {
+  claim identical(result, @promising(id)) by { index_misses_nothing(self, id, result) }
+
   @sales.all_with_key(it => it.pays_for, id).to_list()
 }
 
@@ -42,9 +49,26 @@ fn State.is_spent(self, source: Sale, to: Str) -> Bool {
 
 fn State.has_settled(self, id: Str) -> Bool { @sales.get(id)?.outcome is some(:settled(_)) }
 
+// What the stored sales that had settled by `day` have promised to this one.
+spec fn State.received_by(self, id: Str, day: Date) -> Aud {
+  @promising(id).sum(((_, source)) => {
+    if source.outcome is :settled(on) and on <= day {
+      source.proceeds.promises.get(id) else 0
+    } else {
+      0
+    }
+  })
+}
+
+spec fn State.is_covered(self, id: Str, day: Date) -> Bool {
+  @sales.row(id) is some(sale) and sale.cents_lacking(day) <= @received_by(id, day).units
+}
+
 // Whether the buyer's funds, with the proceeds of the sales that had settled by `day`, cover what's
 // owed on that day.
 fn State.is_paid_for(self, id: Str, day: Date) -> Bool {
+  claim result == @is_covered(id, day)
+
   received = @sources_of(id).sum(((_, source)) => {
     if source.has_settled_by(day) { source.proceeds.promised_to(id) } else { 0 }
   })
@@ -52,14 +76,36 @@ fn State.is_paid_for(self, id: Str, day: Date) -> Bool {
   @sale(id).gap(day) <= received
 }
 
+// Whether these sales were open in `before` and have settled on `day`, and no other has changed.
+spec fn State.has_just_settled(self, ids: [Text], day: Date, before: State) -> Bool {
+  every id: Text {
+    if ids.has(id) {
+      before.sales.row(id) is some(was)
+        and was.outcome is :open
+        and identical(@sales.row(id), some(Sale { ..was, outcome: :settled(day), offer: none }))
+    } else {
+      identical(@sales.row(id), before.sales.row(id))
+    }
+  }
+}
+
 // Settles these sales at one moment, so that each may be paid for with the others' proceeds. If it
 // fails, the change has to be abandoned.
 pub fn State.settle(edit self, ids: [Text], day: Date, today: Date) {
+  // Each of them is paid for, and no other sale changes.
+  claim if succeeds {
+    every id in ids { @is_covered(id, day) }
+  }
+
+  claim if succeeds { @has_just_settled(ids, day, old self) }
+
   if day > today {
     fail error.conflict("a settlement is recorded once it has happened", code: "in_the_future")
   }
 
   for at, id in ids {
+    invariant @has_just_settled(ids[..at], day, old self)
+
     var sale = @sale(id)
     if not sale.is_open() {
       fail about(at, error.conflict("the sale has ended", code: "closed"))

@@ -1,5 +1,5 @@
 // The stored data, and the rules that every change has to follow, whichever route makes it.
-part links
+part links, proofs/links
 
 import error
 import graph
@@ -10,7 +10,7 @@ import ./access { agent_role }
 import ./contract { Contract }
 import ./forecast { Linked }
 import ./groups { Link }
-import ./money { Payment }
+import ./money { Aud, Payment }
 import ./sale { Sale, Side }
 
 // A sale's id and a member's. There's one row for each, so nobody acts for both sides.
@@ -30,6 +30,10 @@ pub data SaleIndexes { pays_for: store.Index<Text>, due: store.Index<Date> }
 
 pub SaleIndexes is store.Indexes<Text, Sale> {
   fn add_keys(edit self, _id: Text, sale: Sale) {
+    claim every to: Text {
+      @pays_for.has(to) == ((old @pays_for).has(to) or sale.proceeds.promises.has(to))
+    }
+
     for to, _ in sale.proceeds.promises { @pays_for.add(to) }
     if sale.is_open() { @due.add(sale.due()) }
   }
@@ -101,7 +105,8 @@ pub State is saved_state.Stored {
       else => true
     })
 
-    tx.guard_rule("a sale settles only when it's paid for", paid_for)
+    kept_paid_for = tx.keeps_rule("a sale settles only when it's paid for", paid_for)
+    proved require kept_paid_for
 
     endings_last = sales.all_changes(before.sales, (_, was, now) => match (was, now) {
       (some(earlier), some(sale)) => earlier.is_open() or stays_as_it_ended(earlier, sale)

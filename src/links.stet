@@ -49,39 +49,52 @@ fn State.is_spent(self, source: Sale, to: Str) -> Bool {
 
 fn State.has_settled(self, id: Str) -> Bool { @sales.get(id)?.outcome is some(:settled(_)) }
 
-// What the stored sales that had settled by `day` have promised to this one.
-spec fn State.received_by(self, id: Str, day: Date) -> Aud {
-  @promising(id).sum(((_, source)) => {
-    if source.outcome is :settled(on) and on <= day {
-      source.proceeds.promises.get(id) else 0
-    } else {
-      0
-    }
-  })
+// What's promised to this sale by those that had settled by `day`, and by those in `together`.
+spec fn State.received_by(self, id: Str, day: Date, together: [Text]) -> Aud {
+  @sales.entries().sum(row => paid_by(row, id, day, together))
 }
 
-spec fn State.is_covered(self, id: Str, day: Date) -> Bool {
-  @sales.row(id) is some(sale) and sale.cents_lacking(day) <= @received_by(id, day).units
+spec fn paid_by(row: (Text, Sale), to: Str, day: Date, together: [Text]) -> Aud {
+  (from, source) = row
+  counts = (source.outcome is :settled(on) and on <= day) or together.has(from)
+  if counts { source.proceeds.promises.get(to) else 0 } else { 0 }
+}
+
+spec fn State.is_covered(self, id: Str, day: Date, together: [Text]) -> Bool {
+  @sales.row(id) is some(sale) and sale.cents_lacking(day) <= @received_by(id, day, together).units
+}
+
+// Whether these sales can settle at one moment on `day`: each is open, due and covered to the cent.
+pub spec fn State.can_settle(self, ids: [Text], day: Date) -> Bool {
+  every id in ids {
+    @sales.row(id) is some(sale)
+      and sale.outcome is :open
+      and sale.is_due_on(day)
+      and @is_covered(id, day, together: ids)
+  }
 }
 
 // Whether the buyer's funds, with the proceeds of the sales that had settled by `day`, cover what's
 // owed on that day.
 fn State.is_paid_for(self, id: Str, day: Date) -> Bool {
-  claim result == @is_covered(id, day)
+  claim result == @is_covered(id, day, together: [])
 
   received = @sources_of(id).sum(((_, source)) => {
     if source.has_settled_by(day) { source.proceeds.promised_to(id) } else { 0 }
   })
 
+  proof only_sources_pay(self, id, day, [])
+  prove received == @promising(id).sum(row => paid_by(row, id, day, []))
   @sale(id).gap(day) <= received
 }
 
-// Whether these sales were open in `before` and have settled on `day`, and no other has changed.
+// Whether these sales were open and due, and have settled on `day`, and no other has changed.
 spec fn State.has_just_settled(self, ids: [Text], day: Date, before: State) -> Bool {
   every id: Text {
     if ids.has(id) {
       before.sales.row(id) is some(was)
         and was.outcome is :open
+        and was.is_due_on(day)
         and identical(@sales.row(id), some(Sale { ..was, outcome: :settled(day), offer: none }))
     } else {
       identical(@sales.row(id), before.sales.row(id))
@@ -92,9 +105,11 @@ spec fn State.has_just_settled(self, ids: [Text], day: Date, before: State) -> B
 // Settles these sales at one moment, so that each may be paid for with the others' proceeds. If it
 // fails, the change has to be abandoned.
 pub fn State.settle(edit self, ids: [Text], day: Date, today: Date) {
-  // Each of them is paid for, and no other sale changes.
+  // Sales that can settle are never refused. Each is then paid for, and no other sale changes.
+  claim succeeds
+    == (day <= today and ids.all_distinct(id => id) and (old self).can_settle(ids, day))
   claim if succeeds {
-    every id in ids { @is_covered(id, day) }
+    every id in ids { @is_covered(id, day, together: []) }
   }
 
   claim if succeeds { @has_just_settled(ids, day, old self) }
@@ -105,6 +120,7 @@ pub fn State.settle(edit self, ids: [Text], day: Date, today: Date) {
 
   for at, id in ids {
     invariant @has_just_settled(ids[..at], day, old self)
+    invariant ids[..at].all_distinct(earlier => earlier)
 
     var sale = @sale(id)
     if not sale.is_open() {
@@ -117,6 +133,12 @@ pub fn State.settle(edit self, ids: [Text], day: Date, today: Date) {
 
     sale.end(:settled(day))
     @sales.put(id, sale)
+  }
+
+  prove every id in ids {
+    @is_covered(id, day, []) == (old self).is_covered(id, day, ids)
+  } by {
+    settling_brings_their_proceeds(old self, self, ids, id, day)
   }
 
   if ids.find_where(id => not @is_paid_for(id, day)) is some(at) {

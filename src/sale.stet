@@ -284,8 +284,13 @@ pub fn Sale.may_issue_notice(self, ground: Ground, today: Date) -> Bool {
 // ## Settling
 
 // Nobody can be made to settle early, and the balance counts every deposit, so those come first.
+pub spec fn Sale.is_due_on(self, day: Date) -> Bool {
+  day >= @due() and every paid in @deposits { day >= paid.received_on }
+}
+
 pub fn Sale.first_day_to_settle(self) -> Date {
   claim result >= @due() and every paid in @deposits { result >= paid.received_on }
+  claim every day: Date { (result <= day) == @is_due_on(day) }
 
   last_deposit = @deposits.map(paid => paid.received_on).max() else return @due()
   max(last_deposit, @due())

@@ -35,3 +35,42 @@ proof fn index_misses_nothing(state: State, id: Str, found: [(Text, Sale)]) {
 
   same_members_sorted(found, state.promising(id), (a, b) => a.0 < b.0)
 }
+
+proof fn only_sources_pay(state: State, id: Str, day: Date, together: [Text]) {
+  claim state.received_by(id, day, together)
+    == state.promising(id).sum(row => paid_by(row, id, day, together))
+}
+
+proof fn settling_brings_their_proceeds(
+  before: State,
+  after: State,
+  ids: [Text],
+  id: Text,
+  day: Date,
+) {
+  require after.has_just_settled(ids, day, before), ids.has(id)
+  claim after.is_covered(id, day, []) == before.is_covered(id, day, ids)
+
+  (was, now) = (before.sales.entries(), after.sales.entries())
+  (was_keys, now_keys) = (was.map(row => row.0), now.map(row => row.0))
+  prove was_keys.strictly_sorted((a, b) => a < b)
+  prove now_keys.strictly_sorted((a, b) => a < b)
+  prove every key in was_keys { after.sales.row(key) is not none }
+  prove every key in now_keys { before.sales.row(key) is not none }
+  prove every key in was_keys {
+    any other in now_keys { identical(other, key) }
+  }
+
+  prove every key in now_keys {
+    any other in was_keys { identical(other, key) }
+  }
+
+  same_members_sorted(was_keys, now_keys, (a, b) => a < b)
+  prove was.size == now.size and every at in 0..was.size { was[at].0 == now[at].0 }
+  prove every at in 0..was.size {
+    identical(was[at].1.proceeds, now[at].1.proceeds)
+      and now[at].1.outcome == if ids.has(was[at].0) { :settled(day) } else { was[at].1.outcome }
+  }
+
+  prove after.received_by(id, day, []) == before.received_by(id, day, ids)
+}

@@ -1,9 +1,11 @@
 // When each sale in a chain will settle, if every one settles as soon as its recorded money allows.
+part proofs/forecast
+
 import json { Json }
 import time { Date }
-import ./groups { Link, Need }
+import ./groups { Link, Need, arriving, is_split, is_within, members }
 import ./money { Aud }
-import ./sale { Sale }
+import ./sale { Sale, waiting_alone_never_helps }
 
 // An open sale in a chain, which is a list of all the open sales that promises join to each other.
 // `received` is the proceeds of sales that have settled, and `links` those that are still to come.
@@ -21,12 +23,24 @@ pub data Linked {
 // The day on which it ought to settle. Once its date has passed, that's today.
 pub fn Linked.target(self, today: Date) -> Date { max(today, @sale.first_day_to_settle()) }
 
+pub spec fn Linked.may_settle_on(self, day: Date, today: Date) -> Bool {
+  day >= today and @sale.is_due_on(day) and day >= (@late_until else today)
+}
+
 pub fn Linked.first_chance(self, today: Date) -> Date {
+  claim every day: Date { (result <= day) == @may_settle_on(day, today) }
+
   max(@target(today), @late_until else today)
 }
 
 // How much it needs from its links to settle on `day`.
 pub fn Linked.gap(self, day: Date) -> Aud { @sale.gap(day) - @received }
+
+// Whether it can settle on `day`, to the cent, with the proceeds of the sales in `settled`.
+pub spec fn Linked.can_settle(self, day: Date, settled: [Bool], today: Date) -> Bool {
+  @may_settle_on(day, today)
+    and @sale.cents_lacking(day) <= (@received + arriving(@links, settled)).units
+}
 
 fn Linked.promised(self) -> Aud { @links.sum(link => link.amount) }
 
@@ -53,10 +67,61 @@ pub fn Prospect.settles_by(self, day: Date) -> Bool {
   @status is not :stuck and @settling.day <= day
 }
 
+// A timetable has the day on which each sale settles, or none if it never does.
+pub spec fn timetable(prospects: [Prospect]) -> [Date?] {
+  prospects.map(it => if it.status is :stuck { none } else { some(it.settling.day) })
+}
+
+pub spec fn settled_by(days: [Date?], day: Date) -> [Bool] {
+  days.map(it => it is some(on) and on <= day)
+}
+
+// Whether each sale in a timetable is covered on its day, by sales that settle by then.
+pub spec fn can_be_kept(chain: [Linked], days: [Date?], today: Date) -> Bool {
+  days.size == chain.size and every at in 0..chain.size {
+    if days[at] is some(day) { chain[at].can_settle(day, settled_by(days, day), today) }
+  }
+}
+
+// Whether `days` settles every sale that `other` does, and no later.
+pub spec fn is_as_early(days: [Date?], other: [Date?]) -> Bool {
+  days.size == other.size and every at in 0..days.size {
+    if other[at] is some(day) { days[at] is some(on) and on <= day }
+  }
+}
+
+pub spec fn is_best(chain: [Linked], days: [Date?], today: Date) -> Bool {
+  can_be_kept(chain, days, today) and every other: List<Date?> {
+    if can_be_kept(chain, other, today) { is_as_early(days, other) }
+  }
+}
+
+// Whether the status is the one for its day. The timetable says whether it should be `stuck`.
+pub spec fn Prospect.has_right_status(self, linked: Linked, today: Date) -> Bool {
+  day = @settling.day
+  was_due_sooner = any sooner: Date { today <= sooner < day and linked.sale.is_due_on(sooner) }
+  match @status {
+    :ready => day == today
+    :on_track => day > today and not was_due_sooner
+    :delayed => was_due_sooner
+    :stuck => true
+  }
+}
+
+// No sale is forecast to settle while it's a cent short, none is called stuck if it could settle,
+// and none could settle sooner.
+pub spec fn is_forecast(chain: [Linked], prospects: [Prospect], today: Date) -> Bool {
+  prospects.size == chain.size
+    and is_best(chain, timetable(prospects), today)
+    and every at in 0..chain.size { prospects[at].has_right_status(chain[at], today) }
+}
+
 pub fn forecast(chain: [Linked], today: Date) -> List<Prospect> {
+  claim is_forecast(chain, result, today)
+
   as_recorded = play_out(chain, today, finds_shortfalls: false)
   at_best = if as_recorded.has(none) { play_out(chain, today, finds_shortfalls: true) } else { [] }
-  List.filled_by(chain.size, at => {
+  prospects = List.filled_by(chain.size, at => {
     linked = chain[at]
     if as_recorded[at] is some(settling) {
       status = status_of(settling.day, linked.target(today), today)
@@ -66,6 +131,9 @@ pub fn forecast(chain: [Linked], today: Date) -> List<Prospect> {
     settling = at_best[at] else panic("every sale settles once its shortfall is found")
     Prospect { status: :stuck, settling, shortfall: linked.shortfall(settling.day) }
   })
+
+  prove timetable(prospects) == days_of(as_recorded)
+  prospects
 }
 
 fn status_of(day: Date, target: Date, today: Date) -> Status {
@@ -75,47 +143,138 @@ fn status_of(day: Date, target: Date, today: Date) -> Status {
 // Goes through the days, and settles whatever can settle on each. With `finds_shortfalls`, a buyer
 // finds what's missing once all of their recorded money has come.
 fn play_out(chain: [Linked], today: Date, finds_shortfalls: Bool) -> List<Settling?> {
+  claim result.size == chain.size
+  claim finds_shortfalls or is_best(chain, days_of(result), today)
+
   var settlings = List<Settling?>.filled(chain.size, none), turn: Size = 0
   var has_settled = List.filled(chain.size, false)
-  for day in turning_points(chain, today) {
-    is_due =
-      List.filled_by(chain.size, at => not has_settled[at] and chain[at].first_chance(today) <= day)
-    needs = List.filled_by(chain.size, at => {
-      linked = chain[at]
-      var gap = linked.gap(day) - groups.proceeds_from(linked.links, has_settled)
-      if finds_shortfalls and linked.sale.funds.all(fund => fund.available_on <= day) {
-        gap -= linked.shortfall(day)
+  points = turning_points(chain, today)
+  proof nothing_settles_at_first(chain, days_of(settlings), has_settled, points, today)
+  for done, day in points {
+    invariant settlings.size == chain.size and has_settled.size == chain.size
+    invariant finds_shortfalls
+      or is_best_before(points.get(done), chain, days_of(settlings), has_settled, today)
+
+    spec earlier = days_of(settlings)
+    spec had_settled = has_settled
+    order = settling_on(day, chain, has_settled, today, finds_shortfalls)
+    for number, group in order {
+      invariant settlings.size == chain.size and has_settled.size == chain.size
+      invariant every other in 0..chain.size {
+        is_new = members(order[..number], chain.size)[other]
+        has_settled[other] == (had_settled[other] or is_new)
+          and settlings[other]?.day == if is_new { some(day) } else { earlier[other] }
       }
 
-      Need { gap, links: linked.links }
-    })
+      for count, at in group {
+        invariant settlings.size == chain.size and has_settled.size == chain.size
+        invariant every other in 0..chain.size {
+          is_new = members(order[..number], chain.size)[other]
+            or group[..count].any(member => member == other)
+          has_settled[other] == (had_settled[other] or is_new)
+            and settlings[other]?.day == if is_new { some(day) } else { earlier[other] }
+        }
 
-    for group in groups.in_order(needs, is_due) {
-      for at in group {
         settlings[at] = Settling { day, turn, group }
         has_settled[at] = true
       }
 
       turn += 1
     }
+
+    proof {
+      if not finds_shortfalls {
+        one_more_day(
+          chain,
+          points,
+          done,
+          earlier,
+          had_settled,
+          members(order, chain.size),
+          days_of(settlings),
+          has_settled,
+          today,
+        )
+      }
+    }
   }
 
   settlings
 }
 
+// The groups that settle on `day`, in order.
+fn settling_on(
+  day: Date,
+  chain: [Linked],
+  has_settled: [Bool],
+  today: Date,
+  finds_shortfalls: Bool,
+) -> List<List<Size>> {
+  require has_settled.size == chain.size
+  claim finds_shortfalls
+    or is_all_that_can_join(members(result, chain.size), has_settled, day, chain, today)
+
+  is_due =
+    List.filled_by(chain.size, at => not has_settled[at] and chain[at].first_chance(today) <= day)
+  needs = List.filled_by(chain.size, at => {
+    linked = chain[at]
+    var gap = linked.gap(day) - groups.proceeds_from(linked.links, has_settled)
+    if finds_shortfalls and linked.sale.funds.all(fund => fund.available_on <= day) {
+      gap -= linked.shortfall(day)
+    }
+
+    Need { gap, links: linked.links }
+  })
+
+  prove every at in 0..chain.size {
+    is_due[at] == (not has_settled[at] and chain[at].may_settle_on(day, today))
+  }
+
+  prove finds_shortfalls or every at in 0..chain.size {
+    identical(needs[at].links, chain[at].links)
+      and needs[at].gap.units
+        == chain[at].sale.cents_lacking(day)
+          - (chain[at].received + arriving(chain[at].links, has_settled)).units
+  }
+
+  groups.in_order(needs, is_due)
+}
+
 // The days on which a sale falls due or a fund becomes available. On any other day only interest
 // changes, so nothing can settle that couldn't the day before.
 fn turning_points(chain: [Linked], today: Date) -> List<Date> {
+  claim are_turning_points(result, chain, today)
+
   var days = List<Date>()
-  for linked in chain {
+  for done, linked in chain {
+    invariant every at in 0..done { has_points_of(days, chain[at], today) }
+
+    spec earlier = days
     first_chance = linked.first_chance(today)
     days.push(first_chance)
-    for fund in linked.sale.funds {
+    for count, fund in linked.sale.funds {
+      invariant days.has(first_chance) and every day in earlier { days.has(day) }
+      invariant every seen in linked.sale.funds[..count] {
+        seen.available_on <= first_chance or days.has(seen.available_on)
+      }
+
       if fund.available_on > first_chance { days.push(fund.available_on) }
+    }
+
+    prove is_first_chance(first_chance, linked, today)
+    prove has_points_of(days, linked, today)
+    prove every at in 0..done { has_points_of(days, chain[at], today) } by {
+      more_points_do_too(earlier, days, chain[at], today)
     }
   }
 
+  spec unsorted = days
   days.sort()
   days.dedup()
+  prove every day in unsorted { days.has(day) }
+  prove every at in 0..chain.size { has_points_of(days, chain[at], today) } by {
+    more_points_do_too(unsorted, days, chain[at], today)
+  }
+
   days
 }

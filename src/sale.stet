@@ -303,6 +303,29 @@ pub spec fn Sale.cents_lacking(self, day: Date) -> Int {
   (@contract.price - @deposits.sum(paid => paid.amount) - own_funds).units + @cents_of_interest(day)
 }
 
+// Until another fund comes, what a sale lacks can only grow.
+pub proof fn waiting_alone_never_helps(sale: Sale, day: Date, later: Date) {
+  require day <= later
+  require every fund in sale.funds {
+    if fund.available_on <= later { fund.available_on <= day }
+  }
+
+  claim sale.cents_lacking(day) <= sale.cents_lacking(later)
+
+  prove sale.days_overdue(day) <= sale.days_overdue(later)
+  prove every paid in sale.deposits {
+    sale.cent_days_before(paid, day) <= sale.cent_days_before(paid, later)
+  }
+
+  sum_le(
+    sale.deposits,
+    paid => sale.cent_days_before(paid, day),
+    paid => sale.cent_days_before(paid, later),
+  )
+  prove sale.unpaid_cent_days(day) <= sale.unpaid_cent_days(later)
+  prove sale.cents_of_interest(day) <= sale.cents_of_interest(later)
+}
+
 // How much has to come from other sales' proceeds to settle on `day`. A surplus is negative.
 pub fn Sale.gap(self, day: Date) -> Aud {
   claim result

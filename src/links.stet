@@ -57,8 +57,10 @@ spec fn State.received_by(self, id: Str, day: Date, together: [Text]) -> Aud {
 spec fn paid_by(row: (Text, Sale), to: Str, day: Date, together: [Text]) -> Aud {
   (from, source) = row
   counts = (source.outcome is :settled(on) and on <= day) or together.has(from)
-  if counts { source.proceeds.promises.get(to) else 0 } else { 0 }
+  if counts { promised(source, to) } else { 0 }
 }
+
+spec fn promised(source: Sale, to: Str) -> Aud { source.proceeds.promises.get(to) else 0 }
 
 spec fn State.is_covered(self, id: Str, day: Date, together: [Text]) -> Bool {
   @sales.row(id) is some(sale) and sale.cents_lacking(day) <= @received_by(id, day, together).units
@@ -149,40 +151,4 @@ pub fn State.settle(edit self, ids: [Text], day: Date, today: Date) {
 // Tells the caller which of the sales that they listed was refused.
 fn about(at: Int, take refusal: error.Error) -> error.Error {
   error.with_field(refusal, "sales[{at}]")
-}
-
-// ## Chains
-
-// The open sales that promises join to this open one, in either direction and however far.
-fn State.chain_ids(self, id: Str) -> List<Text> {
-  reached = graph.reachable([Text(id)], each_id => {
-    sources = @sales.all_with_key(it => it.pays_for, each_id).keys()
-    (sources + @sale(each_id).proceeds.promises.keys()).filter(other => @is_open(other))
-  })
-
-  reached.keys().sorted()
-}
-
-fn State.is_open(self, id: Str) -> Bool { @sales.read(id, sale => sale.is_open()) == true }
-
-// The chain that this open sale is in. It's the same whichever of its sales is named.
-pub fn State.chain(self, id: Str) -> List<Linked> {
-  ids = @chain_ids(id)
-  ids.map(to => {
-    var linked = Linked { id: to, sale: @sale(to), received: 0, links: [] }
-    for row in @sales.all_with_key(it => it.pays_for, to) {
-      source = row.value()
-      amount = source.proceeds.promises.get(to) else panic("the index found this promise")
-      match source.outcome {
-        :open => {
-          from = ids.find(row.key()) else panic("a chain has its open sources")
-          linked.links.push(Link { from, amount })
-        }
-        :settled(_) => linked.received += amount
-        :terminated(_) => linked.lost.push(row.key())
-      }
-    }
-
-    linked
-  })
 }

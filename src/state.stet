@@ -1,5 +1,5 @@
 // The stored data, and the rules that every change has to follow, whichever route makes it.
-part links, proofs/links
+part chains, links, proofs/links
 
 import error
 import graph

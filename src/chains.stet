@@ -12,7 +12,7 @@ spec fn State.are_open_and_distinct(self, ids: [Text]) -> Bool {
   ids.all_distinct(id => id) and every id in ids { @has_open(id) }
 }
 
-spec fn State.has_open(self, id: Str) -> Bool { @sales.row(id)?.outcome is some(:open) }
+pub spec fn State.has_open(self, id: Str) -> Bool { @sales.row(id)?.outcome is some(:open) }
 
 spec fn State.are_joined(self, id: Str, other: Str) -> Bool {
   @has_promise(id, other) or @has_promise(other, id)

@@ -68,11 +68,19 @@ spec fn State.is_covered(self, id: Str, day: Date, together: [Text]) -> Bool {
 
 // Whether these sales can settle at one moment on `day`: each is open, due and covered to the cent.
 pub spec fn State.can_settle(self, ids: [Text], day: Date) -> Bool {
-  every id in ids {
-    @sales.row(id) is some(sale)
-      and sale.outcome is :open
-      and sale.is_due_on(day)
-      and @is_covered(id, day, together: ids)
+  every id in ids { @can_settle_with(id, ids, day) }
+}
+
+pub spec fn State.can_settle_with(self, id: Str, together: [Text], day: Date) -> Bool {
+  @sales.row(id) is some(sale)
+    and sale.outcome is :open
+    and sale.is_due_on(day)
+    and @is_covered(id, day, together)
+}
+
+pub spec fn State.has_no_settlement_after(self, day: Date) -> Bool {
+  every (_, sale) in @sales.entries() {
+    if sale.outcome is :settled(on) { on <= day }
   }
 }
 

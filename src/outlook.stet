@@ -37,10 +37,13 @@ pub type Survey {
   pub readonly chain: List<Linked>,
   pub readonly prospects: List<Prospect>,
   causes: List<List<Cause>>,
-  today: Date,
+  pub readonly today: Date,
 }
+  claim forecast.is_forecast(@chain, @prospects, @today)
 
 pub fn Survey.new(take chain: List<Linked>, today: Date) -> Survey {
+  claim identical(result.chain, old chain) and result.today == today
+
   prospects = forecast.forecast(chain, today)
   causes = List.filled_by(chain.size, at => holdups.causes(chain, prospects, at, today))
   Survey { chain, prospects, causes, today }
@@ -52,7 +55,15 @@ pub fn Survey.position(self, id: Str) -> Size {
 
 pub fn Survey.ids(self, positions: [Size]) -> List<Text> { positions.map(at => @chain[at].id) }
 
+pub spec fn Survey.shows(self, at: Int, outlook: Outlook) -> Bool {
+  @prospects.get(at) is some(it)
+    and outlook.status == it.status
+    and outlook.earliest_date == it.settling.day
+}
+
 pub fn Survey.outlook(self, at: Size) -> Outlook {
+  claim @shows(at, result)
+
   Prospect { status, settling, shortfall } = @prospects[at]
   Outlook {
     status,

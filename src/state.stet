@@ -9,7 +9,7 @@ import server/store
 import ./access { agent_role }
 import ./contract { Contract }
 import ./forecast { Linked }
-import ./groups { Link }
+import ./groups { Link, arriving }
 import ./money { Aud, Payment }
 import ./sale { Sale, Side }
 

@@ -6,6 +6,7 @@ import ./access { Viewer }
 import ./contract { Contract }
 import ./money { Aud }
 import ./outlook { Outlook, Survey }
+import ./readiness
 import ./sale { Ground, Offer, Sale, Side }
 import ./state { State }
 
@@ -44,6 +45,14 @@ pub fn state_of(sale: Sale) -> SaleState {
 pub data RepresentativeView { name: Text, side: Side }
 
 pub fn sale_view(state: State, viewer: Viewer, id: Str, today: Date) -> SaleView {
+  claim if succeeds {
+    if result.outlook is some(outlook) {
+      readiness.is_true(outlook, state, id, today)
+    } else {
+      not state.has_open(id)
+    }
+  }
+
   sale = access.sale(state, viewer, id, :see)
   representatives = state.representatives.all().under(id).values()
   survey = if sale.is_open() { some(Survey(state.chain(id), today)) } else { none }

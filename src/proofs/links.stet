@@ -1,4 +1,4 @@
-// The lemmas for links.stet.
+// The lemmas for links.stet and chains.stet.
 part of state
 
 proof fn index_misses_nothing(state: State, id: Str, found: [(Text, Sale)]) {
@@ -73,4 +73,42 @@ proof fn settling_brings_their_proceeds(
   }
 
   prove after.received_by(id, day, []) == before.received_by(id, day, ids)
+}
+
+// A gathered sale gets as much from a set of positions as the stored one does from their ids.
+pub proof fn links_bring_what_is_promised(
+  state: State,
+  chain: [Linked],
+  at: Int,
+  group: [Bool],
+  ids: [Text],
+  day: Date,
+) {
+  require state.is_chain(chain), 0 <= at < chain.size, state.has_no_settlement_after(day)
+  require group.size == chain.size,
+    every other, linked in chain { group[other] == ids.has(linked.id) }
+  require every id in ids { state.has_open(id) }
+  claim chain[at].received + arriving(chain[at].links, group)
+    == state.received_by(chain[at].id, day, ids)
+
+  (linked, to) = (chain[at], chain[at].id)
+  sources = state.promising(to)
+  open = sources.filter(row => row.1.outcome is :open)
+  settled = sources.filter(row => row.1.outcome is :settled(_))
+  only_sources_pay(state, to, day, ids)
+  prove has_promises_of(linked, sources, chain.map(it => it.id))
+  prove every row in sources {
+    paid_by(row, to, day, ids)
+      == (if row.1.outcome is :open { paid_by(row, to, day, ids) } else { 0 })
+        + if row.1.outcome is :settled(_) { promised(row.1, to) } else { 0 }
+  }
+
+  prove sources.sum(row => paid_by(row, to, day, ids))
+    == open.sum(row => paid_by(row, to, day, ids)) + settled.sum(row => promised(row.1, to))
+  prove every number, link in linked.links {
+    paid_by(open[number], to, day, ids)
+      == if group.get(link.from) == true { link.amount } else { 0 }
+  }
+
+  prove arriving(linked.links, group) == open.sum(row => paid_by(row, to, day, ids))
 }

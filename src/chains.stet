@@ -42,8 +42,8 @@ spec fn has_promises_of(linked: Linked, sources: [(Text, Sale)], ids: [Text]) ->
 
 // The chain that this open sale is in. It's the same whichever of its sales is named.
 pub fn State.chain(self, id: Str) -> List<Linked> {
-  claim result.any(linked => linked.id == id)
-  claim if @has_open(id) { @is_chain(result) }
+  require @is_open(id)
+  claim result.any(linked => linked.id == id) and @is_chain(result)
 
   ids = @chain_ids(id)
   chain = ids.map(to => @gather(to, ids))

@@ -7,9 +7,11 @@ import server/verbs { Verbs }
 import ../access
 import ../calendar
 import ../contract { Day }
+import ../forecast { Status }
 import ../money { Aud }
 import ../outlook { Outlook, Survey }
-import ../state { database }
+import ../readiness
+import ../state { State, database }
 import ../views { Notice, Owed }
 
 pub fn add_routes(edit router: http.Router<Text>) {
@@ -40,19 +42,39 @@ data Row {
   outlook: Outlook,
 }
 
+// Whether each row is listed under its status, and that's the stored sale's.
+spec fn Board.is_true_of(self, state: State) -> Bool {
+  @are_true(@ready, :ready, state)
+    and @are_true(@on_track, :on_track, state)
+    and @are_true(@delayed, :delayed, state)
+    and @are_true(@stuck, :stuck, state)
+}
+
+spec fn Board.are_true(self, rows: [Row], status: Status, state: State) -> Bool {
+  every row in rows {
+    row.outlook.status == status and readiness.is_true(row.outlook, state, row.id, @today)
+  }
+}
+
 fn whole_agency(_: Staff<Text>, request: Request) -> Board {
   today = calendar.day_of(Clock.now())
-  database.read(request, state => {
-    var board = Board { today }, seen = Set<Text>()
-    for id in state.open_sales() {
-      if seen.has(id) { continue }
-      chain = state.chain(id)
-      for linked in chain { seen.add(linked.id) }
-      board.add(Survey(chain, today))
-    }
+  database.read(request, state => agency_board(state, today))
+}
 
-    board.sorted()
-  })
+fn agency_board(state: State, today: Date) -> Board {
+  claim result.today == today and result.is_true_of(state)
+
+  var board = Board { today }, seen = Set<Text>()
+  for id in state.open_sales() {
+    invariant board.today == today and board.is_true_of(state)
+
+    if seen.has(id) { continue }
+    chain = state.chain(id)
+    for linked in chain { seen.add(linked.id) }
+    board.add(Survey(chain, today))
+  }
+
+  board.sorted()
 }
 
 // With `late_until`, the board shows what would happen if this sale's buyer couldn't settle before
@@ -74,7 +96,21 @@ fn one_chain(agent: Staff<Text>, request: Request, id: Str, what_if: WhatIf) -> 
 }
 
 fn Board.add(edit self, survey: Survey) {
+  claim @today == old @today
+  claim every state: State {
+    if survey.today == @today and state.is_chain(survey.chain) and (old self).is_true_of(state) {
+      @is_true_of(state)
+    }
+  }
+
   for at, linked in survey.chain {
+    invariant @today == old @today
+    invariant every state: State {
+      if survey.today == @today and state.is_chain(survey.chain) and (old self).is_true_of(state) {
+        @is_true_of(state)
+      }
+    }
+
     row = Row {
       id: linked.id,
       address: linked.sale.contract.address,
@@ -102,6 +138,11 @@ fn Board.add(edit self, survey: Survey) {
 }
 
 fn Board.sorted(take self) -> Board {
+  claim result.today == old @today
+  claim every state: State {
+    if (old self).is_true_of(state) { result.is_true_of(state) }
+  }
+
   var board = self
   board.ready.sort_by(row => row.settlement_date)
   board.on_track.sort_by(row => row.settlement_date)

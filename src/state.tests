@@ -1,5 +1,6 @@
 // These tests break each rule in `State.rules` on purpose. The routes never do, so nothing else
 // would notice if a rule were weakened or removed.
+import ./history { ids_of }
 import ./sale { Extension, Offer }
 import ./samples { deposit, fund, march, signed }
 
@@ -116,4 +117,19 @@ test "only the other side accepts an offer, and that changes no other sale" {
       expect after.sales.update(id, sale => sale.extensions.push(extension))
     }
   }) == ""
+}
+
+test "through any history, a chain has just the open sales that promises join" (seed: u32) {
+  history.play(seed, agency => {
+    (model, open) = (agency.model, agency.model.open())
+    for start in open {
+      var joined: List<Int> = [start]
+      for _ in open {
+        joined =
+          open.filter(at => joined.any(it => it == at or model.pays(it, at) or model.pays(at, it)))
+      }
+
+      expect agency.state.chain("{start}").map(linked => linked.id) == ids_of(joined)
+    }
+  })
 }

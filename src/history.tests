@@ -1,0 +1,190 @@
+// Generates an agency's history, and makes each change both to the stored sales and to the model.
+// The two have to agree on which changes are refused.
+import error
+import random { Rng }
+import time { Date }
+import ./contract { Contract }
+import ./model { Dated, Entry, Model, sets_of }
+import ./money { Aud }
+import ./sale { Offer, Sale, Side }
+import ./samples { deposit, fund, march, signed }
+import ./state { State }
+
+pub data Agency { state: State, model: Model, rng: Rng }
+
+pub fn Agency.today(self) -> Date { march(@model.today) }
+
+pub fn ids_of(sales: [Int]) -> List<Text> { sales.map(at => "{at}") }
+
+// Enters one to six sales with their deposits, promises and funds. Then it calls `check` before
+// each of a dozen events, such as a settlement or a day that passes.
+pub fn play(seed: u32, check: fn(Agency)) {
+  var agency = Agency {
+    state: State {},
+    model: Model { today: 1, sales: [] },
+    rng: random.new(seed),
+  }
+
+  size = agency.rng.between(1, 6)
+  for _ in 0..size { agency.enter(size) }
+  for at in 0..size {
+    agency.pay_deposit(at)
+    agency.set_net(at)
+  }
+
+  for _ in 0..size * 2 {
+    agency.promise(agency.rng.below(size), agency.rng.below(size))
+  }
+
+  for at in 0..size { agency.find_funds(at) }
+  for _ in 0..12 {
+    check(agency)
+    (at, other) = (agency.rng.below(size), agency.rng.below(size))
+    match agency.rng.below(16) {
+      0 => agency.pay_deposit(at)
+      1 => agency.set_net(at)
+      2 => agency.promise(at, other)
+      3 => agency.withdraw(at)
+      4 => agency.terminate(at)
+      5 | 6 => agency.extend(at)
+      7 | 8 => agency.find_funds(at)
+      9..=11 => agency.settle()
+      else => agency.model.today += agency.rng.between(1, 2)
+    }
+  }
+}
+
+fn Agency.pick(edit self, choices: [Int]) -> Int { choices[@rng.below(choices.size)] }
+
+// Returns whether the change was made. One that fails is abandoned, as it is in a route.
+fn Agency.change(edit self, is_allowed: Bool, change: fn(edit State) fails error.Error) -> Bool {
+  var after = copy @state
+  change(edit after) catch _ {
+    expect not is_allowed
+    return false
+  }
+
+  expect is_allowed
+  @state = after
+  true
+}
+
+fn Agency.change_sale(
+  edit self,
+  at: Int,
+  is_allowed: Bool,
+  change: fn(edit Sale) fails error.Error,
+) -> Bool {
+  @change(is_allowed, state => { _ = state.sales.update("{at}", change) })
+}
+
+fn Agency.enter(edit self, size: Int) {
+  price = @rng.between(30_000_000, 90_000_000)
+  entry = Entry {
+    price,
+    deposit: @pick([0, price / 20, price / 10]),
+    rate: @pick([0, 8_125, 10_000, 100_000]),
+    due: @rng.between(0, 5),
+    promises: List.filled(size, 0),
+  }
+
+  contract = Contract {
+    ..signed(entry.due).contract,
+    price: Aud.units(price),
+    deposit: Aud.units(entry.deposit),
+    late_interest_percent: money.Percent.units(entry.rate),
+  }
+
+  id = "{@model.sales.size}"
+  if @change(true, state => state.enter(id, contract)) { @model.sales.push(entry) }
+}
+
+fn Agency.pay_deposit(edit self, at: Int) {
+  owing = @model.sales[at].deposit - @model.sales[at].payments.sum(it => it.cents)
+  cents = max(1, @pick([owing, owing, owing / 3, owing + 1]))
+  (day, today) = (@model.today + @pick([-2, -1, 0, 0, 1]), @today())
+  is_allowed = @model.is_open(at) and cents <= owing and day <= @model.today
+  if @change_sale(at, is_allowed, sale => sale.add_deposit(deposit(Aud.units(cents), day), today)) {
+    @model.sales[at].payments.push(Dated { cents, day })
+  }
+}
+
+fn Agency.set_net(edit self, at: Int) {
+  (price, promised) = (@model.sales[at].price, @model.sales[at].promises.sum())
+  net = @pick([price, price, price / 2, price / 2, price / 3, price + 1, max(0, promised - 1)])
+  if @change_sale(at, promised <= net <= price, sale => sale.set_net_proceeds(Aud.units(net))) {
+    @model.sales[at].net = net
+  }
+}
+
+fn Agency.promise(edit self, from: Int, to: Int) {
+  if from == to { return }  // Nobody acts for both sides of a sale, so nobody can ask for this.
+  source = @model.sales[from]
+  free = source.net - source.promises.sum() + source.promises[to]
+  cents = max(1, @pick([free, free / 2, free / 3, free / 5, free + 1]))
+  is_allowed = cents <= free and @model.is_open(to) and source.ending is not :terminated
+  if @change(is_allowed, state => state.promise("{from}", "{to}", Aud.units(cents))) {
+    @model.sales[from].promises[to] = cents
+  }
+}
+
+fn Agency.withdraw(edit self, from: Int) {
+  to = @rng.choice(@model.all().filter(other => @model.pays(from, other))) else 0
+  is_allowed = @model.pays(from, to) and not @model.is_spent(from, to)
+  if @change(is_allowed, state => state.withdraw_promise("{from}", "{to}")) {
+    @model.sales[from].promises[to] = 0
+  }
+}
+
+// Random amounts would seldom be close to enough. So this aims at what the sale lacks on some day,
+// with or without the open sales' proceeds, and misses by a cent, by nothing or by a little.
+fn Agency.find_funds(edit self, at: Int) {
+  target = max(@model.today, @model.sales[at].due) + @pick([0, 0, 1, 3])
+  together = if @rng.chance(0.8) { @model.open() } else { [] }
+  cents = @model.lacks(at, target, together) + @pick([-1, 0, 0, 50_000, 2_000_000, 2_000_000])
+  @add_fund(at, Dated { cents: cents / 2, day: 0 })
+  @add_fund(at, Dated { cents: cents - cents / 2, day: target - @pick([0, 1, 9]) })
+}
+
+fn Agency.add_fund(edit self, at: Int, added: Dated) {
+  if added.cents <= 0 { return }
+  is_allowed = @model.is_open(at) and @model.sales[at].funds.size < 20
+  if @change_sale(at, is_allowed, sale => sale.add_fund(fund(Aud.units(added.cents), added.day))) {
+    @model.sales[at].funds.push(added)
+  }
+}
+
+fn Agency.extend(edit self, at: Int) {
+  (due, today) = (@model.sales[at].due + @rng.between(0, 5), @today())
+  is_allowed = @model.is_open(at) and due > @model.sales[at].due and due >= @model.today
+  is_agreed = @change_sale(at, is_allowed, sale => {
+    for side in Side.all {
+      sale.agree_to(Offer { side, by: side.name, settlement_date: march(due) }, today)
+    }
+  })
+
+  if is_agreed {
+    @model.sales[at].due = due
+    @model.sales[at].is_extended = true
+  }
+}
+
+fn Agency.terminate(edit self, at: Int) {
+  today = @today()
+  if @change_sale(at, @model.is_open(at), sale => sale.terminate(today)) {
+    @model.sales[at].ending = :terminated
+  }
+}
+
+// Tries sets of sales until one settles, so most of the tries are refused.
+fn Agency.settle(edit self) {
+  (day, today) = (@model.today + @pick([-2, -1, 0, 0, 0, 1]), @today())
+  var sets = sets_of(@model.all())
+  @rng.shuffle(edit sets)
+  for set in sets {
+    is_allowed = day <= @model.today and @model.can_settle(set, day)
+    if @change(is_allowed, state => state.settle(ids_of(set), march(day), today)) {
+      return @model.settle(set, day)
+    }
+  }
+}

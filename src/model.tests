@@ -75,3 +75,68 @@ pub fn sets_of(sales: [Int]) -> List<List<Int>> {
 
   sets
 }
+
+// ## The forecast
+
+// The day on which each open sale will settle, found by trying every set on every day.
+pub fn Model.forecast(self) -> List<Int?> {
+  last_day = @sales.flat_map(sale => sale.funds.map(it => it.day) + [sale.due]).max() else @today
+  var future = copy self, days = List<Int?>.filled(@sales.size, none)
+  for day in @today..=max(@today, last_day) + 1 {
+    loop {
+      set = sets_of(future.open()).first_where(it => future.can_settle(it, day)) else break
+      future.settle(set, day)
+      for at in set { days[at] = day }
+    }
+  }
+
+  days
+}
+
+pub fn Model.target(self, at: Int) -> Int { max(@today, @sales[at].due) }
+
+pub fn Model.with_extra(self, at: Int, cents: Int) -> Model {
+  var richer = copy self
+  richer.sales[at].funds.push(Dated { cents, day: @today })
+  richer
+}
+
+// For each sale, the sales at which its trouble starts, each with the name of the reason. `short`
+// has the sales with a shortfall.
+pub fn Model.causes(self, short: [Int]) -> List<Set<(Int, Text)>> {
+  days = @forecast()
+  late = @open().filter(at => days[at] != @target(at))
+  var causes = @all().map(_ => Set<(Int, Text)>())
+
+  // Each round passes the causes one link further down the chain.
+  for _ in @sales {
+    for at in late {
+      var found = Set<(Int, Text)>()
+      if short.has(at) {
+        found.add((at, "short"))
+      } else if @lacks(at, @target(at), @open()) > 0 {
+        found.add((at, "funds_late"))
+      }
+
+      for from in @all().filter(other => @pays(other, at)) {
+        if @sales[from].ending is :terminated { found.add((from, "terminated")) }
+        if not @is_open(from) or (days[from] is some(on) and on <= @target(at)) { continue }
+        found.add_all(causes[from])
+        if @is_extended_past_a_purchase(from) {
+          found.add((from, "extended"))
+        } else if @sales[from].due > @sales[at].due {
+          found.add((from, "due_later"))
+        }
+      }
+
+      causes[at] = found
+    }
+  }
+
+  causes
+}
+
+fn Model.is_extended_past_a_purchase(self, from: Int) -> Bool {
+  @sales[from].is_extended
+    and @open().any(to => @pays(from, to) and @sales[from].due > @sales[to].due)
+}

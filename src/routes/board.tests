@@ -1,4 +1,8 @@
 import server/scenarios { day, wait }
+import ../history { Agency, ids_of }
+import ../holdups
+import ../model { sets_of }
+import ../samples { march }
 import ../scene { add_fund, open_office, settle, with_server }
 
 with scenarios
@@ -65,4 +69,127 @@ test "a chain shows what one buyer's lateness would cost the others, and saves n
     expect office.agent.get("/sales/{late}/chain").int_at("on_track.size") == 3
     expect office.agent.get("/sales/{late}/chain?late_until=soon").status() == 400
   })
+}
+
+// ## Generated histories
+
+fn Agency.board(self) -> Board { agency_board(@state, @today()) }
+
+fn position(id: Str) -> Int {
+  id.to_int() else panic("a generated sale's id is its position")
+}
+
+// Each row's outlook, with its sale's position.
+fn Board.outlooks(self) -> List<(Int, Outlook)> {
+  (@ready + @on_track + @delayed + @stuck).map(row => (position(row.id), row.outlook))
+}
+
+test "through any history, the board agrees with trying every set on every day" (seed: u32) {
+  history.play(seed, agency => {
+    (model, outlooks, days) = (agency.model, agency.board().outlooks(), agency.model.forecast())
+    expect outlooks.map(((at, _)) => at).sorted() == model.open()
+    for (at, outlook) in outlooks {
+      expected: Status = match days[at] {
+        none => :stuck
+        some(on) if on == model.today => :ready
+        some(on) if on == model.sales[at].due => :on_track
+        some(_) => :delayed
+      }
+
+      on = days[at] else time.days_between(march(0), outlook.earliest_date)
+      expect outlook.status == expected and outlook.earliest_date == march(on)
+      expect outlook.interest.units == model.sales[at].interest(on)
+      expect outlook.shortfall.units == max(0, model.lacks(at, on, together: model.open()))
+    }
+  })
+}
+
+test "through any history, today's order can be followed, and can't be split or added to" (
+  seed: u32,
+) {
+  history.play(seed, agency => {
+    var state = copy agency.state, model = copy agency.model
+    board = agency.board()
+    for ids in board.settle_today {
+      group = ids.map(id => position(id))
+      expect sets_of(group).filter(part => model.can_settle(part, model.today)) == [group]
+      expect board.must_settle_together.has(ids) == (ids.size > 1)
+      for row in board.ready.filter(row => ids.has(row.id)) {
+        expect row.outlook.settles_with == ids.filter(id => id != row.id)
+      }
+
+      expect state.settle(ids, agency.today(), agency.today()) succeeds
+      model.settle(group, model.today)
+    }
+
+    expect not sets_of(model.open()).any(set => model.can_settle(set, model.today))
+  })
+}
+
+test "through any history, the money that buyers are told to find is what they need" (seed: u32) {
+  history.play(seed, agency => {
+    (model, outlooks) = (agency.model, agency.board().outlooks())
+    var freed = copy model
+    for (at, outlook) in outlooks {
+      needed = outlook.needed_to_be_on_time.units
+      expect needed >= 0 and model.with_extra(at, needed).forecast()[at] == model.target(at)
+      if needed > 0 {
+        expect model.with_extra(at, needed - 1).forecast()[at] != model.target(at)
+      }
+
+      freed = freed.with_extra(at, outlook.shortfall.units)
+    }
+
+    days = freed.forecast()
+    for (at, outlook) in outlooks {
+      expect days[at] is some(on) and march(on) <= outlook.earliest_date
+    }
+  })
+}
+
+test "through any history, a late sale is told just the causes of what it waits on" (seed: u32) {
+  history.play(seed, agency => {
+    outlooks = agency.board().outlooks()
+    short = outlooks.filter(((_, outlook)) => outlook.shortfall > 0).map(((at, _)) => at)
+    causes = agency.model.causes(short)
+    for (at, outlook) in outlooks {
+      others = agency.model.open().filter(other => other != at)
+      shown = outlook.held_up_by.map(it => (position(it.sale), Text(it.reason.name)))
+      expect shown.sorted() == causes[at].keys().sorted()
+      expect shown.is_empty() == (outlook.status is :ready | :on_track)
+      expect outlook.holds_up == ids_of(others.filter(other => causes[other].any(it => it.0 == at)))
+      expect outlook.endangers
+        == ids_of(others.filter(other => causes[other].has((at, "extended"))))
+      expect outlook.endangered_by.sorted()
+        == ids_of(others.filter(other => causes[at].has((other, "extended"))))
+    }
+
+    flagged = outlooks.filter(((_, outlook)) => not outlook.endangered_by.is_empty())
+    expect agency.board().endangered.sorted() == ids_of(flagged.map(((at, _)) => at).sorted())
+  })
+}
+
+// The tests above would pass on histories in which nothing much happens.
+test "generated histories often reach each kind of trouble" {
+  var seen = Map<Text, Int>()
+  for seed in 0..200 {
+    history.play(u32(seed), agency => {
+      (model, board) = (agency.model, agency.board())
+      if board.settle_today.any(group => group.size > 1) { seen.increment("together today") }
+      for (at, outlook) in board.outlooks() {
+        seen.increment(outlook.status.name)
+        for cause in outlook.held_up_by { seen.increment(cause.reason.name) }
+        if outlook.status is not :ready { continue }
+        if outlook.interest > 0 { seen.increment("ready with interest") }
+        if agency.state.sale("{at}").deposit_owing() > 0 { seen.increment("ready, deposit owing") }
+        if model.all()
+            .any(from => model.pays(from, at) and model.sales[from].ending is :settled(_)) {
+          seen.increment("ready after a source")
+        }
+      }
+    })
+  }
+
+  expect seen.size == Status.all.size + holdups.Reason.all.size + 4
+  expect seen.filter((_, count) => count < 20).is_empty()
 }

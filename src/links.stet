@@ -9,6 +9,10 @@ spec fn State.promising(self, id: Str) -> [(Text, Sale)] {
   @sales.entries().filter(((_, source)) => source.proceeds.promises.has(id))
 }
 
+pub spec fn State.promises_to(self, id: Str) -> [(Text, Aud)] {
+  @promising(id).map(((from, source)) => (from, promised(source, id)))
+}
+
 // The sales whose proceeds are promised to this one, with their ids.
 pub fn State.sources_of(self, id: Str) -> List<(Text, Sale)> {
   claim identical(result, @promising(id)) by { index_misses_nothing(self, id, result) }

@@ -11,6 +11,7 @@ import server/members
 import server/saved_state
 import ./access
 import ./calendar
+import ./privacy  // so that its proof is checked
 import ./routes/accounts
 import ./routes/board
 import ./routes/deposits

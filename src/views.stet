@@ -2,13 +2,14 @@
 // row isn't sent by accident.
 import json { Json }
 import time { Date }
+import server/store
 import ./access { Viewer }
 import ./contract { Contract }
 import ./money { Aud }
 import ./outlook { Outlook, Survey }
 import ./readiness
 import ./sale { Ground, Offer, Sale, Side }
-import ./state { State }
+import ./state { Appointment, ByMember, Representative, State }
 
 // `funds` and `promised_funds` are left out for the vendor's side, and `proceeds` for the buyer's.
 // `settlement_date` is the contract's, as extended. Only an open sale has an `outlook`.
@@ -44,6 +45,17 @@ pub fn state_of(sale: Sale) -> SaleState {
 
 pub data RepresentativeView { name: Text, side: Side }
 
+// It's given just the one table, so that privacy.stet's proof can see that it reads no sale.
+fn representative_views(
+  representatives: store.Table<Appointment, Representative, store.InMemory, ByMember>,
+  id: Str,
+) -> List<RepresentativeView> {
+  representatives.all()
+    .under(id)
+    .values()
+    .map(it => RepresentativeView { name: it.name, side: it.side })
+}
+
 pub fn sale_view(state: State, viewer: Viewer, id: Str, today: Date) -> SaleView {
   claim if succeeds {
     if result.outlook is some(outlook) {
@@ -54,7 +66,6 @@ pub fn sale_view(state: State, viewer: Viewer, id: Str, today: Date) -> SaleView
   }
 
   sale = access.sale(state, viewer, id, :see)
-  representatives = state.representatives.all().under(id).values()
   survey = if sale.is_open() { some(Survey(state.chain(id), today)) } else { none }
   sees_funds = viewer.may(state, id, :see_funds)
   SaleView {
@@ -68,7 +79,7 @@ pub fn sale_view(state: State, viewer: Viewer, id: Str, today: Date) -> SaleView
       agreed_on: it.agreed_on,
     }),
     extension_offer: if survey is some(it) { offer_view(it, id) } else { none },
-    representatives: representatives.map(it => RepresentativeView { name: it.name, side: it.side }),
+    representatives: representative_views(state.representatives, id),
     deposit: deposit_view(sale, today),
     owed: owed(sale, match sale.outcome {
       :open => today
@@ -145,6 +156,8 @@ fn fund_views(sale: Sale) -> List<FundView> {
 pub data PromiseView { sale: Text, amount: Aud }
 
 fn promised_funds(state: State, id: Str) -> List<PromiseView> {
+  claim result.map(it => (it.sale, it.amount)) == state.promises_to(id)
+
   state.sources_of(id)
     .map(((from, source)) => PromiseView { sale: from, amount: source.proceeds.promised_to(id) })
 }

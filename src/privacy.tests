@@ -1,0 +1,138 @@
+// Each test plays a scene in two worlds that differ only in some secrets. An outsider then tries
+// every route, and has to be sent the same bytes in both.
+import server/scenarios { Reply, TestClient }
+import server/two_worlds
+import ./scene {
+  add_fund, agree_to, appoint, contract_json, enter_sale, log_in, pay_deposit, promise, set_net,
+  sign_up, with_server,
+}
+
+with scenarios
+
+// Someone has sold Ash and bought Birch and Cedar, and `mover` acts for them in all three. Each of
+// the others acts for one side of one sale. Ash pays $500,000 toward Birch and $100,000 toward
+// Cedar.
+data Street {
+  ash: Text,
+  birch: Text,
+  cedar: Text,
+  agent: TestClient,
+  mover: TestClient,
+  ash_buyer: TestClient,
+  ash_vendor: TestClient,
+  birch_buyer: TestClient,
+  birch_vendor: TestClient,
+}
+
+// Every sale has enough, but Ash's loan is late and its buyer's side has offered an extension. So
+// each view names a linked sale.
+fn set_up_street() -> Street {
+  agent = log_in("pat")
+  (ash, birch, cedar) = (
+    enter_sale(agent, "1 Ash St"),
+    enter_sale(agent, "2 Birch St"),
+    enter_sale(agent, "3 Cedar St"),
+  )
+  street = Street {
+    ash,
+    birch,
+    cedar,
+    agent,
+    mover: appointed(agent, "mover", [(ash, "vendor"), (birch, "buyer"), (cedar, "buyer")]),
+    ash_buyer: appointed(agent, "ash_buyer", [(ash, "buyer")]),
+    ash_vendor: appointed(agent, "ash_vendor", [(ash, "vendor")]),
+    birch_buyer: appointed(agent, "birch_buyer", [(birch, "buyer")]),
+    birch_vendor: appointed(agent, "birch_vendor", [(birch, "vendor")]),
+  }
+
+  for reply in [
+    add_fund(street.ash_buyer, ash, 810_000, "2027-03-12"),
+    add_fund(street.birch_buyer, birch, 310_000),
+    add_fund(street.mover, cedar, 710_000),
+    set_net(street.ash_vendor, ash, 700_000),
+    promise(street.mover, ash, birch, 500_000),
+    promise(street.mover, ash, cedar, 100_000),
+    agree_to(street.ash_buyer, ash, "2027-03-15"),
+  ] {
+    expect reply.status() == 200
+  }
+
+  expect agent.get("/board").int_at("delayed.size") == 3
+  street
+}
+
+fn appointed(agent: TestClient, name: Str, parts: [(Text, Text)]) -> TestClient {
+  client = sign_up(name)
+  for (id, side) in parts { appoint(agent, id, name, side) }
+  client
+}
+
+// Changes the parties, the price, the rate and the deposit paid, and appoints someone else.
+fn Street.change_details(self, id: Str) -> List<Reply> {
+  contract =
+    contract_json("9 Hidden Lane").replace("800000", "799000").replace(`percent":10`, `percent":9`)
+  [
+    @agent.put("/sales/{id}/contract", contract),
+    pay_deposit(@agent, id, 4_321),
+    @agent.put("/sales/{id}/representatives/pat", `{"side":"vendor"}`),
+  ]
+}
+
+fn expect_hidden(outsider: fn(Street) -> TestClient, make_secrets: fn(Street) -> List<Reply>) {
+  two_worlds.run(with_server, worlds => {
+    street = set_up_street()
+    _ = worlds.secretly(owner: street.agent, outsiders: [outsider(street)], () => {
+      replies = make_secrets(street)
+      for reply in replies { expect reply.status() == 200 }
+      replies[0]
+    })
+
+    // The outsider sees a new id, in case an id counts the hidden ones before it.
+    for id in [street.ash, street.birch] { expect pay_deposit(street.agent, id, 1).status() == 200 }
+  })
+}
+
+test "a vendor's side can't tell the buyer's spare funds, or the details of a sale it pays for" {
+  set_time_limit(10m)
+  expect_hidden(
+    it => it.ash_vendor,
+    it => [
+      add_fund(it.ash_buyer, it.ash, 12_345, "2027-03-12"),
+      add_fund(it.birch_buyer, it.birch, 23_456),
+      set_net(it.birch_vendor, it.birch, 345_678),
+    ] + it.change_details(it.birch),
+  )
+}
+
+test "a buyer's side can't tell the vendor's net proceeds, or how much of them is promised" {
+  set_time_limit(10m)
+  expect_hidden(
+    it => it.ash_buyer,
+    it => [set_net(it.ash_vendor, it.ash, 765_432), promise(it.mover, it.ash, it.birch, 543_210)]
+      + it.change_details(it.birch),
+  )
+}
+
+test "a buyer's side can't tell the details of the sale that pays for it, or what else that pays for" {
+  set_time_limit(10m)
+  expect_hidden(
+    it => it.birch_buyer,
+    it => [
+      add_fund(it.ash_buyer, it.ash, 12_345),
+      set_net(it.ash_vendor, it.ash, 765_432),
+      it.ash_vendor.delete("/sales/{it.ash}/promises/{it.cedar}"),
+      it.ash_vendor.delete("/sales/{it.ash}/extension"),
+    ] + it.change_details(it.ash),
+  )
+}
+
+test "a vendor's side can't tell how much is promised to the buyer, or the details of that sale" {
+  set_time_limit(10m)
+  expect_hidden(
+    it => it.birch_vendor,
+    it => [
+      add_fund(it.birch_buyer, it.birch, 23_456, "2027-03-12"),
+      promise(it.mover, it.ash, it.birch, 543_210),
+    ] + it.change_details(it.ash),
+  )
+}

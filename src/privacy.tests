@@ -1,10 +1,14 @@
-// Each test plays a scene in two worlds that differ only in some secrets. An outsider then tries
+// Each scene is played in two worlds that differ only in some secrets. An outsider then tries
 // every route, and has to be sent the same bytes in both.
 import server/scenarios { Reply, TestClient }
 import server/two_worlds
+import ./history
+import ./sale { Fund }
+import ./outlook { Survey }
+import ./samples { march }
 import ./scene {
   add_fund, agree_to, appoint, contract_json, enter_sale, log_in, pay_deposit, promise, set_net,
-  sign_up, with_server,
+  settle, sign_up, with_server,
 }
 
 with scenarios
@@ -89,6 +93,9 @@ fn expect_hidden(outsider: fn(Street) -> TestClient, make_secrets: fn(Street) ->
 
     // The outsider sees a new id, in case an id counts the hidden ones before it.
     for id in [street.ash, street.birch] { expect pay_deposit(street.agent, id, 1).status() == 200 }
+
+    // `two_worlds` can't make up a body for this route.
+    expect settle(outsider(street), [street.ash, street.birch]).status() == 403
   })
 }
 
@@ -135,4 +142,38 @@ test "a vendor's side can't tell how much is promised to the buyer, or the detai
       promise(it.mover, it.ash, it.birch, 543_210),
     ] + it.change_details(it.ash),
   )
+}
+
+// The same sale with other names and net proceeds, and one fund for all that comes on each day.
+fn disguised(take sale: Sale, today: Date) -> Sale {
+  var twin = sale
+  twin.contract.address = "9 Hidden Lane"
+  twin.contract.vendor = "Someone"
+  twin.contract.buyer = "Someone else"
+  twin.set_net_proceeds(twin.proceeds.promises.values().sum()) catch _ { panic("they fit") }
+  by_day = twin.funds.group_by(it => max(it.available_on, today))
+  twin.funds = by_day.map((available_on, funds) => Fund {
+    id: "other",
+    source: "Gift",
+    amount: funds.sum(it => it.amount),
+    available_on,
+  })
+
+  twin
+}
+
+test "through any history, a forecast tells nothing of net proceeds, or of how funds are made up" (
+  seed: u32,
+) {
+  history.play(seed, agency => {
+    (state, today) = (agency.state, agency.today())
+    var other = State {}
+    for (id, sale) in state.sales.all().to_list() { other.sales.put(id, disguised(sale, today)) }
+    for id in state.open_sales() {
+      (survey, twin) = (Survey(state.chain(id), today), Survey(other.chain(id), today))
+      (at, offered) = (survey.position(id), march(agency.model.today + 6))
+      expect survey.outlook(at) == twin.outlook(at)
+      expect survey.would_endanger(at, offered) == twin.would_endanger(at, offered)
+    }
+  })
 }

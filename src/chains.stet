@@ -46,9 +46,7 @@ pub fn State.chain(self, id: Str) -> List<Linked> {
   claim result.any(linked => linked.id == id) and @is_chain(result)
 
   ids = @chain_ids(id)
-  chain = ids.map(to => @gather(to, ids))
-  prove chain.map(linked => linked.id) == ids
-  chain
+  ids.map(to => @gather(to, ids))
 }
 
 // The open sales that promises join to this open one, in either direction and however far.
@@ -64,9 +62,7 @@ fn State.chain_ids(self, id: Str) -> List<Text> {
   reached = graph.reachable([Text(id)], each_id => @open_neighbours(each_id))
   spec found = reached.keys()
   prove found.all_distinct(each_id => each_id)
-  prove every each_id in found { each_id == id or @has_open(each_id) }
   ids = reached.keys().sorted()
-  proof permutation_distinct(ids, found, each_id => each_id)
   prove every other: Text { ids.has(other) == reached.has(other) }
   ids
 }

@@ -151,7 +151,6 @@ fn play_out(chain: [Linked], today: Date, finds_shortfalls: Bool) -> List<Settli
   points = turning_points(chain, today)
   proof nothing_settles_at_first(chain, days_of(settlings), has_settled, points, today)
   for done, day in points {
-    invariant settlings.size == chain.size and has_settled.size == chain.size
     invariant finds_shortfalls
       or is_best_before(points.get(done), chain, days_of(settlings), has_settled, today)
 
@@ -159,7 +158,6 @@ fn play_out(chain: [Linked], today: Date, finds_shortfalls: Bool) -> List<Settli
     spec had_settled = has_settled
     order = settling_on(day, chain, has_settled, today, finds_shortfalls)
     for number, group in order {
-      invariant settlings.size == chain.size and has_settled.size == chain.size
       invariant every other in 0..chain.size {
         is_new = members(order[..number], chain.size)[other]
         has_settled[other] == (had_settled[other] or is_new)
@@ -167,7 +165,6 @@ fn play_out(chain: [Linked], today: Date, finds_shortfalls: Bool) -> List<Settli
       }
 
       for count, at in group {
-        invariant settlings.size == chain.size and has_settled.size == chain.size
         invariant every other in 0..chain.size {
           is_new = members(order[..number], chain.size)[other]
             or group[..count].any(member => member == other)
@@ -226,10 +223,6 @@ fn settling_on(
     Need { gap, links: linked.links }
   })
 
-  prove every at in 0..chain.size {
-    is_due[at] == (not has_settled[at] and chain[at].may_settle_on(day, today))
-  }
-
   prove finds_shortfalls or every at in 0..chain.size {
     identical(needs[at].links, chain[at].links)
       and needs[at].gap.units
@@ -253,7 +246,6 @@ fn turning_points(chain: [Linked], today: Date) -> List<Date> {
     first_chance = linked.first_chance(today)
     days.push(first_chance)
     for count, fund in linked.sale.funds {
-      invariant days.has(first_chance) and every day in earlier { days.has(day) }
       invariant every seen in linked.sale.funds[..count] {
         seen.available_on <= first_chance or days.has(seen.available_on)
       }
@@ -261,8 +253,6 @@ fn turning_points(chain: [Linked], today: Date) -> List<Date> {
       if fund.available_on > first_chance { days.push(fund.available_on) }
     }
 
-    prove is_first_chance(first_chance, linked, today)
-    prove has_points_of(days, linked, today)
     prove every at in 0..done { has_points_of(days, chain[at], today) } by {
       more_points_do_too(earlier, days, chain[at], today)
     }
@@ -272,9 +262,6 @@ fn turning_points(chain: [Linked], today: Date) -> List<Date> {
   days.sort()
   days.dedup()
   prove every day in unsorted { days.has(day) }
-  prove every at in 0..chain.size { has_points_of(days, chain[at], today) } by {
-    more_points_do_too(unsorted, days, chain[at], today)
-  }
 
   days
 }

@@ -160,6 +160,8 @@ pub fn in_order(take needs: List<Need>, candidates: [Bool]) -> List<List<Size>> 
     }
 
     invariant pays_its_way(at_first, members(groups, all.size))
+
+    // Each group was the smallest that could go at its turn, and later ones don't change that.
     invariant every turn in 0..groups.size {
       must_go_together(
         at_first,
@@ -170,7 +172,6 @@ pub fn in_order(take needs: List<Need>, candidates: [Bool]) -> List<List<Size>> 
 
     spec gone = members(groups, all.size)
     spec earlier = needs
-    spec was_left = left
     prove every at in 0..needs.size {
       if left[at] { needs[at].gap <= arriving(needs[at].links, left) }
     } by {
@@ -178,22 +179,13 @@ pub fn in_order(take needs: List<Need>, candidates: [Bool]) -> List<List<Size>> 
     }
 
     group = smallest_group(needs, left)
-    prove every part: List<Bool> {
-      if can_follow(at_first, gone, part) { pays_its_way(needs, part) }
-    }
-
     prove must_go_together(at_first, gone, group)
     for at, edit need in needs {
-      invariant needs.size == all.size and left.size == all.size
       invariant every other in 0..all.size {
         identical(needs[other].links, earlier[other].links)
           and needs[other].gap
             == earlier[other].gap
               - (if other < at { arriving(earlier[other].links, group) } else { 0 })
-      }
-
-      invariant every other in 0..all.size {
-        left[other] == (was_left[other] and not (other < at and group[other]))
       }
 
       need.gap -= proceeds_from(need.links, group)
@@ -203,18 +195,9 @@ pub fn in_order(take needs: List<Need>, candidates: [Bool]) -> List<List<Size>> 
     spec so_far = groups
     groups.push(positions(group))
     prove members([groups[so_far.size]], all.size) == group
-    prove every turn in 0..=so_far.size { groups[..turn] == so_far[..turn] }
     prove is_split(members(groups, all.size), gone, group)
-    prove every at in 0..needs.size {
-      arriving(at_first[at].links, members(groups, all.size))
-          == arriving(at_first[at].links, gone) + arriving(at_first[at].links, group)
-        and arriving(at_first[at].links, group) >= 0
-    } by {
-      proceeds_add_up(at_first[at].links, members(groups, all.size), gone, group)
-    }
   }
 
-  prove members(groups, all.size) == all
   groups
 }
 
@@ -230,7 +213,6 @@ fn smallest_group(needs: [Need], ready: [Bool]) -> List<Bool> {
 
   var group = copy ready
   for at in reverse 0..group.size {
-    invariant is_within(group, ready) and pays_its_way(needs, group)
     invariant every part: List<Bool> {
       if is_within(part, group) and part.has(true) and pays_its_way(needs, part) {
         every tried in at..group.size {
@@ -240,15 +222,9 @@ fn smallest_group(needs: [Need], ready: [Bool]) -> List<Bool> {
     }
 
     if not group[at] { continue }
-    spec before = group
     group[at] = false
     rest = largest_group(needs, group)
-    if rest.has(true) {
-      group = rest
-    } else {
-      group[at] = true
-      prove group == before
-    }
+    if rest.has(true) { group = rest } else { group[at] = true }
   }
 
   group

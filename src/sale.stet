@@ -312,18 +312,12 @@ pub proof fn waiting_alone_never_helps(sale: Sale, day: Date, later: Date) {
 
   claim sale.cents_lacking(day) <= sale.cents_lacking(later)
 
-  prove sale.days_overdue(day) <= sale.days_overdue(later)
-  prove every paid in sale.deposits {
-    sale.cent_days_before(paid, day) <= sale.cent_days_before(paid, later)
-  }
-
   sum_le(
     sale.deposits,
     paid => sale.cent_days_before(paid, day),
     paid => sale.cent_days_before(paid, later),
   )
   prove sale.unpaid_cent_days(day) <= sale.unpaid_cent_days(later)
-  prove sale.cents_of_interest(day) <= sale.cents_of_interest(later)
 }
 
 // How much has to come from other sales' proceeds to settle on `day`. A surplus is negative.

@@ -119,10 +119,6 @@ proof fn no_better_between(linked: Linked, points: [Date], done: Int, day: Date,
   claim linked.may_settle_on(points[done], today)
   claim linked.sale.cents_lacking(points[done]) <= linked.sale.cents_lacking(day)
 
-  prove every point in points {
-    if point <= day { point <= points[done] }
-  }
-
   waiting_alone_never_helps(linked.sale, points[done], day)
 }
 
@@ -178,7 +174,6 @@ proof fn stays_ahead(
   rivals = range_list(0, chain.size)
     .map(at => not settled[at] and other[at] is some(day) and is_before(day, points.get(done + 1)))
   both = range_list(0, chain.size).map(at => settled[at] or rivals[at])
-  prove is_split(both, settled, rivals)
   prove every at in 0..chain.size {
     if rivals[at] {
       chain[at].may_settle_on(points[done], today)
@@ -198,7 +193,6 @@ proof fn stays_ahead(
   }
 
   prove can_join(rivals, settled, points[done], chain, today)
-  prove is_within(rivals, group)
 }
 
 proof fn one_more_day(

@@ -21,16 +21,8 @@ proof fn index_misses_nothing(state: State, id: Str, found: [(Text, Sale)]) {
     any stored in state.sales.entries() { identical(stored, row) }
   }
 
-  prove every row in found {
-    any stored in state.promising(id) { identical(stored, row) }
-  }
-
   prove every stored in state.promising(id) {
     identical(state.sales.row(stored.0), some(stored.1)) and stored.1.proceeds.promises.has(id)
-  }
-
-  prove every stored in state.promising(id) {
-    any row in found { identical(stored, row) }
   }
 
   same_members_sorted(found, state.promising(id), (a, b) => a.0 < b.0)
@@ -109,6 +101,4 @@ pub proof fn links_bring_what_is_promised(
     paid_by(open[number], to, day, ids)
       == if group.get(link.from) == true { link.amount } else { 0 }
   }
-
-  prove arriving(linked.links, group) == open.sum(row => paid_by(row, to, day, ids))
 }

@@ -27,10 +27,6 @@ proof fn survey_agrees(survey: Survey, state: State) {
   } by {
     settlement_is_foreseen(survey, state, ids, day)
   }
-
-  prove every prospect in survey.prospects {
-    (prospect.status is :ready) == prospect.settles_by(survey.today)
-  }
 }
 
 proof fn ready_sales_can_settle(survey: Survey, state: State) {
@@ -42,15 +38,12 @@ proof fn ready_sales_can_settle(survey: Survey, state: State) {
   (chain, today) = (survey.chain, survey.today)
   group = settled_by(timetable(survey.prospects), today)
   ids = ids_in(chain, group, chain.size)
-  prove every id in ids { state.has_open(id) }
   prove every at, linked in chain {
     if group[at] { state.can_settle_with(linked.id, ids, today) }
   } by {
     prove timetable(survey.prospects)[at] == today
     links_bring_what_is_promised(state, chain, at, group, ids, today)
   }
-
-  prove state.can_settle(ids, today)
 }
 
 // The ids of the sales in `group`, among the chain's first `count`.
@@ -86,5 +79,4 @@ proof fn settlement_is_foreseen(survey: Survey, state: State, ids: [Text], day: 
   }
 
   prove can_be_kept(chain, days, survey.today)
-  prove forecast.is_as_early(timetable(survey.prospects), days)
 }

@@ -66,8 +66,6 @@ fn agency_board(state: State, today: Date) -> Board {
 
   var board = Board { today }, seen = Set<Text>()
   for id in state.open_sales() {
-    invariant board.today == today and board.is_true_of(state)
-
     if seen.has(id) { continue }
     chain = state.chain(id)
     for linked in chain { seen.add(linked.id) }
@@ -104,13 +102,6 @@ fn Board.add(edit self, survey: Survey) {
   }
 
   for at, linked in survey.chain {
-    invariant @today == old @today
-    invariant every state: State {
-      if survey.today == @today and state.is_chain(survey.chain) and (old self).is_true_of(state) {
-        @is_true_of(state)
-      }
-    }
-
     row = Row {
       id: linked.id,
       address: linked.sale.contract.address,

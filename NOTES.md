@@ -3,6 +3,11 @@
 ## Open questions for the owner
 SPEC.md leaves these open. Each says what the program does for now.
 
+- **May a representative work things out from the forecast?** Yes. Both sides get the whole outlook,
+  and it comes from the whole chain's money. So when a buyer is short or late, the vendor's side can
+  work out their total from `shortfall` or `needed_to_be_on_time`. `earliest_date` can be the day
+  that a loan comes or a linked sale settles, and trying offers against `would_endanger` finds a
+  linked sale's settlement date. Hiding those would take a smaller outlook for representatives.
 - **Does an extension endanger a sale that's due after the extended date?** Yes, if that sale waits
   on it, and it was extended past any open sale that it pays for, even on another branch of the
   chain. Once that other sale has ended, or has been extended as far, it no longer counts.

@@ -91,38 +91,62 @@ up to 20 each of representatives, deposit payments, funds, promises made and pro
 
 ## What's proved, and what isn't
 
+The proofs cover requests that don't panic, and take the store's word for its tables and indexes.
+
 Proved:
 - A sale's promises never add up to more than its net proceeds, and that rule refuses no promise
   that fits.
-- Given what each sale needs on a day, none of those found able to settle is a cent short, and none
-  that could settle, alone or with others, is left out. What a sale needs is its price and interest,
-  less its deposits and the funds available by then. Gathering a chain, following it through the
-  days and splitting it into groups are only tested.
-- Given which sales are due on a day and what each needs, the extra money that one of them is told
-  to find would let it settle, alone or with others, and no less would. Choosing that day and those
-  needs for `needed_to_be_on_time` is only tested.
-- Interest is nothing until the settlement date has passed, and never more than the rate on the
-  whole price, to the nearest cent. Its exact amount is only tested.
+- On every route, a sale is recorded as settled only if it's paid for: its deposits, the funds
+  available by that day and the promises of the sales settled by then cover its price and interest.
+  Sales that are open, due and covered together aren't refused, if each is listed once and the day
+  has come. Letting the agent in and reading their request are only tested.
+- The `status` on a sale and on `GET /board` is true of the stored sales, and so is `earliest_date`
+  unless the sale is stuck. If each sale settled on its date, none would be a cent short. No sale
+  could settle sooner, and one that's `stuck` couldn't settle on any day from today, in any order.
+- A sale is `ready` exactly when its settlement today, alone or with others, would be accepted.
+  That supposes that no recorded settlement is dated after today, which takes a clock or a time zone
+  that was put back.
+- Given which sales are due on a day and what each needs, the groups can settle in their order, and
+  no part of a group could go first. Carrying them into `settle_today`, `settles_with` and
+  `must_settle_together` is only tested.
+- Given the same, the extra money that one of them is told to find would let it settle, alone or
+  with others, and no less would. Choosing that day and those needs for `needed_to_be_on_time` is
+  only tested.
+- Interest is the rate on what was unpaid on each late day, rounded once. It's nothing until the
+  settlement date has passed, and never more than the rate on the whole price, to the nearest cent.
 - A default notice is allowed exactly when an open sale's settlement, or its unpaid deposit, is late
   by more than its days of grace.
 - On every route: an extension is to the date that the other side offered, and changes no other
   sale; a sale that has ended stays as it was, apart from its proceeds; a promise that paid for a
   sale stays as it was; and agents and the two sides each change only their own parts of a sale.
+- Apart from `outlook` and `would_endanger`, the sale that a representative is shown doesn't depend
+  on the other side's funds or proceeds, or on any other sale, beyond who has promised what to their
+  own buyer. Someone with no part in a sale gets the same answer whatever sales there are. That each
+  route passes the real caller is only tested, as are the list of sales and the refusals of writes.
 
-Checked as the server runs, on every change: a sale is recorded as settled only if it's paid for, no
-deposit is overpaid, and net proceeds are never more than the price.
+Checked as the server runs, on every change: no deposit is overpaid, and net proceeds are never more
+than the price.
 
 Only tested:
-- The forecast and the groups, against slow models that try every set of sales on every day.
-- That every late sale is given a cause, that finding the shortfalls frees a chain, and that an
-  extension flags every sale that it leaves worse off, all on generated chains.
-- The flags on every day, before and after the dates pass, against a slow model. That a sale is on
-  time with `needed_to_be_on_time` more, and not with a cent less. Both are on generated chains,
-  with extensions and `late_until`. No amount helps the buyer whom `late_until` makes late.
-- Who may see what, requests that race, and what survives a crash or a full disk.
+- Which day it is at the agency, that the board leaves out no open sale, and the board for one
+  chain, with or without `late_until`.
+- Shortfalls, a stuck sale's date, `needed_to_be_on_time`, the causes of a hold-up and the flags.
+  They're compared with a slow model, through generated histories of up to six stored sales. Those
+  have unequal prices, rates and promises, unpaid and late deposits, extensions, settlements,
+  terminations and days that pass. The model also says which of those changes are refused.
+- On generated chains of four: that an extension flags every sale that it leaves worse off, and the
+  flags and `needed_to_be_on_time` with `late_until`. No amount helps the buyer whom it makes late.
+- That no route, refusal or forecast tells one side about the other's spare funds or net proceeds,
+  or about a linked sale's details. Each side of two linked sales tries every route, with the
+  secrets and without them. A forecast does tell of money that's missing or late, as NOTES.md says.
+- Requests that race, and what survives a crash or a full disk.
 
 ## The code
 
 src/sale.stet and src/proceeds.stet have one sale's rules. src/groups.stet, forecast.stet,
 holdups.stet and outlook.stet work out a chain, in that order. src/state.stet and links.stet have
-the stored data and its rules, src/access.stet says who may do what, and src/routes/ has the routes.
+the stored data and its rules, and chains.stet gathers a chain from it. src/access.stet says who may
+do what, and src/routes/ has the routes.
+
+src/readiness.stet and privacy.stet state what's proved of the replies, and src/proofs/ has the
+lemmas. src/model.tests is the slow model, and history.tests generates the histories.

@@ -21,53 +21,18 @@ pub fn view_keeps_secrets(
 
   (first, second) = (answer(one, caller, id, today), answer(other, caller, id, today))
   spec alike = caller.role == 0 and look_alike(one, other, caller.id, id)
+
+  // The refusals and the fields that come from other rows go first. The last line compares it all.
   prove if alike and (first is :refused(_) or second is :refused(_)) { identical(first, second) }
-  prove if alike and first is :shown(a) and second is :shown(b) { identical(a.id, b.id) }
-  prove if alike and first is :shown(a) and second is :shown(b) { identical(a.today, b.today) }
-  prove if alike and first is :shown(a) and second is :shown(b) { identical(a.state, b.state) }
-  prove if alike and first is :shown(a) and second is :shown(b) {
-    identical(a.contract, b.contract)
-  }
-
-  prove if alike and first is :shown(a) and second is :shown(b) {
-    identical(a.settlement_date, b.settlement_date)
-  }
-
-  prove if alike and first is :shown(a) and second is :shown(b) {
-    identical(a.extensions, b.extensions)
-  }
-
-  prove if alike and first is :shown(a) and second is :shown(b) {
-    identical(a.extension_offer, b.extension_offer)
-  }
-
-  prove if alike and first is :shown(a) and second is :shown(b) { identical(a.deposit, b.deposit) }
-  prove if alike and first is :shown(a) and second is :shown(b) { identical(a.funds, b.funds) }
-  prove if alike and first is :shown(a) and second is :shown(b) {
-    identical(a.promised_funds, b.promised_funds)
-  }
-
-  prove if alike and first is :shown(a) and second is :shown(b) {
-    identical(a.proceeds, b.proceeds)
-  }
-
-  prove if alike and first is :shown(a) and second is :shown(b) { identical(a.owed, b.owed) }
-  prove if alike and first is :shown(a) and second is :shown(b) { identical(a.outlook, b.outlook) }
-  prove if alike and first is :shown(a) and second is :shown(b) {
-    identical(a.default_notices, b.default_notices)
-  }
-
-  prove if alike and first is :shown(a) and second is :shown(b) {
-    identical(a.representatives, b.representatives)
-  }
-
-  proof_only(
-    if caller.role == 0 and look_alike(one, other, caller.id, id) {
-      identical(first, second)
-    } else {
-      true
+  proof {
+    if alike and first is :shown(view) and second is :shown(twin) {
+      prove identical(view.extension_offer, twin.extension_offer)
+      prove identical(view.promised_funds, twin.promised_funds)
+      prove identical(view.representatives, twin.representatives)
     }
-  )
+  }
+
+  proof_only(not alike or identical(first, second))
 }
 
 // This doesn't ask access.stet, or a mistake there would change the rule along with the code. It

@@ -65,6 +65,12 @@ pub fn sale_view(state: State, viewer: Viewer, id: Str, today: Date) -> SaleView
     }
   }
 
+  // The offer is read from the chain, and it's the stored one.
+  claim if succeeds and state.sales.row(id) is some(stored) and stored.is_open() {
+    result.extension_offer?.side == stored.offer?.side
+      and result.extension_offer?.settlement_date == stored.offer?.settlement_date
+  }
+
   sale = access.sale(state, viewer, id, :see)
   survey = if sale.is_open() { some(Survey(state.chain(id), today)) } else { none }
   sees_funds = viewer.may(state, id, :see_funds)

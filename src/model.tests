@@ -5,7 +5,7 @@ pub data Dated { cents: Int, day: Int }
 pub type Ending = open | settled(Int) | terminated
 
 // `rate` is in thousandths of a percent, and `promises` has an amount for every sale, which may be
-// 0.
+// 0. The buyer is supposed to be unable to settle before `late_until`.
 pub data Entry {
   price: Int,
   deposit: Int,
@@ -17,6 +17,7 @@ pub data Entry {
   funds: List<Dated> = [],
   net: Int = 0,
   ending: Ending = :open,
+  late_until: Int = 0,
 }
 
 fn total_by(amounts: [Dated], day: Int) -> Int {
@@ -39,6 +40,16 @@ pub fn Model.open(self) -> List<Int> { @all().filter(at => @is_open(at)) }
 
 pub fn Model.pays(self, from: Int, to: Int) -> Bool { @sales[from].promises[to] > 0 }
 
+// The open sales that promises join to this one.
+pub fn Model.chain(self, start: Int) -> List<Int> {
+  var joined: List<Int> = [start]
+  for _ in @sales {
+    joined = @open().filter(at => joined.any(it => it == at or @pays(it, at) or @pays(at, it)))
+  }
+
+  joined
+}
+
 pub fn Model.is_spent(self, from: Int, to: Int) -> Bool {
   @sales[from].ending is :settled(sold) and @sales[to].ending is :settled(bought) and sold <= bought
 }
@@ -57,7 +68,7 @@ pub fn Model.lacks(self, at: Int, day: Int, together: [Int]) -> Int {
 }
 
 pub fn Model.can_settle(self, set: [Int], day: Int) -> Bool {
-  set.all(at => @is_open(at) and @sales[at].due <= day)
+  set.all(at => @is_open(at) and @sales[at].due <= day and @sales[at].late_until <= day)
     and set.all(at => @sales[at].payments.all(it => it.day <= day) and @lacks(at, day, set) <= 0)
 }
 
@@ -80,7 +91,10 @@ pub fn sets_of(sales: [Int]) -> List<List<Int>> {
 
 // The day on which each open sale will settle, found by trying every set on every day.
 pub fn Model.forecast(self) -> List<Int?> {
-  last_day = @sales.flat_map(sale => sale.funds.map(it => it.day) + [sale.due]).max() else @today
+  last_day = @sales
+      .flat_map(sale => sale.funds.map(it => it.day) + [sale.due, sale.late_until])
+      .max()
+    else @today
   var future = copy self, days = List<Int?>.filled(@sales.size, none)
   for day in @today..=max(@today, last_day) + 1 {
     loop {
@@ -94,6 +108,8 @@ pub fn Model.forecast(self) -> List<Int?> {
 }
 
 pub fn Model.target(self, at: Int) -> Int { max(@today, @sales[at].due) }
+
+pub fn Model.is_supposed_late(self, at: Int) -> Bool { @sales[at].late_until > @target(at) }
 
 pub fn Model.with_extra(self, at: Int, cents: Int) -> Model {
   var richer = copy self
@@ -114,7 +130,7 @@ pub fn Model.causes(self, short: [Int]) -> List<Set<(Int, Text)>> {
       var found = Set<(Int, Text)>()
       if short.has(at) {
         found.add((at, "short"))
-      } else if @lacks(at, @target(at), @open()) > 0 {
+      } else if @lacks(at, @target(at), @open()) > 0 or @is_supposed_late(at) {
         found.add((at, "funds_late"))
       }
 

@@ -121,15 +121,9 @@ test "only the other side accepts an offer, and that changes no other sale" {
 
 test "through any history, a chain has just the open sales that promises join" (seed: u32) {
   history.play(seed, agency => {
-    (model, open) = (agency.model, agency.model.open())
-    for start in open {
-      var joined: List<Int> = [start]
-      for _ in open {
-        joined =
-          open.filter(at => joined.any(it => it == at or model.pays(it, at) or model.pays(at, it)))
-      }
-
-      expect agency.state.chain("{start}").map(linked => linked.id) == ids_of(joined)
+    for start in agency.model.open() {
+      expect agency.state.chain("{start}").map(linked => linked.id)
+        == ids_of(agency.model.chain(start))
     }
   })
 }

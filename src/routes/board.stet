@@ -83,14 +83,23 @@ fn one_chain(agent: Staff<Text>, request: Request, id: Str, what_if: WhatIf) -> 
   today = calendar.day_of(Clock.now())
   database.read(request, state => {
     access.sale(state, access.agent_viewer(agent), id, :manage).check_open()
-    var board = Board { today }, chain = state.chain(id)
-    for edit linked in chain {
-      if linked.id == id { linked.late_until = what_if.late_until }
-    }
-
-    board.add(Survey(chain, today))
-    board.sorted()
+    chain_board(state, id, what_if.late_until, today)
   })
+}
+
+fn chain_board(state: State, id: Str, late_until: Date?, today: Date) -> Board {
+  claim result.today == today
+  claim if late_until is none { result.is_true_of(state) }
+
+  var board = Board { today }, chain = state.chain(id)
+  if late_until is some(day) {
+    for edit linked in chain {
+      if linked.id == id { linked.late_until = day }
+    }
+  }
+
+  board.add(Survey(chain, today))
+  board.sorted()
 }
 
 fn Board.add(edit self, survey: Survey) {

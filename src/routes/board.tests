@@ -1,7 +1,8 @@
+import random
 import server/scenarios { day, wait }
 import ../history { Agency, ids_of }
 import ../holdups
-import ../model { sets_of }
+import ../model { Model, sets_of }
 import ../samples { march }
 import ../scene { add_fund, open_office, settle, with_server }
 
@@ -84,23 +85,28 @@ fn Board.outlooks(self) -> List<(Int, Outlook)> {
   (@ready + @on_track + @delayed + @stuck).map(row => (position(row.id), row.outlook))
 }
 
+fn Board.expect_forecast_of(self, model: Model) {
+  days = model.forecast()
+  for (at, outlook) in @outlooks() {
+    expected: Status = match days[at] {
+      none => :stuck
+      some(on) if on == model.today => :ready
+      some(on) if on == model.sales[at].due => :on_track
+      some(_) => :delayed
+    }
+
+    on = days[at] else time.days_between(march(0), outlook.earliest_date)
+    expect outlook.status == expected and outlook.earliest_date == march(on)
+    expect outlook.interest.units == model.sales[at].interest(on)
+    expect outlook.shortfall.units == max(0, model.lacks(at, on, together: model.open()))
+  }
+}
+
 test "through any history, the board agrees with trying every set on every day" (seed: u32) {
   history.play(seed, agency => {
-    (model, outlooks, days) = (agency.model, agency.board().outlooks(), agency.model.forecast())
-    expect outlooks.map(((at, _)) => at).sorted() == model.open()
-    for (at, outlook) in outlooks {
-      expected: Status = match days[at] {
-        none => :stuck
-        some(on) if on == model.today => :ready
-        some(on) if on == model.sales[at].due => :on_track
-        some(_) => :delayed
-      }
-
-      on = days[at] else time.days_between(march(0), outlook.earliest_date)
-      expect outlook.status == expected and outlook.earliest_date == march(on)
-      expect outlook.interest.units == model.sales[at].interest(on)
-      expect outlook.shortfall.units == max(0, model.lacks(at, on, together: model.open()))
-    }
+    board = agency.board()
+    expect board.outlooks().map(((at, _)) => at).sorted() == agency.model.open()
+    board.expect_forecast_of(agency.model)
   })
 }
 
@@ -126,46 +132,69 @@ test "through any history, today's order can be followed, and can't be split or 
   })
 }
 
+fn Board.expect_needs_of(self, model: Model) {
+  outlooks = @outlooks()
+  var freed = copy model
+  for (at, outlook) in outlooks {
+    needed = outlook.needed_to_be_on_time.units
+    is_on_time = model.with_extra(at, needed).forecast()[at] == model.target(at)
+    expect needed >= 0 and is_on_time == not model.is_supposed_late(at)
+    if needed > 0 {
+      expect model.with_extra(at, needed - 1).forecast()[at] != model.target(at)
+    }
+
+    freed = freed.with_extra(at, outlook.shortfall.units)
+  }
+
+  days = freed.forecast()
+  for (at, outlook) in outlooks {
+    expect days[at] is some(on) and march(on) <= outlook.earliest_date
+  }
+}
+
 test "through any history, the money that buyers are told to find is what they need" (seed: u32) {
-  history.play(seed, agency => {
-    (model, outlooks) = (agency.model, agency.board().outlooks())
-    var freed = copy model
-    for (at, outlook) in outlooks {
-      needed = outlook.needed_to_be_on_time.units
-      expect needed >= 0 and model.with_extra(at, needed).forecast()[at] == model.target(at)
-      if needed > 0 {
-        expect model.with_extra(at, needed - 1).forecast()[at] != model.target(at)
-      }
+  history.play(seed, agency => agency.board().expect_needs_of(agency.model))
+}
 
-      freed = freed.with_extra(at, outlook.shortfall.units)
-    }
+fn Board.expect_causes_of(self, model: Model) {
+  outlooks = @outlooks()
+  short = outlooks.filter(((_, outlook)) => outlook.shortfall > 0).map(((at, _)) => at)
+  causes = model.causes(short)
+  for (at, outlook) in outlooks {
+    others = model.open().filter(other => other != at)
+    shown = outlook.held_up_by.map(it => (position(it.sale), Text(it.reason.name)))
+    expect shown.sorted() == causes[at].keys().sorted()
+    expect shown.is_empty() == (outlook.status is :ready | :on_track)
+    expect outlook.holds_up == ids_of(others.filter(other => causes[other].any(it => it.0 == at)))
+    expect outlook.endangers == ids_of(others.filter(other => causes[other].has((at, "extended"))))
+    expect outlook.endangered_by.sorted()
+      == ids_of(others.filter(other => causes[at].has((other, "extended"))))
+  }
 
-    days = freed.forecast()
-    for (at, outlook) in outlooks {
-      expect days[at] is some(on) and march(on) <= outlook.earliest_date
-    }
-  })
+  flagged = outlooks.filter(((_, outlook)) => not outlook.endangered_by.is_empty())
+  expect @endangered.sorted() == ids_of(flagged.map(((at, _)) => at).sorted())
 }
 
 test "through any history, a late sale is told just the causes of what it waits on" (seed: u32) {
-  history.play(seed, agency => {
-    outlooks = agency.board().outlooks()
-    short = outlooks.filter(((_, outlook)) => outlook.shortfall > 0).map(((at, _)) => at)
-    causes = agency.model.causes(short)
-    for (at, outlook) in outlooks {
-      others = agency.model.open().filter(other => other != at)
-      shown = outlook.held_up_by.map(it => (position(it.sale), Text(it.reason.name)))
-      expect shown.sorted() == causes[at].keys().sorted()
-      expect shown.is_empty() == (outlook.status is :ready | :on_track)
-      expect outlook.holds_up == ids_of(others.filter(other => causes[other].any(it => it.0 == at)))
-      expect outlook.endangers
-        == ids_of(others.filter(other => causes[other].has((at, "extended"))))
-      expect outlook.endangered_by.sorted()
-        == ids_of(others.filter(other => causes[at].has((other, "extended"))))
-    }
+  history.play(seed, agency => agency.board().expect_causes_of(agency.model))
+}
 
-    flagged = outlooks.filter(((_, outlook)) => not outlook.endangered_by.is_empty())
-    expect agency.board().endangered.sorted() == ids_of(flagged.map(((at, _)) => at).sorted())
+// The day that's supposed may have passed, or be before the sale is due.
+test "through any history, a chain's board agrees with the model, however late one buyer is" (
+  seed: u32,
+) {
+  var rng = random.new(seed)
+  history.play(seed, agency => {
+    late = rng.choice(agency.model.open()) else return
+    until = if rng.chance(0.8) { some(agency.model.today + rng.between(-1, 7)) } else { none }
+    board = chain_board(agency.state, "{late}", until.map(on => march(on)), agency.today())
+    var model = copy agency.model
+    model.sales[late].late_until = until else 0
+
+    expect board.outlooks().map(((at, _)) => at).sorted() == model.chain(late)
+    board.expect_forecast_of(model)
+    board.expect_needs_of(model)
+    board.expect_causes_of(model)
   })
 }
 

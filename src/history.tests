@@ -3,7 +3,7 @@
 import error
 import random { Rng }
 import time { Date }
-import ./contract { Contract }
+import ./contract { Contract, Day }
 import ./model { Dated, Entry, Model, sets_of }
 import ./money { Aud }
 import ./sale { Offer, Sale, Side }
@@ -154,16 +154,16 @@ fn Agency.add_fund(edit self, at: Int, added: Dated) {
   }
 }
 
+pub fn agree_on(edit sale: Sale, settlement_date: Day, today: Date) {
+  for side in Side.all {
+    sale.agree_to(Offer { side, by: side.name, settlement_date }, today)
+  }
+}
+
 fn Agency.extend(edit self, at: Int) {
   (due, today) = (@model.sales[at].due + @rng.between(0, 5), @today())
   is_allowed = @model.is_open(at) and due > @model.sales[at].due and due >= @model.today
-  is_agreed = @change_sale(at, is_allowed, sale => {
-    for side in Side.all {
-      sale.agree_to(Offer { side, by: side.name, settlement_date: march(due) }, today)
-    }
-  })
-
-  if is_agreed {
+  if @change_sale(at, is_allowed, sale => agree_on(edit sale, march(due), today)) {
     @model.sales[at].due = due
     @model.sales[at].is_extended = true
   }

@@ -99,11 +99,19 @@ fn Survey.needed_to_be_on_time(self, at: Size) -> Aud {
 
 // The open sales that go before this one and pay toward it, if it can't do without promises.
 fn Survey.paid_by_earlier(self, at: Size) -> List<Size> {
-  settling = @prospects[at].settling
-  if @chain[at].gap(settling.day) <= 0 { return [] }
-  @chain[at].links.map(link => link.from).filter(from => {
-    not settling.group.has(from) and @prospects[from].settling.day <= settling.day
-  })
+  if @chain[at].gap(@prospects[at].settling.day) <= 0 { return [] }
+  @chain[at].links.map(link => link.from).filter(from => @goes_before(from, at))
+}
+
+// A stuck sale's turn is in another forecast, the one in which the shortfalls are found. So it
+// can't be compared with the turn of a sale that isn't stuck.
+fn Survey.goes_before(self, from: Size, at: Size) -> Bool {
+  (source, own) = (@prospects[from].settling, @prospects[at].settling)
+  match (@prospects[from].status is :stuck, @prospects[at].status is :stuck) {
+    (true, false) => false
+    (false, true) => source.day <= own.day and not own.group.has(from)
+    else => source.turn < own.turn
+  }
 }
 
 // The ids of the other sales that this one holds up, for a reason that `counts`.

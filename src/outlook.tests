@@ -1,4 +1,5 @@
 import server/scenarios { day, wait }
+import ./history { agree_on }
 import ./samples { Sketch, fund, march, sketched_chain, today }
 import ./scene { add_fund, open_office, settle, with_server }
 
@@ -37,6 +38,36 @@ test "two homes that pay for each other are shown to settle together" with scena
     expect office.outlook(ash).text_at("status") == "on_track"
     expect office.outlook(ash).text_at("settles_with.0") == birch
     expect office.outlook(birch).text_at("settles_with.0") == ash
+  })
+}
+
+test "a sale that can do without a stuck one isn't told to settle after it" with scenarios {
+  with_server(() => {
+    office = open_office()
+    (funded, stuck) = (office.sale("1 Ash St", funds: 730_000), office.sale("2 Birch St"))
+    bought = office.sale("3 Cedar St", funds: 230_000)
+    for from in [funded, stuck] { office.link(from, bought, 500_000) }
+    expect office.outlook(bought).text_at("status") == "on_track"
+    expect office.outlook(bought).json_at("settles_after") == json.encode([funded])
+
+    // Without the other's proceeds, it does wait for the stuck sale.
+    _ = office.agent.post("/sales/{funded}/termination", "")
+    expect office.outlook(bought).json_at("settles_after") == json.encode([stuck])
+  })
+}
+
+test "two sales aren't each told to settle after the other" with scenarios {
+  with_server(() => {
+    office = open_office()
+    first = office.sale("1 Ash St", funds: 730_000)
+    (second, third) =
+      (office.sale("2 Birch St", funds: 230_000), office.sale("3 Cedar St", funds: 230_000))
+    for (from, to) in [(first, second), (second, third), (third, second)] {
+      office.link(from, to, 500_000)
+    }
+
+    expect office.outlook(second).json_at("settles_after") == json.encode([first])
+    expect office.outlook(third).json_at("settles_after") == json.encode([second])
   })
 }
 
@@ -114,6 +145,14 @@ test "one late buyer is shown to hold up the sales down the chain" with scenario
   })
 }
 
+fn Outlook.is_worse_than(self, was: Outlook) -> Bool {
+  if was.status is :stuck {
+    @status is :stuck and (@shortfall > was.shortfall or @earliest_date > was.earliest_date)
+  } else {
+    @status is :stuck or @earliest_date > was.earliest_date
+  }
+}
+
 type ExtraDays = Int where 1 <= it <= 8
 
 test "every sale that an extension leaves worse off is flagged" (
@@ -129,17 +168,34 @@ test "every sale that an extension leaves worse off is flagged" (
     expect before.would_endanger(extended, date) == after.outlook(extended).endangers
     for at in 0..4 {
       (was, now) = (before.outlook(at), after.outlook(at))
-      is_worse = if was.status is :stuck {
-        now.status is :stuck
-          and (now.shortfall > was.shortfall or now.earliest_date > was.earliest_date)
-      } else {
-        now.status is :stuck or now.earliest_date > was.earliest_date
-      }
-
-      if is_worse and at != extended { expect now.endangered_by == ["{extended}"] }
+      if now.is_worse_than(was) and at != extended { expect now.endangered_by == ["{extended}"] }
       if now.status is :ready | :on_track { expect now.endangered_by.is_empty() }
     }
   }
+}
+
+test "through any history, an extension flags each sale that it hurts, as its offer said" (
+  seed: u32,
+  extra: ExtraDays,
+) {
+  history.play(seed, agency => {
+    for extended in agency.model.open() {
+      id = "{extended}"
+      date = march(max(agency.model.sales[extended].due + extra, agency.model.today))
+      var state = copy agency.state
+      expect state.sales.update(id, sale => agree_on(edit sale, date, agency.today()))
+
+      before = Survey(agency.state.chain(id), agency.today())
+      after = Survey(state.chain(id), agency.today())
+      own = before.position(id)
+      expect before.would_endanger(own, date) == after.outlook(own).endangers
+      for at in 0..before.chain.size {
+        if at != own and after.outlook(at).is_worse_than(before.outlook(at)) {
+          expect after.outlook(at).endangered_by.has(id)
+        }
+      }
+    }
+  })
 }
 
 type Delay = Int where 0 <= it <= 4

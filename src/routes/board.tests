@@ -80,6 +80,8 @@ fn position(id: Str) -> Int {
   id.to_int() else panic("a generated sale's id is its position")
 }
 
+fn positions(ids: [Text]) -> List<Int> { ids.map(id => position(id)) }
+
 // Each row's outlook, with its sale's position.
 fn Board.outlooks(self) -> List<(Int, Outlook)> {
   (@ready + @on_track + @delayed + @stuck).map(row => (position(row.id), row.outlook))
@@ -117,7 +119,7 @@ test "through any history, today's order can be followed, and can't be split or 
     var state = copy agency.state, model = copy agency.model
     board = agency.board()
     for ids in board.settle_today {
-      group = ids.map(id => position(id))
+      group = positions(ids)
       expect sets_of(group).filter(part => model.can_settle(part, model.today)) == [group]
       expect board.must_settle_together.has(ids) == (ids.size > 1)
       for row in board.ready.filter(row => ids.has(row.id)) {
@@ -129,6 +131,52 @@ test "through any history, today's order can be followed, and can't be split or 
     }
 
     expect not sets_of(model.open()).any(set => model.can_settle(set, model.today))
+  })
+}
+
+// This follows the outlooks alone, as a representative would, on days to come as well as today.
+test "through any history, the sales that one settles with and after are enough to pay for it" (
+  seed: u32,
+) {
+  history.play(seed, agency => {
+    (model, board, days) = (agency.model, agency.board(), agency.model.forecast())
+    for (at, outlook) in board.outlooks() {
+      on = days[at] else continue
+      (partners, earlier) = (positions(outlook.settles_with), positions(outlook.settles_after))
+      expect model.lacks(at, on, together: partners + earlier) <= 0
+      expect partners.all(other => other != at and days[other] == on)
+      expect earlier.all(other => model.pays(other, at) and days[other] is some(it) and it <= on)
+      expect not earlier.any(other => partners.has(other))
+      if model.lacks(at, on, together: []) <= 0 {
+        expect earlier.is_empty() and partners.is_empty()
+      }
+
+      if not partners.is_empty() {
+        expect board.must_settle_together.has(ids_of((partners + [at]).sorted()))
+      }
+    }
+  })
+}
+
+test "through any history, sales that wait for those that they settle after don't wait forever" (
+  seed: u32,
+) {
+  history.play(seed, agency => {
+    var waiting = agency.board().outlooks().filter(((_, outlook)) => outlook.status is not :stuck)
+    var gone = List<Int>()
+    while not waiting.is_empty() {
+      can_go = waiting.filter_map(((at, outlook)) => {
+        if positions(outlook.settles_after).all(other => gone.has(other)) { at } else { none }
+      })
+
+      for (at, outlook) in waiting {
+        group = positions(outlook.settles_with) + [at]
+        if group.all(member => can_go.has(member)) { gone.push(at) }
+      }
+
+      expect waiting.any(((at, _)) => gone.has(at))
+      waiting.retain(((at, _)) => not gone.has(at))
+    }
   })
 }
 

@@ -1,6 +1,6 @@
 // Each scene is played in two worlds that differ only in some secrets. An outsider then tries
 // every route, and has to be sent the same bytes in both.
-import server/scenarios { Reply, TestClient }
+import server/scenarios { Reply, TestClient, day, wait }
 import server/two_worlds
 import ./history
 import ./sale { Fund }
@@ -82,7 +82,29 @@ fn Street.change_details(self, id: Str) -> List<Reply> {
   ]
 }
 
-fn expect_hidden(outsider: fn(Street) -> TestClient, make_secrets: fn(Street) -> List<Reply>) {
+// Once Ash has ended, `two_worlds` finds no offer or payment that it can remove.
+fn Street.try_removals(self, outsider: TestClient) {
+  for id in [@ash, @birch] {
+    is_theirs = outsider.get("/sales/{id}").status() == 200
+    expect outsider.delete("/sales/{id}/extension").status()
+      == if is_theirs and id == @ash { 409 } else { 404 }
+
+    // The last payment is made in both worlds, and an earlier one is a secret.
+    sale = @agent.get("/sales/{id}")
+    payment = sale.text_at("deposit.payments.{sale.int_at("deposit.payments.size") - 1}.id")
+    expect outsider.delete("/sales/{id}/deposits/{payment}").status()
+      == if is_theirs { 403 } else { 404 }
+  }
+}
+
+// What becomes of Ash in both worlds, once the secrets have been made.
+type Fate = stays_open | settles | is_terminated
+
+fn expect_hidden(
+  outsider: fn(Street) -> TestClient,
+  make_secrets: fn(Street) -> List<Reply>,
+  ash: Fate = :stays_open,
+) {
   two_worlds.run(with_server, worlds => {
     street = set_up_street()
     _ = worlds.secretly(owner: street.agent, outsiders: [outsider(street)], () => {
@@ -93,6 +115,19 @@ fn expect_hidden(outsider: fn(Street) -> TestClient, make_secrets: fn(Street) ->
 
     // The outsider sees a new id, in case an id counts the hidden ones before it.
     for id in [street.ash, street.birch] { expect pay_deposit(street.agent, id, 1).status() == 200 }
+
+    match ash {
+      :stays_open => {}
+      :settles => {
+        wait(day * 11)
+        expect settle(street.agent, [street.ash]).status() == 200
+      }
+      :is_terminated => {
+        expect street.agent.post("/sales/{street.ash}/termination", "").status() == 200
+      }
+    }
+
+    if ash is not :stays_open { street.try_removals(outsider(street)) }
 
     // `two_worlds` can't make up a body for this route.
     expect settle(outsider(street), [street.ash, street.birch]).status() == 403
@@ -141,6 +176,28 @@ test "a vendor's side can't tell how much is promised to the buyer, or the detai
       add_fund(it.birch_buyer, it.birch, 23_456, "2027-03-12"),
       promise(it.mover, it.ash, it.birch, 543_210),
     ] + it.change_details(it.ash),
+  )
+}
+
+test "once a sale has settled, its vendor's side can't tell how it was paid, or what became of another" {
+  set_time_limit(10m)
+  expect_hidden(
+    it => it.ash_vendor,
+    it => [
+      add_fund(it.ash_buyer, it.ash, 12_345),
+      it.agent.post("/sales/{it.cedar}/termination", ""),
+    ] + it.change_details(it.birch),
+    ash: :settles,
+  )
+}
+
+test "a buyer's side can't tell the details of a sale that was terminated before it could pay" {
+  set_time_limit(10m)
+  expect_hidden(
+    it => it.birch_buyer,
+    it => [add_fund(it.ash_buyer, it.ash, 12_345), set_net(it.ash_vendor, it.ash, 765_432)]
+      + it.change_details(it.ash),
+    ash: :is_terminated,
   )
 }
 

@@ -34,6 +34,8 @@ pub SaleIndexes is store.Indexes<Text, Sale> {
       @pays_for.has(to) == ((old @pays_for).has(to) or sale.proceeds.promises.has(to))
     }
 
+    claim if sale.is_open() { @due.has(sale.due()) }
+
     for to, _ in sale.proceeds.promises { @pays_for.add(to) }
     if sale.is_open() { @due.add(sale.due()) }
   }
@@ -52,7 +54,13 @@ pub const database = saved_state.Database<State>.new()
 // For an id that came from another row, and not from a caller.
 pub fn State.sale(self, id: Str) -> Sale { @sales.get(id) else panic("a sale is never removed") }
 
-pub fn State.open_sales(self) -> List<Text> { @sales.all_by(it => it.due).keys() }
+pub fn State.open_sales(self) -> List<Text> {
+  claim every id: Text {
+    if @has_open(id) { result.has(id) }
+  }
+
+  @sales.all_by(it => it.due).keys()
+}
 
 // The board shows every open sale in one reply, so there's a limit to them.
 const max_open_sales = 2_000

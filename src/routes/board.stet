@@ -56,6 +56,12 @@ spec fn Board.are_true(self, rows: [Row], status: Status, state: State) -> Bool 
   }
 }
 
+spec fn Board.lists(self, id: Str) -> Bool {
+  has_row(@ready, id) or has_row(@on_track, id) or has_row(@delayed, id) or has_row(@stuck, id)
+}
+
+spec fn has_row(rows: [Row], id: Str) -> Bool { rows.any(row => row.id == id) }
+
 fn whole_agency(_: Staff<Text>, request: Request) -> Board {
   today = calendar.day_of(Clock.now())
   database.read(request, state => agency_board(state, today))
@@ -63,12 +69,23 @@ fn whole_agency(_: Staff<Text>, request: Request) -> Board {
 
 fn agency_board(state: State, today: Date) -> Board {
   claim result.today == today and result.is_true_of(state)
+  claim every id: Text {
+    if state.has_open(id) { result.lists(id) }
+  }
 
   var board = Board { today }, seen = Set<Text>()
-  for id in state.open_sales() {
+  open = state.open_sales()
+  for done, id in open {
+    invariant every other: Text {
+      if seen.has(other) { board.lists(other) }
+    }
+
+    invariant every earlier in open[..done] { seen.has(earlier) }
+
     if seen.has(id) { continue }
     chain = state.chain(id)
-    for linked in chain { seen.add(linked.id) }
+    seen.extend(chain.map(linked => linked.id))
+    prove seen.has(id)
     board.add(Survey(chain, today))
   }
 
@@ -104,6 +121,10 @@ fn chain_board(state: State, id: Str, late_until: Date?, today: Date) -> Board {
 
 fn Board.add(edit self, survey: Survey) {
   claim @today == old @today
+  claim every id: Text {
+    @lists(id) == ((old self).lists(id) or survey.chain.any(linked => linked.id == id))
+  }
+
   claim every state: State {
     if survey.today == @today and state.is_chain(survey.chain) and (old self).is_true_of(state) {
       @is_true_of(state)
@@ -139,6 +160,7 @@ fn Board.add(edit self, survey: Survey) {
 
 fn Board.sorted(take self) -> Board {
   claim result.today == old @today
+  claim every id: Text { result.lists(id) == (old self).lists(id) }
   claim every state: State {
     if (old self).is_true_of(state) { result.is_true_of(state) }
   }

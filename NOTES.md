@@ -7,7 +7,11 @@ SPEC.md leaves these open. Each says what the program does for now.
   and it comes from the whole chain's money. So when a buyer is short or late, the vendor's side can
   work out their total from `shortfall` or `needed_to_be_on_time`. `earliest_date` can be the day
   that a loan comes or a linked sale settles, and trying offers against `would_endanger` finds a
-  linked sale's settlement date. Hiding those would take a smaller outlook for representatives.
+  linked sale's settlement date. Even for a buyer who is on time, `settles_with` and `settles_after`
+  tell whether they need another sale's proceeds, and whether those have come. Hiding all that would
+  take a smaller outlook for representatives.
+- **May a refusal tell of a linked sale?** Two do. A promise that's been spent can't be withdrawn,
+  which tells that the purchase has settled. A promise that would make a chain too long tells that.
 - **Does an extension endanger a sale that's due after the extended date?** Yes, if that sale waits
   on it, and it was extended past any open sale that it pays for, even on another branch of the
   chain. Once that other sale has ended, or has been extended as far, it no longer counts.
@@ -63,6 +67,8 @@ SPEC.md leaves these open. Each says what the program does for now.
 - The forecast supposes that every sale settles on the first day that it can.
 - Sales must settle together when none of them can go first. A sale that only needs another to have
   settled, even on the same day, settles after it. Where there's a choice of partners, one is shown.
+- A sale that isn't stuck is never told to settle after one that is, or after one that goes later on
+  the same day.
 - A sale that can't settle on time waits on every promise that won't come in time, even if some of
   them would be enough.
 - Of a linked sale that isn't theirs, a representative is shown only its id, what it has promised

@@ -100,15 +100,16 @@ Proved:
   available by that day and the promises of the sales settled by then cover its price and interest.
   Sales that are open, due and covered together aren't refused, if each is listed once and the day
   has come. Letting the agent in and reading their request are only tested.
-- The `status` on a sale and on `GET /board` is true of the stored sales, and so is `earliest_date`
-  unless the sale is stuck. If each sale settled on its date, none would be a cent short. No sale
-  could settle sooner, and one that's `stuck` couldn't settle on any day from today, in any order.
+- The `status` on a sale, on `GET /board` and on a chain's board without `late_until` is true of the
+  stored sales, and so is `earliest_date` unless the sale is stuck. If each sale settled on that
+  date, none would be a cent short. No sale could settle sooner, and one that's `stuck` couldn't
+  settle on any day from today, in any order. `GET /board` leaves out no open sale.
 - A sale is `ready` exactly when its settlement today, alone or with others, would be accepted.
   That supposes that no recorded settlement is dated after today, which takes a clock or a time zone
   that was put back.
 - Given which sales are due on a day and what each needs, the groups can settle in their order, and
-  no part of a group could go first. Carrying them into `settle_today`, `settles_with` and
-  `must_settle_together` is only tested.
+  no part of a group could go first. Carrying them into `settle_today`, `settles_with`,
+  `settles_after` and `must_settle_together` is only tested.
 - Given the same, the extra money that one of them is told to find would let it settle, alone or
   with others, and no less would. Choosing that day and those needs for `needed_to_be_on_time` is
   only tested.
@@ -128,17 +129,18 @@ Checked as the server runs, on every change: no deposit is overpaid, and net pro
 than the price.
 
 Only tested:
-- Which day it is at the agency, that the board leaves out no open sale, and the board for one
-  chain, with or without `late_until`.
-- Shortfalls, a stuck sale's date, `needed_to_be_on_time`, the causes of a hold-up and the flags.
-  They're compared with a slow model, through generated histories of up to six stored sales. Those
-  have unequal prices, rates and promises, unpaid and late deposits, extensions, settlements,
-  terminations and days that pass. The model also says which of those changes are refused.
-- On generated chains of four: that an extension flags every sale that it leaves worse off, and the
-  flags and `needed_to_be_on_time` with `late_until`. No amount helps the buyer whom it makes late.
-- That no route, refusal or forecast tells one side about the other's spare funds or net proceeds,
-  or about a linked sale's details. Each side of two linked sales tries every route, with the
-  secrets and without them. A forecast does tell of money that's missing or late, as NOTES.md says.
+- Which day it is at the agency, and that a board lists no sale twice.
+- Shortfalls, a stuck sale's date, `needed_to_be_on_time`, the causes of a hold-up, the flags, which
+  sales a chain's board has, and all that it says with `late_until`. No amount helps the buyer whom
+  that makes late. They're compared with a slow model, through generated histories of up to six
+  stored sales. Those have unequal prices, rates and promises, unpaid and late deposits, extensions,
+  settlements, terminations and days that pass. The model also says which changes are refused.
+- Through the same histories: that an extension flags every sale that it leaves worse off, as its
+  offer said it would, and that sales which aren't stuck can settle in the order that they're told.
+- That no route tells one side about the other's funds or net proceeds, or about a linked sale's
+  details, beyond what NOTES.md says that a forecast and two refusals tell. Each side of two linked
+  sales tries every route, with the secrets and without them. Two of them do so again, after the
+  first sale has settled or been terminated.
 - Requests that race, and what survives a crash or a full disk.
 
 ## The code

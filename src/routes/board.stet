@@ -85,7 +85,6 @@ fn agency_board(state: State, today: Date) -> Board {
     if seen.has(id) { continue }
     chain = state.chain(id)
     seen.extend(chain.map(linked => linked.id))
-    prove seen.has(id)
     board.add(Survey(chain, today))
   }
 

@@ -1,4 +1,4 @@
-import server/scenarios
+import server/scenarios { anonymous }
 import ../scene { appoint, contract_json, enter_sale, log_in, sign_up, with_server }
 
 with scenarios
@@ -44,5 +44,14 @@ test "nobody acts for both sides of a sale" {
     appoint(pat, id, "ann", "buyer")
     refused = pat.put("/sales/{id}/representatives/ann", `{"side":"vendor"}`)
     expect refused.text_at("error") == "acts_for_other_side"
+  })
+}
+
+test "an email address is refused as a name, since nobody could appoint its owner" {
+  with_server(() => {
+    for route in ["/join", "/login"] {
+      reply = anonymous().post(route, `{"name":"ann@firm.com.au","password":"a long password"}`)
+      expect reply.status() == if route == "/join" { 400 } else { 401 }
+    }
   })
 }

@@ -1,4 +1,4 @@
-import server/scenarios { anonymous }
+import server/scenarios { anonymous, as_user }
 import ../scene { appoint, contract_json, enter_sale, log_in, sign_up, with_server }
 
 with scenarios
@@ -52,6 +52,34 @@ test "an email address is refused as a name, since nobody could appoint its owne
     for route in ["/join", "/login"] {
       reply = anonymous().post(route, `{"name":"ann@firm.com.au","password":"a long password"}`)
       expect reply.status() == if route == "/join" { 400 } else { 401 }
+    }
+  })
+}
+
+test "whatever name someone can sign up with, they can be appointed and removed by it" {
+  (before, after) = each(("", "nn"), ("a", "n"), ("an", ""))
+  with_server(() => {
+    pat = log_in("pat")
+    id = enter_sale(pat, "1 Ash St")
+    for mark in ` !"#$%&'()*+,-./:;<=>?@[\]^_{|}~7Zéß名🏠`.chars {
+      name = "{before}{mark}{after}"
+      login = json.object().put("name", name).put("password", "a long password").finish()
+      joined = anonymous().post("/join", login)
+      if joined.status() != 200 {
+        expect joined.text_at("error") == "bad_name" and not "7Zéß名".contains("{mark}")
+        continue
+      }
+
+      (member, segment) = (as_user(name).with_login(joined), name.percent_encode())
+      for (path, body) in [
+        ("/sales/{id}/representatives/{segment}", `{"side":"buyer"}`),
+        ("/agents/{segment}", ""),
+      ] {
+        _ = pat.put(path, body)
+        expect member.get("/sales/{id}").status() == 200
+        _ = pat.delete(path)
+        expect member.get("/sales/{id}").status() == 404
+      }
     }
   })
 }

@@ -55,7 +55,7 @@ refusal is like `{"error": "already_promised", "message": "…"}`.
 
 | Route | Who | Body, or what it does |
 |-|-|-|
-| `POST /join`, `/login` | Anyone | `name`, `password`. Replies with a bearer `token`, which `POST /logout` ends |
+| `POST /join`, `/login` | Anyone | `name`, which can't be an email address, and `password`. Replies with a bearer `token`, which `POST /logout` ends |
 | `PUT`, `DELETE /agents/:name` | Principal | Appoints or dismisses an agent |
 | `POST /sales` | Agent | The contract, as above. `grace_days` is 0 if it's left out |
 | `PUT /sales/:id/contract` | Agent | The same, to correct it |

@@ -56,6 +56,23 @@ test "a sale that can do without a stuck one isn't told to settle after it" with
   })
 }
 
+test "a stuck sale is told to settle after a delayed one that pays for it" with scenarios {
+  with_server(() => {
+    office = open_office()
+    short = office.sale("1 Ash St", funds: 700_000)
+    (delayed, last) =
+      (office.sale("2 Birch St", funds: 230_000), office.sale("3 Cedar St", funds: 230_000))
+    _ = add_fund(office.buyers, delayed, 510_000, on: "2027-03-20")
+    office.link(short, delayed, 500_000)
+    office.link(delayed, last, 500_000)
+    expect office.outlook(delayed).text_at("earliest_date") == "2027-03-20"
+
+    // Once Ash's shortfall is found, Birch doesn't have to wait for its loan.
+    expect office.outlook(last).text_at("earliest_date") == "2027-03-10"
+    expect office.outlook(last).json_at("settles_after") == json.encode([delayed])
+  })
+}
+
 test "two sales aren't each told to settle after the other" with scenarios {
   with_server(() => {
     office = open_office()

@@ -158,6 +158,21 @@ test "through any history, the sales that one settles with and after are enough 
   })
 }
 
+test "through any history, a stuck sale needs just its shortfall and the sales that it's told of" (
+  seed: u32,
+) {
+  history.play(seed, agency => {
+    model = agency.model
+    for row in agency.board().stuck {
+      (at, outlook) = (position(row.id), row.outlook)
+      (partners, earlier) = (positions(outlook.settles_with), positions(outlook.settles_after))
+      on = time.days_between(march(0), outlook.earliest_date)
+      expect model.lacks(at, on, together: partners + earlier) <= outlook.shortfall.units
+      expect earlier.all(other => model.pays(other, at) and not partners.has(other))
+    }
+  })
+}
+
 test "through any history, sales that wait for those that they settle after don't wait forever" (
   seed: u32,
 ) {

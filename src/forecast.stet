@@ -54,8 +54,9 @@ pub fn Linked.shortfall(self, day: Date) -> Aud { max(0, @gap(day) - @promised()
 pub type Status = ready | on_track | delayed | stuck
 pub Status is Json
 
-// Sales that settle at one moment. `turn` is its place among all of the chain's groups.
-pub data Settling { day: Date, turn: Size, group: List<Size> }
+// How one sale settles. `group` is the sales that settle at that moment, and `turn` is its place
+// among all of the chain's groups. `paid_by` is those of its links that have settled before then.
+pub data Settling { day: Date, turn: Size, group: List<Size>, paid_by: List<Size> }
 
 // For a sale that's stuck, `settling` is how it would settle if every stuck buyer in the chain
 // found their `shortfall`. That includes the interest up to then.
@@ -172,7 +173,9 @@ fn play_out(chain: [Linked], today: Date, finds_shortfalls: Bool) -> List<Settli
             and settlings[other]?.day == if is_new { some(day) } else { earlier[other] }
         }
 
-        settlings[at] = Settling { day, turn, group }
+        sources = chain[at].links.map(link => link.from)
+        paid_by = sources.filter(from => has_settled[from] and not group.has(from))
+        settlings[at] = Settling { day, turn, group, paid_by }
         has_settled[at] = true
       }
 

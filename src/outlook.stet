@@ -65,6 +65,7 @@ pub fn Survey.outlook(self, at: Size) -> Outlook {
   claim @shows(at, result)
 
   Prospect { status, settling, shortfall } = @prospects[at]
+  needs_promises = @chain[at].gap(settling.day) > 0
   Outlook {
     status,
     earliest_date: settling.day,
@@ -72,7 +73,7 @@ pub fn Survey.outlook(self, at: Size) -> Outlook {
     shortfall,
     needed_to_be_on_time: @needed_to_be_on_time(at),
     settles_with: @ids(settling.group.filter(other => other != at)),
-    settles_after: @ids(@paid_by_earlier(at)),
+    settles_after: if needs_promises { @ids(settling.paid_by) } else { [] },
     held_up_by: @causes[at],
     holds_up: @others_with_cause(at, _ => true),
     endangered_by: @causes[at].filter_map(cause => {
@@ -95,23 +96,6 @@ fn Survey.needed_to_be_on_time(self, at: Size) -> Aud {
 
   is_due = @chain.map(linked => linked.first_chance(@today) <= target)
   groups.least_top_up(needs, is_due, at)
-}
-
-// The open sales that go before this one and pay toward it, if it can't do without promises.
-fn Survey.paid_by_earlier(self, at: Size) -> List<Size> {
-  if @chain[at].gap(@prospects[at].settling.day) <= 0 { return [] }
-  @chain[at].links.map(link => link.from).filter(from => @goes_before(from, at))
-}
-
-// A stuck sale's turn is in another forecast, the one in which the shortfalls are found. So it
-// can't be compared with the turn of a sale that isn't stuck.
-fn Survey.goes_before(self, from: Size, at: Size) -> Bool {
-  (source, own) = (@prospects[from].settling, @prospects[at].settling)
-  match (@prospects[from].status is :stuck, @prospects[at].status is :stuck) {
-    (true, false) => false
-    (false, true) => source.day <= own.day and not own.group.has(from)
-    else => source.turn < own.turn
-  }
 }
 
 // The ids of the other sales that this one holds up, for a reason that `counts`.

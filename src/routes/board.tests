@@ -38,6 +38,43 @@ test "the board sorts the open sales, and its order for today can be followed" {
   })
 }
 
+test "a sale that's ready isn't said to have to settle together with a stuck one" {
+  with_server(() => {
+    office = open_office()
+    stuck = office.sale("1 Ash St", "2027-03-02", funds: 400_000)
+    birch = office.sale("2 Birch St", "2027-03-02", funds: 430_000)
+    cedar = office.sale("3 Cedar St", "2027-03-02", funds: 430_000)
+    for other in [stuck, cedar] {
+      office.link(birch, other, 300_000)
+      office.link(other, birch, 300_000)
+    }
+
+    wait(day)
+    board = office.agent.get("/board")
+    expect board.json_at("settle_today") == json.encode([[birch, cedar]])
+    expect board.json_at("must_settle_together") == json.encode([[birch, cedar]])
+    expect office.outlook(stuck).int_at("settles_with.size") == 0
+    expect office.outlook(stuck).json_at("settles_after") == json.encode([birch])
+  })
+}
+
+test "a sale that can wait for a loan doesn't have to settle together with a stuck one" {
+  with_server(() => {
+    office = open_office()
+    (stuck, delayed) =
+      (office.sale("1 Ash St", funds: 225_000), office.sale("2 Birch St", funds: 230_000))
+    _ = add_fund(office.buyers, delayed, 510_000, on: "2027-03-20")
+    office.link(stuck, delayed, 500_000)
+    office.link(delayed, stuck, 500_000)
+    expect office.outlook(delayed).int_at("settles_with.size") == 0
+    expect office.agent.get("/board").int_at("must_settle_together.size") == 0
+
+    // To settle on its earliest date, the stuck sale does need the other at the same moment.
+    expect office.outlook(stuck).text_at("earliest_date") == "2027-03-10"
+    expect office.outlook(stuck).json_at("settles_with") == json.encode([delayed])
+  })
+}
+
 test "a chain's board has only the sales that are linked, and only agents see one" {
   with_server(() => {
     office = open_office()

@@ -3,7 +3,7 @@ import server/scenarios { day, wait }
 import ../history { Agency, ids_of }
 import ../holdups
 import ../model { Model, sets_of }
-import ../samples { march }
+import ../samples { Sketch, march, sketched_chain }
 import ../scene { add_fund, open_office, settle, with_server }
 
 with scenarios
@@ -208,6 +208,38 @@ test "through any history, a stuck sale needs just its shortfall and the sales t
       expect earlier.all(other => model.pays(other, at) and not partners.has(other))
     }
   })
+}
+
+fn Board.expect_groups_to_agree(self) {
+  (rows, on_time) = (@ready + @on_track + @delayed + @stuck, @ready + @on_track)
+  stuck = @stuck.map(row => row.id)
+  for row in rows {
+    // A sale is in one group at most, which has its own partners, and never holds back a sale that
+    // can settle for one that can't.
+    partners = row.outlook.settles_with.filter(id => stuck.has(id) == stuck.has(row.id))
+    expect @must_settle_together.filter(group => group.has(row.id))
+      == if partners.is_empty() { [] } else { [(partners + [row.id]).sorted()] }
+
+    // A sale that's on time goes ahead as its own row says, whatever anyone else finds.
+    if stuck.has(row.id) {
+      expect not on_time.any(other => row.outlook.settles_with.has(other.id))
+    }
+  }
+}
+
+test "through any history, the groups that must settle together agree with each sale's row" (
+  seed: u32,
+) {
+  history.play(seed, agency => agency.board().expect_groups_to_agree())
+}
+
+// These chains have more circles than a history's, and so more choices of partner.
+test "in any chain, the groups that must settle together agree with each sale's row" (
+  sketches: [Sketch; 4],
+) {
+  var board = Board { today: samples.today() }
+  board.add(Survey(sketched_chain(sketches), board.today))
+  board.expect_groups_to_agree()
 }
 
 test "through any history, sales that wait for those that they settle after don't wait forever" (

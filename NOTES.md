@@ -68,7 +68,10 @@ SPEC.md leaves these open. Each says what the program does for now.
 - Sales must settle together when none of them can go first. A sale that only needs another to have
   settled, even on the same day, settles after it. Where there's a choice of partners, one is shown.
 - A sale that isn't stuck is never told to settle after one that is, or after one that goes later on
-  the same day.
+  the same day. Nor does `must_settle_together` put it in a group with one.
+- A stuck sale's `settles_with` and `settles_after` are for its `earliest_date`, so they suppose
+  that every shortfall is found. It may be told to settle with a delayed sale that would then go
+  sooner, but never with one that's on time.
 - A sale that can't settle on time waits on every promise that won't come in time, even if some of
   them would be enough.
 - Of a linked sale that isn't theirs, a representative is shown only its id, what it has promised

@@ -120,8 +120,9 @@ pub spec fn is_forecast(chain: [Linked], prospects: [Prospect], today: Date) -> 
 pub fn forecast(chain: [Linked], today: Date) -> List<Prospect> {
   claim is_forecast(chain, result, today)
 
-  as_recorded = play_out(chain, today, finds_shortfalls: false)
-  at_best = if as_recorded.has(none) { play_out(chain, today, finds_shortfalls: true) } else { [] }
+  as_recorded = play_out(chain, today, stuck: [])
+  stuck = groups.positions(as_recorded.map(it => it is none))
+  at_best = if stuck.is_empty() { [] } else { play_out(chain, today, stuck) }
   prospects = List.filled_by(chain.size, at => {
     linked = chain[at]
     if as_recorded[at] is some(settling) {
@@ -141,23 +142,24 @@ fn status_of(day: Date, target: Date, today: Date) -> Status {
   if day == today { :ready } else if day == target { :on_track } else { :delayed }
 }
 
-// Goes through the days, and settles whatever can settle on each. With `finds_shortfalls`, a buyer
-// finds what's missing once all of their recorded money has come.
-fn play_out(chain: [Linked], today: Date, finds_shortfalls: Bool) -> List<Settling?> {
+// Goes through the days, and settles whatever can settle on each. The buyers of the `stuck` sales
+// find what's missing once all of their recorded money has come.
+fn play_out(chain: [Linked], today: Date, stuck: [Size]) -> List<Settling?> {
   claim result.size == chain.size
-  claim finds_shortfalls or is_best(chain, days_of(result), today)
+  claim if stuck.is_empty() { is_best(chain, days_of(result), today) }
 
   var settlings = List<Settling?>.filled(chain.size, none), turn: Size = 0
   var has_settled = List.filled(chain.size, false)
   points = turning_points(chain, today)
   proof nothing_settles_at_first(chain, days_of(settlings), has_settled, points, today)
   for done, day in points {
-    invariant finds_shortfalls
-      or is_best_before(points.get(done), chain, days_of(settlings), has_settled, today)
+    invariant if stuck.is_empty() {
+      is_best_before(points.get(done), chain, days_of(settlings), has_settled, today)
+    }
 
     spec earlier = days_of(settlings)
     spec had_settled = has_settled
-    order = settling_on(day, chain, has_settled, today, finds_shortfalls)
+    order = settling_on(day, chain, has_settled, today, stuck)
     for number, group in order {
       invariant every other in 0..chain.size {
         is_new = members(order[..number], chain.size)[other]
@@ -183,7 +185,7 @@ fn play_out(chain: [Linked], today: Date, finds_shortfalls: Bool) -> List<Settli
     }
 
     proof {
-      if not finds_shortfalls {
+      if stuck.is_empty() {
         one_more_day(
           chain,
           points,
@@ -208,32 +210,34 @@ fn settling_on(
   chain: [Linked],
   has_settled: [Bool],
   today: Date,
-  finds_shortfalls: Bool,
+  stuck: [Size],
 ) -> List<List<Size>> {
   require has_settled.size == chain.size
-  claim finds_shortfalls
-    or is_all_that_can_join(members(result, chain.size), has_settled, day, chain, today)
+  claim if stuck.is_empty() {
+    is_all_that_can_join(members(result, chain.size), has_settled, day, chain, today)
+  }
 
   is_due =
     List.filled_by(chain.size, at => not has_settled[at] and chain[at].first_chance(today) <= day)
   needs = List.filled_by(chain.size, at => {
     linked = chain[at]
     var gap = linked.gap(day) - groups.proceeds_from(linked.links, has_settled)
-    if finds_shortfalls and linked.sale.funds.all(fund => fund.available_on <= day) {
+    if stuck.has(at) and linked.sale.funds.all(fund => fund.available_on <= day) {
       gap -= linked.shortfall(day)
     }
 
     Need { gap, links: linked.links }
   })
 
-  prove finds_shortfalls or every at in 0..chain.size {
+  prove not stuck.is_empty() or every at in 0..chain.size {
     identical(needs[at].links, chain[at].links)
       and needs[at].gap.units
         == chain[at].sale.cents_lacking(day)
           - (chain[at].received + arriving(chain[at].links, has_settled)).units
   }
 
-  groups.in_order(needs, is_due)
+  if stuck.is_empty() { return groups.in_order(needs, is_due) }
+  groups.in_order_with_last(needs, is_due, last: stuck)
 }
 
 // The days on which a sale falls due or a fund becomes available. On any other day only interest

@@ -201,6 +201,22 @@ pub fn in_order(take needs: List<Need>, candidates: [Bool]) -> List<List<Size>> 
   groups
 }
 
+// Like `in_order`, but a sale that can do without those in `last` goes before them, and so isn't
+// put in a group with one.
+pub fn in_order_with_last(
+  take needs: List<Need>,
+  candidates: [Bool],
+  last: [Size],
+) -> List<List<Size>> {
+  require candidates.size == needs.size
+
+  all = largest_group(needs, candidates)
+  first = largest_group(needs, List.filled_by(all.size, at => all[at] and not last.has(at)))
+  first_groups = in_order(needs, first)
+  for edit need in needs { need.gap -= proceeds_from(need.links, first) }
+  first_groups + in_order(needs, List.filled_by(all.size, at => all[at] and not first[at]))
+}
+
 // A part of `ready` that can settle, and that has no smaller part which can.
 fn smallest_group(needs: [Need], ready: [Bool]) -> List<Bool> {
   proved require pays_its_way(needs, ready)

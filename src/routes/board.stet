@@ -151,7 +151,11 @@ fn Board.add(edit self, survey: Survey) {
   }
 
   for prospect in survey.prospects.sorted_by(it => it.settling.turn) {
-    group = survey.ids(prospect.settling.group)
+    // A stuck sale's group may have one that can settle later without it.
+    group = survey.ids(prospect.settling.group.filter(at => {
+      (survey.prospects[at].status is :stuck) == (prospect.status is :stuck)
+    }))
+
     if prospect.status is :ready { @settle_today.push_unique(group) }
     if group.size > 1 { @must_settle_together.push_unique(group) }
   }

@@ -65,6 +65,17 @@ test "two homes that pay for each other settle together or not at all" {
   })
 }
 
+test "a sale that's listed twice isn't said to have ended" {
+  with_server(() => {
+    office = open_office()
+    id = office.sale("1 Ash St", "2027-03-02", funds: 730_000)
+    wait(day)
+    refused = settle(office.agent, [id, id])
+    expect refused.status() == 400 and refused.text_at("field") == "sales"
+    expect office.agent.get("/sales/{id}").text_at("state") == "open"
+  })
+}
+
 test "what paid for a settled sale stays spent, and what's left can still be promised" {
   with_server(() => {
     office = open_office()

@@ -119,9 +119,11 @@ spec fn State.has_just_settled(self, ids: [Text], day: Date, before: State) -> B
 // Settles these sales at one moment, so that each may be paid for with the others' proceeds. If it
 // fails, the change has to be abandoned.
 pub fn State.settle(edit self, ids: [Text], day: Date, today: Date) {
+  // A sale that came up again would be refused as one that had ended before.
+  proved require ids.all_distinct(id => id)
+
   // Sales that can settle are never refused. Each is then paid for, and no other sale changes.
-  claim succeeds
-    == (day <= today and ids.all_distinct(id => id) and (old self).can_settle(ids, day))
+  claim succeeds == (day <= today and (old self).can_settle(ids, day))
   claim if succeeds {
     every id in ids { @is_covered(id, day, together: []) }
   }
@@ -134,7 +136,6 @@ pub fn State.settle(edit self, ids: [Text], day: Date, today: Date) {
 
   for at, id in ids {
     invariant @has_just_settled(ids[..at], day, old self)
-    invariant ids[..at].all_distinct(earlier => earlier)
 
     var sale = @sale(id)
     if not sale.is_open() {

@@ -98,8 +98,8 @@ Proved:
   that fits.
 - On every route, a sale is recorded as settled only if it's paid for: its deposits, the funds
   available by that day and the promises of the sales settled by then cover its price and interest.
-  Sales that are open, due and covered together aren't refused, if each is listed once and the day
-  has come. Letting the agent in and reading their request are only tested.
+  Sales that are open, due and covered together aren't refused, once the day has come. Letting the
+  agent in and reading their request, which has to list each sale once, are only tested.
 - The `status` on a sale, on `GET /board` and on a chain's board without `late_until` is true of the
   stored sales, and so is `earliest_date` unless the sale is stuck. If each sale settled on that
   date, none would be a cent short. No sale could settle sooner, and one that's `stuck` couldn't

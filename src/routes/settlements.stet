@@ -14,7 +14,18 @@ pub fn add_routes(edit router: http.Router<Text>) {
   router.write("POST /sales/:id/termination", record_termination)
 }
 
-type SaleIds = List<Text> where 1 <= it.size <= 100
+type SaleIds = List<Text>
+  where 1 <= it.size <= 100 and has_no_repeats(it), "must have 1 to 100 sales, each once"
+
+fn has_no_repeats(ids: [Text]) -> Bool {
+  claim result == ids.all_distinct(id => id)
+
+  for at, id in ids {
+    if ids[..at].has(id) { return false }
+  }
+
+  true
+}
 
 // `on` is for a settlement that's entered after its day.
 data Settlement is Json { sales: SaleIds, on: Day? = none }

@@ -48,6 +48,11 @@ pub fn State.withdraw_promise(edit self, from: Str, to: Str) {
 // Whether the proceeds that `source` promised were there when the sale `to` settled. If it settled
 // without them, as on a bridging loan, they're still free.
 fn State.is_spent(self, source: Sale, to: Str) -> Bool {
+  // Whatever counted toward a settlement is spent. The rule that keeps it so goes by this too.
+  claim if @sales.row(to)?.outcome is some(:settled(day)) and not result {
+    every from: Text { paid_by((from, source), to, day, together: []) == 0 }
+  }
+
   @sales.get(to)?.outcome is some(:settled(day)) and source.has_settled_by(day)
 }
 

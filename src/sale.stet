@@ -151,6 +151,12 @@ pub fn Sale.promise(edit self, to: Str, amount: Payment) {
 
 // The day by which the sale has to settle.
 pub fn Sale.due(self) -> Day {
+  // The claims on interest, notices and the forecast all go by this date.
+  claim if @extensions.is_empty() { result == @contract.settlement_date }
+  claim every at, extension in @extensions {
+    if at == @extensions.size - 1 { result == extension.settlement_date }
+  }
+
   @extensions.last()?.settlement_date else @contract.settlement_date
 }
 
@@ -167,6 +173,21 @@ pub fn Sale.agree_to(edit self, take offer: Offer, today: Date) {
   }
 
   claim identical(self, Sale { ..old self, extensions: @extensions, offer: @offer })
+
+  // A later date can be offered while the sale is open, and once both sides name it, it's the date.
+  spec named = (old offer).settlement_date
+  claim succeeds
+    == (@outcome is :open
+      and named > (old self).due()
+      and named >= today
+      and (old @extensions).size < 100)
+  claim if succeeds {
+    if old @offer is some(it) and it.side != (old offer).side and it.settlement_date == named {
+      @due() == named and @offer is none
+    } else {
+      @offer == old offer
+    }
+  }
 
   @check_open()
   date = offer.settlement_date

@@ -40,6 +40,13 @@ test "a loan that's centuries away doesn't stop a sale that can do without it" {
   expect summary([covered]) == [(:on_track, march(10), 0)]
 }
 
+test "a stuck sale's forecast waits for every recorded fund, even one worth less than the interest" {
+  var chain = [linked(due: 10, funds: 729_000), linked(due: 10, funds: 230_000, from: [0])]
+  expect summary(chain) == [(:stuck, march(10), 1_000), (:stuck, march(10), 0)]
+  chain[0].sale.funds.push(fund(1, 375))
+  expect summary(chain) == [(:stuck, march(375), 73_999), (:stuck, march(375), 73_000)]
+}
+
 // A slow model, from the spec's words. On each day, it tries every set of sales until none can
 // settle.
 fn settlement_days(sketches: [Sketch; 4]) -> List<Date?> {

@@ -89,14 +89,22 @@ pub fn sets_of(sales: [Int]) -> List<List<Int>> {
 
 // ## The forecast
 
-// The day on which each open sale will settle, found by trying every set on every day.
-pub fn Model.forecast(self) -> List<Int?> {
+// The day on which each open sale will settle, found by trying every set on every day. With
+// `finds_shortfalls`, a buyer whose recorded funds have all come finds what no promise covers.
+pub fn Model.forecast(self, finds_shortfalls: Bool = false) -> List<Int?> {
   last_day = @sales
       .flat_map(sale => sale.funds.map(it => it.day) + [sale.due, sale.late_until])
       .max()
     else @today
   var future = copy self, days = List<Int?>.filled(@sales.size, none)
   for day in @today..=max(@today, last_day) + 1 {
+    for at in future.open() {
+      if finds_shortfalls and @sales[at].funds.all(it => it.day <= day) {
+        cents = max(0, future.lacks(at, day, together: future.open()))
+        future.sales[at].funds.push(Dated { cents, day })
+      }
+    }
+
     loop {
       set = sets_of(future.open()).first_where(it => future.can_settle(it, day)) else break
       future.settle(set, day)

@@ -125,7 +125,7 @@ fn Board.outlooks(self) -> List<(Int, Outlook)> {
 }
 
 fn Board.expect_forecast_of(self, model: Model) {
-  days = model.forecast()
+  (days, at_best) = (model.forecast(), model.forecast(finds_shortfalls: true))
   for (at, outlook) in @outlooks() {
     expected: Status = match days[at] {
       none => :stuck
@@ -134,7 +134,7 @@ fn Board.expect_forecast_of(self, model: Model) {
       some(_) => :delayed
     }
 
-    on = days[at] else time.days_between(march(0), outlook.earliest_date)
+    on = days[at] else at_best[at] else panic("every sale settles once its shortfall is found")
     expect outlook.status == expected and outlook.earliest_date == march(on)
     expect outlook.interest.units == model.sales[at].interest(on)
     expect outlook.shortfall.units == max(0, model.lacks(at, on, together: model.open()))
@@ -146,6 +146,37 @@ test "through any history, the board agrees with trying every set on every day" 
     board = agency.board()
     expect board.outlooks().map(((at, _)) => at).sorted() == agency.model.open()
     board.expect_forecast_of(agency.model)
+  })
+}
+
+// Every generated contract has its deposit due on day 0, and two days of grace.
+test "through any history, each row has what's owed today and the right default notices" (
+  seed: u32,
+) {
+  history.play(seed, agency => {
+    (board, today) = (agency.board(), agency.model.today)
+    for row in board.ready + board.on_track + board.delayed + board.stuck {
+      sale = agency.model.sales[position(row.id)]
+      paid = sale.payments.sum(it => it.cents)
+      expect row.settlement_date == march(sale.due)
+        and row.deposit_owing.units == sale.deposit - paid
+      expect row.owed == Owed {
+        on: march(today),
+        balance: Aud.units(sale.price - paid),
+        days_late: max(0, today - sale.due),
+        interest: Aud.units(sale.interest(today)),
+        total: Aud.units(sale.price - paid + sale.interest(today)),
+      }
+
+      var notices = List<Notice>()
+      if paid < sale.deposit {
+        notices.push(Notice { ground: :deposit, from: march(3), may_be_issued: today >= 3 })
+      }
+
+      from = sale.due + 3
+      notices.push(Notice { ground: :settlement, from: march(from), may_be_issued: today >= from })
+      expect row.default_notices == notices
+    }
   })
 }
 

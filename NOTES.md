@@ -3,6 +3,26 @@
 ## Open questions for the owner
 SPEC.md leaves these open. Each says what the program does for now.
 
+- **Should a stuck sale's forecast wait for every recorded fund?** It does, even for one that's
+  worth less than the interest. A buyer who is $1,000 short of $730,000 at 10%, and records $1 that
+  comes a year late, has a `shortfall` of $73,999. The next buyer in the chain is then called
+  `short`, by a year's interest. `needed_to_be_on_time` is still $1,000. The forecast could take the
+  day with the least shortfall instead, but an extension could then move a linked stuck sale's date
+  later without flagging it.
+- **May an agent stand in for the parties?** In two ways. An agent may appoint themselves as a
+  representative and agree to an extension, which keeps no record of who agreed. And correcting a
+  contract can move its settlement date with neither side's agreement. A linked sale is then held up
+  as `due_later`, and isn't flagged. Agents could be barred from acting for a side, and corrections
+  flagged as extensions are.
+- **Is a promise spent if the purchase didn't need it?** Yes, if its sale had settled by that day,
+  even later in the day or by a settlement that's entered afterward. So a buyer who settles on a
+  bridging loan should have the promise withdrawn first, or that money can never be promised again.
+  Freeing it would take a record of what each settlement used.
+- **Who vouches for an account?** Nobody. Names go to whoever signs up first, so an agent has to
+  hear a name from its owner before appointing it. An email address is refused as a name, since none
+  can be confirmed. No password can be changed or reset, and no principal can be dismissed.
+- **What if the clock or `TIME_ZONE` is put back past midnight?** A sale that's paid for by one that
+  settled "tomorrow" is shown as ready, but its settlement is refused until that day comes again.
 - **May a representative work things out from the forecast?** Yes. Both sides get the whole outlook,
   and it comes from the whole chain's money. So when a buyer is short or late, the vendor's side can
   work out their total from `shortfall` or `needed_to_be_on_time`. `earliest_date` can be the day
@@ -77,7 +97,8 @@ SPEC.md leaves these open. Each says what the program does for now.
 - Of a linked sale that isn't theirs, a representative is shown only its id, what it has promised
   to their buyer, and whether and why the one holds up the other.
 - An offer of an extension ends when either side ends it or offers another date, or when the
-  representative who made it is removed. An agent can't agree for a side.
+  representative who made it is removed. An agent can't agree for a side unless they're
+  appointed to act for it.
 - A sale is endangered while it can't settle on time and waits, directly or through others, on a
   sale that has been extended past the date of one that it pays for. Those are the two settlement
   dates, as extended, whether or not they have passed. The reasons `extended` and `due_later`, and

@@ -78,7 +78,7 @@ An open sale's `outlook` has:
 | Field | Meaning |
 |-|-|
 | `status` | `ready` today, `on_track` for its date, `delayed` to a later one, or `stuck` on what's recorded |
-| `earliest_date`, `interest` | When it can settle, and the interest by then. If it's stuck, that's once the shortfalls are found |
+| `earliest_date`, `interest` | When it can settle, and the interest by then. If it's stuck, that's once the shortfalls are found, each after all of that buyer's recorded funds have come |
 | `shortfall` | What its buyer is missing on that day, even if every promise to them is kept |
 | `needed_to_be_on_time` | The least extra money that would let it settle on its date, or today if that has passed. It counts the proceeds of sales that could then settle with it, if no other buyer finds more |
 | `settles_with`, `settles_after` | The sales that must settle at the same moment, and those that pay for it first |
@@ -116,7 +116,10 @@ Proved:
 - Interest is the rate on what was unpaid on each late day, rounded once. It's nothing until the
   settlement date has passed, and never more than the rate on the whole price, to the nearest cent.
 - A default notice is allowed exactly when an open sale's settlement, or its unpaid deposit, is late
-  by more than its days of grace.
+  by more than its days of grace. Putting the notices and the interest in a reply is only tested.
+- A sale's settlement date is its latest extension's, or else its contract's. An open sale is
+  extended when both sides name the same later date that hasn't passed, up to 100 times. That each
+  side is a different person is only tested.
 - On every route: an extension is to the date that the other side offered, and changes no other
   sale; a sale that has ended stays as it was, apart from its proceeds; a promise that paid for a
   sale stays as it was; and agents and the two sides each change only their own parts of a sale.
@@ -129,7 +132,8 @@ Checked as the server runs, on every change: no deposit is overpaid, and net pro
 than the price.
 
 Only tested:
-- Which day it is at the agency, and that a board lists no sale twice.
+- Which day it is at the agency, that a board lists no sale twice, and that whoever can sign up can
+  be appointed.
 - Shortfalls, a stuck sale's date, `needed_to_be_on_time`, the causes of a hold-up, the flags, which
   sales a chain's board has, and all that it says with `late_until`. No amount helps the buyer whom
   that makes late. They're compared with a slow model, through generated histories of up to six
@@ -137,6 +141,8 @@ Only tested:
   settlements, terminations and days that pass. The model also says which changes are refused.
 - Through the same histories: that an extension flags every sale that it leaves worse off, as its
   offer said it would, and that sales which aren't stuck can settle in the order that they're told.
+  A stuck sale needs only its shortfall and the sales that it's told of, and `must_settle_together`
+  agrees with each sale's row.
 - That no route tells one side about the other's funds or net proceeds, or about a linked sale's
   details, beyond what NOTES.md says that a forecast and two refusals tell. Each side of two linked
   sales tries every route, with the secrets and without them. Two of them do so again, after the

@@ -2,8 +2,9 @@
 """Fills the built server with the largest chains that its limits allow, and times its replies.
 
 Each chain is 50 sales in a circle, where every sale pays toward the next 20, and has 20 deposits
-and 20 funds. Every fund comes on a different day and no sale is ever covered, which is the most
-work for the forecast. CHAINS=40 makes it the largest agency too.
+and 20 funds. Every fund comes on a different day and no sale is ever covered, so the forecast has
+the most days to go through. A chain whose sales fall short one after another takes about three
+times as long. CHAINS=40 makes it the largest agency too.
 """
 import datetime
 import http.client

@@ -161,7 +161,9 @@ test "whatever fails, sales settle all together, and an acknowledged settlement 
     agent = office.agent.with_header("idempotency-key", "settle")
     reply = simulate(() => settle(agent, [sold, bought]))
 
-    states = [sold, bought].map(id => office.agent.get("/sales/{id}").text_at("state"))
+    // If the connection broke, the settlement may still be being saved. So read both at one moment.
+    listed = office.agent.get("/sales")
+    states = [0, 1].map(at => listed.text_at("sales.{at}.state"))
     expect states[0] == states[1]
     if reply.end is :status(200) { expect states[0] == "settled" }
     expect settle(agent, [sold, bought]).status() == 200

@@ -9,44 +9,9 @@ SPEC.md leaves these open. Each says what the program does for now.
   `short`, by a year's interest. `needed_to_be_on_time` is still $1,000. The forecast could take the
   day with the least shortfall instead, but an extension could then move a linked stuck sale's date
   later without flagging it.
-- **May an agent stand in for the parties?** In two ways. An agent may appoint themselves as a
-  representative and agree to an extension, which keeps no record of who agreed. And correcting a
-  contract can move its settlement date with neither side's agreement. A linked sale is then held up
-  as `due_later`, and isn't flagged. Agents could be barred from acting for a side, and corrections
-  flagged as extensions are.
-- **Is a promise spent if the purchase didn't need it?** Yes, if its sale had settled by that day,
-  even later in the day or by a settlement that's entered afterward. So a buyer who settles on a
-  bridging loan should have the promise withdrawn first, or that money can never be promised again.
-  Freeing it would take a record of what each settlement used.
-- **Who vouches for an account?** Nobody. Names go to whoever signs up first, so an agent has to
-  hear a name from its owner before appointing it. An email address is refused as a name, since none
-  can be confirmed. No password can be changed or reset, and no principal can be dismissed.
-- **What if the clock or `TIME_ZONE` is put back past midnight?** A sale that's paid for by one that
-  settled "tomorrow" is shown as ready, but its settlement is refused until that day comes again.
-- **May a representative work things out from the forecast?** Yes. Both sides get the whole outlook,
-  and it comes from the whole chain's money. So when a buyer is short or late, the vendor's side can
-  work out their total from `shortfall` or `needed_to_be_on_time`. `earliest_date` can be the day
-  that a loan comes or a linked sale settles, and trying offers against `would_endanger` finds a
-  linked sale's settlement date. Even for a buyer who is on time, `settles_with` and `settles_after`
-  tell whether they need another sale's proceeds, and whether those have come. Hiding all that would
-  take a smaller outlook for representatives.
-- **May a refusal tell of a linked sale?** Two do. A promise that's been spent can't be withdrawn,
-  which tells that the purchase has settled. A promise that would make a chain too long tells that.
-- **Does an extension endanger a sale that's due after the extended date?** Yes, if that sale waits
-  on it, and it was extended past any open sale that it pays for, even on another branch of the
-  chain. Once that other sale has ended, or has been extended as far, it no longer counts.
 - **What does the buyer whom `late_until` makes late need to be on time?** No amount would do, so
   rule 8 can't hold for that one sale. Its figure is what it would lack on its date, with only the
   proceeds that come by then without it. That may be 0.
-- **Is more than enough money "to the cent"?** Yes. One cent short isn't ready, and a surplus is.
-- **Does an extension forgive interest?** Yes. Interest and the default notice count from the
-  settlement date as extended, even if the old date had already passed.
-- **When may a default notice be issued?** Contracts differ by state, so each has its own
-  `grace_days`, and a notice may be issued from the day after those end. They're calendar days:
-  weekends and public holidays are like any other day.
-- **Whose fault is a late settlement?** Always the buyer's. A vendor's default isn't recorded.
-- **Does a late deposit earn interest?** Only once settlement is late too. It's a ground for a
-  default notice from its own due date.
 
 ## Rules that must always hold
 1. The proceeds of my sale are never promised twice: together, the promises never come to more than
@@ -55,22 +20,42 @@ SPEC.md leaves these open. Each says what the program does for now.
    the interest. Proceeds count only from a sale that has settled, or that settles with it.
 3. If a sale can settle, alone or together with others, it's never called stuck.
 4. An extension needs both sides, and changes that contract alone. Every linked sale that it
-   endangers is flagged, and stays flagged for as long as it waits on that sale.
+   endangers is flagged. The flag lasts until it no longer waits on that sale, or until the sale
+   whose date was passed has ended or has been extended as far.
 5. I'm charged interest only for the days that I'm late, and no default notice is allowed early.
 6. A sale that has settled stays settled, and the money that paid for it stays spent.
 7. Only the agency and a sale's representatives see it, and each changes only their own part.
 8. With `needed_to_be_on_time` more I'm on time, and with a cent less than that I'm not.
+9. An extension names one person from each side, and that record never changes.
+10. Once I change my password, nothing from before lets anyone in as me.
 
 ## Other rules
 - One server is one agency. Every agent sees and manages every sale.
 - Anyone may sign up, and sees nothing until they're appointed. A sale that isn't theirs gets 404.
+- Nobody vouches for a name. It goes to whoever signs up first, so an agent has to hear it from its
+  owner before appointing it.
+- Changing a password takes the old one, and ends all of that person's earlier tokens. Their role,
+  appointments and offers stay. A forgotten password can't be reset.
+- No principal can be dismissed.
 - Nobody acts for both sides of one sale. Each side may have several representatives.
 - A day begins at midnight in the agency's one time zone, wherever the home is.
+- If the clock or `TIME_ZONE` is put back past midnight, a sale that's paid for by one that settled
+  "tomorrow" is shown as ready, but its settlement is refused until that day comes again.
+- More than enough money covers a sale "to the cent". One cent short doesn't.
 - A deposit can't be overpaid, or recorded before it comes. What's unpaid of it is part of the
   balance.
+- A late deposit is a ground for a default notice from its own due date. It earns interest only
+  once settlement is late too.
+- A late settlement is always the buyer's fault. A vendor's default isn't recorded.
 - Interest is simple, by the day, in a year of 365 days. The total is rounded once, half a cent up.
-- Only the buyer's side records funds, and the vendor's side isn't shown them. Both sides see the
-  outlook, including any shortfall.
+- A default notice may be issued from the day after the contract's `grace_days` end. They're
+  calendar days: weekends and public holidays are like any other day.
+- Only the buyer's side records funds, and the vendor's side isn't shown them.
+- Both sides see the whole outlook, and may work things out from it. When a buyer is short or late,
+  `shortfall` or `needed_to_be_on_time` gives away their total. `earliest_date` can be the day that
+  a loan comes or a linked sale settles, and trying offers against `would_endanger` finds a linked
+  sale's settlement date. Even for a buyer who is on time, `settles_with` and `settles_after` tell
+  whether they need another sale's proceeds, and whether those have come.
 - A fund counts from its `available_on` date, on its representative's word. If a loan slips, they
   have to move that date.
 - Nothing can be promised until the vendor's side has recorded the net proceeds, which the buyer's
@@ -82,8 +67,9 @@ SPEC.md leaves these open. Each says what the program does for now.
 - A sale that has ended can't be reopened. Its proceeds can still be promised if it settled.
 - Terminating a sale leaves its promises, and those made to it, until the vendor's side withdraws
   them. A terminated sale's proceeds count for nothing.
-- A promise is spent in full if its sale had settled by the day that the purchase did, even if that
-  left a surplus. Otherwise it can be withdrawn.
+- A promise is spent in full if its sale had settled by the day that the purchase did, even later
+  that day or by a settlement that's entered afterward. It stays spent even if the purchase didn't
+  need it. Otherwise it can be withdrawn.
 - The forecast supposes that every sale settles on the first day that it can.
 - Sales must settle together when none of them can go first. A sale that only needs another to have
   settled, even on the same day, settles after it. Where there's a choice of partners, one is shown.
@@ -96,13 +82,23 @@ SPEC.md leaves these open. Each says what the program does for now.
   them would be enough.
 - Of a linked sale that isn't theirs, a representative is shown only its id, what it has promised
   to their buyer, and whether and why the one holds up the other.
+- Two refusals tell of a linked sale. A promise that's been spent can't be withdrawn, which tells
+  that the purchase has settled. A promise that would make a chain too long tells that.
 - An offer of an extension ends when either side ends it or offers another date, or when the
-  representative who made it is removed. An agent can't agree for a side unless they're
-  appointed to act for it.
+  representative who made it is removed. If a colleague repeats it, it's theirs from then on.
+- An agent can agree for a side only if they're appointed to act for it, which they may do
+  themselves.
+- An extension's `agreed_by` names the person whose offer stood and the person who accepted it. The
+  agency and both sides see the names, even after those people are removed. It's null for an
+  extension that was agreed before names were kept.
+- An extension forgives interest. Interest and the default notice count from the settlement date as
+  extended, even if the old date had already passed.
 - A sale is endangered while it can't settle on time and waits, directly or through others, on a
-  sale that has been extended past the date of one that it pays for. Those are the two settlement
-  dates, as extended, whether or not they have passed. The reasons `extended` and `due_later`, and
-  an offer's `would_endanger`, go by the same dates.
-- An agent can correct an open sale's contract without either side's agreement. That includes its
-  settlement date, until an extension has been agreed.
+  sale that has been extended past the date of an open sale that it pays for. That one may be on
+  another branch of the chain, and the endangered sale may be due after the extended date. The dates
+  are the two settlement dates, as extended, whether or not they have passed. The reasons `extended`
+  and `due_later`, and an offer's `would_endanger`, go by the same dates.
+- A correction is for a slip in typing, so an agent makes it without either side's agreement, and it
+  raises no flag. It can change an open sale's settlement date until an extension has been agreed,
+  and a linked sale may then be held up as `due_later`.
 - A sale that has ended shows what was owed on the day that it ended.

@@ -73,6 +73,13 @@ refusal is like `{"error": "already_promised", "message": "…"}`.
 | `GET /sales/:id/chain?late_until=` | Agent | The board for one chain. With a date, what would happen if this buyer were that late |
 | `GET /healthz` | Anyone | Whether the server is up |
 
+A correction is for a slip in typing, and flags no linked sale. If the parties have moved the
+settlement date, it goes in as an extension.
+
+A promise whose sale has settled by the day that the purchase does is spent, even if the purchase
+didn't need it. So withdraw it before settling on a bridging loan, or that money can never be
+promised again.
+
 An open sale's `outlook` has:
 
 | Field | Meaning |
@@ -87,7 +94,7 @@ An open sale's `outlook` has:
 
 The limits are 2,000 open sales, 50 of them in one chain, and $1 billion in one amount. A sale has
 up to 20 each of representatives, deposit payments, funds, promises made and promises received, and
-100 extensions. NOTES.md has the finer rules, and the questions that the brief left open.
+100 extensions. NOTES.md has the finer rules.
 
 ## What's proved, and what isn't
 

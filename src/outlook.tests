@@ -1,7 +1,7 @@
 import server/scenarios { day, wait }
 import ./history { agree_on }
 import ./samples { Sketch, fund, march, sketched_chain, today }
-import ./scene { add_fund, open_office, settle, with_server }
+import ./scene { Office, add_fund, agree_to, open_office, settle, with_server }
 
 test "a sale's outlook follows its funds and the sale that pays for it" with scenarios {
   with_server(() => {
@@ -159,6 +159,92 @@ test "one late buyer is shown to hold up the sales down the chain" with scenario
     _ = office.agent.post("/sales/{late}/termination", "")
     expect office.outlook(next).json_at("shortfall") == "500000.00"
     expect office.outlook(last).text_at("held_up_by.1.reason") == "terminated"
+  })
+}
+
+// Day 0 is the day on which a scene begins.
+fn on_day(number: Int) -> Text { "{march(number + 1)}" }
+
+// Ash's buyer has `funds` today, and Birch's has only what's `promised` from Ash.
+fn ash_and_birch(
+  office: Office,
+  funds: Aud = 710_000,
+  promised: Aud = 730_000,
+  ash_due: Int = 10,
+  birch_due: Int = 10,
+) -> (Text, Text) {
+  ash = office.sale("1 Ash St", on_day(ash_due), funds)
+  birch = office.sale("2 Birch St", on_day(birch_due))
+  office.link(ash, birch, promised)
+  (ash, birch)
+}
+
+fn expect_stuck(office: Office, id: Str, until: Int, interest: Aud, shortfall: Aud) {
+  outlook = json.decode<Outlook>(office.outlook(id).body)
+  expect (outlook.status, outlook.earliest_date, outlook.interest, outlook.shortfall)
+    == (:stuck, march(until + 1), interest, shortfall)
+}
+
+test "a small late fund doesn't raise a shortfall, or make the next buyer short" with scenarios {
+  with_server(() => {
+    office = open_office()
+    (ash, birch) = ash_and_birch(office)
+    _ = add_fund(office.buyers, ash, 5_000, on_day(100))
+    expect_stuck(office, ash, until: 10, interest: 0, shortfall: 20_000)
+    expect_stuck(office, birch, until: 10, interest: 0, shortfall: 0)
+    expect office.outlook(birch).json_at("held_up_by")
+      == json.encode([Cause { sale: ash, reason: :short }])
+  })
+}
+
+test "a stuck sale waits for the first day that leaves its buyer the least to find" with scenarios {
+  // Ash's later funds with their days, and then the day that's shown and Ash's shortfall.
+  cases: List<(List<(Aud, Int)>, Int, Aud)> = [
+    ([(5_000, 20), (5_000, 100)], 20, 17_000),
+    ([(1, 40), (15_000, 41)], 41, 11_199),
+    ([(15_000, 41), (1, 40)], 41, 11_199),
+    ([(5_000, 35)], 10, 20_000),
+    ([(5_000.01, 35)], 35, 19_999.99),
+    ([(5_000, 20), (5_000, 45)], 20, 17_000),
+  ]
+
+  (funds, until, shortfall) = each(cases)
+  with_server(() => {
+    office = open_office()
+    (ash, birch) = ash_and_birch(office)
+    for (amount, number) in funds { _ = add_fund(office.buyers, ash, amount, on_day(number)) }
+    interest = Aud(200 * (until - 10))
+    expect_stuck(office, ash, until, interest, shortfall)
+    expect_stuck(office, birch, until, interest, shortfall: interest)
+  })
+}
+
+test "a fund is worth waiting for if a promise makes the sale late anyway" with scenarios {
+  cases: List<(Int, Int, Aud, Aud)> = [(10, 10, 0, 30_000), (40, 50, 8_000, 33_000)]
+  (ash_due, until, interest, shortfall) = each(cases)
+  with_server(() => {
+    office = open_office()
+    (_, birch) = ash_and_birch(office, funds: 730_000, promised: 700_000, ash_due: ash_due)
+    _ = add_fund(office.buyers, birch, 5_000, on_day(50))
+    expect_stuck(office, birch, until, interest, shortfall)
+  })
+}
+
+test "an extension that only makes a fund worth waiting for flags no stuck sale" with scenarios {
+  with_server(() => {
+    office = open_office()
+    (ash, birch) = ash_and_birch(office, birch_due: 20)
+    _ = add_fund(office.buyers, ash, 5_000, on_day(40))
+    expect_stuck(office, ash, until: 10, interest: 0, shortfall: 20_000)
+    expect_stuck(office, birch, until: 20, interest: 0, shortfall: 0)
+
+    for side in [office.buyers, office.vendors] { _ = agree_to(side, ash, on_day(20)) }
+    expect_stuck(office, ash, until: 40, interest: 4_000, shortfall: 19_000)
+    expect_stuck(office, birch, until: 40, interest: 4_000, shortfall: 4_000)
+    expect office.outlook(birch).int_at("endangered_by.size") == 0
+
+    for side in [office.buyers, office.vendors] { _ = agree_to(side, ash, on_day(21)) }
+    expect office.outlook(birch).json_at("endangered_by") == json.encode([ash])
   })
 }
 

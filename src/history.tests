@@ -36,11 +36,15 @@ pub fn play(seed: u32, check: fn(Agency)) {
     agency.promise(agency.rng.below(size), agency.rng.below(size))
   }
 
-  for at in 0..size { agency.find_funds(at) }
+  for at in 0..size {
+    agency.find_funds(at)
+    if agency.rng.chance(0.3) { agency.add_late_fund(at) }
+  }
+
   for _ in 0..12 {
     check(agency)
     (at, other) = (agency.rng.below(size), agency.rng.below(size))
-    match agency.rng.below(16) {
+    match agency.rng.below(17) {
       0 => agency.pay_deposit(at)
       1 => agency.set_net(at)
       2 => agency.promise(at, other)
@@ -49,6 +53,7 @@ pub fn play(seed: u32, check: fn(Agency)) {
       5 | 6 => agency.extend(at)
       7 | 8 => agency.find_funds(at)
       9..=11 => agency.settle()
+      12 => agency.add_late_fund(at)
       else => agency.model.today += agency.rng.between(1, 2)
     }
   }
@@ -144,6 +149,17 @@ fn Agency.find_funds(edit self, at: Int) {
   cents = @model.lacks(at, target, together) + @pick([-1, 0, 0, 50_000, 2_000_000, 2_000_000])
   @add_fund(at, Dated { cents: cents / 2, day: 0 })
   @add_fund(at, Dated { cents: cents - cents / 2, day: target - @pick([0, 1, 9]) })
+}
+
+// A small fund, which is worth about as much as the interest for the days until it comes.
+pub fn Agency.add_late_fund(edit self, at: Int) {
+  from = @model.target(at) + @pick([0, 0, 1, 3])
+  day = from + @rng.between(1, 4)
+  interest = @model.sales[at].interest(day) - @model.sales[at].interest(from)
+  @add_fund(at, Dated {
+    cents: @pick([1, interest - 1, interest, interest + 1, interest * 2]),
+    day,
+  })
 }
 
 fn Agency.add_fund(edit self, at: Int, added: Dated) {

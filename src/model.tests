@@ -50,6 +50,16 @@ pub fn Model.chain(self, start: Int) -> List<Int> {
   joined
 }
 
+// Whether this sale's proceeds go toward one that pays for it, directly or through others.
+pub fn Model.is_in_circle(self, start: Int) -> Bool {
+  var paid = List<Int>()
+  for _ in @sales {
+    paid = @open().filter(at => @pays(start, at) or paid.any(it => @pays(it, at)))
+  }
+
+  paid.has(start)
+}
+
 pub fn Model.is_spent(self, from: Int, to: Int) -> Bool {
   @sales[from].ending is :settled(sold) and @sales[to].ending is :settled(bought) and sold <= bought
 }
@@ -89,8 +99,13 @@ pub fn sets_of(sales: [Int]) -> List<List<Int>> {
 
 // ## The forecast
 
+pub fn Model.shortfall(self, at: Int, day: Int) -> Int {
+  max(0, @lacks(at, day, together: @open()))
+}
+
 // The day on which each open sale will settle, found by trying every set on every day. With
-// `finds_shortfalls`, a buyer whose recorded funds have all come finds what no promise covers.
+// `finds_shortfalls`, a buyer finds what no promise covers, on any day that no later one improves
+// on.
 pub fn Model.forecast(self, finds_shortfalls: Bool = false) -> List<Int?> {
   last_day = @sales
       .flat_map(sale => sale.funds.map(it => it.day) + [sale.due, sale.late_until])
@@ -99,8 +114,10 @@ pub fn Model.forecast(self, finds_shortfalls: Bool = false) -> List<Int?> {
   var future = copy self, days = List<Int?>.filled(@sales.size, none)
   for day in @today..=max(@today, last_day) + 1 {
     for at in future.open() {
-      if finds_shortfalls and @sales[at].funds.all(it => it.day <= day) {
-        cents = max(0, future.lacks(at, day, together: future.open()))
+      if not finds_shortfalls { break }
+      future.sales[at].funds = @sales[at].funds
+      cents = @shortfall(at, day)
+      if every later in day..=last_day { @shortfall(at, later) >= cents } {
         future.sales[at].funds.push(Dated { cents, day })
       }
     }

@@ -256,6 +256,30 @@ fn Outlook.is_worse_than(self, was: Outlook) -> Bool {
   }
 }
 
+test "through any history, a stuck buyer who records more money is never shown more to find" (
+  seed: u32,
+) {
+  history.play(seed, agency => {
+    for buyer in agency.model.open() {
+      var richer = copy agency
+      richer.add_late_fund(buyer)
+      before = Survey(agency.state.chain("{buyer}"), agency.today())
+      after = Survey(richer.state.chain("{buyer}"), agency.today())
+      own = before.position("{buyer}")
+      (was, now) = (before.outlook(own), after.outlook(own))
+      if was.status is not :stuck { continue }
+      if now.earliest_date <= was.earliest_date {
+        for at in 0..before.chain.size {
+          expect not after.outlook(at).is_worse_than(before.outlook(at))
+        }
+      } else if now.status is :stuck and not agency.model.is_in_circle(buyer) {
+        // In a circle, the wait can make a promise later still. NOTES.md has that rule.
+        expect now.shortfall < was.shortfall
+      }
+    }
+  })
+}
+
 type ExtraDays = Int where 1 <= it <= 8
 
 test "every sale that an extension leaves worse off is flagged" (

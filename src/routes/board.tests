@@ -137,7 +137,7 @@ fn Board.expect_forecast_of(self, model: Model) {
     on = days[at] else at_best[at] else panic("every sale settles once its shortfall is found")
     expect outlook.status == expected and outlook.earliest_date == march(on)
     expect outlook.interest.units == model.sales[at].interest(on)
-    expect outlook.shortfall.units == max(0, model.lacks(at, on, together: model.open()))
+    expect outlook.shortfall.units == model.shortfall(at, on)
   }
 }
 
@@ -371,6 +371,13 @@ test "generated histories often reach each kind of trouble" {
       for (at, outlook) in board.outlooks() {
         seen.increment(outlook.status.name)
         for cause in outlook.held_up_by { seen.increment(cause.reason.name) }
+        if outlook.status is :stuck {
+          for fund in model.sales[at].funds.filter(it => it.day > model.target(at)) {
+            is_awaited = march(fund.day) <= outlook.earliest_date
+            seen.increment(if is_awaited { "stuck until a fund" } else { "stuck before a fund" })
+          }
+        }
+
         if outlook.status is not :ready { continue }
         if outlook.interest > 0 { seen.increment("ready with interest") }
         if agency.state.sale("{at}").deposit_owing() > 0 { seen.increment("ready, deposit owing") }
@@ -382,6 +389,6 @@ test "generated histories often reach each kind of trouble" {
     })
   }
 
-  expect seen.size == Status.all.size + holdups.Reason.all.size + 4
+  expect seen.size == Status.all.size + holdups.Reason.all.size + 6
   expect seen.filter((_, count) => count < 20).is_empty()
 }

@@ -3,12 +3,6 @@
 ## Open questions for the owner
 SPEC.md leaves these open. Each says what the program does for now.
 
-- **Should a stuck sale's forecast wait for every recorded fund?** It does, even for one that's
-  worth less than the interest. A buyer who is $1,000 short of $730,000 at 10%, and records $1 that
-  comes a year late, has a `shortfall` of $73,999. The next buyer in the chain is then called
-  `short`, by a year's interest. `needed_to_be_on_time` is still $1,000. The forecast could take the
-  day with the least shortfall instead, but an extension could then move a linked stuck sale's date
-  later without flagging it.
 - **What does the buyer whom `late_until` makes late need to be on time?** No amount would do, so
   rule 8 can't hold for that one sale. Its figure is what it would lack on its date, with only the
   proceeds that come by then without it. That may be 0.
@@ -28,6 +22,8 @@ SPEC.md leaves these open. Each says what the program does for now.
 8. With `needed_to_be_on_time` more I'm on time, and with a cent less than that I'm not.
 9. An extension names one person from each side, and that record never changes.
 10. Once I change my password, nothing from before lets anyone in as me.
+11. My stuck sale never waits for my own money unless that leaves me less to find, and its shortfall
+    is still enough.
 
 ## Other rules
 - One server is one agency. Every agent sees and manages every sale.
@@ -71,6 +67,12 @@ SPEC.md leaves these open. Each says what the program does for now.
   that day or by a settlement that's entered afterward. It stays spent even if the purchase didn't
   need it. Otherwise it can be withdrawn.
 - The forecast supposes that every sale settles on the first day that it can.
+- Whether a stuck sale waits for a later fund is judged from the day on which it could otherwise
+  settle, which may be late because of a promise. It waits only if some later day would leave its
+  buyer less to find, interest included. On a tie it doesn't.
+- That's judged for each buyer alone, supposing that their promises are there on the later day. In a
+  circle, one buyer's wait can make another's later fund worth waiting for, and so make a promise
+  later. Both may then have more to find than if neither had waited.
 - Sales must settle together when none of them can go first. A sale that only needs another to have
   settled, even on the same day, settles after it. Where there's a choice of partners, one is shown.
 - A sale that isn't stuck is never told to settle after one that is, or after one that goes later on
@@ -98,6 +100,9 @@ SPEC.md leaves these open. Each says what the program does for now.
   another branch of the chain, and the endangered sale may be due after the extended date. The dates
   are the two settlement dates, as extended, whether or not they have passed. The reasons `extended`
   and `due_later`, and an offer's `would_endanger`, go by the same dates.
+- An extension can make a fund worth waiting for, and so move the date and shortfall of a linked
+  sale that was already stuck. That alone raises no flag. Every other sale that an extension leaves
+  worse off is flagged.
 - A correction is for a slip in typing, so an agent makes it without either side's agreement, and it
   raises no flag. It can change an open sale's settlement date until an extension has been agreed,
   and a linked sale may then be held up as `due_later`.

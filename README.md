@@ -85,7 +85,7 @@ An open sale's `outlook` has:
 | Field | Meaning |
 |-|-|
 | `status` | `ready` today, `on_track` for its date, `delayed` to a later one, or `stuck` on what's recorded |
-| `earliest_date`, `interest` | When it can settle, and the interest by then. If it's stuck, that's once the shortfalls are found, each after all of that buyer's recorded funds have come |
+| `earliest_date`, `interest` | When it can settle, and the interest by then. If it's stuck, that's once the shortfalls are found. It waits for a later fund of its own only if that leaves less to find, interest included. Promises count however late they come, even if the interest costs more |
 | `shortfall` | What its buyer is missing on that day, even if every promise to them is kept |
 | `needed_to_be_on_time` | The least extra money that would let it settle on its date, or today if that has passed. It counts the proceeds of sales that could then settle with it, if no other buyer finds more |
 | `settles_with`, `settles_after` | The sales that must settle at the same moment, and those that pay for it first |
@@ -120,6 +120,8 @@ Proved:
 - Given the same, the extra money that one of them is told to find would let it settle, alone or
   with others, and no less would. Choosing that day and those needs for `needed_to_be_on_time` is
   only tested.
+- On any day, a stuck sale is held back for its own funds exactly when some later day would leave
+  its buyer less to find. Carrying that into its `earliest_date` and `shortfall` is only tested.
 - Interest is the rate on what was unpaid on each late day, rounded once. It's nothing until the
   settlement date has passed, and never more than the rate on the whole price, to the nearest cent.
 - A default notice is allowed exactly when an open sale's settlement, or its unpaid deposit, is late
@@ -147,9 +149,10 @@ Only tested:
   stored sales. Those have unequal prices, rates and promises, unpaid and late deposits, extensions,
   settlements, terminations and days that pass. The model also says which changes are refused.
 - Through the same histories: that an extension flags every sale that it leaves worse off, as its
-  offer said it would, and that sales which aren't stuck can settle in the order that they're told.
-  A stuck sale needs only its shortfall and the sales that it's told of, and `must_settle_together`
-  agrees with each sale's row.
+  offer said it would, apart from a stuck one that's hurt only by a fund that's now worth waiting
+  for. Sales which aren't stuck can settle in the order that they're told, and
+  `must_settle_together` agrees with each sale's row. A stuck sale needs only its shortfall and the
+  sales that it's told of, and outside a circle, recording another fund never raises that shortfall.
 - That no route tells one side about the other's funds or net proceeds, or about a linked sale's
   details, beyond what NOTES.md says that a forecast and two refusals tell. Each side of two linked
   sales tries every route, with the secrets and without them. Two of them do so again, after the

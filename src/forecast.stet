@@ -44,8 +44,44 @@ pub spec fn Linked.can_settle(self, day: Date, settled: [Bool], today: Date) -> 
 
 fn Linked.promised(self) -> Aud { @links.sum(link => link.amount) }
 
+spec fn Linked.cents_short(self, day: Date) -> Int {
+  max(0, @sale.cents_lacking(day) - (@received + @links.sum(link => link.amount)).units)
+}
+
 // What would be missing on `day` even if every promise to it were kept.
-pub fn Linked.shortfall(self, day: Date) -> Aud { max(0, @gap(day) - @promised()) }
+pub fn Linked.shortfall(self, day: Date) -> Aud {
+  claim result.units == @cents_short(day)
+
+  max(0, @gap(day) - @promised())
+}
+
+spec fn Linked.are_shortfalls_with_funds(self, amounts: [Aud]) -> Bool {
+  amounts.size == @sale.funds.size
+    and every at, fund in @sale.funds { amounts[at].units == @cents_short(fund.available_on) }
+}
+
+// The shortfall on the day that each of its funds comes.
+fn Linked.shortfalls_with_funds(self) -> List<Aud> {
+  claim @are_shortfalls_with_funds(result)
+
+  @sale.funds.map(fund => @shortfall(fund.available_on))
+}
+
+// Whether some day after `day` would leave its buyer less to find. Only a fund lowers a shortfall,
+// so the days to try are those in `with_funds`, which a forecast works out just once.
+fn Linked.gains_by_waiting(self, day: Date, with_funds: [Aud]) -> Bool {
+  proved require @are_shortfalls_with_funds(with_funds)
+  claim result == any later: Date { later > day and @cents_short(later) < @cents_short(day) }
+
+  prove every later: Date {
+    if later > day and @cents_short(later) < @cents_short(day) { @gains_on_a_fund_day(day) }
+  } by {
+    only_a_fund_helps(self, day, later)
+  }
+
+  shortfall = @shortfall(day)
+  any at, fund in @sale.funds { fund.available_on > day and with_funds[at] < shortfall }
+}
 
 // - `ready`: it can settle today.
 // - `on_track`: it can settle on its date, which is still to come.
@@ -143,7 +179,7 @@ fn status_of(day: Date, target: Date, today: Date) -> Status {
 }
 
 // Goes through the days, and settles whatever can settle on each. The buyers of the `stuck` sales
-// find what's missing once all of their recorded money has come.
+// find what's missing, except on a day when they'd gain by waiting for more of their own money.
 fn play_out(chain: [Linked], today: Date, stuck: [Size]) -> List<Settling?> {
   claim result.size == chain.size
   claim if stuck.is_empty() { is_best(chain, days_of(result), today) }
@@ -151,6 +187,7 @@ fn play_out(chain: [Linked], today: Date, stuck: [Size]) -> List<Settling?> {
   var settlings = List<Settling?>.filled(chain.size, none), turn: Size = 0
   var has_settled = List.filled(chain.size, false)
   points = turning_points(chain, today)
+  with_funds = stuck.map(at => chain[at].shortfalls_with_funds())
   proof nothing_settles_at_first(chain, days_of(settlings), has_settled, points, today)
   for done, day in points {
     invariant if stuck.is_empty() {
@@ -159,7 +196,7 @@ fn play_out(chain: [Linked], today: Date, stuck: [Size]) -> List<Settling?> {
 
     spec earlier = days_of(settlings)
     spec had_settled = has_settled
-    order = settling_on(day, chain, has_settled, today, stuck)
+    order = settling_on(day, chain, has_settled, today, stuck, with_funds)
     for number, group in order {
       invariant every other in 0..chain.size {
         is_new = members(order[..number], chain.size)[other]
@@ -204,15 +241,20 @@ fn play_out(chain: [Linked], today: Date, stuck: [Size]) -> List<Settling?> {
   settlings
 }
 
-// The groups that settle on `day`, in order.
+// The groups that settle on `day`, in order. `with_funds` has a list for each of the `stuck` sales.
 fn settling_on(
   day: Date,
   chain: [Linked],
   has_settled: [Bool],
   today: Date,
   stuck: [Size],
+  with_funds: [List<Aud>],
 ) -> List<List<Size>> {
   require has_settled.size == chain.size
+  proved require with_funds.size == stuck.size and every nth, at in stuck {
+    at < chain.size and chain[at].are_shortfalls_with_funds(with_funds[nth])
+  }
+
   claim if stuck.is_empty() {
     is_all_that_can_join(members(result, chain.size), has_settled, day, chain, today)
   }
@@ -222,7 +264,9 @@ fn settling_on(
   needs = List.filled_by(chain.size, at => {
     linked = chain[at]
     var gap = linked.gap(day) - groups.proceeds_from(linked.links, has_settled)
-    if stuck.has(at) and linked.sale.funds.all(fund => fund.available_on <= day) {
+    if is_due[at]
+        and stuck.find(at) is some(nth)
+        and not linked.gains_by_waiting(day, with_funds[nth]) {
       gap -= linked.shortfall(day)
     }
 

@@ -40,11 +40,30 @@ test "a loan that's centuries away doesn't stop a sale that can do without it" {
   expect summary([covered]) == [(:on_track, march(10), 0)]
 }
 
-test "a stuck sale's forecast waits for every recorded fund, even one worth less than the interest" {
+test "a stuck sale doesn't wait for a fund that's worth less than the interest" {
   var chain = [linked(due: 10, funds: 729_000), linked(due: 10, funds: 230_000, from: [0])]
   expect summary(chain) == [(:stuck, march(10), 1_000), (:stuck, march(10), 0)]
   chain[0].sale.funds.push(fund(1, 375))
-  expect summary(chain) == [(:stuck, march(375), 73_999), (:stuck, march(375), 73_000)]
+  expect summary(chain) == [(:stuck, march(10), 1_000), (:stuck, march(10), 0)]
+}
+
+test "a stuck sale waits for a promise, even one that's worth less than the interest" {
+  var chain = [linked(due: 110, funds: 730_000), linked(due: 10, funds: 710_000)]
+  chain[1].links.push(Link { from: 0, amount: 5_000 })
+  expect summary(chain) == [(:on_track, march(110), 0), (:stuck, march(110), 35_000)]
+}
+
+test "in a circle, one buyer's wait can make the other's fund worth waiting for" {
+  var chain = [
+    linked(due: 10, funds: 210_000, from: [1]),
+    linked(due: 10, funds: 210_000, from: [0]),
+  ]
+  chain[1].sale.funds.push(fund(17_000, 100))
+  expect summary(chain) == [(:stuck, march(10), 20_000), (:stuck, march(10), 20_000)]
+
+  // The first would gain by waiting until the 20th, and from then the second gains by waiting too.
+  chain[0].sale.funds.push(fund(5_000, 20))
+  expect summary(chain) == [(:stuck, march(100), 33_000), (:stuck, march(100), 21_000)]
 }
 
 // A slow model, from the spec's words. On each day, it tries every set of sales until none can

@@ -301,6 +301,44 @@ test "every sale that an extension leaves worse off is flagged" (
   }
 }
 
+// Extending the sale at `own` flags each other sale that it leaves worse off. One that was already
+// stuck needn't be flagged if all that hurts it is a fund that's now worth waiting for.
+fn expect_flags(before: Survey, after: Survey, own: Size) {
+  var chain = copy after.chain
+  for at, prospect in before.prospects {
+    if prospect.status is :stuck {
+      chain[at].sale.funds.retain(it => it.available_on <= prospect.settling.day)
+    }
+  }
+
+  without_new_waits = Survey(chain, after.today)
+  for at in 0..before.chain.size {
+    (was, now) = (before.outlook(at), after.outlook(at))
+    if at != own and now.is_worse_than(was) {
+      expect now.endangered_by.has(after.chain[own].id)
+        or (was.status is :stuck and not without_new_waits.outlook(at).is_worse_than(was))
+    }
+  }
+}
+
+type InterestDays = Int where 1 <= it <= 8
+
+// Each buyer also has a fund on the 9th, which is worth some days of interest.
+test "with small late funds, an extension still flags each sale that it hurts" (
+  sketches: [Sketch; 4],
+  worth: [InterestDays; 4],
+  extra: ExtraDays,
+) {
+  var chain = sketched_chain(sketches)
+  for at, days in worth { chain[at].sale.funds.push(fund(Aud(200 * days), 9)) }
+  for own in 0..4 {
+    var extended = copy chain
+    settlement_date = march(max(sketches[own].due + extra, 3))
+    extended[own].sale.extensions.push(Extension { settlement_date, agreed_on: today() })
+    expect_flags(Survey(chain, today()), Survey(extended, today()), own)
+  }
+}
+
 test "through any history, an extension flags each sale that it hurts, as its offer said" (
   seed: u32,
   extra: ExtraDays,
@@ -316,11 +354,7 @@ test "through any history, an extension flags each sale that it hurts, as its of
       after = Survey(state.chain(id), agency.today())
       own = before.position(id)
       expect before.would_endanger(own, date) == after.outlook(own).endangers
-      for at in 0..before.chain.size {
-        if at != own and after.outlook(at).is_worse_than(before.outlook(at)) {
-          expect after.outlook(at).endangered_by.has(id)
-        }
-      }
+      expect_flags(before, after, own)
     }
   })
 }

@@ -220,3 +220,20 @@ proof fn one_more_day(
     stays_ahead(chain, points, done, before, had_settled, group, after, other, today)
   }
 }
+
+// ## Waiting for a fund
+
+spec fn Linked.gains_on_a_fund_day(self, day: Date) -> Bool {
+  any fund in @sale.funds {
+    fund.available_on > day and @cents_short(fund.available_on) < @cents_short(day)
+  }
+}
+
+// If a later day leaves less to find, then so does the day of the last fund that has come by then.
+proof fn only_a_fund_helps(linked: Linked, day: Date, later: Date) {
+  require later > day, linked.cents_short(later) < linked.cents_short(day)
+  claim linked.gains_on_a_fund_day(day)
+
+  last = linked.sale.funds.map(fund => fund.available_on).filter(on => day < on <= later).max()
+  waiting_alone_never_helps(linked.sale, last else day, later)
+}

@@ -364,7 +364,7 @@ test "through any history, a chain's board agrees with the model, however late o
 // The tests above would pass on histories in which nothing much happens.
 test "generated histories often reach each kind of trouble" {
   var seen = Map<Text, Int>()
-  for seed in 0..200 {
+  for seed in 0..1_000 {
     history.play(u32(seed), agency => {
       (model, board) = (agency.model, agency.board())
       if board.settle_today.any(group => group.size > 1) { seen.increment("together today") }
@@ -390,5 +390,5 @@ test "generated histories often reach each kind of trouble" {
   }
 
   expect seen.size == Status.all.size + holdups.Reason.all.size + 6
-  expect seen.filter((_, count) => count < 20).is_empty()
+  expect seen.filter((_, count) => count < 100).is_empty()
 }

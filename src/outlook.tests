@@ -248,6 +248,27 @@ test "an extension that only makes a fund worth waiting for flags no stuck sale"
   })
 }
 
+test "a buyer who is supposed to be late isn't told that some amount would help" with scenarios {
+  with_server(() => {
+    office = open_office()
+    (ash, birch) = ash_and_birch(office, funds: 740_000)
+    late = office.agent.get("/sales/{ash}/chain?late_until={on_day(15)}")
+    expect late.text_at("delayed.0.id") == ash and late.text_at("stuck.0.id") == birch
+    expect late.json_at("delayed.0.outlook.needed_to_be_on_time") == "null"
+    expect late.json_at("stuck.0.outlook.needed_to_be_on_time") == "730000.00"
+
+    on_time = office.agent.get("/sales/{ash}/chain?late_until={on_day(10)}")
+    for row in 0..2 {
+      expect on_time.json_at("on_track.{row}.outlook.needed_to_be_on_time") == "0.00"
+    }
+
+    // Once its date has passed, a sale that settles today is as much on time as it can be.
+    wait(day * 15)
+    overdue = office.agent.get("/sales/{ash}/chain?late_until={on_day(15)}")
+    expect overdue.json_at("ready.0.outlook.needed_to_be_on_time") == "0.00"
+  })
+}
+
 fn Outlook.is_worse_than(self, was: Outlook) -> Bool {
   if was.status is :stuck {
     @status is :stuck and (@shortfall > was.shortfall or @earliest_date > was.earliest_date)

@@ -85,9 +85,12 @@ spec fn is_enough(needs: [Need], candidates: [Bool], buyer: Size, extra: Aud) ->
 pub fn least_top_up(needs: [Need], candidates: [Bool], buyer: Size) -> Aud {
   require candidates.size == needs.size, buyer < needs.size
 
+  // No amount would help a sale that isn't a candidate.
+  proved require candidates[buyer]
+
   // It's enough, and nothing less is.
   claim result >= 0
-  claim if candidates[buyer] { is_enough(needs, candidates, buyer, result) }
+  claim is_enough(needs, candidates, buyer, result)
   claim every extra: Aud {
     if 0 <= extra < result { not is_enough(needs, candidates, buyer, extra) }
   }

@@ -1,11 +1,7 @@
 # Notes
 
 ## Open questions for the owner
-SPEC.md leaves these open. Each says what the program does for now.
-
-- **What does the buyer whom `late_until` makes late need to be on time?** No amount would do, so
-  rule 8 can't hold for that one sale. Its figure is what it would lack on its date, with only the
-  proceeds that come by then without it. That may be 0.
+None.
 
 ## Rules that must always hold
 1. The proceeds of my sale are never promised twice: together, the promises never come to more than
@@ -19,7 +15,8 @@ SPEC.md leaves these open. Each says what the program does for now.
 5. I'm charged interest only for the days that I'm late, and no default notice is allowed early.
 6. A sale that has settled stays settled, and the money that paid for it stays spent.
 7. Only the agency and a sale's representatives see it, and each changes only their own part.
-8. With `needed_to_be_on_time` more I'm on time, and with a cent less than that I'm not.
+8. With `needed_to_be_on_time` more I'm on time, and with a cent less than that I'm not. If no
+   amount would help, it's null.
 9. An extension names one person from each side, and that record never changes.
 10. Once I change my password, nothing from before lets anyone in as me.
 11. My stuck sale never waits for my own money unless that leaves me less to find, and its shortfall

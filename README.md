@@ -87,7 +87,7 @@ An open sale's `outlook` has:
 | `status` | `ready` today, `on_track` for its date, `delayed` to a later one, or `stuck` on what's recorded |
 | `earliest_date`, `interest` | When it can settle, and the interest by then. If it's stuck, that's once the shortfalls are found. It waits for a later fund of its own only if that leaves less to find, interest included. Promises count however late they come, even if the interest costs more |
 | `shortfall` | What its buyer is missing on that day, even if every promise to them is kept |
-| `needed_to_be_on_time` | The least extra money that would let it settle on its date, or today if that has passed. It counts the proceeds of sales that could then settle with it, if no other buyer finds more |
+| `needed_to_be_on_time` | The least extra money that would let it settle on its date, or today if that has passed. It counts the proceeds of sales that could then settle with it, if no other buyer finds more. It's null for the buyer whom `late_until` makes late, which is when that's after both today and their settlement date |
 | `settles_with`, `settles_after` | The sales that must settle at the same moment, and those that pay for it first |
 | `held_up_by`, `holds_up` | Where its trouble starts (`short`, `funds_late`, `due_later`, `extended` or `terminated`), and whom it holds up |
 | `endangered_by`, `endangers` | The same, for extensions alone. An offer shows whom it `would_endanger` |
@@ -144,10 +144,10 @@ Only tested:
 - Which day it is at the agency, that a board lists no sale twice, and that whoever can sign up can
   be appointed.
 - Shortfalls, a stuck sale's date, `needed_to_be_on_time`, the causes of a hold-up, the flags, which
-  sales a chain's board has, and all that it says with `late_until`. No amount helps the buyer whom
-  that makes late. They're compared with a slow model, through generated histories of up to six
-  stored sales. Those have unequal prices, rates and promises, unpaid and late deposits, extensions,
-  settlements, terminations and days that pass. The model also says which changes are refused.
+  sales a chain's board has, and all that it says with `late_until`. They're compared with a slow
+  model, through generated histories of up to six stored sales. Those have unequal prices, rates and
+  promises, unpaid and late deposits, small late funds, extensions, settlements, terminations and
+  days that pass. The model also says which changes are refused.
 - Through the same histories: that an extension flags every sale that it leaves worse off, as its
   offer said it would, apart from a stuck one that's hurt only by a fund that's now worth waiting
   for. Sales which aren't stuck can settle in the order that they're told, and

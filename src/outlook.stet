@@ -13,7 +13,8 @@ import ./sale { Extension }
 //   `interest` and `shortfall` are as of that date.
 // - `needed_to_be_on_time`: the least extra money, such as a bridging loan, that would let it
 //   settle on its date, or today if that has passed. It counts the proceeds of the sales that could
-//   then settle with it, and supposes that no other buyer finds more.
+//   then settle with it, and supposes that no other buyer finds more. It's none for a buyer whom
+//   `late_until` makes late, since no amount would help.
 // - `endangered_by` and `endangers`: the hold-ups that come from an extension. They're worked out
 //   each time, so they end when the danger does.
 pub data Outlook {
@@ -21,7 +22,7 @@ pub data Outlook {
   earliest_date: Date,
   interest: Aud,
   shortfall: Aud,
-  needed_to_be_on_time: Aud,
+  needed_to_be_on_time: Aud?,
   settles_with: List<Text>,
   settles_after: List<Text>,
   held_up_by: List<Cause>,
@@ -30,7 +31,7 @@ pub data Outlook {
   endangers: List<Text>,
 }
 
-pub Outlook is Json
+pub Outlook is Json { writes_null = true }
 
 // A chain and its forecast.
 pub type Survey {
@@ -83,7 +84,11 @@ pub fn Survey.outlook(self, at: Size) -> Outlook {
   }
 }
 
-fn Survey.needed_to_be_on_time(self, at: Size) -> Aud {
+fn Survey.needed_to_be_on_time(self, at: Size) -> Aud? {
+  if @chain[at].late_until is some(until) and until > max(@today, @chain[at].sale.due()) {
+    return none
+  }
+
   if @prospects[at].is_on_time() { return 0 }
 
   // This sale can't settle before its target, so more money changes nothing until that day. The

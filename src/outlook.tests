@@ -130,7 +130,8 @@ test "what a sale needs counts the proceeds of a whole circle, unless a buyer in
     for (late, until, needed) in [
       (birch, "2027-03-10", "30000.00"),
       (birch, "2027-03-11", "530000.00"),
-      (ash, "2027-03-11", "530000.00"),
+      (ash, "2027-03-10", "30000.00"),
+      (ash, "2027-03-11", "null"),
     ] {
       board = office.agent.get("/sales/{late}/chain?late_until={until}")
       expect board.text_at("delayed.0.id") == ash
@@ -443,7 +444,7 @@ test "a sale that finds what it needs to be on time, is" (sketches: [Sketch; 4])
     var chain = sketched_chain(sketches)
     outlook = Survey(chain, today()).outlook(at)
     expect (outlook.needed_to_be_on_time == 0) == (outlook.status is :ready | :on_track)
-    chain[at].received += outlook.needed_to_be_on_time
+    chain[at].received += outlook.needed_to_be_on_time else panic("nobody is supposed to be late")
     expect Survey(chain, today()).outlook(at).status is :ready | :on_track
   }
 }
@@ -460,12 +461,13 @@ test "with what it needs a sale is on time, and with a cent less it isn't" (
   for chain in [sketched_chain(sketches), delayed_chain(sketches, delays)] {
     survey = Survey(chain, today())
     for at, linked in chain {
-      needed = survey.outlook(at).needed_to_be_on_time
+      // There's no figure only if no amount would help.
+      needed = survey.outlook(at).needed_to_be_on_time else {
+        expect not is_on_time_with(chain, at, linked.sale.contract.price * 2)
+        continue
+      }
 
-      // No money helps a buyer who is supposed to be late.
-      is_supposed_late =
-        linked.late_until is some(until) and until > max(today(), linked.sale.due())
-      expect needed >= 0 and is_on_time_with(chain, at, needed) == not is_supposed_late
+      expect needed >= 0 and is_on_time_with(chain, at, needed)
       if needed > 0 { expect not is_on_time_with(chain, at, needed - 0.01) }
     }
   }

@@ -299,14 +299,13 @@ fn Board.expect_needs_of(self, model: Model) {
   outlooks = @outlooks()
   var freed = copy model
   for (at, outlook) in outlooks {
-    needed = outlook.needed_to_be_on_time.units
-    is_on_time = model.with_extra(at, needed).forecast()[at] == model.target(at)
-    expect needed >= 0 and is_on_time == not model.is_supposed_late(at)
+    freed = freed.with_extra(at, outlook.shortfall.units)
+    expect (outlook.needed_to_be_on_time is none) == model.is_supposed_late(at)
+    needed = outlook.needed_to_be_on_time?.units else continue
+    expect needed >= 0 and model.with_extra(at, needed).forecast()[at] == model.target(at)
     if needed > 0 {
       expect model.with_extra(at, needed - 1).forecast()[at] != model.target(at)
     }
-
-    freed = freed.with_extra(at, outlook.shortfall.units)
   }
 
   days = freed.forecast()

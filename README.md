@@ -64,7 +64,7 @@ refusal is like `{"error": "already_promised", "message": "…"}`.
 | `POST /sales/:id/funds`, `PUT`, `DELETE …/:fund_id` | Buyer's side | `source`, `amount`, `available_on` |
 | `PUT /sales/:id/proceeds` | Vendor's side | `net`: what the sale leaves after its mortgage and costs |
 | `PUT`, `DELETE /sales/:id/promises/:to` | Vendor's side | `amount` of the proceeds, toward a sale whose buyer the caller also acts for |
-| `PUT`, `DELETE /sales/:id/extension` | Either side | `settlement_date`. It's an offer until the other side sends the same date |
+| `PUT`, `DELETE /sales/:id/extension` | Either side | `settlement_date`. It's an offer until the other side sends the same date. Each of the sale's `extensions` then names the two in `agreed_by`, like `{"buyer": "bob", "vendor": "ann"}` |
 | `POST /settlements` | Agent | `sales`, which settle all together or not at all, and optionally the past day `on` |
 | `POST /sales/:id/termination` | Agent | Ends a sale without settling it |
 | `GET /sales?from=&limit=` | Signed in | A page of the caller's sales. `next` is the next page's `from` |
@@ -127,8 +127,10 @@ Proved:
 - A default notice is allowed exactly when an open sale's settlement, or its unpaid deposit, is late
   by more than its days of grace. Putting the notices and the interest in a reply is only tested.
 - A sale's settlement date is its latest extension's, or else its contract's. An open sale is
-  extended when both sides name the same later date that hasn't passed, up to 100 times. That each
-  side is a different person is only tested.
+  extended when both sides name the same later date that hasn't passed, up to 100 times.
+- On every route, a new extension is stored with the names of the representative whose offer stood
+  and the one who accepted it, one for each side, and no earlier extension changes. That the first
+  still acts for their side is checked each time. Putting the names in a reply is only tested.
 - On every route: an extension is to the date that the other side offered, and changes no other
   sale; a sale that has ended stays as it was, apart from its proceeds; a promise that paid for a
   sale stays as it was; and agents and the two sides each change only their own parts of a sale.

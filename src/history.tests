@@ -172,7 +172,7 @@ fn Agency.add_fund(edit self, at: Int, added: Dated) {
 
 pub fn agree_on(edit sale: Sale, settlement_date: Day, today: Date) {
   for side in Side.all {
-    sale.agree_to(Offer { side, by: side.name, settlement_date }, today)
+    sale.agree_to(Offer { side, by: side.name, settlement_date }, today, offer => offer.by)
   }
 }
 

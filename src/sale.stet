@@ -22,7 +22,11 @@ pub data Fund { id: Text, source: Label, amount: Payment, available_on: Day }
 // One side's agreement to a later settlement date. `by` is the id of its representative.
 pub data Offer { side: Side, by: Text, settlement_date: Day }
 
-pub data Extension { settlement_date: Day, agreed_on: Date }
+// The names of the two people who agreed to an extension.
+pub data AgreedBy { buyer: Text, vendor: Text }
+
+// `agreed_by` is none for an extension from before names were kept.
+pub data Extension { settlement_date: Day, agreed_on: Date, agreed_by: AgreedBy? = none }
 
 pub type Outcome = open | settled(Date) | terminated(Date)
 
@@ -161,8 +165,8 @@ pub fn Sale.due(self) -> Day {
 }
 
 // Extends the contract if the other side has offered the same date. Otherwise this becomes the
-// offer, in place of any other.
-pub fn Sale.agree_to(edit self, take offer: Offer, today: Date) {
+// offer, in place of any other. `maker_of` gives the name of whoever made an offer.
+pub fn Sale.agree_to(edit self, take offer: Offer, today: Date, maker_of: fn(Offer) -> Text) {
   // The date only moves later, to one that both sides have named, and nothing else changes.
   claim @due() >= (old self).due()
   claim if @due() != (old self).due() {
@@ -203,7 +207,12 @@ pub fn Sale.agree_to(edit self, take offer: Offer, today: Date) {
   }
 
   if @offer is some(other) and other.side != offer.side and other.settlement_date == date {
-    @extensions.push(Extension { settlement_date: date, agreed_on: today })
+    agreed_by = match offer.side {
+      :buyer => AgreedBy { buyer: maker_of(offer), vendor: maker_of(other) }
+      :vendor => AgreedBy { buyer: maker_of(other), vendor: maker_of(offer) }
+    }
+
+    @extensions.push(Extension { settlement_date: date, agreed_on: today, agreed_by })
     @offer = none
   } else {
     @offer = offer

@@ -11,7 +11,7 @@ import ./contract { Contract }
 import ./forecast { Linked }
 import ./groups { Link, arriving }
 import ./money { Aud, Payment }
-import ./sale { Sale, Side }
+import ./sale { Offer, Sale, Side }
 
 // A sale's id and a member's. There's one row for each, so nobody acts for both sides.
 pub type Appointment = (Text, Text)
@@ -78,6 +78,15 @@ pub fn State.side_of(self, sale_id: Str, member_id: Str) -> Side? {
   @representatives.get((sale_id, member_id))?.side
 }
 
+// The name of the representative who made this offer.
+pub fn State.maker_of(self, sale_id: Str, offer: Offer) -> Text {
+  if @representatives.get((sale_id, offer.by)) is some(maker) and maker.side == offer.side {
+    return maker.name
+  }
+
+  panic("an offer ends when whoever made it stops acting for that side")
+}
+
 pub State is saved_state.Stored {
   keeps_members = true
 
@@ -87,7 +96,7 @@ pub State is saved_state.Stored {
     is_agent = tx.role >= agent_role
 
     own_parts = sales.all_changes(before.sales, (id, was, now) => {
-      is_own_part(was, now, is_agent, before.side_of(id, tx.user_id))
+      is_own_part(was, now, tx.user_id, is_agent, before.side_of(id, tx.user_id))
     })
 
     kept_own_parts = tx.keeps_rule("each person changes only their own part of a sale", own_parts)
@@ -107,6 +116,16 @@ pub State is saved_state.Stored {
 
     kept_extended_alone = tx.keeps_rule("an extension changes no other sale", extended_alone)
     proved require kept_extended_alone
+
+    names_both_sides = sales.all_changes(before.sales, (id, was, now) => match (was, now) {
+      (some(earlier), some(sale)) => earlier.extensions == sale.extensions
+        or before.names_who_agreed(id, earlier, sale, accepted_by: tx.user_id)
+      else => true
+    })
+
+    kept_names_both_sides =
+      tx.keeps_rule("an extension names who agreed for each side", names_both_sides)
+    proved require kept_names_both_sides
 
     paid_for = sales.all_changes(before.sales, (id, _, now) => match now?.outcome {
       some(:settled(day)) => before.has_settled(id) or after.is_paid_for(id, day)
@@ -136,7 +155,7 @@ pub State is saved_state.Stored {
   }
 }
 
-fn is_own_part(was: Sale?, now: Sale?, is_agent: Bool, side: Side?) -> Bool {
+fn is_own_part(was: Sale?, now: Sale?, user_id: Str, is_agent: Bool, side: Side?) -> Bool {
   sale = now else return false
   earlier = was else return is_agent and sale == Sale { contract: sale.contract }
 
@@ -149,7 +168,11 @@ fn is_own_part(was: Sale?, now: Sale?, is_agent: Bool, side: Side?) -> Bool {
     and (side == :buyer or funds == earlier.funds)
     and (side == :vendor or proceeds == earlier.proceeds)
     and (offer == earlier.offer
-      or if offer is some(made) { side == made.side } else { is_agent or side is not none })
+      or if offer is some(made) {
+        side == made.side and made.by == user_id
+      } else {
+        is_agent or side is not none
+      })
     and (extensions == earlier.extensions or accepts_offer(earlier, sale, side))
 }
 
@@ -160,6 +183,20 @@ fn accepts_offer(earlier: Sale, sale: Sale, side: Side?) -> Bool {
     and sale.extensions.last() is some(added)
     and added.settlement_date == offer.settlement_date
     and sale.extensions == earlier.extensions + [added]
+}
+
+// Whether the latest extension names the person whose offer stood and the one who accepted it, each
+// for their own side.
+fn State.names_who_agreed(self, id: Str, earlier: Sale, sale: Sale, accepted_by: Str) -> Bool {
+  earlier.offer is some(offer)
+    and sale.extensions.last()?.agreed_by is some(names)
+    and @representatives.get((id, offer.by)) is some(one)
+    and @representatives.get((id, accepted_by)) is some(other)
+    and match (one.side, other.side) {
+      (:buyer, :vendor) => names.buyer == one.name and names.vendor == other.name
+      (:vendor, :buyer) => names.vendor == one.name and names.buyer == other.name
+      else => false
+    }
 }
 
 fn stays_as_it_ended(earlier: Sale, sale: Sale) -> Bool {

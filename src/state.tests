@@ -1,7 +1,7 @@
 // These tests break each rule in `State.rules` on purpose. The routes never do, so nothing else
 // would notice if a rule were weakened or removed.
 import ./history { ids_of }
-import ./sale { Extension, Offer }
+import ./sale { AgreedBy, Extension, Offer }
 import ./samples { deposit, fund, march, signed }
 
 // In the sale "ash", Bea acts for the buyer and Vic for the vendor.
@@ -99,10 +99,14 @@ test "an agency has at most 2,000 open sales" {
   state.enter("one more", contract)
 }
 
+fn agreed_by(names: AgreedBy?) -> Extension {
+  Extension { settlement_date: march(20), agreed_on: march(1), agreed_by: names }
+}
+
 test "only the other side accepts an offer, and that changes no other sale" {
   var state = linked_sales(1)
   offer = Offer { side: :buyer, by: "bea", settlement_date: march(20) }
-  extension = Extension { settlement_date: march(20), agreed_on: march(1) }
+  extension = agreed_by(AgreedBy { buyer: "bea", vendor: "vic" })
   expect who_may_edit(state, sale => sale.extensions.push(extension)) == ""
   expect who_may_edit(state, sale => { sale.offer = offer }) == "bea"
 
@@ -110,6 +114,7 @@ test "only the other side accepts an offer, and that changes no other sale" {
   expect who_may_edit(state, sale => { sale.offer = none }) == "agent bea vic"
   expect who_may_edit(state, sale => sale.extensions.push(extension)) == "vic"
 
+  state.representatives.insert(("birch", "bea"), Representative { name: "bea", side: :buyer })
   state.representatives.insert(("birch", "vic"), Representative { name: "vic", side: :vendor })
   expect state.sales.update("birch", sale => { sale.offer = offer })
   expect who_may(state, after => {
@@ -117,6 +122,35 @@ test "only the other side accepts an offer, and that changes no other sale" {
       expect after.sales.update(id, sale => sale.extensions.push(extension))
     }
   }) == ""
+}
+
+test "an extension names the two people who agreed, and that record never changes" {
+  var state = one_sale()
+  state.representatives.insert(("ash", "bob"), Representative { name: "bob", side: :buyer })
+  offer = Offer { side: :buyer, by: "bea", settlement_date: march(20) }
+  expect who_may_edit(state, sale => { sale.offer = Offer { ..offer, by: "bob" } }) == ""
+
+  expect state.sales.update("ash", sale => { sale.offer = offer })
+  expect who_may_edit(state, sale => sale.extensions.push(agreed_by(none))) == ""
+  for (buyer, vendor, allowed) in [
+    ("bea", "vic", "vic"),
+    ("vic", "bea", ""),
+    ("bob", "vic", ""),
+    ("bea", "bea", ""),
+  ] {
+    extension = agreed_by(AgreedBy { buyer, vendor })
+    expect who_may_edit(state, sale => sale.extensions.push(extension)) == allowed
+  }
+
+  expect state.sales.update("ash", sale => {
+    sale.extensions.push(agreed_by(AgreedBy { buyer: "bob", vendor: "vic" }))
+  })
+
+  expect who_may_edit(state, sale => {
+    sale.extensions[0].agreed_by = AgreedBy { buyer: "bea", vendor: "vic" }
+  }) == ""
+
+  expect who_may_edit(state, sale => sale.extensions.clear()) == ""
 }
 
 test "through any history, a chain has just the open sales that promises join" (seed: u32) {

@@ -83,6 +83,10 @@ pub fn sale_view(state: State, viewer: Viewer, id: Str, today: Date) -> SaleView
     extensions: sale.extensions.map(it => ExtensionView {
       settlement_date: it.settlement_date,
       agreed_on: it.agreed_on,
+      agreed_by: it.agreed_by.map(names => AgreedByView {
+        buyer: names.buyer,
+        vendor: names.vendor,
+      }),
     }),
     extension_offer: if survey is some(it) { offer_view(it, id) } else { none },
     representatives: representative_views(state.representatives, id),
@@ -99,7 +103,10 @@ pub fn sale_view(state: State, viewer: Viewer, id: Str, today: Date) -> SaleView
   }
 }
 
-pub data ExtensionView { settlement_date: Date, agreed_on: Date }
+pub data AgreedByView { buyer: Text, vendor: Text }
+pub data ExtensionView { settlement_date: Date, agreed_on: Date, agreed_by: AgreedByView? }
+pub ExtensionView is Json { writes_null = true }
+
 pub data OfferView { side: Side, settlement_date: Date, would_endanger: List<Text> }
 
 fn offer_view(survey: Survey, id: Str) -> OfferView? {

@@ -21,7 +21,7 @@ fn agree(caller: SignedIn<Text>, request: Request, id: Str, new: NewDate) -> Res
   database.write(request, caller, (state, tx) => {
     (viewer, today) = (access.writer_for(tx), calendar.day_of(tx.now))
     var sale = access.sale(state, viewer, id, :extend)
-    sale.agree_to(viewer.offer(state, id, new.settlement_date), today)
+    sale.agree_to(viewer.offer(state, id, new.settlement_date), today, it => state.maker_of(id, it))
     state.sales.put(id, sale)
     http.json_of(200, views.sale_view(state, viewer, id, today))
   })

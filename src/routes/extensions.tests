@@ -1,8 +1,12 @@
 import tasks
-import server/scenarios { day, wait }
+import server/scenarios { day, kill, start, wait }
 import ../holdups { Cause }
 import ../money { Aud }
-import ../scene { Office, add_fund, agree_to, appoint, open_office, with_server }
+import ../samples { march }
+import ../views { ExtensionView }
+import ../scene {
+  Office, add_fund, agree_to, appoint, enter_sale, log_in, open_office, sign_up, with_server,
+}
 
 with scenarios
 
@@ -27,6 +31,59 @@ test "an extension takes effect once both sides have named the same date" {
     expect sale.text_at("contract.settlement_date") == "2027-03-10"
     expect sale.text_at("default_notices.0.from") == "2027-03-18"
   })
+}
+
+test "an extension keeps the names of the two who agreed, whatever becomes of them" {
+  with_server(() => {
+    (pat, ann, bea, bob) = (log_in("pat"), sign_up("ann"), sign_up("bea"), sign_up("bob"))
+    id = enter_sale(pat, "1 Ash St", "2027-03-11")
+    for (name, side) in [("bob", "buyer"), ("bea", "buyer"), ("ann", "vendor")] {
+      appoint(pat, id, name, side)
+    }
+
+    first = `{"buyer":"bea","vendor":"ann"}`
+    for client in [bob, bea] { _ = agree_to(client, id, "2027-03-16") }
+    expect agree_to(ann, id, "2027-03-16").json_at("extensions.0.agreed_by") == first
+    expect pat.delete("/sales/{id}/representatives/bea").json_at("extensions.0.agreed_by") == first
+
+    kill()
+    start([])
+    for client in [ann, bob] { _ = agree_to(client, id, "2027-03-19") }
+    for client in [pat, ann, bob] {
+      sale = client.get("/sales/{id}")
+      expect sale.json_at("extensions.0.agreed_by") == first
+      expect sale.json_at("extensions.1.agreed_by") == `{"buyer":"bob","vendor":"ann"}`
+    }
+  })
+}
+
+test "an offer that's accepted as its maker is removed names them, or isn't agreed" {
+  with_server(() => {
+    office = open_office()
+    id = office.sale("1 Ash St")
+    _ = agree_to(office.buyers, id, "2027-03-20")
+    replies = simulate(only: [], () => tasks.map_index(2, i => {
+      if i == 0 {
+        agree_to(office.vendors, id, "2027-03-20")
+      } else {
+        office.agent.delete("/sales/{id}/representatives/bea")
+      }
+    }))
+
+    expect replies.all(reply => reply.status() == 200)
+    sale = office.agent.get("/sales/{id}")
+    if sale.int_at("extensions.size") == 0 {
+      expect sale.text_at("extension_offer.side") == "vendor"
+    } else {
+      expect sale.json_at("extensions.0.agreed_by") == `{"buyer":"bea","vendor":"vic"}`
+    }
+  })
+}
+
+test "an extension from before names were kept shows null" {
+  extension = ExtensionView { settlement_date: march(20), agreed_on: march(1), agreed_by: none }
+  expect json.encode(extension)
+    == `{"settlement_date":"2027-03-20","agreed_on":"2027-03-01","agreed_by":null}`
 }
 
 test "interest counts from the extended date, which can't be in the past" {
@@ -63,7 +120,9 @@ test "when both sides agree at the same time, there's one extension" {
     office = open_office()
     (id, sides) = (office.sale("1 Ash St"), [office.buyers, office.vendors])
     _ = simulate(only: [], () => tasks.map_index(2, i => agree_to(sides[i], id, "2027-03-20")))
-    expect office.agent.get("/sales/{id}").int_at("extensions.size") == 1
+    sale = office.agent.get("/sales/{id}")
+    expect sale.int_at("extensions.size") == 1
+    expect sale.json_at("extensions.0.agreed_by") == `{"buyer":"bea","vendor":"vic"}`
   })
 }
 

@@ -28,7 +28,8 @@ None.
 - Nobody vouches for a name. It goes to whoever signs up first, so an agent has to hear it from its
   owner before appointing it.
 - Changing a password takes the old one, and ends all of that person's earlier tokens. Their role,
-  appointments and offers stay. A forgotten password can't be reset.
+  appointments and offers stay. The new one may be one that they've had before, even the current
+  one. A forgotten password can't be reset.
 - No principal can be dismissed.
 - Nobody acts for both sides of one sale. Each side may have several representatives.
 - A day begins at midnight in the agency's one time zone, wherever the home is.

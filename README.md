@@ -11,9 +11,9 @@ shortfall, interest and default notice date.
     stet build
     PRINCIPAL_NAME=pat PRINCIPAL_PASSWORD='a long password' tmp/main
 
-The first start makes that account, the agency's principal. The other settings are `HOST`
-(127.0.0.1), `PORT` (8080), `HOSTS` (the names that it answers to), `DATA` (the folder `data`) and
-`TIME_ZONE` (Australia/Sydney).
+The first start makes that account, the agency's principal, and later starts leave its password as
+it is. The other settings are `HOST` (127.0.0.1), `PORT` (8080), `HOSTS` (the names that it answers
+to), `DATA` (the folder `data`) and `TIME_ZONE` (Australia/Sydney).
 
 Here Ann acts for someone who has sold 1 Ash St and bought 2 Birch St, and Bob for the buyer of Ash
 St, whose loan is five days late. It needs curl and jq.
@@ -56,6 +56,7 @@ refusal is like `{"error": "already_promised", "message": "…"}`.
 | Route | Who | Body, or what it does |
 |-|-|-|
 | `POST /join`, `/login` | Anyone | `name`, which can't be an email address, and `password`. Replies with a bearer `token`, which `POST /logout` ends |
+| `POST /password` | Signed in | `old_password`, `new_password`. Replies as `/login` does, and ends all of the caller's earlier tokens. A wrong old one gets 403, and a new one that `/join` would refuse gets 400 |
 | `PUT`, `DELETE /agents/:name` | Principal | Appoints or dismisses an agent |
 | `POST /sales` | Agent | The contract, as above. `grace_days` is 0 if it's left out |
 | `PUT /sales/:id/contract` | Agent | The same, to correct it |
@@ -159,6 +160,8 @@ Only tested:
   details, beyond what NOTES.md says that a forecast and two refusals tell. Each side of two linked
   sales tries every route, with the secrets and without them. Two of them do so again, after the
   first sale has settled or been terminated.
+- That a new password ends the old one and every earlier token, even after a restart, for a login
+  at the same moment, and for a request that's repeated under its idempotency key.
 - Requests that race, and what survives a crash or a full disk.
 
 ## The code

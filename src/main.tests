@@ -48,6 +48,10 @@ fn set_up_customer(name: Str) -> Customer {
   _ = sign_up("{name}_agent")
   expect pat.put("/agents/{name}_agent", "").status() == 204
   expect pat.delete("/agents/{name}_agent").status() == 204
+
+  // This ends its caller's tokens, so it's sent by nobody above.
+  new_password = "old_password={name}_wary+password&new_password=a+new+password"
+  expect sign_up("{name}_wary").post("/password", new_password, :form).status() == 200
   Customer {
     people: [ours, theirs],
     staff: [pat],

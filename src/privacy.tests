@@ -129,8 +129,11 @@ fn expect_hidden(
 
     if ash is not :stays_open { street.try_removals(outsider(street)) }
 
-    // `two_worlds` can't make up a body for this route.
+    // `two_worlds` can't make up a body for these routes. The right password would end the
+    // outsider's token before it had tried the rest.
     expect settle(outsider(street), [street.ash, street.birch]).status() == 403
+    passwords = `{"old_password":"a wrong password","new_password":"a new password"}`
+    expect outsider(street).post("/password", passwords).status() == 403
   })
 }
 

@@ -1,5 +1,6 @@
-// Signing up, and logging in and out.
+// Signing up, logging in and out, and changing a password.
 import error
+import server/account
 import server/http { Anyone, NoLimit, Request, Response, SignedIn }
 import server/members
 import server/verbs { Verbs }
@@ -12,6 +13,7 @@ pub fn add_routes(edit router: http.Router<Text>) {
   router.with(members.slow, group => {
     group.write("POST /join", join)
     group.write("POST /login", log_in)
+    group.write("POST /password", change_password)
   })
 }
 
@@ -34,4 +36,13 @@ fn log_in(_: Anyone<NoLimit>, request: Request) -> Response {
 
 fn log_out(caller: SignedIn<Text>, request: Request) -> Response {
   members.log_out(request, caller, database)
+}
+
+// server/members ends all of the caller's sessions, and adds a new one's token to the reply.
+fn change_password(caller: SignedIn<Text>, request: Request) -> Response {
+  old_password = account.password_in(request, "old_password")
+  new_password = account.password_in(request, "new_password")
+  members.new_password(request, caller, old_password, new_password, database, (_, member) => {
+    member.to_response()
+  })
 }

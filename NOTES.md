@@ -63,7 +63,7 @@ None.
   them. A terminated sale's proceeds count for nothing.
 - A promise is spent in full if its sale had settled by the day that the purchase did, even later
   that day or by a settlement that's entered afterward. It stays spent even if the purchase didn't
-  need it. Otherwise it can be withdrawn.
+  need it. A promise that isn't spent can be withdrawn.
 - The forecast supposes that every sale settles on the first day that it can.
 - Whether a stuck sale waits for a later fund is judged from the day on which it could otherwise
   settle, which may be late because of a promise. It waits only if some later day would leave its

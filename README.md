@@ -121,8 +121,8 @@ Proved:
 - Given the same, the extra money that one of them is told to find would let it settle, alone or
   with others, and no less would. Choosing that day and those needs for `needed_to_be_on_time` is
   only tested.
-- On any day, a stuck sale is held back for its own funds exactly when some later day would leave
-  its buyer less to find. Carrying that into its `earliest_date` and `shortfall` is only tested.
+- The forecast tells exactly whether any later day would leave a buyer less to find. That a stuck
+  sale waits just when one would is only tested.
 - Interest is the rate on what was unpaid on each late day, rounded once. It's nothing until the
   settlement date has passed, and never more than the rate on the whole price, to the nearest cent.
 - A default notice is allowed exactly when an open sale's settlement, or its unpaid deposit, is late

@@ -1,13 +1,18 @@
 # Notes
 
 ## Open questions for the owner
-None.
+- Should a correction that lowers the deposit to what's been paid be refused while a deposit notice
+  stands? For now it's accepted and remedies the notice, so the buyer owes that notice's costs until
+  the vendor's side withdraws it.
+- Should a deposit notice put a sale at risk just because the sale settles after `remedy_by`? As the
+  ticket words it, it does, even if the buyer has the money to pay the deposit in time.
 
 ## Rules that must always hold
 1. The proceeds of my sale are never promised twice: together, the promises never come to more than
    the sale will leave me.
-2. A sale is never called ready, or settled, while its funds are a cent short of the balance and
-   the interest. Proceeds count only from a sale that has settled, or that settles with it.
+2. A sale is never called ready, or settled, while its funds are a cent short of the balance, the
+   interest and its notices' costs. Proceeds count only from a sale that has settled, or that
+   settles with it.
 3. If a sale can settle, alone or together with others, it's never called stuck.
 4. An extension needs both sides, and changes that contract alone. Every linked sale that it
    endangers is flagged. The flag lasts until it no longer waits on that sale, or until the sale
@@ -21,6 +26,9 @@ None.
 10. Once I change my password, nothing from before lets anyone in as me.
 11. My stuck sale never waits for my own money unless that leaves me less to find, and its shortfall
     is still enough.
+12. I never lose my deposit unless a notice was served no earlier than my contract allows, my time
+    to remedy ran out, and the notice still stood.
+13. If a sale that has promised me money will miss its notice, I'm told.
 
 ## Other rules
 - One server is one agency. Every agent sees and manages every sale.
@@ -44,6 +52,22 @@ None.
 - Interest is simple, by the day, in a year of 365 days. The total is rounded once, half a cent up.
 - A default notice may be issued from the day after the contract's `grace_days` end. They're
   calendar days: weekends and public holidays are like any other day.
+- A notice counts as served on the word of the vendor's side. It may be entered late, even so late
+  that it has already expired.
+- A notice's `remedy_by` goes by the contract's `remedy_days` when the notice is entered, and never
+  changes. They're calendar days too.
+- A notice stands while it's running or expired, and only one stands on each ground. Once it's
+  remedied or withdrawn it never stands again, even if the payment that remedied it is removed.
+- A standing notice is remedied when the sale settles. A deposit notice is also remedied once no
+  deposit is owing, whether by a payment or by a correction.
+- The vendor's side can withdraw any notice of an open sale, and doing so again changes nothing. A
+  withdrawn notice still counts toward the limit of 20.
+- An agreed extension withdraws a settlement notice, but not a deposit notice. Serving a notice
+  doesn't end an offer, so the buyer's side can still accept one that the vendor's side made before.
+- The buyer owes the costs of every notice that isn't withdrawn. They earn no interest, and aren't
+  part of the net proceeds.
+- A correction is refused if a notice that isn't withdrawn would then have been served before the
+  days of grace ended.
 - Only the buyer's side records funds, and the vendor's side isn't shown them.
 - Both sides see the whole outlook, and may work things out from it. When a buyer is short or late,
   `shortfall` or `needed_to_be_on_time` gives away their total. `earliest_date` can be the day that
@@ -57,14 +81,21 @@ None.
 - A promise is made by someone who acts for both the vendor who gives it and the buyer who gets it.
   Only the vendor's side withdraws it.
 - Proceeds from another agency's sale are recorded as an ordinary fund.
-- A sale can't settle before its settlement date, or before a deposit that's recorded for it.
+- A sale can't settle before its settlement date, before a deposit that's recorded for it, or before
+  a notice was served, unless that's been withdrawn.
 - A sale that has ended can't be reopened. Its proceeds can still be promised if it settled.
+- A termination for `default` takes an expired notice on either ground, and the deposit goes to the
+  vendor. A sale can be `rescinded` whatever its notices, and the deposit goes back to the buyer.
 - Terminating a sale leaves its promises, and those made to it, until the vendor's side withdraws
   them. A terminated sale's proceeds count for nothing.
 - A promise is spent in full if its sale had settled by the day that the purchase did, even later
   that day or by a settlement that's entered afterward. It stays spent even if the purchase didn't
   need it. A promise that isn't spent can be withdrawn.
-- The forecast supposes that every sale settles on the first day that it can.
+- The forecast supposes that every sale settles on the first day that it can, and that nobody
+  terminates one.
+- A sale will miss a standing notice if it's stuck, or its `earliest_date` is after `remedy_by`. So
+  one with an expired notice does, even if it's ready. That puts it at risk, and every open sale
+  that it has promised money to, directly or through other open sales, needed or not.
 - Whether a stuck sale waits for a later fund is judged from the day on which it could otherwise
   settle, which may be late because of a promise. It waits only if some later day would leave its
   buyer less to find, interest included. On a tie it doesn't.
@@ -81,7 +112,7 @@ None.
 - A sale that can't settle on time waits on every promise that won't come in time, even if some of
   them would be enough.
 - Of a linked sale that isn't theirs, a representative is shown only its id, what it has promised
-  to their buyer, and whether and why the one holds up the other.
+  to their buyer, whether and why the one holds up the other, and whether it puts theirs at risk.
 - Two refusals tell of a linked sale. A promise that's been spent can't be withdrawn, which tells
   that the purchase has settled. A promise that would make a chain too long tells that.
 - An offer of an extension ends when either side ends it or offers another date, or when the
@@ -104,4 +135,5 @@ None.
 - A correction is for a slip in typing, so an agent makes it without either side's agreement, and it
   raises no flag. It can change an open sale's settlement date until an extension has been agreed,
   and a linked sale may then be held up as `due_later`.
-- A sale that has ended shows what was owed on the day that it ended.
+- A sale that has ended shows what was owed on the day that it ended, and a terminated one shows its
+  notices as they were that day.

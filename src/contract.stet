@@ -10,8 +10,10 @@ pub type Label = Text
 pub type Day = Date where 2000 <= it.year <= 2999, "must be in the years 2000 to 2999"
 
 pub type GraceDays = Int where 0 <= it <= 365
+pub type RemedyDays = Int where 1 <= it <= 365
 
 // `grace_days` is how long the vendor must wait, after a missed date, to issue a default notice.
+// `remedy_days` is how long that notice then gives the buyer.
 pub data Contract {
   address: Label,
   vendor: Label,
@@ -23,6 +25,7 @@ pub data Contract {
   settlement_date: Day,
   late_interest_percent: Rate,
   grace_days: GraceDays = 0,
+  remedy_days: RemedyDays = 14,
 }
   where 0 < price, "the price must be more than 0",
     deposit <= price, "the deposit can't be more than the price",

@@ -17,6 +17,7 @@ import ./routes/board
 import ./routes/deposits
 import ./routes/extensions
 import ./routes/funds
+import ./routes/notices
 import ./routes/people
 import ./routes/promises
 import ./routes/sales
@@ -33,6 +34,7 @@ fn add_routes(edit router: http.Router<Text>) {
   settlements.add_routes(edit router)
   board.add_routes(edit router)
   extensions.add_routes(edit router)
+  notices.add_routes(edit router)
   router.health("/healthz", () => true)
 }
 

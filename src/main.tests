@@ -4,7 +4,7 @@ import server/request_search
 import server/scenarios
 import ./scene {
   add_fund, agree_to, appoint, contract_json, enter_sale, fund_json, log_in, pay_deposit, promise,
-  set_net, settle, sign_up, with_server,
+  serve, set_net, settle, sign_up, with_server,
 }
 
 with scenarios
@@ -43,6 +43,15 @@ fn set_up_customer(name: Str) -> Customer {
   appoint(pat, finished, name, "buyer")
   expect add_fund(ours, finished, 900_000).status() == 200
   expect settle(pat, [finished]).status() == 200
+
+  overdue = contract_json("4 {name} St", "2027-02-01")
+    .replace("2027-02-27", "2027-01-01")
+    .replace("2027-03-02", "2027-01-01")
+  defaulted = pat.post("/sales", overdue).text_at("id")
+  appoint(pat, defaulted, name, "vendor")
+  notice = serve(ours, defaulted, "settlement", -1, costs: 550).text_at("served_notices.0.id")
+  expect ours.delete("/sales/{defaulted}/notices/{notice}").status() == 200
+  expect serve(ours, defaulted, "deposit", -20, costs: 330).status() == 200
 
   // The tests repeat these requests, so they name nobody above, who would then see every sale.
   _ = sign_up("{name}_agent")

@@ -1,7 +1,7 @@
 import server/scenarios { day, wait }
 import ./history { agree_on }
 import ./samples { Sketch, fund, march, sketched_chain, today }
-import ./scene { Office, add_fund, agree_to, open_office, settle, with_server }
+import ./scene { Office, add_fund, agree_to, on_day, open_office, settle, with_server }
 
 test "a sale's outlook follows its funds and the sale that pays for it" with scenarios {
   with_server(() => {
@@ -162,9 +162,6 @@ test "one late buyer is shown to hold up the sales down the chain" with scenario
     expect office.outlook(last).text_at("held_up_by.1.reason") == "terminated"
   })
 }
-
-// Day 0 is the day on which a scene begins.
-fn on_day(number: Int) -> Text { "{march(number + 1)}" }
 
 // Ash's buyer has `funds` today, and Birch's has only what's `promised` from Ash.
 fn ash_and_birch(

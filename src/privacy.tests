@@ -7,8 +7,8 @@ import ./sale { Fund }
 import ./outlook { Survey }
 import ./samples { march }
 import ./scene {
-  add_fund, agree_to, appoint, contract_json, enter_sale, log_in, pay_deposit, promise, set_net,
-  settle, sign_up, with_server,
+  add_fund, agree_to, appoint, contract_json, enter_sale, log_in, pay_deposit, promise, serve,
+  set_net, settle, sign_up, with_server,
 }
 
 with scenarios
@@ -29,7 +29,7 @@ data Street {
 }
 
 // Every sale has enough, but Ash's loan is late and its buyer's side has offered an extension. So
-// each view names a linked sale.
+// each view names a linked sale. It ends on day 4, when a deposit notice may be served.
 fn set_up_street() -> Street {
   agent = log_in("pat")
   (ash, birch, cedar) = (
@@ -61,6 +61,12 @@ fn set_up_street() -> Street {
     expect reply.status() == 200
   }
 
+  wait(day * 4)
+  for (id, vendor) in [(ash, street.ash_vendor), (birch, street.birch_vendor)] {
+    notice = serve(vendor, id, "deposit", 4).text_at("served_notices.0.id")
+    expect vendor.delete("/sales/{id}/notices/{notice}").status() == 200
+  }
+
   expect agent.get("/board").int_at("delayed.size") == 3
   street
 }
@@ -71,7 +77,8 @@ fn appointed(agent: TestClient, name: Str, parts: [(Text, Text)]) -> TestClient 
   client
 }
 
-// Changes the parties, the price, the rate and the deposit paid, and appoints someone else.
+// Changes the parties, the price, the rate and the deposit paid, and appoints someone else, who
+// serves a notice that the sale won't miss.
 fn Street.change_details(self, id: Str) -> List<Reply> {
   contract =
     contract_json("9 Hidden Lane").replace("800000", "799000").replace(`percent":10`, `percent":9`)
@@ -79,7 +86,18 @@ fn Street.change_details(self, id: Str) -> List<Reply> {
     @agent.put("/sales/{id}/contract", contract),
     pay_deposit(@agent, id, 4_321),
     @agent.put("/sales/{id}/representatives/pat", `{"side":"vendor"}`),
+    serve(@agent, id, "deposit", 4, costs: 987),
   ]
+}
+
+// The first notice is served in both worlds, and a later one is a secret.
+fn Street.try_notices(self, outsider: TestClient) {
+  for id in [@ash, @birch] {
+    is_theirs = outsider.get("/sales/{id}").status() == 200
+    notice = @agent.get("/sales/{id}").text_at("served_notices.0.id")
+    expect (outsider.delete("/sales/{id}/notices/{notice}").status() != 404) == is_theirs
+    expect (serve(outsider, id, "deposit", 4, costs: 1).status() != 404) == is_theirs
+  }
 }
 
 // Once Ash has ended, `two_worlds` finds no offer or payment that it can remove.
@@ -119,7 +137,7 @@ fn expect_hidden(
     match ash {
       :stays_open => {}
       :settles => {
-        wait(day * 11)
+        wait(day * 7)
         expect settle(street.agent, [street.ash]).status() == 200
       }
       :is_terminated => {
@@ -128,6 +146,7 @@ fn expect_hidden(
     }
 
     if ash is not :stays_open { street.try_removals(outsider(street)) }
+    street.try_notices(outsider(street))
 
     // `two_worlds` can't make up a body for these routes. The right password would end the
     // outsider's token before it had tried the rest.

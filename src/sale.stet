@@ -1,4 +1,6 @@
 // One sale, from its auction to its settlement. Nothing here looks at another sale.
+part notices
+
 import error
 import json { Json }
 import time { Date }
@@ -38,9 +40,11 @@ pub data Sale {
   extensions: List<Extension> = [],
   offer: Offer? = none,
   outcome: Outcome = :open,
+  notices: List<ServedNotice> = [],
 }
   where deposits.size <= max_deposits,
     funds.size <= max_funds,
+    notices.size <= max_notices,
     deposits.sum(paid => paid.amount) <= contract.deposit,
     proceeds.net <= contract.price
 

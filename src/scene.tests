@@ -4,6 +4,7 @@ import json
 import server/scenarios { Reply, TestClient, anonymous, as_user }
 import ./main
 import ./money { Aud }
+import ./samples { march }
 
 pub fn with_server(zone: Str = "", scene: fn()) {
   var settings: List<Text> = ["PRINCIPAL_NAME=pat", "PRINCIPAL_PASSWORD=pat password"]
@@ -19,6 +20,9 @@ pub fn log_in(name: Str) -> TestClient {
   as_user(name)
     .with_login(anonymous().post("/login", "name={name}&password={name}+password", :form))
 }
+
+// Day 0 is the day on which a scene begins.
+pub fn on_day(number: Int) -> Text { "{march(number + 1)}" }
 
 // A contract that leaves a balance of $730,000 after its deposit, so that each late day costs $200.
 pub fn contract_json(address: Str, settlement_date: Str = "2027-03-10") -> Text {
@@ -81,6 +85,11 @@ pub fn settle(agent: TestClient, ids: [Text], on: Str = "") -> Reply {
 
 pub fn agree_to(client: TestClient, id: Str, date: Str) -> Reply {
   client.put("/sales/{id}/extension", json.object().put("settlement_date", date).finish())
+}
+
+pub fn serve(client: TestClient, id: Str, ground: Str, on: Int, costs: Aud = 0) -> Reply {
+  body = json.object().put("ground", ground).put("served_on", on_day(on)).put("costs", costs)
+  client.post("/sales/{id}/notices", body.finish())
 }
 
 // The people in a scene. `buyers` acts for every buyer, and `vendors` for every vendor.

@@ -160,13 +160,14 @@ fn is_own_part(was: Sale?, now: Sale?, user_id: Str, is_agent: Bool, side: Side?
   earlier = was else return is_agent and sale == Sale { contract: sale.contract }
 
   // A new field won't compile until it's given to someone here.
-  Sale { contract, deposits, funds, proceeds, extensions, offer, outcome } = sale
+  Sale { contract, deposits, funds, proceeds, extensions, offer, outcome, notices } = sale
   (is_agent
       or (contract == earlier.contract
         and deposits == earlier.deposits
         and outcome == earlier.outcome))
     and (side == :buyer or funds == earlier.funds)
     and (side == :vendor or proceeds == earlier.proceeds)
+    and (side == :vendor or notices == earlier.notices)
     and (offer == earlier.offer
       or if offer is some(made) {
         side == made.side and made.by == user_id

@@ -8,7 +8,7 @@ import ./contract { Contract }
 import ./money { Aud }
 import ./outlook { Outlook, Survey }
 import ./readiness
-import ./sale { Ground, Offer, Sale, Side }
+import ./sale { Ground, NoticeStatus, Offer, Sale, Side }
 import ./state { Appointment, ByMember, Representative, State }
 
 // `funds` and `promised_funds` are left out for the vendor's side, and `proceeds` for the buyer's.
@@ -28,6 +28,7 @@ pub data SaleView {
   owed: Owed,
   outlook: Outlook?,
   default_notices: List<Notice>,
+  served_notices: List<ServedNoticeView>,
   representatives: List<RepresentativeView>,
 }
 
@@ -97,6 +98,7 @@ pub fn sale_view(state: State, viewer: Viewer, id: Str, today: Date) -> SaleView
     }),
     outlook: survey.map(it => it.outlook(it.position(id))),
     default_notices: notices(sale, today),
+    served_notices: served_notices(sale, today),
     funds: if sees_funds { fund_views(sale) } else { none },
     promised_funds: if sees_funds { promised_funds(state, id) } else { none },
     proceeds: if viewer.may(state, id, :see_proceeds) { proceeds_view(sale) } else { none },
@@ -151,6 +153,26 @@ pub fn notices(sale: Sale, today: Date) -> List<Notice> {
     ground,
     from: try sale.notice_day(ground),
     may_be_issued: sale.may_issue_notice(ground, today),
+  })
+}
+
+pub data ServedNoticeView {
+  id: Text,
+  ground: Ground,
+  served_on: Date,
+  costs: Aud,
+  remedy_by: Date,
+  status: NoticeStatus,
+}
+
+pub fn served_notices(sale: Sale, today: Date) -> List<ServedNoticeView> {
+  sale.notices.map(it => ServedNoticeView {
+    id: it.id,
+    ground: it.ground,
+    served_on: it.served_on,
+    costs: it.costs,
+    remedy_by: it.remedy_by,
+    status: sale.status_of(it, today),
   })
 }
 

@@ -12,7 +12,7 @@ import ../money { Aud }
 import ../outlook { Outlook, Survey }
 import ../readiness
 import ../state { State, database }
-import ../views { Notice, Owed }
+import ../views { Notice, Owed, ServedNoticeView }
 
 pub fn add_routes(edit router: http.Router<Text>) {
   router.read("GET /board", whole_agency)
@@ -39,6 +39,7 @@ data Row {
   deposit_owing: Aud,
   owed: Owed,
   default_notices: List<Notice>,
+  served_notices: List<ServedNoticeView>,
   outlook: Outlook,
 }
 
@@ -138,6 +139,7 @@ fn Board.add(edit self, survey: Survey) {
       deposit_owing: linked.sale.deposit_owing(),
       owed: views.owed(linked.sale, @today),
       default_notices: views.notices(linked.sale, @today),
+      served_notices: views.served_notices(linked.sale, @today),
       outlook: survey.outlook(at),
     }
 

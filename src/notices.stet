@@ -1,0 +1,65 @@
+// The default notices that have been served on one sale, and what has become of each.
+part of sale
+
+const max_notices = 20
+
+// A notice that's `standing` on a sale that has settled was remedied by that.
+pub type Fate = standing | remedied | withdrawn
+
+// `remedy_by` is stored, so that no correction of the contract can move it.
+pub data ServedNotice {
+  id: Text,
+  ground: Ground,
+  served_on: Day,
+  costs: Amount,
+  remedy_by: Date,
+  fate: Fate = :standing,
+}
+
+pub type NoticeStatus = running | expired | remedied | withdrawn
+pub NoticeStatus is Json
+
+// Time stops for a sale's notices on the day that it's terminated.
+pub fn Sale.status_of(self, notice: ServedNotice, today: Date) -> NoticeStatus {
+  match (notice.fate, @outcome) {
+    (:withdrawn, _) => :withdrawn
+    (:remedied, _) | (:standing, :settled(_)) => :remedied
+    (:standing, :open) => notice.running_or_expired(today)
+    (:standing, :terminated(day)) => notice.running_or_expired(day)
+  }
+}
+
+fn ServedNotice.running_or_expired(self, day: Date) -> NoticeStatus {
+  if day <= @remedy_by { :running } else { :expired }
+}
+
+// allow(slow-guard): it adds up at most 20 payments.
+pub fn Sale.serve(edit self, id: Str, ground: Ground, served_on: Day, costs: Amount, today: Date) {
+  @check_open()
+  if served_on > today {
+    fail error.conflict("a notice is recorded once it has been served", code: "in_the_future")
+  }
+
+  if not @may_issue_notice(ground, served_on) {
+    fail error.conflict("the contract doesn't allow that notice on that day", code: "too_early")
+  }
+
+  if @notices.any(notice => notice.ground == ground and notice.fate is :standing) {
+    fail error.conflict("a notice on that ground stands", code: "already_served")
+  }
+
+  if @notices.size >= max_notices {
+    fail error.conflict("a sale has at most {max_notices} notices", code: "too_many")
+  }
+
+  remedy_by =
+    served_on.plus_days(@contract.remedy_days) else panic("a notice is served before 3000")
+  @notices.push(ServedNotice { id, ground, served_on, costs, remedy_by })
+}
+
+// allow(slow-guard): it adds up at most 20 payments.
+pub fn Sale.withdraw_notice(edit self, notice_id: Str) {
+  @check_open()
+  at = error.found(@notices.find_where(notice => notice.id == notice_id))
+  @notices[at].fate = :withdrawn
+}

@@ -1,0 +1,151 @@
+import json
+import tasks
+import server/scenarios { Reply, day, kill, start, wait }
+import ../money { Aud }
+import ../scene {
+  Office, add_fund, appoint, contract_json, on_day, open_office, pay_deposit, serve, set_net,
+  sign_up, with_server,
+}
+
+with scenarios
+
+// A contract like `contract_json`'s, which dates from day -40, as does its deposit.
+fn contract(due: Int, grace_days: Int = 2, remedy_days: Int? = none) -> Text {
+  remedy = if remedy_days is some(days) { `,"remedy_days":` + "{days}" } else { "" }
+  contract_json("1 Ash St", on_day(due))
+    .replace(`date":"2027-02-27`, `date":"` + on_day(-40))
+    .replace(`due":"2027-03-02`, `due":"` + on_day(-40))
+    .replace(`"grace_days":2`, `"grace_days":` + "{grace_days}{remedy}")
+}
+
+fn Office.old_sale(self, due: Int, deposit_paid: Aud = 70_000) -> Text {
+  id = @agent.post("/sales", contract(due)).text_at("id")
+  appoint(@agent, id, "bea", "buyer")
+  appoint(@agent, id, "vic", "vendor")
+  expect pay_deposit(@agent, id, deposit_paid, on_day(-40)).status() == 200
+  expect set_net(@vendors, id, 730_000).status() == 200
+  id
+}
+
+// Ash is overdue, and all of its proceeds are promised to Birch.
+fn Office.ash_and_birch(
+  self,
+  ash_due: Int = -10,
+  loan: Aud = 740_000,
+  loan_day: Int = 12,
+  birch_deposit: Aud = 70_000,
+) -> (Text, Text) {
+  (ash, birch) = (@old_sale(ash_due), @old_sale(due: 30, deposit_paid: birch_deposit))
+  expect add_fund(@buyers, ash, loan, on_day(loan_day)).status() == 200
+  @link(ash, birch, 730_000)
+  (ash, birch)
+}
+
+// The notice that most of these tests have.
+fn Office.serve_on(self, id: Str) -> Reply { serve(@vendors, id, "settlement", -2, costs: 550) }
+
+fn Office.notice_path(self, id: Str, at: Int = 0) -> Text {
+  "/sales/{id}/notices/{@agent.get("/sales/{id}").text_at("served_notices.{at}.id")}"
+}
+
+fn statuses(sale: Reply) -> List<Text> {
+  List.filled_by(
+    sale.int_at("served_notices.size"),
+    at => sale.text_at("served_notices.{at}.status"),
+  )
+}
+
+test "the vendor's side serves a notice once the contract allows, and both sides see it" {
+  with_server(() => {
+    office = open_office()
+    (ash, _) = office.ash_and_birch()
+    expect serve(office.vendors, ash, "settlement", -8).text_at("error") == "too_early"
+    expect serve(office.vendors, ash, "settlement", 1).text_at("error") == "in_the_future"
+    expect serve(office.vendors, ash, "deposit", -2).text_at("error") == "too_early"
+    expect serve(office.buyers, ash, "settlement", -2).status() == 403
+    expect serve(office.agent, ash, "settlement", -2).status() == 403
+    expect serve(sign_up("sam"), ash, "settlement", -2).status() == 404
+    expect serve(office.vendors, ash, "rudeness", -2).status() == 400
+    expect serve(office.vendors, ash, "settlement", -2, costs: -0.01).status() == 400
+
+    served = office.serve_on(ash)
+    notice = json.object()
+      .put("id", served.text_at("served_notices.0.id"))
+      .put("ground", "settlement")
+      .put("served_on", on_day(-2))
+      .put("costs", Aud(550))
+      .put("remedy_by", on_day(12))
+      .put("status", "running")
+      .finish()
+    expect office.serve_on(ash).text_at("error") == "already_served"
+
+    kill()
+    start([])
+    for client in [office.agent, office.buyers, office.vendors] {
+      expect client.get("/sales/{ash}").json_at("served_notices") == "[{notice}]"
+    }
+
+    expect office.agent.get("/board").json_at("delayed.0.served_notices") == "[{notice}]"
+  })
+}
+
+test "a notice runs through its last day, and still stands once it has expired" {
+  with_server(() => {
+    office = open_office()
+    ash = office.old_sale(due: -10)
+    body = json.object().put("ground", "settlement").put("served_on", on_day(-7)).finish()
+    expect office.vendors.post("/sales/{ash}/notices", body).json_at("served_notices.0.costs")
+      == "0.00"
+
+    wait(day * 7)
+    expect statuses(office.buyers.get("/sales/{ash}")) == ["running"]
+    wait(day)
+    expect statuses(office.buyers.get("/sales/{ash}")) == ["expired"]
+    expect office.serve_on(ash).text_at("error") == "already_served"
+  })
+}
+
+test "a contract gives 1 to 365 days to remedy, and 14 if it doesn't say" {
+  with_server(() => {
+    office = open_office()
+    ash = office.old_sale(due: -10)
+    expect office.agent.get("/sales/{ash}").int_at("contract.remedy_days") == 14
+    for (days, status) in [(0, 400), (366, 400), (1, 200), (365, 200)] {
+      expect office.agent.put("/sales/{ash}/contract", contract(-10, remedy_days: days)).status()
+        == status
+    }
+
+    expect office.serve_on(ash).text_at("served_notices.0.remedy_by") == on_day(363)
+  })
+}
+
+test "only the vendor's side withdraws a notice, and a sale has at most 20" {
+  with_server(() => {
+    office = open_office()
+    ash = office.old_sale(due: -10)
+    for at in 0..20 {
+      expect statuses(office.serve_on(ash))[at] == "running"
+      expect statuses(office.vendors.delete(office.notice_path(ash, at)))[at] == "withdrawn"
+    }
+
+    expect office.serve_on(ash).text_at("error") == "too_many"
+    notice = office.notice_path(ash)
+    expect office.buyers.delete(notice).status() == 403
+    expect office.agent.delete(notice).status() == 403
+    expect office.vendors.delete(notice).status() == 200
+    expect office.vendors.delete("/sales/{ash}/notices/none").status() == 404
+  })
+}
+
+test "when two people serve a notice at once, only one of the two stands" {
+  with_server(() => {
+    office = open_office()
+    (ash, _) = office.ash_and_birch()
+    replies = simulate(only: [], () => tasks.map_index(2, i => {
+      serve(if i == 0 { office.vendors } else { office.linker }, ash, "settlement", -2).status()
+    }))
+
+    expect replies.has(200) and replies.has(409)
+    expect statuses(office.agent.get("/sales/{ash}")) == ["running"]
+  })
+}

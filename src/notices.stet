@@ -63,3 +63,24 @@ pub fn Sale.withdraw_notice(edit self, notice_id: Str) {
   at = error.found(@notices.find_where(notice => notice.id == notice_id))
   @notices[at].fate = :withdrawn
 }
+
+// allow(slow-guard): it adds up at most 20 payments.
+fn Sale.end_notices(edit self, ground: Ground, fate: Fate) {
+  @notices = @notices.map(notice => {
+    if notice.ground == ground and notice.fate is :standing {
+      ServedNotice { ..notice, fate }
+    } else {
+      notice
+    }
+  })
+}
+
+// This is stored, so that a notice doesn't stand again if the payment is removed.
+fn Sale.remedy_if_deposit_is_paid(edit self) {
+  if @deposit_owing() == 0 { @end_notices(:deposit, :remedied) }
+}
+
+// Whether a notice that isn't withdrawn was served before the contract's days of grace ended.
+pub fn Sale.has_early_notice(self) -> Bool {
+  @notices.any(it => it.fate is not :withdrawn and it.served_on < @day_after_grace(it.ground))
+}

@@ -122,6 +122,6 @@ fn Survey.endangered_by_extension_of(self, at: Size) -> List<Text> {
 // The sales that would be flagged if this one were extended to `date`.
 pub fn Survey.would_endanger(self, at: Size, date: Day) -> List<Text> {
   var chain = copy @chain
-  chain[at].sale.extensions.push(Extension { settlement_date: date, agreed_on: @today })
+  chain[at].sale.extend(Extension { settlement_date: date, agreed_on: @today })
   Survey(chain, @today).endangered_by_extension_of(at)
 }

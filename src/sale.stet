@@ -54,7 +54,7 @@ pub fn Sale.check_open(self) {
   if not @is_open() { fail error.conflict("the sale has ended", code: "closed") }
 }
 
-// Mends a contract that was entered wrongly.
+// Mends a contract that was entered wrongly. If it fails, the change has to be abandoned.
 // allow(slow-guard): it adds up at most 20 payments.
 pub fn Sale.correct(edit self, take contract: Contract) {
   @check_open()
@@ -75,6 +75,11 @@ pub fn Sale.correct(edit self, take contract: Contract) {
   }
 
   @contract = contract
+  if @has_early_notice() {
+    fail error.conflict("a notice would have been served too early", code: "notice_served")
+  }
+
+  @remedy_if_deposit_is_paid()
 }
 
 // ## The deposit
@@ -102,6 +107,7 @@ pub fn Sale.add_deposit(edit self, take deposit: Deposit, today: Date) {
   }
 
   @deposits.push(deposit)
+  @remedy_if_deposit_is_paid()
 }
 
 // allow(slow-guard): it adds up at most 20 payments.
@@ -171,7 +177,8 @@ pub fn Sale.due(self) -> Day {
 // Extends the contract if the other side has offered the same date. Otherwise this becomes the
 // offer, in place of any other. `maker_of` gives the name of whoever made an offer.
 pub fn Sale.agree_to(edit self, take offer: Offer, today: Date, maker_of: fn(Offer) -> Text) {
-  // The date only moves later, to one that both sides have named, and nothing else changes.
+  // The date only moves later, to one that both sides have named. Nothing else changes, apart from
+  // a settlement notice, which is withdrawn as the date moves.
   claim @due() >= (old self).due()
   claim if @due() != (old self).due() {
     old @offer is some(earlier)
@@ -180,7 +187,20 @@ pub fn Sale.agree_to(edit self, take offer: Offer, today: Date, maker_of: fn(Off
       and (old offer).settlement_date == @due()
   }
 
-  claim identical(self, Sale { ..old self, extensions: @extensions, offer: @offer })
+  claim identical(self, Sale {
+    ..old self,
+    extensions: @extensions,
+    offer: @offer,
+    notices: @notices,
+  })
+
+  claim @notices.size == (old @notices).size and every at, was in old @notices {
+    if @due() != (old self).due() and was.ground is :settlement and was.fate is :standing {
+      @notices[at] == ServedNotice { ..was, fate: :withdrawn }
+    } else {
+      @notices[at] == was
+    }
+  }
 
   // A later date can be offered while the sale is open, and once both sides name it, it's the date.
   spec named = (old offer).settlement_date
@@ -216,11 +236,16 @@ pub fn Sale.agree_to(edit self, take offer: Offer, today: Date, maker_of: fn(Off
       :vendor => AgreedBy { buyer: maker_of(other), vendor: maker_of(offer) }
     }
 
-    @extensions.push(Extension { settlement_date: date, agreed_on: today, agreed_by })
+    @extend(Extension { settlement_date: date, agreed_on: today, agreed_by })
     @offer = none
   } else {
     @offer = offer
   }
+}
+
+pub fn Sale.extend(edit self, take extension: Extension) {
+  @extensions.push(extension)
+  @end_notices(:settlement, :withdrawn)
 }
 
 pub fn Sale.end_offer(edit self) {
@@ -295,9 +320,13 @@ pub Ground is Json
 
 // The first day on which a default notice may be issued, or none if the buyer has done that part.
 pub fn Sale.notice_day(self, ground: Ground) -> Date? {
-  if not @is_open() { return none }
+  if not @is_open() or (ground is :deposit and @deposit_owing() <= 0) { return none }
+  @day_after_grace(ground)
+}
+
+fn Sale.day_after_grace(self, ground: Ground) -> Date {
   deadline = match ground {
-    :deposit => if @deposit_owing() > 0 { @contract.deposit_due } else { return none }
+    :deposit => @contract.deposit_due
     :settlement => @due()
   }
 

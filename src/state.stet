@@ -11,7 +11,7 @@ import ./contract { Contract }
 import ./forecast { Linked }
 import ./groups { Link, arriving }
 import ./money { Aud, Payment }
-import ./sale { Offer, Sale, Side }
+import ./sale { Offer, Sale, ServedNotice, Side }
 
 // A sale's id and a member's. There's one row for each, so nobody acts for both sides.
 pub type Appointment = (Text, Text)
@@ -167,7 +167,10 @@ fn is_own_part(was: Sale?, now: Sale?, user_id: Str, is_agent: Bool, side: Side?
         and outcome == earlier.outcome))
     and (side == :buyer or funds == earlier.funds)
     and (side == :vendor or proceeds == earlier.proceeds)
-    and (side == :vendor or notices == earlier.notices)
+    and (side == :vendor
+      or (notices.size == earlier.notices.size and every at, notice in notices {
+        notice == earlier.notices[at] or follows_from(notice, earlier, sale)
+      }))
     and (offer == earlier.offer
       or if offer is some(made) {
         side == made.side and made.by == user_id
@@ -175,6 +178,15 @@ fn is_own_part(was: Sale?, now: Sale?, user_id: Str, is_agent: Bool, side: Side?
         is_agent or side is not none
       })
     and (extensions == earlier.extensions or accepts_offer(earlier, sale, side))
+}
+
+// Whether the deposit or an extension has ended this notice, whoever made that change.
+fn follows_from(notice: ServedNotice, earlier: Sale, sale: Sale) -> Bool {
+  match (notice.ground, notice.fate) {
+    (:deposit, :remedied) => sale.deposit_owing() == 0
+    (:settlement, :withdrawn) => sale.extensions != earlier.extensions
+    else => false
+  }
 }
 
 fn accepts_offer(earlier: Sale, sale: Sale, side: Side?) -> Bool {

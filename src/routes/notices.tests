@@ -3,8 +3,8 @@ import tasks
 import server/scenarios { Reply, day, kill, start, wait }
 import ../money { Aud }
 import ../scene {
-  Office, add_fund, appoint, contract_json, on_day, open_office, pay_deposit, serve, set_net,
-  sign_up, with_server,
+  Office, add_fund, agree_to, appoint, contract_json, on_day, open_office, pay_deposit, serve,
+  set_net, sign_up, with_server,
 }
 
 with scenarios
@@ -147,5 +147,76 @@ test "when two people serve a notice at once, only one of the two stands" {
 
     expect replies.has(200) and replies.has(409)
     expect statuses(office.agent.get("/sales/{ash}")) == ["running"]
+  })
+}
+
+test "an agreed extension withdraws a settlement notice, and an offer doesn't" {
+  first = each(0, 1)
+  with_server(() => {
+    office = open_office()
+    (ash, _) = office.ash_and_birch(ash_due: -30)
+    sides = [office.buyers, office.vendors]
+    expect statuses(serve(office.vendors, ash, "settlement", -20, costs: 550)) == ["expired"]
+    expect statuses(agree_to(sides[first], ash, on_day(12))) == ["expired"]
+    extended = agree_to(sides[1 - first], ash, on_day(12))
+    expect statuses(extended) == ["withdrawn"]
+    expect office.serve_on(ash).text_at("error") == "too_early"
+  })
+}
+
+test "a deposit notice outlasts an extension, and stays remedied once the deposit has been paid" {
+  with_server(() => {
+    office = open_office()
+    (_, birch) = office.ash_and_birch(birch_deposit: 30_000)
+    expect statuses(serve(office.vendors, birch, "deposit", -20, costs: 330)) == ["expired"]
+    _ = agree_to(office.buyers, birch, on_day(40))
+    expect statuses(agree_to(office.vendors, birch, on_day(40))) == ["expired"]
+
+    paid = pay_deposit(office.agent, birch, 40_000, on_day(0))
+    expect statuses(paid) == ["remedied"]
+
+    payment = "/sales/{birch}/deposits/{paid.text_at("deposit.payments.1.id")}"
+    expect statuses(office.agent.delete(payment)) == ["remedied"]
+
+    again = serve(office.vendors, birch, "deposit", 0, costs: 220)
+    expect statuses(again) == ["remedied", "running"]
+    expect again.text_at("served_notices.1.remedy_by") == on_day(14)
+
+    expect statuses(pay_deposit(office.agent, birch, 39_999.99)) == ["remedied", "running"]
+    withdrawn = office.vendors.delete(office.notice_path(birch))
+    expect statuses(withdrawn) == ["withdrawn", "running"]
+  })
+}
+
+test "a correction can't make a notice early, or move its last day" {
+  with_server(() => {
+    office = open_office()
+    (ash, _) = office.ash_and_birch()
+    (agent, path) = (office.agent, "/sales/{ash}/contract")
+    _ = office.serve_on(ash)
+    expect agent.put(path, contract(-10, grace_days: 7)).status() == 200
+    expect agent.put(path, contract(-10, grace_days: 8)).text_at("error") == "notice_served"
+    expect agent.put(path, contract(-4)).text_at("error") == "notice_served"
+    expect agent.get("/sales/{ash}").int_at("contract.grace_days") == 7
+
+    corrected = agent.put(path, contract(-10, remedy_days: 1))
+    expect statuses(corrected) == ["running"]
+    expect corrected.text_at("served_notices.0.remedy_by") == on_day(12)
+    expect agent.put(path, contract(-10, remedy_days: 0)).status() == 400
+
+    _ = office.vendors.delete(office.notice_path(ash))
+    expect agent.put(path, contract(-10, grace_days: 8)).status() == 200
+  })
+}
+
+test "a correction that leaves no deposit owing remedies a notice, which still can't be made early" {
+  with_server(() => {
+    office = open_office()
+    birch = office.old_sale(due: 30, deposit_paid: 30_000)
+    (agent, path) = (office.agent, "/sales/{birch}/contract")
+    _ = serve(office.vendors, birch, "deposit", -20)
+    expect statuses(agent.put(path, contract(30).replace("70000", "30000"))) == ["remedied"]
+    expect statuses(agent.put(path, contract(30, grace_days: 19))) == ["remedied"]
+    expect agent.put(path, contract(30, grace_days: 20)).text_at("error") == "notice_served"
   })
 }

@@ -16,6 +16,20 @@ pub data ServedNotice {
   fate: Fate = :standing,
 }
 
+// The buyer owes the costs of a notice that counts, and neither a settlement nor a correction can
+// contradict its date.
+pub fn ServedNotice.counts(self) -> Bool { @fate is not :withdrawn }
+
+pub fn Sale.costs(self) -> Aud {
+  claim result == @costs_of_notices()
+
+  @notices.sum(notice => if notice.counts() { notice.costs } else { 0 })
+}
+
+pub spec fn Sale.costs_of_notices(self) -> Aud {
+  @notices.filter(notice => notice.fate is not :withdrawn).sum(notice => notice.costs)
+}
+
 pub type NoticeStatus = running | expired | remedied | withdrawn
 pub NoticeStatus is Json
 
@@ -82,5 +96,5 @@ fn Sale.remedy_if_deposit_is_paid(edit self) {
 
 // Whether a notice that isn't withdrawn was served before the contract's days of grace ended.
 pub fn Sale.has_early_notice(self) -> Bool {
-  @notices.any(it => it.fate is not :withdrawn and it.served_on < @day_after_grace(it.ground))
+  @notices.any(it => it.counts() and it.served_on < @day_after_grace(it.ground))
 }

@@ -312,7 +312,7 @@ pub fn Sale.interest(self, day: Date) -> Aud {
 }
 
 // What the buyer has to bring to settle on `day`.
-pub fn Sale.amount_due(self, day: Date) -> Aud { @balance() + @interest(day) }
+pub fn Sale.amount_due(self, day: Date) -> Aud { @balance() + @interest(day) + @costs() }
 
 // What a default notice would be for.
 pub type Ground = deposit | settlement
@@ -346,24 +346,34 @@ pub fn Sale.may_issue_notice(self, ground: Ground, today: Date) -> Bool {
 
 // ## Settling
 
-// Nobody can be made to settle early, and the balance counts every deposit, so those come first.
+// Nobody can be made to settle early, and what's owed counts every deposit and notice, so those
+// come first.
 pub spec fn Sale.is_due_on(self, day: Date) -> Bool {
-  day >= @due() and every paid in @deposits { day >= paid.received_on }
+  day >= @due()
+    and (every paid in @deposits { day >= paid.received_on })
+    and every notice in @notices { notice.fate is :withdrawn or day >= notice.served_on }
 }
 
 pub fn Sale.first_day_to_settle(self) -> Date {
   claim result >= @due() and every paid in @deposits { result >= paid.received_on }
   claim every day: Date { (result <= day) == @is_due_on(day) }
 
-  last_deposit = @deposits.map(paid => paid.received_on).max() else return @due()
-  max(last_deposit, @due())
+  var first: Date = @due()
+  for paid in @deposits { first = max(first, paid.received_on) }
+  for notice in @notices {
+    if notice.counts() { first = max(first, notice.served_on) }
+  }
+
+  first
 }
 
-// The price and the interest on `day`, less the deposits and the funds that are available by then.
+// The price, the costs and the interest on `day`, less the deposits and the funds that are
+// available by then.
 pub spec fn Sale.cents_lacking(self, day: Date) -> Int {
   opaque
   own_funds = @funds.filter(fund => fund.available_on <= day).sum(fund => fund.amount)
-  (@contract.price - @deposits.sum(paid => paid.amount) - own_funds).units + @cents_of_interest(day)
+  (@contract.price + @costs_of_notices() - @deposits.sum(paid => paid.amount) - own_funds).units
+    + @cents_of_interest(day)
 }
 
 // Until another fund comes, what a sale lacks can only grow.
@@ -388,7 +398,7 @@ pub fn Sale.gap(self, day: Date) -> Aud {
   claim result
       + @deposits.sum(paid => paid.amount)
       + @funds.filter(fund => fund.available_on <= day).sum(fund => fund.amount)
-    == @contract.price + @interest(day)
+    == @contract.price + @interest(day) + @costs_of_notices()
   claim result.units == @cents_lacking(day)
 
   @amount_due(day) - @funds.sum(fund => if fund.available_on <= day { fund.amount } else { 0 })

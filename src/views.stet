@@ -134,7 +134,7 @@ fn deposit_view(sale: Sale, today: Date) -> DepositView {
 }
 
 // What it takes to settle on one day.
-pub data Owed { on: Date, balance: Aud, days_late: Int, interest: Aud, total: Aud }
+pub data Owed { on: Date, balance: Aud, days_late: Int, interest: Aud, costs: Aud, total: Aud }
 
 pub fn owed(sale: Sale, day: Date) -> Owed {
   Owed {
@@ -142,6 +142,7 @@ pub fn owed(sale: Sale, day: Date) -> Owed {
     balance: sale.balance(),
     days_late: sale.days_late(day),
     interest: sale.interest(day),
+    costs: sale.costs(),
     total: sale.amount_due(day),
   }
 }

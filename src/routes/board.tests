@@ -165,6 +165,7 @@ test "through any history, each row has what's owed today and the right default 
         balance: Aud.units(sale.price - paid),
         days_late: max(0, today - sale.due),
         interest: Aud.units(sale.interest(today)),
+        costs: 0,
         total: Aud.units(sale.price - paid + sale.interest(today)),
       }
 

@@ -3,8 +3,8 @@ import tasks
 import server/scenarios { Reply, day, kill, start, wait }
 import ../money { Aud }
 import ../scene {
-  Office, add_fund, agree_to, appoint, contract_json, on_day, open_office, pay_deposit, serve,
-  set_net, sign_up, with_server,
+  Office, add_fund, agree_to, appoint, contract_json, fund_json, on_day, open_office, pay_deposit,
+  serve, set_net, settle, sign_up, with_server,
 }
 
 with scenarios
@@ -77,6 +77,9 @@ test "the vendor's side serves a notice once the contract allows, and both sides
       .put("remedy_by", on_day(12))
       .put("status", "running")
       .finish()
+    expect served.json_at("owed.interest") == "2000.00" and served.json_at("owed.costs") == "550.00"
+    expect served.json_at("owed.total") == "732550.00"
+    expect served.json_at("proceeds.net") == "730000.00"
     expect office.serve_on(ash).text_at("error") == "already_served"
 
     kill()
@@ -159,7 +162,7 @@ test "an agreed extension withdraws a settlement notice, and an offer doesn't" {
     expect statuses(serve(office.vendors, ash, "settlement", -20, costs: 550)) == ["expired"]
     expect statuses(agree_to(sides[first], ash, on_day(12))) == ["expired"]
     extended = agree_to(sides[1 - first], ash, on_day(12))
-    expect statuses(extended) == ["withdrawn"]
+    expect statuses(extended) == ["withdrawn"] and extended.json_at("owed.total") == "730000.00"
     expect office.serve_on(ash).text_at("error") == "too_early"
   })
 }
@@ -173,7 +176,7 @@ test "a deposit notice outlasts an extension, and stays remedied once the deposi
     expect statuses(agree_to(office.vendors, birch, on_day(40))) == ["expired"]
 
     paid = pay_deposit(office.agent, birch, 40_000, on_day(0))
-    expect statuses(paid) == ["remedied"]
+    expect statuses(paid) == ["remedied"] and paid.json_at("owed.total") == "730330.00"
 
     payment = "/sales/{birch}/deposits/{paid.text_at("deposit.payments.1.id")}"
     expect statuses(office.agent.delete(payment)) == ["remedied"]
@@ -181,10 +184,12 @@ test "a deposit notice outlasts an extension, and stays remedied once the deposi
     again = serve(office.vendors, birch, "deposit", 0, costs: 220)
     expect statuses(again) == ["remedied", "running"]
     expect again.text_at("served_notices.1.remedy_by") == on_day(14)
+    expect again.json_at("owed.total") == "770550.00"
 
     expect statuses(pay_deposit(office.agent, birch, 39_999.99)) == ["remedied", "running"]
     withdrawn = office.vendors.delete(office.notice_path(birch))
     expect statuses(withdrawn) == ["withdrawn", "running"]
+    expect withdrawn.json_at("owed.costs") == "220.00"
   })
 }
 
@@ -218,5 +223,61 @@ test "a correction that leaves no deposit owing remedies a notice, which still c
     expect statuses(agent.put(path, contract(30).replace("70000", "30000"))) == ["remedied"]
     expect statuses(agent.put(path, contract(30, grace_days: 19))) == ["remedied"]
     expect agent.put(path, contract(30, grace_days: 20)).text_at("error") == "notice_served"
+  })
+}
+
+test "a sale isn't ready, or settled, a cent short of its notice's costs" {
+  with_server(() => {
+    office = open_office()
+    (ash, _) = office.ash_and_birch(loan: 732_549.99, loan_day: -10)
+    expect office.outlook(ash).text_at("status") == "ready"
+    served = office.serve_on(ash)
+    expect served.text_at("outlook.status") == "stuck"
+    expect served.json_at("outlook.shortfall") == "0.01"
+    expect served.json_at("outlook.needed_to_be_on_time") == "0.01"
+    expect settle(office.agent, [ash]).text_at("error") == "not_covered"
+
+    loan = "/sales/{ash}/funds/{office.buyers.get("/sales/{ash}").text_at("funds.0.id")}"
+    expect office.buyers.put(loan, fund_json(732_550, on_day(-10))).text_at("outlook.status")
+      == "ready"
+    expect settle(office.agent, [ash], on_day(-3)).text_at("error") == "not_due"
+    expect settle(office.agent, [ash]).status() == 200
+
+    settled = office.buyers.get("/sales/{ash}")
+    expect statuses(settled) == ["remedied"] and settled.json_at("owed.costs") == "550.00"
+    expect office.vendors.delete(office.notice_path(ash)).status() == 409
+    expect office.serve_on(ash).text_at("error") == "closed"
+  })
+}
+
+test "a settlement may be dated on the day of a notice, or before one that's withdrawn" {
+  is_withdrawn = each(false, true)
+  with_server(() => {
+    office = open_office()
+    (ash, _) = office.ash_and_birch(loan_day: -10)
+    _ = office.serve_on(ash)
+    if is_withdrawn { _ = office.vendors.delete(office.notice_path(ash)) }
+    expect settle(office.agent, [ash], on_day(if is_withdrawn { -3 } else { -2 })).status() == 200
+    expect office.agent.get("/sales/{ash}").json_at("owed.total")
+      == if is_withdrawn { "731400.00" } else { "732150.00" }
+  })
+}
+
+test "whom an offer would endanger allows for the costs that agreeing would cancel" {
+  with_server(() => {
+    office = open_office()
+    (ash, birch) = office.ash_and_birch(loan: 730_000, loan_day: 0)
+    cedar = office.old_sale(due: 40)
+    expect add_fund(office.buyers, birch, 730_000).status() == 200
+    expect office.vendors.delete("/sales/{ash}/promises/{birch}").status() == 200
+    office.link(ash, cedar, 729_000)
+    office.link(ash, birch, 1_000)
+    expect add_fund(office.buyers, cedar, 1_000).status() == 200
+    _ = office.serve_on(ash)
+
+    // Ash would pass Birch's date, and be in time for Cedar only without the costs.
+    offered = agree_to(office.buyers, ash, on_day(35))
+    expect offered.json_at("extension_offer.would_endanger") == "[]"
+    expect agree_to(office.vendors, ash, on_day(35)).json_at("outlook.endangers") == "[]"
   })
 }

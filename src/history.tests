@@ -4,9 +4,9 @@ import error
 import random { Rng }
 import time { Date }
 import ./contract { Contract, Day }
-import ./model { Dated, Entry, Model, sets_of }
+import ./model { Dated, Entry, Model, Served, sets_of }
 import ./money { Aud }
-import ./sale { Offer, Sale, Side }
+import ./sale { Ground, Offer, Sale, Side }
 import ./samples { deposit, fund, march, signed }
 import ./state { State }
 
@@ -17,7 +17,7 @@ pub fn Agency.today(self) -> Date { march(@model.today) }
 pub fn ids_of(sales: [Int]) -> List<Text> { sales.map(at => "{at}") }
 
 // Enters one to six sales with their deposits, promises and funds. Then it calls `check` before
-// each of a dozen events, such as a settlement or a day that passes.
+// each of 18 events, such as a settlement or a day that passes.
 pub fn play(seed: u32, check: fn(Agency)) {
   var agency = Agency {
     state: State {},
@@ -41,10 +41,10 @@ pub fn play(seed: u32, check: fn(Agency)) {
     if agency.rng.chance(0.3) { agency.add_late_fund(at) }
   }
 
-  for _ in 0..12 {
+  for _ in 0..18 {
     check(agency)
     (at, other) = (agency.rng.below(size), agency.rng.below(size))
-    match agency.rng.below(17) {
+    match agency.rng.below(25) {
       0 => agency.pay_deposit(at)
       1 => agency.set_net(at)
       2 => agency.promise(at, other)
@@ -54,6 +54,10 @@ pub fn play(seed: u32, check: fn(Agency)) {
       7 | 8 => agency.find_funds(at)
       9..=11 => agency.settle()
       12 => agency.add_late_fund(at)
+      13..=16 => agency.serve(at)
+      17 => agency.withdraw_notice(at)
+      18 => agency.correct(at)
+      19 => agency.remove_payment(at)
       else => agency.model.today += agency.rng.between(1, 2)
     }
   }
@@ -90,6 +94,8 @@ fn Agency.enter(edit self, size: Int) {
     deposit: @pick([0, price / 20, price / 10]),
     rate: @pick([0, 8_125, 10_000, 100_000]),
     due: @rng.between(0, 5),
+    grace_days: @pick([0, 0, 1, 2]),
+    remedy_days: @pick([1, 1, 2, 4, 14]),
     promises: List.filled(size, 0),
   }
 
@@ -98,6 +104,8 @@ fn Agency.enter(edit self, size: Int) {
     price: Aud.units(price),
     deposit: Aud.units(entry.deposit),
     late_interest_percent: money.Percent.units(entry.rate),
+    grace_days: entry.grace_days,
+    remedy_days: entry.remedy_days,
   }
 
   id = "{@model.sales.size}"
@@ -105,12 +113,74 @@ fn Agency.enter(edit self, size: Int) {
 }
 
 fn Agency.pay_deposit(edit self, at: Int) {
-  owing = @model.sales[at].deposit - @model.sales[at].payments.sum(it => it.cents)
+  owing = @model.sales[at].deposit_owing()
   cents = max(1, @pick([owing, owing, owing / 3, owing + 1]))
   (day, today) = (@model.today + @pick([-2, -1, 0, 0, 1]), @today())
   is_allowed = @model.is_open(at) and cents <= owing and day <= @model.today
   if @change_sale(at, is_allowed, sale => sale.add_deposit(deposit(Aud.units(cents), day), today)) {
     @model.sales[at].payments.push(Dated { cents, day })
+    @model.sales[at].remedy_deposit()
+  }
+}
+
+fn Entry.remedy_deposit(edit self) {
+  if @deposit_owing() > 0 { return }
+  for edit notice in @notices {
+    if notice.ground == "deposit" { notice.is_remedied = true }
+  }
+}
+
+// Every payment has the same id, so it's the first that goes.
+fn Agency.remove_payment(edit self, at: Int) {
+  is_allowed = @model.is_open(at) and not @model.sales[at].payments.is_empty()
+  if @change_sale(at, is_allowed, sale => sale.remove_deposit("deposit")) {
+    _ = @model.sales[at].payments.remove(0)
+  }
+}
+
+fn Agency.correct(edit self, at: Int) {
+  var entry = copy @model.sales[at]
+  entry.grace_days = @rng.between(0, 3)
+  entry.remedy_days = @rng.between(1, 4)
+  entry.deposit = @pick([entry.deposit - entry.deposit_owing(), entry.price / 10])
+  contract = Contract {
+    ..@state.sale("{at}").contract,
+    deposit: Aud.units(entry.deposit),
+    grace_days: entry.grace_days,
+    remedy_days: entry.remedy_days,
+  }
+
+  is_allowed = @model.is_open(at)
+    and entry.notices.all(it => it.is_withdrawn or not entry.is_early(it.ground, it.day))
+  if @change_sale(at, is_allowed, sale => sale.correct(contract)) {
+    entry.remedy_deposit()
+    @model.sales[at] = entry
+  }
+}
+
+// A notice's id is its position.
+fn Agency.serve(edit self, at: Int) {
+  (entry, today) = (copy @model.sales[at], @today())
+  ground: Ground = if @rng.chance(0.4) { :deposit } else { :settlement }
+  (day, cents) = (@model.today + @pick([-3, -2, -1, 0, 0, 0, 1]), @pick([0, 1, 55_000]))
+  is_allowed = @model.is_open(at)
+    and day <= @model.today
+    and not entry.is_early(ground.name, day)
+    and (ground is :settlement or entry.deposit_owing() > 0)
+    and not entry.notices.any(it => it.ground == ground.name and it.stands())
+  id = "{entry.notices.size}"
+  if @change_sale(at, is_allowed, it => it.serve(id, ground, march(day), Aud.units(cents), today)) {
+    remedy_by = day + entry.remedy_days
+    @model.sales[at].notices.push(Served { ground: ground.name, day, cents, remedy_by })
+    if @rng.chance(0.25) { @pay_deposit(at) }
+  }
+}
+
+fn Agency.withdraw_notice(edit self, at: Int) {
+  which = @pick([0, 0, 1])
+  is_allowed = @model.is_open(at) and which < @model.sales[at].notices.size
+  if @change_sale(at, is_allowed, sale => sale.withdraw_notice("{which}")) {
+    @model.sales[at].notices[which].is_withdrawn = true
   }
 }
 
@@ -127,7 +197,7 @@ fn Agency.promise(edit self, from: Int, to: Int) {
   source = @model.sales[from]
   free = source.net - source.promises.sum() + source.promises[to]
   cents = max(1, @pick([free, free / 2, free / 3, free / 5, free + 1]))
-  is_allowed = cents <= free and @model.is_open(to) and source.ending is not :terminated
+  is_allowed = cents <= free and @model.is_open(to) and source.ending is not :terminated(_)
   if @change(is_allowed, state => state.promise("{from}", "{to}", Aud.units(cents))) {
     @model.sales[from].promises[to] = cents
   }
@@ -182,13 +252,16 @@ fn Agency.extend(edit self, at: Int) {
   if @change_sale(at, is_allowed, sale => agree_on(edit sale, march(due), today)) {
     @model.sales[at].due = due
     @model.sales[at].is_extended = true
+    for edit notice in @model.sales[at].notices {
+      if notice.ground == "settlement" { notice.is_withdrawn = true }
+    }
   }
 }
 
 fn Agency.terminate(edit self, at: Int) {
   today = @today()
   if @change_sale(at, @model.is_open(at), sale => sale.terminate(today)) {
-    @model.sales[at].ending = :terminated
+    @model.sales[at].ending = :terminated(@model.today)
   }
 }
 

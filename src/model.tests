@@ -2,19 +2,41 @@
 // program. Money is in cents, a day is a number, and a sale is known by its position.
 
 pub data Dated { cents: Int, day: Int }
-pub type Ending = open | settled(Int) | terminated
+pub type Ending = open | settled(Int) | terminated(Int)
+
+// `ground` is "deposit" or "settlement", and `cents` is its costs.
+pub data Served {
+  ground: Text,
+  day: Int,
+  cents: Int,
+  remedy_by: Int,
+  is_remedied: Bool = false,
+  is_withdrawn: Bool = false,
+}
+
+pub fn Served.stands(self) -> Bool { not @is_remedied and not @is_withdrawn }
+
+pub fn Served.status(self, day: Int) -> Text {
+  if @is_withdrawn { return "withdrawn" }
+  if @is_remedied { return "remedied" }
+  if day > @remedy_by { "expired" } else { "running" }
+}
 
 // `rate` is in thousandths of a percent, and `promises` has an amount for every sale, which may be
-// 0. The buyer is supposed to be unable to settle before `late_until`.
+// 0. The buyer is supposed to be unable to settle before `late_until`. Every deposit is due on
+//    day 0.
 pub data Entry {
   price: Int,
   deposit: Int,
   rate: Int,
   due: Int,
+  grace_days: Int,
+  remedy_days: Int,
   promises: List<Int>,
   is_extended: Bool = false,
   payments: List<Dated> = [],
   funds: List<Dated> = [],
+  notices: List<Served> = [],
   net: Int = 0,
   ending: Ending = :open,
   late_until: Int = 0,
@@ -28,6 +50,16 @@ pub fn Entry.interest(self, day: Int) -> Int {
   var unpaid = 0
   for night in @due..day { unpaid += @price - total_by(@payments, night) }
   (unpaid * @rate + 18_250_000) / 36_500_000
+}
+
+pub fn Entry.deposit_owing(self) -> Int { @deposit - @payments.sum(it => it.cents) }
+
+pub fn Entry.costs(self) -> Int {
+  @notices.sum(it => if it.is_withdrawn { 0 } else { it.cents })
+}
+
+pub fn Entry.is_early(self, ground: Str, day: Int) -> Bool {
+  day - (if ground == "deposit" { 0 } else { @due }) <= @grace_days
 }
 
 pub data Model { today: Int, sales: List<Entry> }
@@ -74,16 +106,20 @@ pub fn Model.lacks(self, at: Int, day: Int, together: [Int]) -> Int {
     }
   }
 
-  sale.price + sale.interest(day) - money
+  sale.price + sale.interest(day) + sale.costs() - money
 }
 
 pub fn Model.can_settle(self, set: [Int], day: Int) -> Bool {
   set.all(at => @is_open(at) and @sales[at].due <= day and @sales[at].late_until <= day)
     and set.all(at => @sales[at].payments.all(it => it.day <= day) and @lacks(at, day, set) <= 0)
+    and set.all(at => @sales[at].notices.all(it => it.is_withdrawn or it.day <= day))
 }
 
 pub fn Model.settle(edit self, set: [Int], day: Int) {
-  for at in set { @sales[at].ending = :settled(day) }
+  for at in set {
+    @sales[at].ending = :settled(day)
+    for edit notice in @sales[at].notices { notice.is_remedied = true }
+  }
 }
 
 // Every set of these sales but the empty one.
@@ -160,7 +196,7 @@ pub fn Model.causes(self, short: [Int]) -> List<Set<(Int, Text)>> {
       }
 
       for from in @all().filter(other => @pays(other, at)) {
-        if @sales[from].ending is :terminated { found.add((from, "terminated")) }
+        if @sales[from].ending is :terminated(_) { found.add((from, "terminated")) }
         if not @is_open(from) or (days[from] is some(on) and on <= @target(at)) { continue }
         found.add_all(causes[from])
         if @is_extended_past_a_purchase(from) {

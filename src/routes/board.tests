@@ -3,6 +3,7 @@ import server/scenarios { day, wait }
 import ../history { Agency, ids_of }
 import ../holdups
 import ../model { Model, sets_of }
+import ../sale { NoticeStatus }
 import ../samples { Sketch, march, sketched_chain }
 import ../scene { add_fund, open_office, settle, with_server }
 
@@ -149,7 +150,7 @@ test "through any history, the board agrees with trying every set on every day" 
   })
 }
 
-// Every generated contract has its deposit due on day 0, and two days of grace.
+// Every generated contract has its deposit due on day 0.
 test "through any history, each row has what's owed today and the right default notices" (
   seed: u32,
 ) {
@@ -165,18 +166,37 @@ test "through any history, each row has what's owed today and the right default 
         balance: Aud.units(sale.price - paid),
         days_late: max(0, today - sale.due),
         interest: Aud.units(sale.interest(today)),
-        costs: 0,
-        total: Aud.units(sale.price - paid + sale.interest(today)),
+        costs: Aud.units(sale.costs()),
+        total: Aud.units(sale.price - paid + sale.interest(today) + sale.costs()),
       }
 
       var notices = List<Notice>()
       if paid < sale.deposit {
-        notices.push(Notice { ground: :deposit, from: march(3), may_be_issued: today >= 3 })
+        from = sale.grace_days + 1
+        notices.push(Notice { ground: :deposit, from: march(from), may_be_issued: today >= from })
       }
 
-      from = sale.due + 3
+      from = sale.due + sale.grace_days + 1
       notices.push(Notice { ground: :settlement, from: march(from), may_be_issued: today >= from })
       expect row.default_notices == notices
+    }
+  })
+}
+
+test "through any history, each sale has the notices that were served, even once it has ended" (
+  seed: u32,
+) {
+  history.play(seed, agency => {
+    for at, sale in agency.model.sales {
+      as_of = if sale.ending is :terminated(on) { on } else { agency.model.today }
+      shown = views.served_notices(agency.state.sale("{at}"), agency.today())
+      expect shown.size == sale.notices.size
+      for nth, notice in sale.notices {
+        view = shown[nth]
+        expect view.ground.name == notice.ground and view.costs.units == notice.cents
+        expect view.served_on == march(notice.day) and view.remedy_by == march(notice.remedy_by)
+        expect view.status.name == notice.status(as_of)
+      }
     }
   })
 }
@@ -371,6 +391,7 @@ test "generated histories often reach each kind of trouble" {
       for (at, outlook) in board.outlooks() {
         seen.increment(outlook.status.name)
         for cause in outlook.held_up_by { seen.increment(cause.reason.name) }
+        for notice in model.sales[at].notices { seen.increment(notice.status(model.today)) }
         if outlook.status is :stuck {
           for fund in model.sales[at].funds.filter(it => it.day > model.target(at)) {
             is_awaited = march(fund.day) <= outlook.earliest_date
@@ -379,6 +400,7 @@ test "generated histories often reach each kind of trouble" {
         }
 
         if outlook.status is not :ready { continue }
+        if model.sales[at].costs() > 0 { seen.increment("ready with costs") }
         if outlook.interest > 0 { seen.increment("ready with interest") }
         if agency.state.sale("{at}").deposit_owing() > 0 { seen.increment("ready, deposit owing") }
         if model.all()
@@ -389,6 +411,6 @@ test "generated histories often reach each kind of trouble" {
     })
   }
 
-  expect seen.size == Status.all.size + holdups.Reason.all.size + 6
+  expect seen.size == Status.all.size + holdups.Reason.all.size + NoticeStatus.all.size + 7
   expect seen.filter((_, count) => count < 100).is_empty()
 }

@@ -217,3 +217,26 @@ fn Model.is_extended_past_a_purchase(self, from: Int) -> Bool {
   @sales[from].is_extended
     and @open().any(to => @pays(from, to) and @sales[from].due > @sales[to].due)
 }
+
+// For each sale, the sales that put it at risk.
+pub fn Model.risks(self) -> List<List<Int>> {
+  days = @forecast()
+  var risks = @all().map(_ => List<Int>())
+  for from in @open() {
+    standing = @sales[from].notices.filter(it => it.stands())
+    if not standing.any(
+      it => days[from] is none or (days[from] is some(on) and on > it.remedy_by)
+    ) {
+      continue
+    }
+
+    var reached: List<Int> = [from]
+    for _ in @sales {
+      reached = @open().filter(at => reached.any(it => it == at or @pays(it, at)))
+    }
+
+    for at in reached { risks[at].push(from) }
+  }
+
+  risks
+}

@@ -7,6 +7,7 @@ import ./forecast { Linked, Prospect, Status }
 import ./groups { Need }
 import ./holdups { Cause }
 import ./money { Aud }
+import ./risks
 import ./sale { Extension }
 
 // - `earliest_date`: for a stuck sale, when it could settle if the shortfalls were found.
@@ -17,6 +18,8 @@ import ./sale { Extension }
 //   `late_until` makes late, since no amount would help.
 // - `endangered_by` and `endangers`: the hold-ups that come from an extension. They're worked out
 //   each time, so they end when the danger does.
+// - `at_risk_from`: the sales that will miss a default notice, out of this one and those that pay
+//   toward it, however indirectly.
 pub data Outlook {
   status: Status,
   earliest_date: Date,
@@ -29,6 +32,7 @@ pub data Outlook {
   holds_up: List<Text>,
   endangered_by: List<Text>,
   endangers: List<Text>,
+  at_risk_from: List<Text>,
 }
 
 pub Outlook is Json { writes_null = true }
@@ -81,6 +85,7 @@ pub fn Survey.outlook(self, at: Size) -> Outlook {
       if cause.reason is :extended and cause.sale != @chain[at].id { cause.sale } else { none }
     }),
     endangers: @endangered_by_extension_of(at),
+    at_risk_from: @ids(risks.at_risk_from(@chain, @prospects, at)),
   }
 }
 

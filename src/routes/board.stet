@@ -26,6 +26,7 @@ data Board is Json {
   settle_today: List<List<Text>> = [],
   must_settle_together: List<List<Text>> = [],
   endangered: List<Text> = [],
+  at_risk: List<Text> = [],
   ready: List<Row> = [],
   on_track: List<Row> = [],
   delayed: List<Row> = [],
@@ -144,6 +145,7 @@ fn Board.add(edit self, survey: Survey) {
     }
 
     if not row.outlook.endangered_by.is_empty() { @endangered.push(row.id) }
+    if not row.outlook.at_risk_from.is_empty() { @at_risk.push(row.id) }
     match row.outlook.status {
       :ready => @ready.push(row)
       :on_track => @on_track.push(row)

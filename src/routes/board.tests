@@ -362,6 +362,17 @@ test "through any history, a late sale is told just the causes of what it waits 
   history.play(seed, agency => agency.board().expect_causes_of(agency.model))
 }
 
+fn Board.expect_risks_of(self, model: Model) {
+  (outlooks, risks) = (@outlooks(), model.risks())
+  for (at, outlook) in outlooks { expect outlook.at_risk_from.sorted() == ids_of(risks[at]) }
+  flagged = outlooks.map(((at, _)) => at).filter(at => not risks[at].is_empty())
+  expect @at_risk.sorted() == ids_of(flagged.sorted())
+}
+
+test "through any history, a sale is told just the sales that put it at risk" (seed: u32) {
+  history.play(seed, agency => agency.board().expect_risks_of(agency.model))
+}
+
 // The day that's supposed may have passed, or be before the sale is due.
 test "through any history, a chain's board agrees with the model, however late one buyer is" (
   seed: u32,
@@ -378,6 +389,7 @@ test "through any history, a chain's board agrees with the model, however late o
     board.expect_forecast_of(model)
     board.expect_needs_of(model)
     board.expect_causes_of(model)
+    board.expect_risks_of(model)
   })
 }
 
@@ -391,6 +403,10 @@ test "generated histories often reach each kind of trouble" {
       for (at, outlook) in board.outlooks() {
         seen.increment(outlook.status.name)
         for cause in outlook.held_up_by { seen.increment(cause.reason.name) }
+        for from in positions(outlook.at_risk_from).filter(from => from != at) {
+          seen.increment(if model.pays(from, at) { "at risk" } else { "at risk from afar" })
+        }
+
         for notice in model.sales[at].notices { seen.increment(notice.status(model.today)) }
         if outlook.status is :stuck {
           for fund in model.sales[at].funds.filter(it => it.day > model.target(at)) {
@@ -411,6 +427,6 @@ test "generated histories often reach each kind of trouble" {
     })
   }
 
-  expect seen.size == Status.all.size + holdups.Reason.all.size + NoticeStatus.all.size + 7
+  expect seen.size == Status.all.size + holdups.Reason.all.size + NoticeStatus.all.size + 9
   expect seen.filter((_, count) => count < 100).is_empty()
 }

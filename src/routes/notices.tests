@@ -161,8 +161,10 @@ test "an agreed extension withdraws a settlement notice, and an offer doesn't" {
     sides = [office.buyers, office.vendors]
     expect statuses(serve(office.vendors, ash, "settlement", -20, costs: 550)) == ["expired"]
     expect statuses(agree_to(sides[first], ash, on_day(12))) == ["expired"]
+    expect office.agent.get("/board").int_at("at_risk.size") == 2
     extended = agree_to(sides[1 - first], ash, on_day(12))
     expect statuses(extended) == ["withdrawn"] and extended.json_at("owed.total") == "730000.00"
+    expect office.agent.get("/board").int_at("at_risk.size") == 0
     expect office.serve_on(ash).text_at("error") == "too_early"
   })
 }
@@ -279,5 +281,53 @@ test "whom an offer would endanger allows for the costs that agreeing would canc
     offered = agree_to(office.buyers, ash, on_day(35))
     expect offered.json_at("extension_offer.would_endanger") == "[]"
     expect agree_to(office.vendors, ash, on_day(35)).json_at("outlook.endangers") == "[]"
+  })
+}
+
+fn ids_at(reply: Reply, path: Str) -> List<Text> {
+  json.decode<List<Text>>(reply.json_at(path)).sorted()
+}
+
+test "a sale that will miss its notice puts at risk every sale that it pays toward" {
+  with_server(() => {
+    office = open_office()
+    (ash, birch) = office.ash_and_birch()
+    served = office.serve_on(ash)
+    expect served.text_at("outlook.status") == "delayed"
+    expect served.text_at("outlook.earliest_date") == on_day(12)
+    expect office.agent.get("/board").int_at("at_risk.size") == 0
+    expect ids_at(office.agent.get("/sales/{ash}/chain?late_until={on_day(13)}"), "at_risk")
+      == [ash, birch]
+
+    (cedar, dale) = (office.old_sale(due: 30), office.old_sale(due: 30))
+    for id in [cedar, dale] { _ = add_fund(office.buyers, id, 730_000) }
+    office.link(birch, cedar, 1_000)
+    office.link(dale, ash, 1_000)
+    loan = "/sales/{ash}/funds/{office.buyers.get("/sales/{ash}").text_at("funds.0.id")}"
+    _ = office.buyers.put(loan, fund_json(740_000, on_day(13)))
+    for id in [ash, birch, cedar] {
+      expect ids_at(office.buyers.get("/sales/{id}"), "outlook.at_risk_from") == [ash]
+    }
+
+    for id in [birch, cedar] { expect office.outlook(id).text_at("status") == "on_track" }
+    expect office.outlook(dale).int_at("at_risk_from.size") == 0
+    expect ids_at(office.agent.get("/board"), "at_risk") == [ash, birch, cedar]
+
+    // The risk doesn't pass through a sale that has ended.
+    expect office.agent.post("/sales/{birch}/termination", "").status() == 200
+    expect ids_at(office.agent.get("/board"), "at_risk") == [ash]
+  })
+}
+
+test "in a circle, a sale that will miss two notices is named once" {
+  with_server(() => {
+    office = open_office()
+    (ash, birch) = office.ash_and_birch(loan_day: 13)
+    office.link(birch, ash, 1)
+    payment = office.agent.get("/sales/{ash}").text_at("deposit.payments.0.id")
+    _ = office.agent.delete("/sales/{ash}/deposits/{payment}")
+    _ = office.serve_on(ash)
+    expect statuses(serve(office.vendors, ash, "deposit", 0)) == ["running", "running"]
+    for id in [ash, birch] { expect ids_at(office.outlook(id), "at_risk_from") == [ash] }
   })
 }

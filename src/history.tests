@@ -258,9 +258,13 @@ fn Agency.extend(edit self, at: Int) {
   }
 }
 
+// Tries a termination for default, and rescinds the sale if that's refused.
 fn Agency.terminate(edit self, at: Int) {
   today = @today()
-  if @change_sale(at, @model.is_open(at), sale => sale.terminate(today)) {
+  has_expired = @model.sales[at].notices.any(it => it.status(@model.today) == "expired")
+  for_default =
+    @change_sale(at, @model.is_open(at) and has_expired, it => it.terminate(:default, today))
+  if for_default or @change_sale(at, @model.is_open(at), it => it.terminate(:rescinded, today)) {
     @model.sales[at].ending = :terminated(@model.today)
   }
 }

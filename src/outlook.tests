@@ -1,7 +1,7 @@
 import server/scenarios { day, wait }
 import ./history { agree_on }
 import ./samples { Sketch, fund, march, sketched_chain, today }
-import ./scene { Office, add_fund, agree_to, on_day, open_office, settle, with_server }
+import ./scene { Office, add_fund, agree_to, on_day, open_office, settle, terminate, with_server }
 
 test "a sale's outlook follows its funds and the sale that pays for it" with scenarios {
   with_server(() => {
@@ -51,7 +51,7 @@ test "a sale that can do without a stuck one isn't told to settle after it" with
     expect office.outlook(bought).json_at("settles_after") == json.encode([funded])
 
     // Without the other's proceeds, it does wait for the stuck sale.
-    _ = office.agent.post("/sales/{funded}/termination", "")
+    _ = terminate(office.agent, funded)
     expect office.outlook(bought).json_at("settles_after") == json.encode([stuck])
   })
 }
@@ -157,7 +157,7 @@ test "one late buyer is shown to hold up the sales down the chain" with scenario
     expect office.outlook(last).int_at("held_up_by.size") == 1
     expect office.outlook(last).text_at("held_up_by.0.sale") == late
 
-    _ = office.agent.post("/sales/{late}/termination", "")
+    _ = terminate(office.agent, late)
     expect office.outlook(next).json_at("shortfall") == "500000.00"
     expect office.outlook(last).text_at("held_up_by.1.reason") == "terminated"
   })

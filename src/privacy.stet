@@ -44,10 +44,29 @@ spec fn look_alike(one: State, other: State, member: Str, id: Str) -> Bool {
   twin = other.sales.row(id) else return false
 
   // A new field won't compile until it's said here who may see it.
-  Sale { contract, deposits, funds, proceeds, extensions, offer, outcome, notices } = sale
+  Sale {
+    contract,
+    deposits,
+    funds,
+    proceeds,
+    extensions,
+    offer,
+    outcome,
+    notices,
+    terminated_for,
+  } = sale
+
   identical(
-    (contract, deposits, extensions, offer, outcome, notices),
-    (twin.contract, twin.deposits, twin.extensions, twin.offer, twin.outcome, twin.notices),
+    (contract, deposits, extensions, offer, outcome, notices, terminated_for),
+    (
+      twin.contract,
+      twin.deposits,
+      twin.extensions,
+      twin.offer,
+      twin.outcome,
+      twin.notices,
+      twin.terminated_for,
+    ),
   )
     and match side {
       :buyer => identical(funds, twin.funds) and one.promises_to(id) == other.promises_to(id)

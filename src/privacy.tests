@@ -8,7 +8,7 @@ import ./outlook { Survey }
 import ./samples { march }
 import ./scene {
   add_fund, agree_to, appoint, contract_json, enter_sale, log_in, pay_deposit, promise, serve,
-  set_net, settle, sign_up, with_server,
+  set_net, settle, sign_up, terminate, with_server,
 }
 
 with scenarios
@@ -140,9 +140,7 @@ fn expect_hidden(
         wait(day * 7)
         expect settle(street.agent, [street.ash]).status() == 200
       }
-      :is_terminated => {
-        expect street.agent.post("/sales/{street.ash}/termination", "").status() == 200
-      }
+      :is_terminated => { expect terminate(street.agent, street.ash).status() == 200 }
     }
 
     if ash is not :stays_open { street.try_removals(outsider(street)) }
@@ -205,10 +203,8 @@ test "once a sale has settled, its vendor's side can't tell how it was paid, or 
   set_time_limit(10m)
   expect_hidden(
     it => it.ash_vendor,
-    it => [
-      add_fund(it.ash_buyer, it.ash, 12_345),
-      it.agent.post("/sales/{it.cedar}/termination", ""),
-    ] + it.change_details(it.birch),
+    it => [add_fund(it.ash_buyer, it.ash, 12_345), terminate(it.agent, it.cedar)]
+      + it.change_details(it.birch),
     ash: :settles,
   )
 }

@@ -32,6 +32,14 @@ pub data Extension { settlement_date: Day, agreed_on: Date, agreed_by: AgreedBy?
 
 pub type Outcome = open | settled(Date) | terminated(Date)
 
+pub table TerminationReason | deposit_to: Side {
+  default                   | :vendor
+  rescinded                 | :buyer
+}
+
+pub TerminationReason is Json
+
+// `terminated_for` is none for a sale that was terminated before reasons were kept.
 pub data Sale {
   contract: Contract,
   deposits: List<Deposit> = [],
@@ -41,6 +49,7 @@ pub data Sale {
   offer: Offer? = none,
   outcome: Outcome = :open,
   notices: List<ServedNotice> = [],
+  terminated_for: TerminationReason? = none,
 }
   where deposits.size <= max_deposits,
     funds.size <= max_funds,
@@ -411,7 +420,12 @@ pub fn Sale.end(edit self, outcome: Outcome) {
   @offer = none
 }
 
-pub fn Sale.terminate(edit self, today: Date) {
+pub fn Sale.terminate(edit self, reason: TerminationReason, today: Date) {
   @check_open()
+  if reason is :default and not @notices.any(notice => @status_of(notice, today) is :expired) {
+    fail error.conflict("no default notice has expired", code: "no_expired_notice")
+  }
+
+  @terminated_for = reason
   @end(:terminated(today))
 }

@@ -92,6 +92,10 @@ pub fn serve(client: TestClient, id: Str, ground: Str, on: Int, costs: Aud = 0) 
   client.post("/sales/{id}/notices", body.finish())
 }
 
+pub fn terminate(client: TestClient, id: Str, reason: Str = "rescinded") -> Reply {
+  client.post("/sales/{id}/termination", json.object().put("reason", reason).finish())
+}
+
 // The people in a scene. `buyers` acts for every buyer, and `vendors` for every vendor.
 pub data Office { agent: TestClient, buyers: TestClient, vendors: TestClient, linker: TestClient }
 

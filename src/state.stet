@@ -160,11 +160,23 @@ fn is_own_part(was: Sale?, now: Sale?, user_id: Str, is_agent: Bool, side: Side?
   earlier = was else return is_agent and sale == Sale { contract: sale.contract }
 
   // A new field won't compile until it's given to someone here.
-  Sale { contract, deposits, funds, proceeds, extensions, offer, outcome, notices } = sale
+  Sale {
+    contract,
+    deposits,
+    funds,
+    proceeds,
+    extensions,
+    offer,
+    outcome,
+    notices,
+    terminated_for,
+  } = sale
+
   (is_agent
       or (contract == earlier.contract
         and deposits == earlier.deposits
-        and outcome == earlier.outcome))
+        and outcome == earlier.outcome
+        and terminated_for == earlier.terminated_for))
     and (side == :buyer or funds == earlier.funds)
     and (side == :vendor or proceeds == earlier.proceeds)
     and (side == :vendor

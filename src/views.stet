@@ -8,15 +8,17 @@ import ./contract { Contract }
 import ./money { Aud }
 import ./outlook { Outlook, Survey }
 import ./readiness
-import ./sale { Ground, NoticeStatus, Offer, Sale, Side }
+import ./sale { Ground, NoticeStatus, Offer, Sale, Side, TerminationReason }
 import ./state { Appointment, ByMember, Representative, State }
 
 // `funds` and `promised_funds` are left out for the vendor's side, and `proceeds` for the buyer's.
 // `settlement_date` is the contract's, as extended. Only an open sale has an `outlook`.
+// `termination` is never left out, but may be null.
 pub data SaleView {
   id: Text,
   today: Date,
   state: SaleState,
+  termination: TerminationView??,
   contract: Contract,
   settlement_date: Date,
   extensions: List<ExtensionView>,
@@ -42,6 +44,14 @@ pub fn state_of(sale: Sale) -> SaleState {
     :settled(_) => :settled
     :terminated(_) => :terminated
   }
+}
+
+pub data TerminationView { reason: TerminationReason, on: Date, deposit_to: Side }
+
+fn termination_view(sale: Sale) -> TerminationView? {
+  :terminated(on) = sale.outcome else return none
+  reason = try sale.terminated_for
+  TerminationView { reason, on, deposit_to: reason.deposit_to }
 }
 
 pub data RepresentativeView { name: Text, side: Side }
@@ -79,6 +89,7 @@ pub fn sale_view(state: State, viewer: Viewer, id: Str, today: Date) -> SaleView
     id,
     today,
     state: state_of(sale),
+    termination: some(termination_view(sale)),
     contract: sale.contract,
     settlement_date: sale.due(),
     extensions: sale.extensions.map(it => ExtensionView {

@@ -4,7 +4,7 @@ import server/scenarios { Reply, day, kill, start, wait }
 import ../money { Aud }
 import ../scene {
   Office, add_fund, agree_to, appoint, contract_json, fund_json, on_day, open_office, pay_deposit,
-  serve, set_net, settle, sign_up, with_server,
+  serve, set_net, settle, sign_up, terminate, with_server,
 }
 
 with scenarios
@@ -166,6 +166,14 @@ test "an agreed extension withdraws a settlement notice, and an offer doesn't" {
     expect statuses(extended) == ["withdrawn"] and extended.json_at("owed.total") == "730000.00"
     expect office.agent.get("/board").int_at("at_risk.size") == 0
     expect office.serve_on(ash).text_at("error") == "too_early"
+
+    expect terminate(office.agent, ash, "default").text_at("error") == "no_expired_notice"
+    for body in ["", "\{}", `{"reason":"whim"}`] {
+      expect office.agent.post("/sales/{ash}/termination", body).status() == 400
+    }
+
+    expect terminate(office.agent, ash, "rescinded").json_at("termination")
+      == `{"reason":"rescinded","on":"2027-03-01","deposit_to":"buyer"}`
   })
 }
 
@@ -179,9 +187,11 @@ test "a deposit notice outlasts an extension, and stays remedied once the deposi
 
     paid = pay_deposit(office.agent, birch, 40_000, on_day(0))
     expect statuses(paid) == ["remedied"] and paid.json_at("owed.total") == "730330.00"
+    expect terminate(office.agent, birch, "default").text_at("error") == "no_expired_notice"
 
     payment = "/sales/{birch}/deposits/{paid.text_at("deposit.payments.1.id")}"
     expect statuses(office.agent.delete(payment)) == ["remedied"]
+    expect terminate(office.agent, birch, "default").text_at("error") == "no_expired_notice"
 
     again = serve(office.vendors, birch, "deposit", 0, costs: 220)
     expect statuses(again) == ["remedied", "running"]
@@ -246,6 +256,7 @@ test "a sale isn't ready, or settled, a cent short of its notice's costs" {
     expect settle(office.agent, [ash]).status() == 200
 
     settled = office.buyers.get("/sales/{ash}")
+    expect settled.json_at("termination") == "null"
     expect statuses(settled) == ["remedied"] and settled.json_at("owed.costs") == "550.00"
     expect office.vendors.delete(office.notice_path(ash)).status() == 409
     expect office.serve_on(ash).text_at("error") == "closed"
@@ -314,7 +325,7 @@ test "a sale that will miss its notice puts at risk every sale that it pays towa
     expect ids_at(office.agent.get("/board"), "at_risk") == [ash, birch, cedar]
 
     // The risk doesn't pass through a sale that has ended.
-    expect office.agent.post("/sales/{birch}/termination", "").status() == 200
+    expect terminate(office.agent, birch).status() == 200
     expect ids_at(office.agent.get("/board"), "at_risk") == [ash]
   })
 }
@@ -329,5 +340,62 @@ test "in a circle, a sale that will miss two notices is named once" {
     _ = office.serve_on(ash)
     expect statuses(serve(office.vendors, ash, "deposit", 0)) == ["running", "running"]
     for id in [ash, birch] { expect ids_at(office.outlook(id), "at_risk_from") == [ash] }
+  })
+}
+
+test "the vendor gets the deposit only once a notice has expired" {
+  with_server(() => {
+    office = open_office()
+    (ash, birch) = office.ash_and_birch(ash_due: -30)
+    expect statuses(serve(office.vendors, ash, "settlement", -14, costs: 550)) == ["running"]
+    expect terminate(office.agent, ash, "default").text_at("error") == "no_expired_notice"
+    _ = office.vendors.delete(office.notice_path(ash))
+    again = serve(office.vendors, ash, "settlement", -15, costs: 330)
+    expect statuses(again) == ["withdrawn", "expired"]
+    expect again.json_at("owed.costs") == "330.00" and again.json_at("owed.total") == "736330.00"
+    expect again.json_at("termination") == "null"
+
+    expect terminate(office.vendors, ash, "default").status() == 403
+    expect terminate(office.agent, ash, "default").status() == 200
+    kill()
+    start([])
+    expect office.buyers.get("/sales/{ash}").json_at("termination")
+      == `{"reason":"default","on":"2027-03-01","deposit_to":"vendor"}`
+
+    outlook = office.outlook(birch)
+    expect outlook.text_at("status") == "stuck" and outlook.int_at("at_risk_from.size") == 0
+    expect outlook.text_at("held_up_by.1.sale") == ash
+    expect outlook.text_at("held_up_by.1.reason") == "terminated"
+  })
+}
+
+test "a terminated sale shows its notices as they were that day" {
+  with_server(() => {
+    office = open_office()
+    birch = office.old_sale(due: -10, deposit_paid: 30_000)
+    _ = serve(office.vendors, birch, "deposit", -20)
+    _ = office.serve_on(birch)
+    expect terminate(office.agent, birch, "rescinded").text_at("termination.deposit_to") == "buyer"
+    wait(day * 20)
+    sale = office.buyers.get("/sales/{birch}")
+    expect statuses(sale) == ["expired", "running"] and sale.json_at("owed.costs") == "550.00"
+    expect office.vendors.delete(office.notice_path(birch)).text_at("error") == "closed"
+  })
+}
+
+test "when a notice ends as the sale is terminated for default, only one of the two succeeds" {
+  is_paid = each(false, true)
+  with_server(() => {
+    office = open_office()
+    birch = office.old_sale(due: 30, deposit_paid: 30_000)
+    _ = serve(office.vendors, birch, "deposit", -20)
+    notice = office.notice_path(birch)
+    replies = simulate(only: [], () => tasks.map_index(2, i => {
+      if i == 0 { return terminate(office.agent, birch, "default").status() }
+      if is_paid { return pay_deposit(office.agent, birch, 40_000).status() }
+      office.vendors.delete(notice).status()
+    }))
+
+    expect replies.has(200) and replies.has(409)
   })
 }

@@ -1,6 +1,7 @@
 import server/scenarios { anonymous, day, wait }
 import ../scene {
-  agree_to, contract_json, enter_sale, log_in, open_office, pay_deposit, sign_up, with_server,
+  agree_to, contract_json, enter_sale, log_in, open_office, pay_deposit, sign_up, terminate,
+  with_server,
 }
 
 with scenarios
@@ -86,7 +87,7 @@ test "an agent corrects a contract, unless that contradicts what's been recorded
     expect office.agent.put(path, contract_json("1 Ash Street")).text_at("error") == "extended"
     expect office.agent.put(path, contract.replace("800000", "800001")).status() == 200
 
-    _ = office.agent.post("/sales/{id}/termination", "")
+    _ = terminate(office.agent, id)
     expect office.agent.put(path, contract).text_at("error") == "closed"
   })
 }

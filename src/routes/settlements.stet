@@ -6,6 +6,7 @@ import server/verbs { Verbs }
 import ../access
 import ../calendar
 import ../contract { Day }
+import ../sale { TerminationReason }
 import ../state { database }
 import ./changes { change_sale }
 
@@ -43,8 +44,15 @@ fn record_settlement(agent: Staff<Text>, request: Request, settlement: Settlemen
   })
 }
 
-fn record_termination(caller: SignedIn<Text>, request: Request, id: Str) -> Response {
+data Termination is Json { reason: TerminationReason }
+
+fn record_termination(
+  caller: SignedIn<Text>,
+  request: Request,
+  id: Str,
+  body: Termination,
+) -> Response {
   database.write(request, caller, (state, tx) => {
-    change_sale(edit state, tx, id, :manage, (sale, today) => sale.terminate(today))
+    change_sale(edit state, tx, id, :manage, (sale, today) => sale.terminate(body.reason, today))
   })
 }

@@ -1,6 +1,8 @@
 import tasks
 import server/scenarios { day, wait }
-import ../scene { add_fund, fund_json, open_office, pay_deposit, promise, settle, with_server }
+import ../scene {
+  add_fund, fund_json, open_office, pay_deposit, promise, settle, terminate, with_server,
+}
 
 with scenarios
 
@@ -90,7 +92,7 @@ test "what paid for a settled sale stays spent, and what's left can still be pro
     loan = "/sales/{sold}/funds/{sale.text_at("funds.0.id")}"
     for refused in [
       settle(agent, [sold]),
-      agent.post("/sales/{sold}/termination", ""),
+      terminate(agent, sold),
       pay_deposit(agent, sold, 1),
       agent.delete("/sales/{sold}/deposits/{sale.text_at("deposit.payments.0.id")}"),
       add_fund(buyers, sold, 1),
@@ -125,12 +127,12 @@ test "a terminated sale pays for nothing, and a promise to one can be withdrawn"
     sold = office.sale("1 Ash St", "2027-03-02", funds: 730_000)
     bought = office.sale("2 Birch St", "2027-03-02")
     office.link(sold, bought, 730_000)
-    expect office.agent.post("/sales/{sold}/termination", "").text_at("state") == "terminated"
+    expect terminate(office.agent, sold).text_at("state") == "terminated"
     wait(day)
     expect settle(office.agent, [bought]).text_at("error") == "not_covered"
     expect promise(office.linker, sold, bought, 1).text_at("error") == "closed"
 
-    _ = office.agent.post("/sales/{bought}/termination", "")
+    _ = terminate(office.agent, bought)
     expect office.vendors.delete("/sales/{sold}/promises/{bought}").status() == 200
   })
 }

@@ -83,3 +83,27 @@ test "no sequence of requests breaks a rule" (seed: request_search.Seed) {
   set_time_limit(120s)
   request_search.run(with_server, seed, set_up_customer)
 }
+
+// The last build without notices wrote old_data/ on 2027-01-07. Its three sales were due on
+// 2026-12-28. One is open, one settled two days late, and one was terminated ten days late.
+const old_files = embed "old_data/"
+
+test "data from before there were notices opens, and each sale owes what it did" {
+  paths = old_files.map(((name, _)) => "data/{name}")
+  files = List.filled_by(paths.size, at => (paths[at][..], old_files[at].1))
+  settings = ["PRINCIPAL_NAME=kim", "PRINCIPAL_PASSWORD=kim password"]
+  scenarios.run(main, settings: settings, files: files, () => {
+    kim = log_in("kim")
+    listed = kim.get("/sales")
+    for at, (state, total) in [
+      ("open", "742600.00"),
+      ("settled", "730400.00"),
+      ("terminated", "732000.00"),
+    ] {
+      sale = kim.get("/sales/{listed.text_at("sales.{at}.id")}")
+      expect sale.text_at("state") == state and sale.json_at("owed.total") == total
+      expect sale.int_at("contract.remedy_days") == 14 and sale.json_at("served_notices") == "[]"
+      expect sale.json_at("termination") == "null"
+    }
+  })
+}

@@ -1,0 +1,2 @@
+
+3807769727 7182 18 2 4023

@@ -18,7 +18,7 @@ pub data ServedNotice {
 
 // The buyer owes the costs of a notice that counts, and neither a settlement nor a correction can
 // contradict its date.
-pub fn ServedNotice.counts(self) -> Bool { @fate is not :withdrawn }
+fn ServedNotice.counts(self) -> Bool { @fate is not :withdrawn }
 
 pub fn Sale.costs(self) -> Aud {
   claim result == @costs_of_notices()
@@ -49,6 +49,13 @@ fn ServedNotice.running_or_expired(self, day: Date) -> NoticeStatus {
 
 // allow(slow-guard): it adds up at most 20 payments.
 pub fn Sale.serve(edit self, id: Str, ground: Ground, served_on: Day, costs: Amount, today: Date) {
+  // A notice that the contract allows is never refused, unless one stands or there are too many.
+  claim succeeds
+    == (served_on <= today
+      and (old self).may_issue_notice(ground, served_on)
+      and (every it in old @notices { it.ground != ground or it.fate is not :standing })
+      and (old @notices).size < 20)
+
   @check_open()
   if served_on > today {
     fail error.conflict("a notice is recorded once it has been served", code: "in_the_future")
@@ -95,6 +102,6 @@ fn Sale.remedy_if_deposit_is_paid(edit self) {
 }
 
 // Whether a notice that isn't withdrawn was served before the contract's days of grace ended.
-pub fn Sale.has_early_notice(self) -> Bool {
+fn Sale.has_early_notice(self) -> Bool {
   @notices.any(it => it.counts() and it.served_on < @day_after_grace(it.ground))
 }

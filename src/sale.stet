@@ -421,6 +421,12 @@ pub fn Sale.end(edit self, outcome: Outcome) {
 }
 
 pub fn Sale.terminate(edit self, reason: TerminationReason, today: Date) {
+  claim succeeds
+    == ((old self).is_open()
+      and (reason is :rescinded
+        or any it in @notices { it.fate is :standing and it.remedy_by < today }))
+  claim if succeeds { @outcome == :terminated(today) and @terminated_for == reason }
+
   @check_open()
   if reason is :default and not @notices.any(notice => @status_of(notice, today) is :expired) {
     fail error.conflict("no default notice has expired", code: "no_expired_notice")

@@ -152,6 +152,36 @@ pub State is saved_state.Stored {
 
     kept_stays_spent = tx.keeps_rule("proceeds that paid for a sale stay spent", stays_spent)
     proved require kept_stays_spent
+
+    notices_last = sales.all_changes(before.sales, (_, was, now) => match (was, now) {
+      (some(earlier), some(sale)) => keeps_notices(earlier, sale)
+      else => true
+    })
+
+    kept_notices_last =
+      tx.keeps_rule("a notice keeps the time that it gave, and never stands again", notices_last)
+    proved require kept_notices_last
+
+    // A sale begins with no notices, so this keeps every stored notice justified.
+    justified = sales.all_changes(before.sales, (_, was, now) => match (was, now) {
+      (some(earlier), some(sale)) =>
+        has_justified_notices(sale) or not has_justified_notices(earlier)
+      else => true
+    })
+
+    kept_justified = tx.keeps_rule("no notice is early, or stands for a paid deposit", justified)
+    proved require kept_justified
+
+    forfeits_fairly = sales.all_changes(before.sales, (_, was, now) => match (was, now) {
+      (some(earlier), some(sale)) => sale.terminated_for?.deposit_to != :vendor
+        or sale.terminated_for == earlier.terminated_for
+        or ends_after_a_notice(sale)
+      else => true
+    })
+
+    kept_forfeits_fairly =
+      tx.keeps_rule("a deposit is lost only after a notice has expired", forfeits_fairly)
+    proved require kept_forfeits_fairly
   }
 }
 
@@ -226,4 +256,35 @@ fn State.names_who_agreed(self, id: Str, earlier: Sale, sale: Sale, accepted_by:
 
 fn stays_as_it_ended(earlier: Sale, sale: Sale) -> Bool {
   sale == Sale { ..earlier, proceeds: sale.proceeds }
+}
+
+// Whether each notice is as it was, or has ended, and a new one gives the contract's time to
+// remedy.
+fn keeps_notices(earlier: Sale, sale: Sale) -> Bool {
+  sale.notices.size >= earlier.notices.size and every at, notice in sale.notices {
+    if earlier.notices.get(at) is some(was) {
+      notice == ServedNotice { ..was, fate: notice.fate }
+        and (notice.fate == was.fate or was.fate is :standing or notice.fate is :withdrawn)
+    } else {
+      time.days_between(notice.served_on, notice.remedy_by) == sale.contract.remedy_days
+    }
+  }
+}
+
+// This doesn't ask notices.stet, or a mistake there would change the rule along with the code.
+fn has_justified_notices(sale: Sale) -> Bool {
+  Contract { deposit_due, grace_days, .. } = sale.contract
+  sale.notices.all(notice => {
+    notice.fate is :withdrawn or match notice.ground {
+      :deposit => time.days_between(deposit_due, notice.served_on) > grace_days
+        and (notice.fate is :remedied or sale.deposit_owing() > 0)
+      :settlement =>
+        time.days_between(sale.due(), notice.served_on) > grace_days and notice.fate is :standing
+    }
+  })
+}
+
+fn ends_after_a_notice(sale: Sale) -> Bool {
+  sale.outcome is :terminated(day)
+    and sale.notices.any(notice => notice.fate is :standing and notice.remedy_by < day)
 }

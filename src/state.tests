@@ -1,7 +1,7 @@
 // These tests break each rule in `State.rules` on purpose. The routes never do, so nothing else
 // would notice if a rule were weakened or removed.
 import ./history { ids_of }
-import ./sale { AgreedBy, Extension, Offer }
+import ./sale { AgreedBy, Extension, Fate, Ground, Offer }
 import ./samples { deposit, fund, march, signed }
 
 // In the sale "ash", Bea acts for the buyer and Vic for the vendor.
@@ -151,6 +151,66 @@ test "an extension names the two people who agreed, and that record never change
   }) == ""
 
   expect who_may_edit(state, sale => sale.extensions.clear()) == ""
+}
+
+// Ash was due on day 10, and its deposit on day 0. It has two days of grace, and 14 to remedy.
+fn notice(ground: Ground, day: Int, remedy_days: Int = 14) -> ServedNotice {
+  remedy_by = march(day + remedy_days)
+  ServedNotice { id: "notice", ground, served_on: march(day), costs: 550, remedy_by }
+}
+
+fn with_notice(ground: Ground, fate: Fate = :standing) -> State {
+  var state = one_sale()
+  served = ServedNotice { ..notice(ground, 13), fate }
+  expect state.sales.update("ash", sale => sale.notices.push(served))
+  state
+}
+
+test "only the vendor's side serves a notice, and never early or with too little time" {
+  for (served, allowed) in [
+    (notice(:settlement, 13), "vic"),
+    (notice(:settlement, 12), ""),
+    (notice(:deposit, 3), "vic"),
+    (notice(:deposit, 2), ""),
+    (notice(:deposit, 3, remedy_days: 13), ""),
+  ] {
+    expect who_may_edit(one_sale(), sale => sale.notices.push(served)) == allowed
+  }
+
+  expect who_may_edit(with_notice(:settlement), sale => { sale.contract.grace_days = 3 }) == ""
+}
+
+test "a notice stays as it was served, ends only for a reason, and never stands again" {
+  state = with_notice(:deposit)
+  expect who_may_edit(state, sale => sale.notices.clear()) == ""
+  expect who_may_edit(state, sale => { sale.notices[0].remedy_by = march(20) }) == ""
+  expect who_may_edit(state, sale => { sale.notices[0].fate = :withdrawn }) == "vic"
+  expect who_may_edit(with_notice(:settlement), sale => { sale.notices[0].fate = :withdrawn })
+    == "vic"
+  expect who_may_edit(state, sale => sale.deposits.push(deposit(70_000, 0))) == ""
+  expect who_may_edit(state, sale => {
+    sale.deposits.push(deposit(70_000, 0))
+    sale.notices[0].fate = :remedied
+  }) == "agent"
+
+  for fate in [Fate.remedied, Fate.withdrawn] {
+    expect who_may_edit(with_notice(:deposit, fate), it => { it.notices[0].fate = :standing }) == ""
+  }
+}
+
+test "a deposit is lost only after the last day of a notice that stands" {
+  for (state, day, allowed) in [
+    (with_notice(:deposit), 28, "agent"),
+    (with_notice(:deposit), 27, ""),
+    (with_notice(:deposit, :remedied), 28, ""),
+    (with_notice(:deposit, :withdrawn), 28, ""),
+    (one_sale(), 28, ""),
+  ] {
+    expect who_may_edit(state, sale => {
+      sale.outcome = :terminated(march(day))
+      sale.terminated_for = :default
+    }) == allowed
+  }
 }
 
 test "through any history, a chain has just the open sales that promises join" (seed: u32) {

@@ -64,6 +64,7 @@ pub spec fn Survey.shows(self, at: Int, outlook: Outlook) -> Bool {
   @prospects.get(at) is some(it)
     and outlook.status == it.status
     and outlook.earliest_date == it.settling.day
+    and risks.are_risks_to(at, outlook.at_risk_from, @chain, @prospects)
 }
 
 pub fn Survey.outlook(self, at: Size) -> Outlook {
@@ -85,7 +86,7 @@ pub fn Survey.outlook(self, at: Size) -> Outlook {
       if cause.reason is :extended and cause.sale != @chain[at].id { cause.sale } else { none }
     }),
     endangers: @endangered_by_extension_of(at),
-    at_risk_from: @ids(risks.at_risk_from(@chain, @prospects, at)),
+    at_risk_from: risks.at_risk_from(@chain, @prospects, at),
   }
 }
 

@@ -7,8 +7,8 @@ import ./groups { arriving }
 import ./outlook { Outlook, Survey }
 import ./state { State, links_bring_what_is_promised }
 
-// Whether the outlook has the status and the date that are forecast for this sale, in its chain as
-// it's stored.
+// Whether the outlook has the status, the date and the risks that are forecast for this sale, in
+// its chain as it's stored.
 pub spec fn is_true(outlook: Outlook, state: State, id: Str, today: Date) -> Bool {
   opaque
   any survey: Survey {

@@ -1,10 +1,11 @@
 #!/usr/bin/env python3
 """Fills the built server with the largest chains that its limits allow, and times its replies.
 
-Each chain is 50 sales in a circle, where every sale pays toward the next 20, and has 20 deposits
-and 20 funds. Every fund comes on a different day and no sale is ever covered, so the forecast has
-the most days to go through. A chain whose sales fall short one after another takes about three
-times as long. CHAINS=40 makes it the largest agency too.
+Each chain is 50 sales in a circle, where every sale pays toward the next 20, and has 20 deposits,
+20 funds and 20 notices. Every fund comes on a different day and no sale is ever covered, so the
+forecast has the most days to go through, and every sale puts every other at risk. A chain whose
+sales fall short one after another takes about three times as long. CHAINS=40 makes it the largest
+agency too.
 """
 import datetime
 import http.client
@@ -15,7 +16,7 @@ import time
 from concurrent.futures import ThreadPoolExecutor
 
 CHAINS = int(os.environ.get("CHAINS", "1"))
-SALES, LINKS, FUNDS, DEPOSITS = 50, 20, 20, 20
+SALES, LINKS, FUNDS, DEPOSITS, NOTICES = 50, 20, 20, 20, 20
 slowest = {}
 
 
@@ -44,7 +45,12 @@ def contract(due):
         "address": "🏠" * 200, "vendor": "V" * 200, "buyer": "B" * 200,
         "price": 1_000_000_000, "deposit": DEPOSITS, "late_interest_percent": 100,
         "contract_date": day(-9), "deposit_due": day(-9), "settlement_date": day(due),
+        "remedy_days": 1,
     }
+
+
+def notice(ground):
+    return {"ground": ground, "served_on": day(-4), "costs": 1_000_000_000}
 
 
 def add_sale(number):
@@ -53,8 +59,16 @@ def add_sale(number):
         call(agent, "PUT", f"{sale}/representatives/{name}", {"side": side})
     vendor, buyer = (representatives[(number + at) % 2] for at in (0, 1))
     call(vendor, "PUT", sale + "/proceeds", {"net": 1_000_000_000})
-    for _ in range(DEPOSITS):
-        call(agent, "POST", sale + "/deposits", {"amount": 1, "received_on": day(-2)})
+    payment = {"amount": 1, "received_on": day(-2)}
+    for _ in range(DEPOSITS - 1):
+        call(agent, "POST", sale + "/deposits", payment)
+
+    # The last payment keeps bouncing. Each time it remedies a notice, whose costs are still owed.
+    for _ in range(NOTICES - 1):
+        call(vendor, "POST", sale + "/notices", notice("deposit"))
+        paid = call(agent, "POST", sale + "/deposits", payment)["deposit"]["payments"][-1]
+        call(agent, "DELETE", f"{sale}/deposits/{paid['id']}")
+    call(agent, "POST", sale + "/deposits", payment)
     for at in range(FUNDS):
         fund = {"source": "L" * 200, "amount": 1, "available_on": day(number * FUNDS + at + 2)}
         call(buyer, "POST", sale + "/funds", fund)
@@ -74,6 +88,8 @@ def add_chain():
     # Until now every sale was due after its funds came, which kept the forecasts above short.
     for sale in ids:
         call(agent, "PUT", f"/sales/{sale}/contract", contract(due=-5))
+    for at, sale in enumerate(ids):
+        call(representatives[at % 2], "POST", f"/sales/{sale}/notices", notice("settlement"))
     return ids
 
 
@@ -103,6 +119,13 @@ try:
     board = call(agent, "GET", "/board")
     assert len(board["stuck"]) == CHAINS * SALES
     assert [len(group) for group in board["must_settle_together"]] == [SALES] * CHAINS
+    assert len(board["at_risk"]) == CHAINS * SALES
+
+    first = extended["served_notices"][0]["id"]
+    withdrawn = call(representatives[0], "DELETE", f"/sales/{ids[0]}/notices/{first}")
+    assert withdrawn["owed"]["costs"] == (NOTICES - 2) * 1_000_000_000
+    assert len(withdrawn["outlook"]["at_risk_from"]) == SALES - 1
+    call(agent, "POST", f"/sales/{ids[1]}/termination", {"reason": "default"})
     for route, seconds in sorted(slowest.items()):
         print(f"{seconds * 1000:8.1f} ms  {route}")
 finally:

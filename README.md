@@ -4,7 +4,8 @@ An HTTP service that tracks deposits and settlement dates after home auctions, a
 late buyer holds up linked sales. One server is one agency. Its agents enter contracts and deposits,
 and the parties' representatives record funds, including the proceeds of another sale. The service
 says which sales can settle, which must settle together and which are stuck, with each one's
-shortfall, interest and default notice date.
+shortfall, interest and default notice date. Once a notice is served it keeps the deadline, warns
+the sales at risk, and says who gets the deposit if the sale is terminated.
 
 ## Running it
 
@@ -58,7 +59,7 @@ refusal is like `{"error": "already_promised", "message": "…"}`.
 | `POST /join`, `/login` | Anyone | `name`, which can't be an email address, and `password`. Replies with a bearer `token`, which `POST /logout` ends |
 | `POST /password` | Signed in | `old_password`, `new_password`. Replies as `/login` does, and ends all of the caller's earlier tokens. A wrong old one gets 403, and a new one that `/join` would refuse gets 400 |
 | `PUT`, `DELETE /agents/:name` | Principal | Appoints or dismisses an agent |
-| `POST /sales` | Agent | The contract, as above. `grace_days` is 0 if it's left out |
+| `POST /sales` | Agent | The contract, as above. `grace_days` is 0 if it's left out, and `remedy_days` (1 to 365) is 14 |
 | `PUT /sales/:id/contract` | Agent | The same, to correct it |
 | `PUT`, `DELETE /sales/:id/representatives/:name` | Agent | `side`: `buyer` or `vendor` |
 | `POST /sales/:id/deposits`, `DELETE …/:deposit_id` | Agent | `amount`, `received_on` |
@@ -66,11 +67,12 @@ refusal is like `{"error": "already_promised", "message": "…"}`.
 | `PUT /sales/:id/proceeds` | Vendor's side | `net`: what the sale leaves after its mortgage and costs |
 | `PUT`, `DELETE /sales/:id/promises/:to` | Vendor's side | `amount` of the proceeds, toward a sale whose buyer the caller also acts for |
 | `PUT`, `DELETE /sales/:id/extension` | Either side | `settlement_date`. It's an offer until the other side sends the same date. Each of the sale's `extensions` then names the two in `agreed_by`, like `{"buyer": "bob", "vendor": "ann"}` |
+| `POST /sales/:id/notices`, `DELETE …/:notice_id` | Vendor's side | `ground` (`deposit` or `settlement`), `served_on`, and `costs`, which is 0 if it's left out. It may be refused as `in_the_future`, `too_early`, `already_served` or `too_many` |
 | `POST /settlements` | Agent | `sales`, which settle all together or not at all, and optionally the past day `on` |
-| `POST /sales/:id/termination` | Agent | Ends a sale without settling it |
+| `POST /sales/:id/termination` | Agent | `reason`: `default`, which takes an expired notice, or `rescinded`. The sale's `termination` then has the `reason`, the day `on`, and `deposit_to`: `vendor` or `buyer`. It's null for other sales, and for those terminated before reasons were kept |
 | `GET /sales?from=&limit=` | Signed in | A page of the caller's sales. `next` is the next page's `from` |
-| `GET /sales/:id` | Agent, either side | The sale, with what's `owed` today, its `default_notices` and its `outlook` |
-| `GET /board` | Agent | Every open sale by status, with `settle_today` in order, `must_settle_together` and `endangered` |
+| `GET /sales/:id` | Agent, either side | The sale, with what's `owed` today, its `default_notices`, its `served_notices` and its `outlook` |
+| `GET /board` | Agent | Every open sale by status, with `settle_today` in order, `must_settle_together`, `endangered` and `at_risk` |
 | `GET /sales/:id/chain?late_until=` | Agent | The board for one chain. With a date, what would happen if this buyer were that late |
 | `GET /healthz` | Anyone | Whether the server is up |
 
@@ -80,6 +82,11 @@ settlement date, it goes in as an extension.
 A promise whose sale has settled by the day that the purchase does is spent, even if the purchase
 didn't need it. So withdraw it before settling on a bridging loan, or that money can never be
 promised again.
+
+Each of `served_notices` has its `id`, `ground`, `served_on`, `costs`, `remedy_by` and `status`. It's
+`running` through `remedy_by` and `expired` after that, until it's `remedied` or `withdrawn`. Unless
+it's withdrawn, its `costs` are part of what's `owed`, and a correction that would make it early
+gets `notice_served`.
 
 An open sale's `outlook` has:
 
@@ -92,10 +99,15 @@ An open sale's `outlook` has:
 | `settles_with`, `settles_after` | The sales that must settle at the same moment, and those that pay for it first |
 | `held_up_by`, `holds_up` | Where its trouble starts (`short`, `funds_late`, `due_later`, `extended` or `terminated`), and whom it holds up |
 | `endangered_by`, `endangers` | The same, for extensions alone. An offer shows whom it `would_endanger` |
+| `at_risk_from` | The sales that will miss a standing notice, being stuck or able to settle only after its `remedy_by`. It looks at this sale and every open one that pays toward it, directly or through others |
+
+Waiting for a fund is judged for each buyer alone, and never for a circle as a whole. So where sales
+pay for each other, one buyer's wait can make another's later fund worth waiting for. Recording a
+fund can then give both a later date and a larger `shortfall` than if neither had waited.
 
 The limits are 2,000 open sales, 50 of them in one chain, and $1 billion in one amount. A sale has
-up to 20 each of representatives, deposit payments, funds, promises made and promises received, and
-100 extensions. NOTES.md has the finer rules.
+up to 20 each of representatives, deposit payments, funds, notices, promises made and promises
+received, and 100 extensions. NOTES.md has the finer rules.
 
 ## What's proved, and what isn't
 
@@ -105,9 +117,10 @@ Proved:
 - A sale's promises never add up to more than its net proceeds, and that rule refuses no promise
   that fits.
 - On every route, a sale is recorded as settled only if it's paid for: its deposits, the funds
-  available by that day and the promises of the sales settled by then cover its price and interest.
-  Sales that are open, due and covered together aren't refused, once the day has come. Letting the
-  agent in and reading their request, which has to list each sale once, are only tested.
+  available by that day and the promises of the sales settled by then cover its price, its interest
+  and the costs of its notices that aren't withdrawn. Sales that are open, due and covered together
+  aren't refused, once the day has come and those notices have been served. Letting the agent in and
+  reading their request, which has to list each sale once, are only tested.
 - The `status` on a sale, on `GET /board` and on a chain's board without `late_until` is true of the
   stored sales, and so is `earliest_date` unless the sale is stuck. If each sale settled on that
   date, none would be a cent short. No sale could settle sooner, and one that's `stuck` couldn't
@@ -127,6 +140,18 @@ Proved:
   settlement date has passed, and never more than the rate on the whole price, to the nearest cent.
 - A default notice is allowed exactly when an open sale's settlement, or its unpaid deposit, is late
   by more than its days of grace. Putting the notices and the interest in a reply is only tested.
+- On every route, the vendor is recorded as getting the deposit only if the sale is terminated after
+  the `remedy_by` of a notice that stands. No change leaves a notice that isn't withdrawn dated
+  before the days of grace ended, or a deposit notice standing with no deposit owing. A notice gives
+  the contract's `remedy_days`, keeps its dates and costs, and never stands again once it has ended.
+- Serving a notice is refused just when it's early or in the future, one stands on that ground,
+  there are 20 or the sale has ended. An open sale can always be rescinded, and can be terminated
+  for default whenever a notice has expired. An agreed extension withdraws a standing settlement
+  notice and no other. That the routes pass today's date, and the `status`, `owed` and `termination`
+  in a reply, are only tested.
+- Wherever `status` is proved, `at_risk_from` has every open sale that will miss a notice, out of
+  that sale and those that pay toward it, directly or through other open sales. It has no sale that
+  won't miss one. That it has no others and none twice, and a board's `at_risk`, are only tested.
 - A sale's settlement date is its latest extension's, or else its contract's. An open sale is
   extended when both sides name the same later date that hasn't passed, up to 100 times.
 - On every route, a new extension is stored with the names of the representative whose offer stood
@@ -135,6 +160,7 @@ Proved:
 - On every route: an extension is to the date that the other side offered, and changes no other
   sale; a sale that has ended stays as it was, apart from its proceeds; a promise that paid for a
   sale stays as it was; and agents and the two sides each change only their own parts of a sale.
+  Only the vendor's side serves or withdraws a notice, unless an extension withdraws it.
 - Apart from `outlook` and `would_endanger`, the sale that a representative is shown doesn't depend
   on the other side's funds or proceeds, or on any other sale, beyond who has promised what to their
   own buyer. Someone with no part in a sale gets the same answer whatever sales there are. That each
@@ -149,8 +175,9 @@ Only tested:
 - Shortfalls, a stuck sale's date, `needed_to_be_on_time`, the causes of a hold-up, the flags, which
   sales a chain's board has, and all that it says with `late_until`. They're compared with a slow
   model, through generated histories of up to six stored sales. Those have unequal prices, rates and
-  promises, unpaid and late deposits, small late funds, extensions, settlements, terminations and
-  days that pass. The model also says which changes are refused.
+  promises, unpaid and late deposits, small late funds, extensions, settlements, terminations,
+  notices, corrections and days that pass. The model also says which changes are refused, and what
+  each notice's status is.
 - Through the same histories: that an extension flags every sale that it leaves worse off, as its
   offer said it would, apart from a stuck one that's hurt only by a fund that's now worth waiting
   for. Sales which aren't stuck can settle in the order that they're told, and
@@ -162,14 +189,15 @@ Only tested:
   first sale has settled or been terminated.
 - That a new password ends the old one and every earlier token, even after a restart, for a login
   at the same moment, and for a request that's repeated under its idempotency key.
+- That data from before there were notices opens as it was.
 - Requests that race, and what survives a crash or a full disk.
 
 ## The code
 
-src/sale.stet and src/proceeds.stet have one sale's rules. src/groups.stet, forecast.stet,
-holdups.stet and outlook.stet work out a chain, in that order. src/state.stet and links.stet have
-the stored data and its rules, and chains.stet gathers a chain from it. src/access.stet says who may
-do what, and src/routes/ has the routes.
+src/sale.stet, notices.stet and proceeds.stet have one sale's rules. src/groups.stet, forecast.stet,
+holdups.stet, risks.stet and outlook.stet work out a chain, in that order. src/state.stet and
+links.stet have the stored data and its rules, and chains.stet gathers a chain from it.
+src/access.stet says who may do what, and src/routes/ has the routes.
 
 src/readiness.stet and privacy.stet state what's proved of the replies, and src/proofs/ has the
 lemmas. src/model.tests is the slow model, and history.tests generates the histories.

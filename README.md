@@ -144,11 +144,11 @@ Proved:
   the `remedy_by` of a notice that stands. No change leaves a notice that isn't withdrawn dated
   before the days of grace ended, or a deposit notice standing with no deposit owing. A notice gives
   the contract's `remedy_days`, keeps its dates and costs, and never stands again once it has ended.
-- Serving a notice is refused just when it's early or in the future, one stands on that ground,
-  there are 20 or the sale has ended. An open sale can always be rescinded, and can be terminated
-  for default whenever a notice has expired. An agreed extension withdraws a standing settlement
-  notice and no other. That the routes pass today's date, and the `status`, `owed` and `termination`
-  in a reply, are only tested.
+- A notice is refused just when it wasn't allowed on its day, that day is still to come, one stands
+  on that ground, or there are 20. An open sale can always be rescinded, and can be terminated for
+  default whenever a notice has expired. An agreed extension withdraws a standing settlement notice
+  and no other. Letting the caller in, passing on today's date, and a reply's `served_notices`,
+  `owed` and `termination` are only tested.
 - Wherever `status` is proved, `at_risk_from` has every open sale that will miss a notice, out of
   that sale and those that pay toward it, directly or through other open sales. It has no sale that
   won't miss one. That it has no others and none twice, and a board's `at_risk`, are only tested.

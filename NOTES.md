@@ -4,8 +4,8 @@
 - Should a correction that lowers the deposit to what's been paid be refused while a deposit notice
   stands? For now it's accepted and remedies the notice, so the buyer owes that notice's costs until
   the vendor's side withdraws it.
-- Should a deposit notice put a sale at risk just because the sale settles after `remedy_by`? For now
-  it does, even if the buyer has the money to pay the deposit in time.
+- Should a deposit notice put a sale at risk just because the sale settles after `remedy_by`? For
+  now it does, even if the buyer has the money to pay the deposit in time.
 
 ## Rules that must always hold
 1. The proceeds of my sale are never promised twice: together, the promises never come to more than

@@ -83,10 +83,10 @@ A promise whose sale has settled by the day that the purchase does is spent, eve
 didn't need it. So withdraw it before settling on a bridging loan, or that money can never be
 promised again.
 
-Each of `served_notices` has its `id`, `ground`, `served_on`, `costs`, `remedy_by` and `status`. It's
-`running` through `remedy_by` and `expired` after that, until it's `remedied` or `withdrawn`. Unless
-it's withdrawn, its `costs` are part of what's `owed`, and a correction that would make it early
-gets `notice_served`.
+Each of `served_notices` has its `id`, `ground`, `served_on`, `costs`, `remedy_by` and `status`.
+It's `running` through `remedy_by` and `expired` after that, until it's `remedied` or `withdrawn`.
+Unless it's withdrawn, its `costs` are part of what's `owed`, and a correction that would make it
+early gets `notice_served`.
 
 An open sale's `outlook` has:
 

@@ -1,18 +1,16 @@
 # Notes
 
 ## Open questions for the owner
-- Should a correction that lowers the deposit to what's been paid be refused while a deposit notice
-  stands? For now it's accepted and remedies the notice, so the buyer owes that notice's costs until
-  the vendor's side withdraws it.
-- Should a deposit notice put a sale at risk just because the sale settles after `remedy_by`? For
-  now it does, even if the buyer has the money to pay the deposit in time.
+- Should a credit be refused if the sale would then leave less than has been promised? For now it
+  gets 409 `already_promised`, to keep rule 1. So the vendor's side has to lower or withdraw a
+  promise first, even when the credit has already been agreed.
 
 ## Rules that must always hold
 1. The proceeds of my sale are never promised twice: together, the promises never come to more than
-   the sale will leave me.
+   the sale will leave me, after any credit.
 2. A sale is never called ready, or settled, while its funds are a cent short of the balance, the
-   interest and its notices' costs. Proceeds count only from a sale that has settled, or that
-   settles with it.
+   interest and its notices' costs, less its credit. Proceeds count only from a sale that has
+   settled, or that settles with it.
 3. If a sale can settle, alone or together with others, it's never called stuck.
 4. An extension needs both sides, and changes that contract alone. Every linked sale that it
    endangers is flagged. The flag lasts until it no longer waits on that sale, or until the sale
@@ -29,6 +27,8 @@
 12. I never lose my deposit unless a notice was served no earlier than my contract allows, my time
     to remedy ran out, and the notice still stood.
 13. If a sale that has promised me money will miss its notice, I'm told.
+14. I have to bring exactly my credit less to settle, and not a cent less than that.
+15. Only my own side can give a credit on my sale, and it never changes once the sale has ended.
 
 ## Other rules
 - One server is one agency. Every agent sees and manages every sale.
@@ -68,6 +68,12 @@
   part of the net proceeds.
 - A correction is refused if a notice that isn't withdrawn would then have been served before the
   days of grace ended.
+- A credit has no date, so it counts on any day, even for a settlement that's entered afterward. It
+  doesn't change the price, the balance, the interest or what's owing on the deposit, and it ends no
+  notice or offer.
+- The vendor's side can lower or remove a credit until the sale ends, without the buyer's agreement.
+- A credit may be more than the net proceeds, or come before they're recorded, so long as nothing
+  is promised. The sale then leaves nothing to promise, and `unpromised` is $0 and never less.
 - Only the buyer's side records funds, and the vendor's side isn't shown them.
 - Both sides see the whole outlook, and may work things out from it. When a buyer is short or late,
   `shortfall` or `needed_to_be_on_time` gives away their total. `earliest_date` can be the day that
@@ -95,7 +101,8 @@
   terminates one.
 - A sale will miss a standing notice if it's stuck, or its `earliest_date` is after `remedy_by`. So
   one with an expired notice does, even if it's ready. That puts it at risk, and every open sale
-  that it has promised money to, directly or through other open sales, needed or not.
+  that it has promised money to, directly or through other open sales, needed or not. That goes for
+  a deposit notice too, even if the buyer could pay in time, since nothing records when they will.
 - Whether a stuck sale waits for a later fund is judged from the day on which it could otherwise
   settle, which may be late because of a promise. It waits only if some later day would leave its
   buyer less to find, interest included. On a tie it doesn't.

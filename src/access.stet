@@ -24,12 +24,12 @@ pub fn agent_viewer(agent: http.Staff<Text>) -> Viewer { Viewer { id: agent.id, 
 // Who a change is for. Use this inside a change, so that a proof of the rules knows it too.
 pub fn writer_for(tx: Tx) -> Viewer { Viewer { id: tx.user_id, is_agent: tx.role >= agent_role } }
 
-pub type Action = see | manage | see_funds | fund | see_proceeds | promise | extend | serve
+pub type Action = see | manage | see_funds | fund | see_proceeds | promise | credit | extend | serve
 
 table may(is_agent: Bool, side: Side?, action: Action) -> Bool {
   true | _             | :see or :manage or :see_funds or :see_proceeds => true
   _    | some(:buyer)  | :see or :see_funds or :fund or :extend => true
-  _    | some(:vendor) | :see or :see_proceeds or :promise or :extend or :serve => true
+  _    | some(:vendor) | :see or :see_proceeds or :promise or :credit or :extend or :serve => true
   _    | _             | _                                      => false
 }
 

@@ -1,7 +1,7 @@
 // A contract of sale, as it was signed.
 import json { Json }
 import time { Date }
-import ./money { Amount, Rate }
+import ./money { Amount, Aud, Rate }
 
 pub type Label = Text
   where not it.is_blank() and it.char_count() <= 200, "must have 1 to 200 characters"
@@ -33,3 +33,6 @@ pub data Contract {
     "the deposit must be due between the contract date and the settlement date"
 
 pub Contract is Json
+
+// A credit comes off what's due at settlement, and never off the deposit.
+pub fn Contract.max_credit(self) -> Aud { @price - @deposit }

@@ -14,6 +14,7 @@ import ./calendar
 import ./privacy  // so that its proof is checked
 import ./routes/accounts
 import ./routes/board
+import ./routes/credits
 import ./routes/deposits
 import ./routes/extensions
 import ./routes/funds
@@ -31,6 +32,7 @@ fn add_routes(edit router: http.Router<Text>) {
   deposits.add_routes(edit router)
   funds.add_routes(edit router)
   promises.add_routes(edit router)
+  credits.add_routes(edit router)
   settlements.add_routes(edit router)
   board.add_routes(edit router)
   extensions.add_routes(edit router)

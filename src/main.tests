@@ -2,9 +2,10 @@
 import server/access_test { Customer }
 import server/request_search
 import server/scenarios
+import ./money { Aud }
 import ./scene {
-  add_fund, agree_to, appoint, contract_json, enter_sale, fund_json, log_in, pay_deposit, promise,
-  serve, set_net, settle, sign_up, terminate, with_server,
+  add_fund, agree_to, appoint, contract_json, enter_sale, fund_json, give_credit, log_in,
+  pay_deposit, promise, serve, set_net, settle, sign_up, terminate, with_server,
 }
 
 with scenarios
@@ -30,6 +31,7 @@ fn set_up_customer(name: Str) -> Customer {
   expect pat.put("/sales/{bought}/contract", contract_json("2 {name} Street")).status() == 200
   appoint(pat, bought, name, "buyer")
   expect set_net(ours, sold, 800_000).status() == 200
+  for amount in [Aud(2_000), 0] { expect give_credit(ours, sold, amount).status() == 200 }
   expect promise(ours, sold, bought, 1).status() == 200
   expect ours.delete("/sales/{sold}/promises/{bought}").status() == 200
   expect promise(ours, sold, bought, 800_000).status() == 200

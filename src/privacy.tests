@@ -7,8 +7,8 @@ import ./sale { Fund }
 import ./outlook { Survey }
 import ./samples { march }
 import ./scene {
-  add_fund, agree_to, appoint, contract_json, enter_sale, log_in, pay_deposit, promise, serve,
-  set_net, settle, sign_up, terminate, with_server,
+  add_fund, agree_to, appoint, contract_json, enter_sale, give_credit, log_in, pay_deposit, promise,
+  serve, set_net, settle, sign_up, terminate, with_server,
 }
 
 with scenarios
@@ -100,6 +100,14 @@ fn Street.try_notices(self, outsider: TestClient) {
   }
 }
 
+// This credit is more than Ash leaves unpromised, and more than a secret net of Birch's.
+fn Street.try_credits(self, outsider: TestClient) {
+  for id in [@ash, @birch] {
+    is_theirs = outsider.get("/sales/{id}").status() == 200
+    expect (give_credit(outsider, id, 700_000).status() != 404) == is_theirs
+  }
+}
+
 // Once Ash has ended, `two_worlds` finds no offer or payment that it can remove.
 fn Street.try_removals(self, outsider: TestClient) {
   for id in [@ash, @birch] {
@@ -145,6 +153,7 @@ fn expect_hidden(
 
     if ash is not :stays_open { street.try_removals(outsider(street)) }
     street.try_notices(outsider(street))
+    street.try_credits(outsider(street))
 
     // `two_worlds` can't make up a body for these routes. The right password would end the
     // outsider's token before it had tried the rest.

@@ -4,30 +4,47 @@ import server/store
 import ./money { Amount, Aud, Payment }
 
 // `net` is what's left of the price after the mortgage and the costs. It starts at 0, so nothing
-// can be promised until someone has worked it out. `promises` is by the id of the sale that each
+// can be promised until someone has worked it out. `credit` is what the vendor allows the buyer at
+// settlement, and still has to come out of `net`. `promises` is by the id of the sale that each
 // pays for.
 pub type Proceeds {
   pub readonly net: Amount = 0,
   pub readonly promises: Map<Text, Payment> = Map(),
+  pub readonly credit: Amount = 0,
 }
-  // The same money is never promised twice.
-  claim @promises.values().sum() <= @net
+  // The same money is never promised twice, or both promised and credited.
+  claim @promises.values().sum() <= max(0, @net - @credit)
 
 pub Proceeds is store.Row
 pub Proceeds is Equal
 
 pub fn Proceeds.none_yet() -> Proceeds { Proceeds {} }
 
-pub fn Proceeds.unpromised(self) -> Aud { @net - @promises.values().sum() }
+// A credit can be more than `net`, since many vendors never record theirs.
+fn left_of(net: Amount, credit: Amount) -> Aud { max(0, net - credit) }
+
+pub fn Proceeds.unpromised(self) -> Aud {
+  claim result == max(0, @net - @credit - @promises.values().sum())
+
+  left_of(@net, @credit) - @promises.values().sum()
+}
 
 pub fn Proceeds.set_net(edit self, net: Amount) {
-  claim succeeds == (net >= (old @promises).values().sum())
+  claim succeeds == (max(0, net - @credit) >= (old @promises).values().sum())
 
-  if net < @net - @unpromised() {
-    fail error.conflict("more than that has been promised", code: "already_promised")
-  }
-
+  @check_promises_fit(net, @credit)
   @net = net
+}
+
+pub fn Proceeds.set_credit(edit self, credit: Amount) {
+  @check_promises_fit(@net, credit)
+  @credit = credit
+}
+
+fn Proceeds.check_promises_fit(self, net: Amount, credit: Amount) {
+  if left_of(net, credit) < @promises.values().sum() {
+    fail error.conflict("that would leave less than has been promised", code: "already_promised")
+  }
 }
 
 // Replaces any earlier promise to the same sale.

@@ -55,7 +55,8 @@ pub data Sale {
     funds.size <= max_funds,
     notices.size <= max_notices,
     deposits.sum(paid => paid.amount) <= contract.deposit,
-    proceeds.net <= contract.price
+    proceeds.net <= contract.price,
+    proceeds.credit <= contract.price - contract.deposit
 
 pub fn Sale.is_open(self) -> Bool { @outcome is :open }
 
@@ -73,6 +74,10 @@ pub fn Sale.correct(edit self, take contract: Contract) {
 
   if contract.price < @proceeds.net {
     fail error.conflict("the net proceeds are more than that price", code: "over_price")
+  }
+
+  if contract.max_credit() < @proceeds.credit {
+    fail error.conflict("the credit is more than that price less the deposit", code: "over_price")
   }
 
   if contract.settlement_date != @contract.settlement_date {
@@ -168,6 +173,18 @@ pub fn Sale.promise(edit self, to: Str, amount: Payment) {
   }
 
   @proceeds.promise(to, amount)
+}
+
+// ## The buyer's credit
+
+// Replaces any earlier credit.
+pub fn Sale.give_credit(edit self, amount: Amount) {
+  @check_open()
+  if amount > @contract.max_credit() {
+    fail error.conflict("that's more than the price less the deposit", code: "over_price")
+  }
+
+  @proceeds.set_credit(amount)
 }
 
 // ## Extensions

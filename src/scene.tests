@@ -40,6 +40,15 @@ pub fn contract_json(address: Str, settlement_date: Str = "2027-03-10") -> Text 
     .finish()
 }
 
+// A contract like `contract_json`'s, which dates from day -40, as does its deposit.
+pub fn old_contract(due: Int, grace_days: Int = 2, remedy_days: Int? = none) -> Text {
+  remedy = if remedy_days is some(days) { `,"remedy_days":` + "{days}" } else { "" }
+  contract_json("1 Ash St", on_day(due))
+    .replace(`date":"2027-02-27`, `date":"` + on_day(-40))
+    .replace(`due":"2027-03-02`, `due":"` + on_day(-40))
+    .replace(`"grace_days":2`, `"grace_days":` + "{grace_days}{remedy}")
+}
+
 // Returns the sale's id.
 pub fn enter_sale(agent: TestClient, address: Str, settlement_date: Str = "2027-03-10") -> Text {
   agent.post("/sales", contract_json(address, settlement_date)).text_at("id")
@@ -69,6 +78,10 @@ pub fn add_fund(client: TestClient, id: Str, amount: Aud, on: Str = "2027-03-01"
 
 pub fn set_net(client: TestClient, id: Str, net: Aud) -> Reply {
   client.put("/sales/{id}/proceeds", json.object().put("net", net).finish())
+}
+
+pub fn give_credit(client: TestClient, id: Str, amount: Aud) -> Reply {
+  client.put("/sales/{id}/credit", json.object().put("amount", amount).finish())
 }
 
 pub fn promise(client: TestClient, from: Str, to: Str, amount: Aud) -> Reply {
@@ -116,6 +129,16 @@ pub fn Office.sale(self, address: Str, due: Str = "2027-03-10", funds: Aud = 0) 
   expect pay_deposit(@agent, id, 70_000).status() == 200
   expect set_net(@vendors, id, 800_000).status() == 200
   if funds > 0 { expect add_fund(@buyers, id, funds).status() == 200 }
+  id
+}
+
+// Enters a sale with an `old_contract`. If `net` is 0, no net proceeds are recorded.
+pub fn Office.old_sale(self, due: Int, deposit_paid: Aud = 70_000, net: Aud = 730_000) -> Text {
+  id = @agent.post("/sales", old_contract(due)).text_at("id")
+  appoint(@agent, id, "bea", "buyer")
+  appoint(@agent, id, "vic", "vendor")
+  expect pay_deposit(@agent, id, deposit_paid, on_day(-40)).status() == 200
+  if net > 0 { expect set_net(@vendors, id, net).status() == 200 }
   id
 }
 

@@ -256,6 +256,7 @@ fn State.names_who_agreed(self, id: Str, earlier: Sale, sale: Sale, accepted_by:
 
 fn stays_as_it_ended(earlier: Sale, sale: Sale) -> Bool {
   sale == Sale { ..earlier, proceeds: sale.proceeds }
+    and sale.proceeds.credit == earlier.proceeds.credit
 }
 
 // Whether each notice is as it was, or has ended, and a new one gives the contract's time to

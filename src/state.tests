@@ -1,7 +1,7 @@
 // These tests break each rule in `State.rules` on purpose. The routes never do, so nothing else
 // would notice if a rule were weakened or removed.
 import ./history { ids_of }
-import ./sale { AgreedBy, Extension, Fate, Ground, Offer }
+import ./sale { AgreedBy, Extension, Fate, Ground, Offer, Outcome }
 import ./samples { deposit, fund, march, signed }
 
 // In the sale "ash", Bea acts for the buyer and Vic for the vendor.
@@ -75,6 +75,22 @@ test "a settled sale stays as it was, and the proceeds that paid for it stay spe
 
   mark_settled(edit state, ["birch"])
   expect who_may_edit(state, sale => { sale.proceeds = signed(due: 10).proceeds }) == ""
+}
+
+test "only the vendor's side gives a credit, and it never changes once the sale has ended" {
+  var credited = signed(due: 10)
+  credited.give_credit(2_000)
+  expect who_may(one_sale(), after => after.sales.put("birch", credited)) == ""
+  outcomes: List<(Outcome, Text)> = [
+    (:open, "vic"),
+    (:settled(march(10)), ""),
+    (:terminated(march(10)), ""),
+  ]
+  for (outcome, allowed) in outcomes {
+    var state = one_sale()
+    expect state.sales.update("ash", sale => { sale.outcome = outcome })
+    expect who_may_edit(state, sale => { sale.proceeds = credited.proceeds }) == allowed
+  }
 }
 
 test "a chain has at most 50 open sales" {

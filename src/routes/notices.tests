@@ -3,29 +3,11 @@ import tasks
 import server/scenarios { Reply, day, kill, start, wait }
 import ../money { Aud }
 import ../scene {
-  Office, add_fund, agree_to, appoint, contract_json, fund_json, on_day, open_office, pay_deposit,
-  serve, set_net, settle, sign_up, terminate, with_server,
+  Office, add_fund, agree_to, fund_json, old_contract, on_day, open_office, pay_deposit, serve,
+  settle, sign_up, terminate, with_server,
 }
 
 with scenarios
-
-// A contract like `contract_json`'s, which dates from day -40, as does its deposit.
-fn contract(due: Int, grace_days: Int = 2, remedy_days: Int? = none) -> Text {
-  remedy = if remedy_days is some(days) { `,"remedy_days":` + "{days}" } else { "" }
-  contract_json("1 Ash St", on_day(due))
-    .replace(`date":"2027-02-27`, `date":"` + on_day(-40))
-    .replace(`due":"2027-03-02`, `due":"` + on_day(-40))
-    .replace(`"grace_days":2`, `"grace_days":` + "{grace_days}{remedy}")
-}
-
-fn Office.old_sale(self, due: Int, deposit_paid: Aud = 70_000) -> Text {
-  id = @agent.post("/sales", contract(due)).text_at("id")
-  appoint(@agent, id, "bea", "buyer")
-  appoint(@agent, id, "vic", "vendor")
-  expect pay_deposit(@agent, id, deposit_paid, on_day(-40)).status() == 200
-  expect set_net(@vendors, id, 730_000).status() == 200
-  id
-}
 
 // Ash is overdue, and all of its proceeds are promised to Birch.
 fn Office.ash_and_birch(
@@ -114,7 +96,8 @@ test "a contract gives 1 to 365 days to remedy, and 14 if it doesn't say" {
     ash = office.old_sale(due: -10)
     expect office.agent.get("/sales/{ash}").int_at("contract.remedy_days") == 14
     for (days, status) in [(0, 400), (366, 400), (1, 200), (365, 200)] {
-      expect office.agent.put("/sales/{ash}/contract", contract(-10, remedy_days: days)).status()
+      expect office.agent.put("/sales/{ash}/contract", old_contract(-10, remedy_days: days))
+          .status()
         == status
     }
 
@@ -211,18 +194,18 @@ test "a correction can't make a notice early, or move its last day" {
     (ash, _) = office.ash_and_birch()
     (agent, path) = (office.agent, "/sales/{ash}/contract")
     _ = office.serve_on(ash)
-    expect agent.put(path, contract(-10, grace_days: 7)).status() == 200
-    expect agent.put(path, contract(-10, grace_days: 8)).text_at("error") == "notice_served"
-    expect agent.put(path, contract(-4)).text_at("error") == "notice_served"
+    expect agent.put(path, old_contract(-10, grace_days: 7)).status() == 200
+    expect agent.put(path, old_contract(-10, grace_days: 8)).text_at("error") == "notice_served"
+    expect agent.put(path, old_contract(-4)).text_at("error") == "notice_served"
     expect agent.get("/sales/{ash}").int_at("contract.grace_days") == 7
 
-    corrected = agent.put(path, contract(-10, remedy_days: 1))
+    corrected = agent.put(path, old_contract(-10, remedy_days: 1))
     expect statuses(corrected) == ["running"]
     expect corrected.text_at("served_notices.0.remedy_by") == on_day(12)
-    expect agent.put(path, contract(-10, remedy_days: 0)).status() == 400
+    expect agent.put(path, old_contract(-10, remedy_days: 0)).status() == 400
 
     _ = office.vendors.delete(office.notice_path(ash))
-    expect agent.put(path, contract(-10, grace_days: 8)).status() == 200
+    expect agent.put(path, old_contract(-10, grace_days: 8)).status() == 200
   })
 }
 
@@ -232,9 +215,9 @@ test "a correction that leaves no deposit owing remedies a notice, which still c
     birch = office.old_sale(due: 30, deposit_paid: 30_000)
     (agent, path) = (office.agent, "/sales/{birch}/contract")
     _ = serve(office.vendors, birch, "deposit", -20)
-    expect statuses(agent.put(path, contract(30).replace("70000", "30000"))) == ["remedied"]
-    expect statuses(agent.put(path, contract(30, grace_days: 19))) == ["remedied"]
-    expect agent.put(path, contract(30, grace_days: 20)).text_at("error") == "notice_served"
+    expect statuses(agent.put(path, old_contract(30).replace("70000", "30000"))) == ["remedied"]
+    expect statuses(agent.put(path, old_contract(30, grace_days: 19))) == ["remedied"]
+    expect agent.put(path, old_contract(30, grace_days: 20)).text_at("error") == "notice_served"
   })
 }
 

@@ -68,6 +68,7 @@ spec fn look_alike(one: State, other: State, member: Str, id: Str) -> Bool {
       twin.terminated_for,
     ),
   )
+    and proceeds.credit == twin.proceeds.credit
     and match side {
       :buyer => identical(funds, twin.funds) and one.promises_to(id) == other.promises_to(id)
       :vendor => identical(proceeds, twin.proceeds)

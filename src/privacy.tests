@@ -78,7 +78,7 @@ fn appointed(agent: TestClient, name: Str, parts: [(Text, Text)]) -> TestClient 
 }
 
 // Changes the parties, the price, the rate and the deposit paid, and appoints someone else, who
-// serves a notice that the sale won't miss.
+// gives a credit and serves a notice that the sale won't miss.
 fn Street.change_details(self, id: Str) -> List<Reply> {
   contract =
     contract_json("9 Hidden Lane").replace("800000", "799000").replace(`percent":10`, `percent":9`)
@@ -86,6 +86,7 @@ fn Street.change_details(self, id: Str) -> List<Reply> {
     @agent.put("/sales/{id}/contract", contract),
     pay_deposit(@agent, id, 4_321),
     @agent.put("/sales/{id}/representatives/pat", `{"side":"vendor"}`),
+    give_credit(@agent, id, 654),
     serve(@agent, id, "deposit", 4, costs: 987),
   ]
 }

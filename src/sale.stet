@@ -338,7 +338,9 @@ pub fn Sale.interest(self, day: Date) -> Aud {
 }
 
 // What the buyer has to bring to settle on `day`.
-pub fn Sale.amount_due(self, day: Date) -> Aud { @balance() + @interest(day) + @costs() }
+pub fn Sale.amount_due(self, day: Date) -> Aud {
+  @balance() + @interest(day) + @costs() - @proceeds.credit
+}
 
 // What a default notice would be for.
 pub type Ground = deposit | settlement
@@ -393,13 +395,14 @@ pub fn Sale.first_day_to_settle(self) -> Date {
   first
 }
 
-// The price, the costs and the interest on `day`, less the deposits and the funds that are
-// available by then.
+// The price, the costs and the interest on `day`, less the credit, the deposits and the funds that
+// are available by then.
 pub spec fn Sale.cents_lacking(self, day: Date) -> Int {
   opaque
   own_funds = @funds.filter(fund => fund.available_on <= day).sum(fund => fund.amount)
   (@contract.price + @costs_of_notices() - @deposits.sum(paid => paid.amount) - own_funds).units
     + @cents_of_interest(day)
+    - @proceeds.credit.units
 }
 
 // Until another fund comes, what a sale lacks can only grow.
@@ -422,6 +425,7 @@ pub proof fn waiting_alone_never_helps(sale: Sale, day: Date, later: Date) {
 // How much has to come from other sales' proceeds to settle on `day`. A surplus is negative.
 pub fn Sale.gap(self, day: Date) -> Aud {
   claim result
+      + @proceeds.credit
       + @deposits.sum(paid => paid.amount)
       + @funds.filter(fund => fund.available_on <= day).sum(fund => fund.amount)
     == @contract.price + @interest(day) + @costs_of_notices()

@@ -145,7 +145,15 @@ fn deposit_view(sale: Sale, today: Date) -> DepositView {
 }
 
 // What it takes to settle on one day.
-pub data Owed { on: Date, balance: Aud, days_late: Int, interest: Aud, costs: Aud, total: Aud }
+pub data Owed {
+  on: Date,
+  balance: Aud,
+  days_late: Int,
+  interest: Aud,
+  costs: Aud,
+  credit: Aud,
+  total: Aud,
+}
 
 pub fn owed(sale: Sale, day: Date) -> Owed {
   Owed {
@@ -154,6 +162,7 @@ pub fn owed(sale: Sale, day: Date) -> Owed {
     days_late: sale.days_late(day),
     interest: sale.interest(day),
     costs: sale.costs(),
+    credit: sale.proceeds.credit,
     total: sale.amount_due(day),
   }
 }

@@ -167,6 +167,7 @@ test "through any history, each row has what's owed today and the right default 
         days_late: max(0, today - sale.due),
         interest: Aud.units(sale.interest(today)),
         costs: Aud.units(sale.costs()),
+        credit: 0,
         total: Aud.units(sale.price - paid + sale.interest(today) + sale.costs()),
       }
 

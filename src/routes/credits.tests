@@ -1,11 +1,86 @@
 import tasks
 import server/scenarios { kill, start }
 import ../scene {
-  Office, add_fund, appoint, give_credit, old_contract, open_office, promise, set_net, settle,
-  sign_up, terminate, with_server,
+  Office, add_fund, agree_to, appoint, give_credit, old_contract, on_day, open_office, promise,
+  serve, set_net, settle, sign_up, terminate, with_server,
 }
 
 with scenarios
+
+test "a buyer brings exactly their credit less, and not a cent less than that" {
+  with_server(() => {
+    office = open_office()
+    ash = office.old_sale(due: 0, net: 0)
+    funded = add_fund(office.buyers, ash, 728_000, on_day(-10))
+    expect funded.text_at("outlook.status") == "stuck"
+    expect funded.json_at("outlook.shortfall") == "2000.00"
+    expect funded.json_at("owed.credit") == "0.00"
+
+    short = give_credit(office.vendors, ash, 1_999.99)
+    expect short.json_at("outlook.shortfall") == "0.01"
+    expect short.json_at("outlook.needed_to_be_on_time") == "0.01"
+    expect settle(office.agent, [ash]).text_at("error") == "not_covered"
+
+    owed = `{"on":"2027-03-01","balance":730000.00,"days_late":0,"interest":0.00,"costs":0.00,"credit":2000.00,"total":728000.00}`
+    enough = give_credit(office.vendors, ash, 2_000)
+    expect enough.text_at("outlook.status") == "ready" and enough.json_at("owed") == owed
+    expect enough.json_at("contract.price") == "800000.00"
+    expect office.agent.get("/board").json_at("ready.0.owed") == owed
+
+    expect settle(office.agent, [ash]).status() == 200
+    expect give_credit(office.vendors, ash, 2_500).text_at("error") == "closed"
+    expect office.buyers.get("/sales/{ash}").json_at("owed") == owed
+  })
+}
+
+test "a credit doesn't change the interest, and ends no notice or offer" {
+  with_server(() => {
+    office = open_office()
+    ash = office.old_sale(due: -10, net: 0)
+    _ = add_fund(office.buyers, ash, 731_050, on_day(-10))
+    _ = serve(office.vendors, ash, "settlement", -2, costs: 550)
+    _ = agree_to(office.buyers, ash, on_day(5))
+    credited = give_credit(office.vendors, ash, 1_500)
+    expect credited.json_at("owed.interest") == "2000.00"
+    expect credited.json_at("owed.total") == "731050.00"
+    expect credited.text_at("outlook.status") == "ready"
+    expect credited.int_at("outlook.at_risk_from.size") == 0
+    expect credited.text_at("served_notices.0.status") == "running"
+    expect credited.text_at("extension_offer.settlement_date") == on_day(5)
+
+    removed = give_credit(office.vendors, ash, 0)
+    expect removed.json_at("owed.total") == "732550.00"
+    expect removed.text_at("outlook.status") == "stuck"
+    expect removed.json_at("outlook.shortfall") == "1500.00"
+    expect removed.text_at("outlook.at_risk_from.0") == ash
+  })
+}
+
+test "a credit counts for a settlement on a day before it was entered" {
+  with_server(() => {
+    office = open_office()
+    ash = office.old_sale(due: -10, net: 0)
+    _ = add_fund(office.buyers, ash, 728_000, on_day(-10))
+    _ = give_credit(office.vendors, ash, 2_000)
+    expect settle(office.agent, [ash], on_day(-9)).text_at("error") == "not_covered"
+    expect settle(office.agent, [ash], on_day(-10)).status() == 200
+  })
+}
+
+test "when a credit is removed as the sale settles on it, only one of the two succeeds" {
+  with_server(() => {
+    office = open_office()
+    ash = office.old_sale(due: 0, net: 0)
+    _ = add_fund(office.buyers, ash, 728_000)
+    _ = give_credit(office.vendors, ash, 2_000)
+    replies = simulate(only: [], () => tasks.map_index(2, i => {
+      if i == 0 { return give_credit(office.vendors, ash, 0).status() }
+      settle(office.agent, [ash]).status()
+    }))
+
+    expect replies.has(200) and replies.has(409)
+  })
+}
 
 // Ash leaves $500,000, and $300,000 of that is promised to Birch.
 fn Office.ash_and_birch(self) -> (Text, Text) {
@@ -37,6 +112,10 @@ test "a credit can come before the net proceeds, and outlasts a restart" {
 
     kill()
     start([])
+    for client in [office.agent, office.buyers, office.vendors] {
+      expect client.get("/sales/{ash}").json_at("owed.credit") == "2000.00"
+    }
+
     expect office.vendors.get("/sales/{ash}").json_at("proceeds.unpromised") == "498000.00"
     expect not office.buyers.get("/sales/{ash}").contains("proceeds")
   })
@@ -94,6 +173,7 @@ test "a credit is never more than the price less the contract's deposit" {
     ash = office.old_sale(due: 0, deposit_paid: 30_000, net: 0)
     expect give_credit(office.vendors, ash, 730_000.01).text_at("error") == "over_price"
     credited = give_credit(office.vendors, ash, 730_000)
+    expect credited.json_at("owed.total") == "40000.00"
     expect credited.json_at("deposit.owing") == "40000.00"
 
     (agent, path, contract) = (office.agent, "/sales/{ash}/contract", old_contract(due: 0))
@@ -115,6 +195,8 @@ test "a credit stays as it was once the sale has ended, and still can't be promi
     expect ended.status() == 200
     expect give_credit(office.vendors, ash, 0).text_at("error") == "closed"
     expect set_net(office.vendors, ash, 301_999.99).text_at("error") == "already_promised"
-    expect set_net(office.vendors, ash, 302_000).json_at("proceeds.unpromised") == "0.00"
+    lowered = set_net(office.vendors, ash, 302_000)
+    expect lowered.json_at("proceeds.unpromised") == "0.00"
+    expect lowered.json_at("owed.credit") == "2000.00"
   })
 }

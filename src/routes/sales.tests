@@ -61,7 +61,7 @@ test "a late sale shows its interest, and when a default notice may be issued" {
     wait(day * 12)
     sale = pat.get("/sales/{id}")
     expect sale.json_at("owed")
-      == `{"on":"2027-03-13","balance":730000.00,"days_late":3,"interest":600.00,"costs":0.00,"total":730600.00}`
+      == `{"on":"2027-03-13","balance":730000.00,"days_late":3,"interest":600.00,"costs":0.00,"credit":0.00,"total":730600.00}`
     expect sale.json_at("default_notices")
       == `[{"ground":"settlement","from":"2027-03-13","may_be_issued":true}]`
   })

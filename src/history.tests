@@ -16,8 +16,8 @@ pub fn Agency.today(self) -> Date { march(@model.today) }
 
 pub fn ids_of(sales: [Int]) -> List<Text> { sales.map(at => "{at}") }
 
-// Enters one to six sales with their deposits, promises and funds. Then it calls `check` before
-// each of 18 events, such as a settlement or a day that passes.
+// Enters one to six sales with their deposits, credits, promises and funds. Then it calls `check`
+// before each of 20 events, such as a settlement or a day that passes.
 pub fn play(seed: u32, check: fn(Agency)) {
   var agency = Agency {
     state: State {},
@@ -30,6 +30,7 @@ pub fn play(seed: u32, check: fn(Agency)) {
   for at in 0..size {
     agency.pay_deposit(at)
     agency.set_net(at)
+    if agency.rng.chance(0.3) { agency.give_credit(at) }
   }
 
   for _ in 0..size * 2 {
@@ -41,10 +42,10 @@ pub fn play(seed: u32, check: fn(Agency)) {
     if agency.rng.chance(0.3) { agency.add_late_fund(at) }
   }
 
-  for _ in 0..18 {
+  for _ in 0..20 {
     check(agency)
     (at, other) = (agency.rng.below(size), agency.rng.below(size))
-    match agency.rng.below(25) {
+    match agency.rng.below(27) {
       0 => agency.pay_deposit(at)
       1 => agency.set_net(at)
       2 => agency.promise(at, other)
@@ -58,6 +59,7 @@ pub fn play(seed: u32, check: fn(Agency)) {
       17 => agency.withdraw_notice(at)
       18 => agency.correct(at)
       19 => agency.remove_payment(at)
+      20 | 21 => agency.give_credit(at)
       else => agency.model.today += agency.rng.between(1, 2)
     }
   }
@@ -151,6 +153,7 @@ fn Agency.correct(edit self, at: Int) {
   }
 
   is_allowed = @model.is_open(at)
+    and entry.credit <= entry.price - entry.deposit
     and entry.notices.all(it => it.is_withdrawn or not entry.is_early(it.ground, it.day))
   if @change_sale(at, is_allowed, sale => sale.correct(contract)) {
     entry.remedy_deposit()
@@ -185,17 +188,34 @@ fn Agency.withdraw_notice(edit self, at: Int) {
 }
 
 fn Agency.set_net(edit self, at: Int) {
-  (price, promised) = (@model.sales[at].price, @model.sales[at].promises.sum())
-  net = @pick([price, price, price / 2, price / 2, price / 3, price + 1, max(0, promised - 1)])
-  if @change_sale(at, promised <= net <= price, sale => sale.set_net_proceeds(Aud.units(net))) {
-    @model.sales[at].net = net
+  var entry = copy @model.sales[at]
+  (price, taken) = (entry.price, entry.promises.sum() + entry.credit)
+  net = @pick([price, price, price / 2, price / 2, price / 3, price + 1, max(0, taken - 1)])
+  entry.net = net
+  is_allowed = net <= price and entry.can_keep_promises()
+  if @change_sale(at, is_allowed, sale => sale.set_net_proceeds(Aud.units(net))) {
+    @model.sales[at] = entry
+  }
+}
+
+// Some credits are small. The others aim at what the buyer lacks, at what isn't promised or at the
+// price less the deposit, and may miss by a cent.
+fn Agency.give_credit(edit self, at: Int) {
+  var entry = copy @model.sales[at]
+  lacking = entry.credit + @model.lacks(at, @model.target(at), @model.open())
+  (free, most) = (entry.net - entry.promises.sum(), entry.price - entry.deposit)
+  cents = max(0, @pick([0, 200_000, 200_000, lacking, lacking, free, most]) + @pick([-1, 0, 0, 1]))
+  entry.credit = cents
+  is_allowed = @model.is_open(at) and cents <= most and entry.can_keep_promises()
+  if @change_sale(at, is_allowed, sale => sale.give_credit(Aud.units(cents))) {
+    @model.sales[at] = entry
   }
 }
 
 fn Agency.promise(edit self, from: Int, to: Int) {
   if from == to { return }  // Nobody acts for both sides of a sale, so nobody can ask for this.
   source = @model.sales[from]
-  free = source.net - source.promises.sum() + source.promises[to]
+  free = source.unpromised() + source.promises[to]
   cents = max(1, @pick([free, free / 2, free / 3, free / 5, free + 1]))
   is_allowed = cents <= free and @model.is_open(to) and source.ending is not :terminated(_)
   if @change(is_allowed, state => state.promise("{from}", "{to}", Aud.units(cents))) {

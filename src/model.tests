@@ -38,6 +38,7 @@ pub data Entry {
   funds: List<Dated> = [],
   notices: List<Served> = [],
   net: Int = 0,
+  credit: Int = 0,
   ending: Ending = :open,
   late_until: Int = 0,
 }
@@ -57,6 +58,13 @@ pub fn Entry.deposit_owing(self) -> Int { @deposit - @payments.sum(it => it.cent
 pub fn Entry.costs(self) -> Int {
   @notices.sum(it => if it.is_withdrawn { 0 } else { it.cents })
 }
+
+// Whether nothing is promised that the sale won't leave its vendor.
+pub fn Entry.can_keep_promises(self) -> Bool {
+  @promises.all(cents => cents == 0) or @promises.sum() + @credit <= @net
+}
+
+pub fn Entry.unpromised(self) -> Int { max(0, @net - @promises.sum() - @credit) }
 
 pub fn Entry.is_early(self, ground: Str, day: Int) -> Bool {
   day - (if ground == "deposit" { 0 } else { @due }) <= @grace_days
@@ -106,7 +114,7 @@ pub fn Model.lacks(self, at: Int, day: Int, together: [Int]) -> Int {
     }
   }
 
-  sale.price + sale.interest(day) + sale.costs() - money
+  sale.price + sale.interest(day) + sale.costs() - sale.credit - money
 }
 
 pub fn Model.can_settle(self, set: [Int], day: Int) -> Bool {

@@ -235,7 +235,8 @@ fn disguised(take sale: Sale, today: Date) -> Sale {
   twin.contract.address = "9 Hidden Lane"
   twin.contract.vendor = "Someone"
   twin.contract.buyer = "Someone else"
-  twin.set_net_proceeds(twin.proceeds.promises.values().sum()) catch _ { panic("they fit") }
+  least_net = twin.proceeds.promises.values().sum() + twin.proceeds.credit
+  twin.set_net_proceeds(least_net) catch _ { panic("they fit") }
   by_day = twin.funds.group_by(it => max(it.available_on, today))
   twin.funds = by_day.map((available_on, funds) => Fund {
     id: "other",

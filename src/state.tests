@@ -237,3 +237,13 @@ test "through any history, a chain has just the open sales that promises join" (
     }
   })
 }
+
+test "through any history, what's unpromised is the net less the credit and the promises" (
+  seed: u32,
+) {
+  history.play(seed, agency => {
+    for at, sale in agency.model.sales {
+      expect agency.state.sale("{at}").proceeds.unpromised().units == sale.unpromised()
+    }
+  })
+}

@@ -167,8 +167,8 @@ test "through any history, each row has what's owed today and the right default 
         days_late: max(0, today - sale.due),
         interest: Aud.units(sale.interest(today)),
         costs: Aud.units(sale.costs()),
-        credit: 0,
-        total: Aud.units(sale.price - paid + sale.interest(today) + sale.costs()),
+        credit: Aud.units(sale.credit),
+        total: Aud.units(sale.price - paid + sale.interest(today) + sale.costs() - sale.credit),
       }
 
       var notices = List<Notice>()
@@ -418,6 +418,7 @@ test "generated histories often reach each kind of trouble" {
 
         if outlook.status is not :ready { continue }
         if model.sales[at].costs() > 0 { seen.increment("ready with costs") }
+        if model.sales[at].credit > 0 { seen.increment("ready with a credit") }
         if outlook.interest > 0 { seen.increment("ready with interest") }
         if agency.state.sale("{at}").deposit_owing() > 0 { seen.increment("ready, deposit owing") }
         if model.all()
@@ -428,6 +429,6 @@ test "generated histories often reach each kind of trouble" {
     })
   }
 
-  expect seen.size == Status.all.size + holdups.Reason.all.size + NoticeStatus.all.size + 9
+  expect seen.size == Status.all.size + holdups.Reason.all.size + NoticeStatus.all.size + 10
   expect seen.filter((_, count) => count < 100).is_empty()
 }

@@ -1,7 +1,7 @@
 // Tests of the server as a whole. These find each route by themselves.
 import server/access_test { Customer }
 import server/request_search
-import server/scenarios
+import server/scenarios { TestClient }
 import ./money { Aud }
 import ./scene {
   add_fund, agree_to, appoint, contract_json, enter_sale, fund_json, give_credit, log_in,
@@ -86,16 +86,20 @@ test "no sequence of requests breaks a rule" (seed: request_search.Seed) {
   request_search.run(with_server, seed, set_up_customer)
 }
 
-// The last build without notices wrote old_data/ on 2027-01-07. Its three sales were due on
-// 2026-12-28. One is open, one settled two days late, and one was terminated ten days late.
-const old_files = embed "old_data/"
-
-test "data from before there were notices opens, and each sale owes what it did" {
+// Starts the server on the files that an earlier build wrote. Kim is added as a principal.
+fn with_old_data(old_files: [(Str, [u8])], scene: fn(TestClient)) {
   paths = old_files.map(((name, _)) => "data/{name}")
   files = List.filled_by(paths.size, at => (paths[at][..], old_files[at].1))
   settings = ["PRINCIPAL_NAME=kim", "PRINCIPAL_PASSWORD=kim password"]
-  scenarios.run(main, settings: settings, files: files, () => {
-    kim = log_in("kim")
+  scenarios.run(main, settings: settings, files: files, () => scene(log_in("kim")))
+}
+
+// The last build without notices wrote these on 2027-01-07. Their three sales were due on
+// 2026-12-28. One is open, one settled two days late, and one was terminated ten days late.
+const before_notices = embed "old_data/before_notices/"
+
+test "data from before there were notices opens, and each sale owes what it did" {
+  with_old_data(before_notices, kim => {
     listed = kim.get("/sales")
     for at, (state, total) in [
       ("open", "742600.00"),
@@ -105,7 +109,33 @@ test "data from before there were notices opens, and each sale owes what it did"
       sale = kim.get("/sales/{listed.text_at("sales.{at}.id")}")
       expect sale.text_at("state") == state and sale.json_at("owed.total") == total
       expect sale.int_at("contract.remedy_days") == 14 and sale.json_at("served_notices") == "[]"
-      expect sale.json_at("termination") == "null"
+      expect sale.json_at("termination") == "null" and sale.json_at("owed.credit") == "0.00"
     }
+  })
+}
+
+// The last build without credits wrote these on 2027-01-07. Ash was due on 2026-12-28, has a notice
+// that cost $550, and has promised $300,000 of its $500,000 to Birch. Birch has no net proceeds.
+// Cedar settled two days late, and all of its proceeds are promised.
+const before_credits = embed "old_data/before_credits/"
+
+test "data from before there were credits opens, and each sale owes and leaves what it did" {
+  with_old_data(before_credits, kim => {
+    listed = kim.get("/sales")
+    for at, (total, unpromised) in [
+      ("743150.00", "200000.00"),
+      ("730000.00", "0.00"),
+      ("730400.00", "0.00"),
+    ] {
+      sale = kim.get("/sales/{listed.text_at("sales.{at}.id")}")
+      expect sale.json_at("owed.credit") == "0.00" and sale.json_at("owed.total") == total
+      expect sale.json_at("proceeds.unpromised") == unpromised
+    }
+
+    ash = listed.text_at("sales.0.id")
+    appoint(kim, ash, "kim", "vendor")
+    credited = give_credit(kim, ash, 2_000)
+    expect credited.json_at("owed.total") == "741150.00"
+    expect credited.json_at("proceeds.unpromised") == "198000.00"
   })
 }

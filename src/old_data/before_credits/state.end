@@ -1,0 +1,2 @@
+
+163753471 9139 25 2 4380

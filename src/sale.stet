@@ -179,6 +179,23 @@ pub fn Sale.promise(edit self, to: Str, amount: Payment) {
 
 // Replaces any earlier credit.
 pub fn Sale.give_credit(edit self, amount: Amount) {
+  // A credit that the contract allows is refused only if it would cut into what's been promised.
+  spec promised = (old @proceeds.promises).values().sum()
+  claim succeeds
+    == ((old self).is_open()
+      and amount + @contract.deposit <= @contract.price
+      and (promised == 0 or promised + amount <= @proceeds.net))
+
+  // Nothing else changes, and on any day the buyer has exactly that much less to bring.
+  claim identical(self, Sale { ..old self, proceeds: @proceeds })
+  claim @proceeds.net == old @proceeds.net and identical(@proceeds.promises, old @proceeds.promises)
+  claim if succeeds {
+    @proceeds.credit == amount and every day: Date {
+      @cents_lacking(day) + amount.units
+        == (old self).cents_lacking(day) + (old @proceeds.credit).units
+    }
+  }
+
   @check_open()
   if amount > @contract.max_credit() {
     fail error.conflict("that's more than the price less the deposit", code: "over_price")
@@ -339,6 +356,10 @@ pub fn Sale.interest(self, day: Date) -> Aud {
 
 // What the buyer has to bring to settle on `day`.
 pub fn Sale.amount_due(self, day: Date) -> Aud {
+  // No credit has the vendor pay the buyer, or lets them off the deposit, the interest or the
+  // costs.
+  claim result >= @deposit_owing() + @interest(day) + @costs() >= 0
+
   @balance() + @interest(day) + @costs() - @proceeds.credit
 }
 

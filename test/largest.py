@@ -2,10 +2,10 @@
 """Fills the built server with the largest chains that its limits allow, and times its replies.
 
 Each chain is 50 sales in a circle, where every sale pays toward the next 20, and has 20 deposits,
-20 funds and 20 notices. Every fund comes on a different day and no sale is ever covered, so the
-forecast has the most days to go through, and every sale puts every other at risk. A chain whose
-sales fall short one after another takes about three times as long. CHAINS=40 makes it the largest
-agency too.
+20 funds, 20 notices and a credit. Every fund comes on a different day and no sale is ever covered,
+so the forecast has the most days to go through, and every sale puts every other at risk. A chain
+whose sales fall short one after another takes about three times as long. CHAINS=40 makes it the
+largest agency too.
 """
 import datetime
 import http.client
@@ -17,6 +17,8 @@ from concurrent.futures import ThreadPoolExecutor
 
 CHAINS = int(os.environ.get("CHAINS", "1"))
 SALES, LINKS, FUNDS, DEPOSITS, NOTICES = 50, 20, 20, 20, 20
+CREDIT = 2_000
+PROMISE = (1_000_000_000 - CREDIT) // LINKS
 slowest = {}
 
 
@@ -59,6 +61,7 @@ def add_sale(number):
         call(agent, "PUT", f"{sale}/representatives/{name}", {"side": side})
     vendor, buyer = (representatives[(number + at) % 2] for at in (0, 1))
     call(vendor, "PUT", sale + "/proceeds", {"net": 1_000_000_000})
+    call(vendor, "PUT", sale + "/credit", {"amount": CREDIT})
     payment = {"amount": 1, "received_on": day(-2)}
     for _ in range(DEPOSITS - 1):
         call(agent, "POST", sale + "/deposits", payment)
@@ -83,7 +86,7 @@ def add_chain():
     for step in range(1, 2 * LINKS, 2):
         for at, source in enumerate(ids):
             path = f"/sales/{source}/promises/{ids[(at - step) % SALES]}"
-            call(representatives[at % 2], "PUT", path, {"amount": 1_000_000_000 // LINKS})
+            call(representatives[at % 2], "PUT", path, {"amount": PROMISE})
 
     # Until now every sale was due after its funds came, which kept the forecasts above short.
     for sale in ids:
@@ -108,7 +111,11 @@ try:
     for _ in range(CHAINS):
         ids = add_chain()
 
-    call(representatives[0], "PUT", f"/sales/{ids[0]}/promises/{ids[-1]}", {"amount": 49_999_999})
+    call(representatives[0], "PUT", f"/sales/{ids[0]}/promises/{ids[-1]}", {"amount": PROMISE - 1})
+    credit = f"/sales/{ids[0]}/credit"
+    call(representatives[0], "PUT", credit, {"amount": CREDIT + 2}, 409)
+    credited = call(representatives[0], "PUT", credit, {"amount": CREDIT + 1})
+    assert credited["proceeds"]["unpromised"] == 0
     call(agent, "POST", "/settlements", {"sales": ids}, 409)
     for token in representatives:
         extended = call(token, "PUT", f"/sales/{ids[0]}/extension", {"settlement_date": day(30)})

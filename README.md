@@ -64,7 +64,8 @@ refusal is like `{"error": "already_promised", "message": "…"}`.
 | `PUT`, `DELETE /sales/:id/representatives/:name` | Agent | `side`: `buyer` or `vendor` |
 | `POST /sales/:id/deposits`, `DELETE …/:deposit_id` | Agent | `amount`, `received_on` |
 | `POST /sales/:id/funds`, `PUT`, `DELETE …/:fund_id` | Buyer's side | `source`, `amount`, `available_on` |
-| `PUT /sales/:id/proceeds` | Vendor's side | `net`: what the sale leaves after its mortgage and costs |
+| `PUT /sales/:id/proceeds` | Vendor's side | `net`: what the sale leaves after its mortgage and costs, and before any credit |
+| `PUT /sales/:id/credit` | Vendor's side | `amount` that the buyer is allowed at settlement. It replaces any earlier credit, and 0 removes it |
 | `PUT`, `DELETE /sales/:id/promises/:to` | Vendor's side | `amount` of the proceeds, toward a sale whose buyer the caller also acts for |
 | `PUT`, `DELETE /sales/:id/extension` | Either side | `settlement_date`. It's an offer until the other side sends the same date. Each of the sale's `extensions` then names the two in `agreed_by`, like `{"buyer": "bob", "vendor": "ann"}` |
 | `POST /sales/:id/notices`, `DELETE …/:notice_id` | Vendor's side | `ground` (`deposit` or `settlement`), `served_on`, and `costs`, which is 0 if it's left out. It may be refused as `in_the_future`, `too_early`, `already_served` or `too_many` |
@@ -82,6 +83,11 @@ settlement date, it goes in as an extension.
 A promise whose sale has settled by the day that the purchase does is spent, even if the purchase
 didn't need it. So withdraw it before settling on a bridging loan, or that money can never be
 promised again.
+
+The `credit` in what's `owed` comes off its `total`, and off what's `unpromised` of the proceeds. It
+can't be more than the price less the contract's deposit, and a credit or a correction that would
+make it so gets `over_price`. A credit or a `net` that would leave less than has been promised gets
+`already_promised`, so lower the promise first.
 
 Each of `served_notices` has its `id`, `ground`, `served_on`, `costs`, `remedy_by` and `status`.
 It's `running` through `remedy_by` and `expired` after that, until it's `remedied` or `withdrawn`.
@@ -114,13 +120,18 @@ received, and 100 extensions. NOTES.md has the finer rules.
 The proofs cover requests that don't panic, and take the store's word for its tables and indexes.
 
 Proved:
-- A sale's promises never add up to more than its net proceeds, and that rule refuses no promise
-  that fits.
+- A sale's promises never add up to more than its credit leaves of its net proceeds, and that rule
+  refuses no promise that fits.
 - On every route, a sale is recorded as settled only if it's paid for: its deposits, the funds
   available by that day and the promises of the sales settled by then cover its price, its interest
-  and the costs of its notices that aren't withdrawn. Sales that are open, due and covered together
-  aren't refused, once the day has come and those notices have been served. Letting the agent in and
-  reading their request, which has to list each sale once, are only tested.
+  and the costs of its notices that aren't withdrawn, less its credit. Sales that are open, due and
+  covered together aren't refused, once the day has come and those notices have been served. Letting
+  the agent in and reading their request, which has to list each sale once, are only tested.
+- A credit leaves the buyer exactly that much less to bring, on any day, and changes nothing else
+  that's stored of the sale. It's refused just when the sale has ended, it's more than the price
+  less the deposit, or it would cut into what's been promised. On every route, only the vendor's
+  side changes it, and never once the sale has ended. Letting the caller in, and a reply's `credit`,
+  `total` and `unpromised`, are only tested.
 - The `status` on a sale, on `GET /board` and on a chain's board without `late_until` is true of the
   stored sales, and so is `earliest_date` unless the sale is stuck. If each sale settled on that
   date, none would be a cent short. No sale could settle sooner, and one that's `stuck` couldn't
@@ -158,16 +169,18 @@ Proved:
   and the one who accepted it, one for each side, and no earlier extension changes. That the first
   still acts for their side is checked each time. Putting the names in a reply is only tested.
 - On every route: an extension is to the date that the other side offered, and changes no other
-  sale; a sale that has ended stays as it was, apart from its proceeds; a promise that paid for a
-  sale stays as it was; and agents and the two sides each change only their own parts of a sale.
-  Only the vendor's side serves or withdraws a notice, unless an extension withdraws it.
+  sale; a sale that has ended stays as it was, apart from its net proceeds and promises; a promise
+  that paid for a sale stays as it was; and agents and the two sides each change only their own
+  parts of a sale. Only the vendor's side serves or withdraws a notice, unless an extension
+  withdraws it.
 - Apart from `outlook` and `would_endanger`, the sale that a representative is shown doesn't depend
-  on the other side's funds or proceeds, or on any other sale, beyond who has promised what to their
-  own buyer. Someone with no part in a sale gets the same answer whatever sales there are. That each
-  route passes the real caller is only tested, as are the list of sales and the refusals of writes.
+  on the other side's funds, net proceeds or promises, or on any other sale, beyond who has promised
+  what to their own buyer. Someone with no part in a sale gets the same answer whatever sales there
+  are. That each route passes the real caller is only tested, as are the list of sales and the
+  refusals of writes.
 
-Checked as the server runs, on every change: no deposit is overpaid, and net proceeds are never more
-than the price.
+Checked as the server runs, on every change: no deposit is overpaid, net proceeds are never more
+than the price, and a credit is never more than the price less the deposit.
 
 Only tested:
 - Which day it is at the agency, that a board lists no sale twice, and that whoever can sign up can
@@ -176,8 +189,8 @@ Only tested:
   sales a chain's board has, and all that it says with `late_until`. They're compared with a slow
   model, through generated histories of up to six stored sales. Those have unequal prices, rates and
   promises, unpaid and late deposits, small late funds, extensions, settlements, terminations,
-  notices, corrections and days that pass. The model also says which changes are refused, and what
-  each notice's status is.
+  notices, credits, corrections and days that pass. The model also says which changes are refused,
+  and what each notice's status is.
 - Through the same histories: that an extension flags every sale that it leaves worse off, as its
   offer said it would, apart from a stuck one that's hurt only by a fund that's now worth waiting
   for. Sales which aren't stuck can settle in the order that they're told, and
@@ -189,7 +202,7 @@ Only tested:
   first sale has settled or been terminated.
 - That a new password ends the old one and every earlier token, even after a restart, for a login
   at the same moment, and for a request that's repeated under its idempotency key.
-- That data from before there were notices opens as it was.
+- That data from before there were notices, or credits, opens as it was.
 - Requests that race, and what survives a crash or a full disk.
 
 ## The code

@@ -118,66 +118,88 @@ received, and 100 extensions. NOTES.md has the finer rules.
 ## What's proved, and what isn't
 
 The proofs cover requests that don't panic, and take the store's word for its tables and indexes.
+They go by what's recorded, such as a fund, the net proceeds or the day that a notice was served. A
+side is whoever is appointed for it, and an agent may appoint anyone, even themselves.
 
-Proved:
-- A sale's promises never add up to more than its credit leaves of its net proceeds, and that rule
-  refuses no promise that fits.
-- On every route, a sale is recorded as settled only if it's paid for: its deposits, the funds
-  available by that day and the promises of the sales settled by then cover its price, its interest
-  and the costs of its notices that aren't withdrawn, less its credit. Sales that are open, due and
-  covered together aren't refused, once the day has come and those notices have been served. Letting
-  the agent in and reading their request, which has to list each sale once, are only tested.
+Some steps around every rule are only tested: letting the caller in, reading their request, and
+passing on today's date. So is putting the answer in a reply, apart from `status`, `earliest_date`
+and `at_risk_from`. A rule that says "on every route" is proved of every change that's stored.
+
+Proved of money:
+- A sale's promises never add up to more than its net proceeds less its credit. That rule refuses no
+  promise that fits.
+- On every route, a sale is recorded as settled only if it's paid for. Its deposits, the funds
+  available by that day and the promises of the sales settled by then must cover what it costs.
+  That's its price, its interest and the costs of its notices that aren't withdrawn, less its
+  credit.
+- A settlement is accepted just when its day has come, and each of its sales is open, due and paid
+  for. It can't be dated before a deposit payment, or before a notice that isn't withdrawn.
 - A credit leaves the buyer exactly that much less to bring, on any day, and changes nothing else
   that's stored of the sale. It's refused just when the sale has ended, it's more than the price
-  less the deposit, or it would cut into what's been promised. On every route, only the vendor's
-  side changes it, and never once the sale has ended. Letting the caller in, and a reply's `credit`,
-  `total` and `unpromised`, are only tested.
-- The `status` on a sale, on `GET /board` and on a chain's board without `late_until` is true of the
-  stored sales, and so is `earliest_date` unless the sale is stuck. If each sale settled on that
-  date, none would be a cent short. No sale could settle sooner, and one that's `stuck` couldn't
-  settle on any day from today, in any order. `GET /board` leaves out no open sale.
-- A sale is `ready` exactly when its settlement today, alone or with others, would be accepted.
-  That supposes that no recorded settlement is dated after today, which takes a clock or a time zone
-  that was put back.
-- Given which sales are due on a day and what each needs, the groups can settle in their order, and
-  no part of a group could go first. Carrying them into `settle_today`, `settles_with`,
-  `settles_after` and `must_settle_together` is only tested.
-- Given the same, the extra money that one of them is told to find would let it settle, alone or
-  with others, and no less would. Choosing that day and those needs for `needed_to_be_on_time` is
-  only tested.
-- The forecast tells exactly whether any later day would leave a buyer less to find. That a stuck
-  sale waits just when one would is only tested.
+  less the deposit, or it would cut into what's been promised.
 - Interest is the rate on what was unpaid on each late day, rounded once. It's nothing until the
   settlement date has passed, and never more than the rate on the whole price, to the nearest cent.
-- A default notice is allowed exactly when an open sale's settlement, or its unpaid deposit, is late
-  by more than its days of grace. Putting the notices and the interest in a reply is only tested.
+
+Proved of the forecast, on a sale and on any board without `late_until`. This supposes that no
+settlement is dated after today, which can happen only if the clock or the time zone is put back.
+- A sale is `ready` exactly when its settlement today, alone or with others, would be accepted.
+- If each sale that isn't stuck settled on its `earliest_date`, none would be a cent short. From
+  today on, none could settle sooner. It's `on_track` or `delayed` according to that date.
+- A `stuck` sale couldn't settle on any day from today, in any order.
+- `GET /board` leaves out no open sale.
+- `at_risk_from` has every open sale that will miss a notice, out of that sale and those that pay
+  toward it, directly or through other open sales. It has no sale that won't miss one. That it has
+  no others and none twice, and a board's `at_risk`, are only tested.
+
+For three other parts of the forecast, just one step is proved:
+- Sales that aren't stuck are put in groups that can settle in their order, and no part of a group
+  could go first. A stuck sale's group is only tested. So is turning the groups into `settle_today`,
+  `settles_with`, `settles_after` and `must_settle_together`.
+- Given a day and what each sale needs on it, the extra money that's worked out for one of them
+  would let it settle, and no less would. Choosing that day and those needs for
+  `needed_to_be_on_time` is only tested.
+- Whether a later day would leave a buyer less to find is worked out exactly. That a stuck sale
+  waits just when one would is only tested.
+
+Proved of notices and terminations:
+- A default notice is allowed on a day exactly when an open sale's settlement or deposit is then
+  late by more than its days of grace. But once the deposit has been paid, no deposit notice can be
+  entered, not even one that was served before the payment.
+- A notice is refused just when it isn't allowed in that way, its day is still to come, one stands
+  on that ground, or there are 20.
+- On every route, a notice gives the `remedy_days` that the contract had when it was entered, even
+  if that's corrected later. It keeps its dates and costs, and never stands again once it has ended.
+- On every route, no change leaves a notice that isn't withdrawn dated before the days of grace
+  ended, or a deposit notice standing with no deposit owing.
 - On every route, the vendor is recorded as getting the deposit only if the sale is terminated after
-  the `remedy_by` of a notice that stands. No change leaves a notice that isn't withdrawn dated
-  before the days of grace ended, or a deposit notice standing with no deposit owing. A notice gives
-  the contract's `remedy_days`, keeps its dates and costs, and never stands again once it has ended.
-- A notice is refused just when it wasn't allowed on its day, that day is still to come, one stands
-  on that ground, or there are 20. An open sale can always be rescinded, and can be terminated for
-  default whenever a notice has expired. An agreed extension withdraws a standing settlement notice
-  and no other. Letting the caller in, passing on today's date, and a reply's `served_notices`,
-  `owed` and `termination` are only tested.
-- Wherever `status` is proved, `at_risk_from` has every open sale that will miss a notice, out of
-  that sale and those that pay toward it, directly or through other open sales. It has no sale that
-  won't miss one. That it has no others and none twice, and a board's `at_risk`, are only tested.
-- A sale's settlement date is its latest extension's, or else its contract's. An open sale is
-  extended when both sides name the same later date that hasn't passed, up to 100 times.
-- On every route, a new extension is stored with the names of the representative whose offer stood
-  and the one who accepted it, one for each side, and no earlier extension changes. That the first
-  still acts for their side is checked each time. Putting the names in a reply is only tested.
-- On every route: an extension is to the date that the other side offered, and changes no other
-  sale; a sale that has ended stays as it was, apart from its net proceeds and promises; a promise
-  that paid for a sale stays as it was; and agents and the two sides each change only their own
-  parts of a sale. Only the vendor's side serves or withdraws a notice, unless an extension
-  withdraws it.
-- Apart from `outlook` and `would_endanger`, the sale that a representative is shown doesn't depend
-  on the other side's funds, net proceeds or promises, or on any other sale, beyond who has promised
-  what to their own buyer. Someone with no part in a sale gets the same answer whatever sales there
-  are. That each route passes the real caller is only tested, as are the list of sales and the
-  refusals of writes.
+  the `remedy_by` of a notice that stands.
+- An open sale can always be rescinded, and can be terminated for default whenever a notice has
+  expired.
+
+Proved of extensions:
+- A sale's settlement date is its latest extension's, or else its contract's.
+- An open sale is extended when both sides name the same later date that hasn't passed, up to 100
+  times. That withdraws a standing settlement notice, and no other.
+- On every route, an extension is to the date that the other side offered, and changes no other sale
+  and no earlier extension.
+- On every route, a new extension names the representative whose offer stood and the one who
+  accepted it, one for each side. That the first still acts for their side is checked each time.
+
+Proved of who changes and sees what:
+- On every route, agents and the two sides each change only their own parts of a sale. Only the
+  vendor's side gives a credit or makes a promise. That whoever promises also acts for the buyer who
+  gets the money is only tested.
+- On every route, only the vendor's side serves or withdraws a notice, unless an extension withdraws
+  it.
+- On every route, a sale that has ended stays as it was, credit included, apart from its net
+  proceeds, promises and representatives. A promise that paid for a sale stays as it was.
+- The sale that a representative is shown tells nothing of the other side's funds, net proceeds or
+  promises. It tells nothing of another sale, beyond what that has promised their own buyer. This
+  leaves out `outlook` and `would_endanger`, which do tell of those things.
+- Someone with no part in a sale gets the same answer whatever sales there are.
+
+Those last two aren't about agents, who see everything. That nobody else is told who acts in other
+sales is only tested, as are the list of sales and the refusals of writes.
 
 Checked as the server runs, on every change: no deposit is overpaid, net proceeds are never more
 than the price, and a credit is never more than the price less the deposit.

@@ -54,3 +54,62 @@ is as in TICKET.md: $800,000, with a $70,000 deposit and $200 of interest a day.
 Two more are as the owner has already decided. A promise of $5,000 that comes 90 days late raises a
 `shortfall` from $20,000 to $33,000. And $500,000 that a purchase didn't need can never be promised
 again, if its sale settles later on the same day.
+
+## 2027-01-07, at 8602ee7
+
+**No bug found.** I looked where the review above didn't, on the built server:
+- 2,430 random agencies of 8 to 50 sales with many ties, checking `settles_with`, `settles_after`,
+  `must_settle_together`, `held_up_by` and `holds_up` against each other and the money. No group
+  that I settled could go with one sale left out, and finding every shortfall left nobody stuck.
+- A real midnight in Adelaide while the server ran. Interest, statuses, notices and risks all
+  turned over together.
+- Data from a build of each of the three earlier formats, with live offers and idempotency keys,
+  upgraded at once and by stages, with a kill at each. The build before credits refuses newer data.
+- Over 100 copies of the data with one bit flipped, and the data removed or replaced while in use.
+  Nothing was lost without a warning.
+- 300 races of six requests each, among settlements, promises, funds, an extension, a correction
+  and a termination.
+- Lookalike and odd names, odd settings, the extremes of a contract, paging through 475 sales, and
+  other people's page cursors.
+- The largest agency in its slower shape, where sales fall short one after another. Its board took
+  2.9 s, or up to 7.1 s with eight at once, and was the same after a kill.
+
+### For the owner to decide
+I saw each of these. None breaks a rule, and none is in the list above. The worst come first.
+
+12. **The same contract can be entered twice, and its proceeds promised from each.** With Ash
+    entered twice, its $730,000 was promised to both Birch and Cedar, and both were `ready`. So too,
+    a loan of $365,000 that was sent twice without an idempotency key made a sale `ready`. Should a
+    second open sale at one address, or an identical fund, be refused or flagged?
+13. **A buyer who paid the deposit on time can owe a notice's costs.** A deposit notice with $330 of
+    costs was entered, and then the agent entered the deposit, as received on its due date. The
+    notice became `remedied`, and the sale was `stuck`, $330 short. Only the vendor's side can
+    withdraw it. Should a payment that came before a notice was served cancel that notice?
+14. **One client's proceeds can pay for another client's home.** A conveyancer who acts for Vera as
+    vendor and for Zed as buyer promised Vera's $730,000 to Zed's purchase. Both sales settled, and
+    the promise can't be withdrawn. Should a promise between different names need confirming?
+15. **A mistyped extension can't be mended.** One side offered 2072 for 2027, and the other sent the
+    same date back. An earlier date then gets `not_later`, a correction `extended`, and a settlement
+    `not_due`. Should both sides be able to bring a date forward, or to settle early?
+16. **Nor can a mistaken settlement or termination.** A sale that was 30 days late and $6,000 short
+    was settled with `on` as its due date. The vendor's interest went, and the sale doesn't show
+    when that was entered. Should the principal be able to reopen a sale?
+17. **A remedied notice can be entered again.** A deposit notice of 20 days ago was remedied the
+    next day, and that payment was later removed. Entered again, the same notice was `expired`, its
+    $330 was owed twice, and the vendor got the deposit. Should a new notice have to be served after
+    the last one on that ground ended?
+18. **Recording more money can leave two buyers with more to find,** as README.md warns. In a swap
+    where each was $20,000 short, a $5,000 fund moved both dates by 90 days, and the shortfalls to
+    $33,000 and $21,000. Should waiting be judged for the whole circle?
+19. **Weekends and holidays count.** A sale that was due on Saturday 26 December, with no grace,
+    earned interest and allowed a default notice from the Sunday. Should such dates move to the next
+    business day?
+20. **A stranger can take a name that looks like someone else's.** "ann" with a Cyrillic first
+    letter signed up beside "ann", and looks the same among a sale's representatives. An agent who
+    pastes it from an email appoints the stranger. Should names that mix alphabets be refused?
+21. **A principal who has left keeps full access.** A second principal, added through the settings,
+    gets `is_principal` on dismissing the first, whose token still works. Should one be able to
+    dismiss another?
+
+NOTES.md also leaves out one way that an offer of an extension ends: a correction that changes the
+settlement date ends it, and neither side is told.

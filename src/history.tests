@@ -101,8 +101,9 @@ fn Agency.enter(edit self, size: Int) {
     promises: List.filled(size, 0),
   }
 
+  id = "{@model.sales.size}"
   contract = Contract {
-    ..signed(entry.due).contract,
+    ..signed(entry.due, address: "{id} Ash St").contract,
     price: Aud.units(price),
     deposit: Aud.units(entry.deposit),
     late_interest_percent: money.Percent.units(entry.rate),
@@ -110,7 +111,6 @@ fn Agency.enter(edit self, size: Int) {
     remedy_days: entry.remedy_days,
   }
 
-  id = "{@model.sales.size}"
   if @change(true, state => state.enter(id, contract)) { @model.sales.push(entry) }
 }
 

@@ -54,7 +54,7 @@ fn set_up_customer(name: Str) -> Customer {
   notice = serve(ours, defaulted, "settlement", -1, costs: 550).text_at("served_notices.0.id")
   expect ours.delete("/sales/{defaulted}/notices/{notice}").status() == 200
   expect serve(ours, defaulted, "deposit", -20, costs: 330).status() == 200
-  expect terminate(pat, pat.post("/sales", overdue).text_at("id")).status() == 200
+  expect terminate(pat, enter_sale(pat, "5 {name} St")).status() == 200
 
   // The tests repeat these requests, so they name nobody above, who would then see every sale.
   _ = sign_up("{name}_agent")

@@ -1,6 +1,6 @@
 // Sales for the tests that need no server.
 import time { Date }
-import ./contract { Contract, Day }
+import ./contract { Contract, Day, Label }
 import ./forecast { Linked }
 import ./groups { Link }
 import ./money { Aud, Payment }
@@ -20,10 +20,10 @@ pub fn fund(amount: Payment, day: Int) -> Fund {
 }
 
 // A sale whose deposit of $70,000 is unpaid. Once it's paid, each late day costs $200.
-pub fn signed(due: Int) -> Sale {
+pub fn signed(due: Int, address: Label = "1 Ash St") -> Sale {
   Sale {
     contract: Contract {
-      address: "1 Ash St",
+      address,
       vendor: "Vera",
       buyer: "Bill",
       price: 800_000,

@@ -41,9 +41,14 @@ pub fn contract_json(address: Str, settlement_date: Str = "2027-03-10") -> Text 
 }
 
 // A contract like `contract_json`'s, which dates from day -40, as does its deposit.
-pub fn old_contract(due: Int, grace_days: Int = 2, remedy_days: Int? = none) -> Text {
+pub fn old_contract(
+  due: Int,
+  grace_days: Int = 2,
+  remedy_days: Int? = none,
+  address: Str = "1 Ash St",
+) -> Text {
   remedy = if remedy_days is some(days) { `,"remedy_days":` + "{days}" } else { "" }
-  contract_json("1 Ash St", on_day(due))
+  contract_json(address, on_day(due))
     .replace(`date":"2027-02-27`, `date":"` + on_day(-40))
     .replace(`due":"2027-03-02`, `due":"` + on_day(-40))
     .replace(`"grace_days":2`, `"grace_days":` + "{grace_days}{remedy}")
@@ -133,8 +138,14 @@ pub fn Office.sale(self, address: Str, due: Str = "2027-03-10", funds: Aud = 0) 
 }
 
 // Enters a sale with an `old_contract`. If `net` is 0, no net proceeds are recorded.
-pub fn Office.old_sale(self, due: Int, deposit_paid: Aud = 70_000, net: Aud = 730_000) -> Text {
-  id = @agent.post("/sales", old_contract(due)).text_at("id")
+pub fn Office.old_sale(
+  self,
+  due: Int,
+  deposit_paid: Aud = 70_000,
+  net: Aud = 730_000,
+  address: Str = "1 Ash St",
+) -> Text {
+  id = @agent.post("/sales", old_contract(due, address: address)).text_at("id")
   appoint(@agent, id, "bea", "buyer")
   appoint(@agent, id, "vic", "vendor")
   expect pay_deposit(@agent, id, deposit_paid, on_day(-40)).status() == 200

@@ -13,6 +13,8 @@ fn one_sale() -> State {
   state
 }
 
+fn birch() -> Sale { signed(due: 10, address: "2 Birch St") }
+
 // Returns the people whom the rules would let make this change.
 fn who_may(before: State, change: fn(edit State)) -> Text {
   var after = copy before
@@ -33,7 +35,7 @@ fn who_may_edit(before: State, change: fn(edit Sale)) -> Text {
 
 test "each person changes only their own part of a sale" {
   state = one_sale()
-  expect who_may(state, after => after.sales.insert("birch", signed(due: 10))) == "agent"
+  expect who_may(state, after => after.sales.insert("birch", birch())) == "agent"
   expect who_may(state, after => after.sales.remove("ash")) == ""
   expect who_may(state, after => after.representatives.remove(("ash", "bea"))) == "agent"
   expect who_may_edit(state, sale => { sale.contract.grace_days = 9 }) == "agent"
@@ -49,7 +51,7 @@ fn linked_sales(funds: Payment) -> State {
   ash.set_net_proceeds(800_000) catch _ { panic("that's the price") }
   ash.promise("birch", 800_000) catch _ { panic("it's all free") }
   state.sales.put("ash", ash)
-  state.sales.put("birch", signed(due: 10))
+  state.sales.put("birch", birch())
   state
 }
 
@@ -78,7 +80,7 @@ test "a settled sale stays as it was, and the proceeds that paid for it stay spe
 }
 
 test "only the vendor's side gives a credit, and it never changes once the sale has ended" {
-  var credited = signed(due: 10)
+  var credited = birch()
   credited.give_credit(2_000)
   expect who_may(one_sale(), after => after.sales.put("birch", credited)) == ""
   outcomes: List<(Outcome, Text)> = [
@@ -108,8 +110,11 @@ test "a chain has at most 50 open sales" {
 
 test "an agency has at most 2,000 open sales" {
   var state = State {}
-  contract = signed(due: 10).contract
-  for number in 0..2_000 { state.enter("{number}", contract) }
+  for number in 0..2_000 {
+    state.enter("{number}", signed(due: 10, address: "{number} Ash St").contract)
+  }
+
+  contract = birch().contract
   expect state.enter("one more", contract) fails error.Error { status: 409, .. }
   mark_settled(edit state, ["0"])
   state.enter("one more", contract)

@@ -42,9 +42,9 @@ def day(offset):
     return str(datetime.date.today() + datetime.timedelta(offset))
 
 
-def contract(due):
+def contract(address, due):
     return {
-        "address": "🏠" * 200, "vendor": "V" * 200, "buyer": "B" * 200,
+        "address": address.ljust(200, "🏠"), "vendor": "V" * 200, "buyer": "B" * 200,
         "price": 1_000_000_000, "deposit": DEPOSITS, "late_interest_percent": 100,
         "contract_date": day(-9), "deposit_due": day(-9), "settlement_date": day(due),
         "remedy_days": 1,
@@ -55,8 +55,8 @@ def notice(ground):
     return {"ground": ground, "served_on": day(-4), "costs": 1_000_000_000}
 
 
-def add_sale(number):
-    sale = "/sales/" + call(agent, "POST", "/sales", contract(due=2_000), 201)["id"]
+def add_sale(number, address):
+    sale = "/sales/" + call(agent, "POST", "/sales", contract(address, due=2_000), 201)["id"]
     for side, name in zip(("vendor", "buyer"), names[number % 2:] + names):
         call(agent, "PUT", f"{sale}/representatives/{name}", {"side": side})
     vendor, buyer = (representatives[(number + at) % 2] for at in (0, 1))
@@ -78,9 +78,10 @@ def add_sale(number):
     return sale.removeprefix("/sales/")
 
 
-def add_chain():
+def add_chain(street):
+    addresses = [f"{number} {street}" for number in range(SALES)]
     with ThreadPoolExecutor(8) as pool:
-        ids = list(pool.map(add_sale, range(SALES)))
+        ids = list(pool.map(add_sale, range(SALES), addresses))
 
     # A promise takes someone who acts for both ends, so it joins an odd sale to an even one.
     for step in range(1, 2 * LINKS, 2):
@@ -89,8 +90,8 @@ def add_chain():
             call(representatives[at % 2], "PUT", path, {"amount": PROMISE})
 
     # Until now every sale was due after its funds came, which kept the forecasts above short.
-    for sale in ids:
-        call(agent, "PUT", f"/sales/{sale}/contract", contract(due=-5))
+    for sale, address in zip(ids, addresses):
+        call(agent, "PUT", f"/sales/{sale}/contract", contract(address, due=-5))
     for at, sale in enumerate(ids):
         call(representatives[at % 2], "POST", f"/sales/{sale}/notices", notice("settlement"))
     return ids
@@ -108,8 +109,8 @@ try:
         call(None, "POST", "/join", {"name": name, "password": "a long password"})["token"]
         for name in names
     ]
-    for _ in range(CHAINS):
-        ids = add_chain()
+    for street in range(CHAINS):
+        ids = add_chain(street)
 
     call(representatives[0], "PUT", f"/sales/{ids[0]}/promises/{ids[-1]}", {"amount": PROMISE - 1})
     credit = f"/sales/{ids[0]}/credit"

@@ -84,7 +84,7 @@ test "when a credit is removed as the sale settles on it, only one of the two su
 
 // Ash leaves $500,000, and $300,000 of that is promised to Birch.
 fn Office.ash_and_birch(self) -> (Text, Text) {
-  (ash, birch) = (@old_sale(due: 0, net: 500_000), @old_sale(due: 0))
+  (ash, birch) = (@old_sale(due: 0, net: 500_000), @old_sale(due: 0, address: "2 Birch St"))
   @link(ash, birch, 300_000)
   (ash, birch)
 }

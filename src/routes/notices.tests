@@ -17,7 +17,8 @@ fn Office.ash_and_birch(
   loan_day: Int = 12,
   birch_deposit: Aud = 70_000,
 ) -> (Text, Text) {
-  (ash, birch) = (@old_sale(ash_due), @old_sale(due: 30, deposit_paid: birch_deposit))
+  ash = @old_sale(ash_due)
+  birch = @old_sale(due: 30, deposit_paid: birch_deposit, address: "2 Birch St")
   expect add_fund(@buyers, ash, loan, on_day(loan_day)).status() == 200
   @link(ash, birch, 730_000)
   (ash, birch)
@@ -263,7 +264,7 @@ test "whom an offer would endanger allows for the costs that agreeing would canc
   with_server(() => {
     office = open_office()
     (ash, birch) = office.ash_and_birch(loan: 730_000, loan_day: 0)
-    cedar = office.old_sale(due: 40)
+    cedar = office.old_sale(due: 40, address: "3 Cedar St")
     expect add_fund(office.buyers, birch, 730_000).status() == 200
     expect office.vendors.delete("/sales/{ash}/promises/{birch}").status() == 200
     office.link(ash, cedar, 729_000)
@@ -293,7 +294,8 @@ test "a sale that will miss its notice puts at risk every sale that it pays towa
     expect ids_at(office.agent.get("/sales/{ash}/chain?late_until={on_day(13)}"), "at_risk")
       == [ash, birch]
 
-    (cedar, dale) = (office.old_sale(due: 30), office.old_sale(due: 30))
+    cedar = office.old_sale(due: 30, address: "3 Cedar St")
+    dale = office.old_sale(due: 30, address: "4 Dale St")
     for id in [cedar, dale] { _ = add_fund(office.buyers, id, 730_000) }
     office.link(birch, cedar, 1_000)
     office.link(dale, ash, 1_000)

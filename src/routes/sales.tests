@@ -1,7 +1,8 @@
-import server/scenarios { anonymous, day, wait }
+import tasks
+import server/scenarios { anonymous, day, kill, start, wait }
 import ../scene {
-  agree_to, contract_json, enter_sale, log_in, open_office, pay_deposit, sign_up, terminate,
-  with_server,
+  add_fund, agree_to, contract_json, enter_sale, log_in, old_contract, on_day, open_office,
+  pay_deposit, settle, sign_up, terminate, with_server,
 }
 
 with scenarios
@@ -89,5 +90,66 @@ test "an agent corrects a contract, unless that contradicts what's been recorded
 
     _ = terminate(office.agent, id)
     expect office.agent.put(path, contract).text_at("error") == "closed"
+  })
+}
+
+test "a contract can't be entered twice, or corrected to match another" {
+  with_server(() => {
+    (pat, contract) = (log_in("pat"), old_contract(due: 0))
+    ash = pat.post("/sales", contract).text_at("id")
+    retyped = old_contract(due: 0, address: " 1  ASH st ").replace("800000", "900000")
+    for again in [contract, retyped] {
+      refused = pat.post("/sales", again)
+      expect refused.status() == 409 and refused.text_at("error") == "duplicate"
+    }
+
+    for other in [
+      contract.replace(`date":"` + on_day(-40), `date":"` + on_day(-41)),
+      old_contract(due: 0, address: "1 Ash Street"),
+    ] {
+      path = "/sales/{pat.post("/sales", other).text_at("id")}"
+      entered = pat.get(path).json_at("contract")
+      expect pat.put("{path}/contract", retyped).text_at("error") == "duplicate"
+      expect pat.get(path).json_at("contract") == entered
+    }
+
+    expect pat.put("/sales/{ash}/contract", contract.replace("800000", "810000")).status() == 200
+    expect pat.put("/sales/{ash}/contract", retyped).text_at("contract.address") == " 1  ASH st "
+    expect pat.get("/sales").int_at("sales.size") == 3
+  })
+}
+
+test "a contract can be entered again once it's terminated, but not once it has settled" {
+  is_settled = each(false, true)
+  with_server(() => {
+    office = open_office()
+    ash = office.old_sale(due: 0)
+    _ = add_fund(office.buyers, ash, 730_000)
+    ended = if is_settled { settle(office.agent, [ash]) } else { terminate(office.agent, ash) }
+    expect ended.status() == 200
+    expect office.agent.post("/sales", old_contract(due: 0)).status()
+      == if is_settled { 409 } else { 201 }
+
+    kill()
+    start([])
+    expect office.agent.post("/sales", old_contract(due: 0)).text_at("error") == "duplicate"
+    expect office.agent.put("/sales/{ash}/contract", old_contract(due: 0)).text_at("error")
+      == "closed"
+  })
+}
+
+test "when two agents give one contract at once, only one sale has it" {
+  is_correction = each(false, true)
+  with_server(() => {
+    (pat, amy, contract) = (log_in("pat"), sign_up("amy"), contract_json("1 Ash St"))
+    expect pat.put("/agents/amy", "").status() == 204
+    mistyped = enter_sale(pat, "11 Ash St")
+    replies = simulate(only: [], () => tasks.map_index(2, i => {
+      if i == 0 { return pat.post("/sales", contract) }
+      if is_correction { return amy.put("/sales/{mistyped}/contract", contract) }
+      amy.post("/sales", contract)
+    }))
+
+    expect replies.filter(it => it.status() >= 300).map(it => it.text_at("error")) == ["duplicate"]
   })
 }

@@ -1,6 +1,7 @@
 // A contract of sale, as it was signed.
 import json { Json }
 import time { Date }
+import unicode
 import ./money { Amount, Aud, Rate }
 
 pub type Label = Text
@@ -36,3 +37,11 @@ pub Contract is Json
 
 // A credit comes off what's due at settlement, and never off the deposit.
 pub fn Contract.max_credit(self) -> Aud { @price - @deposit }
+
+// A contract's date and its address, without letter case or spare spaces. Two entries that share
+// these are the same contract.
+pub type Identity = (Date, Text)
+
+pub fn Contract.identity(self) -> Identity {
+  (@contract_date, unicode.words(unicode.name_key(@address)).join(" "))
+}

@@ -4,7 +4,7 @@ part notices
 import error
 import json { Json }
 import time { Date }
-import ./contract { Contract, Day, Label }
+import ./contract { Contract, Day, Identity, Label }
 import ./money { Amount, Aud, Payment }
 import ./proceeds { Proceeds }
 
@@ -62,6 +62,11 @@ pub fn Sale.is_open(self) -> Bool { @outcome is :open }
 
 pub fn Sale.check_open(self) {
   if not @is_open() { fail error.conflict("the sale has ended", code: "closed") }
+}
+
+// What no other sale may share. A terminated sale has none, so its contract can be entered again.
+pub fn Sale.identity(self) -> Identity? {
+  if @outcome is :terminated(_) { none } else { @contract.identity() }
 }
 
 // Mends a contract that was entered wrongly. If it fails, the change has to be abandoned.

@@ -7,7 +7,7 @@ import time { Date }
 import server/saved_state { Tx }
 import server/store
 import ./access { agent_role }
-import ./contract { Contract }
+import ./contract { Contract, Identity }
 import ./forecast { Linked }
 import ./groups { Link, arriving }
 import ./money { Aud, Payment }
@@ -25,8 +25,12 @@ pub ByMember is store.Indexes<Appointment, Representative> {
 }
 
 // `pays_for` finds the sales whose proceeds are promised to a given one. Only open sales are in
-// `due`.
-pub data SaleIndexes { pays_for: store.Index<Text>, due: store.Index<Date> }
+// `due`. `identity` isn't unique, since older data may have a contract twice.
+pub data SaleIndexes {
+  pays_for: store.Index<Text>,
+  due: store.Index<Date>,
+  identity: store.Index<Identity>,
+}
 
 pub SaleIndexes is store.Indexes<Text, Sale> {
   fn add_keys(edit self, _id: Text, sale: Sale) {
@@ -35,9 +39,13 @@ pub SaleIndexes is store.Indexes<Text, Sale> {
     }
 
     claim if sale.is_open() { @due.has(sale.due()) }
+    claim every key: Identity {
+      @identity.has(key) == ((old @identity).has(key) or sale.identity() == key)
+    }
 
     for to, _ in sale.proceeds.promises { @pays_for.add(to) }
     if sale.is_open() { @due.add(sale.due()) }
+    if sale.identity() is some(key) { @identity.add(key) }
   }
 }
 
@@ -107,6 +115,14 @@ pub State is saved_state.Stored {
     kept_agents_appoint =
       tx.keeps_rule("only an agent appoints or removes a representative", agents_appoint)
     proved require kept_agents_appoint
+
+    entered_once = sales.all_changes(before.sales, (_, was, now) => {
+      identity = now?.identity() else return true
+      was?.identity() == identity or sales.count_by(it => it.identity, identity) == 1
+    })
+
+    kept_entered_once = tx.keeps_rule("no change makes two sales of one contract", entered_once)
+    proved require kept_entered_once
 
     extended_alone = sales.all_changes(before.sales, (id, was, now) => match (was, now) {
       (some(earlier), some(sale)) => earlier.extensions == sale.extensions

@@ -45,6 +45,24 @@ test "each person changes only their own part of a sale" {
     == "vic"
 }
 
+test "no change makes two sales of one contract, unless one is terminated" {
+  outcomes: List<(Outcome, Text)> = [
+    (:open, ""),
+    (:settled(march(10)), ""),
+    (:terminated(march(10)), "agent"),
+  ]
+  for (outcome, allowed) in outcomes {
+    var state = one_sale()
+    state.sales.insert("birch", Sale { ..birch(), outcome })
+    expect who_may(state, after => after.sales.insert("twin", birch())) == allowed
+    expect who_may_edit(state, sale => { sale.contract.address = "2 birch st" }) == allowed
+  }
+
+  expect who_may(one_sale(), after => {
+    for id in ["birch", "twin"] { after.sales.insert(id, birch()) }
+  }) == ""
+}
+
 // "birch" is paid for by "ash", whose own funds are these.
 fn linked_sales(funds: Payment) -> State {
   var state = one_sale(), ash = Sale { ..signed(due: 10), funds: [fund(funds, 0)] }

@@ -1,9 +1,7 @@
 # Notes
 
 ## Open questions for the owner
-- Should a credit be refused if the sale would then leave less than has been promised? For now it
-  gets 409 `already_promised`, to keep rule 1. So the vendor's side has to lower or withdraw a
-  promise first, even when the credit has already been agreed.
+None.
 
 ## Rules that must always hold
 1. The proceeds of my sale are never promised twice: together, the promises never come to more than
@@ -29,6 +27,7 @@
 13. If a sale that has promised me money will miss its notice, I'm told.
 14. I have to bring exactly my credit less to settle, and not a cent less than that.
 15. Only my own side can give a credit on my sale, and it never changes once the sale has ended.
+16. No change makes two sales, neither of them terminated, share an address and a contract date.
 
 ## Other rules
 - One server is one agency. Every agent sees and manages every sale.
@@ -40,6 +39,10 @@
   one. A forgotten password can't be reset.
 - No principal can be dismissed.
 - Nobody acts for both sides of one sale. Each side may have several representatives.
+- In comparing addresses, a tab or a no-break space is a space, and an accented letter is the same
+  however it was typed. Accents still count.
+- Copies of one contract that are already stored stay, and each can be corrected or ended. While one
+  of them isn't terminated, no other can be entered.
 - A day begins at midnight in the agency's one time zone, wherever the home is.
 - If the clock or `TIME_ZONE` is put back past midnight, a sale that's paid for by one that settled
   "tomorrow" is shown as ready, but its settlement is refused until that day comes again.

@@ -77,6 +77,11 @@ refusal is like `{"error": "already_promised", "message": "…"}`.
 | `GET /sales/:id/chain?late_until=` | Agent | The board for one chain. With a date, what would happen if this buyer were that late |
 | `GET /healthz` | Anyone | Whether the server is up |
 
+A new sale gets `duplicate` if another that isn't terminated has the same `contract_date` and
+`address`, ignoring letter case and leading, trailing or repeated spaces. So does a correction that
+would make a sale match another that it didn't match before. An address that's spelled another way,
+such as "Street" for "St", isn't caught. Nor is a fund that's entered twice.
+
 A correction is for a slip in typing, and flags no linked sale. If the parties have moved the
 settlement date, it goes in as an extension.
 
@@ -128,6 +133,9 @@ and `at_risk_from`. A rule that says "on every route" is proved of every change 
 Proved of money:
 - A sale's promises never add up to more than its net proceeds less its credit. That rule refuses no
   promise that fits.
+- On every route, no change gives a sale the address and contract date of another, unless one of
+  them is terminated. Which addresses count as the same, and that no other contract is refused, are
+  only tested.
 - On every route, a sale is recorded as settled only if it's paid for. Its deposits, the funds
   available by that day and the promises of the sales settled by then must cover what it costs.
   That's its price, its interest and the costs of its notices that aren't withdrawn, less its

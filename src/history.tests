@@ -92,6 +92,7 @@ fn Agency.change_sale(
 fn Agency.enter(edit self, size: Int) {
   price = @rng.between(30_000_000, 90_000_000)
   entry = Entry {
+    street_number: @model.sales.size,
     price,
     deposit: @pick([0, price / 20, price / 10]),
     rate: @pick([0, 8_125, 10_000, 100_000]),
@@ -142,20 +143,23 @@ fn Agency.remove_payment(edit self, at: Int) {
 
 fn Agency.correct(edit self, at: Int) {
   var entry = copy @model.sales[at]
+  if @rng.chance(0.2) { entry.street_number = @rng.between(0, @model.sales.size) }
   entry.grace_days = @rng.between(0, 3)
   entry.remedy_days = @rng.between(1, 4)
   entry.deposit = @pick([entry.deposit - entry.deposit_owing(), entry.price / 10])
   contract = Contract {
     ..@state.sale("{at}").contract,
+    address: "{entry.street_number}  ASH st",
     deposit: Aud.units(entry.deposit),
     grace_days: entry.grace_days,
     remedy_days: entry.remedy_days,
   }
 
   is_allowed = @model.is_open(at)
+    and (entry.street_number == @model.sales[at].street_number or not @model.is_entered(entry.street_number))
     and entry.credit <= entry.price - entry.deposit
     and entry.notices.all(it => it.is_withdrawn or not entry.is_early(it.ground, it.day))
-  if @change_sale(at, is_allowed, sale => sale.correct(contract)) {
+  if @change(is_allowed, state => state.correct("{at}", contract)) {
     entry.remedy_deposit()
     @model.sales[at] = entry
   }

@@ -24,8 +24,9 @@ pub fn Served.status(self, day: Int) -> Text {
 
 // `rate` is in thousandths of a percent, and `promises` has an amount for every sale, which may be
 // 0. The buyer is supposed to be unable to settle before `late_until`. Every deposit is due on
-//    day 0.
+// day 0, and every contract has the same date.
 pub data Entry {
+  street_number: Int,
   price: Int,
   deposit: Int,
   rate: Int,
@@ -79,6 +80,10 @@ pub fn Model.is_open(self, at: Int) -> Bool { @sales[at].ending is :open }
 pub fn Model.open(self) -> List<Int> { @all().filter(at => @is_open(at)) }
 
 pub fn Model.pays(self, from: Int, to: Int) -> Bool { @sales[from].promises[to] > 0 }
+
+pub fn Model.is_entered(self, street_number: Int) -> Bool {
+  @sales.any(it => it.street_number == street_number and it.ending is not :terminated(_))
+}
 
 // The open sales that promises join to this one.
 pub fn Model.chain(self, start: Int) -> List<Int> {

@@ -75,11 +75,27 @@ const max_open_sales = 2_000
 
 // allow(slow-guard): a new sale has no payments to add up.
 pub fn State.enter(edit self, id: Str, take contract: Contract) {
+  @check_not_entered(contract)
   if @sales.all_by(it => it.due).count() >= max_open_sales {
     fail error.conflict("an agency has at most {max_open_sales} open sales", code: "too_many")
   }
 
   @sales.insert(id, Sale { contract })
+}
+
+// A sale that keeps its identity can be corrected even if older data has a copy of it.
+pub fn State.correct(edit self, id: Str, take contract: Contract) {
+  var sale = @sale(id)
+  identity = sale.contract.identity()
+  sale.correct(contract)
+  if contract.identity() != identity { @check_not_entered(contract) }
+  @sales.put(id, sale)
+}
+
+fn State.check_not_entered(self, contract: Contract) {
+  if @sales.count_by(it => it.identity, contract.identity()) > 0 {
+    fail error.conflict("another sale has that address and contract date", code: "duplicate")
+  }
 }
 
 pub fn State.side_of(self, sale_id: Str, member_id: Str) -> Side? {

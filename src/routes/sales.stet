@@ -8,7 +8,6 @@ import ../calendar
 import ../contract { Contract }
 import ../state { database }
 import ../views { SaleState, SaleView }
-import ./changes { change_sale }
 
 pub fn add_routes(edit router: http.Router<Text>) {
   router.write("POST /sales", enter)
@@ -53,6 +52,9 @@ fn show(caller: SignedIn<Text>, request: Request, id: Str) -> SaleView {
 
 fn correct(caller: SignedIn<Text>, request: Request, id: Str, contract: Contract) -> Response {
   database.write(request, caller, (state, tx) => {
-    change_sale(edit state, tx, id, :manage, (sale, _) => sale.correct(contract))
+    viewer = access.writer_for(tx)
+    _ = access.sale(state, viewer, id, :manage)
+    state.correct(id, contract)
+    http.json_of(200, views.sale_view(state, viewer, id, calendar.day_of(tx.now)))
   })
 }

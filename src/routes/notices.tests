@@ -189,7 +189,7 @@ test "a deposit notice outlasts an extension, and stays remedied once the deposi
   })
 }
 
-test "a correction can't make a notice early, or move its last day" {
+test "a correction can't make a notice early, or bring its last day forward" {
   with_server(() => {
     office = open_office()
     (ash, _) = office.ash_and_birch()
@@ -207,6 +207,47 @@ test "a correction can't make a notice early, or move its last day" {
 
     _ = office.vendors.delete(office.notice_path(ash))
     expect agent.put(path, old_contract(-10, grace_days: 8)).status() == 200
+  })
+}
+
+fn Office.correct_remedy_days(self, id: Str, due: Int, days: Int) -> Reply {
+  @agent.put("/sales/{id}/contract", old_contract(due, remedy_days: days))
+}
+
+test "a correction gives a notice the time that the contract does, and never takes any away" {
+  with_server(() => {
+    office = open_office()
+    ash = office.old_sale(due: -10)
+    _ = office.correct_remedy_days(ash, due: -10, days: 1)
+    _ = add_fund(office.buyers, ash, 740_000, on_day(5))
+    served = office.serve_on(ash)
+    expect statuses(served) == ["expired"] and ids_at(served, "outlook.at_risk_from") == [ash]
+    expect served.text_at("served_notices.0.remedy_by") == on_day(-1)
+
+    for (days, last_day) in [(14, 12), (5, 12), (20, 18)] {
+      corrected = office.correct_remedy_days(ash, due: -10, days: days)
+      expect corrected.text_at("served_notices.0.remedy_by") == on_day(last_day)
+      expect statuses(corrected) == ["running"]
+        and corrected.json_at("outlook.at_risk_from") == "[]"
+      expect terminate(office.agent, ash, "default").text_at("error") == "no_expired_notice"
+    }
+  })
+}
+
+test "a correction moves only a notice that stands, which may have expired even so" {
+  with_server(() => {
+    office = open_office()
+    ash = office.old_sale(due: -30)
+    _ = office.correct_remedy_days(ash, due: -30, days: 1)
+    _ = serve(office.vendors, ash, "settlement", -20)
+    _ = office.vendors.delete(office.notice_path(ash))
+    _ = serve(office.vendors, ash, "settlement", -15)
+
+    corrected = office.correct_remedy_days(ash, due: -30, days: 14)
+    expect corrected.text_at("served_notices.0.remedy_by") == on_day(-19)
+    expect corrected.text_at("served_notices.1.remedy_by") == on_day(-1)
+    expect statuses(corrected) == ["withdrawn", "expired"]
+    expect terminate(office.agent, ash, "default").text_at("termination.deposit_to") == "vendor"
   })
 }
 

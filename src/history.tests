@@ -144,7 +144,7 @@ fn Agency.remove_payment(edit self, at: Int) {
 fn Agency.correct(edit self, at: Int) {
   var entry = copy @model.sales[at]
   if @rng.chance(0.2) { entry.street_number = @rng.between(0, @model.sales.size) }
-  entry.grace_days = @rng.between(0, 3)
+  if @rng.chance(0.5) { entry.grace_days = @rng.between(0, 3) }
   entry.remedy_days = @rng.between(1, 4)
   entry.deposit = @pick([entry.deposit - entry.deposit_owing(), entry.price / 10])
   contract = Contract {
@@ -161,6 +161,10 @@ fn Agency.correct(edit self, at: Int) {
     and entry.notices.all(it => it.is_withdrawn or not entry.is_early(it.ground, it.day))
   if @change(is_allowed, state => state.correct("{at}", contract)) {
     entry.remedy_deposit()
+    for edit notice in entry.notices {
+      if notice.stands() { notice.remedy_by = max(notice.remedy_by, notice.day + entry.remedy_days) }
+    }
+
     @model.sales[at] = entry
   }
 }
@@ -180,6 +184,7 @@ fn Agency.serve(edit self, at: Int) {
     remedy_by = day + entry.remedy_days
     @model.sales[at].notices.push(Served { ground: ground.name, day, cents, remedy_by })
     if @rng.chance(0.25) { @pay_deposit(at) }
+    if @rng.chance(0.4) { @correct(at) }
   }
 }
 

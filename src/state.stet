@@ -194,6 +194,16 @@ pub State is saved_state.Stored {
       tx.keeps_rule("a notice keeps the time that it gave, and never stands again", notices_last)
     proved require kept_notices_last
 
+    // A notice in older data may be short of time until its contract is next corrected.
+    full_time = sales.all_changes(before.sales, (_, was, now) => match (was, now) {
+      (some(earlier), some(sale)) => gives_full_time(sale)
+        or (sale.contract == earlier.contract and not gives_full_time(earlier))
+      else => true
+    })
+
+    kept_full_time = tx.keeps_rule("a standing notice gives the contract's time", full_time)
+    proved require kept_full_time
+
     // A sale begins with no notices, so this keeps every stored notice justified.
     justified = sales.all_changes(before.sales, (_, was, now) => match (was, now) {
       (some(earlier), some(sale)) =>
@@ -243,7 +253,7 @@ fn is_own_part(was: Sale?, now: Sale?, user_id: Str, is_agent: Bool, side: Side?
     and (side == :vendor or proceeds == earlier.proceeds)
     and (side == :vendor
       or (notices.size == earlier.notices.size and every at, notice in notices {
-        notice == earlier.notices[at] or follows_from(notice, earlier, sale)
+        notice == earlier.notices[at] or follows_from(notice, earlier, sale, is_agent)
       }))
     and (offer == earlier.offer
       or if offer is some(made) {
@@ -254,9 +264,11 @@ fn is_own_part(was: Sale?, now: Sale?, user_id: Str, is_agent: Bool, side: Side?
     and (extensions == earlier.extensions or accepts_offer(earlier, sale, side))
 }
 
-// Whether the deposit or an extension has ended this notice, whoever made that change.
-fn follows_from(notice: ServedNotice, earlier: Sale, sale: Sale) -> Bool {
+// Whether the deposit or an extension has ended this notice, whoever made that change. One that
+// still stands can only have been given more time, by an agent's correction.
+fn follows_from(notice: ServedNotice, earlier: Sale, sale: Sale, is_agent: Bool) -> Bool {
   match (notice.ground, notice.fate) {
+    (_, :standing) => is_agent
     (:deposit, :remedied) => sale.deposit_owing() == 0
     (:settlement, :withdrawn) => sale.extensions != earlier.extensions
     else => false
@@ -291,17 +303,26 @@ fn stays_as_it_ended(earlier: Sale, sale: Sale) -> Bool {
     and sale.proceeds.credit == earlier.proceeds.credit
 }
 
-// Whether each notice is as it was, or has ended, and a new one gives the contract's time to
-// remedy.
+// Whether each notice is as it was, has ended, or stands until the later day that the contract now
+// gives. A new one gives the contract's time to remedy.
 fn keeps_notices(earlier: Sale, sale: Sale) -> Bool {
   sale.notices.size >= earlier.notices.size and every at, notice in sale.notices {
     if earlier.notices.get(at) is some(was) {
-      notice == ServedNotice { ..was, fate: notice.fate }
+      notice == ServedNotice { ..was, fate: notice.fate, remedy_by: notice.remedy_by }
         and (notice.fate == was.fate or was.fate is :standing or notice.fate is :withdrawn)
+        and (notice.remedy_by == was.remedy_by
+          or (notice.fate is :standing
+            and days_given(was) < days_given(notice) == sale.contract.remedy_days))
     } else {
-      time.days_between(notice.served_on, notice.remedy_by) == sale.contract.remedy_days
+      days_given(notice) == sale.contract.remedy_days
     }
   }
+}
+
+fn days_given(notice: ServedNotice) -> Int { time.days_between(notice.served_on, notice.remedy_by) }
+
+fn gives_full_time(sale: Sale) -> Bool {
+  sale.notices.all(it => it.fate is not :standing or days_given(it) >= sale.contract.remedy_days)
 }
 
 // This doesn't ask notices.stet, or a mistake there would change the rule along with the code.

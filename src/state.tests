@@ -237,6 +237,26 @@ test "a notice stays as it was served, ends only for a reason, and never stands 
   }
 }
 
+test "a correction leaves a standing notice the contract's time, or what it had if that's more" {
+  ground = each(Ground.all)
+  for (fate, remedy_days, last_day, allowed) in [
+    (Fate.standing, 20, 33, "agent"),
+    (Fate.standing, 20, 27, ""),
+    (Fate.standing, 20, 32, ""),
+    (Fate.standing, 20, 34, ""),
+    (Fate.standing, 5, 27, "agent"),
+    (Fate.standing, 5, 18, ""),
+    (Fate.standing, 14, 28, ""),
+    (Fate.withdrawn, 20, 27, "agent"),
+    (Fate.withdrawn, 20, 33, ""),
+  ] {
+    expect who_may_edit(with_notice(ground, fate), sale => {
+      sale.contract.remedy_days = remedy_days
+      sale.notices[0].remedy_by = march(last_day)
+    }) == allowed
+  }
+}
+
 test "a deposit is lost only after the last day of a notice that stands" {
   for (state, day, allowed) in [
     (with_notice(:deposit), 28, "agent"),

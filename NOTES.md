@@ -28,6 +28,8 @@ None.
 14. I have to bring exactly my credit less to settle, and not a cent less than that.
 15. Only my own side can give a credit on my sale, and it never changes once the sale has ended.
 16. No change makes two sales, neither of them terminated, share an address and a contract date.
+17. Correcting my contract never leaves a standing notice with less time than the contract gives me,
+    or than it had.
 
 ## Other rules
 - One server is one agency. Every agent sees and manages every sale.
@@ -57,8 +59,9 @@ None.
   calendar days: weekends and public holidays are like any other day.
 - A notice counts as served on the word of the vendor's side. It may be entered late, even so late
   that it has already expired.
-- A notice's `remedy_by` goes by the contract's `remedy_days` when the notice is entered, and never
-  changes. They're calendar days too.
+- A notice's `remedy_by` goes by the contract's `remedy_days` when the notice is entered. They're
+  calendar days too. Any correction, even of another field, moves it to the day that the contract
+  then gives, if that's later and the notice still stands afterward. Nothing else moves it.
 - A notice stands while it's running or expired, and only one stands on each ground. Once it's
   remedied or withdrawn it never stands again, even if the payment that remedied it is removed.
 - A standing notice is remedied when the sale settles. A deposit notice is also remedied once no

@@ -97,7 +97,8 @@ make it so gets `over_price`. A credit or a `net` that would leave less than has
 Each of `served_notices` has its `id`, `ground`, `served_on`, `costs`, `remedy_by` and `status`.
 It's `running` through `remedy_by` and `expired` after that, until it's `remedied` or `withdrawn`.
 Unless it's withdrawn, its `costs` are part of what's `owed`, and a correction that would make it
-early gets `notice_served`.
+early gets `notice_served`. A correction moves a standing notice's `remedy_by` to `served_on` plus
+the corrected `remedy_days`, if that's later.
 
 An open sale's `outlook` has:
 
@@ -175,8 +176,10 @@ Proved of notices and terminations:
   entered, not even one that was served before the payment.
 - A notice is refused just when it isn't allowed in that way, its day is still to come, one stands
   on that ground, or there are 20.
-- On every route, a notice gives the `remedy_days` that the contract had when it was entered, even
-  if that's corrected later. It keeps its dates and costs, and never stands again once it has ended.
+- On every route, a notice gives the `remedy_days` that the contract had when it was entered. It
+  keeps its `served_on` and costs, and never stands again once it has ended. Its `remedy_by` moves
+  only while it stands, only later, and only to the day that the contract then gives.
+- A correction leaves every standing notice at least the corrected `remedy_days`.
 - On every route, no change leaves a notice that isn't withdrawn dated before the days of grace
   ended, or a deposit notice standing with no deposit owing.
 - On every route, the vendor is recorded as getting the deposit only if the sale is terminated after

@@ -38,6 +38,10 @@ pub Contract is Json
 // A credit comes off what's due at settlement, and never off the deposit.
 pub fn Contract.max_credit(self) -> Aud { @price - @deposit }
 
+pub fn Contract.last_day_to_remedy(self, served_on: Day) -> Date {
+  served_on.plus_days(@remedy_days) else panic("a notice is served before 3000")
+}
+
 // A contract's date and its address, without letter case or spare spaces. Two entries that share
 // these are the same contract.
 pub type Identity = (Date, Text)

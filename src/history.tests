@@ -156,13 +156,16 @@ fn Agency.correct(edit self, at: Int) {
   }
 
   is_allowed = @model.is_open(at)
-    and (entry.street_number == @model.sales[at].street_number or not @model.is_entered(entry.street_number))
+    and (entry.street_number == @model.sales[at].street_number
+      or not @model.is_entered(entry.street_number))
     and entry.credit <= entry.price - entry.deposit
     and entry.notices.all(it => it.is_withdrawn or not entry.is_early(it.ground, it.day))
   if @change(is_allowed, state => state.correct("{at}", contract)) {
     entry.remedy_deposit()
     for edit notice in entry.notices {
-      if notice.stands() { notice.remedy_by = max(notice.remedy_by, notice.day + entry.remedy_days) }
+      if notice.stands() {
+        notice.remedy_by = max(notice.remedy_by, notice.day + entry.remedy_days)
+      }
     }
 
     @model.sales[at] = entry

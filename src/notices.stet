@@ -6,7 +6,7 @@ const max_notices = 20
 // A notice that's `standing` on a sale that has settled was remedied by that.
 pub type Fate = standing | remedied | withdrawn
 
-// `remedy_by` is stored, so that no correction of the contract can move it.
+// `remedy_by` is stored, so that no correction of the contract can bring it forward.
 pub data ServedNotice {
   id: Text,
   ground: Ground,
@@ -73,9 +73,29 @@ pub fn Sale.serve(edit self, id: Str, ground: Ground, served_on: Day, costs: Amo
     fail error.conflict("a sale has at most {max_notices} notices", code: "too_many")
   }
 
-  remedy_by =
-    served_on.plus_days(@contract.remedy_days) else panic("a notice is served before 3000")
+  remedy_by = @contract.last_day_to_remedy(served_on)
   @notices.push(ServedNotice { id, ground, served_on, costs, remedy_by })
+}
+
+// allow(slow-guard): it adds up at most 20 payments.
+fn Sale.give_notices_full_time(edit self) {
+  claim identical(self, Sale { ..old self, notices: @notices })
+  claim @notices.size == (old @notices).size and every at, notice in @notices {
+    was = (old @notices)[at]
+    notice == ServedNotice { ..was, remedy_by: notice.remedy_by }
+      and if was.fate is :standing
+          and time.days_between(was.served_on, was.remedy_by) < @contract.remedy_days {
+            time.days_between(was.served_on, notice.remedy_by) == @contract.remedy_days
+          } else {
+            notice.remedy_by == was.remedy_by
+          }
+  }
+
+  @notices = @notices.map(notice => {
+    if notice.fate is not :standing { return notice }
+    remedy_by = max(notice.remedy_by, @contract.last_day_to_remedy(notice.served_on))
+    ServedNotice { ..notice, remedy_by }
+  })
 }
 
 // allow(slow-guard): it adds up at most 20 payments.

@@ -72,6 +72,15 @@ pub fn Sale.identity(self) -> Identity? {
 // Mends a contract that was entered wrongly. If it fails, the change has to be abandoned.
 // allow(slow-guard): it adds up at most 20 payments.
 pub fn Sale.correct(edit self, take contract: Contract) {
+  // No notice loses any time, and one that stands has at least what the contract gives.
+  claim if succeeds {
+    @notices.size == (old @notices).size and every at, notice in @notices {
+      notice.remedy_by >= (old @notices)[at].remedy_by
+        and (notice.fate is not :standing
+          or time.days_between(notice.served_on, notice.remedy_by) >= (old contract).remedy_days)
+    }
+  }
+
   @check_open()
   if contract.deposit < @deposit_paid() {
     fail error.conflict("more than that deposit has been paid", code: "deposit_overpaid")
@@ -99,6 +108,7 @@ pub fn Sale.correct(edit self, take contract: Contract) {
   }
 
   @remedy_if_deposit_is_paid()
+  @give_notices_full_time()
 }
 
 // ## The deposit

@@ -1,5 +1,9 @@
-import server/scenarios { anonymous, as_user }
-import ../scene { appoint, contract_json, enter_sale, log_in, sign_up, with_server }
+import tasks
+import server/scenarios { anonymous, as_user, kill, start }
+import ../scene {
+  add_fund, agree_to, appoint, contract_json, enter_sale, give_credit, log_in, on_day, open_office,
+  settle, sign_up, with_server,
+}
 
 with scenarios
 
@@ -18,6 +22,76 @@ test "the principal appoints and dismisses agents" {
     expect pat.delete("/agents/alex").status() == 204
     expect alex.post("/sales", contract_json("2 Ash St")).status() == 403
     expect alex.get("/sales/{id}").status() == 404
+  })
+}
+
+test "a dismissed agent acts in no sale until they're appointed again" {
+  with_server(() => {
+    (office, amy) = (open_office(), sign_up("amy"))
+    pat = office.agent
+    (ash, birch) = (office.old_sale(due: 0), office.old_sale(due: 0, address: "2 Birch St"))
+    expect pat.put("/agents/amy", "").status() == 204
+    appoint(amy, ash, "amy", "vendor")
+    expect give_credit(amy, ash, 2_000).status() == 200
+    expect agree_to(amy, ash, on_day(5)).text_at("extension_offer.side") == "vendor"
+    appoint(pat, birch, "amy", "vendor")
+    _ = add_fund(office.buyers, birch, 730_000)
+    expect settle(pat, [birch]).status() == 200
+
+    expect pat.delete("/agents/amy").status() == 204
+    kill()
+    start([])
+    expect amy.get("/sales").json_at("sales") == "[]"
+    for id in [ash, birch] {
+      expect amy.get("/sales/{id}").status() == 404
+        and give_credit(amy, id, 730_000).status() == 404
+      expect pat.get("/sales/{id}").json_at("representatives")
+        == `[{"name":"bea","side":"buyer"},{"name":"vic","side":"vendor"}]`
+    }
+
+    sale = pat.get("/sales/{ash}")
+    expect not sale.contains("extension_offer") and sale.json_at("owed.credit") == "2000.00"
+
+    appoint(pat, ash, "amy", "vendor")
+    _ = agree_to(amy, ash, on_day(5))
+    expect pat.delete("/agents/amy").status() == 204
+    listed = amy.get("/sales")
+    expect listed.int_at("sales.size") == 1 and listed.text_at("sales.0.id") == ash
+    expect amy.get("/sales/{ash}").text_at("extension_offer.side") == "vendor"
+  })
+}
+
+test "a dismissal leaves what the agent agreed, and other people's offers and appointments" {
+  with_server(() => {
+    (office, amy, bob) = (open_office(), sign_up("amy"), sign_up("bob"))
+    (pat, ash) = (office.agent, office.old_sale(due: 0))
+    appoint(pat, ash, "amy", "buyer")
+    for _ in 0..2 { expect pat.put("/agents/amy", "").status() == 204 }
+    appoint(amy, ash, "bob", "buyer")
+    for client in [amy, office.vendors] { _ = agree_to(client, ash, on_day(5)) }
+    for client in [amy, bob] { _ = agree_to(client, ash, on_day(9)) }
+
+    expect pat.delete("/agents/amy").status() == 204
+    expect amy.get("/sales/{ash}").status() == 404
+    sale = bob.get("/sales/{ash}")
+    expect sale.json_at("extensions.0.agreed_by") == `{"buyer":"amy","vendor":"vic"}`
+    expect sale.text_at("extension_offer.settlement_date") == on_day(9)
+  })
+}
+
+test "an agent who appoints herself and makes an offer as she's dismissed keeps neither" {
+  with_server(() => {
+    (pat, amy) = (log_in("pat"), sign_up("amy"))
+    ash = enter_sale(pat, "1 Ash St")
+    expect pat.put("/agents/amy", "").status() == 204
+    _ = simulate(only: [], () => tasks.map_index(2, i => {
+      if i == 1 { return pat.delete("/agents/amy") }
+      _ = amy.put("/sales/{ash}/representatives/amy", `{"side":"vendor"}`)
+      agree_to(amy, ash, "2027-03-20")
+    }))
+
+    expect amy.get("/sales/{ash}").status() == 404
+    expect not pat.get("/sales/{ash}").contains("extension_offer")
   })
 }
 

@@ -132,6 +132,13 @@ pub State is saved_state.Stored {
       tx.keeps_rule("only an agent appoints or removes a representative", agents_appoint)
     proved require kept_agents_appoint
 
+    // This one isn't proved, since a proof isn't told that a change begins with no new roles.
+    dismissed_act_nowhere = tx.members.new_roles().all(new => {
+      new.role >= agent_role or representatives.count_by(it => it.member, new.id) == 0
+    })
+
+    tx.guard_rule("a dismissed agent acts in no sale", dismissed_act_nowhere)
+
     entered_once = sales.all_changes(before.sales, (_, was, now) => {
       identity = now?.identity() else return true
       was?.identity() == identity or sales.count_by(it => it.identity, identity) == 1

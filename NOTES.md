@@ -30,6 +30,7 @@ None.
 16. No change makes two sales, neither of them terminated, share an address and a contract date.
 17. Correcting my contract never leaves a standing notice with less time than the contract gives me,
     or than it had.
+18. Once I dismiss an agent, they can see and change no sale until they're appointed again.
 
 ## Other rules
 - One server is one agency. Every agent sees and manages every sale.
@@ -40,6 +41,8 @@ None.
   appointments and offers stay. The new one may be one that they've had before, even the current
   one. A forgotten password can't be reset.
 - No principal can be dismissed.
+- What a dismissed agent recorded or agreed stays, and so do the people whom they appointed.
+  Dismissing someone who isn't an agent changes nothing, even if they once were one.
 - Nobody acts for both sides of one sale. Each side may have several representatives.
 - In comparing addresses, a tab or a no-break space is a space, and an accented letter is the same
   however it was typed. Accents still count.

@@ -58,7 +58,7 @@ refusal is like `{"error": "already_promised", "message": "…"}`.
 |-|-|-|
 | `POST /join`, `/login` | Anyone | `name`, which can't be an email address, and `password`. Replies with a bearer `token`, which `POST /logout` ends |
 | `POST /password` | Signed in | `old_password`, `new_password`. Replies as `/login` does, and ends all of the caller's earlier tokens. A wrong old one gets 403, and a new one that `/join` would refuse gets 400 |
-| `PUT`, `DELETE /agents/:name` | Principal | Appoints or dismisses an agent |
+| `PUT`, `DELETE /agents/:name` | Principal | Appoints or dismisses an agent. A dismissal also removes them as a representative from every sale, open or ended, which ends their offers |
 | `POST /sales` | Agent | The contract, as above. `grace_days` is 0 if it's left out, and `remedy_days` (1 to 365) is 14 |
 | `PUT /sales/:id/contract` | Agent | The same, to correct it |
 | `PUT`, `DELETE /sales/:id/representatives/:name` | Agent | `side`: `buyer` or `vendor` |
@@ -213,7 +213,8 @@ Those last two aren't about agents, who see everything. That nobody else is told
 sales is only tested, as are the list of sales and the refusals of writes.
 
 Checked as the server runs, on every change: no deposit is overpaid, net proceeds are never more
-than the price, and a credit is never more than the price less the deposit.
+than the price, a credit is never more than the price less the deposit, and a dismissal leaves the
+agent no appointment.
 
 Only tested:
 - Which day it is at the agency, that a board lists no sale twice, and that whoever can sign up can

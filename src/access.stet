@@ -24,6 +24,11 @@ pub fn agent_viewer(agent: http.Staff<Text>) -> Viewer { Viewer { id: agent.id, 
 // Who a change is for. Use this inside a change, so that a proof of the rules knows it too.
 pub fn writer_for(tx: Tx) -> Viewer { Viewer { id: tx.user_id, is_agent: tx.role >= agent_role } }
 
+// A route's caller has been checked already, but a proof of the rules only knows of this test.
+pub fn check_agent(tx: Tx) {
+  if not writer_for(tx).is_agent { fail error.forbidden() }
+}
+
 pub type Action = see | manage | see_funds | fund | see_proceeds | promise | credit | extend | serve
 
 table may(is_agent: Bool, side: Side?, action: Action) -> Bool {

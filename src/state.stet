@@ -102,6 +102,37 @@ pub fn State.side_of(self, sale_id: Str, member_id: Str) -> Side? {
   @representatives.get((sale_id, member_id))?.side
 }
 
+// That ends their offer too.
+pub fn State.remove_representative(edit self, sale_id: Str, member_id: Str) {
+  @representatives.remove((sale_id, member_id))
+  var sale = @sale(sale_id)
+  if sale.offer?.by == member_id {
+    sale.end_offer()
+    @sales.put(sale_id, sale)
+  }
+}
+
+pub fn State.end_appointments(edit self, member_id: Str) {
+  claim @has_only_ended_offers(of: member_id, before: old self)
+
+  for (sale_id, _) in @representatives.all_with_key(it => it.member, member_id).keys() {
+    invariant @has_only_ended_offers(of: member_id, before: old self)
+
+    @remove_representative(sale_id, member_id)
+  }
+}
+
+// Whether every sale is as it was, except that this member's offers may have ended.
+spec fn State.has_only_ended_offers(self, of: Str, before: State) -> Bool {
+  every id: Text {
+    identical(@sales.row(id), before.sales.row(id))
+      or (before.sales.row(id) is some(was)
+        and was.is_open()
+        and was.offer?.by == of
+        and identical(@sales.row(id), some(Sale { ..was, offer: none })))
+  }
+}
+
 // The name of the representative who made this offer.
 pub fn State.maker_of(self, sale_id: Str, offer: Offer) -> Text {
   if @representatives.get((sale_id, offer.by)) is some(maker) and maker.side == offer.side {

@@ -36,14 +36,22 @@ fn dismiss_agent(principal: Principal, request: Request, name: Str) -> Response 
 }
 
 fn set_role(principal: Principal, request: Request, name: Str, role: Int) -> Response {
-  database.write(request, principal.caller, (_, tx) => {
+  database.write(request, principal.caller, (state, tx) => {
+    access.check_agent(tx)
     member = member_named(tx, name)
     if member.role >= principal_role {
       fail error.conflict("a principal's role can't be changed", code: "is_principal")
     }
 
-    members.set_role(edit tx, member.id, role, members.allowed_by_app(), database)
-    if role < member.role { tx.withhold_stored_responses(member.id) }
+    if role != member.role {
+      members.set_role(edit tx, member.id, role, members.allowed_by_app(), database)
+    }
+
+    if role < member.role {
+      state.end_appointments(member.id)
+      tx.withhold_stored_responses(member.id)
+    }
+
     http.empty(204)
   })
 }
@@ -81,15 +89,10 @@ fn appoint_representative(
 fn remove_representative(agent: Staff<Text>, request: Request, id: Str, name: Str) -> Response {
   database.write(request, agent, (state, tx) => {
     viewer = access.writer_for(tx)
-    var sale = access.sale(state, viewer, id, :manage)
+    _ = access.sale(state, viewer, id, :manage)
     member = member_named(tx, name)
     _ = error.found(state.side_of(id, member.id))
-    state.representatives.remove((id, member.id))
-    if sale.offer?.by == member.id {
-      sale.end_offer()
-      state.sales.put(id, sale)
-    }
-
+    state.remove_representative(id, member.id)
     tx.withhold_stored_responses(member.id)
     http.json_of(200, views.sale_view(state, viewer, id, calendar.day_of(tx.now)))
   })

@@ -161,6 +161,52 @@ test "an agreed extension withdraws a settlement notice, and an offer doesn't" {
   })
 }
 
+test "once a settlement notice is entered, an extension takes the vendor's agreement afresh" {
+  with_server(() => {
+    office = open_office()
+    ash = office.old_sale(due: -30)
+    _ = agree_to(office.vendors, ash, on_day(5))
+    expect serve(office.vendors, ash, "settlement", -28).text_at("error") == "too_early"
+    expect office.buyers.get("/sales/{ash}").text_at("extension_offer.side") == "vendor"
+    served = serve(office.vendors, ash, "settlement", -15, costs: 550)
+    expect statuses(served) == ["expired"] and not served.contains("extension_offer")
+
+    offered = agree_to(office.buyers, ash, on_day(5))
+    expect offered.text_at("extension_offer.side") == "buyer"
+    expect statuses(offered) == ["expired"] and offered.json_at("owed.total") == "736550.00"
+    extended = agree_to(office.vendors, ash, on_day(5))
+    expect statuses(extended) == ["withdrawn"] and extended.json_at("owed.total") == "730000.00"
+  })
+}
+
+test "a buyer's offer outlasts any notice, and a vendor's outlasts a deposit notice" {
+  (side, ground) = each(("buyer", "settlement"), ("buyer", "deposit"), ("vendor", "deposit"))
+  with_server(() => {
+    office = open_office()
+    ash = office.old_sale(due: -30, deposit_paid: 30_000)
+    _ = agree_to(if side == "buyer" { office.buyers } else { office.vendors }, ash, on_day(5))
+    expect serve(office.vendors, ash, ground, -15).text_at("extension_offer.side") == side
+  })
+}
+
+test "when a notice is entered as the vendor's offer is accepted, only one of them takes effect" {
+  with_server(() => {
+    office = open_office()
+    ash = office.old_sale(due: -30)
+    _ = agree_to(office.vendors, ash, on_day(5))
+    replies = simulate(only: [], () => tasks.map_index(2, i => {
+      if i == 0 { office.serve_on(ash) } else { agree_to(office.buyers, ash, on_day(5)) }
+    }))
+
+    sale = office.agent.get("/sales/{ash}")
+    if replies[0].status() == 200 {
+      expect statuses(sale) == ["running"] and sale.int_at("extensions.size") == 0
+    } else {
+      expect replies[0].text_at("error") == "too_early" and sale.int_at("extensions.size") == 1
+    }
+  })
+}
+
 test "a deposit notice outlasts an extension, and stays remedied once the deposit has been paid" {
   with_server(() => {
     office = open_office()

@@ -3,8 +3,8 @@
 import error
 import random { Rng }
 import time { Date }
-import ./contract { Contract, Day }
-import ./model { Dated, Entry, Model, Served, sets_of }
+import ./contract { Contract }
+import ./model { Dated, Entry, Model, Offered, Served, sets_of }
 import ./money { Aud }
 import ./sale { Ground, Offer, Sale, Side }
 import ./samples { deposit, fund, march, signed }
@@ -172,8 +172,12 @@ fn Agency.correct(edit self, at: Int) {
   }
 }
 
-// A notice's id is its position.
+// A notice's id is its position. Some notices follow an offer that got no answer.
 fn Agency.serve(edit self, at: Int) {
+  if @rng.chance(0.3) {
+    @agree(at, Side.all[@rng.below(2)], @model.target(at) + @rng.between(1, 3))
+  }
+
   (entry, today) = (copy @model.sales[at], @today())
   ground: Ground = if @rng.chance(0.4) { :deposit } else { :settlement }
   (day, cents) = (@model.today + @pick([-3, -2, -1, 0, 0, 0, 1]), @pick([0, 1, 55_000]))
@@ -186,6 +190,7 @@ fn Agency.serve(edit self, at: Int) {
   if @change_sale(at, is_allowed, it => it.serve(id, ground, march(day), Aud.units(cents), today)) {
     remedy_by = day + entry.remedy_days
     @model.sales[at].notices.push(Served { ground: ground.name, day, cents, remedy_by })
+    if ground is :settlement and entry.offer?.side == "vendor" { @model.sales[at].offer = none }
     if @rng.chance(0.25) { @pay_deposit(at) }
     if @rng.chance(0.4) { @correct(at) }
   }
@@ -272,21 +277,28 @@ fn Agency.add_fund(edit self, at: Int, added: Dated) {
   }
 }
 
-pub fn agree_on(edit sale: Sale, settlement_date: Day, today: Date) {
-  for side in Side.all {
-    sale.agree_to(Offer { side, by: side.name, settlement_date }, today, offer => offer.by)
-  }
+// Both sides name a new date, or else that of an offer which has been left standing.
+fn Agency.extend(edit self, at: Int) {
+  due = @model.sales[at].offer?.day else (@model.sales[at].due + @rng.between(0, 5))
+  for side in Side.all { @agree(at, side, due) }
 }
 
-fn Agency.extend(edit self, at: Int) {
-  (due, today) = (@model.sales[at].due + @rng.between(0, 5), @today())
+fn Agency.agree(edit self, at: Int, side: Side, due: Int) {
+  (offer, today) = (Offer { side, by: side.name, settlement_date: march(due) }, @today())
   is_allowed = @model.is_open(at) and due > @model.sales[at].due and due >= @model.today
-  if @change_sale(at, is_allowed, sale => agree_on(edit sale, march(due), today)) {
-    @model.sales[at].due = due
-    @model.sales[at].is_extended = true
-    for edit notice in @model.sales[at].notices {
-      if notice.ground == "settlement" { notice.is_withdrawn = true }
-    }
+  if not @change_sale(at, is_allowed, sale => sale.agree_to(offer, today, it => it.by)) { return }
+
+  edit entry = @model.sales[at]
+  if entry.offer?.day != due or entry.offer?.side == side.name {
+    entry.offer = Offered { side: side.name, day: due }
+    return
+  }
+
+  entry.offer = none
+  entry.due = due
+  entry.is_extended = true
+  for edit notice in entry.notices {
+    if notice.ground == "settlement" { notice.is_withdrawn = true }
   }
 }
 
@@ -298,6 +310,7 @@ fn Agency.terminate(edit self, at: Int) {
     @change_sale(at, @model.is_open(at) and has_expired, it => it.terminate(:default, today))
   if for_default or @change_sale(at, @model.is_open(at), it => it.terminate(:rescinded, today)) {
     @model.sales[at].ending = :terminated(@model.today)
+    @model.sales[at].offer = none
   }
 }
 

@@ -22,6 +22,9 @@ pub fn Served.status(self, day: Int) -> Text {
   if day > @remedy_by { "expired" } else { "running" }
 }
 
+// `side` is "buyer" or "vendor".
+pub data Offered { side: Text, day: Int }
+
 // `rate` is in thousandths of a percent, and `promises` has an amount for every sale, which may be
 // 0. The buyer is supposed to be unable to settle before `late_until`. Every deposit is due on
 // day 0, and every contract has the same date.
@@ -35,6 +38,7 @@ pub data Entry {
   remedy_days: Int,
   promises: List<Int>,
   is_extended: Bool = false,
+  offer: Offered? = none,
   payments: List<Dated> = [],
   funds: List<Dated> = [],
   notices: List<Served> = [],
@@ -131,6 +135,7 @@ pub fn Model.can_settle(self, set: [Int], day: Int) -> Bool {
 pub fn Model.settle(edit self, set: [Int], day: Int) {
   for at in set {
     @sales[at].ending = :settled(day)
+    @sales[at].offer = none
     for edit notice in @sales[at].notices { notice.is_remedied = true }
   }
 }

@@ -1,5 +1,7 @@
 import server/scenarios { day, wait }
-import ./history { agree_on }
+import ./contract { Day }
+import ./history
+import ./sale { Offer, Sale, Side }
 import ./samples { Sketch, fund, march, sketched_chain, today }
 import ./scene { Office, add_fund, agree_to, on_day, open_office, settle, terminate, with_server }
 
@@ -355,6 +357,13 @@ test "with small late funds, an extension still flags each sale that it hurts" (
     settlement_date = march(max(sketches[own].due + extra, 3))
     extended[own].sale.extensions.push(Extension { settlement_date, agreed_on: today() })
     expect_flags(Survey(chain, today()), Survey(extended, today()), own)
+  }
+}
+
+fn agree_on(edit sale: Sale, settlement_date: Day, today: Date) {
+  sale.offer = none
+  for side in Side.all {
+    sale.agree_to(Offer { side, by: side.name, settlement_date }, today, offer => offer.by)
   }
 }
 

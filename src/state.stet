@@ -252,6 +252,17 @@ pub State is saved_state.Stored {
     kept_justified = tx.keeps_rule("no notice is early, or stands for a paid deposit", justified)
     proved require kept_justified
 
+    // Accepting an offer withdraws a settlement notice, so the vendor's has to be newer than that.
+    agreed_afresh = sales.all_changes(before.sales, (_, was, now) => match (was, now) {
+      (some(earlier), some(sale)) =>
+        sale.offer?.side != :vendor or not adds_settlement_notice(earlier, sale)
+      else => true
+    })
+
+    kept_agreed_afresh =
+      tx.keeps_rule("no vendor's offer outlasts a new settlement notice", agreed_afresh)
+    proved require kept_agreed_afresh
+
     forfeits_fairly = sales.all_changes(before.sales, (_, was, now) => match (was, now) {
       (some(earlier), some(sale)) => sale.terminated_for?.deposit_to != :vendor
         or sale.terminated_for == earlier.terminated_for
@@ -374,6 +385,10 @@ fn has_justified_notices(sale: Sale) -> Bool {
         time.days_between(sale.due(), notice.served_on) > grace_days and notice.fate is :standing
     }
   })
+}
+
+fn adds_settlement_notice(earlier: Sale, sale: Sale) -> Bool {
+  any at, notice in sale.notices { at >= earlier.notices.size and notice.ground is :settlement }
 }
 
 fn ends_after_a_notice(sale: Sale) -> Bool {

@@ -219,6 +219,15 @@ test "only the vendor's side serves a notice, and never early or with too little
   expect who_may_edit(with_notice(:settlement), sale => { sale.contract.grace_days = 3 }) == ""
 }
 
+test "a new settlement notice leaves no offer from the vendor's side" {
+  (side, ground) = (each(Side.all), each(Ground.all))
+  var state = one_sale()
+  offer = Offer { side, by: "someone", settlement_date: march(20) }
+  expect state.sales.update("ash", sale => { sale.offer = offer })
+  expect who_may_edit(state, sale => sale.notices.push(notice(ground, 13)))
+    == if side is :vendor and ground is :settlement { "" } else { "vic" }
+}
+
 test "a notice stays as it was served, ends only for a reason, and never stands again" {
   state = with_notice(:deposit)
   expect who_may_edit(state, sale => sale.notices.clear()) == ""
@@ -287,6 +296,15 @@ test "through any history, what's unpromised is the net less the credit and the 
   history.play(seed, agency => {
     for at, sale in agency.model.sales {
       expect agency.state.sale("{at}").proceeds.unpromised().units == sale.unpromised()
+    }
+  })
+}
+
+test "through any history, an offer stands just as long as it should" (seed: u32) {
+  history.play(seed, agency => {
+    for at, sale in agency.model.sales {
+      expect agency.state.sale("{at}").offer.map(it => (Text(it.side.name), it.settlement_date))
+        == sale.offer.map(it => (it.side, march(it.day)))
     }
   })
 }

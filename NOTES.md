@@ -71,8 +71,7 @@ None.
   deposit is owing, whether by a payment or by a correction.
 - The vendor's side can withdraw any notice of an open sale, and doing so again changes nothing. A
   withdrawn notice still counts toward the limit of 20.
-- An agreed extension withdraws a settlement notice, but not a deposit notice. Serving a notice
-  doesn't end an offer, so the buyer's side can still accept one that the vendor's side made before.
+- An agreed extension withdraws a settlement notice, but not a deposit notice.
 - The buyer owes the costs of every notice that isn't withdrawn. They earn no interest, and aren't
   part of the net proceeds.
 - A correction is refused if a notice that isn't withdrawn would then have been served before the
@@ -131,8 +130,10 @@ None.
   to their buyer, whether and why the one holds up the other, and whether it puts theirs at risk.
 - Two refusals tell of a linked sale. A promise that's been spent can't be withdrawn, which tells
   that the purchase has settled. A promise that would make a chain too long tells that.
-- An offer of an extension ends when either side ends it or offers another date, or when the
-  representative who made it is removed. If a colleague repeats it, it's theirs from then on.
+- An offer of an extension ends when either side ends it or offers another date, when the
+  representative who made it is removed, or when a correction changes the settlement date. If a
+  colleague repeats it, it's theirs from then on.
+- Entering a settlement notice ends the vendor's offer, even one that was made after its `served_on`.
 - An agent can agree for a side only if they're appointed to act for it, which they may do
   themselves.
 - An extension's `agreed_by` names the person whose offer stood and the person who accepted it. The

@@ -100,6 +100,9 @@ Unless it's withdrawn, its `costs` are part of what's `owed`, and a correction t
 early gets `notice_served`. A correction moves a standing notice's `remedy_by` to `served_on` plus
 the corrected `remedy_days`, if that's later.
 
+Entering a settlement notice ends an offer of an extension from the vendor's side, which may make
+another. An offer from the buyer's side stays, and a deposit notice ends no offer.
+
 An open sale's `outlook` has:
 
 | Field | Meaning |
@@ -180,6 +183,8 @@ Proved of notices and terminations:
   keeps its `served_on` and costs, and never stands again once it has ended. Its `remedy_by` moves
   only while it stands, only later, and only to the day that the contract then gives.
 - A correction leaves every standing notice at least the corrected `remedy_days`.
+- On every route, a change that enters a settlement notice leaves no offer from the vendor's side.
+  Entering a notice ends no other offer.
 - On every route, no change leaves a notice that isn't withdrawn dated before the days of grace
   ended, or a deposit notice standing with no deposit owing.
 - On every route, the vendor is recorded as getting the deposit only if the sale is terminated after

@@ -56,6 +56,9 @@ pub fn Sale.serve(edit self, id: Str, ground: Ground, served_on: Day, costs: Amo
       and (every it in old @notices { it.ground != ground or it.fate is not :standing })
       and (old @notices).size < 20)
 
+  // It ends no offer but the vendor's, and only a settlement notice does.
+  claim if fails or ground is :deposit or (old @offer)?.side == :buyer { @offer == old @offer }
+
   @check_open()
   if served_on > today {
     fail error.conflict("a notice is recorded once it has been served", code: "in_the_future")
@@ -75,6 +78,7 @@ pub fn Sale.serve(edit self, id: Str, ground: Ground, served_on: Day, costs: Amo
 
   remedy_by = @contract.last_day_to_remedy(served_on)
   @notices.push(ServedNotice { id, ground, served_on, costs, remedy_by })
+  if ground is :settlement and @offer?.side == :vendor { @offer = none }
 }
 
 // allow(slow-guard): it adds up at most 20 payments.

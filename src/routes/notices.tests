@@ -3,8 +3,8 @@ import tasks
 import server/scenarios { Reply, day, kill, start, wait }
 import ../money { Aud }
 import ../scene {
-  Office, add_fund, agree_to, fund_json, old_contract, on_day, open_office, pay_deposit, serve,
-  settle, sign_up, terminate, with_server,
+  Office, add_fund, agree_to, appoint, fund_json, old_contract, on_day, open_office, pay_deposit,
+  serve, settle, sign_up, terminate, with_server,
 }
 
 with scenarios
@@ -235,6 +235,71 @@ test "a deposit notice outlasts an extension, and stays remedied once the deposi
   })
 }
 
+// A contract that's due today, whose deposit was due on day -10.
+fn late_deposit_contract(deposit: Aud = 70_000, grace_days: Int = 2) -> Text {
+  old_contract(due: 0, grace_days: grace_days)
+    .replace(`due":"` + on_day(-40), `due":"` + on_day(-10))
+    .replace("70000", "{deposit}")
+}
+
+// A sale on that contract, with no payments, and a deposit notice that was served on day -2.
+fn Office.sale_under_notice(self) -> Text {
+  id = @agent.post("/sales", late_deposit_contract()).text_at("id")
+  appoint(@agent, id, "bea", "buyer")
+  appoint(@agent, id, "vic", "vendor")
+  expect statuses(serve(@vendors, id, "deposit", -2, costs: 330)) == ["running"]
+  id
+}
+
+test "a deposit that came before its notice was served withdraws it, even once it's remedied" {
+  is_on_time = each(false, true)
+  with_server(() => {
+    office = open_office()
+    ash = office.sale_under_notice()
+    _ = add_fund(office.buyers, ash, 730_000)
+    if not is_on_time {
+      late = pay_deposit(office.agent, ash, 70_000, on_day(-2))
+      expect statuses(late) == ["remedied"] and late.text_at("outlook.status") == "stuck"
+      expect late.json_at("outlook.shortfall") == "330.00"
+      _ = office.agent.delete("/sales/{ash}/deposits/{late.text_at("deposit.payments.0.id")}")
+    }
+
+    paid = pay_deposit(office.agent, ash, 70_000, on_day(if is_on_time { -10 } else { -3 }))
+    expect statuses(paid) == ["withdrawn"] and paid.json_at("owed.total") == "730000.00"
+    expect paid.text_at("outlook.status") == "ready"
+
+    payment = "/sales/{ash}/deposits/{paid.text_at("deposit.payments.0.id")}"
+    expect statuses(office.agent.delete(payment)) == ["withdrawn"]
+  })
+}
+
+test "a notice is only remedied if part of the deposit came after it, whichever part is entered last" {
+  first = each(0, 1)
+  with_server(() => {
+    office = open_office()
+    ash = office.sale_under_notice()
+    payments: List<(Aud, Int)> = [(30_000, -10), (40_000, -1)]
+    for (amount, on) in [payments[first], payments[1 - first]] {
+      _ = pay_deposit(office.agent, ash, amount, on_day(on))
+    }
+
+    sale = office.agent.get("/sales/{ash}")
+    expect statuses(sale) == ["remedied"] and sale.json_at("owed.total") == "730330.00"
+  })
+}
+
+// With 9 days of grace the notice would be early, which no longer matters once it's withdrawn.
+test "correcting the deposit to what came before a notice withdraws it" {
+  grace_days = each(2, 9)
+  with_server(() => {
+    office = open_office()
+    ash = office.sale_under_notice()
+    expect statuses(pay_deposit(office.agent, ash, 30_000, on_day(-10))) == ["running"]
+    corrected = office.agent.put("/sales/{ash}/contract", late_deposit_contract(30_000, grace_days))
+    expect statuses(corrected) == ["withdrawn"] and corrected.json_at("owed.total") == "770000.00"
+  })
+}
+
 test "a correction can't make a notice early, or bring its last day forward" {
   with_server(() => {
     office = open_office()
@@ -300,9 +365,10 @@ test "a correction moves only a notice that stands, which may have expired even 
 test "a correction that leaves no deposit owing remedies a notice, which still can't be made early" {
   with_server(() => {
     office = open_office()
-    birch = office.old_sale(due: 30, deposit_paid: 30_000)
+    birch = office.old_sale(due: 30, deposit_paid: 20_000)
     (agent, path) = (office.agent, "/sales/{birch}/contract")
     _ = serve(office.vendors, birch, "deposit", -20)
+    _ = pay_deposit(agent, birch, 10_000, on_day(-20))
     expect statuses(agent.put(path, old_contract(30).replace("70000", "30000"))) == ["remedied"]
     expect statuses(agent.put(path, old_contract(30, grace_days: 19))) == ["remedied"]
     expect agent.put(path, old_contract(30, grace_days: 20)).text_at("error") == "notice_served"

@@ -122,14 +122,7 @@ fn Agency.pay_deposit(edit self, at: Int) {
   is_allowed = @model.is_open(at) and cents <= owing and day <= @model.today
   if @change_sale(at, is_allowed, sale => sale.add_deposit(deposit(Aud.units(cents), day), today)) {
     @model.sales[at].payments.push(Dated { cents, day })
-    @model.sales[at].remedy_deposit()
-  }
-}
-
-fn Entry.remedy_deposit(edit self) {
-  if @deposit_owing() > 0 { return }
-  for edit notice in @notices {
-    if notice.ground == "deposit" { notice.is_remedied = true }
+    @model.sales[at].end_deposit_notices()
   }
 }
 
@@ -147,6 +140,7 @@ fn Agency.correct(edit self, at: Int) {
   if @rng.chance(0.5) { entry.grace_days = @rng.between(0, 3) }
   entry.remedy_days = @rng.between(1, 4)
   entry.deposit = @pick([entry.deposit - entry.deposit_owing(), entry.price / 10])
+  entry.end_deposit_notices()
   contract = Contract {
     ..@state.sale("{at}").contract,
     address: "{entry.street_number}  ASH st",
@@ -161,7 +155,6 @@ fn Agency.correct(edit self, at: Int) {
     and entry.credit <= entry.price - entry.deposit
     and entry.notices.all(it => it.is_withdrawn or not entry.is_early(it.ground, it.day))
   if @change(is_allowed, state => state.correct("{at}", contract)) {
-    entry.remedy_deposit()
     for edit notice in entry.notices {
       if notice.stands() {
         notice.remedy_by = max(notice.remedy_by, notice.day + entry.remedy_days)

@@ -60,6 +60,15 @@ pub fn Entry.interest(self, day: Int) -> Int {
 
 pub fn Entry.deposit_owing(self) -> Int { @deposit - @payments.sum(it => it.cents) }
 
+pub fn Entry.end_deposit_notices(edit self) {
+  (deposit, payments) = (@deposit, copy @payments)
+  for edit notice in @notices {
+    if notice.ground != "deposit" { continue }
+    if total_by(payments, notice.day - 1) == deposit { notice.is_withdrawn = true }
+    if payments.sum(it => it.cents) == deposit { notice.is_remedied = true }
+  }
+}
+
 pub fn Entry.costs(self) -> Int {
   @notices.sum(it => if it.is_withdrawn { 0 } else { it.cents })
 }

@@ -252,6 +252,19 @@ pub State is saved_state.Stored {
     kept_justified = tx.keeps_rule("no notice is early, or stands for a paid deposit", justified)
     proved require kept_justified
 
+    // A notice in older data may have unfair costs until the next payment or correction.
+    fair_costs = sales.all_changes(before.sales, (_, was, now) => match (was, now) {
+      (some(earlier), some(sale)) => not has_needless_notice(sale)
+        or (sale.contract == earlier.contract
+          and sale.deposits == earlier.deposits
+          and has_needless_notice(earlier))
+      else => true
+    })
+
+    kept_fair_costs =
+      tx.keeps_rule("no costs are owed for a notice on a deposit that had come", fair_costs)
+    proved require kept_fair_costs
+
     // Accepting an offer withdraws a settlement notice, so the vendor's has to be newer than that.
     agreed_afresh = sales.all_changes(before.sales, (_, was, now) => match (was, now) {
       (some(earlier), some(sale)) =>
@@ -319,6 +332,7 @@ fn follows_from(notice: ServedNotice, earlier: Sale, sale: Sale, is_agent: Bool)
   match (notice.ground, notice.fate) {
     (_, :standing) => is_agent
     (:deposit, :remedied) => sale.deposit_owing() == 0
+    (:deposit, :withdrawn) => was_paid_before(notice, sale)
     (:settlement, :withdrawn) => sale.extensions != earlier.extensions
     else => false
   }
@@ -385,6 +399,16 @@ fn has_justified_notices(sale: Sale) -> Bool {
         time.days_between(sale.due(), notice.served_on) > grace_days and notice.fate is :standing
     }
   })
+}
+
+fn has_needless_notice(sale: Sale) -> Bool {
+  sale.notices.any(
+    it => it.ground is :deposit and it.fate is not :withdrawn and was_paid_before(it, sale)
+  )
+}
+
+fn was_paid_before(notice: ServedNotice, sale: Sale) -> Bool {
+  sale.deposit_owing() == 0 and not sale.deposits.any(paid => paid.received_on >= notice.served_on)
 }
 
 fn adds_settlement_notice(earlier: Sale, sale: Sale) -> Bool {

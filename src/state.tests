@@ -236,14 +236,18 @@ test "a notice stays as it was served, ends only for a reason, and never stands 
   expect who_may_edit(with_notice(:settlement), sale => { sale.notices[0].fate = :withdrawn })
     == "vic"
   expect who_may_edit(state, sale => sale.deposits.push(deposit(70_000, 0))) == ""
-  expect who_may_edit(state, sale => {
-    sale.deposits.push(deposit(70_000, 0))
-    sale.notices[0].fate = :remedied
-  }) == "agent"
 
   for fate in [Fate.remedied, Fate.withdrawn] {
     expect who_may_edit(with_notice(:deposit, fate), it => { it.notices[0].fate = :standing }) == ""
   }
+}
+
+test "a deposit withdraws a notice if it all came before that was served, and else remedies it" {
+  (was, fate, day) = (each(Fate.standing, Fate.remedied), each(Fate.all), each(12, 13))
+  expect who_may_edit(with_notice(:deposit, was), sale => {
+    sale.deposits = [deposit(1, day), deposit(69_999, 0)]
+    sale.notices[0].fate = fate
+  }) == if (fate, day) is (:withdrawn, 12) | (:remedied, 13) { "agent" } else { "" }
 }
 
 test "a correction leaves a standing notice the contract's time, or what it had if that's more" {

@@ -68,14 +68,16 @@ None.
 - A notice stands while it's running or expired, and only one stands on each ground. Once it's
   remedied or withdrawn it never stands again, even if the payment that remedied it is removed.
 - A standing notice is remedied when the sale settles. A deposit notice is also remedied once no
-  deposit is owing, whether by a payment or by a correction.
+  deposit is owing, whether by a payment or by a correction. But if that leaves the whole deposit
+  received before the notice's `served_on`, it's withdrawn, even if it had been remedied. That goes
+  for any correction, even of another field, and for a deposit that's corrected to $0.
 - The vendor's side can withdraw any notice of an open sale, and doing so again changes nothing. A
   withdrawn notice still counts toward the limit of 20.
 - An agreed extension withdraws a settlement notice, but not a deposit notice.
 - The buyer owes the costs of every notice that isn't withdrawn. They earn no interest, and aren't
   part of the net proceeds.
 - A correction is refused if a notice that isn't withdrawn would then have been served before the
-  days of grace ended.
+  days of grace ended. A deposit notice that the same correction withdraws doesn't count.
 - A credit has no date, so it counts on any day, even for a settlement that's entered afterward. It
   doesn't change the price, the balance, the interest or what's owing on the deposit, and it ends no
   notice or offer.

@@ -100,6 +100,10 @@ Unless it's withdrawn, its `costs` are part of what's `owed`, and a correction t
 early gets `notice_served`. A correction moves a standing notice's `remedy_by` to `served_on` plus
 the corrected `remedy_days`, if that's later.
 
+A deposit notice is `withdrawn` when a payment or a correction leaves the whole deposit received
+before its `served_on`, even if it was `remedied`. If any of it came on that day or later, paying it
+only remedies the notice, whose costs are still owed.
+
 Entering a settlement notice ends an offer of an extension from the vendor's side, which may make
 another. An offer from the buyer's side stays, and a deposit notice ends no offer.
 
@@ -187,6 +191,8 @@ Proved of notices and terminations:
   Entering a notice ends no other offer.
 - On every route, no change leaves a notice that isn't withdrawn dated before the days of grace
   ended, or a deposit notice standing with no deposit owing.
+- On every route, a change to the payments or the contract withdraws each deposit notice if the
+  whole deposit then came before it was served.
 - On every route, the vendor is recorded as getting the deposit only if the sale is terminated after
   the `remedy_by` of a notice that stands.
 - An open sale can always be rescinded, and can be terminated for default whenever a notice has
@@ -206,7 +212,7 @@ Proved of who changes and sees what:
   vendor's side gives a credit or makes a promise. That whoever promises also acts for the buyer who
   gets the money is only tested.
 - On every route, only the vendor's side serves or withdraws a notice, unless an extension withdraws
-  it.
+  it, or a deposit that all came before it was served.
 - On every route, a sale that has ended stays as it was, credit included, apart from its net
   proceeds, promises and representatives. A promise that paid for a sale stays as it was.
 - The sale that a representative is shown tells nothing of the other side's funds, net proceeds or

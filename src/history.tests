@@ -184,7 +184,7 @@ fn Agency.serve(edit self, at: Int) {
     remedy_by = day + entry.remedy_days
     @model.sales[at].notices.push(Served { ground: ground.name, day, cents, remedy_by })
     if ground is :settlement and entry.offer?.side == "vendor" { @model.sales[at].offer = none }
-    if @rng.chance(0.25) { @pay_deposit(at) }
+    if @rng.chance(if ground is :deposit { 0.6 } else { 0.25 }) { @pay_deposit(at) }
     if @rng.chance(0.4) { @correct(at) }
   }
 }

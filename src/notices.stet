@@ -110,10 +110,10 @@ pub fn Sale.withdraw_notice(edit self, notice_id: Str) {
 }
 
 // allow(slow-guard): it adds up at most 20 payments.
-fn Sale.end_notices(edit self, ground: Ground, fate: Fate) {
+fn Sale.withdraw_settlement_notice(edit self) {
   @notices = @notices.map(notice => {
-    if notice.ground == ground and notice.fate is :standing {
-      ServedNotice { ..notice, fate }
+    if notice.ground is :settlement and notice.fate is :standing {
+      ServedNotice { ..notice, fate: :withdrawn }
     } else {
       notice
     }
@@ -121,8 +121,14 @@ fn Sale.end_notices(edit self, ground: Ground, fate: Fate) {
 }
 
 // This is stored, so that a notice doesn't stand again if the payment is removed.
-fn Sale.remedy_if_deposit_is_paid(edit self) {
-  if @deposit_owing() == 0 { @end_notices(:deposit, :remedied) }
+// allow(slow-guard): it adds up at most 20 payments.
+fn Sale.end_notices_if_deposit_is_paid(edit self) {
+  if @deposit_owing() > 0 { return }
+  @notices = @notices.map(notice => {
+    if notice.ground is :settlement or not notice.counts() { return notice }
+    was_needless = @deposits.all(paid => paid.received_on < notice.served_on)
+    ServedNotice { ..notice, fate: if was_needless { :withdrawn } else { :remedied } }
+  })
 }
 
 // Whether a notice that isn't withdrawn was served before the contract's days of grace ended.

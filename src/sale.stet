@@ -103,12 +103,11 @@ pub fn Sale.correct(edit self, take contract: Contract) {
   }
 
   @contract = contract
+  @end_notices_if_deposit_is_paid()
+  @give_notices_full_time()
   if @has_early_notice() {
     fail error.conflict("a notice would have been served too early", code: "notice_served")
   }
-
-  @remedy_if_deposit_is_paid()
-  @give_notices_full_time()
 }
 
 // ## The deposit
@@ -136,7 +135,7 @@ pub fn Sale.add_deposit(edit self, take deposit: Deposit, today: Date) {
   }
 
   @deposits.push(deposit)
-  @remedy_if_deposit_is_paid()
+  @end_notices_if_deposit_is_paid()
 }
 
 // allow(slow-guard): it adds up at most 20 payments.
@@ -303,7 +302,7 @@ pub fn Sale.agree_to(edit self, take offer: Offer, today: Date, maker_of: fn(Off
 
 pub fn Sale.extend(edit self, take extension: Extension) {
   @extensions.push(extension)
-  @end_notices(:settlement, :withdrawn)
+  @withdraw_settlement_notice()
 }
 
 pub fn Sale.end_offer(edit self) {

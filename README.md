@@ -247,7 +247,8 @@ Only tested:
   first sale has settled or been terminated.
 - That a new password ends the old one and every earlier token, even after a restart, for a login
   at the same moment, and for a request that's repeated under its idempotency key.
-- That data from before there were notices, or credits, opens as it was.
+- That data from before there were notices or credits, or with a contract entered twice, opens as
+  it was.
 - Requests that race, and what survives a crash or a full disk.
 
 ## The code

@@ -1,7 +1,7 @@
 // Tests of the server as a whole. These find each route by themselves.
 import server/access_test { Customer }
 import server/request_search
-import server/scenarios { TestClient }
+import server/scenarios { Reply, TestClient }
 import ./money { Aud }
 import ./scene {
   add_fund, agree_to, appoint, contract_json, enter_sale, fund_json, give_credit, log_in,
@@ -137,5 +137,54 @@ test "data from before there were credits opens, and each sale owes and leaves w
     credited = give_credit(kim, ash, 2_000)
     expect credited.json_at("owed.total") == "741150.00"
     expect credited.json_at("proceeds.unpromised") == "198000.00"
+  })
+}
+
+// The last build that allowed duplicates wrote these on 2027-01-07. Their sales were due on
+// 2026-12-28, and the first two are copies of Ash. Birch's deposit notice cost $330, and was
+// remedied by a payment that came before it. Cedar's notice of 2027-01-05 gave one day, which was
+// then corrected to 90. Amy, a dismissed agent, acts for its vendor, and made an offer before that.
+const before_duplicates = embed "old_data/before_duplicates/"
+
+// The id of the sale at this place in the list.
+fn nth_sale(agent: TestClient, at: Int) -> Text { agent.get("/sales").text_at("sales.{at}.id") }
+
+fn correct_price(agent: TestClient, id: Str) -> Reply {
+  contract = agent.get("/sales/{id}").json_at("contract")
+  agent.put("/sales/{id}/contract", contract.replace("800000", "810000"))
+}
+
+test "copies of a contract in older data stay, and another is refused until both are terminated" {
+  with_old_data(before_duplicates, kim => {
+    copies = [nth_sale(kim, 0), nth_sale(kim, 1)]
+    contract = kim.get("/sales/{copies[0]}").json_at("contract")
+    for id in copies {
+      expect kim.get("/sales/{id}").json_at("owed.total") == "742600.00"
+      expect correct_price(kim, id).json_at("contract.price") == "810000.00"
+    }
+
+    for id in copies {
+      expect kim.post("/sales", contract).text_at("error") == "duplicate"
+      expect terminate(kim, id).status() == 200
+    }
+
+    expect kim.post("/sales", contract).status() == 201
+  })
+}
+
+test "notices, offers and appointments in older data stay as they were until they're changed" {
+  with_old_data(before_duplicates, kim => {
+    (birch, cedar) = (nth_sale(kim, 2), nth_sale(kim, 3))
+    for id in [birch, cedar] { appoint(kim, id, "kim", "buyer") }
+    remedied = add_fund(kim, birch, 1)
+    expect remedied.text_at("served_notices.0.status") == "remedied"
+    expect remedied.json_at("owed.total") == "742930.00"
+    expect correct_price(kim, birch).text_at("served_notices.0.status") == "withdrawn"
+
+    expired = add_fund(kim, cedar, 1)
+    expect expired.text_at("served_notices.0.remedy_by") == "2027-01-06"
+    expect expired.text_at("extension_offer.side") == "vendor"
+    expect expired.text_at("representatives.0.name") == "amy"
+    expect correct_price(kim, cedar).text_at("served_notices.0.remedy_by") == "2027-04-05"
   })
 }

@@ -1,0 +1,2 @@
+
+463178236 9796 25 2 4427

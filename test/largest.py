@@ -35,7 +35,7 @@ def call(token, method, path, body=None, status=200):
     route = method + " " + "/".join(":id" if len(part) == 32 else part for part in path.split("/"))
     slowest[route] = max(slowest.get(route, 0), time.monotonic() - began)
     assert reply.status == status, (route, reply.status, text[:200])
-    return json.loads(text)
+    return json.loads(text) if text else None
 
 
 def day(offset):
@@ -134,6 +134,17 @@ try:
     assert withdrawn["owed"]["costs"] == (NOTICES - 2) * 1_000_000_000
     assert len(withdrawn["outlook"]["at_risk_from"]) == SALES - 1
     call(agent, "POST", f"/sales/{ids[1]}/termination", {"reason": "default"})
+    again = contract(f"0 {CHAINS - 1}", due=-5)
+    assert call(agent, "POST", "/sales", again, 409)["error"] == "duplicate"
+    assert call(agent, "PUT", f"/sales/{ids[2]}/contract", again, 409)["error"] == "duplicate"
+
+    # Ann acts in every sale, and has an offer in each open one of this chain.
+    call(agent, "PUT", "/agents/ann", status=204)
+    for sale in ids[:1] + ids[2:]:
+        call(representatives[0], "PUT", f"/sales/{sale}/extension", {"settlement_date": day(31)})
+    call(agent, "DELETE", "/agents/ann", status=204)
+    assert call(representatives[0], "GET", "/sales")["sales"] == []
+    assert "extension_offer" not in call(agent, "GET", f"/sales/{ids[-1]}")
     for route, seconds in sorted(slowest.items()):
         print(f"{seconds * 1000:8.1f} ms  {route}")
 finally:

@@ -135,7 +135,7 @@ None.
 - An offer of an extension ends when either side ends it or offers another date, when the
   representative who made it is removed, or when a correction changes the settlement date. If a
   colleague repeats it, it's theirs from then on.
-- Entering a settlement notice ends the vendor's offer, even one that was made after its `served_on`.
+- Entering a settlement notice ends the vendor's offer, even one that's newer than its `served_on`.
 - An agent can agree for a side only if they're appointed to act for it, which they may do
   themselves.
 - An extension's `agreed_by` names the person whose offer stood and the person who accepted it. The

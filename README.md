@@ -233,9 +233,9 @@ Only tested:
 - Shortfalls, a stuck sale's date, `needed_to_be_on_time`, the causes of a hold-up, the flags, which
   sales a chain's board has, and all that it says with `late_until`. They're compared with a slow
   model, through generated histories of up to six stored sales. Those have unequal prices, rates and
-  promises, unpaid and late deposits, small late funds, extensions, settlements, terminations,
-  notices, credits, corrections and days that pass. The model also says which changes are refused,
-  and what each notice's status is.
+  promises, unpaid and late deposits, small late funds, offers, extensions, settlements,
+  terminations, notices, credits, corrections and days that pass. The model also says which changes
+  are refused, which offers stand, and what each notice's status is.
 - Through the same histories: that an extension flags every sale that it leaves worse off, as its
   offer said it would, apart from a stuck one that's hurt only by a fund that's now worth waiting
   for. Sales which aren't stuck can settle in the order that they're told, and
@@ -245,6 +245,7 @@ Only tested:
   details, beyond what NOTES.md says that a forecast and two refusals tell. Each side of two linked
   sales tries every route, with the secrets and without them. Two of them do so again, after the
   first sale has settled or been terminated.
+- That a dismissal ends the agent's offers, and leaves other people's appointments.
 - That a new password ends the old one and every earlier token, even after a restart, for a login
   at the same moment, and for a request that's repeated under its idempotency key.
 - That data from before there were notices or credits, or with a contract entered twice, opens as

@@ -1,5 +1,6 @@
 // These tests break each rule in `State.rules` on purpose. The routes never do, so nothing else
 // would notice if a rule were weakened or removed.
+import server/members
 import ./history { ids_of }
 import ./sale { AgreedBy, Extension, Fate, Ground, Offer, Outcome }
 import ./samples { deposit, fund, march, signed }
@@ -43,6 +44,19 @@ test "each person changes only their own part of a sale" {
   expect who_may_edit(state, sale => sale.funds.push(fund(1, 0))) == "bea"
   expect who_may_edit(state, sale => sale.set_net_proceeds(1) catch _ { panic("it's allowed") })
     == "vic"
+}
+
+test "no change takes away an agent's role and leaves them an appointment" {
+  (role, is_appointed) = (each(0, agent_role), each(false, true))
+  var state = one_sale(), tx = saved_state.fake_tx("pat", Moment.epoch(), access.principal_role)
+  amy = members.add_account(edit tx, "amy", members.no_password(), database).id
+  if is_appointed {
+    state.representatives.insert(("ash", amy), Representative { name: "amy", side: :vendor })
+  }
+
+  members.set_role(edit tx, amy, role, members.allowed_by_app(), database)
+  saved_state.run_rules(state, state, edit tx)
+  expect (tx.broken_rule is not none) == (role == 0 and is_appointed)
 }
 
 test "no change makes two sales of one contract, unless one is terminated" {

@@ -7,12 +7,12 @@ import ./contract { Contract }
 import ./model { Dated, Entry, Model, Offered, Served, sets_of }
 import ./money { Aud }
 import ./sale { Ground, Offer, Sale, Side }
-import ./samples { deposit, fund, march, signed }
+import ./samples { date_of, deposit, fund, signed }
 import ./state { State }
 
 pub data Agency { state: State, model: Model, rng: Rng }
 
-pub fn Agency.today(self) -> Date { march(@model.today) }
+pub fn Agency.today(self) -> Date { date_of(@model.today) }
 
 pub fn ids_of(sales: [Int]) -> List<Text> { sales.map(at => "{at}") }
 
@@ -180,7 +180,11 @@ fn Agency.serve(edit self, at: Int) {
     and (ground is :settlement or entry.deposit_owing() > 0)
     and not entry.notices.any(it => it.ground == ground.name and it.stands())
   id = "{entry.notices.size}"
-  if @change_sale(at, is_allowed, it => it.serve(id, ground, march(day), Aud.units(cents), today)) {
+  if @change_sale(
+    at,
+    is_allowed,
+    it => it.serve(id, ground, date_of(day), Aud.units(cents), today),
+  ) {
     remedy_by = day + entry.remedy_days
     @model.sales[at].notices.push(Served { ground: ground.name, day, cents, remedy_by })
     if ground is :settlement and entry.offer?.side == "vendor" { @model.sales[at].offer = none }
@@ -277,7 +281,7 @@ fn Agency.extend(edit self, at: Int) {
 }
 
 fn Agency.agree(edit self, at: Int, side: Side, due: Int) {
-  (offer, today) = (Offer { side, by: side.name, settlement_date: march(due) }, @today())
+  (offer, today) = (Offer { side, by: side.name, settlement_date: date_of(due) }, @today())
   is_allowed = @model.is_open(at) and due > @model.sales[at].due and due >= @model.today
   if not @change_sale(at, is_allowed, sale => sale.agree_to(offer, today, it => it.by)) { return }
 
@@ -314,7 +318,7 @@ fn Agency.settle(edit self) {
   @rng.shuffle(edit sets)
   for set in sets {
     is_allowed = day <= @model.today and @model.can_settle(set, day)
-    if @change(is_allowed, state => state.settle(ids_of(set), march(day), today)) {
+    if @change(is_allowed, state => state.settle(ids_of(set), date_of(day), today)) {
       return @model.settle(set, day)
     }
   }

@@ -2,7 +2,7 @@ import server/scenarios { day, wait }
 import ./contract { Day }
 import ./history
 import ./sale { Offer, Sale, Side }
-import ./samples { Sketch, fund, march, sketched_chain, today }
+import ./samples { Sketch, date_of, fund, sketched_chain, today }
 import ./scene { Office, add_fund, agree_to, on_day, open_office, settle, terminate, with_server }
 
 test "a sale's outlook follows its funds and the sale that pays for it" with scenarios {
@@ -182,7 +182,7 @@ fn ash_and_birch(
 fn expect_stuck(office: Office, id: Str, until: Int, interest: Aud, shortfall: Aud) {
   outlook = json.decode<Outlook>(office.outlook(id).body)
   expect (outlook.status, outlook.earliest_date, outlook.interest, outlook.shortfall)
-    == (:stuck, march(until + 1), interest, shortfall)
+    == (:stuck, date_of(until), interest, shortfall)
 }
 
 test "a small late fund doesn't raise a shortfall, or make the next buyer short" with scenarios {
@@ -309,7 +309,7 @@ test "every sale that an extension leaves worse off is flagged" (
 ) {
   before = Survey(sketched_chain(sketches), today())
   for extended in 0..4 {
-    date = march(max(sketches[extended].due + extra, 3))
+    date = date_of(max(sketches[extended].due + extra, 3))
     var chain = sketched_chain(sketches)
     chain[extended].sale.extensions.push(Extension { settlement_date: date, agreed_on: today() })
     after = Survey(chain, today())
@@ -344,7 +344,7 @@ fn expect_flags(before: Survey, after: Survey, own: Size) {
 
 type InterestDays = Int where 1 <= it <= 8
 
-// Each buyer also has a fund on the 9th, which is worth some days of interest.
+// Each buyer also has a fund on day 9, which is worth some days of interest.
 test "with small late funds, an extension still flags each sale that it hurts" (
   sketches: [Sketch; 4],
   worth: [InterestDays; 4],
@@ -354,7 +354,7 @@ test "with small late funds, an extension still flags each sale that it hurts" (
   for at, days in worth { chain[at].sale.funds.push(fund(Aud(200 * days), 9)) }
   for own in 0..4 {
     var extended = copy chain
-    settlement_date = march(max(sketches[own].due + extra, 3))
+    settlement_date = date_of(max(sketches[own].due + extra, 3))
     extended[own].sale.extensions.push(Extension { settlement_date, agreed_on: today() })
     expect_flags(Survey(chain, today()), Survey(extended, today()), own)
   }
@@ -374,7 +374,7 @@ test "through any history, an extension flags each sale that it hurts, as its of
   history.play(seed, agency => {
     for extended in agency.model.open() {
       id = "{extended}"
-      date = march(max(agency.model.sales[extended].due + extra, agency.model.today))
+      date = date_of(max(agency.model.sales[extended].due + extra, agency.model.today))
       var state = copy agency.state
       expect state.sales.update(id, sale => agree_on(edit sale, date, agency.today()))
 
@@ -397,8 +397,8 @@ fn delayed_chain(sketches: [Sketch; 4], delays: Delays) -> List<Linked> {
   var chain = sketched_chain(sketches)
   for at, days in delays.extended_by {
     if days == 0 { continue }
-    settlement_date = march(sketches[at].due + days)
-    chain[at].sale.extensions.push(Extension { settlement_date, agreed_on: march(0) })
+    settlement_date = date_of(sketches[at].due + days)
+    chain[at].sale.extensions.push(Extension { settlement_date, agreed_on: date_of(0) })
   }
 
   if delays.late_by > 0 {
@@ -421,12 +421,12 @@ test "on every day, a sale is flagged just if it waits on one extended past a sa
   })
 
   for date in 0..=17 {
-    survey = Survey(delayed_chain(sketches, delays), march(date))
+    survey = Survey(delayed_chain(sketches, delays), date_of(date))
     outlooks = sales.map(at => survey.outlook(at))
     var waits_on = sales.map(at => sketches[at].sources(at).filter(from => {
       outlooks[at].status is :delayed | :stuck
         and (outlooks[from].status is :stuck
-          or outlooks[from].earliest_date > march(max(date, due[at])))
+          or outlooks[from].earliest_date > date_of(max(date, due[at])))
     }))
 
     for between in sales {

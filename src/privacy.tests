@@ -5,7 +5,7 @@ import server/two_worlds
 import ./history
 import ./sale { Fund }
 import ./outlook { Survey }
-import ./samples { march }
+import ./samples { date_of }
 import ./scene {
   add_fund, agree_to, appoint, contract_json, enter_sale, give_credit, log_in, pay_deposit, promise,
   serve, set_net, settle, sign_up, terminate, with_server,
@@ -257,7 +257,7 @@ test "through any history, a forecast tells nothing of net proceeds, or of how f
     for (id, sale) in state.sales.all().to_list() { other.sales.put(id, disguised(sale, today)) }
     for id in state.open_sales() {
       (survey, twin) = (Survey(state.chain(id), today), Survey(other.chain(id), today))
-      (at, offered) = (survey.position(id), march(agency.model.today + 6))
+      (at, offered) = (survey.position(id), date_of(agency.model.today + 6))
       expect survey.outlook(at) == twin.outlook(at)
       expect survey.would_endanger(at, offered) == twin.would_endanger(at, offered)
     }

@@ -1,23 +1,23 @@
 import ./money { Rate }
-import ./samples { deposit, deposited, march, signed }
+import ./samples { date_of, deposit, deposited, signed }
 
 test "interest runs from the day after the settlement date" {
   sale = deposited(due: 10)
-  expect sale.interest(march(9)) == 0 and sale.interest(march(10)) == 0
-  expect sale.interest(march(11)) == 200
-  expect sale.amount_due(march(17)) == 731_400
+  expect sale.interest(date_of(9)) == 0 and sale.interest(date_of(10)) == 0
+  expect sale.interest(date_of(11)) == 200
+  expect sale.amount_due(date_of(17)) == 731_400
 }
 
 test "interest is rounded once, and not each day" {
   sale = signed(due: 10)
-  expect sale.interest(march(11)) == 219.18
-  expect sale.interest(march(20)) == 2_191.78
+  expect sale.interest(date_of(11)) == 219.18
+  expect sale.interest(date_of(20)) == 2_191.78
 }
 
 test "a deposit that comes after the settlement date doesn't cancel the interest on it" {
   sale = Sale { ..signed(due: 10), deposits: [deposit(36_500, 12)] }
-  expect sale.interest(march(12)) == signed(due: 10).interest(march(12))
-  expect sale.interest(march(13)) == signed(due: 10).interest(march(13)) - 10
+  expect sale.interest(date_of(12)) == signed(due: 10).interest(date_of(12))
+  expect sale.interest(date_of(13)) == signed(due: 10).interest(date_of(13)) - 10
 }
 
 test "the largest contract can be late until the calendar ends" {
@@ -28,7 +28,7 @@ test "the largest contract can be late until the calendar ends" {
   }
 
   last_day = Date.of(9999, 12, 31) else panic("that's a date")
-  expect Sale { contract }.interest(last_day) == 7_978_134_246_575.34
+  expect Sale { contract }.interest(last_day) == 7_978_131_506_849.32
 }
 
 type SmallDay = Int where 0 <= it <= 40
@@ -53,14 +53,15 @@ test "interest agrees with adding up what's unpaid each night" (
     }
   }
 
-  expect sale.interest(march(today)).units == (unpaid_cents * rate.units + 18_250_000) / 36_500_000
+  expect sale.interest(date_of(today)).units
+    == (unpaid_cents * rate.units + 18_250_000) / 36_500_000
 }
 
 test "a default notice waits for the days of grace" {
   sale = signed(due: 10)
-  expect sale.notice_day(:deposit) == march(3) and sale.notice_day(:settlement) == march(13)
-  expect not sale.may_issue_notice(:settlement, march(12))
-  expect sale.may_issue_notice(:settlement, march(13))
-  expect sale.may_issue_notice(:deposit, march(3))
-  expect not deposited(due: 10).may_issue_notice(:deposit, march(3))
+  expect sale.notice_day(:deposit) == date_of(3) and sale.notice_day(:settlement) == date_of(13)
+  expect not sale.may_issue_notice(:settlement, date_of(12))
+  expect sale.may_issue_notice(:settlement, date_of(13))
+  expect sale.may_issue_notice(:deposit, date_of(3))
+  expect not deposited(due: 10).may_issue_notice(:deposit, date_of(3))
 }

@@ -6,17 +6,18 @@ import ./groups { Link }
 import ./money { Aud, Payment }
 import ./sale { Deposit, Fund, Sale }
 
-// Days after the 31st run on into April.
-pub fn march(day: Int) -> Day {
-  Date.of(2027, 2, 28)?.plus_days(day) else panic("that's a date")
+// Every test counts its days from 2027-03-01, which is day 0. That's the day on which a scene
+// begins.
+pub fn date_of(day: Int) -> Day {
+  Date.of(2027, 3, 1)?.plus_days(day) else panic("that's a date")
 }
 
 pub fn deposit(amount: Payment, day: Int) -> Deposit {
-  Deposit { id: "deposit", amount, received_on: march(day) }
+  Deposit { id: "deposit", amount, received_on: date_of(day) }
 }
 
 pub fn fund(amount: Payment, day: Int) -> Fund {
-  Fund { id: "fund", source: "Loan", amount, available_on: march(day) }
+  Fund { id: "fund", source: "Loan", amount, available_on: date_of(day) }
 }
 
 // A sale whose deposit of $70,000 is unpaid. Once it's paid, each late day costs $200.
@@ -28,9 +29,9 @@ pub fn signed(due: Int, address: Label = "1 Ash St") -> Sale {
       buyer: "Bill",
       price: 800_000,
       deposit: 70_000,
-      contract_date: march(-1),
-      deposit_due: march(0),
-      settlement_date: march(due),
+      contract_date: date_of(-1),
+      deposit_due: date_of(0),
+      settlement_date: date_of(due),
       late_interest_percent: 10,
       grace_days: 2,
     },
@@ -41,7 +42,7 @@ pub fn deposited(due: Int) -> Sale { Sale { ..signed(due), deposits: [deposit(70
 
 // ## Chains
 
-pub fn today() -> Date { march(3) }
+pub fn today() -> Date { date_of(3) }
 
 // A sale with a balance of $730,000, to which each sale in `from` has promised $500,000.
 pub fn linked(due: Int, funds: Payment, available: Int = 0, from: [Size] = []) -> Linked {

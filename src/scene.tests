@@ -4,7 +4,7 @@ import json
 import server/scenarios { Reply, TestClient, anonymous, as_user }
 import ./main
 import ./money { Aud }
-import ./samples { march }
+import ./samples { date_of }
 
 pub fn with_server(zone: Str = "", scene: fn()) {
   var settings: List<Text> = ["PRINCIPAL_NAME=pat", "PRINCIPAL_PASSWORD=pat password"]
@@ -21,8 +21,8 @@ pub fn log_in(name: Str) -> TestClient {
     .with_login(anonymous().post("/login", "name={name}&password={name}+password", :form))
 }
 
-// Day 0 is the day on which a scene begins.
-pub fn on_day(number: Int) -> Text { "{march(number + 1)}" }
+// That day's date, as a request or a reply has it.
+pub fn on_day(number: Int) -> Text { "{date_of(number)}" }
 
 // A contract that leaves a balance of $730,000 after its deposit, so that each late day costs $200.
 pub fn contract_json(address: Str, settlement_date: Str = "2027-03-10") -> Text {

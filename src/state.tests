@@ -3,7 +3,7 @@
 import server/members
 import ./history { ids_of }
 import ./sale { AgreedBy, Extension, Fate, Ground, Offer, Outcome }
-import ./samples { deposit, fund, march, signed }
+import ./samples { date_of, deposit, fund, signed }
 
 // In the sale "ash", Bea acts for the buyer and Vic for the vendor.
 fn one_sale() -> State {
@@ -62,8 +62,8 @@ test "no change takes away an agent's role and leaves them an appointment" {
 test "no change makes two sales of one contract, unless one is terminated" {
   outcomes: List<(Outcome, Text)> = [
     (:open, ""),
-    (:settled(march(10)), ""),
-    (:terminated(march(10)), "agent"),
+    (:settled(date_of(10)), ""),
+    (:terminated(date_of(10)), "agent"),
   ]
   for (outcome, allowed) in outcomes {
     var state = one_sale()
@@ -89,7 +89,7 @@ fn linked_sales(funds: Payment) -> State {
 
 fn mark_settled(edit state: State, ids: [Text]) {
   for id in ids {
-    expect state.sales.update(id, sale => { sale.outcome = :settled(march(10)) })
+    expect state.sales.update(id, sale => { sale.outcome = :settled(date_of(10)) })
   }
 }
 
@@ -117,8 +117,8 @@ test "only the vendor's side gives a credit, and it never changes once the sale 
   expect who_may(one_sale(), after => after.sales.put("birch", credited)) == ""
   outcomes: List<(Outcome, Text)> = [
     (:open, "vic"),
-    (:settled(march(10)), ""),
-    (:terminated(march(10)), ""),
+    (:settled(date_of(10)), ""),
+    (:terminated(date_of(10)), ""),
   ]
   for (outcome, allowed) in outcomes {
     var state = one_sale()
@@ -153,12 +153,12 @@ test "an agency has at most 2,000 open sales" {
 }
 
 fn agreed_by(names: AgreedBy?) -> Extension {
-  Extension { settlement_date: march(20), agreed_on: march(1), agreed_by: names }
+  Extension { settlement_date: date_of(20), agreed_on: date_of(1), agreed_by: names }
 }
 
 test "only the other side accepts an offer, and that changes no other sale" {
   var state = linked_sales(1)
-  offer = Offer { side: :buyer, by: "bea", settlement_date: march(20) }
+  offer = Offer { side: :buyer, by: "bea", settlement_date: date_of(20) }
   extension = agreed_by(AgreedBy { buyer: "bea", vendor: "vic" })
   expect who_may_edit(state, sale => sale.extensions.push(extension)) == ""
   expect who_may_edit(state, sale => { sale.offer = offer }) == "bea"
@@ -180,7 +180,7 @@ test "only the other side accepts an offer, and that changes no other sale" {
 test "an extension names the two people who agreed, and that record never changes" {
   var state = one_sale()
   state.representatives.insert(("ash", "bob"), Representative { name: "bob", side: :buyer })
-  offer = Offer { side: :buyer, by: "bea", settlement_date: march(20) }
+  offer = Offer { side: :buyer, by: "bea", settlement_date: date_of(20) }
   expect who_may_edit(state, sale => { sale.offer = Offer { ..offer, by: "bob" } }) == ""
 
   expect state.sales.update("ash", sale => { sale.offer = offer })
@@ -208,8 +208,8 @@ test "an extension names the two people who agreed, and that record never change
 
 // Ash was due on day 10, and its deposit on day 0. It has two days of grace, and 14 to remedy.
 fn notice(ground: Ground, day: Int, remedy_days: Int = 14) -> ServedNotice {
-  remedy_by = march(day + remedy_days)
-  ServedNotice { id: "notice", ground, served_on: march(day), costs: 550, remedy_by }
+  remedy_by = date_of(day + remedy_days)
+  ServedNotice { id: "notice", ground, served_on: date_of(day), costs: 550, remedy_by }
 }
 
 fn with_notice(ground: Ground, fate: Fate = :standing) -> State {
@@ -236,7 +236,7 @@ test "only the vendor's side serves a notice, and never early or with too little
 test "a new settlement notice leaves no offer from the vendor's side" {
   (side, ground) = (each(Side.all), each(Ground.all))
   var state = one_sale()
-  offer = Offer { side, by: "someone", settlement_date: march(20) }
+  offer = Offer { side, by: "someone", settlement_date: date_of(20) }
   expect state.sales.update("ash", sale => { sale.offer = offer })
   expect who_may_edit(state, sale => sale.notices.push(notice(ground, 13)))
     == if side is :vendor and ground is :settlement { "" } else { "vic" }
@@ -245,7 +245,7 @@ test "a new settlement notice leaves no offer from the vendor's side" {
 test "a notice stays as it was served, ends only for a reason, and never stands again" {
   state = with_notice(:deposit)
   expect who_may_edit(state, sale => sale.notices.clear()) == ""
-  expect who_may_edit(state, sale => { sale.notices[0].remedy_by = march(20) }) == ""
+  expect who_may_edit(state, sale => { sale.notices[0].remedy_by = date_of(20) }) == ""
   expect who_may_edit(state, sale => { sale.notices[0].fate = :withdrawn }) == "vic"
   expect who_may_edit(with_notice(:settlement), sale => { sale.notices[0].fate = :withdrawn })
     == "vic"
@@ -279,7 +279,7 @@ test "a correction leaves a standing notice the contract's time, or what it had 
   ] {
     expect who_may_edit(with_notice(ground, fate), sale => {
       sale.contract.remedy_days = remedy_days
-      sale.notices[0].remedy_by = march(last_day)
+      sale.notices[0].remedy_by = date_of(last_day)
     }) == allowed
   }
 }
@@ -293,7 +293,7 @@ test "a deposit is lost only after the last day of a notice that stands" {
     (one_sale(), 28, ""),
   ] {
     expect who_may_edit(state, sale => {
-      sale.outcome = :terminated(march(day))
+      sale.outcome = :terminated(date_of(day))
       sale.terminated_for = :default
     }) == allowed
   }
@@ -322,7 +322,7 @@ test "through any history, an offer stands just as long as it should" (seed: u32
   history.play(seed, agency => {
     for at, sale in agency.model.sales {
       expect agency.state.sale("{at}").offer.map(it => (Text(it.side.name), it.settlement_date))
-        == sale.offer.map(it => (it.side, march(it.day)))
+        == sale.offer.map(it => (it.side, date_of(it.day)))
     }
   })
 }

@@ -4,7 +4,7 @@ import ../history { Agency, ids_of }
 import ../holdups
 import ../model { Model, sets_of }
 import ../sale { NoticeStatus }
-import ../samples { Sketch, march, sketched_chain }
+import ../samples { Sketch, date_of, sketched_chain }
 import ../scene { add_fund, open_office, settle, with_server }
 
 with scenarios
@@ -136,7 +136,7 @@ fn Board.expect_forecast_of(self, model: Model) {
     }
 
     on = days[at] else at_best[at] else panic("every sale settles once its shortfall is found")
-    expect outlook.status == expected and outlook.earliest_date == march(on)
+    expect outlook.status == expected and outlook.earliest_date == date_of(on)
     expect outlook.interest.units == model.sales[at].interest(on)
     expect outlook.shortfall.units == model.shortfall(at, on)
   }
@@ -159,10 +159,10 @@ test "through any history, each row has what's owed today and the right default 
     for row in board.ready + board.on_track + board.delayed + board.stuck {
       sale = agency.model.sales[position(row.id)]
       paid = sale.payments.sum(it => it.cents)
-      expect row.settlement_date == march(sale.due)
+      expect row.settlement_date == date_of(sale.due)
         and row.deposit_owing.units == sale.deposit - paid
       expect row.owed == Owed {
-        on: march(today),
+        on: date_of(today),
         balance: Aud.units(sale.price - paid),
         days_late: max(0, today - sale.due),
         interest: Aud.units(sale.interest(today)),
@@ -174,11 +174,16 @@ test "through any history, each row has what's owed today and the right default 
       var notices = List<Notice>()
       if paid < sale.deposit {
         from = sale.grace_days + 1
-        notices.push(Notice { ground: :deposit, from: march(from), may_be_issued: today >= from })
+        notices.push(Notice { ground: :deposit, from: date_of(from), may_be_issued: today >= from })
       }
 
       from = sale.due + sale.grace_days + 1
-      notices.push(Notice { ground: :settlement, from: march(from), may_be_issued: today >= from })
+      notices.push(Notice {
+        ground: :settlement,
+        from: date_of(from),
+        may_be_issued: today >= from,
+      })
+
       expect row.default_notices == notices
     }
   })
@@ -195,7 +200,7 @@ test "through any history, each sale has the notices that were served, even once
       for nth, notice in sale.notices {
         view = shown[nth]
         expect view.ground.name == notice.ground and view.costs.units == notice.cents
-        expect view.served_on == march(notice.day) and view.remedy_by == march(notice.remedy_by)
+        expect view.served_on == date_of(notice.day) and view.remedy_by == date_of(notice.remedy_by)
         expect view.status.name == notice.status(as_of)
       }
     }
@@ -256,7 +261,7 @@ test "through any history, a stuck sale needs just its shortfall and the sales t
     for row in agency.board().stuck {
       (at, outlook) = (position(row.id), row.outlook)
       (partners, earlier) = (positions(outlook.settles_with), positions(outlook.settles_after))
-      on = time.days_between(march(0), outlook.earliest_date)
+      on = time.days_between(date_of(0), outlook.earliest_date)
       expect model.lacks(at, on, together: partners + earlier) <= outlook.shortfall.units
       expect earlier.all(other => model.pays(other, at) and not partners.has(other))
     }
@@ -332,7 +337,7 @@ fn Board.expect_needs_of(self, model: Model) {
 
   days = freed.forecast()
   for (at, outlook) in outlooks {
-    expect days[at] is some(on) and march(on) <= outlook.earliest_date
+    expect days[at] is some(on) and date_of(on) <= outlook.earliest_date
   }
 }
 
@@ -382,7 +387,7 @@ test "through any history, a chain's board agrees with the model, however late o
   history.play(seed, agency => {
     late = rng.choice(agency.model.open()) else return
     until = if rng.chance(0.8) { some(agency.model.today + rng.between(-1, 7)) } else { none }
-    board = chain_board(agency.state, "{late}", until.map(on => march(on)), agency.today())
+    board = chain_board(agency.state, "{late}", until.map(on => date_of(on)), agency.today())
     var model = copy agency.model
     model.sales[late].late_until = until else 0
 
@@ -411,7 +416,7 @@ test "generated histories often reach each kind of trouble" {
         for notice in model.sales[at].notices { seen.increment(notice.status(model.today)) }
         if outlook.status is :stuck {
           for fund in model.sales[at].funds.filter(it => it.day > model.target(at)) {
-            is_awaited = march(fund.day) <= outlook.earliest_date
+            is_awaited = date_of(fund.day) <= outlook.earliest_date
             seen.increment(if is_awaited { "stuck until a fund" } else { "stuck before a fund" })
           }
         }

@@ -2,7 +2,7 @@ import tasks
 import server/scenarios { day, kill, start, wait }
 import ../holdups { Cause }
 import ../money { Aud }
-import ../samples { march }
+import ../samples { date_of }
 import ../views { ExtensionView }
 import ../scene {
   Office, add_fund, agree_to, appoint, enter_sale, log_in, open_office, sign_up, with_server,
@@ -81,7 +81,7 @@ test "an offer that's accepted as its maker is removed names them, or isn't agre
 }
 
 test "an extension from before names were kept shows null" {
-  extension = ExtensionView { settlement_date: march(20), agreed_on: march(1), agreed_by: none }
+  extension = ExtensionView { settlement_date: date_of(19), agreed_on: date_of(0), agreed_by: none }
   expect json.encode(extension)
     == `{"settlement_date":"2027-03-20","agreed_on":"2027-03-01","agreed_by":null}`
 }

@@ -4,7 +4,7 @@ import server/request_search
 import server/scenarios { Reply, TestClient }
 import ./money { Aud }
 import ./scene {
-  add_fund, agree_to, appoint, contract_json, enter_sale, fund_json, give_credit, log_in,
+  add_fund, agree_to, appoint, contract_json, enter_sale, fund_json, give_credit, log_in, on_day,
   pay_deposit, promise, serve, set_net, settle, sign_up, terminate, with_server,
 }
 
@@ -23,7 +23,7 @@ fn set_up_customer(name: Str) -> Customer {
   expect pay_deposit(pat, sold, 60_000).status() == 200
 
   loan = "/sales/{sold}/funds/{add_fund(theirs, sold, 1).text_at("funds.0.id")}"
-  expect theirs.put(loan, fund_json(2, "2027-03-05")).status() == 200
+  expect theirs.put(loan, fund_json(2, on: 4)).status() == 200
   expect theirs.delete(loan).status() == 200
   expect add_fund(theirs, sold, 740_000).status() == 200
 
@@ -36,19 +36,19 @@ fn set_up_customer(name: Str) -> Customer {
   expect ours.delete("/sales/{sold}/promises/{bought}").status() == 200
   expect promise(ours, sold, bought, 800_000).status() == 200
 
-  expect agree_to(theirs, sold, "2027-03-11").status() == 200
+  expect agree_to(theirs, sold, due: 10).status() == 200
   expect ours.delete("/sales/{sold}/extension").status() == 200
-  for client in [ours, theirs] { expect agree_to(client, sold, "2027-03-12").status() == 200 }
+  for client in [ours, theirs] { expect agree_to(client, sold, due: 11).status() == 200 }
 
-  due_today = contract_json("3 {name} St", "2027-03-01").replace("2027-03-02", "2027-03-01")
+  due_today = contract_json("3 {name} St", due: 0).replace(on_day(1), on_day(0))
   finished = pat.post("/sales", due_today).text_at("id")
   appoint(pat, finished, name, "buyer")
   expect add_fund(ours, finished, 900_000).status() == 200
   expect settle(pat, [finished]).status() == 200
 
-  overdue = contract_json("4 {name} St", "2027-02-01")
+  overdue = contract_json("4 {name} St", due: -28)
     .replace("2027-02-27", "2027-01-01")
-    .replace("2027-03-02", "2027-01-01")
+    .replace(on_day(1), "2027-01-01")
   defaulted = pat.post("/sales", overdue).text_at("id")
   appoint(pat, defaulted, name, "vendor")
   notice = serve(ours, defaulted, "settlement", -1, costs: 550).text_at("served_notices.0.id")

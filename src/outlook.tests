@@ -8,8 +8,8 @@ import ./scene { Office, add_fund, agree_to, on_day, open_office, settle, termin
 test "a sale's outlook follows its funds and the sale that pays for it" with scenarios {
   with_server(() => {
     office = open_office()
-    sold = office.sale("1 Ash St", "2027-03-02")
-    bought = office.sale("2 Birch St", "2027-03-02", funds: 230_000)
+    sold = office.sale("1 Ash St", due: 1)
+    bought = office.sale("2 Birch St", due: 1, funds: 230_000)
     office.link(sold, bought, 500_000)
     expect office.outlook(sold).text_at("status") == "stuck"
     expect office.outlook(sold).json_at("shortfall") == "730000.00"
@@ -64,13 +64,13 @@ test "a stuck sale is told to settle after a delayed one that pays for it" with 
     short = office.sale("1 Ash St", funds: 700_000)
     (delayed, last) =
       (office.sale("2 Birch St", funds: 230_000), office.sale("3 Cedar St", funds: 230_000))
-    _ = add_fund(office.buyers, delayed, 510_000, on: "2027-03-20")
+    _ = add_fund(office.buyers, delayed, 510_000, on: 19)
     office.link(short, delayed, 500_000)
     office.link(delayed, last, 500_000)
-    expect office.outlook(delayed).text_at("earliest_date") == "2027-03-20"
+    expect office.outlook(delayed).text_at("earliest_date") == on_day(19)
 
     // Once Ash's shortfall is found, Birch doesn't have to wait for its loan.
-    expect office.outlook(last).text_at("earliest_date") == "2027-03-10"
+    expect office.outlook(last).text_at("earliest_date") == on_day(9)
     expect office.outlook(last).json_at("settles_after") == json.encode([delayed])
   })
 }
@@ -92,12 +92,12 @@ test "two sales aren't each told to settle after the other" with scenarios {
 
 test "an owner who swaps homes needs only what they're short, if the other can then settle"
     with scenarios {
-  // Birch's date and funds, and then what Ash and Birch need.
-  cases: List<(Text, Aud, Text, Text)> = [
-    ("2027-03-10", 230_000, "5000.00", "500000.00"),
-    ("2027-03-10", 229_000, "505000.00", "501000.00"),
-    ("2027-03-08", 230_400, "5000.00", "499600.00"),
-    ("2027-03-08", 230_399.99, "505000.00", "499600.01"),
+  // Birch's day and funds, and then what Ash and Birch need.
+  cases: List<(Int, Aud, Text, Text)> = [
+    (9, 230_000, "5000.00", "500000.00"),
+    (9, 229_000, "505000.00", "501000.00"),
+    (7, 230_400, "5000.00", "499600.00"),
+    (7, 230_399.99, "505000.00", "499600.01"),
   ]
 
   (birch_due, birch_funds, ash_needs, birch_needs) = each(cases)
@@ -119,7 +119,7 @@ test "what a sale needs counts the proceeds of a whole circle, unless a buyer in
     ash = office.sale("1 Ash St", funds: 200_000)
     birch = office.sale("2 Birch St", funds: 235_000)
     cedar = office.sale("3 Cedar St", funds: 235_000)
-    _ = add_fund(office.buyers, ash, 35_000, on: "2027-03-13")
+    _ = add_fund(office.buyers, ash, 35_000, on: 12)
     for (from, to) in [(ash, birch), (birch, cedar), (cedar, ash)] {
       office.link(from, to, 500_000)
     }
@@ -130,12 +130,12 @@ test "what a sale needs counts the proceeds of a whole circle, unless a buyer in
     }
 
     for (late, until, needed) in [
-      (birch, "2027-03-10", "30000.00"),
-      (birch, "2027-03-11", "530000.00"),
-      (ash, "2027-03-10", "30000.00"),
-      (ash, "2027-03-11", "null"),
+      (birch, 9, "30000.00"),
+      (birch, 10, "530000.00"),
+      (ash, 9, "30000.00"),
+      (ash, 10, "null"),
     ] {
-      board = office.agent.get("/sales/{late}/chain?late_until={until}")
+      board = office.agent.get("/sales/{late}/chain?late_until={on_day(until)}")
       expect board.text_at("delayed.0.id") == ash
       expect board.json_at("delayed.0.outlook.needed_to_be_on_time") == needed
     }
@@ -173,8 +173,8 @@ fn ash_and_birch(
   ash_due: Int = 10,
   birch_due: Int = 10,
 ) -> (Text, Text) {
-  ash = office.sale("1 Ash St", on_day(ash_due), funds)
-  birch = office.sale("2 Birch St", on_day(birch_due))
+  ash = office.sale("1 Ash St", ash_due, funds)
+  birch = office.sale("2 Birch St", birch_due)
   office.link(ash, birch, promised)
   (ash, birch)
 }
@@ -189,7 +189,7 @@ test "a small late fund doesn't raise a shortfall, or make the next buyer short"
   with_server(() => {
     office = open_office()
     (ash, birch) = ash_and_birch(office)
-    _ = add_fund(office.buyers, ash, 5_000, on_day(100))
+    _ = add_fund(office.buyers, ash, 5_000, on: 100)
     expect_stuck(office, ash, until: 10, interest: 0, shortfall: 20_000)
     expect_stuck(office, birch, until: 10, interest: 0, shortfall: 0)
     expect office.outlook(birch).json_at("held_up_by")
@@ -212,7 +212,7 @@ test "a stuck sale waits for the first day that leaves its buyer the least to fi
   with_server(() => {
     office = open_office()
     (ash, birch) = ash_and_birch(office)
-    for (amount, number) in funds { _ = add_fund(office.buyers, ash, amount, on_day(number)) }
+    for (amount, number) in funds { _ = add_fund(office.buyers, ash, amount, on: number) }
     interest = Aud(200 * (until - 10))
     expect_stuck(office, ash, until, interest, shortfall)
     expect_stuck(office, birch, until, interest, shortfall: interest)
@@ -225,7 +225,7 @@ test "a fund is worth waiting for if a promise makes the sale late anyway" with 
   with_server(() => {
     office = open_office()
     (_, birch) = ash_and_birch(office, funds: 730_000, promised: 700_000, ash_due: ash_due)
-    _ = add_fund(office.buyers, birch, 5_000, on_day(50))
+    _ = add_fund(office.buyers, birch, 5_000, on: 50)
     expect_stuck(office, birch, until, interest, shortfall)
   })
 }
@@ -234,16 +234,16 @@ test "an extension that only makes a fund worth waiting for flags no stuck sale"
   with_server(() => {
     office = open_office()
     (ash, birch) = ash_and_birch(office, birch_due: 20)
-    _ = add_fund(office.buyers, ash, 5_000, on_day(40))
+    _ = add_fund(office.buyers, ash, 5_000, on: 40)
     expect_stuck(office, ash, until: 10, interest: 0, shortfall: 20_000)
     expect_stuck(office, birch, until: 20, interest: 0, shortfall: 0)
 
-    for side in [office.buyers, office.vendors] { _ = agree_to(side, ash, on_day(20)) }
+    for side in [office.buyers, office.vendors] { _ = agree_to(side, ash, due: 20) }
     expect_stuck(office, ash, until: 40, interest: 4_000, shortfall: 19_000)
     expect_stuck(office, birch, until: 40, interest: 4_000, shortfall: 4_000)
     expect office.outlook(birch).int_at("endangered_by.size") == 0
 
-    for side in [office.buyers, office.vendors] { _ = agree_to(side, ash, on_day(21)) }
+    for side in [office.buyers, office.vendors] { _ = agree_to(side, ash, due: 21) }
     expect office.outlook(birch).json_at("endangered_by") == json.encode([ash])
   })
 }

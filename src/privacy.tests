@@ -50,13 +50,13 @@ fn set_up_street() -> Street {
   }
 
   for reply in [
-    add_fund(street.ash_buyer, ash, 810_000, "2027-03-12"),
+    add_fund(street.ash_buyer, ash, 810_000, on: 11),
     add_fund(street.birch_buyer, birch, 310_000),
     add_fund(street.mover, cedar, 710_000),
     set_net(street.ash_vendor, ash, 700_000),
     promise(street.mover, ash, birch, 500_000),
     promise(street.mover, ash, cedar, 100_000),
-    agree_to(street.ash_buyer, ash, "2027-03-15"),
+    agree_to(street.ash_buyer, ash, due: 14),
   ] {
     expect reply.status() == 200
   }
@@ -169,7 +169,7 @@ test "a vendor's side can't tell the buyer's spare funds, or the details of a sa
   expect_hidden(
     it => it.ash_vendor,
     it => [
-      add_fund(it.ash_buyer, it.ash, 12_345, "2027-03-12"),
+      add_fund(it.ash_buyer, it.ash, 12_345, on: 11),
       add_fund(it.birch_buyer, it.birch, 23_456),
       set_net(it.birch_vendor, it.birch, 345_678),
     ] + it.change_details(it.birch),
@@ -203,7 +203,7 @@ test "a vendor's side can't tell how much is promised to the buyer, or the detai
   expect_hidden(
     it => it.birch_vendor,
     it => [
-      add_fund(it.birch_buyer, it.birch, 23_456, "2027-03-12"),
+      add_fund(it.birch_buyer, it.birch, 23_456, on: 11),
       promise(it.mover, it.ash, it.birch, 543_210),
     ] + it.change_details(it.ash),
   )

@@ -1,5 +1,5 @@
 // Helpers for the tests that run the real server on a simulated network, disk and clock. Each scene
-// begins on Monday 2027-03-01, at 8 pm in Sydney.
+// begins on day 0, Monday 2027-03-01, at 8 pm in Sydney. The helpers take days by their numbers.
 import json
 import server/scenarios { Reply, TestClient, anonymous, as_user }
 import ./main
@@ -25,7 +25,7 @@ pub fn log_in(name: Str) -> TestClient {
 pub fn on_day(number: Int) -> Text { "{date_of(number)}" }
 
 // A contract that leaves a balance of $730,000 after its deposit, so that each late day costs $200.
-pub fn contract_json(address: Str, settlement_date: Str = "2027-03-10") -> Text {
+pub fn contract_json(address: Str, due: Int = 9) -> Text {
   json.object()
     .put("address", address)
     .put("vendor", "Vendor of {address}")
@@ -34,7 +34,7 @@ pub fn contract_json(address: Str, settlement_date: Str = "2027-03-10") -> Text 
     .put("deposit", 70_000)
     .put("contract_date", "2027-02-27")
     .put("deposit_due", "2027-03-02")
-    .put("settlement_date", settlement_date)
+    .put("settlement_date", on_day(due))
     .put("late_interest_percent", 10)
     .put("grace_days", 2)
     .finish()
@@ -48,15 +48,15 @@ pub fn old_contract(
   address: Str = "1 Ash St",
 ) -> Text {
   remedy = if remedy_days is some(days) { `,"remedy_days":` + "{days}" } else { "" }
-  contract_json(address, on_day(due))
+  contract_json(address, due)
     .replace(`date":"2027-02-27`, `date":"` + on_day(-40))
     .replace(`due":"2027-03-02`, `due":"` + on_day(-40))
     .replace(`"grace_days":2`, `"grace_days":` + "{grace_days}{remedy}")
 }
 
 // Returns the sale's id.
-pub fn enter_sale(agent: TestClient, address: Str, settlement_date: Str = "2027-03-10") -> Text {
-  agent.post("/sales", contract_json(address, settlement_date)).text_at("id")
+pub fn enter_sale(agent: TestClient, address: Str, due: Int = 9) -> Text {
+  agent.post("/sales", contract_json(address, due)).text_at("id")
 }
 
 pub fn appoint(agent: TestClient, id: Str, name: Str, side: Str) {
@@ -64,20 +64,16 @@ pub fn appoint(agent: TestClient, id: Str, name: Str, side: Str) {
   expect agent.put("/sales/{id}/representatives/{name}", body).status() == 200
 }
 
-pub fn pay_deposit(agent: TestClient, id: Str, amount: Aud, on: Str = "2027-02-27") -> Reply {
-  body = json.object().put("amount", amount).put("received_on", on).finish()
+pub fn pay_deposit(agent: TestClient, id: Str, amount: Aud, on: Int = 0) -> Reply {
+  body = json.object().put("amount", amount).put("received_on", on_day(on)).finish()
   agent.post("/sales/{id}/deposits", body)
 }
 
-pub fn fund_json(amount: Aud, available_on: Str) -> Text {
-  json.object()
-    .put("source", "Loan")
-    .put("amount", amount)
-    .put("available_on", available_on)
-    .finish()
+pub fn fund_json(amount: Aud, on: Int) -> Text {
+  json.object().put("source", "Loan").put("amount", amount).put("available_on", on_day(on)).finish()
 }
 
-pub fn add_fund(client: TestClient, id: Str, amount: Aud, on: Str = "2027-03-01") -> Reply {
+pub fn add_fund(client: TestClient, id: Str, amount: Aud, on: Int = 0) -> Reply {
   client.post("/sales/{id}/funds", fund_json(amount, on))
 }
 
@@ -93,16 +89,14 @@ pub fn promise(client: TestClient, from: Str, to: Str, amount: Aud) -> Reply {
   client.put("/sales/{from}/promises/{to}", json.object().put("amount", amount).finish())
 }
 
-pub fn settle(agent: TestClient, ids: [Text], on: Str = "") -> Reply {
-  body = json.object().put("sales", ids)
-  agent.post(
-    "/settlements",
-    if on.is_empty() { body.finish() } else { body.put("on", on).finish() },
-  )
+pub fn settle(agent: TestClient, ids: [Text], on: Int? = none) -> Reply {
+  var body = json.object().put("sales", ids)
+  if on is some(day) { body = body.put("on", on_day(day)) }
+  agent.post("/settlements", body.finish())
 }
 
-pub fn agree_to(client: TestClient, id: Str, date: Str) -> Reply {
-  client.put("/sales/{id}/extension", json.object().put("settlement_date", date).finish())
+pub fn agree_to(client: TestClient, id: Str, due: Int) -> Reply {
+  client.put("/sales/{id}/extension", json.object().put("settlement_date", on_day(due)).finish())
 }
 
 pub fn serve(client: TestClient, id: Str, ground: Str, on: Int, costs: Aud = 0) -> Reply {
@@ -127,11 +121,11 @@ pub fn open_office() -> Office {
 }
 
 // Enters a sale whose deposit is paid, so that its balance is $730,000, and returns its id.
-pub fn Office.sale(self, address: Str, due: Str = "2027-03-10", funds: Aud = 0) -> Text {
+pub fn Office.sale(self, address: Str, due: Int = 9, funds: Aud = 0) -> Text {
   id = enter_sale(@agent, address, due)
   appoint(@agent, id, "bea", "buyer")
   appoint(@agent, id, "vic", "vendor")
-  expect pay_deposit(@agent, id, 70_000).status() == 200
+  expect pay_deposit(@agent, id, 70_000, on: -2).status() == 200
   expect set_net(@vendors, id, 800_000).status() == 200
   if funds > 0 { expect add_fund(@buyers, id, funds).status() == 200 }
   id
@@ -148,7 +142,7 @@ pub fn Office.old_sale(
   id = @agent.post("/sales", old_contract(due, address: address)).text_at("id")
   appoint(@agent, id, "bea", "buyer")
   appoint(@agent, id, "vic", "vendor")
-  expect pay_deposit(@agent, id, deposit_paid, on_day(-40)).status() == 200
+  expect pay_deposit(@agent, id, deposit_paid, on: -40).status() == 200
   if net > 0 { expect set_net(@vendors, id, net).status() == 200 }
   id
 }

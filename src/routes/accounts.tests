@@ -58,15 +58,14 @@ test "someone who changes their password keeps their appointments and offers" {
   with_server(() => {
     office = open_office()
     id = office.sale("1 Ash St")
-    _ = agree_to(office.buyers, id, "2027-03-20")
+    _ = agree_to(office.buyers, id, due: 19)
     changed = office.buyers.post(
       "/password",
       "old_password=bea+password&new_password=a+new+password",
       :form,
     )
     expect as_user("bea").with_login(changed).get("/sales/{id}").status() == 200
-    expect agree_to(office.vendors, id, "2027-03-20").text_at("extensions.0.agreed_by.buyer")
-      == "bea"
+    expect agree_to(office.vendors, id, due: 19).text_at("extensions.0.agreed_by.buyer") == "bea"
   })
 }
 

@@ -11,7 +11,7 @@ test "a buyer brings exactly their credit less, and not a cent less than that" {
   with_server(() => {
     office = open_office()
     ash = office.old_sale(due: 0, net: 0)
-    funded = add_fund(office.buyers, ash, 728_000, on_day(-10))
+    funded = add_fund(office.buyers, ash, 728_000, on: -10)
     expect funded.text_at("outlook.status") == "stuck"
     expect funded.json_at("outlook.shortfall") == "2000.00"
     expect funded.json_at("owed.credit") == "0.00"
@@ -37,9 +37,9 @@ test "a credit doesn't change the interest, and ends no notice or offer" {
   with_server(() => {
     office = open_office()
     ash = office.old_sale(due: -10, net: 0)
-    _ = add_fund(office.buyers, ash, 731_050, on_day(-10))
+    _ = add_fund(office.buyers, ash, 731_050, on: -10)
     _ = serve(office.vendors, ash, "settlement", -2, costs: 550)
-    _ = agree_to(office.buyers, ash, on_day(5))
+    _ = agree_to(office.buyers, ash, due: 5)
     credited = give_credit(office.vendors, ash, 1_500)
     expect credited.json_at("owed.interest") == "2000.00"
     expect credited.json_at("owed.total") == "731050.00"
@@ -60,10 +60,10 @@ test "a credit counts for a settlement on a day before it was entered" {
   with_server(() => {
     office = open_office()
     ash = office.old_sale(due: -10, net: 0)
-    _ = add_fund(office.buyers, ash, 728_000, on_day(-10))
+    _ = add_fund(office.buyers, ash, 728_000, on: -10)
     _ = give_credit(office.vendors, ash, 2_000)
-    expect settle(office.agent, [ash], on_day(-9)).text_at("error") == "not_covered"
-    expect settle(office.agent, [ash], on_day(-10)).status() == 200
+    expect settle(office.agent, [ash], on: -9).text_at("error") == "not_covered"
+    expect settle(office.agent, [ash], on: -10).status() == 200
   })
 }
 

@@ -27,7 +27,7 @@ test "only an agent records a deposit, and only once it has come" {
     id = enter_sale(pat, "1 Ash St")
     appoint(pat, id, "ann", "buyer")
     expect pay_deposit(ann, id, 100).status() == 403
-    expect pay_deposit(pat, id, 100, "2027-03-02").text_at("error") == "in_the_future"
+    expect pay_deposit(pat, id, 100, on: 1).text_at("error") == "in_the_future"
   })
 }
 

@@ -5,7 +5,8 @@ import ../money { Aud }
 import ../samples { date_of }
 import ../views { ExtensionView }
 import ../scene {
-  Office, add_fund, agree_to, appoint, enter_sale, log_in, open_office, sign_up, with_server,
+  Office, add_fund, agree_to, appoint, enter_sale, log_in, on_day, open_office, sign_up,
+  with_server,
 }
 
 with scenarios
@@ -14,41 +15,37 @@ test "an extension takes effect once both sides have named the same date" {
   with_server(() => {
     office = open_office()
     id = office.sale("1 Ash St")
-    expect agree_to(office.agent, id, "2027-03-20").status() == 403
-    expect agree_to(office.buyers, id, "2027-03-10").text_at("error") == "not_later"
-    for (client, date) in [
-      (office.buyers, "2027-03-20"),
-      (office.buyers, "2027-03-20"),
-      (office.vendors, "2027-03-15"),
-    ] {
-      sale = agree_to(client, id, date)
-      expect sale.text_at("settlement_date") == "2027-03-10"
-      expect sale.text_at("extension_offer.settlement_date") == date
+    expect agree_to(office.agent, id, due: 19).status() == 403
+    expect agree_to(office.buyers, id, due: 9).text_at("error") == "not_later"
+    for (client, due) in [(office.buyers, 19), (office.buyers, 19), (office.vendors, 14)] {
+      sale = agree_to(client, id, due)
+      expect sale.text_at("settlement_date") == on_day(9)
+      expect sale.text_at("extension_offer.settlement_date") == on_day(due)
     }
 
-    sale = agree_to(office.buyers, id, "2027-03-15")
-    expect sale.text_at("settlement_date") == "2027-03-15" and not sale.contains("extension_offer")
-    expect sale.text_at("contract.settlement_date") == "2027-03-10"
-    expect sale.text_at("default_notices.0.from") == "2027-03-18"
+    sale = agree_to(office.buyers, id, due: 14)
+    expect sale.text_at("settlement_date") == on_day(14) and not sale.contains("extension_offer")
+    expect sale.text_at("contract.settlement_date") == on_day(9)
+    expect sale.text_at("default_notices.0.from") == on_day(17)
   })
 }
 
 test "an extension keeps the names of the two who agreed, whatever becomes of them" {
   with_server(() => {
     (pat, ann, bea, bob) = (log_in("pat"), sign_up("ann"), sign_up("bea"), sign_up("bob"))
-    id = enter_sale(pat, "1 Ash St", "2027-03-11")
+    id = enter_sale(pat, "1 Ash St", due: 10)
     for (name, side) in [("bob", "buyer"), ("bea", "buyer"), ("ann", "vendor")] {
       appoint(pat, id, name, side)
     }
 
     first = `{"buyer":"bea","vendor":"ann"}`
-    for client in [bob, bea] { _ = agree_to(client, id, "2027-03-16") }
-    expect agree_to(ann, id, "2027-03-16").json_at("extensions.0.agreed_by") == first
+    for client in [bob, bea] { _ = agree_to(client, id, due: 15) }
+    expect agree_to(ann, id, due: 15).json_at("extensions.0.agreed_by") == first
     expect pat.delete("/sales/{id}/representatives/bea").json_at("extensions.0.agreed_by") == first
 
     kill()
     start([])
-    for client in [ann, bob] { _ = agree_to(client, id, "2027-03-19") }
+    for client in [ann, bob] { _ = agree_to(client, id, due: 18) }
     for client in [pat, ann, bob] {
       sale = client.get("/sales/{id}")
       expect sale.json_at("extensions.0.agreed_by") == first
@@ -61,10 +58,10 @@ test "an offer that's accepted as its maker is removed names them, or isn't agre
   with_server(() => {
     office = open_office()
     id = office.sale("1 Ash St")
-    _ = agree_to(office.buyers, id, "2027-03-20")
+    _ = agree_to(office.buyers, id, due: 19)
     replies = simulate(only: [], () => tasks.map_index(2, i => {
       if i == 0 {
-        agree_to(office.vendors, id, "2027-03-20")
+        agree_to(office.vendors, id, due: 19)
       } else {
         office.agent.delete("/sales/{id}/representatives/bea")
       }
@@ -91,9 +88,9 @@ test "interest counts from the extended date, which can't be in the past" {
     office = open_office()
     id = office.sale("1 Ash St")
     wait(day * 14)
-    expect agree_to(office.buyers, id, "2027-03-14").text_at("error") == "not_later"
-    expect agree_to(office.buyers, id, "2027-03-16").json_at("owed.interest") == "1000.00"
-    expect agree_to(office.vendors, id, "2027-03-16").json_at("owed.interest") == "0.00"
+    expect agree_to(office.buyers, id, due: 13).text_at("error") == "not_later"
+    expect agree_to(office.buyers, id, due: 15).json_at("owed.interest") == "1000.00"
+    expect agree_to(office.vendors, id, due: 15).json_at("owed.interest") == "0.00"
     wait(day * 2)
     expect office.agent.get("/sales/{id}").json_at("owed.interest") == "200.00"
   })
@@ -103,15 +100,15 @@ test "an offer ends when it's declined, or when whoever made it is removed" {
   with_server(() => {
     office = open_office()
     id = office.sale("1 Ash St")
-    _ = agree_to(office.buyers, id, "2027-03-20")
+    _ = agree_to(office.buyers, id, due: 19)
     expect office.vendors.delete("/sales/{id}/extension").status() == 200
     expect office.vendors.delete("/sales/{id}/extension").status() == 404
 
     // So nobody can change sides and accept their own offer.
-    expect agree_to(office.vendors, id, "2027-03-20").text_at("settlement_date") == "2027-03-10"
+    expect agree_to(office.vendors, id, due: 19).text_at("settlement_date") == on_day(9)
     _ = office.agent.delete("/sales/{id}/representatives/vic")
     appoint(office.agent, id, "vic", "buyer")
-    expect agree_to(office.vendors, id, "2027-03-20").text_at("settlement_date") == "2027-03-10"
+    expect agree_to(office.vendors, id, due: 19).text_at("settlement_date") == on_day(9)
   })
 }
 
@@ -119,7 +116,7 @@ test "when both sides agree at the same time, there's one extension" {
   with_server(() => {
     office = open_office()
     (id, sides) = (office.sale("1 Ash St"), [office.buyers, office.vendors])
-    _ = simulate(only: [], () => tasks.map_index(2, i => agree_to(sides[i], id, "2027-03-20")))
+    _ = simulate(only: [], () => tasks.map_index(2, i => agree_to(sides[i], id, due: 19)))
     sale = office.agent.get("/sales/{id}")
     expect sale.int_at("extensions.size") == 1
     expect sale.json_at("extensions.0.agreed_by") == `{"buyer":"bea","vendor":"vic"}`
@@ -132,27 +129,27 @@ test "an extension changes one contract, and flags the sales that it endangers u
     sold = office.sale("1 Ash St", funds: 730_000)
     next = office.sale("2 Birch St", funds: 230_000)
     last = office.sale("3 Cedar St", funds: 230_000)
-    unhurried = office.sale("4 Dune St", "2027-03-20", funds: 630_000)
+    unhurried = office.sale("4 Dune St", due: 19, funds: 630_000)
     office.link(sold, next, 500_000)
     office.link(next, last, 500_000)
     office.link(sold, unhurried, 100_000)
 
-    offered = agree_to(office.buyers, sold, "2027-03-20")
+    offered = agree_to(office.buyers, sold, due: 19)
     expect offered.json_at("extension_offer.would_endanger") == json.encode([next, last])
     expect office.agent.get("/board").int_at("endangered.size") == 0
 
-    agreed = agree_to(office.vendors, sold, "2027-03-20")
+    agreed = agree_to(office.vendors, sold, due: 19)
     expect agreed.json_at("outlook.endangers") == json.encode([next, last])
     expect office.agent.get("/board").json_at("endangered") == json.encode([next, last])
     for id in [next, last] {
-      expect office.buyers.get("/sales/{id}").text_at("settlement_date") == "2027-03-10"
+      expect office.buyers.get("/sales/{id}").text_at("settlement_date") == on_day(9)
       expect office.outlook(id).text_at("endangered_by.0") == sold
       expect office.outlook(id).json_at("shortfall") == "2000.00"
       expect office.outlook(id).json_at("needed_to_be_on_time") == "500000.00"
     }
 
     // The one gets its own extension, which endangers the other until that finds a bridging loan.
-    for side in [office.buyers, office.vendors] { _ = agree_to(side, next, "2027-03-20") }
+    for side in [office.buyers, office.vendors] { _ = agree_to(side, next, due: 19) }
     expect office.outlook(last).json_at("endangered_by") == json.encode([next])
     _ = add_fund(office.buyers, last, 500_000)
     expect office.agent.get("/board").int_at("endangered.size") == 0
@@ -164,18 +161,18 @@ test "a sale is flagged even if its own funds haven't been recorded yet" {
     office = open_office()
     (sold, bought) = (office.sale("1 Ash St"), office.sale("2 Birch St"))
     office.link(sold, bought, 500_000)
-    for side in [office.buyers, office.vendors] { _ = agree_to(side, sold, "2027-03-11") }
+    for side in [office.buyers, office.vendors] { _ = agree_to(side, sold, due: 10) }
     expect office.outlook(bought).text_at("endangered_by.0") == sold
   })
 }
 
-// Ash pays for Birch, which is due on the 10th, and Birch pays for Cedar, which is due on the 16th.
-// Ash's loan comes on the 19th.
-fn chain_with_late_loan(office: Office, ash_due: Str) -> (Text, Text, Text) {
+// Ash pays for Birch, which is due on day 9, and Birch pays for Cedar, which is due on day 15.
+// Ash's loan comes on day 18.
+fn chain_with_late_loan(office: Office, ash_due: Int) -> (Text, Text, Text) {
   ash = office.sale("1 Ash St", ash_due)
   birch = office.sale("2 Birch St", funds: 230_000)
-  cedar = office.sale("3 Cedar St", "2027-03-16", funds: 240_000)
-  _ = add_fund(office.buyers, ash, 735_000, on: "2027-03-19")
+  cedar = office.sale("3 Cedar St", due: 15, funds: 240_000)
+  _ = add_fund(office.buyers, ash, 735_000, on: 18)
   office.link(ash, birch, 500_000)
   office.link(birch, cedar, 500_000)
   (ash, birch, cedar)
@@ -188,10 +185,10 @@ fn causes_of(office: Office, id: Str) -> List<Cause> {
 test "a flag outlasts the extended date, and ends when the sale no longer waits" {
   with_server(() => {
     office = open_office()
-    (ash, birch, cedar) = chain_with_late_loan(office, "2027-03-10")
-    for side in [office.buyers, office.vendors] { _ = agree_to(side, ash, "2027-03-14") }
-    today = each(13, 14, 15, 18)
-    wait(day * (today - 1))
+    (ash, birch, cedar) = chain_with_late_loan(office, ash_due: 9)
+    for side in [office.buyers, office.vendors] { _ = agree_to(side, ash, due: 13) }
+    today = each(12, 13, 14, 17)
+    wait(day * today)
     for id in [birch, cedar] {
       expect office.outlook(id).json_at("endangered_by") == json.encode([ash])
       expect causes_of(office, id).has(Cause { sale: ash, reason: :extended })
@@ -199,14 +196,14 @@ test "a flag outlasts the extended date, and ends when the sale no longer waits"
 
     expect office.outlook(ash).json_at("endangers") == json.encode([birch, cedar])
     expect office.outlook(birch).json_at("shortfall") == "1800.00"
-    for path in ["/board", "/sales/{ash}/chain?late_until=2027-03-20"] {
+    for path in ["/board", "/sales/{ash}/chain?late_until={on_day(19)}"] {
       expect office.agent.get(path).json_at("endangered") == json.encode([birch, cedar])
     }
 
     // This stands in for Ash's proceeds, and pays the interest so far.
-    _ = add_fund(office.buyers, birch, Aud(500_000 + 200 * (today - 10)), on: "2027-03-{today}")
+    _ = add_fund(office.buyers, birch, Aud(500_000 + 200 * (today - 9)), on: today)
     expect office.outlook(birch).text_at("status") == "ready"
-    expect office.outlook(cedar).text_at("status") == if today < 16 { "on_track" } else { "ready" }
+    expect office.outlook(cedar).text_at("status") == if today < 15 { "on_track" } else { "ready" }
     expect office.outlook(ash).int_at("endangers.size") == 0
     expect office.agent.get("/board").int_at("endangered.size") == 0
   })
@@ -215,7 +212,7 @@ test "a flag outlasts the extended date, and ends when the sale no longer waits"
 test "a sale that was always due later is still a cause once its date has passed, and flags none" {
   with_server(() => {
     office = open_office()
-    (ash, birch, _) = chain_with_late_loan(office, "2027-03-14")
+    (ash, birch, _) = chain_with_late_loan(office, ash_due: 13)
     wait(day * 14)
     expect causes_of(office, birch).has(Cause { sale: ash, reason: :due_later })
     expect office.agent.get("/board").int_at("endangered.size") == 0
@@ -225,9 +222,9 @@ test "a sale that was always due later is still a cause once its date has passed
 test "an offer to extend until today shows whom it would endanger" {
   with_server(() => {
     office = open_office()
-    (ash, birch, cedar) = chain_with_late_loan(office, "2027-03-10")
+    (ash, birch, cedar) = chain_with_late_loan(office, ash_due: 9)
     wait(day * 13)
-    offered = agree_to(office.buyers, ash, "2027-03-14")
+    offered = agree_to(office.buyers, ash, due: 13)
     expect offered.json_at("extension_offer.would_endanger") == json.encode([birch, cedar])
   })
 }
@@ -235,11 +232,11 @@ test "an offer to extend until today shows whom it would endanger" {
 test "a sale that waits on the extended one stays flagged when the sale between them is ready" {
   with_server(() => {
     office = open_office()
-    (ash, birch, cedar) = chain_with_late_loan(office, "2027-03-10")
+    (ash, birch, cedar) = chain_with_late_loan(office, ash_due: 9)
     office.link(ash, cedar, 250_000)
     office.link(birch, cedar, 250_000)
-    _ = add_fund(office.buyers, birch, 501_400, on: "2027-03-17")
-    for side in [office.buyers, office.vendors] { _ = agree_to(side, ash, "2027-03-14") }
+    _ = add_fund(office.buyers, birch, 501_400, on: 16)
+    for side in [office.buyers, office.vendors] { _ = agree_to(side, ash, due: 13) }
     expect office.agent.get("/board").json_at("endangered") == json.encode([birch, cedar])
 
     wait(day * 16)

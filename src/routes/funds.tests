@@ -1,5 +1,5 @@
 import server/scenarios
-import ../scene { add_fund, appoint, enter_sale, fund_json, log_in, sign_up, with_server }
+import ../scene { add_fund, appoint, enter_sale, fund_json, log_in, on_day, sign_up, with_server }
 
 with scenarios
 
@@ -11,12 +11,12 @@ test "the buyer's representative records, revises and removes funds" {
     loan = "/sales/{id}/funds/{add_fund(ann, id, 600_000).text_at("funds.0.id")}"
     expect add_fund(ann, id, 130_000).int_at("funds.size") == 2
 
-    revised = ann.put(loan, fund_json(590_000, "2027-03-15"))
+    revised = ann.put(loan, fund_json(590_000, on: 14))
     expect revised.json_at("funds.0.amount") == "590000.00"
-    expect revised.text_at("funds.0.available_on") == "2027-03-15"
+    expect revised.text_at("funds.0.available_on") == on_day(14)
 
     expect ann.delete(loan).json_at("funds.0.amount") == "130000.00"
-    expect ann.put(loan, fund_json(1, "2027-03-15")).status() == 404
+    expect ann.put(loan, fund_json(1, on: 14)).status() == 404
   })
 }
 

@@ -19,7 +19,7 @@ fn Office.ash_and_birch(
 ) -> (Text, Text) {
   ash = @old_sale(ash_due)
   birch = @old_sale(due: 30, deposit_paid: birch_deposit, address: "2 Birch St")
-  expect add_fund(@buyers, ash, loan, on_day(loan_day)).status() == 200
+  expect add_fund(@buyers, ash, loan, on: loan_day).status() == 200
   @link(ash, birch, 730_000)
   (ash, birch)
 }
@@ -144,9 +144,9 @@ test "an agreed extension withdraws a settlement notice, and an offer doesn't" {
     (ash, _) = office.ash_and_birch(ash_due: -30)
     sides = [office.buyers, office.vendors]
     expect statuses(serve(office.vendors, ash, "settlement", -20, costs: 550)) == ["expired"]
-    expect statuses(agree_to(sides[first], ash, on_day(12))) == ["expired"]
+    expect statuses(agree_to(sides[first], ash, due: 12)) == ["expired"]
     expect office.agent.get("/board").int_at("at_risk.size") == 2
-    extended = agree_to(sides[1 - first], ash, on_day(12))
+    extended = agree_to(sides[1 - first], ash, due: 12)
     expect statuses(extended) == ["withdrawn"] and extended.json_at("owed.total") == "730000.00"
     expect office.agent.get("/board").int_at("at_risk.size") == 0
     expect office.serve_on(ash).text_at("error") == "too_early"
@@ -165,16 +165,16 @@ test "once a settlement notice is entered, an extension takes the vendor's agree
   with_server(() => {
     office = open_office()
     ash = office.old_sale(due: -30)
-    _ = agree_to(office.vendors, ash, on_day(5))
+    _ = agree_to(office.vendors, ash, due: 5)
     expect serve(office.vendors, ash, "settlement", -28).text_at("error") == "too_early"
     expect office.buyers.get("/sales/{ash}").text_at("extension_offer.side") == "vendor"
     served = serve(office.vendors, ash, "settlement", -15, costs: 550)
     expect statuses(served) == ["expired"] and not served.contains("extension_offer")
 
-    offered = agree_to(office.buyers, ash, on_day(5))
+    offered = agree_to(office.buyers, ash, due: 5)
     expect offered.text_at("extension_offer.side") == "buyer"
     expect statuses(offered) == ["expired"] and offered.json_at("owed.total") == "736550.00"
-    extended = agree_to(office.vendors, ash, on_day(5))
+    extended = agree_to(office.vendors, ash, due: 5)
     expect statuses(extended) == ["withdrawn"] and extended.json_at("owed.total") == "730000.00"
   })
 }
@@ -184,7 +184,7 @@ test "a buyer's offer outlasts any notice, and a vendor's outlasts a deposit not
   with_server(() => {
     office = open_office()
     ash = office.old_sale(due: -30, deposit_paid: 30_000)
-    _ = agree_to(if side == "buyer" { office.buyers } else { office.vendors }, ash, on_day(5))
+    _ = agree_to(if side == "buyer" { office.buyers } else { office.vendors }, ash, due: 5)
     expect serve(office.vendors, ash, ground, -15).text_at("extension_offer.side") == side
   })
 }
@@ -193,9 +193,9 @@ test "when a notice is entered as the vendor's offer is accepted, only one of th
   with_server(() => {
     office = open_office()
     ash = office.old_sale(due: -30)
-    _ = agree_to(office.vendors, ash, on_day(5))
+    _ = agree_to(office.vendors, ash, due: 5)
     replies = simulate(only: [], () => tasks.map_index(2, i => {
-      if i == 0 { office.serve_on(ash) } else { agree_to(office.buyers, ash, on_day(5)) }
+      if i == 0 { office.serve_on(ash) } else { agree_to(office.buyers, ash, due: 5) }
     }))
 
     sale = office.agent.get("/sales/{ash}")
@@ -212,10 +212,10 @@ test "a deposit notice outlasts an extension, and stays remedied once the deposi
     office = open_office()
     (_, birch) = office.ash_and_birch(birch_deposit: 30_000)
     expect statuses(serve(office.vendors, birch, "deposit", -20, costs: 330)) == ["expired"]
-    _ = agree_to(office.buyers, birch, on_day(40))
-    expect statuses(agree_to(office.vendors, birch, on_day(40))) == ["expired"]
+    _ = agree_to(office.buyers, birch, due: 40)
+    expect statuses(agree_to(office.vendors, birch, due: 40)) == ["expired"]
 
-    paid = pay_deposit(office.agent, birch, 40_000, on_day(0))
+    paid = pay_deposit(office.agent, birch, 40_000, on: 0)
     expect statuses(paid) == ["remedied"] and paid.json_at("owed.total") == "730330.00"
     expect terminate(office.agent, birch, "default").text_at("error") == "no_expired_notice"
 
@@ -228,7 +228,7 @@ test "a deposit notice outlasts an extension, and stays remedied once the deposi
     expect again.text_at("served_notices.1.remedy_by") == on_day(14)
     expect again.json_at("owed.total") == "770550.00"
 
-    expect statuses(pay_deposit(office.agent, birch, 39_999.99)) == ["remedied", "running"]
+    expect statuses(pay_deposit(office.agent, birch, 39_999.99, on: -2)) == ["remedied", "running"]
     withdrawn = office.vendors.delete(office.notice_path(birch))
     expect statuses(withdrawn) == ["withdrawn", "running"]
     expect withdrawn.json_at("owed.costs") == "220.00"
@@ -258,13 +258,13 @@ test "a deposit that came before its notice was served withdraws it, even once i
     ash = office.sale_under_notice()
     _ = add_fund(office.buyers, ash, 730_000)
     if not is_on_time {
-      late = pay_deposit(office.agent, ash, 70_000, on_day(-2))
+      late = pay_deposit(office.agent, ash, 70_000, on: -2)
       expect statuses(late) == ["remedied"] and late.text_at("outlook.status") == "stuck"
       expect late.json_at("outlook.shortfall") == "330.00"
       _ = office.agent.delete("/sales/{ash}/deposits/{late.text_at("deposit.payments.0.id")}")
     }
 
-    paid = pay_deposit(office.agent, ash, 70_000, on_day(if is_on_time { -10 } else { -3 }))
+    paid = pay_deposit(office.agent, ash, 70_000, on: if is_on_time { -10 } else { -3 })
     expect statuses(paid) == ["withdrawn"] and paid.json_at("owed.total") == "730000.00"
     expect paid.text_at("outlook.status") == "ready"
 
@@ -280,7 +280,7 @@ test "a notice is only remedied if part of the deposit came after it, whichever 
     ash = office.sale_under_notice()
     payments: List<(Aud, Int)> = [(30_000, -10), (40_000, -1)]
     for (amount, on) in [payments[first], payments[1 - first]] {
-      _ = pay_deposit(office.agent, ash, amount, on_day(on))
+      _ = pay_deposit(office.agent, ash, amount, on)
     }
 
     sale = office.agent.get("/sales/{ash}")
@@ -294,7 +294,7 @@ test "correcting the deposit to what came before a notice withdraws it" {
   with_server(() => {
     office = open_office()
     ash = office.sale_under_notice()
-    expect statuses(pay_deposit(office.agent, ash, 30_000, on_day(-10))) == ["running"]
+    expect statuses(pay_deposit(office.agent, ash, 30_000, on: -10)) == ["running"]
     corrected = office.agent.put("/sales/{ash}/contract", late_deposit_contract(30_000, grace_days))
     expect statuses(corrected) == ["withdrawn"] and corrected.json_at("owed.total") == "770000.00"
   })
@@ -330,7 +330,7 @@ test "a correction gives a notice the time that the contract does, and never tak
     office = open_office()
     ash = office.old_sale(due: -10)
     _ = office.correct_remedy_days(ash, due: -10, days: 1)
-    _ = add_fund(office.buyers, ash, 740_000, on_day(5))
+    _ = add_fund(office.buyers, ash, 740_000, on: 5)
     served = office.serve_on(ash)
     expect statuses(served) == ["expired"] and ids_at(served, "outlook.at_risk_from") == [ash]
     expect served.text_at("served_notices.0.remedy_by") == on_day(-1)
@@ -368,7 +368,7 @@ test "a correction that leaves no deposit owing remedies a notice, which still c
     birch = office.old_sale(due: 30, deposit_paid: 20_000)
     (agent, path) = (office.agent, "/sales/{birch}/contract")
     _ = serve(office.vendors, birch, "deposit", -20)
-    _ = pay_deposit(agent, birch, 10_000, on_day(-20))
+    _ = pay_deposit(agent, birch, 10_000, on: -20)
     expect statuses(agent.put(path, old_contract(30).replace("70000", "30000"))) == ["remedied"]
     expect statuses(agent.put(path, old_contract(30, grace_days: 19))) == ["remedied"]
     expect agent.put(path, old_contract(30, grace_days: 20)).text_at("error") == "notice_served"
@@ -387,9 +387,8 @@ test "a sale isn't ready, or settled, a cent short of its notice's costs" {
     expect settle(office.agent, [ash]).text_at("error") == "not_covered"
 
     loan = "/sales/{ash}/funds/{office.buyers.get("/sales/{ash}").text_at("funds.0.id")}"
-    expect office.buyers.put(loan, fund_json(732_550, on_day(-10))).text_at("outlook.status")
-      == "ready"
-    expect settle(office.agent, [ash], on_day(-3)).text_at("error") == "not_due"
+    expect office.buyers.put(loan, fund_json(732_550, on: -10)).text_at("outlook.status") == "ready"
+    expect settle(office.agent, [ash], on: -3).text_at("error") == "not_due"
     expect settle(office.agent, [ash]).status() == 200
 
     settled = office.buyers.get("/sales/{ash}")
@@ -407,7 +406,7 @@ test "a settlement may be dated on the day of a notice, or before one that's wit
     (ash, _) = office.ash_and_birch(loan_day: -10)
     _ = office.serve_on(ash)
     if is_withdrawn { _ = office.vendors.delete(office.notice_path(ash)) }
-    expect settle(office.agent, [ash], on_day(if is_withdrawn { -3 } else { -2 })).status() == 200
+    expect settle(office.agent, [ash], on: if is_withdrawn { -3 } else { -2 }).status() == 200
     expect office.agent.get("/sales/{ash}").json_at("owed.total")
       == if is_withdrawn { "731400.00" } else { "732150.00" }
   })
@@ -426,9 +425,9 @@ test "whom an offer would endanger allows for the costs that agreeing would canc
     _ = office.serve_on(ash)
 
     // Ash would pass Birch's date, and be in time for Cedar only without the costs.
-    offered = agree_to(office.buyers, ash, on_day(35))
+    offered = agree_to(office.buyers, ash, due: 35)
     expect offered.json_at("extension_offer.would_endanger") == "[]"
-    expect agree_to(office.vendors, ash, on_day(35)).json_at("outlook.endangers") == "[]"
+    expect agree_to(office.vendors, ash, due: 35).json_at("outlook.endangers") == "[]"
   })
 }
 
@@ -453,7 +452,7 @@ test "a sale that will miss its notice puts at risk every sale that it pays towa
     office.link(birch, cedar, 1_000)
     office.link(dale, ash, 1_000)
     loan = "/sales/{ash}/funds/{office.buyers.get("/sales/{ash}").text_at("funds.0.id")}"
-    _ = office.buyers.put(loan, fund_json(740_000, on_day(13)))
+    _ = office.buyers.put(loan, fund_json(740_000, on: 13))
     for id in [ash, birch, cedar] {
       expect ids_at(office.buyers.get("/sales/{id}"), "outlook.at_risk_from") == [ash]
     }

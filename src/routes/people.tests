@@ -33,7 +33,7 @@ test "a dismissed agent acts in no sale until they're appointed again" {
     expect pat.put("/agents/amy", "").status() == 204
     appoint(amy, ash, "amy", "vendor")
     expect give_credit(amy, ash, 2_000).status() == 200
-    expect agree_to(amy, ash, on_day(5)).text_at("extension_offer.side") == "vendor"
+    expect agree_to(amy, ash, due: 5).text_at("extension_offer.side") == "vendor"
     appoint(pat, birch, "amy", "vendor")
     _ = add_fund(office.buyers, birch, 730_000)
     expect settle(pat, [birch]).status() == 200
@@ -53,7 +53,7 @@ test "a dismissed agent acts in no sale until they're appointed again" {
     expect not sale.contains("extension_offer") and sale.json_at("owed.credit") == "2000.00"
 
     appoint(pat, ash, "amy", "vendor")
-    _ = agree_to(amy, ash, on_day(5))
+    _ = agree_to(amy, ash, due: 5)
     expect pat.delete("/agents/amy").status() == 204
     listed = amy.get("/sales")
     expect listed.int_at("sales.size") == 1 and listed.text_at("sales.0.id") == ash
@@ -68,8 +68,8 @@ test "a dismissal leaves what the agent agreed, and other people's offers and ap
     appoint(pat, ash, "amy", "buyer")
     for _ in 0..2 { expect pat.put("/agents/amy", "").status() == 204 }
     appoint(amy, ash, "bob", "buyer")
-    for client in [amy, office.vendors] { _ = agree_to(client, ash, on_day(5)) }
-    for client in [amy, bob] { _ = agree_to(client, ash, on_day(9)) }
+    for client in [amy, office.vendors] { _ = agree_to(client, ash, due: 5) }
+    for client in [amy, bob] { _ = agree_to(client, ash, due: 9) }
 
     expect pat.delete("/agents/amy").status() == 204
     expect amy.get("/sales/{ash}").status() == 404
@@ -87,7 +87,7 @@ test "an agent who appoints herself and makes an offer as she's dismissed keeps 
     _ = simulate(only: [], () => tasks.map_index(2, i => {
       if i == 1 { return pat.delete("/agents/amy") }
       _ = amy.put("/sales/{ash}/representatives/amy", `{"side":"vendor"}`)
-      agree_to(amy, ash, "2027-03-20")
+      agree_to(amy, ash, due: 19)
     }))
 
     expect amy.get("/sales/{ash}").status() == 404

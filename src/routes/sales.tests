@@ -72,19 +72,19 @@ test "an agent corrects a contract, unless that contradicts what's been recorded
   with_server(() => {
     office = open_office()
     id = office.sale("1 Ash St")
-    (path, contract) = ("/sales/{id}/contract", contract_json("1 Ash Street", "2027-03-17"))
+    (path, contract) = ("/sales/{id}/contract", contract_json("1 Ash Street", due: 16))
     expect office.buyers.put(path, contract).status() == 403
     expect office.agent.put(path, contract.replace("70000", "69999")).text_at("error")
       == "deposit_overpaid"
     expect office.agent.put(path, contract.replace("800000", "799999")).text_at("error")
       == "over_price"
 
-    _ = agree_to(office.buyers, id, "2027-03-15")
+    _ = agree_to(office.buyers, id, due: 14)
     corrected = office.agent.put(path, contract)
-    expect corrected.text_at("settlement_date") == "2027-03-17"
+    expect corrected.text_at("settlement_date") == on_day(16)
     expect not corrected.contains("extension_offer")
 
-    for side in [office.buyers, office.vendors] { _ = agree_to(side, id, "2027-03-20") }
+    for side in [office.buyers, office.vendors] { _ = agree_to(side, id, due: 19) }
     expect office.agent.put(path, contract_json("1 Ash Street")).text_at("error") == "extended"
     expect office.agent.put(path, contract.replace("800000", "800001")).status() == 200
 

@@ -1,7 +1,7 @@
 import tasks
 import server/scenarios { day, wait }
 import ../scene {
-  add_fund, fund_json, open_office, pay_deposit, promise, settle, terminate, with_server,
+  add_fund, fund_json, on_day, open_office, pay_deposit, promise, settle, terminate, with_server,
 }
 
 with scenarios
@@ -9,13 +9,13 @@ with scenarios
 test "a sale settles once it's due, and its funds cover the balance to the cent" {
   with_server(() => {
     office = open_office()
-    id = office.sale("1 Ash St", "2027-03-02", funds: 729_999.99)
+    id = office.sale("1 Ash St", due: 1, funds: 729_999.99)
     expect settle(office.agent, [id]).text_at("error") == "not_due"
     wait(day)
     expect settle(office.agent, [id]).text_at("error") == "not_covered"
     _ = add_fund(office.buyers, id, 0.01)
     expect settle(office.buyers, [id]).status() == 403
-    expect settle(office.agent, [id]).text_at("on") == "2027-03-02"
+    expect settle(office.agent, [id]).text_at("on") == on_day(1)
 
     wait(day * 5)
     sale = office.agent.get("/sales/{id}")
@@ -27,8 +27,8 @@ test "a sale settles once it's due, and its funds cover the balance to the cent"
 test "a late sale needs its interest too, and a loan counts only once it's available" {
   with_server(() => {
     office = open_office()
-    id = office.sale("1 Ash St", "2027-03-02", funds: 730_000)
-    _ = add_fund(office.buyers, id, 400, on: "2027-03-04")
+    id = office.sale("1 Ash St", due: 1, funds: 730_000)
+    _ = add_fund(office.buyers, id, 400, on: 3)
     wait(day * 2)
     expect settle(office.agent, [id]).text_at("error") == "not_covered"
     wait(day)
@@ -39,22 +39,22 @@ test "a late sale needs its interest too, and a loan counts only once it's avail
 test "a settlement can be entered after its day, but not ahead of it or of its money" {
   with_server(() => {
     office = open_office()
-    sold = office.sale("1 Ash St", "2027-03-02", funds: 731_000)
-    bought = office.sale("2 Birch St", "2027-03-02", funds: 231_000)
+    sold = office.sale("1 Ash St", due: 1, funds: 731_000)
+    bought = office.sale("2 Birch St", due: 1, funds: 231_000)
     office.link(sold, bought, 500_000)
     wait(day * 20)
-    expect settle(office.agent, [sold], on: "2027-03-22").text_at("error") == "in_the_future"
-    expect settle(office.agent, [sold], on: "2027-03-04").status() == 200
-    expect settle(office.agent, [bought], on: "2027-03-03").text_at("error") == "not_covered"
-    expect settle(office.agent, [bought], on: "2027-03-04").status() == 200
+    expect settle(office.agent, [sold], on: 21).text_at("error") == "in_the_future"
+    expect settle(office.agent, [sold], on: 3).status() == 200
+    expect settle(office.agent, [bought], on: 2).text_at("error") == "not_covered"
+    expect settle(office.agent, [bought], on: 3).status() == 200
   })
 }
 
 test "two homes that pay for each other settle together or not at all" {
   with_server(() => {
     office = open_office()
-    ash = office.sale("1 Ash St", "2027-03-02", funds: 230_000)
-    birch = office.sale("2 Birch St", "2027-03-02", funds: 229_999.99)
+    ash = office.sale("1 Ash St", due: 1, funds: 230_000)
+    birch = office.sale("2 Birch St", due: 1, funds: 229_999.99)
     office.link(ash, birch, 500_000)
     office.link(birch, ash, 500_000)
     wait(day)
@@ -70,7 +70,7 @@ test "two homes that pay for each other settle together or not at all" {
 test "a sale that's listed twice isn't said to have ended" {
   with_server(() => {
     office = open_office()
-    id = office.sale("1 Ash St", "2027-03-02", funds: 730_000)
+    id = office.sale("1 Ash St", due: 1, funds: 730_000)
     wait(day)
     refused = settle(office.agent, [id, id])
     expect refused.status() == 400 and refused.text_at("field") == "sales"
@@ -82,8 +82,8 @@ test "what paid for a settled sale stays spent, and what's left can still be pro
   with_server(() => {
     office = open_office()
     (agent, buyers, vendors) = (office.agent, office.buyers, office.vendors)
-    sold = office.sale("1 Ash St", "2027-03-02", funds: 730_000)
-    (bought, later) = (office.sale("2 Birch St", "2027-03-02"), office.sale("3 Cedar St"))
+    sold = office.sale("1 Ash St", due: 1, funds: 730_000)
+    (bought, later) = (office.sale("2 Birch St", due: 1), office.sale("3 Cedar St"))
     office.link(sold, bought, 730_000)
     wait(day)
     expect settle(agent, [sold, bought]).status() == 200
@@ -96,7 +96,7 @@ test "what paid for a settled sale stays spent, and what's left can still be pro
       pay_deposit(agent, sold, 1),
       agent.delete("/sales/{sold}/deposits/{sale.text_at("deposit.payments.0.id")}"),
       add_fund(buyers, sold, 1),
-      buyers.put(loan, fund_json(1, "2027-03-01")),
+      buyers.put(loan, fund_json(1, on: 0)),
       buyers.delete(loan),
       vendors.delete("/sales/{sold}/promises/{bought}"),
       promise(office.linker, sold, bought, 1),
@@ -113,7 +113,7 @@ test "a promise can be withdrawn from a sale that settled without it" {
   with_server(() => {
     office = open_office()
     sold = office.sale("1 Ash St")
-    bought = office.sale("2 Birch St", "2027-03-02", funds: 730_000)
+    bought = office.sale("2 Birch St", due: 1, funds: 730_000)
     office.link(sold, bought, 730_000)
     wait(day)
     expect settle(office.agent, [bought]).status() == 200
@@ -124,8 +124,8 @@ test "a promise can be withdrawn from a sale that settled without it" {
 test "a terminated sale pays for nothing, and a promise to one can be withdrawn" {
   with_server(() => {
     office = open_office()
-    sold = office.sale("1 Ash St", "2027-03-02", funds: 730_000)
-    bought = office.sale("2 Birch St", "2027-03-02")
+    sold = office.sale("1 Ash St", due: 1, funds: 730_000)
+    bought = office.sale("2 Birch St", due: 1)
     office.link(sold, bought, 730_000)
     expect terminate(office.agent, sold).text_at("state") == "terminated"
     wait(day)
@@ -140,8 +140,8 @@ test "a terminated sale pays for nothing, and a promise to one can be withdrawn"
 test "when a promise is withdrawn as its sale settles, only one of the two succeeds" {
   with_server(() => {
     office = open_office()
-    sold = office.sale("1 Ash St", "2027-03-02", funds: 730_000)
-    bought = office.sale("2 Birch St", "2027-03-02")
+    sold = office.sale("1 Ash St", due: 1, funds: 730_000)
+    bought = office.sale("2 Birch St", due: 1)
     office.link(sold, bought, 730_000)
     wait(day)
     statuses = simulate(only: [], () => tasks.map_index(2, i => {
@@ -156,8 +156,8 @@ test "when a promise is withdrawn as its sale settles, only one of the two succe
 test "whatever fails, sales settle all together, and an acknowledged settlement is kept" {
   with_server(() => {
     office = open_office()
-    sold = office.sale("1 Ash St", "2027-03-02", funds: 730_000)
-    bought = office.sale("2 Birch St", "2027-03-02")
+    sold = office.sale("1 Ash St", due: 1, funds: 730_000)
+    bought = office.sale("2 Birch St", due: 1)
     office.link(sold, bought, 730_000)
     wait(day)
     agent = office.agent.with_header("idempotency-key", "settle")

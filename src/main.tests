@@ -1,10 +1,12 @@
 // Tests of the server as a whole. These find each route by themselves.
+import json
 import server/access_test { Customer }
 import server/request_search
 import server/scenarios { Reply, TestClient }
+import ./contract { Contract }
 import ./money { Aud }
 import ./scene {
-  add_fund, agree_to, appoint, contract_json, enter_sale, fund_json, give_credit, log_in, on_day,
+  Terms, add_fund, agree_to, appoint, correct_sale, enter_sale, fund_json, give_credit, log_in,
   pay_deposit, promise, serve, set_net, settle, sign_up, terminate, with_server,
 }
 
@@ -14,7 +16,7 @@ with scenarios
 fn set_up_customer(name: Str) -> Customer {
   pat = log_in("pat")
   (ours, theirs, spare) = (sign_up(name), sign_up("{name}_other"), sign_up("{name}_spare"))
-  sold = enter_sale(pat, "1 {name} St")
+  sold = enter_sale(pat, Terms { address: "1 {name} St", deposit_due: 1 })
   appoint(pat, sold, name, "vendor")
   appoint(pat, sold, "{name}_other", "buyer")
   appoint(pat, sold, "{name}_spare", "buyer")
@@ -27,8 +29,8 @@ fn set_up_customer(name: Str) -> Customer {
   expect theirs.delete(loan).status() == 200
   expect add_fund(theirs, sold, 740_000).status() == 200
 
-  bought = enter_sale(pat, "2 {name} St")
-  expect pat.put("/sales/{bought}/contract", contract_json("2 {name} Street")).status() == 200
+  bought = enter_sale(pat, Terms { address: "2 {name} St" })
+  expect correct_sale(pat, bought, Terms { address: "2 {name} Street" }).status() == 200
   appoint(pat, bought, name, "buyer")
   expect set_net(ours, sold, 800_000).status() == 200
   for amount in [Aud(2_000), 0] { expect give_credit(ours, sold, amount).status() == 200 }
@@ -40,21 +42,17 @@ fn set_up_customer(name: Str) -> Customer {
   expect ours.delete("/sales/{sold}/extension").status() == 200
   for client in [ours, theirs] { expect agree_to(client, sold, due: 11).status() == 200 }
 
-  due_today = contract_json("3 {name} St", due: 0).replace(on_day(1), on_day(0))
-  finished = pat.post("/sales", due_today).text_at("id")
+  finished = enter_sale(pat, Terms { address: "3 {name} St", due: 0 })
   appoint(pat, finished, name, "buyer")
   expect add_fund(ours, finished, 900_000).status() == 200
   expect settle(pat, [finished]).status() == 200
 
-  overdue = contract_json("4 {name} St", due: -28)
-    .replace("2027-02-27", "2027-01-01")
-    .replace(on_day(1), "2027-01-01")
-  defaulted = pat.post("/sales", overdue).text_at("id")
+  defaulted = enter_sale(pat, Terms { address: "4 {name} St", due: -28 })
   appoint(pat, defaulted, name, "vendor")
   notice = serve(ours, defaulted, "settlement", -1, costs: 550).text_at("served_notices.0.id")
   expect ours.delete("/sales/{defaulted}/notices/{notice}").status() == 200
   expect serve(ours, defaulted, "deposit", -20, costs: 330).status() == 200
-  expect terminate(pat, enter_sale(pat, "5 {name} St")).status() == 200
+  expect terminate(pat, enter_sale(pat, Terms { address: "5 {name} St" })).status() == 200
 
   // The tests repeat these requests, so they name nobody above, who would then see every sale.
   _ = sign_up("{name}_agent")
@@ -150,8 +148,8 @@ const before_duplicates = embed "old_data/before_duplicates/"
 fn nth_sale(agent: TestClient, at: Int) -> Text { agent.get("/sales").text_at("sales.{at}.id") }
 
 fn correct_price(agent: TestClient, id: Str) -> Reply {
-  contract = agent.get("/sales/{id}").json_at("contract")
-  agent.put("/sales/{id}/contract", contract.replace("800000", "810000"))
+  stored = json.decode<Contract>(agent.get("/sales/{id}").json_at("contract"))
+  agent.put("/sales/{id}/contract", json.encode(Contract { ..stored, price: 810_000 }))
 }
 
 test "copies of a contract in older data stay, and another is refused until both are terminated" {

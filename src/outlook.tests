@@ -166,7 +166,7 @@ test "one late buyer is shown to hold up the sales down the chain" with scenario
 }
 
 // Ash's buyer has `funds` today, and Birch's has only what's `promised` from Ash.
-fn ash_and_birch(
+fn dependent_pair(
   office: Office,
   funds: Aud = 710_000,
   promised: Aud = 730_000,
@@ -188,7 +188,7 @@ fn expect_stuck(office: Office, id: Str, until: Int, interest: Aud, shortfall: A
 test "a small late fund doesn't raise a shortfall, or make the next buyer short" with scenarios {
   with_server(() => {
     office = open_office()
-    (ash, birch) = ash_and_birch(office)
+    (ash, birch) = dependent_pair(office)
     _ = add_fund(office.buyers, ash, 5_000, on: 100)
     expect_stuck(office, ash, until: 10, interest: 0, shortfall: 20_000)
     expect_stuck(office, birch, until: 10, interest: 0, shortfall: 0)
@@ -211,7 +211,7 @@ test "a stuck sale waits for the first day that leaves its buyer the least to fi
   (funds, until, shortfall) = each(cases)
   with_server(() => {
     office = open_office()
-    (ash, birch) = ash_and_birch(office)
+    (ash, birch) = dependent_pair(office)
     for (amount, number) in funds { _ = add_fund(office.buyers, ash, amount, on: number) }
     interest = Aud(200 * (until - 10))
     expect_stuck(office, ash, until, interest, shortfall)
@@ -224,7 +224,7 @@ test "a fund is worth waiting for if a promise makes the sale late anyway" with 
   (ash_due, until, interest, shortfall) = each(cases)
   with_server(() => {
     office = open_office()
-    (_, birch) = ash_and_birch(office, funds: 730_000, promised: 700_000, ash_due: ash_due)
+    (_, birch) = dependent_pair(office, funds: 730_000, promised: 700_000, ash_due: ash_due)
     _ = add_fund(office.buyers, birch, 5_000, on: 50)
     expect_stuck(office, birch, until, interest, shortfall)
   })
@@ -233,7 +233,7 @@ test "a fund is worth waiting for if a promise makes the sale late anyway" with 
 test "an extension that only makes a fund worth waiting for flags no stuck sale" with scenarios {
   with_server(() => {
     office = open_office()
-    (ash, birch) = ash_and_birch(office, birch_due: 20)
+    (ash, birch) = dependent_pair(office, birch_due: 20)
     _ = add_fund(office.buyers, ash, 5_000, on: 40)
     expect_stuck(office, ash, until: 10, interest: 0, shortfall: 20_000)
     expect_stuck(office, birch, until: 20, interest: 0, shortfall: 0)
@@ -251,7 +251,7 @@ test "an extension that only makes a fund worth waiting for flags no stuck sale"
 test "a buyer who is supposed to be late isn't told that some amount would help" with scenarios {
   with_server(() => {
     office = open_office()
-    (ash, birch) = ash_and_birch(office, funds: 740_000)
+    (ash, birch) = dependent_pair(office, funds: 740_000)
     late = office.agent.get("/sales/{ash}/chain?late_until={on_day(15)}")
     expect late.text_at("delayed.0.id") == ash and late.text_at("stuck.0.id") == birch
     expect late.json_at("delayed.0.outlook.needed_to_be_on_time") == "null"

@@ -7,8 +7,8 @@ import ./sale { Fund }
 import ./outlook { Survey }
 import ./samples { date_of }
 import ./scene {
-  add_fund, agree_to, appoint, contract_json, enter_sale, give_credit, log_in, pay_deposit, promise,
-  serve, set_net, settle, sign_up, terminate, with_server,
+  Terms, add_fund, agree_to, appoint, correct_sale, enter_sale, give_credit, log_in, pay_deposit,
+  promise, serve, set_net, settle, sign_up, terminate, with_server,
 }
 
 with scenarios
@@ -33,9 +33,9 @@ data Street {
 fn set_up_street() -> Street {
   agent = log_in("pat")
   (ash, birch, cedar) = (
-    enter_sale(agent, "1 Ash St"),
-    enter_sale(agent, "2 Birch St"),
-    enter_sale(agent, "3 Cedar St"),
+    enter_sale(agent, Terms { address: "1 Ash St", deposit_due: 1 }),
+    enter_sale(agent, Terms { address: "2 Birch St", deposit_due: 1 }),
+    enter_sale(agent, Terms { address: "3 Cedar St", deposit_due: 1 }),
   )
   street = Street {
     ash,
@@ -80,10 +80,15 @@ fn appointed(agent: TestClient, name: Str, parts: [(Text, Text)]) -> TestClient 
 // Changes the parties, the price, the rate and the deposit paid, and appoints someone else, who
 // gives a credit and serves a notice that the sale won't miss.
 fn Street.change_details(self, id: Str) -> List<Reply> {
-  contract =
-    contract_json("9 Hidden Lane").replace("800000", "799000").replace(`percent":10`, `percent":9`)
+  terms = Terms {
+    address: "9 Hidden Lane",
+    price: 799_000,
+    deposit_due: 1,
+    late_interest_percent: 9,
+  }
+
   [
-    @agent.put("/sales/{id}/contract", contract),
+    correct_sale(@agent, id, terms),
     pay_deposit(@agent, id, 4_321),
     @agent.put("/sales/{id}/representatives/pat", `{"side":"vendor"}`),
     give_credit(@agent, id, 654),

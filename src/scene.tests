@@ -24,39 +24,48 @@ pub fn log_in(name: Str) -> TestClient {
 // That day's date, as a request or a reply has it.
 pub fn on_day(number: Int) -> Text { "{date_of(number)}" }
 
-// A contract that leaves a balance of $730,000 after its deposit, so that each late day costs $200.
-pub fn contract_json(address: Str, due: Int = 9) -> Text {
-  json.object()
-    .put("address", address)
-    .put("vendor", "Vendor of {address}")
-    .put("buyer", "Buyer of {address}")
-    .put("price", 800_000)
-    .put("deposit", 70_000)
-    .put("contract_date", "2027-02-27")
-    .put("deposit_due", "2027-03-02")
-    .put("settlement_date", on_day(due))
-    .put("late_interest_percent", 10)
-    .put("grace_days", 2)
-    .finish()
+// A contract, with its dates as day numbers. A test names just the terms that it's about. The usual
+// ones leave a balance of $730,000 after the deposit, so that each late day costs $200. A number of
+// days that's none is left out of the request.
+pub data Terms {
+  address: Text = "1 Ash St",
+  price: Aud = 800_000,
+  deposit: Aud = 70_000,
+  signed_on: Int = -40,
+  deposit_due: Int = -40,
+  due: Int = 9,
+  late_interest_percent: Int = 10,
+  grace_days: Int? = 2,
+  remedy_days: Int? = none,
 }
 
-// A contract like `contract_json`'s, which dates from day -40, as does its deposit.
-pub fn old_contract(
-  due: Int,
-  grace_days: Int = 2,
-  remedy_days: Int? = none,
-  address: Str = "1 Ash St",
-) -> Text {
-  remedy = if remedy_days is some(days) { `,"remedy_days":` + "{days}" } else { "" }
-  contract_json(address, due)
-    .replace(`date":"2027-02-27`, `date":"` + on_day(-40))
-    .replace(`due":"2027-03-02`, `due":"` + on_day(-40))
-    .replace(`"grace_days":2`, `"grace_days":` + "{grace_days}{remedy}")
+pub fn Terms.json(self) -> Text {
+  var body = json.object()
+    .put("address", @address)
+    .put("vendor", "Vendor of {@address}")
+    .put("buyer", "Buyer of {@address}")
+    .put("price", @price)
+    .put("deposit", @deposit)
+    .put("contract_date", on_day(@signed_on))
+    .put("deposit_due", on_day(@deposit_due))
+    .put("settlement_date", on_day(@due))
+    .put("late_interest_percent", @late_interest_percent)
+  if @grace_days is some(days) { body = body.put("grace_days", days) }
+  if @remedy_days is some(days) { body = body.put("remedy_days", days) }
+  body.finish()
+}
+
+pub fn post_sale(client: TestClient, terms: Terms = Terms {}) -> Reply {
+  client.post("/sales", terms.json())
 }
 
 // Returns the sale's id.
-pub fn enter_sale(agent: TestClient, address: Str, due: Int = 9) -> Text {
-  agent.post("/sales", contract_json(address, due)).text_at("id")
+pub fn enter_sale(agent: TestClient, terms: Terms = Terms {}) -> Text {
+  post_sale(agent, terms).text_at("id")
+}
+
+pub fn correct_sale(client: TestClient, id: Str, terms: Terms) -> Reply {
+  client.put("/sales/{id}/contract", terms.json())
 }
 
 pub fn appoint(agent: TestClient, id: Str, name: Str, side: Str) {
@@ -120,30 +129,30 @@ pub fn open_office() -> Office {
   }
 }
 
-// Enters a sale whose deposit is paid, so that its balance is $730,000, and returns its id.
-pub fn Office.sale(self, address: Str, due: Int = 9, funds: Aud = 0) -> Text {
-  id = enter_sale(@agent, address, due)
+// Enters a sale with a representative for each side, and returns its id.
+pub fn Office.enter(self, terms: Terms) -> Text {
+  id = enter_sale(@agent, terms)
   appoint(@agent, id, "bea", "buyer")
   appoint(@agent, id, "vic", "vendor")
-  expect pay_deposit(@agent, id, 70_000, on: -2).status() == 200
-  expect set_net(@vendors, id, 800_000).status() == 200
-  if funds > 0 { expect add_fund(@buyers, id, funds).status() == 200 }
   id
 }
 
-// Enters a sale with an `old_contract`. If `net` is 0, no net proceeds are recorded.
-pub fn Office.old_sale(
+// Enters a sale on the usual terms, and records its money. An amount of 0 isn't recorded.
+pub fn Office.sale(
   self,
-  due: Int,
-  deposit_paid: Aud = 70_000,
-  net: Aud = 730_000,
   address: Str = "1 Ash St",
+  due: Int = 9,
+  funds: Aud = 0,
+  deposit_paid: Aud = 70_000,
+  net: Aud = 800_000,
 ) -> Text {
-  id = @agent.post("/sales", old_contract(due, address: address)).text_at("id")
-  appoint(@agent, id, "bea", "buyer")
-  appoint(@agent, id, "vic", "vendor")
-  expect pay_deposit(@agent, id, deposit_paid, on: -40).status() == 200
+  id = @enter(Terms { address, due })
+  if deposit_paid > 0 {
+    expect pay_deposit(@agent, id, deposit_paid, on: -40).status() == 200
+  }
+
   if net > 0 { expect set_net(@vendors, id, net).status() == 200 }
+  if funds > 0 { expect add_fund(@buyers, id, funds).status() == 200 }
   id
 }
 

@@ -1,8 +1,8 @@
 import tasks
 import server/scenarios { kill, start }
 import ../scene {
-  Office, add_fund, agree_to, appoint, give_credit, old_contract, on_day, open_office, promise,
-  serve, set_net, settle, sign_up, terminate, with_server,
+  Office, Terms, add_fund, agree_to, appoint, correct_sale, give_credit, on_day, open_office,
+  promise, serve, set_net, settle, sign_up, terminate, with_server,
 }
 
 with scenarios
@@ -10,7 +10,7 @@ with scenarios
 test "a buyer brings exactly their credit less, and not a cent less than that" {
   with_server(() => {
     office = open_office()
-    ash = office.old_sale(due: 0, net: 0)
+    ash = office.sale(due: 0, net: 0)
     funded = add_fund(office.buyers, ash, 728_000, on: -10)
     expect funded.text_at("outlook.status") == "stuck"
     expect funded.json_at("outlook.shortfall") == "2000.00"
@@ -36,7 +36,7 @@ test "a buyer brings exactly their credit less, and not a cent less than that" {
 test "a credit doesn't change the interest, and ends no notice or offer" {
   with_server(() => {
     office = open_office()
-    ash = office.old_sale(due: -10, net: 0)
+    ash = office.sale(due: -10, net: 0)
     _ = add_fund(office.buyers, ash, 731_050, on: -10)
     _ = serve(office.vendors, ash, "settlement", -2, costs: 550)
     _ = agree_to(office.buyers, ash, due: 5)
@@ -59,7 +59,7 @@ test "a credit doesn't change the interest, and ends no notice or offer" {
 test "a credit counts for a settlement on a day before it was entered" {
   with_server(() => {
     office = open_office()
-    ash = office.old_sale(due: -10, net: 0)
+    ash = office.sale(due: -10, net: 0)
     _ = add_fund(office.buyers, ash, 728_000, on: -10)
     _ = give_credit(office.vendors, ash, 2_000)
     expect settle(office.agent, [ash], on: -9).text_at("error") == "not_covered"
@@ -70,7 +70,7 @@ test "a credit counts for a settlement on a day before it was entered" {
 test "when a credit is removed as the sale settles on it, only one of the two succeeds" {
   with_server(() => {
     office = open_office()
-    ash = office.old_sale(due: 0, net: 0)
+    ash = office.sale(due: 0, net: 0)
     _ = add_fund(office.buyers, ash, 728_000)
     _ = give_credit(office.vendors, ash, 2_000)
     replies = simulate(only: [], () => tasks.map_index(2, i => {
@@ -83,8 +83,8 @@ test "when a credit is removed as the sale settles on it, only one of the two su
 }
 
 // Ash leaves $500,000, and $300,000 of that is promised to Birch.
-fn Office.ash_and_birch(self) -> (Text, Text) {
-  (ash, birch) = (@old_sale(due: 0, net: 500_000), @old_sale(due: 0, address: "2 Birch St"))
+fn Office.partly_promised_pair(self) -> (Text, Text) {
+  (ash, birch) = (@sale(due: 0, net: 500_000), @sale("2 Birch St", due: 0))
   @link(ash, birch, 300_000)
   (ash, birch)
 }
@@ -92,7 +92,7 @@ fn Office.ash_and_birch(self) -> (Text, Text) {
 test "a credit comes out of what the sale leaves the vendor" {
   with_server(() => {
     office = open_office()
-    (ash, birch) = office.ash_and_birch()
+    (ash, birch) = office.partly_promised_pair()
     credited = give_credit(office.vendors, ash, 2_000)
     expect credited.json_at("proceeds.net") == "500000.00"
     expect credited.json_at("proceeds.unpromised") == "198000.00"
@@ -105,7 +105,7 @@ test "a credit comes out of what the sale leaves the vendor" {
 test "a credit can come before the net proceeds, and outlasts a restart" {
   with_server(() => {
     office = open_office()
-    ash = office.old_sale(due: 0, net: 0)
+    ash = office.sale(due: 0, net: 0)
     expect give_credit(office.vendors, ash, 2_000).json_at("proceeds.unpromised") == "0.00"
     expect set_net(office.vendors, ash, 1_999.99).json_at("proceeds.unpromised") == "0.00"
     expect set_net(office.vendors, ash, 500_000).json_at("proceeds.unpromised") == "498000.00"
@@ -124,7 +124,7 @@ test "a credit can come before the net proceeds, and outlasts a restart" {
 test "the same money is never both credited and promised" {
   with_server(() => {
     office = open_office()
-    (ash, birch) = office.ash_and_birch()
+    (ash, birch) = office.partly_promised_pair()
     expect give_credit(office.vendors, ash, 200_000.01).text_at("error") == "already_promised"
     expect give_credit(office.vendors, ash, 500_000.01).text_at("error") == "already_promised"
     expect give_credit(office.vendors, ash, 200_000).json_at("proceeds.unpromised") == "0.00"
@@ -140,7 +140,7 @@ test "the same money is never both credited and promised" {
 test "of a credit and a promise of the same money at the same time, one is refused" {
   with_server(() => {
     office = open_office()
-    (ash, birch) = office.ash_and_birch()
+    (ash, birch) = office.partly_promised_pair()
     replies = simulate(only: [], () => tasks.map_index(2, i => {
       if i == 0 { return give_credit(office.vendors, ash, 200_000).status() }
       promise(office.linker, ash, birch, 500_000).status()
@@ -154,7 +154,7 @@ test "of a credit and a promise of the same money at the same time, one is refus
 test "only the vendor's side gives a credit, in dollars and cents" {
   with_server(() => {
     office = open_office()
-    ash = office.old_sale(due: 0, net: 0)
+    ash = office.sale(due: 0, net: 0)
     expect give_credit(office.buyers, ash, 2_000).status() == 403
     expect give_credit(office.agent, ash, 2_000).status() == 403
     expect give_credit(sign_up("sam"), ash, 2_000).status() == 404
@@ -170,16 +170,18 @@ test "only the vendor's side gives a credit, in dollars and cents" {
 test "a credit is never more than the price less the contract's deposit" {
   with_server(() => {
     office = open_office()
-    ash = office.old_sale(due: 0, deposit_paid: 30_000, net: 0)
+    ash = office.sale(due: 0, deposit_paid: 30_000, net: 0)
     expect give_credit(office.vendors, ash, 730_000.01).text_at("error") == "over_price"
     credited = give_credit(office.vendors, ash, 730_000)
     expect credited.json_at("owed.total") == "40000.00"
     expect credited.json_at("deposit.owing") == "40000.00"
 
-    (agent, path, contract) = (office.agent, "/sales/{ash}/contract", old_contract(due: 0))
-    expect agent.put(path, contract.replace("800000", "799999.99")).text_at("error") == "over_price"
-    expect agent.put(path, contract.replace("70000", "70000.01")).text_at("error") == "over_price"
-    expect agent.put(path, contract.replace("800000", "790000").replace("70000", "60000")).status()
+    (agent, terms) = (office.agent, Terms { due: 0 })
+    for refused in [Terms { ..terms, price: 799_999.99 }, Terms { ..terms, deposit: 70_000.01 }] {
+      expect correct_sale(agent, ash, refused).text_at("error") == "over_price"
+    }
+
+    expect correct_sale(agent, ash, Terms { ..terms, price: 790_000, deposit: 60_000 }).status()
       == 200
   })
 }
@@ -188,7 +190,7 @@ test "a credit stays as it was once the sale has ended, and still can't be promi
   is_settled = each(false, true)
   with_server(() => {
     office = open_office()
-    (ash, _) = office.ash_and_birch()
+    (ash, _) = office.partly_promised_pair()
     _ = add_fund(office.buyers, ash, 730_000)
     _ = give_credit(office.vendors, ash, 2_000)
     ended = if is_settled { settle(office.agent, [ash]) } else { terminate(office.agent, ash) }

@@ -5,7 +5,7 @@ import ../money { Aud }
 import ../samples { date_of }
 import ../views { ExtensionView }
 import ../scene {
-  Office, add_fund, agree_to, appoint, enter_sale, log_in, on_day, open_office, sign_up,
+  Office, Terms, add_fund, agree_to, appoint, enter_sale, log_in, on_day, open_office, sign_up,
   with_server,
 }
 
@@ -33,7 +33,7 @@ test "an extension takes effect once both sides have named the same date" {
 test "an extension keeps the names of the two who agreed, whatever becomes of them" {
   with_server(() => {
     (pat, ann, bea, bob) = (log_in("pat"), sign_up("ann"), sign_up("bea"), sign_up("bob"))
-    id = enter_sale(pat, "1 Ash St", due: 10)
+    id = enter_sale(pat, Terms { due: 10 })
     for (name, side) in [("bob", "buyer"), ("bea", "buyer"), ("ann", "vendor")] {
       appoint(pat, id, name, side)
     }

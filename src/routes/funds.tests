@@ -6,7 +6,7 @@ with scenarios
 test "the buyer's representative records, revises and removes funds" {
   with_server(() => {
     (pat, ann) = (log_in("pat"), sign_up("ann"))
-    id = enter_sale(pat, "1 Ash St")
+    id = enter_sale(pat)
     appoint(pat, id, "ann", "buyer")
     loan = "/sales/{id}/funds/{add_fund(ann, id, 600_000).text_at("funds.0.id")}"
     expect add_fund(ann, id, 130_000).int_at("funds.size") == 2
@@ -23,7 +23,7 @@ test "the buyer's representative records, revises and removes funds" {
 test "nobody else records funds, and the vendor's side isn't shown them" {
   with_server(() => {
     (pat, ann, bo) = (log_in("pat"), sign_up("ann"), sign_up("bo"))
-    id = enter_sale(pat, "1 Ash St")
+    id = enter_sale(pat)
     appoint(pat, id, "ann", "buyer")
     appoint(pat, id, "bo", "vendor")
     expect add_fund(pat, id, 1).status() == 403 and add_fund(bo, id, 1).status() == 403

@@ -3,22 +3,22 @@ import tasks
 import server/scenarios { Reply, day, kill, start, wait }
 import ../money { Aud }
 import ../scene {
-  Office, add_fund, agree_to, appoint, fund_json, old_contract, on_day, open_office, pay_deposit,
+  Office, Terms, add_fund, agree_to, correct_sale, fund_json, on_day, open_office, pay_deposit,
   serve, settle, sign_up, terminate, with_server,
 }
 
 with scenarios
 
 // Ash is overdue, and all of its proceeds are promised to Birch.
-fn Office.ash_and_birch(
+fn Office.overdue_pair(
   self,
   ash_due: Int = -10,
   loan: Aud = 740_000,
   loan_day: Int = 12,
   birch_deposit: Aud = 70_000,
 ) -> (Text, Text) {
-  ash = @old_sale(ash_due)
-  birch = @old_sale(due: 30, deposit_paid: birch_deposit, address: "2 Birch St")
+  ash = @sale(due: ash_due, net: 730_000)
+  birch = @sale("2 Birch St", due: 30, deposit_paid: birch_deposit)
   expect add_fund(@buyers, ash, loan, on: loan_day).status() == 200
   @link(ash, birch, 730_000)
   (ash, birch)
@@ -41,7 +41,7 @@ fn statuses(sale: Reply) -> List<Text> {
 test "the vendor's side serves a notice once the contract allows, and both sides see it" {
   with_server(() => {
     office = open_office()
-    (ash, _) = office.ash_and_birch()
+    (ash, _) = office.overdue_pair()
     expect serve(office.vendors, ash, "settlement", -8).text_at("error") == "too_early"
     expect serve(office.vendors, ash, "settlement", 1).text_at("error") == "in_the_future"
     expect serve(office.vendors, ash, "deposit", -2).text_at("error") == "too_early"
@@ -78,7 +78,7 @@ test "the vendor's side serves a notice once the contract allows, and both sides
 test "a notice runs through its last day, and still stands once it has expired" {
   with_server(() => {
     office = open_office()
-    ash = office.old_sale(due: -10)
+    ash = office.sale(due: -10)
     body = json.object().put("ground", "settlement").put("served_on", on_day(-7)).finish()
     expect office.vendors.post("/sales/{ash}/notices", body).json_at("served_notices.0.costs")
       == "0.00"
@@ -94,11 +94,10 @@ test "a notice runs through its last day, and still stands once it has expired" 
 test "a contract gives 1 to 365 days to remedy, and 14 if it doesn't say" {
   with_server(() => {
     office = open_office()
-    ash = office.old_sale(due: -10)
+    ash = office.sale(due: -10)
     expect office.agent.get("/sales/{ash}").int_at("contract.remedy_days") == 14
     for (days, status) in [(0, 400), (366, 400), (1, 200), (365, 200)] {
-      expect office.agent.put("/sales/{ash}/contract", old_contract(-10, remedy_days: days))
-          .status()
+      expect correct_sale(office.agent, ash, Terms { due: -10, remedy_days: days }).status()
         == status
     }
 
@@ -109,7 +108,7 @@ test "a contract gives 1 to 365 days to remedy, and 14 if it doesn't say" {
 test "only the vendor's side withdraws a notice, and a sale has at most 20" {
   with_server(() => {
     office = open_office()
-    ash = office.old_sale(due: -10)
+    ash = office.sale(due: -10)
     for at in 0..20 {
       expect statuses(office.serve_on(ash))[at] == "running"
       expect statuses(office.vendors.delete(office.notice_path(ash, at)))[at] == "withdrawn"
@@ -127,7 +126,7 @@ test "only the vendor's side withdraws a notice, and a sale has at most 20" {
 test "when two people serve a notice at once, only one of the two stands" {
   with_server(() => {
     office = open_office()
-    (ash, _) = office.ash_and_birch()
+    (ash, _) = office.overdue_pair()
     replies = simulate(only: [], () => tasks.map_index(2, i => {
       serve(if i == 0 { office.vendors } else { office.linker }, ash, "settlement", -2).status()
     }))
@@ -141,7 +140,7 @@ test "an agreed extension withdraws a settlement notice, and an offer doesn't" {
   first = each(0, 1)
   with_server(() => {
     office = open_office()
-    (ash, _) = office.ash_and_birch(ash_due: -30)
+    (ash, _) = office.overdue_pair(ash_due: -30)
     sides = [office.buyers, office.vendors]
     expect statuses(serve(office.vendors, ash, "settlement", -20, costs: 550)) == ["expired"]
     expect statuses(agree_to(sides[first], ash, due: 12)) == ["expired"]
@@ -164,7 +163,7 @@ test "an agreed extension withdraws a settlement notice, and an offer doesn't" {
 test "once a settlement notice is entered, an extension takes the vendor's agreement afresh" {
   with_server(() => {
     office = open_office()
-    ash = office.old_sale(due: -30)
+    ash = office.sale(due: -30)
     _ = agree_to(office.vendors, ash, due: 5)
     expect serve(office.vendors, ash, "settlement", -28).text_at("error") == "too_early"
     expect office.buyers.get("/sales/{ash}").text_at("extension_offer.side") == "vendor"
@@ -183,7 +182,7 @@ test "a buyer's offer outlasts any notice, and a vendor's outlasts a deposit not
   (side, ground) = each(("buyer", "settlement"), ("buyer", "deposit"), ("vendor", "deposit"))
   with_server(() => {
     office = open_office()
-    ash = office.old_sale(due: -30, deposit_paid: 30_000)
+    ash = office.sale(due: -30, deposit_paid: 30_000)
     _ = agree_to(if side == "buyer" { office.buyers } else { office.vendors }, ash, due: 5)
     expect serve(office.vendors, ash, ground, -15).text_at("extension_offer.side") == side
   })
@@ -192,7 +191,7 @@ test "a buyer's offer outlasts any notice, and a vendor's outlasts a deposit not
 test "when a notice is entered as the vendor's offer is accepted, only one of them takes effect" {
   with_server(() => {
     office = open_office()
-    ash = office.old_sale(due: -30)
+    ash = office.sale(due: -30)
     _ = agree_to(office.vendors, ash, due: 5)
     replies = simulate(only: [], () => tasks.map_index(2, i => {
       if i == 0 { office.serve_on(ash) } else { agree_to(office.buyers, ash, due: 5) }
@@ -210,7 +209,7 @@ test "when a notice is entered as the vendor's offer is accepted, only one of th
 test "a deposit notice outlasts an extension, and stays remedied once the deposit has been paid" {
   with_server(() => {
     office = open_office()
-    (_, birch) = office.ash_and_birch(birch_deposit: 30_000)
+    (_, birch) = office.overdue_pair(birch_deposit: 30_000)
     expect statuses(serve(office.vendors, birch, "deposit", -20, costs: 330)) == ["expired"]
     _ = agree_to(office.buyers, birch, due: 40)
     expect statuses(agree_to(office.vendors, birch, due: 40)) == ["expired"]
@@ -235,18 +234,10 @@ test "a deposit notice outlasts an extension, and stays remedied once the deposi
   })
 }
 
-// A contract that's due today, whose deposit was due on day -10.
-fn late_deposit_contract(deposit: Aud = 70_000, grace_days: Int = 2) -> Text {
-  old_contract(due: 0, grace_days: grace_days)
-    .replace(`due":"` + on_day(-40), `due":"` + on_day(-10))
-    .replace("70000", "{deposit}")
-}
-
-// A sale on that contract, with no payments, and a deposit notice that was served on day -2.
+// Ash is due today, and none of its deposit is paid. That was due on day -10, and a notice was
+// served on day -2.
 fn Office.sale_under_notice(self) -> Text {
-  id = @agent.post("/sales", late_deposit_contract()).text_at("id")
-  appoint(@agent, id, "bea", "buyer")
-  appoint(@agent, id, "vic", "vendor")
+  id = @enter(Terms { deposit_due: -10, due: 0 })
   expect statuses(serve(@vendors, id, "deposit", -2, costs: 330)) == ["running"]
   id
 }
@@ -295,7 +286,8 @@ test "correcting the deposit to what came before a notice withdraws it" {
     office = open_office()
     ash = office.sale_under_notice()
     expect statuses(pay_deposit(office.agent, ash, 30_000, on: -10)) == ["running"]
-    corrected = office.agent.put("/sales/{ash}/contract", late_deposit_contract(30_000, grace_days))
+    terms = Terms { deposit: 30_000, deposit_due: -10, due: 0, grace_days }
+    corrected = correct_sale(office.agent, ash, terms)
     expect statuses(corrected) == ["withdrawn"] and corrected.json_at("owed.total") == "770000.00"
   })
 }
@@ -303,40 +295,37 @@ test "correcting the deposit to what came before a notice withdraws it" {
 test "a correction can't make a notice early, or bring its last day forward" {
   with_server(() => {
     office = open_office()
-    (ash, _) = office.ash_and_birch()
-    (agent, path) = (office.agent, "/sales/{ash}/contract")
+    (ash, _) = office.overdue_pair()
+    agent = office.agent
     _ = office.serve_on(ash)
-    expect agent.put(path, old_contract(-10, grace_days: 7)).status() == 200
-    expect agent.put(path, old_contract(-10, grace_days: 8)).text_at("error") == "notice_served"
-    expect agent.put(path, old_contract(-4)).text_at("error") == "notice_served"
+    expect correct_sale(agent, ash, Terms { due: -10, grace_days: 7 }).status() == 200
+    expect correct_sale(agent, ash, Terms { due: -10, grace_days: 8 }).text_at("error")
+      == "notice_served"
+    expect correct_sale(agent, ash, Terms { due: -4 }).text_at("error") == "notice_served"
     expect agent.get("/sales/{ash}").int_at("contract.grace_days") == 7
 
-    corrected = agent.put(path, old_contract(-10, remedy_days: 1))
+    corrected = correct_sale(agent, ash, Terms { due: -10, remedy_days: 1 })
     expect statuses(corrected) == ["running"]
     expect corrected.text_at("served_notices.0.remedy_by") == on_day(12)
-    expect agent.put(path, old_contract(-10, remedy_days: 0)).status() == 400
+    expect correct_sale(agent, ash, Terms { due: -10, remedy_days: 0 }).status() == 400
 
     _ = office.vendors.delete(office.notice_path(ash))
-    expect agent.put(path, old_contract(-10, grace_days: 8)).status() == 200
+    expect correct_sale(agent, ash, Terms { due: -10, grace_days: 8 }).status() == 200
   })
-}
-
-fn Office.correct_remedy_days(self, id: Str, due: Int, days: Int) -> Reply {
-  @agent.put("/sales/{id}/contract", old_contract(due, remedy_days: days))
 }
 
 test "a correction gives a notice the time that the contract does, and never takes any away" {
   with_server(() => {
     office = open_office()
-    ash = office.old_sale(due: -10)
-    _ = office.correct_remedy_days(ash, due: -10, days: 1)
+    ash = office.sale(due: -10)
+    _ = correct_sale(office.agent, ash, Terms { due: -10, remedy_days: 1 })
     _ = add_fund(office.buyers, ash, 740_000, on: 5)
     served = office.serve_on(ash)
     expect statuses(served) == ["expired"] and ids_at(served, "outlook.at_risk_from") == [ash]
     expect served.text_at("served_notices.0.remedy_by") == on_day(-1)
 
     for (days, last_day) in [(14, 12), (5, 12), (20, 18)] {
-      corrected = office.correct_remedy_days(ash, due: -10, days: days)
+      corrected = correct_sale(office.agent, ash, Terms { due: -10, remedy_days: days })
       expect corrected.text_at("served_notices.0.remedy_by") == on_day(last_day)
       expect statuses(corrected) == ["running"]
         and corrected.json_at("outlook.at_risk_from") == "[]"
@@ -348,13 +337,13 @@ test "a correction gives a notice the time that the contract does, and never tak
 test "a correction moves only a notice that stands, which may have expired even so" {
   with_server(() => {
     office = open_office()
-    ash = office.old_sale(due: -30)
-    _ = office.correct_remedy_days(ash, due: -30, days: 1)
+    ash = office.sale(due: -30)
+    _ = correct_sale(office.agent, ash, Terms { due: -30, remedy_days: 1 })
     _ = serve(office.vendors, ash, "settlement", -20)
     _ = office.vendors.delete(office.notice_path(ash))
     _ = serve(office.vendors, ash, "settlement", -15)
 
-    corrected = office.correct_remedy_days(ash, due: -30, days: 14)
+    corrected = correct_sale(office.agent, ash, Terms { due: -30, remedy_days: 14 })
     expect corrected.text_at("served_notices.0.remedy_by") == on_day(-19)
     expect corrected.text_at("served_notices.1.remedy_by") == on_day(-1)
     expect statuses(corrected) == ["withdrawn", "expired"]
@@ -365,20 +354,21 @@ test "a correction moves only a notice that stands, which may have expired even 
 test "a correction that leaves no deposit owing remedies a notice, which still can't be made early" {
   with_server(() => {
     office = open_office()
-    birch = office.old_sale(due: 30, deposit_paid: 20_000)
-    (agent, path) = (office.agent, "/sales/{birch}/contract")
+    birch = office.sale(due: 30, deposit_paid: 20_000)
+    agent = office.agent
     _ = serve(office.vendors, birch, "deposit", -20)
     _ = pay_deposit(agent, birch, 10_000, on: -20)
-    expect statuses(agent.put(path, old_contract(30).replace("70000", "30000"))) == ["remedied"]
-    expect statuses(agent.put(path, old_contract(30, grace_days: 19))) == ["remedied"]
-    expect agent.put(path, old_contract(30, grace_days: 20)).text_at("error") == "notice_served"
+    expect statuses(correct_sale(agent, birch, Terms { due: 30, deposit: 30_000 })) == ["remedied"]
+    expect statuses(correct_sale(agent, birch, Terms { due: 30, grace_days: 19 })) == ["remedied"]
+    expect correct_sale(agent, birch, Terms { due: 30, grace_days: 20 }).text_at("error")
+      == "notice_served"
   })
 }
 
 test "a sale isn't ready, or settled, a cent short of its notice's costs" {
   with_server(() => {
     office = open_office()
-    (ash, _) = office.ash_and_birch(loan: 732_549.99, loan_day: -10)
+    (ash, _) = office.overdue_pair(loan: 732_549.99, loan_day: -10)
     expect office.outlook(ash).text_at("status") == "ready"
     served = office.serve_on(ash)
     expect served.text_at("outlook.status") == "stuck"
@@ -403,7 +393,7 @@ test "a settlement may be dated on the day of a notice, or before one that's wit
   is_withdrawn = each(false, true)
   with_server(() => {
     office = open_office()
-    (ash, _) = office.ash_and_birch(loan_day: -10)
+    (ash, _) = office.overdue_pair(loan_day: -10)
     _ = office.serve_on(ash)
     if is_withdrawn { _ = office.vendors.delete(office.notice_path(ash)) }
     expect settle(office.agent, [ash], on: if is_withdrawn { -3 } else { -2 }).status() == 200
@@ -415,8 +405,8 @@ test "a settlement may be dated on the day of a notice, or before one that's wit
 test "whom an offer would endanger allows for the costs that agreeing would cancel" {
   with_server(() => {
     office = open_office()
-    (ash, birch) = office.ash_and_birch(loan: 730_000, loan_day: 0)
-    cedar = office.old_sale(due: 40, address: "3 Cedar St")
+    (ash, birch) = office.overdue_pair(loan: 730_000, loan_day: 0)
+    cedar = office.sale("3 Cedar St", due: 40)
     expect add_fund(office.buyers, birch, 730_000).status() == 200
     expect office.vendors.delete("/sales/{ash}/promises/{birch}").status() == 200
     office.link(ash, cedar, 729_000)
@@ -438,7 +428,7 @@ fn ids_at(reply: Reply, path: Str) -> List<Text> {
 test "a sale that will miss its notice puts at risk every sale that it pays toward" {
   with_server(() => {
     office = open_office()
-    (ash, birch) = office.ash_and_birch()
+    (ash, birch) = office.overdue_pair()
     served = office.serve_on(ash)
     expect served.text_at("outlook.status") == "delayed"
     expect served.text_at("outlook.earliest_date") == on_day(12)
@@ -446,8 +436,8 @@ test "a sale that will miss its notice puts at risk every sale that it pays towa
     expect ids_at(office.agent.get("/sales/{ash}/chain?late_until={on_day(13)}"), "at_risk")
       == [ash, birch]
 
-    cedar = office.old_sale(due: 30, address: "3 Cedar St")
-    dale = office.old_sale(due: 30, address: "4 Dale St")
+    cedar = office.sale("3 Cedar St", due: 30)
+    dale = office.sale("4 Dale St", due: 30)
     for id in [cedar, dale] { _ = add_fund(office.buyers, id, 730_000) }
     office.link(birch, cedar, 1_000)
     office.link(dale, ash, 1_000)
@@ -470,7 +460,7 @@ test "a sale that will miss its notice puts at risk every sale that it pays towa
 test "in a circle, a sale that will miss two notices is named once" {
   with_server(() => {
     office = open_office()
-    (ash, birch) = office.ash_and_birch(loan_day: 13)
+    (ash, birch) = office.overdue_pair(loan_day: 13)
     office.link(birch, ash, 1)
     payment = office.agent.get("/sales/{ash}").text_at("deposit.payments.0.id")
     _ = office.agent.delete("/sales/{ash}/deposits/{payment}")
@@ -483,7 +473,7 @@ test "in a circle, a sale that will miss two notices is named once" {
 test "the vendor gets the deposit only once a notice has expired" {
   with_server(() => {
     office = open_office()
-    (ash, birch) = office.ash_and_birch(ash_due: -30)
+    (ash, birch) = office.overdue_pair(ash_due: -30)
     expect statuses(serve(office.vendors, ash, "settlement", -14, costs: 550)) == ["running"]
     expect terminate(office.agent, ash, "default").text_at("error") == "no_expired_notice"
     _ = office.vendors.delete(office.notice_path(ash))
@@ -509,7 +499,7 @@ test "the vendor gets the deposit only once a notice has expired" {
 test "a terminated sale shows its notices as they were that day" {
   with_server(() => {
     office = open_office()
-    birch = office.old_sale(due: -10, deposit_paid: 30_000)
+    birch = office.sale(due: -10, deposit_paid: 30_000)
     _ = serve(office.vendors, birch, "deposit", -20)
     _ = office.serve_on(birch)
     expect terminate(office.agent, birch, "rescinded").text_at("termination.deposit_to") == "buyer"
@@ -524,7 +514,7 @@ test "when a notice ends as the sale is terminated for default, only one of the 
   is_paid = each(false, true)
   with_server(() => {
     office = open_office()
-    birch = office.old_sale(due: 30, deposit_paid: 30_000)
+    birch = office.sale(due: 30, deposit_paid: 30_000)
     _ = serve(office.vendors, birch, "deposit", -20)
     notice = office.notice_path(birch)
     replies = simulate(only: [], () => tasks.map_index(2, i => {

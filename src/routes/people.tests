@@ -1,8 +1,8 @@
 import tasks
 import server/scenarios { anonymous, as_user, kill, start }
 import ../scene {
-  add_fund, agree_to, appoint, contract_json, enter_sale, give_credit, log_in, on_day, open_office,
-  settle, sign_up, with_server,
+  Terms, add_fund, agree_to, appoint, enter_sale, give_credit, log_in, on_day, open_office,
+  post_sale, settle, sign_up, with_server,
 }
 
 with scenarios
@@ -13,14 +13,14 @@ test "the principal appoints and dismisses agents" {
     expect alex.put("/agents/alex", "").status() == 403
     expect pat.put("/agents/nobody", "").status() == 404
     expect pat.put("/agents/alex", "").status() == 204
-    id = enter_sale(alex, "1 Ash St")
+    id = enter_sale(alex)
 
     _ = sign_up("bo")
     expect alex.put("/agents/bo", "").status() == 403
     expect pat.delete("/agents/pat").text_at("error") == "is_principal"
 
     expect pat.delete("/agents/alex").status() == 204
-    expect alex.post("/sales", contract_json("2 Ash St")).status() == 403
+    expect post_sale(alex, Terms { address: "2 Ash St" }).status() == 403
     expect alex.get("/sales/{id}").status() == 404
   })
 }
@@ -29,7 +29,7 @@ test "a dismissed agent acts in no sale until they're appointed again" {
   with_server(() => {
     (office, amy) = (open_office(), sign_up("amy"))
     pat = office.agent
-    (ash, birch) = (office.old_sale(due: 0), office.old_sale(due: 0, address: "2 Birch St"))
+    (ash, birch) = (office.sale(due: 0), office.sale("2 Birch St", due: 0))
     expect pat.put("/agents/amy", "").status() == 204
     appoint(amy, ash, "amy", "vendor")
     expect give_credit(amy, ash, 2_000).status() == 200
@@ -64,7 +64,7 @@ test "a dismissed agent acts in no sale until they're appointed again" {
 test "a dismissal leaves what the agent agreed, and other people's offers and appointments" {
   with_server(() => {
     (office, amy, bob) = (open_office(), sign_up("amy"), sign_up("bob"))
-    (pat, ash) = (office.agent, office.old_sale(due: 0))
+    (pat, ash) = (office.agent, office.sale(due: 0))
     appoint(pat, ash, "amy", "buyer")
     for _ in 0..2 { expect pat.put("/agents/amy", "").status() == 204 }
     appoint(amy, ash, "bob", "buyer")
@@ -82,7 +82,7 @@ test "a dismissal leaves what the agent agreed, and other people's offers and ap
 test "an agent who appoints herself and makes an offer as she's dismissed keeps neither" {
   with_server(() => {
     (pat, amy) = (log_in("pat"), sign_up("amy"))
-    ash = enter_sale(pat, "1 Ash St")
+    ash = enter_sale(pat)
     expect pat.put("/agents/amy", "").status() == 204
     _ = simulate(only: [], () => tasks.map_index(2, i => {
       if i == 1 { return pat.delete("/agents/amy") }
@@ -98,7 +98,7 @@ test "an agent who appoints herself and makes an offer as she's dismissed keeps 
 test "a representative sees a sale only while they act in it" {
   with_server(() => {
     (pat, ann) = (log_in("pat"), sign_up("ann"))
-    (hers, other) = (enter_sale(pat, "1 Ash St"), enter_sale(pat, "2 Birch St"))
+    (hers, other) = (enter_sale(pat), enter_sale(pat, Terms { address: "2 Birch St" }))
     appoint(pat, hers, "ann", "buyer")
     expect ann.get("/sales/{hers}").text_at("representatives.0.side") == "buyer"
     expect ann.get("/sales/{other}").status() == 404
@@ -114,7 +114,7 @@ test "a representative sees a sale only while they act in it" {
 test "nobody acts for both sides of a sale" {
   with_server(() => {
     (pat, _) = (log_in("pat"), sign_up("ann"))
-    id = enter_sale(pat, "1 Ash St")
+    id = enter_sale(pat)
     appoint(pat, id, "ann", "buyer")
     refused = pat.put("/sales/{id}/representatives/ann", `{"side":"vendor"}`)
     expect refused.text_at("error") == "acts_for_other_side"
@@ -134,7 +134,7 @@ test "whatever name someone can sign up with, they can be appointed and removed 
   (before, after) = each(("", "nn"), ("a", "n"), ("an", ""))
   with_server(() => {
     pat = log_in("pat")
-    id = enter_sale(pat, "1 Ash St")
+    id = enter_sale(pat)
     for mark in ` !"#$%&'()*+,-./:;<=>?@[\]^_{|}~7Zéß名🏠`.chars {
       name = "{before}{mark}{after}"
       login = json.object().put("name", name).put("password", "a long password").finish()

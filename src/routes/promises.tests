@@ -1,14 +1,17 @@
 import tasks
 import server/scenarios { TestClient }
-import ../scene { appoint, enter_sale, log_in, promise, set_net, sign_up, with_server }
+import ../scene { Terms, appoint, enter_sale, log_in, promise, set_net, sign_up, with_server }
 
 with scenarios
 
 // Ann acts for someone who has sold one home, which leaves $500,000, and bought two.
 fn sold_one_bought_two() -> (TestClient, Text, [Text; 2]) {
   (pat, ann) = (log_in("pat"), sign_up("ann"))
-  sold = enter_sale(pat, "1 Ash St")
-  bought = [enter_sale(pat, "2 Birch St"), enter_sale(pat, "3 Cedar St")]
+  sold = enter_sale(pat)
+  bought = [
+    enter_sale(pat, Terms { address: "2 Birch St" }),
+    enter_sale(pat, Terms { address: "3 Cedar St" }),
+  ]
   appoint(pat, sold, "ann", "vendor")
   for id in bought { appoint(pat, id, "ann", "buyer") }
   expect promise(ann, sold, bought[0], 0.01).text_at("error") == "already_promised"
@@ -63,7 +66,7 @@ test "a promise takes someone who acts for the one's vendor and the other's buye
     expect promise(bo, sold, first, 1).status() == 403
     expect promise(pat, sold, first, 1).status() == 403
     expect promise(ann, sold, sold, 1).status() == 403
-    expect promise(ann, sold, enter_sale(pat, "4 Dune St"), 1).status() == 404
+    expect promise(ann, sold, enter_sale(pat, Terms { address: "4 Dune St" }), 1).status() == 404
 
     _ = promise(ann, sold, second, 1)
     expect not bo.get("/sales/{sold}").contains("500000.00")

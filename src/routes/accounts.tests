@@ -22,6 +22,23 @@ fn lets_in(reply: Reply) -> Bool {
   reply.contains(`"token"`) and as_user("holder").with_login(reply).get("/sales").status() == 200
 }
 
+test "logging out ends one token and leaves another, even after a restart" {
+  with_server(() => {
+    office = open_office()
+    (ash, other) = (office.sale(due: 0), scene.log_in("bea"))
+    expect office.buyers.post("/logout", "").status() == 204
+    for restarts in [false, true] {
+      if restarts {
+        power_loss()
+        start([])
+      }
+
+      expect office.buyers.get("/sales/{ash}").status() == 401
+      expect other.get("/sales/{ash}").status() == 200
+    }
+  })
+}
+
 test "the principal's new password ends her old one and her tokens, even after a restart" {
   with_server(() => {
     tokens = [scene.log_in("pat"), scene.log_in("pat")]

@@ -43,3 +43,12 @@ test "a deposit is overdue from midnight at the agency" {
     expect pay_deposit(pat, id, 70_000).json_at("deposit.is_overdue") == "false"
   })
 }
+
+test "a deposit has at most 20 payments" {
+  with_server(() => {
+    pat = log_in("pat")
+    id = enter_sale(pat, Terms { due: 0 })
+    for _ in 0..20 { expect pay_deposit(pat, id, 1).status() == 200 }
+    expect pay_deposit(pat, id, 1).text_at("error") == "too_many"
+  })
+}

@@ -5,8 +5,8 @@ import ../money { Aud }
 import ../samples { date_of }
 import ../views { ExtensionView }
 import ../scene {
-  Office, Terms, add_fund, agree_to, appoint, enter_sale, log_in, on_day, open_office, sign_up,
-  with_server,
+  Office, Terms, add_fund, agree_to, appoint, correct_sale, enter_sale, log_in, on_day, open_office,
+  settle, sign_up, with_server,
 }
 
 with scenarios
@@ -93,6 +93,29 @@ test "interest counts from the extended date, which can't be in the past" {
     expect agree_to(office.vendors, id, due: 15).json_at("owed.interest") == "0.00"
     wait(day * 2)
     expect office.agent.get("/sales/{id}").json_at("owed.interest") == "200.00"
+  })
+}
+
+test "an agreed extension can't be brought forward, and a sale has at most 100" {
+  with_server(() => {
+    office = open_office()
+    (ash, sides) = (office.sale(due: 0, funds: 730_000), [office.buyers, office.vendors])
+    for side in sides { _ = agree_to(side, ash, due: 20) }
+    for side in sides {
+      expect agree_to(side, ash, due: 10).text_at("error") == "not_later"
+    }
+
+    expect correct_sale(office.agent, ash, Terms { due: 10 }).text_at("error") == "extended"
+    expect settle(office.agent, [ash]).text_at("error") == "not_due"
+
+    for due in 21..=119 {
+      for side in sides { expect agree_to(side, ash, due).status() == 200 }
+    }
+
+    expect office.agent.get("/sales/{ash}").int_at("extensions.size") == 100
+    for side in sides {
+      expect agree_to(side, ash, due: 120).text_at("error") == "too_many"
+    }
   })
 }
 

@@ -1,5 +1,7 @@
 import server/scenarios
-import ../scene { add_fund, appoint, enter_sale, fund_json, log_in, on_day, sign_up, with_server }
+import ../scene {
+  add_fund, appoint, enter_sale, fund_json, log_in, on_day, open_office, sign_up, with_server,
+}
 
 with scenarios
 
@@ -31,5 +33,14 @@ test "nobody else records funds, and the vendor's side isn't shown them" {
     _ = add_fund(ann, id, 612_345)
     expect pat.get("/sales/{id}").contains("612345.00")
     expect not bo.get("/sales/{id}").contains("612345.00")
+  })
+}
+
+test "a sale has at most 20 funds" {
+  with_server(() => {
+    office = open_office()
+    id = office.sale(due: 0, deposit_paid: 0)
+    for _ in 0..20 { expect add_fund(office.buyers, id, 1).status() == 200 }
+    expect add_fund(office.buyers, id, 1).text_at("error") == "too_many"
   })
 }

@@ -365,6 +365,33 @@ test "a correction that leaves no deposit owing remedies a notice, which still c
   })
 }
 
+test "a correction that remedies a notice doesn't also give it more time" {
+  cases: List<(Aud, Text, Int)> = [(30_000, "remedied", -19), (70_000, "running", 10)]
+  (deposit, status, last_day) = each(cases)
+  with_server(() => {
+    office = open_office()
+    ash = office.enter(Terms { due: 0, remedy_days: 1 })
+    _ = pay_deposit(office.agent, ash, 30_000, on: -20)
+    expect statuses(serve(office.vendors, ash, "deposit", -20, costs: 330)) == ["expired"]
+
+    corrected = correct_sale(office.agent, ash, Terms { deposit, due: 0, remedy_days: 30 })
+    expect statuses(corrected) == [status] and corrected.json_at("owed.total") == "770330.00"
+    expect corrected.text_at("served_notices.0.remedy_by") == on_day(last_day)
+  })
+}
+
+test "correcting the deposit to nothing withdraws its notice for good" {
+  with_server(() => {
+    office = open_office()
+    ash = office.sale(due: 0, deposit_paid: 0)
+    expect statuses(serve(office.vendors, ash, "deposit", -2, costs: 330)) == ["running"]
+    for deposit in [Aud(0), 70_000] {
+      corrected = correct_sale(office.agent, ash, Terms { deposit, due: 0 })
+      expect statuses(corrected) == ["withdrawn"] and corrected.json_at("owed.total") == "800000.00"
+    }
+  })
+}
+
 test "a sale isn't ready, or settled, a cent short of its notice's costs" {
   with_server(() => {
     office = open_office()

@@ -121,6 +121,22 @@ test "nobody acts for both sides of a sale" {
   })
 }
 
+test "a sale has at most 20 representatives, who can each be appointed again" {
+  with_server(() => {
+    office = open_office()
+    (pat, id) = (office.agent, office.sale(due: 0, deposit_paid: 0))
+    for number in 3..=20 {
+      _ = sign_up("ann{number}")
+      appoint(pat, id, "ann{number}", "buyer")
+    }
+
+    refused = pat.put("/sales/{id}/representatives/lin", `{"side":"buyer"}`)
+    expect refused.text_at("error") == "too_many"
+    appoint(pat, id, "vic", "vendor")
+    expect pat.get("/sales/{id}").int_at("representatives.size") == 20
+  })
+}
+
 test "an email address is refused as a name, since nobody could appoint its owner" {
   with_server(() => {
     for route in ["/join", "/login"] {

@@ -1,6 +1,8 @@
 import tasks
 import server/scenarios { TestClient }
-import ../scene { Terms, appoint, enter_sale, log_in, promise, set_net, sign_up, with_server }
+import ../scene {
+  Office, Terms, appoint, enter_sale, log_in, open_office, promise, set_net, sign_up, with_server,
+}
 
 with scenarios
 
@@ -70,5 +72,34 @@ test "a promise takes someone who acts for the one's vendor and the other's buye
 
     _ = promise(ann, sold, second, 1)
     expect not bo.get("/sales/{sold}").contains("500000.00")
+  })
+}
+
+// Returns Ash and 21 other sales, which each leave $500,000. `linker` acts for `in_ash` there, and
+// for `in_others` in the rest.
+fn Office.crowd(self, in_ash: Str, in_others: Str) -> (Text, List<Text>) {
+  ash = @sale(due: 0, net: 500_000)
+  others = List.filled_by(21, at => @sale("{at} Birch St", due: 0, net: 500_000))
+  appoint(@agent, ash, "lin", in_ash)
+  for id in others { appoint(@agent, id, "lin", in_others) }
+  (ash, others)
+}
+
+test "a sale makes at most 20 promises, which can still be changed" {
+  with_server(() => {
+    office = open_office()
+    (ash, others) = office.crowd(in_ash: "vendor", in_others: "buyer")
+    for to in others[..20] { expect promise(office.linker, ash, to, 1).status() == 200 }
+    expect promise(office.linker, ash, others[20], 1).text_at("error") == "too_many"
+    expect promise(office.linker, ash, others[0], 2).json_at("proceeds.unpromised") == "499979.00"
+  })
+}
+
+test "a sale gets at most 20 promises" {
+  with_server(() => {
+    office = open_office()
+    (ash, others) = office.crowd(in_ash: "buyer", in_others: "vendor")
+    for from in others[..20] { expect promise(office.linker, from, ash, 1).status() == 200 }
+    expect promise(office.linker, others[20], ash, 1).text_at("error") == "too_many"
   })
 }

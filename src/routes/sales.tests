@@ -3,7 +3,7 @@ import tasks
 import server/scenarios { anonymous, day, kill, start, wait }
 import ../scene {
   Terms, agree_to, correct_sale, enter_sale, log_in, on_day, open_office, pay_deposit, post_sale,
-  settle, sign_up, terminate, with_server,
+  set_net, settle, sign_up, terminate, with_server,
 }
 
 with scenarios
@@ -61,6 +61,15 @@ test "sales are listed a page at a time" {
   })
 }
 
+test "a page has 1 to 200 sales" {
+  with_server(() => {
+    pat = log_in("pat")
+    for (limit, status) in [(0, 400), (1, 200), (200, 200), (201, 400)] {
+      expect pat.get("/sales?limit={limit}").status() == status
+    }
+  })
+}
+
 test "a late sale shows its interest, and when a default notice may be issued" {
   with_server(() => {
     pat = log_in("pat")
@@ -100,6 +109,22 @@ test "an agent corrects a contract, unless that contradicts what's been recorded
 
     _ = terminate(agent, id)
     expect correct_sale(agent, id, terms).text_at("error") == "closed"
+  })
+}
+
+test "a correction resets the days that it leaves out, and leaves the net proceeds" {
+  with_server(() => {
+    office = open_office()
+    ash = office.enter(Terms { due: -3, grace_days: 7, remedy_days: 21 })
+    _ = pay_deposit(office.agent, ash, 70_000, on: -40)
+    expect set_net(office.vendors, ash, 500_000).text_at("default_notices.0.from") == on_day(5)
+
+    corrected = correct_sale(office.agent, ash, Terms { price: 790_000, due: -3, grace_days: none })
+    expect corrected.int_at("contract.grace_days") == 0
+    expect corrected.int_at("contract.remedy_days") == 14
+    expect corrected.text_at("default_notices.0.ground") == "settlement"
+    expect corrected.text_at("default_notices.0.from") == on_day(-2)
+    expect corrected.json_at("proceeds.net") == "500000.00"
   })
 }
 

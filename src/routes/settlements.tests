@@ -121,6 +121,19 @@ test "a promise can be withdrawn from a sale that settled without it" {
   })
 }
 
+test "a promise is spent if its sale settles later on the same day, even if it wasn't needed" {
+  with_server(() => {
+    office = open_office()
+    ash = office.sale("1 Ash St", due: 0, funds: 730_000, net: 500_000)
+    birch = office.sale("2 Birch St", due: 0, funds: 730_000)
+    office.link(ash, birch, 500_000)
+    for id in [birch, ash] { expect settle(office.agent, [id]).status() == 200 }
+    expect office.vendors.delete("/sales/{ash}/promises/{birch}").text_at("error") == "closed"
+    expect office.vendors.get("/sales/{ash}").json_at("proceeds.unpromised") == "0.00"
+    expect office.agent.get("/sales/{ash}/chain").text_at("error") == "closed"
+  })
+}
+
 test "a terminated sale pays for nothing, and a promise to one can be withdrawn" {
   with_server(() => {
     office = open_office()

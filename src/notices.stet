@@ -133,5 +133,10 @@ fn Sale.end_notices_if_deposit_is_paid(edit self) {
 
 // Whether a notice that isn't withdrawn was served before the contract's days of grace ended.
 fn Sale.has_early_notice(self) -> Bool {
+  claim result == any it in @notices {
+    deadline = if it.ground is :deposit { @contract.deposit_due } else { @due() }
+    it.fate is not :withdrawn and time.days_between(deadline, it.served_on) <= @contract.grace_days
+  }
+
   @notices.any(it => it.counts() and it.served_on < @day_after_grace(it.ground))
 }

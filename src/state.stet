@@ -1,5 +1,5 @@
-// The stored data, and the rules that every change has to follow, whichever route makes it.
-part chains, links, proofs/links
+// The stored data, and the list of rules that every change has to follow, whichever route makes it.
+part chains, links, notice_rules, rules, proofs/links
 
 import error
 import graph
@@ -145,277 +145,97 @@ pub fn State.maker_of(self, sale_id: Str, offer: Offer) -> Text {
 pub State is saved_state.Stored {
   keeps_members = true
 
+  // Each rule is a function in rules.stet or notice_rules.stet.
   fn rules(before: State, after: State, edit tx: Tx) {
     // A new table won't compile until it's listed here.
-    State { sales, representatives } = after
+    State { sales: _, representatives: _ } = after
     is_agent = tx.role >= agent_role
 
-    own_parts = sales.all_changes(before.sales, (id, was, now) => {
-      is_own_part(was, now, tx.user_id, is_agent, before.side_of(id, tx.user_id))
-    })
+    // Who changes what
 
-    kept_own_parts = tx.keeps_rule("each person changes only their own part of a sale", own_parts)
+    kept_own_parts = tx.keeps_rule(
+      "each person changes only their own part of a sale",
+      own_parts_only(before, after, tx.user_id, is_agent),
+    )
     proved require kept_own_parts
 
-    agents_appoint =
-      is_agent or representatives.all_changes(before.representatives, (_, _, _) => false)
-    kept_agents_appoint =
-      tx.keeps_rule("only an agent appoints or removes a representative", agents_appoint)
+    kept_agents_appoint = tx.keeps_rule(
+      "only an agent appoints or removes a representative",
+      is_agent or same_representatives(before, after),
+    )
     proved require kept_agents_appoint
 
     // This one isn't proved, since a proof isn't told that a change begins with no new roles.
-    dismissed_act_nowhere = tx.members.new_roles().all(new => {
-      new.role >= agent_role or representatives.count_by(it => it.member, new.id) == 0
-    })
+    tx.guard_rule("a dismissed agent acts in no sale", dismissed_act_nowhere(after, tx))
 
-    tx.guard_rule("a dismissed agent acts in no sale", dismissed_act_nowhere)
+    // Contracts and their extensions
 
-    entered_once = sales.all_changes(before.sales, (_, was, now) => {
-      identity = now?.identity() else return true
-      was?.identity() == identity or sales.count_by(it => it.identity, identity) == 1
-    })
-
-    kept_entered_once = tx.keeps_rule("no change makes two sales of one contract", entered_once)
+    kept_entered_once = tx.keeps_rule(
+      "no change makes two sales of one contract",
+      contracts_are_entered_once(before, after),
+    )
     proved require kept_entered_once
 
-    extended_alone = sales.all_changes(before.sales, (id, was, now) => match (was, now) {
-      (some(earlier), some(sale)) => earlier.extensions == sale.extensions
-        or sales.all_changes(before.sales, (changed, _, _) => changed == id)
-      else => true
-    })
-
-    kept_extended_alone = tx.keeps_rule("an extension changes no other sale", extended_alone)
+    kept_extended_alone =
+      tx.keeps_rule("an extension changes no other sale", extensions_change_one_sale(before, after))
     proved require kept_extended_alone
 
-    names_both_sides = sales.all_changes(before.sales, (id, was, now) => match (was, now) {
-      (some(earlier), some(sale)) => earlier.extensions == sale.extensions
-        or before.names_who_agreed(id, earlier, sale, accepted_by: tx.user_id)
-      else => true
-    })
-
-    kept_names_both_sides =
-      tx.keeps_rule("an extension names who agreed for each side", names_both_sides)
+    kept_names_both_sides = tx.keeps_rule(
+      "an extension names who agreed for each side",
+      extensions_name_both_sides(before, after, tx.user_id),
+    )
     proved require kept_names_both_sides
 
-    paid_for = sales.all_changes(before.sales, (id, _, now) => match now?.outcome {
-      some(:settled(day)) => before.has_settled(id) or after.is_paid_for(id, day)
-      else => true
-    })
+    // How a sale ends
 
-    kept_paid_for = tx.keeps_rule("a sale settles only when it's paid for", paid_for)
+    kept_paid_for = tx.keeps_rule(
+      "a sale settles only when it's paid for",
+      settlements_are_paid_for(before, after),
+    )
     proved require kept_paid_for
 
-    endings_last = sales.all_changes(before.sales, (_, was, now) => match (was, now) {
-      (some(earlier), some(sale)) => earlier.is_open() or stays_as_it_ended(earlier, sale)
-      else => true
-    })
-
-    kept_endings_last = tx.keeps_rule("a sale that has ended stays as it was", endings_last)
+    kept_endings_last =
+      tx.keeps_rule("a sale that has ended stays as it was", endings_last(before, after))
     proved require kept_endings_last
 
-    stays_spent = sales.all_changes(before.sales, (_, was, now) => match (was, now) {
-      (some(earlier), some(sale)) => earlier.proceeds.promises.all((to, amount) => {
-        sale.proceeds.promised_to(to) == amount or not before.is_spent(earlier, to)
-      })
-      else => true
-    })
-
-    kept_stays_spent = tx.keeps_rule("proceeds that paid for a sale stay spent", stays_spent)
+    kept_stays_spent =
+      tx.keeps_rule("proceeds that paid for a sale stay spent", proceeds_stay_spent(before, after))
     proved require kept_stays_spent
 
-    notices_last = sales.all_changes(before.sales, (_, was, now) => match (was, now) {
-      (some(earlier), some(sale)) => keeps_notices(earlier, sale)
-      else => true
-    })
+    // Notices
 
     kept_notices_last =
-      tx.keeps_rule("a notice keeps the time that it gave, and never stands again", notices_last)
+      tx.keeps_rule("a notice never loses time or stands again", notices_last(before, after))
     proved require kept_notices_last
 
-    // A notice in older data may be short of time until its contract is next corrected.
-    full_time = sales.all_changes(before.sales, (_, was, now) => match (was, now) {
-      (some(earlier), some(sale)) => gives_full_time(sale)
-        or (sale.contract == earlier.contract and not gives_full_time(earlier))
-      else => true
-    })
-
-    kept_full_time = tx.keeps_rule("a standing notice gives the contract's time", full_time)
+    kept_full_time = tx.keeps_rule(
+      "a standing notice gives the contract's time",
+      notices_give_full_time(before, after),
+    )
     proved require kept_full_time
 
-    // A sale begins with no notices, so this keeps every stored notice justified.
-    justified = sales.all_changes(before.sales, (_, was, now) => match (was, now) {
-      (some(earlier), some(sale)) =>
-        has_justified_notices(sale) or not has_justified_notices(earlier)
-      else => true
-    })
-
-    kept_justified = tx.keeps_rule("no notice is early, or stands for a paid deposit", justified)
+    kept_justified = tx.keeps_rule(
+      "no notice is early, or stands for a paid deposit",
+      notices_are_justified(before, after),
+    )
     proved require kept_justified
 
-    // A notice in older data may have unfair costs until the next payment or correction.
-    fair_costs = sales.all_changes(before.sales, (_, was, now) => match (was, now) {
-      (some(earlier), some(sale)) => not has_needless_notice(sale)
-        or (sale.contract == earlier.contract
-          and sale.deposits == earlier.deposits
-          and has_needless_notice(earlier))
-      else => true
-    })
-
-    kept_fair_costs =
-      tx.keeps_rule("no costs are owed for a notice on a deposit that had come", fair_costs)
+    kept_fair_costs = tx.keeps_rule(
+      "no costs are owed for a notice on a deposit that had come",
+      costs_are_fair(before, after),
+    )
     proved require kept_fair_costs
 
-    // Accepting an offer withdraws a settlement notice, so the vendor's has to be newer than that.
-    agreed_afresh = sales.all_changes(before.sales, (_, was, now) => match (was, now) {
-      (some(earlier), some(sale)) =>
-        sale.offer?.side != :vendor or not adds_settlement_notice(earlier, sale)
-      else => true
-    })
-
-    kept_agreed_afresh =
-      tx.keeps_rule("no vendor's offer outlasts a new settlement notice", agreed_afresh)
+    kept_agreed_afresh = tx.keeps_rule(
+      "no vendor's offer outlasts a new settlement notice",
+      notices_end_vendors_offers(before, after),
+    )
     proved require kept_agreed_afresh
 
-    forfeits_fairly = sales.all_changes(before.sales, (_, was, now) => match (was, now) {
-      (some(earlier), some(sale)) => sale.terminated_for?.deposit_to != :vendor
-        or sale.terminated_for == earlier.terminated_for
-        or ends_after_a_notice(sale)
-      else => true
-    })
-
-    kept_forfeits_fairly =
-      tx.keeps_rule("a deposit is lost only after a notice has expired", forfeits_fairly)
+    kept_forfeits_fairly = tx.keeps_rule(
+      "a deposit is lost only after a notice has expired",
+      forfeits_are_fair(before, after),
+    )
     proved require kept_forfeits_fairly
   }
-}
-
-fn is_own_part(was: Sale?, now: Sale?, user_id: Str, is_agent: Bool, side: Side?) -> Bool {
-  sale = now else return false
-  earlier = was else return is_agent and sale == Sale { contract: sale.contract }
-
-  // A new field won't compile until it's given to someone here.
-  Sale {
-    contract,
-    deposits,
-    funds,
-    proceeds,
-    extensions,
-    offer,
-    outcome,
-    notices,
-    terminated_for,
-  } = sale
-
-  (is_agent
-      or (contract == earlier.contract
-        and deposits == earlier.deposits
-        and outcome == earlier.outcome
-        and terminated_for == earlier.terminated_for))
-    and (side == :buyer or funds == earlier.funds)
-    and (side == :vendor or proceeds == earlier.proceeds)
-    and (side == :vendor
-      or (notices.size == earlier.notices.size and every at, notice in notices {
-        notice == earlier.notices[at] or follows_from(notice, earlier, sale, is_agent)
-      }))
-    and (offer == earlier.offer
-      or if offer is some(made) {
-        side == made.side and made.by == user_id
-      } else {
-        is_agent or side is not none
-      })
-    and (extensions == earlier.extensions or accepts_offer(earlier, sale, side))
-}
-
-// Whether the deposit or an extension has ended this notice, whoever made that change. One that
-// still stands can only have been given more time, by an agent's correction.
-fn follows_from(notice: ServedNotice, earlier: Sale, sale: Sale, is_agent: Bool) -> Bool {
-  match (notice.ground, notice.fate) {
-    (_, :standing) => is_agent
-    (:deposit, :remedied) => sale.deposit_owing() == 0
-    (:deposit, :withdrawn) => was_paid_before(notice, sale)
-    (:settlement, :withdrawn) => sale.extensions != earlier.extensions
-    else => false
-  }
-}
-
-fn accepts_offer(earlier: Sale, sale: Sale, side: Side?) -> Bool {
-  earlier.offer is some(offer)
-    and side is some(own)
-    and own != offer.side
-    and sale.extensions.last() is some(added)
-    and added.settlement_date == offer.settlement_date
-    and sale.extensions == earlier.extensions + [added]
-}
-
-// Whether the latest extension names the person whose offer stood and the one who accepted it, each
-// for their own side.
-fn State.names_who_agreed(self, id: Str, earlier: Sale, sale: Sale, accepted_by: Str) -> Bool {
-  earlier.offer is some(offer)
-    and sale.extensions.last()?.agreed_by is some(names)
-    and @representatives.get((id, offer.by)) is some(one)
-    and @representatives.get((id, accepted_by)) is some(other)
-    and match (one.side, other.side) {
-      (:buyer, :vendor) => names.buyer == one.name and names.vendor == other.name
-      (:vendor, :buyer) => names.vendor == one.name and names.buyer == other.name
-      else => false
-    }
-}
-
-fn stays_as_it_ended(earlier: Sale, sale: Sale) -> Bool {
-  sale == Sale { ..earlier, proceeds: sale.proceeds }
-    and sale.proceeds.credit == earlier.proceeds.credit
-}
-
-// Whether each notice is as it was, has ended, or stands until the later day that the contract now
-// gives. A new one gives the contract's time to remedy.
-fn keeps_notices(earlier: Sale, sale: Sale) -> Bool {
-  sale.notices.size >= earlier.notices.size and every at, notice in sale.notices {
-    if earlier.notices.get(at) is some(was) {
-      notice == ServedNotice { ..was, fate: notice.fate, remedy_by: notice.remedy_by }
-        and (notice.fate == was.fate or was.fate is :standing or notice.fate is :withdrawn)
-        and (notice.remedy_by == was.remedy_by
-          or (notice.fate is :standing
-            and days_given(was) < days_given(notice) == sale.contract.remedy_days))
-    } else {
-      days_given(notice) == sale.contract.remedy_days
-    }
-  }
-}
-
-fn days_given(notice: ServedNotice) -> Int { time.days_between(notice.served_on, notice.remedy_by) }
-
-fn gives_full_time(sale: Sale) -> Bool {
-  sale.notices.all(it => it.fate is not :standing or days_given(it) >= sale.contract.remedy_days)
-}
-
-// This doesn't ask notices.stet, or a mistake there would change the rule along with the code.
-fn has_justified_notices(sale: Sale) -> Bool {
-  Contract { deposit_due, grace_days, .. } = sale.contract
-  sale.notices.all(notice => {
-    notice.fate is :withdrawn or match notice.ground {
-      :deposit => time.days_between(deposit_due, notice.served_on) > grace_days
-        and (notice.fate is :remedied or sale.deposit_owing() > 0)
-      :settlement =>
-        time.days_between(sale.due(), notice.served_on) > grace_days and notice.fate is :standing
-    }
-  })
-}
-
-fn has_needless_notice(sale: Sale) -> Bool {
-  sale.notices.any(
-    it => it.ground is :deposit and it.fate is not :withdrawn and was_paid_before(it, sale)
-  )
-}
-
-fn was_paid_before(notice: ServedNotice, sale: Sale) -> Bool {
-  sale.deposit_owing() == 0 and not sale.deposits.any(paid => paid.received_on >= notice.served_on)
-}
-
-fn adds_settlement_notice(earlier: Sale, sale: Sale) -> Bool {
-  any at, notice in sale.notices { at >= earlier.notices.size and notice.ground is :settlement }
-}
-
-fn ends_after_a_notice(sale: Sale) -> Bool {
-  sale.outcome is :terminated(day)
-    and sale.notices.any(notice => notice.fate is :standing and notice.remedy_by < day)
 }

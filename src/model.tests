@@ -55,7 +55,8 @@ fn total_by(amounts: [Dated], day: Int) -> Int {
 pub fn Entry.interest(self, day: Int) -> Int {
   var unpaid = 0
   for night in @due..day { unpaid += @price - total_by(@payments, night) }
-  (unpaid * @rate + 18_250_000) / 36_500_000
+  divisor = 365 * 100 * 1_000  // days in a year, percent, and thousandths
+  (unpaid * @rate + divisor / 2) / divisor
 }
 
 pub fn Entry.deposit_owing(self) -> Int { @deposit - @payments.sum(it => it.cents) }

@@ -1,7 +1,41 @@
-// The default notices that have been served on one sale, and what has become of each.
+// One sale's default notices: when one may be issued, and what becomes of those that are served.
 part of sale
 
 const max_notices = 20
+
+// What a default notice would be for.
+pub type Ground = deposit | settlement
+pub Ground is Json
+
+// ## When one may be issued
+
+// The first day on which a default notice may be issued, or none if the buyer has done that part.
+pub fn Sale.notice_day(self, ground: Ground) -> Date? {
+  if not @is_open() or (ground is :deposit and @deposit_owing() <= 0) { return none }
+  @day_after_grace(ground)
+}
+
+fn Sale.day_after_grace(self, ground: Ground) -> Date {
+  deadline = match ground {
+    :deposit => @contract.deposit_due
+    :settlement => @due()
+  }
+
+  deadline.plus_days(@contract.grace_days + 1) else panic("a contract's dates are before 3000")
+}
+
+pub fn Sale.may_issue_notice(self, ground: Ground, today: Date) -> Bool {
+  claim result
+    == (@is_open() and match ground {
+      :deposit => @deposit_paid() < @contract.deposit
+        and time.days_between(@contract.deposit_due, today) > @contract.grace_days
+      :settlement => time.days_between(@due(), today) > @contract.grace_days
+    })
+
+  @notice_day(ground) is some(first_day) and today >= first_day
+}
+
+// ## Those that have been served
 
 // A notice that's `standing` on a sale that has settled was remedied by that.
 pub type Fate = standing | remedied | withdrawn

@@ -310,13 +310,18 @@ pub fn Sale.end_offer(edit self) {
   _ = error.found(@offer.take())
 }
 
-// ## Being late
+// ## Interest
 
 pub fn Sale.days_late(self, day: Date) -> Int { max(0, time.days_between(@due(), day)) }
 
-// The interest as NOTES.md gives it. A rate is in thousandths of a percent.
+// A rate is in thousandths of a percent a year, so cents times days times a rate is divided by this
+// to give cents. Only claims use it, and `interest` works out its own.
+const interest_divisor = 1_000 * 100 * 365
+
+// The interest as README.md gives it. Adding half of the divisor rounds half a cent up.
 spec fn Sale.cents_of_interest(self, day: Date) -> Int {
-  (@unpaid_cent_days(day) * @contract.late_interest_percent.units + 18_250_000) / 36_500_000
+  (@unpaid_cent_days(day) * @contract.late_interest_percent.units + interest_divisor / 2)
+    / interest_divisor
 }
 
 spec fn Sale.unpaid_cent_days(self, day: Date) -> Int {
@@ -352,14 +357,14 @@ fn Sale.dollar_days(self, day: Date) -> Aud {
 // Simple interest up to `day`. A year has 365 days, and the total is rounded once, to the nearest
 // cent.
 pub fn Sale.interest(self, day: Date) -> Aud {
-  // Nobody pays interest for being on time, or more than the rate on the whole price. A rate is in
-  // thousandths of a percent.
+  // Nobody pays interest for being on time, or more than the rate on the whole price, to the
+  // nearest cent.
   claim result >= 0
   claim if day <= @due() { result == 0 }
-  claim result.units * 36_500_000
+  claim result.units * interest_divisor
     <= @contract.price.units * max(0, time.days_between(@due(), day))
         * @contract.late_interest_percent.units
-      + 18_250_000
+      + interest_divisor / 2
 
   claim result.units == @cents_of_interest(day)
 
@@ -367,6 +372,8 @@ pub fn Sale.interest(self, day: Date) -> Aud {
       .mul_div(@contract.late_interest_percent.units, money.whole.units * 365, :half_up)
     else panic("a day's interest is less than the amount that earns it")
 }
+
+// ## Settling
 
 // What the buyer has to bring to settle on `day`.
 pub fn Sale.amount_due(self, day: Date) -> Aud {
@@ -377,38 +384,6 @@ pub fn Sale.amount_due(self, day: Date) -> Aud {
   @balance() + @interest(day) + @costs() - @proceeds.credit
 }
 
-// What a default notice would be for.
-pub type Ground = deposit | settlement
-pub Ground is Json
-
-// The first day on which a default notice may be issued, or none if the buyer has done that part.
-pub fn Sale.notice_day(self, ground: Ground) -> Date? {
-  if not @is_open() or (ground is :deposit and @deposit_owing() <= 0) { return none }
-  @day_after_grace(ground)
-}
-
-fn Sale.day_after_grace(self, ground: Ground) -> Date {
-  deadline = match ground {
-    :deposit => @contract.deposit_due
-    :settlement => @due()
-  }
-
-  deadline.plus_days(@contract.grace_days + 1) else panic("a contract's dates are before 3000")
-}
-
-pub fn Sale.may_issue_notice(self, ground: Ground, today: Date) -> Bool {
-  claim result
-    == (@is_open() and match ground {
-      :deposit => @deposit_paid() < @contract.deposit
-        and time.days_between(@contract.deposit_due, today) > @contract.grace_days
-      :settlement => time.days_between(@due(), today) > @contract.grace_days
-    })
-
-  @notice_day(ground) is some(first_day) and today >= first_day
-}
-
-// ## Settling
-
 // Nobody can be made to settle early, and what's owed counts every deposit and notice, so those
 // come first.
 pub spec fn Sale.is_due_on(self, day: Date) -> Bool {
@@ -418,7 +393,6 @@ pub spec fn Sale.is_due_on(self, day: Date) -> Bool {
 }
 
 pub fn Sale.first_day_to_settle(self) -> Date {
-  claim result >= @due() and every paid in @deposits { result >= paid.received_on }
   claim every day: Date { (result <= day) == @is_due_on(day) }
 
   var first: Date = @due()

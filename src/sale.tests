@@ -53,8 +53,9 @@ test "interest agrees with adding up what's unpaid each night" (
     }
   }
 
-  expect sale.interest(date_of(today)).units
-    == (unpaid_cents * rate.units + 18_250_000) / 36_500_000
+  // The rate is in thousandths of a percent a year, and half a cent is rounded up.
+  divisor = 365 * 100 * 1_000
+  expect sale.interest(date_of(today)).units == (unpaid_cents * rate.units + divisor / 2) / divisor
 }
 
 test "a default notice waits for the days of grace" {

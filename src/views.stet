@@ -29,7 +29,7 @@ pub data SaleView {
   proceeds: ProceedsView?,
   owed: Owed,
   outlook: Outlook?,
-  default_notices: List<Notice>,
+  default_notices: List<NoticeDayView>,
   served_notices: List<ServedNoticeView>,
   representatives: List<RepresentativeView>,
 }
@@ -108,7 +108,7 @@ pub fn sale_view(state: State, viewer: Viewer, id: Str, today: Date) -> SaleView
       :settled(day) | :terminated(day) => day
     }),
     outlook: survey.map(it => it.outlook(it.position(id))),
-    default_notices: notices(sale, today),
+    default_notices: notice_days(sale, today),
     served_notices: served_notices(sale, today),
     funds: if sees_funds { fund_views(sale) } else { none },
     promised_funds: if sees_funds { promised_funds(state, id) } else { none },
@@ -167,10 +167,12 @@ pub fn owed(sale: Sale, day: Date) -> Owed {
   }
 }
 
-pub data Notice { ground: Ground, from: Date, may_be_issued: Bool }
+// The first day on which a notice may be issued on one ground. A reply calls these its
+// `default_notices`.
+pub data NoticeDayView { ground: Ground, from: Date, may_be_issued: Bool }
 
-pub fn notices(sale: Sale, today: Date) -> List<Notice> {
-  Ground.all.filter_map(ground => Notice {
+pub fn notice_days(sale: Sale, today: Date) -> List<NoticeDayView> {
+  Ground.all.filter_map(ground => NoticeDayView {
     ground,
     from: try sale.notice_day(ground),
     may_be_issued: sale.may_issue_notice(ground, today),

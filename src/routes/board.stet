@@ -12,7 +12,7 @@ import ../money { Aud }
 import ../outlook { Outlook, Survey }
 import ../readiness
 import ../state { State, database }
-import ../views { Notice, Owed, ServedNoticeView }
+import ../views { NoticeDayView, Owed, ServedNoticeView }
 
 pub fn add_routes(edit router: http.Router<Text>) {
   router.read("GET /board", whole_agency)
@@ -39,7 +39,7 @@ data Row {
   settlement_date: Date,
   deposit_owing: Aud,
   owed: Owed,
-  default_notices: List<Notice>,
+  default_notices: List<NoticeDayView>,
   served_notices: List<ServedNoticeView>,
   outlook: Outlook,
 }
@@ -139,7 +139,7 @@ fn Board.add(edit self, survey: Survey) {
       settlement_date: linked.sale.due(),
       deposit_owing: linked.sale.deposit_owing(),
       owed: views.owed(linked.sale, @today),
-      default_notices: views.notices(linked.sale, @today),
+      default_notices: views.notice_days(linked.sale, @today),
       served_notices: views.served_notices(linked.sale, @today),
       outlook: survey.outlook(at),
     }

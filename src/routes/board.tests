@@ -171,14 +171,18 @@ test "through any history, each row has what's owed today and the right default 
         total: Aud.units(sale.price - paid + sale.interest(today) + sale.costs() - sale.credit),
       }
 
-      var notices = List<Notice>()
+      var notices = List<NoticeDayView>()
       if paid < sale.deposit {
         from = sale.grace_days + 1
-        notices.push(Notice { ground: :deposit, from: date_of(from), may_be_issued: today >= from })
+        notices.push(NoticeDayView {
+          ground: :deposit,
+          from: date_of(from),
+          may_be_issued: today >= from,
+        })
       }
 
       from = sale.due + sale.grace_days + 1
-      notices.push(Notice {
+      notices.push(NoticeDayView {
         ground: :settlement,
         from: date_of(from),
         may_be_issued: today >= from,

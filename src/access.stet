@@ -42,9 +42,9 @@ pub fn Viewer.may(self, state: State, id: Str, action: Action) -> Bool {
   may(@is_agent, state.side_of(id, @id), action)
 }
 
-// The viewer's agreement to a new date, for the side that they act for.
-pub fn Viewer.offer(self, state: State, id: Str, settlement_date: Day) -> Offer {
-  Offer { side: error.found(state.side_of(id, @id)), by: @id, settlement_date }
+// The caller's agreement to a new date, for the side that they act for.
+pub fn offer(state: State, tx: Tx, id: Str, settlement_date: Day) -> Offer {
+  Offer { side: error.found(state.side_of(id, tx.user_id)), by: tx.user_id, settlement_date }
 }
 
 // A sale that the viewer has no part in gets 404, as if it didn't exist.

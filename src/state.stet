@@ -133,8 +133,14 @@ spec fn State.has_only_ended_offers(self, of: Str, before: State) -> Bool {
   }
 }
 
+pub fn State.agree_to(edit self, id: Str, take offer: Offer, today: Date) {
+  var sale = @sale(id)
+  sale.agree_to(offer, today, it => @maker_of(id, it))
+  @sales.put(id, sale)
+}
+
 // The name of the representative who made this offer.
-pub fn State.maker_of(self, sale_id: Str, offer: Offer) -> Text {
+fn State.maker_of(self, sale_id: Str, offer: Offer) -> Text {
   if @representatives.get((sale_id, offer.by)) is some(maker) and maker.side == offer.side {
     return maker.name
   }

@@ -1,4 +1,4 @@
-// What the routes that change one sale have in common.
+// What the routes that change a sale have in common.
 import error
 import time { Date }
 import server/http { Response }
@@ -18,9 +18,19 @@ pub fn change_sale(
   action: Action,
   change: fn(edit Sale, Date) fails error.Error,
 ) -> Response {
-  (viewer, today) = (access.writer_for(tx), calendar.day_of(tx.now))
-  var sale = access.sale(state, viewer, id, action)
-  change(edit sale, today)
+  var sale = access.sale(state, access.writer_for(tx), id, action)
+  change(edit sale, calendar.day_of(tx.now))
   state.sales.put(id, sale)
-  http.json_of(200, views.sale_view(state, viewer, id, today))
+  reply_with_sale(state, tx, id)
+}
+
+// A change that involves other rows than the sale's own begins with this, and ends with
+// `reply_with_sale`.
+pub fn check_allowed(state: State, tx: Tx, id: Str, action: Action) {
+  _ = access.sale(state, access.writer_for(tx), id, action)
+}
+
+// The sale as the caller may now see it.
+pub fn reply_with_sale(state: State, tx: Tx, id: Str, status: http.Success = 200) -> Response {
+  http.json_of(status, views.sale_view(state, access.writer_for(tx), id, calendar.day_of(tx.now)))
 }

@@ -6,8 +6,7 @@ import ../access
 import ../calendar
 import ../contract { Day }
 import ../state { database }
-import ../views
-import ./changes { change_sale }
+import ./changes { change_sale, check_allowed, reply_with_sale }
 
 pub fn add_routes(edit router: http.Router<Text>) {
   router.write("PUT /sales/:id/extension", agree)
@@ -19,11 +18,9 @@ data NewDate is Json { settlement_date: Day }
 // Each side names the date that it agrees to, so neither can accept an offer that has just changed.
 fn agree(caller: SignedIn<Text>, request: Request, id: Str, new: NewDate) -> Response {
   database.write(request, caller, (state, tx) => {
-    (viewer, today) = (access.writer_for(tx), calendar.day_of(tx.now))
-    var sale = access.sale(state, viewer, id, :extend)
-    sale.agree_to(viewer.offer(state, id, new.settlement_date), today, it => state.maker_of(id, it))
-    state.sales.put(id, sale)
-    http.json_of(200, views.sale_view(state, viewer, id, today))
+    check_allowed(state, tx, id, :extend)
+    state.agree_to(id, access.offer(state, tx, id, new.settlement_date), calendar.day_of(tx.now))
+    reply_with_sale(state, tx, id)
   })
 }
 

@@ -7,10 +7,9 @@ import server/members
 import server/saved_state { Tx }
 import server/verbs { Verbs }
 import ../access { agent_role, principal_role }
-import ../calendar
 import ../sale { Side }
 import ../state { database, Representative }
-import ../views
+import ./changes { check_allowed, reply_with_sale }
 
 const max_representatives = 20
 
@@ -66,8 +65,7 @@ fn appoint_representative(
   acts_for: ActsFor,
 ) -> Response {
   database.write(request, agent, (state, tx) => {
-    viewer = access.writer_for(tx)
-    _ = access.sale(state, viewer, id, :manage)
+    check_allowed(state, tx, id, :manage)
     member = member_named(tx, name)
     if state.side_of(id, member.id) is some(side) and side != acts_for.side {
       fail error.conflict("they already act for the other side", code: "acts_for_other_side")
@@ -82,18 +80,17 @@ fn appoint_representative(
       )
     }
 
-    http.json_of(200, views.sale_view(state, viewer, id, calendar.day_of(tx.now)))
+    reply_with_sale(state, tx, id)
   })
 }
 
 fn remove_representative(agent: Staff<Text>, request: Request, id: Str, name: Str) -> Response {
   database.write(request, agent, (state, tx) => {
-    viewer = access.writer_for(tx)
-    _ = access.sale(state, viewer, id, :manage)
+    check_allowed(state, tx, id, :manage)
     member = member_named(tx, name)
     _ = error.found(state.side_of(id, member.id))
     state.remove_representative(id, member.id)
     tx.withhold_stored_responses(member.id)
-    http.json_of(200, views.sale_view(state, viewer, id, calendar.day_of(tx.now)))
+    reply_with_sale(state, tx, id)
   })
 }

@@ -2,12 +2,9 @@
 import json { Json }
 import server/http { Request, Response, SignedIn }
 import server/verbs { Verbs }
-import ../access
-import ../calendar
 import ../money { Amount, Payment }
 import ../state { database }
-import ../views
-import ./changes { change_sale }
+import ./changes { change_sale, check_allowed, reply_with_sale }
 
 pub fn add_routes(edit router: http.Router<Text>) {
   router.write("PUT /sales/:id/proceeds", record_net)
@@ -35,19 +32,17 @@ fn make_promise(
   body: Promised,
 ) -> Response {
   database.write(request, caller, (state, tx) => {
-    viewer = access.writer_for(tx)
-    _ = access.sale(state, viewer, id, :promise)
-    _ = access.sale(state, viewer, to, :fund)
+    check_allowed(state, tx, id, :promise)
+    check_allowed(state, tx, to, :fund)
     state.promise(id, to, body.amount)
-    http.json_of(200, views.sale_view(state, viewer, id, calendar.day_of(tx.now)))
+    reply_with_sale(state, tx, id)
   })
 }
 
 fn withdraw(caller: SignedIn<Text>, request: Request, id: Str, to: Str) -> Response {
   database.write(request, caller, (state, tx) => {
-    viewer = access.writer_for(tx)
-    _ = access.sale(state, viewer, id, :promise)
+    check_allowed(state, tx, id, :promise)
     state.withdraw_promise(id, to)
-    http.json_of(200, views.sale_view(state, viewer, id, calendar.day_of(tx.now)))
+    reply_with_sale(state, tx, id)
   })
 }

@@ -1,13 +1,14 @@
 // Entering, reading and correcting sales.
 import json { Json }
 import time { Date }
-import server/http { Created, Reply, Request, Response, SignedIn, Staff }
+import server/http { Request, Response, SignedIn, Staff }
 import server/verbs { Verbs }
 import ../access
 import ../calendar
 import ../contract { Contract }
 import ../state { database }
 import ../views { SaleState, SaleView }
+import ./changes { check_allowed, reply_with_sale }
 
 pub fn add_routes(edit router: http.Router<Text>) {
   router.write("POST /sales", enter)
@@ -20,7 +21,7 @@ fn enter(agent: Staff<Text>, request: Request, contract: Contract) -> Response {
   database.write(request, agent, (state, tx) => {
     id = tx.new_id()
     state.enter(id, contract)
-    Created(views.sale_view(state, access.writer_for(tx), id, calendar.day_of(tx.now))).respond()
+    reply_with_sale(state, tx, id, status: 201)
   })
 }
 
@@ -52,9 +53,8 @@ fn show(caller: SignedIn<Text>, request: Request, id: Str) -> SaleView {
 
 fn correct(caller: SignedIn<Text>, request: Request, id: Str, contract: Contract) -> Response {
   database.write(request, caller, (state, tx) => {
-    viewer = access.writer_for(tx)
-    _ = access.sale(state, viewer, id, :manage)
+    check_allowed(state, tx, id, :manage)
     state.correct(id, contract)
-    http.json_of(200, views.sale_view(state, viewer, id, calendar.day_of(tx.now)))
+    reply_with_sale(state, tx, id)
   })
 }

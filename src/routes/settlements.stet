@@ -3,12 +3,11 @@ import json { Json }
 import time { Date }
 import server/http { Request, Response, SignedIn, Staff }
 import server/verbs { Verbs }
-import ../access
 import ../calendar
 import ../contract { Day }
 import ../sale { TerminationReason }
 import ../state { database }
-import ./changes { change_sale }
+import ./changes { change_sale, check_allowed }
 
 pub fn add_routes(edit router: http.Router<Text>) {
   router.write("POST /settlements", record_settlement)
@@ -34,9 +33,8 @@ data Settled is Json { sales: List<Text>, on: Date }
 
 fn record_settlement(agent: Staff<Text>, request: Request, settlement: Settlement) -> Response {
   database.write(request, agent, (state, tx) => {
-    viewer = access.writer_for(tx)
     ids = settlement.sales
-    for id in ids { _ = access.sale(state, viewer, id, :manage) }
+    for id in ids { check_allowed(state, tx, id, :manage) }
     today = calendar.day_of(tx.now)
     day: Date = settlement.on else today
     state.settle(ids, day, today)

@@ -2,15 +2,21 @@
 // themselves.
 import error
 import server/http
+import server/members { Member }
 import server/saved_state { Tx }
 import server/store
 import ./contract { Day }
 import ./sale { Offer, Sale, Side }
 import ./state { State }
 
-// Everyone who signs up has role 0, and a higher role includes the lower ones.
+// Everyone signs up with the ordinary role, and a higher role includes the lower ones.
+pub const ordinary_role = 0
 pub const agent_role = 1
 pub const principal_role = 2
+
+pub fn is_agent(member: Member) -> Bool { member.role >= agent_role }
+
+pub fn is_principal(member: Member) -> Bool { member.role >= principal_role }
 
 // Who is asking.
 pub check Viewer { id: Text, is_agent: Bool }

@@ -6,7 +6,7 @@ import server/http { Request, Response, Staff }
 import server/members
 import server/saved_state { Tx }
 import server/verbs { Verbs }
-import ../access { agent_role, principal_role }
+import ../access { agent_role, ordinary_role, principal_role }
 import ../sale { Side }
 import ../state { database, Representative }
 import ./changes { check_allowed, reply_with_sale }
@@ -26,27 +26,34 @@ fn member_named(tx: Tx, name: Str) -> members.Member {
   tx.members.by_name(name) else fail error.not_found("nobody has signed up with that name")
 }
 
+// The member whom the principal is appointing or dismissing.
+fn member_to_manage(tx: Tx, name: Str) -> members.Member {
+  access.check_agent(tx)
+  member = member_named(tx, name)
+  if access.is_principal(member) {
+    fail error.conflict("a principal's role can't be changed", code: "is_principal")
+  }
+
+  member
+}
+
 fn appoint_agent(principal: Principal, request: Request, name: Str) -> Response {
-  set_role(principal, request, name, agent_role)
+  database.write(request, principal.caller, (_, tx) => {
+    member = member_to_manage(tx, name)
+    if not access.is_agent(member) {
+      members.set_role(edit tx, member.id, agent_role, members.allowed_by_app(), database)
+    }
+
+    http.empty(204)
+  })
 }
 
+// Someone who isn't an agent keeps their appointments.
 fn dismiss_agent(principal: Principal, request: Request, name: Str) -> Response {
-  set_role(principal, request, name, 0)
-}
-
-fn set_role(principal: Principal, request: Request, name: Str, role: Int) -> Response {
   database.write(request, principal.caller, (state, tx) => {
-    access.check_agent(tx)
-    member = member_named(tx, name)
-    if member.role >= principal_role {
-      fail error.conflict("a principal's role can't be changed", code: "is_principal")
-    }
-
-    if role != member.role {
-      members.set_role(edit tx, member.id, role, members.allowed_by_app(), database)
-    }
-
-    if role < member.role {
+    member = member_to_manage(tx, name)
+    if access.is_agent(member) {
+      members.set_role(edit tx, member.id, ordinary_role, members.allowed_by_app(), database)
       state.end_appointments(member.id)
       tx.withhold_stored_responses(member.id)
     }

@@ -171,3 +171,35 @@ pub fn Office.outlook(self, id: Str) -> Reply {
   reply = @agent.get("/sales/{id}")
   Reply { ..reply, body: reply.json_at("outlook") }
 }
+
+// ## Scenes with a notice
+
+// Ash is overdue, and all of its proceeds are promised to Birch.
+pub fn Office.overdue_pair(
+  self,
+  ash_due: Int = -10,
+  loan: Aud = 740_000,
+  loan_day: Int = 12,
+  birch_deposit: Aud = 70_000,
+) -> (Text, Text) {
+  ash = @sale(due: ash_due, net: 730_000)
+  birch = @sale("2 Birch St", due: 30, deposit_paid: birch_deposit)
+  expect add_fund(@buyers, ash, loan, on: loan_day).status() == 200
+  @link(ash, birch, 730_000)
+  (ash, birch)
+}
+
+// The notice that most of these tests have, which runs to day 12.
+pub fn Office.serve_on(self, id: Str) -> Reply { serve(@vendors, id, "settlement", -2, costs: 550) }
+
+pub fn Office.notice_path(self, id: Str, at: Int = 0) -> Text {
+  "/sales/{id}/notices/{@agent.get("/sales/{id}").text_at("served_notices.{at}.id")}"
+}
+
+// The status of each notice that has been served.
+pub fn statuses(sale: Reply) -> List<Text> {
+  List.filled_by(
+    sale.int_at("served_notices.size"),
+    at => sale.text_at("served_notices.{at}.status"),
+  )
+}

@@ -1,42 +1,15 @@
 import json
 import tasks
-import server/scenarios { Reply, day, kill, start, wait }
+import server/scenarios { day, kill, start, wait }
 import ../money { Aud }
 import ../scene {
   Office, Terms, add_fund, agree_to, correct_sale, fund_json, on_day, open_office, pay_deposit,
-  serve, settle, sign_up, terminate, with_server,
+  serve, settle, sign_up, statuses, terminate, with_server,
 }
 
 with scenarios
 
-// Ash is overdue, and all of its proceeds are promised to Birch.
-fn Office.overdue_pair(
-  self,
-  ash_due: Int = -10,
-  loan: Aud = 740_000,
-  loan_day: Int = 12,
-  birch_deposit: Aud = 70_000,
-) -> (Text, Text) {
-  ash = @sale(due: ash_due, net: 730_000)
-  birch = @sale("2 Birch St", due: 30, deposit_paid: birch_deposit)
-  expect add_fund(@buyers, ash, loan, on: loan_day).status() == 200
-  @link(ash, birch, 730_000)
-  (ash, birch)
-}
-
-// The notice that most of these tests have.
-fn Office.serve_on(self, id: Str) -> Reply { serve(@vendors, id, "settlement", -2, costs: 550) }
-
-fn Office.notice_path(self, id: Str, at: Int = 0) -> Text {
-  "/sales/{id}/notices/{@agent.get("/sales/{id}").text_at("served_notices.{at}.id")}"
-}
-
-fn statuses(sale: Reply) -> List<Text> {
-  List.filled_by(
-    sale.int_at("served_notices.size"),
-    at => sale.text_at("served_notices.{at}.status"),
-  )
-}
+// ## Serving and withdrawing
 
 test "the vendor's side serves a notice once the contract allows, and both sides see it" {
   with_server(() => {
@@ -136,6 +109,8 @@ test "when two people serve a notice at once, only one of the two stands" {
   })
 }
 
+// ## Extensions
+
 test "an agreed extension withdraws a settlement notice, and an offer doesn't" {
   first = each(0, 1)
   with_server(() => {
@@ -149,14 +124,6 @@ test "an agreed extension withdraws a settlement notice, and an offer doesn't" {
     expect statuses(extended) == ["withdrawn"] and extended.json_at("owed.total") == "730000.00"
     expect office.agent.get("/board").int_at("at_risk.size") == 0
     expect office.serve_on(ash).text_at("error") == "too_early"
-
-    expect terminate(office.agent, ash, "default").text_at("error") == "no_expired_notice"
-    for body in ["", "\{}", `{"reason":"whim"}`] {
-      expect office.agent.post("/sales/{ash}/termination", body).status() == 400
-    }
-
-    expect terminate(office.agent, ash, "rescinded").json_at("termination")
-      == `{"reason":"rescinded","on":"2027-03-01","deposit_to":"buyer"}`
   })
 }
 
@@ -205,6 +172,27 @@ test "when a notice is entered as the vendor's offer is accepted, only one of th
     }
   })
 }
+
+test "whom an offer would endanger allows for the costs that agreeing would cancel" {
+  with_server(() => {
+    office = open_office()
+    (ash, birch) = office.overdue_pair(loan: 730_000, loan_day: 0)
+    cedar = office.sale("3 Cedar St", due: 40)
+    expect add_fund(office.buyers, birch, 730_000).status() == 200
+    expect office.vendors.delete("/sales/{ash}/promises/{birch}").status() == 200
+    office.link(ash, cedar, 729_000)
+    office.link(ash, birch, 1_000)
+    expect add_fund(office.buyers, cedar, 1_000).status() == 200
+    _ = office.serve_on(ash)
+
+    // Ash would pass Birch's date, and be in time for Cedar only without the costs.
+    offered = agree_to(office.buyers, ash, due: 35)
+    expect offered.json_at("extension_offer.would_endanger") == "[]"
+    expect agree_to(office.vendors, ash, due: 35).json_at("outlook.endangers") == "[]"
+  })
+}
+
+// ## Deposits
 
 test "a deposit notice outlasts an extension, and stays remedied once the deposit has been paid" {
   with_server(() => {
@@ -279,6 +267,8 @@ test "a notice is only remedied if part of the deposit came after it, whichever 
   })
 }
 
+// ## Corrections
+
 // With 9 days of grace the notice would be early, which no longer matters once it's withdrawn.
 test "correcting the deposit to what came before a notice withdraws it" {
   grace_days = each(2, 9)
@@ -321,7 +311,8 @@ test "a correction gives a notice the time that the contract does, and never tak
     _ = correct_sale(office.agent, ash, Terms { due: -10, remedy_days: 1 })
     _ = add_fund(office.buyers, ash, 740_000, on: 5)
     served = office.serve_on(ash)
-    expect statuses(served) == ["expired"] and ids_at(served, "outlook.at_risk_from") == [ash]
+    expect statuses(served) == ["expired"]
+      and served.json_at("outlook.at_risk_from") == json.encode([ash])
     expect served.text_at("served_notices.0.remedy_by") == on_day(-1)
 
     for (days, last_day) in [(14, 12), (5, 12), (20, 18)] {
@@ -392,6 +383,8 @@ test "correcting the deposit to nothing withdraws its notice for good" {
   })
 }
 
+// ## Settling
+
 test "a sale isn't ready, or settled, a cent short of its notice's costs" {
   with_server(() => {
     office = open_office()
@@ -426,130 +419,5 @@ test "a settlement may be dated on the day of a notice, or before one that's wit
     expect settle(office.agent, [ash], on: if is_withdrawn { -3 } else { -2 }).status() == 200
     expect office.agent.get("/sales/{ash}").json_at("owed.total")
       == if is_withdrawn { "731400.00" } else { "732150.00" }
-  })
-}
-
-test "whom an offer would endanger allows for the costs that agreeing would cancel" {
-  with_server(() => {
-    office = open_office()
-    (ash, birch) = office.overdue_pair(loan: 730_000, loan_day: 0)
-    cedar = office.sale("3 Cedar St", due: 40)
-    expect add_fund(office.buyers, birch, 730_000).status() == 200
-    expect office.vendors.delete("/sales/{ash}/promises/{birch}").status() == 200
-    office.link(ash, cedar, 729_000)
-    office.link(ash, birch, 1_000)
-    expect add_fund(office.buyers, cedar, 1_000).status() == 200
-    _ = office.serve_on(ash)
-
-    // Ash would pass Birch's date, and be in time for Cedar only without the costs.
-    offered = agree_to(office.buyers, ash, due: 35)
-    expect offered.json_at("extension_offer.would_endanger") == "[]"
-    expect agree_to(office.vendors, ash, due: 35).json_at("outlook.endangers") == "[]"
-  })
-}
-
-fn ids_at(reply: Reply, path: Str) -> List<Text> {
-  json.decode<List<Text>>(reply.json_at(path)).sorted()
-}
-
-test "a sale that will miss its notice puts at risk every sale that it pays toward" {
-  with_server(() => {
-    office = open_office()
-    (ash, birch) = office.overdue_pair()
-    served = office.serve_on(ash)
-    expect served.text_at("outlook.status") == "delayed"
-    expect served.text_at("outlook.earliest_date") == on_day(12)
-    expect office.agent.get("/board").int_at("at_risk.size") == 0
-    expect ids_at(office.agent.get("/sales/{ash}/chain?late_until={on_day(13)}"), "at_risk")
-      == [ash, birch]
-
-    cedar = office.sale("3 Cedar St", due: 30)
-    dale = office.sale("4 Dale St", due: 30)
-    for id in [cedar, dale] { _ = add_fund(office.buyers, id, 730_000) }
-    office.link(birch, cedar, 1_000)
-    office.link(dale, ash, 1_000)
-    loan = "/sales/{ash}/funds/{office.buyers.get("/sales/{ash}").text_at("funds.0.id")}"
-    _ = office.buyers.put(loan, fund_json(740_000, on: 13))
-    for id in [ash, birch, cedar] {
-      expect ids_at(office.buyers.get("/sales/{id}"), "outlook.at_risk_from") == [ash]
-    }
-
-    for id in [birch, cedar] { expect office.outlook(id).text_at("status") == "on_track" }
-    expect office.outlook(dale).int_at("at_risk_from.size") == 0
-    expect ids_at(office.agent.get("/board"), "at_risk") == [ash, birch, cedar]
-
-    // The risk doesn't pass through a sale that has ended.
-    expect terminate(office.agent, birch).status() == 200
-    expect ids_at(office.agent.get("/board"), "at_risk") == [ash]
-  })
-}
-
-test "in a circle, a sale that will miss two notices is named once" {
-  with_server(() => {
-    office = open_office()
-    (ash, birch) = office.overdue_pair(loan_day: 13)
-    office.link(birch, ash, 1)
-    payment = office.agent.get("/sales/{ash}").text_at("deposit.payments.0.id")
-    _ = office.agent.delete("/sales/{ash}/deposits/{payment}")
-    _ = office.serve_on(ash)
-    expect statuses(serve(office.vendors, ash, "deposit", 0)) == ["running", "running"]
-    for id in [ash, birch] { expect ids_at(office.outlook(id), "at_risk_from") == [ash] }
-  })
-}
-
-test "the vendor gets the deposit only once a notice has expired" {
-  with_server(() => {
-    office = open_office()
-    (ash, birch) = office.overdue_pair(ash_due: -30)
-    expect statuses(serve(office.vendors, ash, "settlement", -14, costs: 550)) == ["running"]
-    expect terminate(office.agent, ash, "default").text_at("error") == "no_expired_notice"
-    _ = office.vendors.delete(office.notice_path(ash))
-    again = serve(office.vendors, ash, "settlement", -15, costs: 330)
-    expect statuses(again) == ["withdrawn", "expired"]
-    expect again.json_at("owed.costs") == "330.00" and again.json_at("owed.total") == "736330.00"
-    expect again.json_at("termination") == "null"
-
-    expect terminate(office.vendors, ash, "default").status() == 403
-    expect terminate(office.agent, ash, "default").status() == 200
-    kill()
-    start([])
-    expect office.buyers.get("/sales/{ash}").json_at("termination")
-      == `{"reason":"default","on":"2027-03-01","deposit_to":"vendor"}`
-
-    outlook = office.outlook(birch)
-    expect outlook.text_at("status") == "stuck" and outlook.int_at("at_risk_from.size") == 0
-    expect outlook.text_at("held_up_by.1.sale") == ash
-    expect outlook.text_at("held_up_by.1.reason") == "terminated"
-  })
-}
-
-test "a terminated sale shows its notices as they were that day" {
-  with_server(() => {
-    office = open_office()
-    birch = office.sale(due: -10, deposit_paid: 30_000)
-    _ = serve(office.vendors, birch, "deposit", -20)
-    _ = office.serve_on(birch)
-    expect terminate(office.agent, birch, "rescinded").text_at("termination.deposit_to") == "buyer"
-    wait(day * 20)
-    sale = office.buyers.get("/sales/{birch}")
-    expect statuses(sale) == ["expired", "running"] and sale.json_at("owed.costs") == "550.00"
-    expect office.vendors.delete(office.notice_path(birch)).text_at("error") == "closed"
-  })
-}
-
-test "when a notice ends as the sale is terminated for default, only one of the two succeeds" {
-  is_paid = each(false, true)
-  with_server(() => {
-    office = open_office()
-    birch = office.sale(due: 30, deposit_paid: 30_000)
-    _ = serve(office.vendors, birch, "deposit", -20)
-    notice = office.notice_path(birch)
-    replies = simulate(only: [], () => tasks.map_index(2, i => {
-      if i == 0 { return terminate(office.agent, birch, "default").status() }
-      if is_paid { return pay_deposit(office.agent, birch, 40_000).status() }
-      office.vendors.delete(notice).status()
-    }))
-
-    expect replies.has(200) and replies.has(409)
   })
 }

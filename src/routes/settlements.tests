@@ -1,10 +1,13 @@
 import tasks
-import server/scenarios { day, wait }
+import server/scenarios { day, kill, start, wait }
 import ../scene {
-  add_fund, fund_json, on_day, open_office, pay_deposit, promise, settle, terminate, with_server,
+  add_fund, agree_to, fund_json, on_day, open_office, pay_deposit, promise, serve, settle, statuses,
+  terminate, with_server,
 }
 
 with scenarios
+
+// ## Settlements
 
 test "a sale settles once it's due, and its funds cover the balance to the cent" {
   with_server(() => {
@@ -134,22 +137,6 @@ test "a promise is spent if its sale settles later on the same day, even if it w
   })
 }
 
-test "a terminated sale pays for nothing, and a promise to one can be withdrawn" {
-  with_server(() => {
-    office = open_office()
-    sold = office.sale("1 Ash St", due: 1, funds: 730_000)
-    bought = office.sale("2 Birch St", due: 1)
-    office.link(sold, bought, 730_000)
-    expect terminate(office.agent, sold).text_at("state") == "terminated"
-    wait(day)
-    expect settle(office.agent, [bought]).text_at("error") == "not_covered"
-    expect promise(office.linker, sold, bought, 1).text_at("error") == "closed"
-
-    _ = terminate(office.agent, bought)
-    expect office.vendors.delete("/sales/{sold}/promises/{bought}").status() == 200
-  })
-}
-
 test "when a promise is withdrawn as its sale settles, only one of the two succeeds" {
   with_server(() => {
     office = open_office()
@@ -182,5 +169,99 @@ test "whatever fails, sales settle all together, and an acknowledged settlement 
     expect states[0] == states[1]
     if reply.end is :status(200) { expect states[0] == "settled" }
     expect settle(agent, [sold, bought]).status() == 200
+  })
+}
+
+// ## Terminations
+
+test "the vendor gets the deposit only once a notice has expired" {
+  with_server(() => {
+    office = open_office()
+    (ash, birch) = office.overdue_pair(ash_due: -30)
+    expect statuses(serve(office.vendors, ash, "settlement", -14, costs: 550)) == ["running"]
+    expect terminate(office.agent, ash, "default").text_at("error") == "no_expired_notice"
+    _ = office.vendors.delete(office.notice_path(ash))
+    again = serve(office.vendors, ash, "settlement", -15, costs: 330)
+    expect statuses(again) == ["withdrawn", "expired"]
+    expect again.json_at("owed.costs") == "330.00" and again.json_at("owed.total") == "736330.00"
+    expect again.json_at("termination") == "null"
+
+    expect terminate(office.vendors, ash, "default").status() == 403
+    expect terminate(office.agent, ash, "default").status() == 200
+    kill()
+    start([])
+    expect office.buyers.get("/sales/{ash}").json_at("termination")
+      == `{"reason":"default","on":"2027-03-01","deposit_to":"vendor"}`
+
+    outlook = office.outlook(birch)
+    expect outlook.text_at("status") == "stuck" and outlook.int_at("at_risk_from.size") == 0
+    expect outlook.text_at("held_up_by.1.sale") == ash
+    expect outlook.text_at("held_up_by.1.reason") == "terminated"
+  })
+}
+
+test "a termination needs a reason, and a sale whose notice was withdrawn can only be rescinded" {
+  first = each(0, 1)
+  with_server(() => {
+    office = open_office()
+    (ash, _) = office.overdue_pair(ash_due: -30)
+    sides = [office.buyers, office.vendors]
+    expect statuses(serve(office.vendors, ash, "settlement", -20, costs: 550)) == ["expired"]
+    for side in [sides[first], sides[1 - first]] { _ = agree_to(side, ash, due: 12) }
+
+    expect terminate(office.agent, ash, "default").text_at("error") == "no_expired_notice"
+    for body in ["", "\{}", `{"reason":"whim"}`] {
+      expect office.agent.post("/sales/{ash}/termination", body).status() == 400
+    }
+
+    expect terminate(office.agent, ash, "rescinded").json_at("termination")
+      == `{"reason":"rescinded","on":"2027-03-01","deposit_to":"buyer"}`
+  })
+}
+
+test "a terminated sale pays for nothing, and a promise to one can be withdrawn" {
+  with_server(() => {
+    office = open_office()
+    sold = office.sale("1 Ash St", due: 1, funds: 730_000)
+    bought = office.sale("2 Birch St", due: 1)
+    office.link(sold, bought, 730_000)
+    expect terminate(office.agent, sold).text_at("state") == "terminated"
+    wait(day)
+    expect settle(office.agent, [bought]).text_at("error") == "not_covered"
+    expect promise(office.linker, sold, bought, 1).text_at("error") == "closed"
+
+    _ = terminate(office.agent, bought)
+    expect office.vendors.delete("/sales/{sold}/promises/{bought}").status() == 200
+  })
+}
+
+test "a terminated sale shows its notices as they were that day" {
+  with_server(() => {
+    office = open_office()
+    birch = office.sale(due: -10, deposit_paid: 30_000)
+    _ = serve(office.vendors, birch, "deposit", -20)
+    _ = office.serve_on(birch)
+    expect terminate(office.agent, birch, "rescinded").text_at("termination.deposit_to") == "buyer"
+    wait(day * 20)
+    sale = office.buyers.get("/sales/{birch}")
+    expect statuses(sale) == ["expired", "running"] and sale.json_at("owed.costs") == "550.00"
+    expect office.vendors.delete(office.notice_path(birch)).text_at("error") == "closed"
+  })
+}
+
+test "when a notice ends as the sale is terminated for default, only one of the two succeeds" {
+  is_paid = each(false, true)
+  with_server(() => {
+    office = open_office()
+    birch = office.sale(due: 30, deposit_paid: 30_000)
+    _ = serve(office.vendors, birch, "deposit", -20)
+    notice = office.notice_path(birch)
+    replies = simulate(only: [], () => tasks.map_index(2, i => {
+      if i == 0 { return terminate(office.agent, birch, "default").status() }
+      if is_paid { return pay_deposit(office.agent, birch, 40_000).status() }
+      office.vendors.delete(notice).status()
+    }))
+
+    expect replies.has(200) and replies.has(409)
   })
 }

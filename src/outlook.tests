@@ -294,7 +294,7 @@ test "through any history, a stuck buyer who records more money is never shown m
           expect not after.outlook(at).is_worse_than(before.outlook(at))
         }
       } else if now.status is :stuck and not agency.model.is_in_circle(buyer) {
-        // In a circle, the wait can make a promise later still. NOTES.md has that rule.
+        // In a circle, the wait can make a promise later still. README.md has that rule.
         expect now.shortfall < was.shortfall
       }
     }
@@ -303,16 +303,23 @@ test "through any history, a stuck buyer who records more money is never shown m
 
 type ExtraDays = Int where 1 <= it <= 8
 
+// A date that's some days after the sketched one, or today if that has passed.
+fn later_date(sketch: Sketch, extra: ExtraDays) -> Day { max(date_of(sketch.due + extra), today()) }
+
+// The chain with one sale extended. This doesn't call `Sale.extend`, as `would_endanger` does.
+fn with_extension(take chain: List<Linked>, at: Size, settlement_date: Day) -> List<Linked> {
+  chain[at].sale.extensions.push(Extension { settlement_date, agreed_on: today() })
+  chain
+}
+
 test "every sale that an extension leaves worse off is flagged" (
   sketches: [Sketch; 4],
   extra: ExtraDays,
 ) {
   before = Survey(sketched_chain(sketches), today())
   for extended in 0..4 {
-    date = date_of(max(sketches[extended].due + extra, 3))
-    var chain = sketched_chain(sketches)
-    chain[extended].sale.extensions.push(Extension { settlement_date: date, agreed_on: today() })
-    after = Survey(chain, today())
+    date = later_date(sketches[extended], extra)
+    after = Survey(with_extension(before.chain, extended, date), today())
     expect before.would_endanger(extended, date) == after.outlook(extended).endangers
     for at in 0..4 {
       (was, now) = (before.outlook(at), after.outlook(at))
@@ -353,9 +360,7 @@ test "with small late funds, an extension still flags each sale that it hurts" (
   var chain = sketched_chain(sketches)
   for at, days in worth { chain[at].sale.funds.push(fund(Aud(200 * days), 9)) }
   for own in 0..4 {
-    var extended = copy chain
-    settlement_date = date_of(max(sketches[own].due + extra, 3))
-    extended[own].sale.extensions.push(Extension { settlement_date, agreed_on: today() })
+    extended = with_extension(chain, own, later_date(sketches[own], extra))
     expect_flags(Survey(chain, today()), Survey(extended, today()), own)
   }
 }
@@ -396,9 +401,9 @@ data Delays { extended_by: [Delay; 4], late_by: Delay }
 fn delayed_chain(sketches: [Sketch; 4], delays: Delays) -> List<Linked> {
   var chain = sketched_chain(sketches)
   for at, days in delays.extended_by {
-    if days == 0 { continue }
-    settlement_date = date_of(sketches[at].due + days)
-    chain[at].sale.extensions.push(Extension { settlement_date, agreed_on: date_of(0) })
+    if days > 0 {
+      chain = with_extension(chain, at, date_of(sketches[at].due + days))
+    }
   }
 
   if delays.late_by > 0 {
@@ -445,16 +450,6 @@ test "on every day, a sale is flagged just if it waits on one extended past a sa
   }
 }
 
-test "a sale that finds what it needs to be on time, is" (sketches: [Sketch; 4]) {
-  for at in 0..4 {
-    var chain = sketched_chain(sketches)
-    outlook = Survey(chain, today()).outlook(at)
-    expect (outlook.needed_to_be_on_time == 0) == (outlook.status is :ready | :on_track)
-    chain[at].received += outlook.needed_to_be_on_time else panic("nobody is supposed to be late")
-    expect Survey(chain, today()).outlook(at).status is :ready | :on_track
-  }
-}
-
 fn is_on_time_with(take chain: List<Linked>, at: Size, extra: Aud) -> Bool {
   if extra > 0 { chain[at].sale.funds.push(fund(extra, 0)) }
   forecast.forecast(chain, today())[at].status is :ready | :on_track
@@ -467,14 +462,23 @@ test "with what it needs a sale is on time, and with a cent less it isn't" (
   for chain in [sketched_chain(sketches), delayed_chain(sketches, delays)] {
     survey = Survey(chain, today())
     for at, linked in chain {
-      // There's no figure only if no amount would help.
-      needed = survey.outlook(at).needed_to_be_on_time else {
+      outlook = survey.outlook(at)
+      expect (outlook.needed_to_be_on_time == 0) == (outlook.status is :ready | :on_track)
+
+      // There's no figure only for a buyer who is supposed to be late, whom no amount would help.
+      needed = outlook.needed_to_be_on_time else {
+        expect linked.late_until is not none
         expect not is_on_time_with(chain, at, linked.sale.contract.price * 2)
         continue
       }
 
       expect needed >= 0 and is_on_time_with(chain, at, needed)
       if needed > 0 { expect not is_on_time_with(chain, at, needed - 0.01) }
+
+      // The money does as well if it's the proceeds of a sale that has settled.
+      var paid = copy chain
+      paid[at].received += needed
+      expect Survey(paid, today()).outlook(at).status is :ready | :on_track
     }
   }
 }

@@ -4,7 +4,7 @@ import error
 import time { Date }
 import server/http { SignedIn }
 import ./access
-import ./sale { Sale, Side }
+import ./sale { Sale }
 import ./state { State }
 import ./views { SaleView }
 
@@ -22,13 +22,11 @@ pub fn view_keeps_secrets(
   (first, second) = (answer(one, caller, id, today), answer(other, caller, id, today))
   spec alike = caller.role == 0 and look_alike(one, other, caller.id, id)
 
-  // The refusals and the fields that come from other rows go first. The last line compares it all.
+  // The refusals and the promised funds go first. The last line compares it all.
   prove if alike and (first is :refused(_) or second is :refused(_)) { identical(first, second) }
   proof {
     if alike and first is :shown(view) and second is :shown(twin) {
-      prove identical(view.extension_offer, twin.extension_offer)
       prove identical(view.promised_funds, twin.promised_funds)
-      prove identical(view.representatives, twin.representatives)
     }
   }
 

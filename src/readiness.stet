@@ -3,7 +3,6 @@ part proofs/readiness
 
 import time { Date }
 import ./forecast { Linked, can_be_kept, settled_by, timetable }
-import ./groups { arriving }
 import ./outlook { Outlook, Survey }
 import ./state { State, links_bring_what_is_promised }
 

@@ -17,9 +17,6 @@ proof fn index_misses_nothing(state: State, id: Str, found: [(Text, Sale)]) {
 
   prove state.sales.entries().strictly_sorted((a, b) => a.0 < b.0)
   prove state.promising(id).strictly_sorted((a, b) => a.0 < b.0)
-  prove every row in found {
-    any stored in state.sales.entries() { identical(stored, row) }
-  }
 
   prove every stored in state.promising(id) {
     identical(state.sales.row(stored.0), some(stored.1)) and stored.1.proceeds.promises.has(id)

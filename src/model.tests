@@ -1,5 +1,5 @@
-// A slow model of an agency, from the words of SPEC.md and NOTES.md. It shares no code with the
-// program. Money is in cents, a day is a number, and a sale is known by its position.
+// A slow model of an agency, from the words of SPEC.md, README.md and NOTES.md. It shares no code
+// with the program. Money is in cents, a day is a number, and a sale is known by its position.
 
 pub data Dated { cents: Int, day: Int }
 pub type Ending = open | settled(Int) | terminated(Int)

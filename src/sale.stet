@@ -318,7 +318,7 @@ pub fn Sale.days_late(self, day: Date) -> Int { max(0, time.days_between(@due(),
 // to give cents. Only claims use it, and `interest` works out its own.
 const interest_divisor = 1_000 * 100 * 365
 
-// The interest as README.md gives it. Adding half of the divisor rounds half a cent up.
+// The interest as NOTES.md gives it. Adding half of the divisor rounds half a cent up.
 spec fn Sale.cents_of_interest(self, day: Date) -> Int {
   (@unpaid_cent_days(day) * @contract.late_interest_percent.units + interest_divisor / 2)
     / interest_divisor

@@ -10,8 +10,8 @@ One server is one Australian agency, and three kinds of people use it:
 - The **principal** runs the agency, and appoints its agents.
 - **Agents** enter contracts and deposits, appoint each sale's representatives, and record how each
   sale ends. They see every sale.
-- **Representatives**, such as conveyancers, act for the buyer's side or the vendor's side of a sale.
-  They record their own side's money, and see only the sales that they act in.
+- **Representatives**, such as conveyancers, act for the buyer's side or the vendor's side of a
+  sale. They record their own side's money, and see only the sales that they act in.
 
 A buyer pays with **funds**, such as savings or a loan, and with promises. A **promise** sets aside
 some of one sale's proceeds to pay for another. The open sales that promises join make a **chain**.
@@ -179,8 +179,8 @@ costs unless it's withdrawn.
 
 A termination for `default` takes an expired notice on either ground, and the vendor gets the
 deposit. A sale can be `rescinded` whatever its notices, and the buyer gets the deposit back. The
-sale's `termination` then has the `reason`, the day `on` and `deposit_to`. It's null for other sales.
-A sale that has ended can't be reopened.
+sale's `termination` then has the `reason`, the day `on` and `deposit_to`. It's null for other
+sales. A sale that has ended can't be reopened.
 
 ### Reading sales and their forecast
 
@@ -224,9 +224,10 @@ An older extension's `agreed_by` and an older sale's `termination` are null if t
 ## What's proved, and what's only tested
 
 The proofs cover requests that don't panic, and take the store's word for its tables and indexes.
-They go by what's recorded, such as a fund or the day that a notice was served, and a side is whoever
-is appointed for it. Letting the caller in, reading their request and finding today's date are only
-tested. So is putting the answer in a reply, apart from `status`, `earliest_date` and `at_risk_from`.
+They go by what's recorded, such as a fund or the day that a notice was served, and a side is
+whoever is appointed for it. Letting the caller in, reading their request and finding today's date
+are only tested. So is putting the answer in a reply, apart from `status`, `earliest_date` and
+`at_risk_from`.
 
 These are proved of every change that's stored, whichever route makes it:
 - A sale's promises never add up to more than its net proceeds less its credit.
@@ -253,8 +254,8 @@ These are proved of one sale's sums and requests:
   rounded once. A credit leaves the buyer exactly that much less to bring.
 - A notice is allowed exactly when an open sale's deposit or settlement is late by more than the
   days of grace. A correction leaves each standing notice at least the corrected `remedy_days`.
-- A settlement, a credit, an extension, a notice or a termination that meets its rules isn't refused.
-  The rule against promising twice refuses no promise that fits.
+- A settlement, a credit, an extension, a notice or a termination that meets its rules isn't
+  refused. The rule against promising twice refuses no promise that fits.
 
 These are proved of the forecast, without `late_until`, so long as no settlement is dated after
 today. That takes putting the clock or the time zone back.
@@ -277,8 +278,8 @@ the price, and that a dismissal leaves the agent no appointment.
 Everything else is only tested:
 - The rest of the forecast is compared with a slow model, through generated histories of up to six
   sales. That covers shortfalls, a stuck sale's date, `needed_to_be_on_time`, which sales settle
-  together or in what order, hold-ups, flags and `late_until`, though some of their steps are proved.
-  The model also says which changes are refused, and what becomes of each offer and notice.
+  together or in what order, hold-ups, flags and `late_until`, though some of their steps are
+  proved. The model also says which changes are refused, and what becomes of each offer and notice.
 - Each side of two linked sales tries every route, with the other's secrets and without them. It
   must learn no more than NOTES.md allows.
 - Other tests cover passwords and tokens, the limits, older data, requests that race, and what
